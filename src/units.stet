@@ -1,0 +1,89 @@
+// The quantities that describe a switch, with their ranges and how they're written.
+
+// Simulated time is counted in picoseconds, since a byte takes only 10 of them at 800 Gbit/s.
+pub const nanosecond = 1000
+pub const microsecond = 1000 * nanosecond
+pub const millisecond = 1000 * microsecond
+pub const second = 1000 * millisecond
+
+// Ethernet pads shorter frames to this size.
+pub const min_frame_bytes = 64
+
+// The preamble and the gap between frames take time on the cable, but no room in the switch.
+const framing_bytes = 20
+
+pub type FrameBytes = u16 where it >= min_frame_bytes
+pub type CellBytes = Int where 32 <= it <= 1 << 16
+pub type PoolBytes = Int where 1 <= it <= 1 << 32
+pub type Megabits = Int where 1 <= it <= 10_000_000  // per second
+pub type Delay = Int where 0 <= it <= second
+
+// As many as the largest pool or the largest frame has, with the smallest cells.
+pub type Cells = Int where 0 <= it <= 1 << 27
+pub type FrameCells = Int where 1 <= it <= 1 << 11
+
+pub fn cells_for(bytes: FrameBytes, cell: CellBytes) -> FrameCells {
+  // The frame fits, and wouldn't fit in fewer.
+  claim (result - 1) * cell < bytes <= result * cell
+
+  Int(bytes).ceil_div(cell)
+}
+
+// Returns how long a frame keeps a link busy, rounded up to a picosecond.
+pub fn wire_time(bytes: FrameBytes, speed: Megabits) -> Int {
+  claim 0 < result < second
+
+  ((Int(bytes) + framing_bytes) * 8 * microsecond).ceil_div(speed)
+}
+
+// Reads a size such as 256, 64K or 1.5M, where K is 1,024 bytes.
+pub fn parse_bytes(text: Str) -> Int? {
+  parse_quantity(text, [("K", 1 << 10), ("M", 1 << 20), ("G", 1 << 30), ("", 1)])
+}
+
+// Reads a speed such as 100M or 2.5G.
+pub fn parse_speed(text: Str) -> Megabits? {
+  Megabits.of(try parse_quantity(text, [("M", 1), ("G", 1000)]))
+}
+
+// Reads a time such as 800ns or 1.5us.
+pub fn parse_delay(text: Str) -> Delay? {
+  suffixes = [("ns", nanosecond), ("us", microsecond), ("ms", millisecond), ("s", second)]
+  Delay.of(try parse_quantity(text, suffixes))
+}
+
+type Millionths = Decimal(6)
+
+// Reads a decimal number, and multiplies it by the worth of the first suffix that it has. Returns
+// none unless that gives a whole number.
+pub fn parse_quantity(text: Str, suffixes: [(Str, Int)]) -> Int? {
+  for (suffix, worth) in suffixes {
+    digits = text.strip_suffix(suffix) else continue
+    millionths = i128((try Millionths.read(digits)).units) * i128(worth)
+    if millionths < 0 or millionths % 1_000_000 != 0 { return none }
+    return Int.of(millionths / 1_000_000)
+  }
+
+  none
+}
+
+// Writes a size in the largest unit that it reaches, to one decimal place unless it's whole.
+pub fn bytes_text(bytes: Int) -> Text {
+  for (suffix, worth) in [("G", 1 << 30), ("M", 1 << 20), ("K", 1 << 10)] {
+    if bytes >= worth { return "{rounded(bytes, worth)}{suffix}" }
+  }
+
+  "{bytes}"
+}
+
+pub fn time_text(time: Int) -> Text {
+  for (suffix, worth) in [("s", second), ("ms", millisecond), ("us", microsecond)] {
+    if time >= worth { return "{rounded(time, worth)}{suffix}" }
+  }
+
+  if time == 0 { "0" } else { "{rounded(time, nanosecond)}ns" }
+}
+
+fn rounded(amount: Int, unit: Int) -> Text {
+  if amount % unit == 0 { "{amount / unit}" } else { (F64(amount) / F64(unit)).to_fixed(1) }
+}

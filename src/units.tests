@@ -1,0 +1,28 @@
+test "one byte too many takes another cell" {
+  expect cells_for(256, 256) == 1 and cells_for(257, 256) == 2
+  expect cells_for(64, 65536) == 1 and cells_for(65535, 32) == 2048
+}
+
+test "a frame's time includes its preamble and gap" {
+  expect wire_time(64, 10_000) == 67_200  // This is the well-known 14.88 million frames a second.
+  expect wire_time(1230, 1000) == 10 * microsecond
+  expect wire_time(64, 9000) == 74_667
+}
+
+test "quantities are read with their units" {
+  expect parse_bytes("208") == 208 and parse_bytes("1.5M") == 1_572_864
+  expect parse_speed("2.5G") == 2500 and parse_speed("100M") == 100
+  expect parse_delay("800ns") == 800_000 and parse_delay("1.5us") == 1_500_000
+  expect parse_delay("0s") == 0 and parse_delay("1s") == second
+}
+
+test "a quantity that's malformed, inexact or out of range is refused" {
+  expect parse_bytes(each("", "K", "-1", "0.5", "1k", "1 K", "9000000000000G")) is none
+  expect parse_speed(each("10", "0G", "0.5M", "10001G")) is none
+  expect parse_delay(each("5", "-1us", "1.1s", "0.0001ns")) is none
+}
+
+test "quantities are written in a unit that suits them" {
+  expect [0, 1023, 1024, 1536, 12 << 20].map(bytes_text) == ["0", "1023", "1K", "1.5K", "12M"]
+  expect [0, 67_200, 2 * microsecond, 90 * second].map(time_text) == ["0", "67.2ns", "2us", "90s"]
+}
