@@ -1,0 +1,42 @@
+// The setting that makes a limit move with the free space.
+import ./units { Cells, FrameCells }
+
+type Term = Int where 1 <= it <= 1_000_000
+
+// A queue may hold alpha times as many cells as are free. It's a fraction, so that a packet that
+// just reaches the limit isn't at the mercy of rounding.
+pub data Alpha { numerator: Term, denominator: Term }
+
+// Whether a holder of `held` cells may take `more`, at a moment when `free` cells are free.
+pub fn Alpha.allows(self, held: Cells, more: FrameCells, free: Cells) -> Bool {
+  claim result == (more <= free and held + more <= @numerator * free / @denominator)
+
+  more <= free and (held + more) * @denominator <= @numerator * free
+}
+
+Alpha is Shown {
+  fn text(self) -> Text {
+    if @denominator == 1 { "{@numerator}" } else { "{@numerator}/{@denominator}" }
+  }
+}
+
+pub Alpha is FromText {
+  misfit = "must be a positive number, such as 2, 0.5 or 1/8"
+
+  fn read(text: Str) -> Alpha? {
+    if text.cut('/') is (above, some(below)) {
+      return in_lowest_terms(try above.parse_digits(10), try below.parse_digits(10))
+    }
+
+    in_lowest_terms(try units.parse_quantity(text, [("", 1_000_000)]), 1_000_000)
+  }
+}
+
+fn in_lowest_terms(numerator: Int, denominator: Int) -> Alpha? {
+  if numerator <= 0 or denominator <= 0 { return none }
+  common = numerator.gcd(denominator)
+  Alpha {
+    numerator: try Term.of(numerator / common),
+    denominator: try Term.of(denominator / common),
+  }
+}
