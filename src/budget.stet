@@ -1,0 +1,170 @@
+// Decides which packets get in, and when a sender is paused and resumed. The pool is split into a
+// shared part and each lossless port's reserve. That split is in the counts alone, since any cell
+// can serve any packet.
+import ./alpha { Alpha }
+import ./units { Cells, FrameCells }
+
+// The cells that are held by the packets that arrived on one port.
+pub data Account {
+  reserve: Cells,
+  reserve_used: Cells = 0,
+  shared_used: Cells = 0,
+  is_paused: Bool = false,
+}
+
+pub data Limits {
+  queue_alpha: Alpha,  // limits an output queue, for packets from lossy ports
+  pause_alpha: Alpha,  // limits a lossless port's use of the shared part
+  max_frame: FrameCells,
+}
+
+pub type Budget {
+  pub readonly limits: Limits,
+  pub readonly shared_size: Cells,
+  pub readonly shared_free: Cells,
+  pub readonly accounts: List<Account>,
+  // Each output queue's length. A packet counts in full in every queue that has a copy of it.
+  pub readonly queued: List<Cells>,
+}
+  claim @shared_free + @accounts.sum(account => account.shared_used) == @shared_size
+  claim every account in @accounts { is_sound(account) }
+
+// A sender that's running has its whole reserve ahead of it. One that's paused has a packet in the
+// switch, whose leaving can resume it.
+spec fn is_sound(account: Account) -> Bool {
+  account.reserve_used <= account.reserve
+    and if account.is_paused { held(account) > 0 } else { account.reserve_used == 0 }
+}
+
+spec fn held(account: Account) -> Int { account.shared_used + account.reserve_used }
+
+pub type Verdict = admitted | admitted_with_pause | dropped
+
+// `reserves` has a number for each port, which is 0 for a lossy one.
+pub fn Budget.new(shared_size: Cells, reserves: [Cells], limits: Limits) -> Budget {
+  Budget {
+    limits,
+    shared_size,
+    shared_free: shared_size,
+    accounts: reserves.map(reserve => Account { reserve }),
+    queued: List.filled(reserves.size, 0),
+  }
+}
+
+// Admits a packet from a lossy port if every one of its queues has room under the limit.
+pub fn Budget.admit_lossy(edit self, source: u16, targets: [u16], size: FrameCells) -> Verdict {
+  require targets.size > 0
+  claim result is not :admitted_with_pause
+  claim (result is :admitted) == every target in targets {
+    (old @queued).get(target) is some(length)
+      and is_within(@limits.queue_alpha, length + size, old @shared_free)
+      and size <= old @shared_free
+  }
+
+  claim if result is :dropped {
+    identical(self, old self)
+  } else {
+    is_charged(old self, self, source, targets, size)
+  }
+
+  for target in targets {
+    if not @limits.queue_alpha.allows(@queued[target], size, @shared_free) { return :dropped }
+  }
+
+  @shared_free -= size
+  @accounts[source].shared_used += size
+  lengthen(edit @queued, targets, size)
+  :admitted
+}
+
+// Admits a packet from a lossless port: to the shared part if the port is under its limit, or else
+// to the port's reserve, which pauses the sender. The output queues' limits don't apply.
+pub fn Budget.admit_lossless(edit self, source: u16, targets: [u16], size: FrameCells) -> Verdict {
+  spec before = (old @accounts)[source]
+  spec fits = size <= (old @shared_free)
+    and is_within((old @limits).pause_alpha, before.shared_used + size, old @shared_free)
+  claim @shared_free == old @shared_free - if fits { size } else { 0 }
+  claim (result is :dropped) == (not fits and before.reserve_used + size > before.reserve)
+  claim (result is :admitted_with_pause) == (@accounts[source].is_paused and not before.is_paused)
+  claim if result is :dropped {
+    identical(self, old self)
+  } else {
+    is_charged(old self, self, source, targets, size)
+  }
+
+  // No packet is lost from a sender that hasn't been asked to pause.
+  claim if not before.is_paused and size <= before.reserve { result is not :dropped }
+
+  edit account = @accounts[source]
+  was_paused = account.is_paused
+  if @limits.pause_alpha.allows(account.shared_used, size, @shared_free) {
+    @shared_free -= size
+    account.shared_used += size
+  } else if account.reserve_used + size <= account.reserve {
+    account.reserve_used += size
+    account.is_paused = true
+  } else {
+    return :dropped
+  }
+
+  lengthen(edit @queued, targets, size)
+  if account.is_paused and not was_paused { :admitted_with_pause } else { :admitted }
+}
+
+fn lengthen(edit queued: [Cells], targets: [u16], size: FrameCells) {
+  claim is_lengthened(old queued, queued, targets, size)
+
+  for at, target in targets {
+    invariant is_lengthened(old queued, queued, targets[..at], size)
+
+    queued[target] += size
+  }
+}
+
+// Records that one copy of a packet has left its queue.
+pub fn Budget.dequeue(edit self, target: u16, size: FrameCells) { @queued[target] -= size }
+
+// Takes back a packet's cells once its last copy has left, and returns whether that resumes its
+// sender. They refill the reserve first, since the next pause will need all of it.
+pub fn Budget.refund(edit self, source: u16, size: FrameCells) -> Bool {
+  claim held(@accounts[source]) == held(old @accounts[source]) - size
+  claim result == (old @accounts[source].is_paused and not @accounts[source].is_paused)
+
+  edit account = @accounts[source]
+  to_reserve = min(size, account.reserve_used)
+  account.reserve_used -= to_reserve
+  account.shared_used -= size - to_reserve
+  @shared_free += size - to_reserve
+
+  resumes = account.is_paused and may_resume(account, @limits, @shared_free)
+  if resumes { account.is_paused = false }
+  resumes
+}
+
+// Waiting for room for the largest frame keeps a port from pausing again at its next packet. But a
+// port that holds nothing has to resume anyway, as no later departure would wake it.
+fn may_resume(account: Account, limits: Limits, shared_free: Cells) -> Bool {
+  has_room = limits.pause_alpha.allows(account.shared_used, limits.max_frame, shared_free)
+  account.reserve_used == 0 and (has_room or account.shared_used == 0)
+}
+
+spec fn is_within(alpha: Alpha, cells: Int, free: Int) -> Bool {
+  cells * alpha.denominator <= alpha.numerator * free
+}
+
+// The whole packet is charged to its source, once, and to the queue of each copy.
+spec fn is_charged(before: Budget, after: Budget, source: u16, targets: [u16], size: Int) -> Bool {
+  source < before.accounts.size
+    and after.accounts.size == before.accounts.size
+    and held(after.accounts[source]) == held(before.accounts[source]) + size
+    and (every other in 0..before.accounts.size {
+      other == source or after.accounts[other] == before.accounts[other]
+    })
+    and is_lengthened(before.queued, after.queued, targets, size)
+}
+
+spec fn is_lengthened(before: [Cells], after: [Cells], targets: [u16], size: Int) -> Bool {
+  after.size == before.size and every queue in 0..before.size {
+    after[queue] == before[queue] + size * targets.count(target => target == queue)
+  }
+}
