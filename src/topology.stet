@@ -1,0 +1,94 @@
+// The switch's ports, and the file that describes them:
+//
+//     max-frame 1518
+//     ports 1-32 10G
+//     ports 33-40,48 25G lossless delay=1.5us
+import ./mistake { Mistake }
+import ./units { Delay, FrameBytes, Megabits }
+
+// The switch reserves room for the stated `delay`, while the sender really takes `reaction` to stop
+// or start. Packets can be lost if that's longer.
+pub data Lossless { delay: Delay, reaction: Delay }
+
+pub data Port { number: u16, speed: Megabits, lossless: Lossless? = none }
+
+// The ports are in order of their numbers, which may have gaps. Only files and reports use those
+// numbers. Everything else refers to a port by its position here.
+pub data Topology { ports: List<Port>, max_frame: FrameBytes = standard_max_frame }
+
+const standard_max_frame = 1518
+
+pub fn parse(text: Str) -> Topology {
+  var ports = Map<u16, Port>(), max_frame: FrameBytes? = none
+  for index, line in text.lines() {
+    read_line(line, edit ports, edit max_frame) catch e { fail e.at_line(index + 1) }
+  }
+
+  if ports.is_empty() { fail Mistake("expected a line such as `ports 1-48 10G`") }
+  Topology {
+    ports: ports.values().sorted_by(each => each.number),
+    max_frame: max_frame else standard_max_frame,
+  }
+}
+
+fn read_line(line: Str, edit ports: Map<u16, Port>, edit max_frame: FrameBytes?) {
+  words = line.cut('#').0.words().list()
+  match words {
+    [] => {}
+    ["max-frame", bytes] => {
+      if max_frame is not none { fail Mistake("max-frame is given twice") }
+      max_frame = parse_frame(bytes) else fail Mistake("max-frame must be from 64 to 65535 bytes")
+    }
+    ["ports", numbers, speed_text, ..] => {
+      speed = units.parse_speed(speed_text)
+        else fail Mistake("expected a speed from 1M to 10000G, such as 25G")
+      lossless = parse_lossless(words[3..])
+      for number in parse_numbers(numbers) {
+        if ports.has(number) { fail Mistake("port {number} is described twice") }
+        ports[number] = Port { number, speed, lossless }
+      }
+    }
+    else => fail Mistake("expected `ports NUMBERS SPEED` or `max-frame BYTES`")
+  }
+}
+
+fn parse_frame(text: Str) -> FrameBytes? { FrameBytes.of(try text.parse_digits(10)) }
+
+fn parse_lossless(words: [Str]) -> Lossless? {
+  (delay, reaction) = match words {
+    [] => return none
+    ["lossless", stated] => (parse_time("delay", stated), parse_time("delay", stated))
+    ["lossless", stated, real] => (parse_time("delay", stated), parse_time("reaction", real))
+    else =>
+      fail Mistake("only `lossless delay=TIME`, and then `reaction=TIME`, may follow the speed")
+  }
+
+  Lossless { delay, reaction }
+}
+
+fn parse_time(name: Str, word: Str) -> Delay {
+  value = word.strip_prefix("{name}=") else fail Mistake("expected {name}=TIME")
+  units.parse_delay(value) else fail Mistake("{name} must be a time of up to 1s, such as 1.5us")
+}
+
+// Reads a list of port numbers such as 1,4-7, and returns them in order.
+pub fn parse_numbers(text: [u8]) -> List<u16> {
+  var numbers = Set<u16>()
+  for part in text.split(',') {
+    (first, last) = parse_range(part)
+      else fail Mistake("expected port numbers from 0 to 65535, such as 3 or 1,4-7")
+    for number in first..=last {
+      if numbers.has(number) { fail Mistake("port {number} is listed twice") }
+      numbers.add(number)
+    }
+  }
+
+  numbers.keys().sorted()
+}
+
+fn parse_range(text: [u8]) -> (u16, u16)? {
+  (low, high) = text.cut('-')
+  first = try u16.of(try low.parse_digits(10))
+  last = try u16.of(try (high else low).parse_digits(10))
+  if first <= last { (first, last) } else { none }
+}

@@ -1,0 +1,54 @@
+test "ports are read in order of their numbers" {
+  text = """
+    # The storage rack
+    ports 7,2-3 2.5G
+    max-frame 9000
+
+    ports 5 100G lossless delay=2us  # to the disks
+    ports 65535 1M lossless delay=1ns reaction=3ns
+    """
+  expect parse(text) == Topology {
+    max_frame: 9000,
+    ports: [
+      Port { number: 2, speed: 2500 },
+      Port { number: 3, speed: 2500 },
+      Port {
+        number: 5,
+        speed: 100_000,
+        lossless: Lossless { delay: 2_000_000, reaction: 2_000_000 },
+      },
+      Port { number: 7, speed: 2500 },
+      Port { number: 65535, speed: 1, lossless: Lossless { delay: 1000, reaction: 3000 } },
+    ],
+  }
+}
+
+expect parse("ports 0 1G").max_frame == 1518
+
+fn complaint(text: Str) -> Text {
+  _ = parse(text) catch e { return "{e}" }
+  "accepted"
+}
+
+test "a mistake is reported with its line" {
+  expect complaint("# empty") == "expected a line such as `ports 1-48 10G`"
+  expect complaint("ports 1-4 1G\nports 4 1G") == "line 2: port 4 is described twice"
+  expect complaint("ports 1-4,2 1G") == "line 1: port 2 is listed twice"
+  expect complaint("max-frame 99\nmax-frame 99") == "line 2: max-frame is given twice"
+  expect complaint("max-frame {each(63, 65536)}")
+    == "line 1: max-frame must be from 64 to 65535 bytes"
+}
+
+test "a malformed line of ports is refused" {
+  expect complaint("ports 1") == "line 1: expected `ports NUMBERS SPEED` or `max-frame BYTES`"
+  expect complaint("ports 1 10") == "line 1: expected a speed from 1M to 10000G, such as 25G"
+  expect complaint("ports {each("4-1", "1,", "1-", "65536", "x")} 1G")
+    == "line 1: expected port numbers from 0 to 65535, such as 3 or 1,4-7"
+}
+
+test "a lossless port has to state its delay" {
+  expect complaint("ports 1 1G lossless").starts_with("line 1: only `lossless delay=TIME`")
+  expect complaint("ports 1 1G lossless reaction=1us") == "line 1: expected delay=TIME"
+  expect complaint("ports 1 1G lossless delay=2")
+    == "line 1: delay must be a time of up to 1s, such as 1.5us"
+}
