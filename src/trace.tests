@@ -1,0 +1,59 @@
+import ./helpers { parse_trace }
+
+fn parse(text: [u8]) -> Trace { parse_trace(topology.parse("ports 1,2,5 10G"), text) }
+
+fn complaint(text: Str) -> Text {
+  _ = parse(text) catch e { return "{e}" }
+  "accepted"
+}
+
+test "packets go to their senders, and repeated destinations share a group" {
+  expect parse("# time from to bytes\n0 1 5 100\n\n 7\t5  5,1-2 1518 # all\n9 1 5,1-2 64")
+    == Trace {
+      by_source: [
+        [Packet { ready: 0, group: 2, bytes: 100 }, Packet { ready: 9000, group: 3, bytes: 64 }],
+        [],
+        [Packet { ready: 7000, group: 3, bytes: 1518 }],
+      ],
+      groups: [[0], [1], [2], [0, 1, 2]],
+    }
+}
+
+test "lines are sorted by time, and ties keep their order" {
+  packets = parse("9 1 2 100\n5 1 2 300\n5 1 2 200").by_source[0]
+  expect packets.map(packet => (packet.ready, packet.bytes)) == [(0, 300), (0, 200), (4000, 100)]
+}
+
+test "times may count from 1970, but can't span more than 30 days" {
+  expect parse("1800000000000000001 1 2 64\n1800000000000000000 2 1 64").by_source[0][0].ready
+    == 1000
+  expect complaint("0 1 2 64\n2592000000000000 1 2 64") == "accepted"
+  expect complaint("0 1 2 64\n2592000000000001 1 2 64") == "it spans more than 30 days"
+}
+
+test "a short frame is padded" {
+  expect parse("0 1 2 {each(1, 63)}").by_source[0][0].bytes == 64
+}
+
+expect parse("").size() == 0
+
+test "a mistake is reported with its line" {
+  expect complaint("\n{each("0 1 2", "0 1 2 64 9")}") == "line 2: expected TIME FROM TO BYTES"
+  expect complaint("{each("-1", "1.5", "9223372036854775808")} 1 2 64")
+    == "line 1: the time must be a whole number of nanoseconds"
+  expect complaint("0 1,2 5 64") == "line 1: FROM must be one port's number"
+}
+
+test "a packet has to suit the switch" {
+  expect complaint("0 {each("3 1", "1 3", "1 2-5")} 64") == "line 1: the switch has no port 3"
+  expect complaint("0 70000 1 64") == "line 1: the switch has no port 70000"
+  expect complaint("0 1 2,2 64") == "line 1: port 2 is listed twice"
+  expect complaint("0 1 2 {each(0, 1519)}").starts_with("line 1: the size must be from 1 to 1518")
+}
+
+test "damaged traffic is read or refused, with no panic" (position: u8, byte: u8?) {
+  var text = copy "0 1 5 100\n7 5 5,1-2 1518 # all\n".bytes
+  at = Int(position) % text.size
+  if byte is some(new) { text[at] = new } else { text.truncate(at) }
+  _ = parse(text) catch _ { return }
+}
