@@ -5,8 +5,11 @@ import ./units { Delay }
 // No frame begins at `from` or later, until `until`. That's none before the switch has resumed it.
 data Pause { from: Int, until: Int? }
 
-// On a long cable, several pauses and resumes may be on their way at once.
-pub type Sender { reaction: Delay, pauses: Deque<Pause> = Deque() }
+pub type Sender {
+  reaction: Delay,
+  next_start: Int = 0,             // No frame can begin before this.
+  pauses: Deque<Pause> = Deque(),  // On a long cable, several may be on their way at once.
+}
 
 pub fn Sender.new(reaction: Delay) -> Sender { Sender { reaction } }
 
@@ -19,15 +22,15 @@ pub fn Sender.resume(edit self, now: Int) {
   pause.until = now + @reaction
 }
 
-// Returns when a frame can begin, if it's ready and the cable is free at `earliest`. Returns none
-// if it has to wait for a resume that hasn't been sent. This forgets the pauses that are over by
-// then, so a later call can't ask about an earlier frame.
-pub fn Sender.next_start(edit self, earliest: Int) -> Int? {
-  var start = earliest
-  while @pauses.first() is some(pause) and pause.from <= start {
-    start = max(start, try pause.until)
+// Sends a frame that takes `duration` on the cable, and returns when its last bit arrives. Returns
+// none if it has to wait for a resume that the switch hasn't sent yet.
+pub fn Sender.send(edit self, ready: Int, duration: Int) -> Int? {
+  @next_start = max(@next_start, ready)
+  while @pauses.first() is some(pause) and pause.from <= @next_start {
+    @next_start = max(@next_start, try pause.until)
     @pauses.pop_front()
   }
 
-  start
+  @next_start += duration
+  @next_start
 }
