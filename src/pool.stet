@@ -9,7 +9,7 @@ type Cell {
 
 // Refers to a stored packet. All of its copies hold the same Chain. The last cell's link means
 // nothing, since `size` says where the chain ends.
-pub type Chain { first: u32, last: u32, size: u16 }
+pub type Chain { first: u32, last: u32, pub readonly size: u16 }
 
 // The free list is the `free` cells that are linked from `first_free`.
 pub type Pool { cells: List<Cell>, first_free: u32, pub readonly free: Cells }

@@ -1,0 +1,30 @@
+// What a replay measures.
+
+// Times are in picoseconds, and amounts of memory are in cells.
+pub data PortTotals {
+  // These are about the packets that arrive on the port.
+  received: Int = 0,
+  dropped: Int = 0,
+  pauses: Int = 0,
+  paused_time: Int = 0,
+  reserve: Int = 0,
+  peak_reserve: Int = 0,
+
+  // These are about the copies that are bound for it.
+  sent: Int = 0,
+  lost: Int = 0,
+  peak_queue: Int = 0,
+  worst_latency: Int = 0,  // from when the sender had a packet ready, until its last bit left
+}
+
+// How the pool was used. Waste is the unfilled part of each packet's last cell.
+pub data Usage {
+  peak_cells: Int = 0,
+  peak_wasted_bytes: Int = 0,
+
+  // These add up every packet that was admitted.
+  stored_bytes: Int = 0,
+  wasted_bytes: Int = 0,
+}
+
+pub data Outcome { ports: List<PortTotals>, usage: Usage }
