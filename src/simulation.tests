@@ -1,4 +1,6 @@
+import random
 import ./helpers { parse_trace }
+import ./model { ModelPacket, ModelPort, Scene, tick_ns }
 import ./units { microsecond }
 
 const one = Alpha { numerator: 1, denominator: 1 }
@@ -71,4 +73,121 @@ test "time can't overflow" {
     Settings { pool: 4096, cell: 256, queue_alpha: one, pause_alpha: one },
     traffic,
   ) fails Refusal.out_of_time
+}
+
+// Makes a small, crowded switch, in which ties are common and some senders obey too late.
+fn random_scene(seed: u64) -> Scene {
+  var rng = random.new(seed), packets = List<ModelPacket>(), ready = 0
+  ports = List.filled_by(rng.between(1, 5), _ => {
+    delay = rng.below(30)
+    reaction = if rng.chance(0.5) { rng.between(delay / 2, delay) } else { rng.below(200) }
+    ModelPort { slowness: 1 << rng.below(3), is_lossless: rng.chance(0.5), delay, reaction }
+  })
+
+  everyone = List.filled_by(ports.size, at => at)
+  for _ in 0..rng.below(80) {
+    targets = if rng.chance(0.5) { [0] } else { rng.sample(everyone, rng.between(1, ports.size)) }
+    packets.push(ModelPacket {
+      ready,
+      source: rng.below(ports.size),
+      targets,
+      bytes: 64 + 28 * rng.below(9),
+    })
+
+    if rng.chance(0.1) { ready += rng.below(100) }
+  }
+
+  var scene = Scene {
+    ports,
+    packets,
+    pool_cells: rng.below(50),
+    cell: rng.between(32, 160),
+    queue_eighths: 1 << rng.below(7),
+    pause_eighths: 1 << rng.below(7),
+  }
+
+  scene.pool_cells = max(1, scene.pool_cells + everyone.sum(at => scene.reserve(at)))
+  scene
+}
+
+fn inputs_of(scene: Scene) -> (Topology, Settings, Trace) {
+  var switch_text = "max-frame {model.max_frame}", trace_text = ""
+  for number, each in scene.ports {
+    switch_text.add("\nports {number} {8 / each.slowness}G")
+    if each.is_lossless {
+      switch_text.add(
+        " lossless delay={each.delay * tick_ns}ns reaction={each.reaction * tick_ns}ns"
+      )
+    }
+  }
+
+  for packet in scene.packets {
+    targets = packet.targets.map(target => "{target}").join(",")
+    trace_text.add("{packet.ready * tick_ns} {packet.source} {targets} {packet.bytes}\n")
+  }
+
+  settings = Settings {
+    pool: scene.pool_cells * scene.cell,
+    cell: scene.cell,
+    queue_alpha: Alpha { numerator: scene.queue_eighths, denominator: 8 },
+    pause_alpha: Alpha { numerator: scene.pause_eighths, denominator: 8 },
+  }
+
+  layout = topology.parse(switch_text)
+  traffic = parse_trace(layout, trace_text)
+  (layout, settings, traffic)
+}
+
+test "every total matches the plain model's" (seed: u64) {
+  scene = random_scene(seed)
+  (layout, settings, traffic) = inputs_of(scene)
+  expect replay(layout, settings, traffic) == scene.outcome()
+}
+
+test "the random scenes reach pauses, both kinds of drop, and full reserves" {
+  ports = List.filled_by(100, seed => random_scene(u64(seed)).outcome().ports).flat_map(all => all)
+  expect ports.count(totals => totals.pauses > 2) >= 10
+  expect ports.count(totals => totals.reserve == 0 and totals.dropped > 0) >= 10
+  expect ports.count(totals => totals.reserve > 0 and totals.dropped > 0) >= 3
+  expect ports.any(totals => totals.reserve > 0 and totals.peak_reserve == totals.reserve)
+}
+
+test "after every event, each cell is free or in one queued packet" (seed: u64) {
+  (layout, settings, traffic) = inputs_of(random_scene(seed))
+  var switch = Switch(layout, settings, traffic)
+  while switch.timers.earliest() is some(timer) {
+    switch.handle(timer, traffic)
+    chains = Set.of(switch.ports.flat_map(state => state.queue.map(each => each.chain))).keys()
+    occupied = chains.sum(chain => Int(chain.size))
+    expect switch.pool.is_sound(chains)
+    expect switch.pool.free + occupied == settings.pool_cells()
+    expect switch.budget.accounts.sum(each => each.shared_used + each.reserve_used) == occupied
+  }
+}
+
+type ShortDelay = Int where 0 <= it <= 3000
+
+// Unlike the model's scenes, these have speeds and sizes whose times don't come out even.
+test "senders that obey in time lose nothing" (
+  seed: u64,
+  megabits: u16,
+  delay_ns: ShortDelay,
+  cell: u8,
+  spare_cells: u8,
+) {
+  var rng = random.new(seed), trace_text = ""
+  cell_bytes = 32 + Int(cell)
+  sizes = [64, max(cell_bytes + 1, 64), 2 * cell_bytes + 1, 600]
+  usual = sizes[rng.below(4)]
+  for _ in 0..600 {
+    trace_text.add(
+      "0 {rng.below(2)} 2 {if rng.chance(0.9) { usual } else { sizes[rng.below(4)] }}\n"
+    )
+  }
+
+  speed = Int(megabits) + 1
+  link = Link { speed, delay: delay_ns * units.nanosecond, max_frame: 600 }
+  pool_bytes = (2 * headroom.cells_to_reserve(link, cell_bytes) + spare_cells) * cell_bytes
+  layout = "max-frame 600\nports 0-1 {speed}M lossless delay={delay_ns}ns\nports 2 100M"
+  expect run(layout, trace_text, pool_bytes, cell_bytes).ports[2].sent == 600
 }
