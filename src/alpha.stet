@@ -14,7 +14,7 @@ pub fn Alpha.allows(self, held: Cells, more: FrameCells, free: Cells) -> Bool {
   more <= free and (held + more) * @denominator <= @numerator * free
 }
 
-Alpha is Shown {
+pub Alpha is Shown {
   fn text(self) -> Text {
     if @denominator == 1 { "{@numerator}" } else { "{@numerator}/{@denominator}" }
   }

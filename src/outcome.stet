@@ -28,3 +28,8 @@ pub data Usage {
 }
 
 pub data Outcome { ports: List<PortTotals>, usage: Usage }
+
+pub fn Outcome.packets(self) -> Int { @ports.sum(totals => totals.received) }
+pub fn Outcome.drops(self) -> Int { @ports.sum(totals => totals.dropped) }
+pub fn Outcome.pauses(self) -> Int { @ports.sum(totals => totals.pauses) }
+pub fn Outcome.reserved_cells(self) -> Int { @ports.sum(totals => totals.reserve) }

@@ -216,7 +216,7 @@ fn Switch.finish(self, traffic: Trace) -> Outcome {
     panic("every cell is free once the traffic has left")
   }
 
-  ports = @ports.map(state => state.totals)
-  if ports.sum(totals => totals.received) != traffic.size() { panic("no sender stays paused") }
-  Outcome { ports, usage: @usage }
+  result = Outcome { ports: @ports.map(state => state.totals), usage: @usage }
+  if result.packets() != traffic.size() { panic("no sender stays paused") }
+  result
 }

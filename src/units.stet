@@ -36,10 +36,10 @@ pub fn wire_time(bytes: FrameBytes, speed: Megabits) -> Int {
   ((Int(bytes) + framing_bytes) * 8 * microsecond).ceil_div(speed)
 }
 
-// Reads a size such as 256, 64K or 1.5M, where K is 1,024 bytes.
-pub fn parse_bytes(text: Str) -> Int? {
-  parse_quantity(text, [("K", 1 << 10), ("M", 1 << 20), ("G", 1 << 30), ("", 1)])
-}
+const byte_units: [(Str, Int); 4] = [("G", 1 << 30), ("M", 1 << 20), ("K", 1 << 10), ("", 1)]
+
+// Reads a size such as 256, 64K or 1.5M.
+pub fn parse_bytes(text: Str) -> Int? { parse_quantity(text, byte_units) }
 
 // Reads a speed such as 100M or 2.5G.
 pub fn parse_speed(text: Str) -> Megabits? {
@@ -69,11 +69,17 @@ pub fn parse_quantity(text: Str, suffixes: [(Str, Int)]) -> Int? {
 
 // Writes a size in the largest unit that it reaches, to one decimal place unless it's whole.
 pub fn bytes_text(bytes: Int) -> Text {
-  for (suffix, worth) in [("G", 1 << 30), ("M", 1 << 20), ("K", 1 << 10)] {
+  for (suffix, worth) in byte_units {
     if bytes >= worth { return "{rounded(bytes, worth)}{suffix}" }
   }
 
-  "{bytes}"
+  "0"
+}
+
+// Writes a size with no rounding, so that two settings never look the same.
+pub fn exact_bytes_text(bytes: PoolBytes) -> Text {
+  (suffix, worth) = byte_units.first_where(unit => bytes % unit.1 == 0) else panic("1 divides it")
+  "{bytes / worth}{suffix}"
 }
 
 pub fn time_text(time: Int) -> Text {

@@ -26,3 +26,8 @@ test "quantities are written in a unit that suits them" {
   expect [0, 1023, 1024, 1536, 12 << 20].map(bytes_text) == ["0", "1023", "1K", "1.5K", "12M"]
   expect [0, 67_200, 2 * microsecond, 90 * second].map(time_text) == ["0", "67.2ns", "2us", "90s"]
 }
+
+test "an exact size reads back" (bytes: PoolBytes) {
+  expect parse_bytes(exact_bytes_text(bytes)) == bytes
+  expect exact_bytes_text(1536 << 10) == "1536K"
+}

@@ -1,0 +1,62 @@
+// The command line.
+import cli
+import ./alpha { Alpha }
+import ./simulation { Settings }
+import ./units { CellBytes, PoolBytes }
+
+// Replays traffic through a simulated switch with a shared packet buffer.
+pub type Command =
+  | replay(switch: cli.File, trace: cli.FileOrDash, Replay)  // show what happens at each port
+
+Command is cli.Cli
+
+pub data Replay {
+  pool: PoolSize = default_pool,             // the size of the packet memory
+  cell: CellSize = default_cell,             // the size of a cell
+  alpha: Alpha = default_alpha,              // a queue may hold this many times the free space
+  pause_alpha: Alpha = default_pause_alpha,  // the same for a lossless port, before it pauses
+}
+
+Replay is cli.Cli {
+  pool as "--pool BYTES",
+  cell as "--cell BYTES",
+  alpha as "--alpha RATIO",
+  pause_alpha as "--pause-alpha RATIO"
+}
+
+const default_pool = PoolSize { bytes: 4 << 20 }
+const default_cell = CellSize { bytes: 256 }
+const default_alpha = Alpha { numerator: 1, denominator: 1 }
+const default_pause_alpha = Alpha { numerator: 1, denominator: 8 }
+
+pub fn Replay.settings(self) -> Settings {
+  Settings { pool: @pool.bytes, cell: @cell.bytes, queue_alpha: @alpha, pause_alpha: @pause_alpha }
+}
+
+pub data PoolSize { bytes: PoolBytes }
+
+pub PoolSize is Shown {
+  fn text(self) -> Text { units.exact_bytes_text(@bytes) }
+}
+
+pub PoolSize is FromText {
+  misfit = "must be a size of up to 4G, such as 512K or 12M"
+
+  fn read(text: Str) -> PoolSize? {
+    PoolSize { bytes: try PoolBytes.of(try units.parse_bytes(text)) }
+  }
+}
+
+pub data CellSize { bytes: CellBytes }
+
+pub CellSize is Shown {
+  fn text(self) -> Text { "{@bytes}" }
+}
+
+pub CellSize is FromText {
+  misfit = "must be a size from 32 to 64K"
+
+  fn read(text: Str) -> CellSize? {
+    CellSize { bytes: try CellBytes.of(try units.parse_bytes(text)) }
+  }
+}

@@ -1,0 +1,87 @@
+// Lays out results for people to read.
+import unicode { Align }
+import ./outcome { Outcome, PortTotals, Usage }
+import ./simulation { Settings }
+import ./topology { Port, Topology }
+import ./units { bytes_text, exact_bytes_text, time_text }
+
+// Describes one replay: its totals, and then a row for each port that had traffic.
+pub fn details(layout: Topology, settings: Settings, result: Outcome) -> Text {
+  var rows: List<List<Text>> = [
+    [
+      "port", "received", "dropped", "pauses", "paused for", "reserve", "peak reserve",
+      "sent", "lost", "peak queue", "worst latency",
+    ],
+  ]
+
+  for at, totals in result.ports {
+    if totals.received + totals.sent + totals.lost > 0 {
+      rows.push(port_row(layout.ports[at], totals, settings.cell))
+    }
+  }
+
+  summary(settings, result) + "\n" + right_aligned(rows)
+}
+
+fn summary(settings: Settings, result: Outcome) -> Text {
+  cells = settings.pool_cells()
+  usage = result.usage
+  division = "{cells.with_commas()} cells of {settings.cell} bytes"
+  reserved = result.reserved_cells().with_commas()
+  peak = bytes_text(usage.peak_cells * settings.cell)
+  peak_waste = bytes_text(usage.peak_wasted_bytes)
+  """
+    pool     {exact_bytes_text(settings.pool)} in {division}, with {reserved} reserved
+    alpha    {settings.queue_alpha} for queues, {settings.pause_alpha} for pauses
+    packets  {result.packets().with_commas()}
+    drops    {result.drops().with_commas()} ({percent(result.drops(), result.packets())})
+    pauses   {result.pauses().with_commas()}
+    peak     {peak} occupied ({percent(usage.peak_cells, cells)})
+    waste    {waste_share(usage)} of the space that packets took, and up to {peak_waste} at once
+
+    """
+}
+
+fn port_row(config: Port, totals: PortTotals, cell: Int) -> List<Text> {
+  pausing: List<Text> = if config.lossless is none {
+    ["-", "-", "-", "-"]
+  } else {
+    [
+      totals.pauses.with_commas(),
+      time_text(totals.paused_time),
+      bytes_text(totals.reserve * cell),
+      bytes_text(totals.peak_reserve * cell),
+    ]
+  }
+
+  arriving: List<Text> = [
+    "{config.number}",
+    totals.received.with_commas(),
+    totals.dropped.with_commas(),
+  ]
+  leaving: List<Text> = [
+    totals.sent.with_commas(),
+    totals.lost.with_commas(),
+    bytes_text(totals.peak_queue * cell),
+    time_text(totals.worst_latency),
+  ]
+
+  arriving + pausing + leaving
+}
+
+fn right_aligned(rows: [List<Text>]) -> Text {
+  unicode.format_table(rows, List.filled(rows[0].size, Align.right))
+}
+
+fn waste_share(usage: Usage) -> Text {
+  percent(usage.wasted_bytes, usage.stored_bytes + usage.wasted_bytes)
+}
+
+// A few drops among millions of packets mustn't look like none.
+fn percent(part: Int, whole: Int) -> Text {
+  if part == 0 { return "0%" }
+  share = 100.0 * F64(part) / F64(whole)
+  if share < 0.01 { "<0.01%" } else { "{share.to_fixed(2)}%" }
+}
+
+expect [percent(0, 0), percent(1, 20_000), percent(1, 8)] == ["0%", "<0.01%", "12.50%"]
