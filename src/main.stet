@@ -3,6 +3,7 @@
 import cli
 import io
 import system
+import ./compare
 import ./mistake { Mistake }
 import ./options { Command }
 import ./report
@@ -55,6 +56,15 @@ fn run(command: Command) {
       }
 
       print(report.details(layout, chosen.settings(), result))
+    }
+    :compare(switch_file, trace_file, chosen) => {
+      layout = read_topology(switch_file)
+      comparison =
+        compare.compare(layout, chosen.grid().combinations(), read_trace(trace_file, layout))
+      print(report.ranking(comparison))
+      if comparison.ranked.is_empty() {
+        fail Failure { exit_code: cant_simulate, message: "none of the settings could be replayed" }
+      }
     }
   }
 }

@@ -42,6 +42,33 @@ test "replay reports the totals and each busy port" with scenarios {
   })
 }
 
+test "compare ranks the settings, and names those that can't run" with scenarios {
+  expected = """
+    6 packets, best settings first
+
+    pool  cell  alpha  pause alpha  drops  drop rate  pauses  waste  reserved  peak  worst latency
+      1M   256    1/8          1/8      0         0%       0  3.91%      2.8K  6.3K           70us
+      1M   256      1          1/8      0         0%       0  3.91%      2.8K  6.3K           70us
+      8K   256      1          1/8      1     16.67%       1  3.91%      2.8K    5K           60us
+      8K   256    1/8          1/8      4     66.67%       2  3.91%      2.8K  1.3K           30us
+
+    not run: pool 2K, cell 256: the lossless ports reserve 11 cells, and the pool has only 8
+
+    """
+  with_tool(() => {
+    expect run_command("compare switch trace --pool 2K,8K,1M --alpha 0.125,1")
+      == CommandResult { stdout: expected }
+  })
+}
+
+test "compare fails if no settings can run, or one is malformed" with scenarios {
+  with_tool(() => {
+    expect run_command("compare switch trace --pool 1K,2K").exit_code == 1
+    expect run_command("compare switch trace --cell 64,")
+      == refused(2, "--cell must be a size from 32 to 64K (see --help)")
+  })
+}
+
 test "an empty trace has nothing to report" with scenarios {
   with_tool(() => {
     expect run_command("replay switch -").stdout.contains("drops    0 (0%)\n")

@@ -32,4 +32,9 @@ pub data Outcome { ports: List<PortTotals>, usage: Usage }
 pub fn Outcome.packets(self) -> Int { @ports.sum(totals => totals.received) }
 pub fn Outcome.drops(self) -> Int { @ports.sum(totals => totals.dropped) }
 pub fn Outcome.pauses(self) -> Int { @ports.sum(totals => totals.pauses) }
+
+pub fn Outcome.worst_latency(self) -> Int {
+  @ports.map(totals => totals.worst_latency).max() else 0
+}
+
 pub fn Outcome.reserved_cells(self) -> Int { @ports.sum(totals => totals.reserve) }

@@ -1,5 +1,6 @@
 // Lays out results for people to read.
 import unicode { Align }
+import ./compare { Comparison }
 import ./outcome { Outcome, PortTotals, Usage }
 import ./simulation { Settings }
 import ./topology { Port, Topology }
@@ -7,13 +8,7 @@ import ./units { bytes_text, exact_bytes_text, time_text }
 
 // Describes one replay: its totals, and then a row for each port that had traffic.
 pub fn details(layout: Topology, settings: Settings, result: Outcome) -> Text {
-  var rows: List<List<Text>> = [
-    [
-      "port", "received", "dropped", "pauses", "paused for", "reserve", "peak reserve",
-      "sent", "lost", "peak queue", "worst latency",
-    ],
-  ]
-
+  var rows: List<List<Text>> = [port_columns]
   for at, totals in result.ports {
     if totals.received + totals.sent + totals.lost > 0 {
       rows.push(port_row(layout.ports[at], totals, settings.cell))
@@ -42,6 +37,11 @@ fn summary(settings: Settings, result: Outcome) -> Text {
     """
 }
 
+const port_columns: List<Text> = [
+  "port", "received", "dropped", "pauses", "paused for", "reserve", "peak reserve", "sent", "lost",
+  "peak queue", "worst latency",
+]
+
 fn port_row(config: Port, totals: PortTotals, cell: Int) -> List<Text> {
   pausing: List<Text> = if config.lossless is none {
     ["-", "-", "-", "-"]
@@ -67,6 +67,47 @@ fn port_row(config: Port, totals: PortTotals, cell: Int) -> List<Text> {
   ]
 
   arriving + pausing + leaving
+}
+
+// Lists the settings that could be replayed, best first, and then why any others couldn't.
+pub fn ranking(comparison: Comparison) -> Text {
+  var sections = List<Text>()
+  if comparison.ranked.first() is some((_, best)) {
+    var rows: List<List<Text>> = [ranking_columns]
+    for (settings, result) in comparison.ranked { rows.push(ranking_row(settings, result)) }
+    sections.push("{best.packets().with_noun("packet", "packets")}, best settings first\n")
+    sections.push(right_aligned(rows))
+  }
+
+  // Alphas don't affect the reserves, so many settings are refused in the same words.
+  var reasons = Set<Text>()
+  for (settings, reason) in comparison.refused {
+    reasons.add("not run: pool {exact_bytes_text(settings.pool)}, cell {settings.cell}: {reason}\n")
+  }
+
+  if not reasons.is_empty() { sections.push(reasons.keys().join("")) }
+  sections.join("\n")
+}
+
+const ranking_columns: List<Text> = [
+  "pool", "cell", "alpha", "pause alpha", "drops", "drop rate", "pauses", "waste", "reserved",
+  "peak", "worst latency",
+]
+
+fn ranking_row(settings: Settings, result: Outcome) -> List<Text> {
+  [
+    exact_bytes_text(settings.pool),
+    "{settings.cell}",
+    "{settings.queue_alpha}",
+    "{settings.pause_alpha}",
+    result.drops().with_commas(),
+    percent(result.drops(), result.packets()),
+    result.pauses().with_commas(),
+    waste_share(result.usage),
+    bytes_text(result.reserved_cells() * settings.cell),
+    bytes_text(result.usage.peak_cells * settings.cell),
+    time_text(result.worst_latency()),
+  ]
 }
 
 fn right_aligned(rows: [List<Text>]) -> Text {

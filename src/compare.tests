@@ -1,0 +1,44 @@
+import ./helpers { parse_trace }
+
+const alphas: List<Alpha> = [
+  Alpha { numerator: 1, denominator: 8 },
+  Alpha { numerator: 2, denominator: 1 },
+]
+
+test "settings that run side by side get the results that they get alone, best first" {
+  layout = topology.parse("ports 1-3 1G\nports 4 1G lossless delay=1us")
+  traffic = parse_trace(layout, "0 2 1 1230\n0 3 1-2 300\n0 4 1 700\n".repeat(50))
+  grid = Grid {
+    pools: [1024, 16_384, 1 << 20],
+    cells: [64, 256],
+    queue_alphas: alphas,
+    pause_alphas: alphas,
+  }
+
+  candidates = grid.combinations()
+  expect Set.of(candidates).size == 24
+
+  comparison = compare(layout, candidates, traffic)
+  expect comparison.ranked.size == 16 and comparison.refused.size == 8
+  expect comparison.refused.all(((settings, _)) => settings.pool == 1024)
+  for (settings, result) in comparison.ranked {
+    expect result == simulation.replay(layout, settings, traffic)
+  }
+
+  scores = comparison.ranked.map(((_, result)) => (result.drops(), result.pauses()))
+  expect scores.is_sorted() and scores[0] == (0, 0) and scores[15].0 > 0
+}
+
+test "with nothing lost, the smaller pool wins, and then the smaller waste" {
+  layout = topology.parse("ports 1-2 1G")
+  grid = Grid {
+    pools: [8192, 4096],
+    cells: [256, 64],
+    queue_alphas: [alphas[1]],
+    pause_alphas: [alphas[1]],
+  }
+
+  ranked = compare(layout, grid.combinations(), parse_trace(layout, "0 1 2 64")).ranked
+  expect ranked.map(((settings, _)) => (settings.pool, settings.cell))
+    == [(4096, 64), (4096, 256), (8192, 64), (8192, 256)]
+}
