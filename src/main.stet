@@ -3,11 +3,12 @@
 import cli
 import io
 import system
-import ./compare
+import ./compare { Grid }
+import ./incast
 import ./mistake { Mistake }
-import ./options { Command }
+import ./options { Command, Incast }
 import ./report
-import ./simulation
+import ./simulation { Settings }
 import ./topology { Topology }
 import ./trace { Trace }
 
@@ -40,32 +41,46 @@ fn read_trace(file: cli.FileOrDash, layout: Topology) -> Trace {
   }
 }
 
-fn print(text: [u8]) {
-  io.with_stdout(add => add(text)) catch e {
+fn print_pieces(write: fn(fn([u8]) fails io.Error) fails io.Error) {
+  io.with_stdout(write) catch e {
     fail Failure { exit_code: output_lost, message: "the output is incomplete: {e}" }
   }
 }
 
+fn print(text: Str) { print_pieces(add => add(text)) }
+
+fn run_replay(layout: Topology, trace_file: cli.FileOrDash, settings: Settings) {
+  traffic = read_trace(trace_file, layout)
+  result = simulation.replay(layout, settings, traffic) catch refusal {
+    fail Failure { exit_code: cant_simulate, message: "{refusal}" }
+  }
+
+  print(report.details(layout, settings, result))
+}
+
+fn run_compare(layout: Topology, trace_file: cli.FileOrDash, grid: Grid) {
+  comparison = compare.compare(layout, grid.combinations(), read_trace(trace_file, layout))
+  print(report.ranking(comparison))
+  if comparison.ranked.is_empty() {
+    fail Failure { exit_code: cant_simulate, message: "none of the settings could be replayed" }
+  }
+}
+
+fn run_incast(layout: Topology, chosen: Incast) {
+  workload = chosen.workload(layout.ports.size) else {
+    message = "there must be at least one server, and a port for each and for their client"
+    fail Failure { exit_code: bad_input, message }
+  }
+
+  print_pieces(add => incast.generate(layout, workload, add))
+}
+
 fn run(command: Command) {
   match command {
-    :replay(switch_file, trace_file, chosen) => {
-      layout = read_topology(switch_file)
-      traffic = read_trace(trace_file, layout)
-      result = simulation.replay(layout, chosen.settings(), traffic) catch refusal {
-        fail Failure { exit_code: cant_simulate, message: "{refusal}" }
-      }
-
-      print(report.details(layout, chosen.settings(), result))
-    }
-    :compare(switch_file, trace_file, chosen) => {
-      layout = read_topology(switch_file)
-      comparison =
-        compare.compare(layout, chosen.grid().combinations(), read_trace(trace_file, layout))
-      print(report.ranking(comparison))
-      if comparison.ranked.is_empty() {
-        fail Failure { exit_code: cant_simulate, message: "none of the settings could be replayed" }
-      }
-    }
+    :replay(switch, traffic, chosen) =>
+      run_replay(read_topology(switch), traffic, chosen.settings())
+    :compare(switch, traffic, chosen) => run_compare(read_topology(switch), traffic, chosen.grid())
+    :incast(switch, chosen) => run_incast(read_topology(switch), chosen)
   }
 }
 

@@ -69,6 +69,15 @@ test "compare fails if no settings can run, or one is malformed" with scenarios 
   })
 }
 
+test "incast makes a trace that replay accepts" with scenarios {
+  with_tool(() => {
+    made = run_command("incast switch --packets 200 --servers 3 --answer 4K --period 250us")
+    expect run_command("replay switch -", input: made.stdout).stdout.contains("packets  200\n")
+    expect run_command("incast switch --servers {each(0, 5)}")
+      == refused(2, "there must be at least one server, and a port for each and for their client")
+  })
+}
+
 test "an empty trace has nothing to report" with scenarios {
   with_tool(() => {
     expect run_command("replay switch -").stdout.contains("drops    0 (0%)\n")

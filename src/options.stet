@@ -2,18 +2,20 @@
 import cli
 import ./alpha { Alpha }
 import ./compare { Grid }
+import ./incast { Interval, PacketCount, Workload }
 import ./simulation { Settings }
 import ./units { CellBytes, PoolBytes }
 
 // Replays traffic through a simulated switch with a shared packet buffer.
 pub type Command =
-  | replay(switch: cli.File, trace: cli.FileOrDash, Replay)    // show what happens at each port
+  | replay(switch: cli.File, trace: cli.FileOrDash, Replay)  // show what happens at each port
   | compare(switch: cli.File, trace: cli.FileOrDash, Compare)  // rank every combination of settings
+  | incast(switch: cli.File, Incast)  // print a trace in which many servers answer at once
 
 Command is cli.Cli
 
 pub data Replay {
-  pool: PoolSize = default_pool,             // the size of the packet memory
+  pool: ByteSize = default_pool,             // the size of the packet memory
   cell: CellSize = default_cell,             // the size of a cell
   alpha: Alpha = default_alpha,              // a queue may hold this many times the free space
   pause_alpha: Alpha = default_pause_alpha,  // the same for a lossless port, before it pauses
@@ -27,7 +29,7 @@ Replay is cli.Cli {
 }
 
 pub data Compare {
-  pool: Choices<PoolSize> = Choices { values: [default_pool] },  // sizes of the packet memory
+  pool: Choices<ByteSize> = Choices { values: [default_pool] },  // sizes of the packet memory
   cell: Choices<CellSize> = Choices { values: [default_cell] },  // sizes of a cell
   alpha: Choices<Alpha> = Choices { values: [default_alpha] },  // limits for queues
   pause_alpha: Choices<Alpha> = Choices { values: [default_pause_alpha] },  // limits before a pause
@@ -40,7 +42,18 @@ Compare is cli.Cli {
   pause_alpha as "--pause-alpha RATIO,..."
 }
 
-const default_pool = PoolSize { bytes: 4 << 20 }
+pub data Incast {
+  packets: PacketCount = 1_000_000,  // how many packets to make
+  servers: Int?,  // how many answer each request (all other ports by default)
+  answer: ByteSize = ByteSize { bytes: 32 << 10 },  // the average size of an answer
+  period: Interval = 1ms,  // the time between requests
+  spread: Interval = 10us,  // answers begin within this time of their request
+  seed: u64 = 1,  // the same seed gives the same trace
+}
+
+Incast is cli.Cli { answer as "--answer BYTES" }
+
+const default_pool = ByteSize { bytes: 4 << 20 }
 const default_cell = CellSize { bytes: 256 }
 const default_alpha = Alpha { numerator: 1, denominator: 1 }
 const default_pause_alpha = Alpha { numerator: 1, denominator: 8 }
@@ -55,6 +68,20 @@ pub fn Compare.grid(self) -> Grid {
     cells: @cell.values.map(size => size.bytes),
     queue_alphas: @alpha.values,
     pause_alphas: @pause_alpha.values,
+  }
+}
+
+// Returns none unless there are servers, and the switch has ports for them and a client.
+pub fn Incast.workload(self, port_count: Int) -> Workload? {
+  servers = @servers else (port_count - 1)
+  if not 1 <= servers < port_count { return none }
+  Workload {
+    packets: @packets,
+    servers,
+    answer: @answer.bytes,
+    period: @period,
+    spread: @spread,
+    seed: @seed,
   }
 }
 
@@ -75,17 +102,17 @@ pub Choices<T: FromText> is FromText {
   }
 }
 
-pub data PoolSize { bytes: PoolBytes }
+pub data ByteSize { bytes: PoolBytes }
 
-pub PoolSize is Shown {
+pub ByteSize is Shown {
   fn text(self) -> Text { units.exact_bytes_text(@bytes) }
 }
 
-pub PoolSize is FromText {
+pub ByteSize is FromText {
   misfit = "must be a size of up to 4G, such as 512K or 12M"
 
-  fn read(text: Str) -> PoolSize? {
-    PoolSize { bytes: try PoolBytes.of(try units.parse_bytes(text)) }
+  fn read(text: Str) -> ByteSize? {
+    ByteSize { bytes: try PoolBytes.of(try units.parse_bytes(text)) }
   }
 }
 
