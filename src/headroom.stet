@@ -14,11 +14,68 @@ pub fn cells_to_reserve(link: Link, cell: CellBytes) -> Int {
 // Counting bytes isn't enough, since the smallest frames, or those that just spill into another
 // cell, take far more room than their size. So this tries a stream of each size.
 fn cells_within_delay(link: Link, cell: CellBytes) -> Int {
+  claim result >= 0 and covers(result, link, cell, link.max_frame + 1)
+
   var most = 0
   for size in min_frame_bytes..Int(link.max_frame) + 1 {
+    invariant most >= 0 and covers(most, link, cell, size)
+
     bytes = FrameBytes(size)
     most = max(most, link.delay * cells_for(bytes, cell) / wire_time(bytes, link.speed))
   }
 
   most
+}
+
+// Whatever their sizes, the frames that a sender can deliver while it obeys a pause in time fit in
+// the reserve.
+pub proof fn reserve_is_enough(
+  link: Link,
+  cell: CellBytes,
+  first: FrameBytes,
+  between: [FrameBytes],
+  last: FrameBytes,
+) {
+  require first <= link.max_frame, last <= link.max_frame
+  require every bytes in between { bytes <= link.max_frame }
+  require total_time(between, link) <= link.delay
+  claim cells_for(first, cell) + total_cells(between, cell) + cells_for(last, cell)
+    <= cells_to_reserve(link, cell)
+
+  most = cells_within_delay(link, cell)
+  no_mix_is_denser(most, link, cell, between)
+  prove (most + 1) * total_time(between, link) <= (most + 1) * link.delay
+  prove total_cells(between, cell) <= most
+}
+
+spec fn total_cells(frames: [FrameBytes], cell: CellBytes) -> Int {
+  frames.sum(bytes => cells_for(bytes, cell))
+}
+
+spec fn total_time(frames: [FrameBytes], link: Link) -> Int {
+  frames.sum(bytes => wire_time(bytes, link.speed))
+}
+
+// No stream of one size, below `end`, brings `most + 1` cells in the delay.
+spec fn covers(most: Int, link: Link, cell: CellBytes, end: Int) -> Bool {
+  every bytes: FrameBytes {
+    if bytes < end {
+      link.delay * cells_for(bytes, cell) < (most + 1) * wire_time(bytes, link.speed)
+    }
+  }
+}
+
+proof fn no_mix_is_denser(most: Int, link: Link, cell: CellBytes, frames: [FrameBytes]) {
+  require covers(most, link, cell, link.max_frame + 1)
+  require every bytes in frames { bytes <= link.max_frame }
+  claim link.delay * total_cells(frames, cell) + frames.size
+    <= (most + 1) * total_time(frames, link)
+
+  if frames.last() is some(bytes) {
+    before = frames[..frames.size - 1]
+    no_mix_is_denser(most, link, cell, before)
+    prove total_cells(frames, cell) == total_cells(before, cell) + cells_for(bytes, cell)
+    prove total_time(frames, link) == total_time(before, link) + wire_time(bytes, link.speed)
+    prove link.delay * cells_for(bytes, cell) < (most + 1) * wire_time(bytes, link.speed)
+  }
 }

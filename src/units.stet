@@ -32,6 +32,7 @@ pub fn cells_for(bytes: FrameBytes, cell: CellBytes) -> FrameCells {
 // Returns how long a frame keeps a link busy, rounded up to a picosecond.
 pub fn wire_time(bytes: FrameBytes, speed: Megabits) -> Int {
   claim 0 < result < second
+  claim (result - 1) * speed < (bytes + 20) * 8_000_000 <= result * speed
 
   ((Int(bytes) + framing_bytes) * 8 * microsecond).ceil_div(speed)
 }
