@@ -114,11 +114,7 @@ pub fn Budget.admit_lossless(edit self, source: u16, targets: [u16], size: Frame
 fn lengthen(edit queued: [Cells], targets: [u16], size: FrameCells) {
   claim is_lengthened(old queued, queued, targets, size)
 
-  for at, target in targets {
-    invariant is_lengthened(old queued, queued, targets[..at], size)
-
-    queued[target] += size
-  }
+  for target in targets { queued[target] += size }
 }
 
 // Records that one copy of a packet has left its queue.

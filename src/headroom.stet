@@ -45,7 +45,6 @@ pub proof fn reserve_is_enough(
   most = cells_within_delay(link, cell)
   no_mix_is_denser(most, link, cell, between)
   prove (most + 1) * total_time(between, link) <= (most + 1) * link.delay
-  prove total_cells(between, cell) <= most
 }
 
 spec fn total_cells(frames: [FrameBytes], cell: CellBytes) -> Int {
@@ -74,8 +73,5 @@ proof fn no_mix_is_denser(most: Int, link: Link, cell: CellBytes, frames: [Frame
   if frames.last() is some(bytes) {
     before = frames[..frames.size - 1]
     no_mix_is_denser(most, link, cell, before)
-    prove total_cells(frames, cell) == total_cells(before, cell) + cells_for(bytes, cell)
-    prove total_time(frames, link) == total_time(before, link) + wire_time(bytes, link.speed)
-    prove link.delay * cells_for(bytes, cell) < (most + 1) * wire_time(bytes, link.speed)
   }
 }
