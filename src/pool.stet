@@ -22,7 +22,8 @@ pub fn Pool.new(size: Cells) -> Pool {
 // Stores a packet once, however many copies of it will be sent.
 pub fn Pool.store(edit self, size: FrameCells, copies: u32) -> Chain {
   require size <= @free, copies > 0
-  claim @free == old @free - size
+  claim @free == old @free - size and result.size == size
+  claim @cells[result.first].copies == copies
 
   // The front of the free list is already linked, so it only has to be cut off.
   first = @first_free
@@ -36,6 +37,8 @@ pub fn Pool.store(edit self, size: FrameCells, copies: u32) -> Chain {
 
 // Lets go of one copy. If that was the last, frees the packet's cells and returns true.
 pub fn Pool.release(edit self, chain: Chain) -> Bool {
+  claim @cells[chain.first].copies == old @cells[chain.first].copies - 1
+  claim result == (@cells[chain.first].copies == 0)
   claim @free == old @free + if result { chain.size } else { 0 }
 
   @cells[chain.first].copies -= 1
