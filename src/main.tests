@@ -27,7 +27,7 @@ test "replay reports the totals and each busy port" with scenarios {
     drops    1 (16.67%)
     pauses   1
     peak     5K occupied (62.50%)
-    waste    3.91% of the space that packets took, and up to 200 at once
+    waste    3.91% of the space that packets took, up to 200 bytes at once
 
     port  received  dropped  pauses  paused for  reserve  peak reserve  sent  lost  peak queue  worst latency
        1         0        0       -           -        -             -     5     1          5K           60us

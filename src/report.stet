@@ -32,7 +32,7 @@ fn summary(settings: Settings, result: Outcome) -> Text {
     drops    {result.drops().with_commas()} ({percent(result.drops(), result.packets())})
     pauses   {result.pauses().with_commas()}
     peak     {peak} occupied ({percent(usage.peak_cells, cells)})
-    waste    {waste_share(usage)} of the space that packets took, and up to {peak_waste} at once
+    waste    {waste_share(usage)} of the space that packets took, up to {peak_waste} bytes at once
 
     """
 }
