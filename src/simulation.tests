@@ -1,6 +1,8 @@
 import random
 import ./helpers { parse_trace }
 import ./model { ModelPacket, ModelPort, Scene, tick_ns }
+import ./plain
+import ./samples { Sample, any_sample }
 import ./units { microsecond }
 
 const one = Alpha { numerator: 1, denominator: 1 }
@@ -150,6 +152,13 @@ test "the random scenes reach pauses, both kinds of drop, and full reserves" {
   expect ports.count(totals => totals.reserve == 0 and totals.dropped > 0) >= 10
   expect ports.count(totals => totals.reserve > 0 and totals.dropped > 0) >= 3
   expect ports.any(totals => totals.reserve > 0 and totals.peak_reserve == totals.reserve)
+}
+
+test "every total matches the plain replay's" (seed: u64) {
+  var rng = random.new(seed)
+  Sample { layout, text, settings } = any_sample(edit rng)
+  expect replay(layout, settings, parse_trace(layout, text))
+    == plain.replay(layout, settings, plain.parse(layout, text))
 }
 
 test "after every event, each cell is free or in one queued packet" (seed: u64) {

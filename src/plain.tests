@@ -1,0 +1,216 @@
+// The plain reader and the plain replay, which the fast ones are tested against. They take one line
+// and one event at a time. Cells are only counted here, since their links don't affect any result.
+import ./budget { Budget, Limits }
+import ./headroom { Link }
+import ./mistake { Mistake }
+import ./outcome { Outcome, PortTotals, Usage }
+import ./sender { Sender }
+import ./simulation { Refusal, Settings }
+import ./timers { Timers }
+import ./topology { Port, Topology }
+import ./units { Cells, FrameBytes, cells_for, wire_time }
+
+// `ready` is in nanoseconds, as the file has it.
+pub data PlainPacket { ready: Int, targets: List<u16>, bytes: FrameBytes }
+
+// Returns each port's packets, in the order that they're sent.
+pub fn parse(layout: Topology, text: [u8]) -> List<List<PlainPacket>> {
+  var by_source = layout.ports.map(_ => List<PlainPacket>())
+  for index, line in text.split('\n').list() {
+    read_line(layout, line.cut('#').0, edit by_source) catch e { fail e.at_line(index + 1) }
+  }
+
+  for edit packets in by_source { packets.sort_by(packet => packet.ready) }
+  times = by_source.flat_map(packets => packets.map(packet => packet.ready))
+  if (times.max() else 0) - (times.min() else 0) > 30 * 24 * 3600 * 1_000_000_000 {
+    fail Mistake("it spans more than 30 days")
+  }
+
+  by_source
+}
+
+fn read_line(layout: Topology, line: [u8], edit by_source: [List<PlainPacket>]) {
+  words = line.words().list()
+  if words.is_empty() { return }
+  [time, from, to, size] = words else fail Mistake("expected TIME FROM TO BYTES")
+  ready = time.parse_digits(10) else fail Mistake("the time must be a whole number of nanoseconds")
+  source =
+    position(layout, from.parse_digits(10) else fail Mistake("FROM must be one port's number"))
+
+  targets: List<u16> = if to.parse_digits(10) is some(number) {
+    [position(layout, number)]
+  } else {
+    topology.parse_numbers(to).map(number => position(layout, number))
+  }
+
+  bytes = size.parse_digits(10) else 0
+  if not 1 <= bytes <= layout.max_frame {
+    fail Mistake(
+      "the size must be from 1 to {layout.max_frame} bytes, which is the switch's max-frame"
+    )
+  }
+
+  by_source[source].push(PlainPacket { ready, targets, bytes: FrameBytes(max(bytes, 64)) })
+}
+
+fn position(layout: Topology, number: Int) -> u16 {
+  u16(
+    layout.ports.find_where(each => each.number == number)
+      else fail Mistake("the switch has no port {number}")
+  )
+}
+
+data Stored { ready: Int, source: u16, bytes: FrameBytes, copies: Int }
+
+type PortState {
+  config: Port,
+  packets: List<PlainPacket>,
+  sender: Sender,
+  is_held: Bool = false,  // The sender's next packet is waiting for a resume.
+  paused_at: Int = 0,
+  queue: Deque<Int> = Deque(),  // These are positions in `stored`. The first is being sent.
+  totals: PortTotals,           // Its `received` is also the position of the sender's next packet.
+}
+
+// Port n's departures use timer n, and the timers for arrivals come after all of those.
+type Switch {
+  settings: Settings,
+  start: Int,
+  budget: Budget,
+  timers: Timers,
+  ports: List<PortState>,
+  stored: List<Stored> = [],
+  cells_now: Int = 0,
+  wasted_now: Int = 0,
+  usage: Usage = Usage {},
+}
+
+pub fn replay(layout: Topology, settings: Settings, by_source: [List<PlainPacket>]) -> Outcome {
+  reserves = layout.ports.map(config => {
+    lossless = config.lossless else return 0
+    link = Link { speed: config.speed, delay: lossless.delay, max_frame: layout.max_frame }
+    headroom.cells_to_reserve(link, settings.cell)
+  })
+
+  (reserved, pool_cells) = (reserves.sum(), settings.pool / settings.cell)
+  if reserved > pool_cells { fail Refusal.pool_too_small(reserved, pool_cells) }
+
+  limits = Limits {
+    queue_alpha: settings.queue_alpha,
+    pause_alpha: settings.pause_alpha,
+    max_frame: cells_for(layout.max_frame, settings.cell),
+  }
+
+  var switch = Switch {
+    settings,
+    start: by_source.filter_map(packets => packets.first()?.ready).min() else 0,
+    budget: Budget(pool_cells - reserved, reserves.map(cells => Cells(cells)), limits),
+    timers: Timers(2 * layout.ports.size),
+    ports: List.filled_by(layout.ports.size, at => PortState {
+      config: layout.ports[at],
+      packets: by_source[at],
+      sender: Sender(layout.ports[at].lossless?.reaction else 0),
+      totals: PortTotals { reserve: reserves[at] },
+    }),
+  }
+
+  for source in 0..layout.ports.size { switch.schedule_arrival(u16(source)) }
+  while switch.timers.earliest() is some(timer) {
+    if timer.time > 100 * 24 * 3600 * units.second { fail Refusal.out_of_time }
+    if timer.id < layout.ports.size {
+      switch.depart(u16(timer.id), timer.time)
+    } else {
+      switch.arrive(u16(timer.id - layout.ports.size), timer.time)
+    }
+  }
+
+  Outcome { ports: switch.ports.map(state => state.totals), usage: switch.usage }
+}
+
+fn Switch.schedule_arrival(edit self, source: u16) {
+  timer = @ports.size + source
+  edit input = @ports[source]
+  packet = input.packets.get(input.totals.received) else return @timers.clear(timer)
+  ready = (packet.ready - @start) * units.nanosecond
+  arrival = input.sender.send(ready, wire_time(packet.bytes, input.config.speed))
+  input.is_held = arrival is none
+  if arrival is some(time) { @timers.set(timer, time) } else { @timers.clear(timer) }
+}
+
+fn Switch.arrive(edit self, source: u16, now: Int) {
+  packet = copy @ports[source].packets[@ports[source].totals.received]
+  @ports[source].totals.received += 1
+  size = cells_for(packet.bytes, @settings.cell)
+  verdict = if @ports[source].config.lossless is none {
+    @budget.admit_lossy(source, packet.targets, size)
+  } else {
+    @budget.admit_lossless(source, packet.targets, size)
+  }
+
+  if verdict is :dropped {
+    @ports[source].totals.dropped += 1
+    for target in packet.targets { @ports[target].totals.lost += 1 }
+  } else {
+    @store(packet, size, source, now)
+  }
+
+  if verdict is :admitted_with_pause {
+    edit input = @ports[source]
+    input.sender.pause(now)
+    input.paused_at = now
+    input.totals.pauses += 1
+  }
+
+  @schedule_arrival(source)
+}
+
+fn Switch.store(edit self, packet: PlainPacket, size: Int, source: u16, now: Int) {
+  for target in packet.targets {
+    edit output = @ports[target]
+    output.queue.push_back(@stored.size)
+    output.totals.peak_queue = max(output.totals.peak_queue, @budget.queued[target])
+    if output.queue.size == 1 {
+      @timers.set(target, now + wire_time(packet.bytes, output.config.speed))
+    }
+  }
+
+  ready = (packet.ready - @start) * units.nanosecond
+  @stored.push(Stored { ready, source, bytes: packet.bytes, copies: packet.targets.size })
+  edit totals = @ports[source].totals
+  totals.peak_reserve = max(totals.peak_reserve, @budget.accounts[source].reserve_used)
+
+  wasted = size * @settings.cell - packet.bytes
+  @cells_now += size
+  @wasted_now += wasted
+  @usage.stored_bytes += packet.bytes
+  @usage.wasted_bytes += wasted
+  @usage.peak_wasted_bytes = max(@usage.peak_wasted_bytes, @wasted_now)
+  @usage.peak_cells = max(@usage.peak_cells, @cells_now)
+}
+
+fn Switch.depart(edit self, target: u16, now: Int) {
+  edit output = @ports[target]
+  id = output.queue.pop_front() else panic("an empty queue has no timer")
+  @stored[id].copies -= 1
+  sent = @stored[id]
+  output.totals.sent += 1
+  output.totals.worst_latency = max(output.totals.worst_latency, now - sent.ready)
+  if output.queue.first() is some(next) {
+    @timers.set(target, now + wire_time(@stored[next].bytes, output.config.speed))
+  } else {
+    @timers.clear(target)
+  }
+
+  size = cells_for(sent.bytes, @settings.cell)
+  @budget.dequeue(target, size)
+  if sent.copies > 0 { return }
+
+  @cells_now -= size
+  @wasted_now -= size * @settings.cell - sent.bytes
+  if @budget.refund(sent.source, size) {
+    edit input = @ports[sent.source]
+    input.sender.resume(now)
+    input.totals.paused_time += now - input.paused_at
+    if input.is_held { @schedule_arrival(sent.source) }
+  }
+}

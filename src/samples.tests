@@ -1,0 +1,77 @@
+// Makes up switches, settings and traffic, for comparing the fast code with the plain code.
+import random { Rng }
+import ./alpha { Alpha }
+import ./headroom { Link }
+import ./simulation { Settings }
+import ./topology { Topology }
+
+pub data Sample { layout: Topology, text: Text, settings: Settings }
+
+fn pick<T: Copy>(edit rng: Rng, choices: [T]) -> T { choices[rng.below(choices.size)] }
+
+pub fn any_alpha(edit rng: Rng) -> Alpha {
+  Alpha { numerator: pick(edit rng, [1, 1, 3, 8]), denominator: pick(edit rng, [1, 2, 8]) }
+}
+
+// Has a few ports, or now and then more than 64. Some speeds make ties, and some uneven times.
+fn any_layout(edit rng: Rng) -> Topology {
+  var text = "max-frame {pick(edit rng, [100, 300, 1518])}", number = 0
+  for _ in 0..rng.between(1, 4) {
+    count = if rng.chance(0.1) { rng.between(30, 70) } else { rng.between(1, 3) }
+    speed = pick(edit rng, ["10G", "10G", "25G", "1G", "777M"])
+    text.add("\nports {number}-{number + count - 1} {speed}")
+    number += count + pick(edit rng, [0, 0, 1, 995])
+    if rng.chance(0.5) {
+      delay = pick(edit rng, [0, 100, 672, 2000])
+      reaction = pick(edit rng, [delay, delay, delay / 2, 3 * delay + 500])
+      text.add(" lossless delay={delay}ns reaction={reaction}ns")
+    }
+  }
+
+  topology.parse(text) catch e { panic("{e}") }
+}
+
+// Has bursts, lulls, repeated lines, a busy port that moves, and sometimes lines out of order.
+fn any_traffic(edit rng: Rng, layout: Topology, lines: Int) -> Text {
+  numbers = layout.ports.map(each => Int(each.number))
+  (gap, jitter) = (pick(edit rng, [1, 50, 400, 3000]), pick(edit rng, [1, 1, 300, 100_000]))
+  var text = "", busy = numbers[0], time = pick(edit rng, [0, 99_990_000, 1 << 60])
+  for _ in 0..lines {
+    time += rng.below(gap)
+    if rng.chance(0.02) { time += pick(edit rng, [20_000, 1_000_000, 1 << 40]) }
+    if rng.chance(0.03) { busy = pick(edit rng, numbers) }
+    targets: List<Int> = if rng.chance(0.1) {
+      rng.sample(numbers, rng.between(1, min(numbers.size, 6)))
+    } else {
+      [if rng.chance(0.5) { busy } else { pick(edit rng, numbers) }]
+    }
+
+    most = Int(layout.max_frame)
+    bytes = pick(edit rng, [64, most, rng.between(1, most)])
+    to = targets.map(target => "{target}").join(",")
+    line = "{time + rng.below(jitter)} {pick(edit rng, numbers)} {to} {bytes}\n"
+    text.add(line.repeat(if rng.chance(0.1) { rng.between(2, 20) } else { 1 }))
+  }
+
+  text
+}
+
+pub fn any_sample(edit rng: Rng) -> Sample {
+  layout = any_layout(edit rng)
+  cell = pick(edit rng, [32, 100, 256, 2000])
+  reserved = layout.ports.sum(config => {
+    lossless = config.lossless else return 0
+    link = Link { speed: config.speed, delay: lossless.delay, max_frame: layout.max_frame }
+    headroom.cells_to_reserve(link, cell)
+  })
+
+  frames = pick(edit rng, [0, 2, 10, 40, 1000])
+  settings = Settings {
+    pool: max(reserved * cell + rng.between(frames, 2 * frames) * layout.max_frame, 1),
+    cell,
+    queue_alpha: any_alpha(edit rng),
+    pause_alpha: any_alpha(edit rng),
+  }
+
+  Sample { text: any_traffic(edit rng, layout, rng.below(250)), layout, settings }
+}
