@@ -1,8 +1,10 @@
 // Replays one trace under many settings, and ranks them.
 import parallel
 import ./alpha { Alpha }
+import ./arrivals { Batch }
 import ./outcome { Outcome }
-import ./simulation { Refusal, Settings }
+import ./schedule { Schedule }
+import ./simulation { Refusal, Settings, Switch }
 import ./topology { Topology }
 import ./trace { Trace }
 import ./units { CellBytes, PoolBytes }
@@ -34,25 +36,47 @@ pub data Comparison {
   refused: List<(Settings, Refusal)>,
 }
 
-type Trial = finished(Outcome) | refused(Refusal)
+type Trial = running(Switch) | refused(Refusal)
 
-// Each replay has a switch of its own, and only reads the trace, so they run on all cores.
-pub fn compare(layout: Topology, candidates: [Settings], traffic: Trace) -> Comparison {
-  trials = parallel.map(candidates, settings => run_trial(layout, settings, traffic))
+// The order of arrivals is worked out once. Each setting has a switch of its own, and only reads
+// that, so they run on all cores.
+pub fn compare(layout: Topology, candidates: [Settings], take traffic: Trace) -> Comparison {
+  var trials = parallel.map(candidates, settings => Trial(layout, settings))
+  var plan = Schedule(layout, traffic)
+  while plan.next() is some(sent) {
+    batch = Batch(plan.links, sent)
+    trials.parallel_each((_, edit trial) => trial.run(batch))
+  }
+
   var comparison = Comparison { ranked: [], refused: [] }
-  for at, trial in take trials {
-    match take trial {
-      :finished(result) => comparison.ranked.push((candidates[at], result))
-      :refused(reason) => comparison.refused.push((candidates[at], reason))
+  for at, edit trial in trials {
+    result = trial.finish(plan) catch reason {
+      comparison.refused.push((candidates[at], reason))
+      continue
     }
+
+    comparison.ranked.push((candidates[at], result))
   }
 
   comparison.ranked.sort_by(((settings, result)) => cost(settings, result))
   comparison
 }
 
-fn run_trial(layout: Topology, settings: Settings, traffic: Trace) -> Trial {
-  :finished(simulation.replay(layout, settings, traffic) catch reason { return :refused(reason) })
+fn Trial.new(layout: Topology, settings: Settings) -> Trial {
+  :running(Switch(layout, settings) catch reason { return :refused(reason) })
+}
+
+fn Trial.run(edit self, batch: Batch) {
+  if edit self is :running(switch) {
+    switch.run(batch) catch reason { self = :refused(reason) }
+  }
+}
+
+fn Trial.finish(edit self, plan: Schedule) -> Outcome {
+  match edit self {
+    :running(switch) => switch.finish(plan)
+    :refused(reason) => fail reason
+  }
 }
 
 // A drop is worse than any number of pauses. Where both tie, the cheaper memory wins.

@@ -34,3 +34,9 @@ pub fn Sender.send(edit self, ready: Int, duration: Int) -> Int? {
   @next_start += duration
   @next_start
 }
+
+// Records a frame that was timed elsewhere, and whose last bit arrives now.
+pub fn Sender.finish_frame(edit self, now: Int) { @next_start = now }
+
+// Whether a pause may yet hold back a frame.
+pub fn Sender.expects_pause(self) -> Bool { not @pauses.is_empty() }

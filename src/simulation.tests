@@ -68,8 +68,10 @@ test "a pool that can't hold the reserves is refused" {
 
 test "time can't overflow" {
   layout = topology.parse("ports 0-1 1M")
-  var traffic = parse_trace(layout, "0 0 1 64")
-  traffic.by_source[0][0].ready = end_of_time
+  var traffic = parse_trace(layout, "0 0 1 64\n1 0 1 64")
+
+  // The last packet arrives too late, or else arrives in time and leaves too late.
+  traffic.by_source[0][1].ready = (end_of_time - each(0, units.millisecond)) / units.nanosecond
   expect replay(
     layout,
     Settings { pool: 4096, cell: 256, queue_alpha: one, pause_alpha: one },
@@ -157,15 +159,15 @@ test "the random scenes reach pauses, both kinds of drop, and full reserves" {
 test "every total matches the plain replay's" (seed: u64) {
   var rng = random.new(seed)
   Sample { layout, text, settings } = any_sample(edit rng)
-  expect replay(layout, settings, parse_trace(layout, text))
+  expect replay(layout, settings, parse_trace(layout, text), batch_size: 1 << rng.below(10))
     == plain.replay(layout, settings, plain.parse(layout, text))
 }
 
-test "after every event, each cell is free or in one queued packet" (seed: u64) {
+test "after every few events, each cell is free or in one queued packet" (seed: u64) {
   (layout, settings, traffic) = inputs_of(random_scene(seed))
-  var switch = Switch(layout, settings, traffic)
-  while switch.timers.earliest() is some(timer) {
-    switch.handle(timer, traffic)
+  var switch = Switch(layout, settings), plan = Schedule(layout, traffic, batch_size: 1)
+  while plan.next() is some(sent) {
+    switch.run(Batch(plan.links, sent))
     chains = Set.of(switch.ports.flat_map(state => state.queue.map(each => each.chain))).keys()
     occupied = chains.sum(chain => Int(chain.size))
     expect switch.pool.is_sound(chains)

@@ -3,6 +3,7 @@
 //
 //     1000 3 7 1518
 //     1200 4 1,5-8 128
+import ./groups { Groups }
 import ./mistake { Mistake }
 import ./topology { Topology }
 import ./units { FrameBytes, min_frame_bytes }
@@ -11,23 +12,26 @@ import ./units { FrameBytes, min_frame_bytes }
 const max_days = 30
 const max_span = max_days * 24 * 3600 * 1_000_000_000  // in nanoseconds
 
-// `ready` is in picoseconds since the trace's earliest packet.
-pub data Packet { ready: Int, group: u32, bytes: FrameBytes }
+// `count` equal packets, as a long message makes. `ready` is in nanoseconds, as the file has it.
+pub data Packets { ready: Int, group: u32, bytes: FrameBytes, count: u16 = 1 }
 
 pub data Trace {
-  by_source: List<List<Packet>>,  // Each port's packets are in the order that they're sent.
-  // These are sets of destinations. Group n is just port n, for each port.
-  groups: List<List<u16>>,
+  by_source: List<List<Packets>>,  // Each port's packets are in the order that they're sent.
+  groups: Groups = Groups(),
 }
 
-pub fn Trace.size(self) -> Int { @by_source.sum(packets => packets.size) }
+pub fn Trace.size(self) -> Int {
+  @by_source.sum(all => all.sum(packets => Int(packets.count)))
+}
+
+pub fn Trace.earliest(self) -> Int? { @by_source.filter_map(all => all.first()?.ready).min() }
 
 pub type Parser {
   max_frame: FrameBytes,
   positions: List<u16?>,  // by port number
   known_groups: Map<List<u8>, u32> = Map(),
   line_number: Int = 0,
-  trace: Trace,  // Its times are as the file has them, until `finish`.
+  trace: Trace,
 }
 
 pub fn Parser.new(layout: Topology) -> Parser {
@@ -37,11 +41,7 @@ pub fn Parser.new(layout: Topology) -> Parser {
     positions[each.number] = u16(position)
   }
 
-  trace = Trace {
-    by_source: layout.ports.map(_ => List<Packet>()),
-    groups: List.filled_by(layout.ports.size, position => List.filled(1, u16(position))),
-  }
-
+  trace = Trace { by_source: layout.ports.map(_ => List<Packets>()) }
   Parser { max_frame: layout.max_frame, positions, trace }
 }
 
@@ -62,8 +62,14 @@ fn Parser.add_packet(edit self, line: [u8]) {
 
   ready = time.parse_digits(10) else fail Mistake("the time must be a whole number of nanoseconds")
   source = @position(from.parse_digits(10) else fail Mistake("FROM must be one port's number"))
-  packet = Packet { ready, group: @group(to), bytes: @frame_bytes(size) }
-  @trace.by_source[source].push(packet)
+  packet = Packets { ready, group: @group(to), bytes: @frame_bytes(size) }
+  if edit @trace.by_source[source].last() is some(last)
+      and Packets { ..last, count: 1 } == packet
+      and last.count < u16.max_value() {
+    last.count += 1
+  } else {
+    @trace.by_source[source].push(packet)
+  }
 }
 
 fn Parser.position(self, number: Int) -> u16 {
@@ -75,9 +81,8 @@ fn Parser.group(edit self, text: [u8]) -> u32 {
   if text.parse_digits(10) is some(number) { return @position(number) }
   if @known_groups.get(text) is some(known) { return known }
 
-  group = u32(@trace.groups.size)
   members = topology.parse_numbers(text).map(number => @position(number))
-  @trace.groups.push(members)
+  group = @trace.groups.add(members)
   @known_groups[text] = group
   group
 }
@@ -90,24 +95,17 @@ fn Parser.frame_bytes(self, text: [u8]) -> FrameBytes {
   fail Mistake("the size must be from 1 to {@max_frame} bytes, which is the switch's max-frame")
 }
 
-// Puts each sender's packets in order of time, and counts time from the earliest of them all.
+// Puts each sender's packets in order of time.
 pub fn Parser.finish(take self) -> Trace {
   var trace = take @trace
-  for edit packets in trace.by_source {
-    if not is_in_order(packets) { packets.sort_by_int(packet => packet.ready) }
+  for edit all in trace.by_source {
+    if not all.is_sorted_by(packets => packets.ready) { all.sort_by_int(packets => packets.ready) }
   }
 
-  start = trace.by_source.filter_map(packets => packets.first()?.ready).min() else return trace
-  for edit packets in trace.by_source {
-    for edit packet in packets {
-      if packet.ready - start > max_span { fail Mistake("it spans more than {max_days} days") }
-      packet.ready = (packet.ready - start) * units.nanosecond
-    }
+  start = trace.earliest() else return trace
+  if trace.by_source.any(all => all.last() is some(last) and last.ready - start > max_span) {
+    fail Mistake("it spans more than {max_days} days")
   }
 
   trace
-}
-
-fn is_in_order(packets: [Packet]) -> Bool {
-  every at in 1..packets.size { packets[at - 1].ready <= packets[at].ready }
 }

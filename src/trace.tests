@@ -8,25 +8,31 @@ fn complaint(text: Str) -> Text {
 }
 
 test "packets go to their senders, and repeated destinations share a group" {
+  var groups = Groups()
+  group = groups.add([0, 1, 2])
   expect parse("# time from to bytes\n0 1 5 100\n\n 7\t5  5,1-2 1518 # all\n9 1 5,1-2 64")
     == Trace {
       by_source: [
-        [Packet { ready: 0, group: 2, bytes: 100 }, Packet { ready: 9000, group: 3, bytes: 64 }],
+        [Packets { ready: 0, group: 2, bytes: 100 }, Packets { ready: 9, group, bytes: 64 }],
         [],
-        [Packet { ready: 7000, group: 3, bytes: 1518 }],
+        [Packets { ready: 7, group, bytes: 1518 }],
       ],
-      groups: [[0], [1], [2], [0, 1, 2]],
+      groups,
     }
 }
 
 test "lines are sorted by time, and ties keep their order" {
   packets = parse("9 1 2 100\n5 1 2 300\n5 1 2 200").by_source[0]
-  expect packets.map(packet => (packet.ready, packet.bytes)) == [(0, 300), (0, 200), (4000, 100)]
+  expect packets.map(packet => (packet.ready, packet.bytes)) == [(5, 300), (5, 200), (9, 100)]
+}
+
+test "equal lines are counted" {
+  expect parse("5 1 2 100\n".repeat(65_537)).by_source[0].map(each => each.count) == [65_535, 2]
 }
 
 test "times may count from 1970, but can't span more than 30 days" {
-  expect parse("1800000000000000001 1 2 64\n1800000000000000000 2 1 64").by_source[0][0].ready
-    == 1000
+  expect parse("1800000000000000001 1 2 64\n1800000000000000000 2 1 64").earliest()
+    == 1_800_000_000_000_000_000
   expect complaint("0 1 2 64\n2592000000000000 1 2 64") == "accepted"
   expect complaint("0 1 2 64\n2592000000000001 1 2 64") == "it spans more than 30 days"
 }

@@ -6,6 +6,10 @@ pub const microsecond = 1000 * nanosecond
 pub const millisecond = 1000 * microsecond
 pub const second = 1000 * millisecond
 
+// A replay has to end a little short of where picoseconds overflow.
+pub const max_replay_days = 100
+pub const end_of_time = max_replay_days * 24 * 3600 * second
+
 // Ethernet pads shorter frames to this size.
 pub const min_frame_bytes = 64
 
@@ -35,6 +39,24 @@ pub fn wire_time(bytes: FrameBytes, speed: Megabits) -> Int {
   claim (result - 1) * speed < (bytes + 20) * 8_000_000 <= result * speed
 
   ((Int(bytes) + framing_bytes) * 8 * microsecond).ceil_div(speed)
+}
+
+// The picoseconds that a byte takes on a link, for working out wire times without dividing.
+pub type ByteTime { whole: Int where 0 <= it <= 8 * microsecond, fraction: Int where 0 <= it < one }
+
+// A fraction is rounded down by less than 1 / `one`. Over the largest frame that adds up to less
+// than 1 / `speed`, which is the least by which a true time can pass a whole picosecond.
+const fraction_bits = 41
+const one = 1 << fraction_bits
+
+pub fn ByteTime.new(speed: Megabits) -> ByteTime {
+  fraction = i128(8 * microsecond % speed) * one / i128(speed)
+  ByteTime { whole: 8 * microsecond / speed, fraction: Int(fraction) }
+}
+
+pub inline fn ByteTime.wire_time(self, bytes: FrameBytes) -> Int {
+  count = Int(bytes) + framing_bytes
+  count * @whole + ((count * @fraction + one - 1) >> fraction_bits)
 }
 
 const byte_units: [(Str, Int); 4] = [("G", 1 << 30), ("M", 1 << 20), ("K", 1 << 10), ("", 1)]

@@ -9,6 +9,18 @@ test "a frame's time includes its preamble and gap" {
   expect wire_time(64, 9000) == 74_667
 }
 
+test "a wire time is the same without dividing" (bytes: FrameBytes, speed: Megabits) {
+  expect ByteTime(speed).wire_time(bytes) == wire_time(bytes, speed)
+}
+
+test "even the largest frames' times are exact at awkward speeds" {
+  speed = each(1, 3, 7, 7_999_999, 8_000_001, 9_999_991, 10_000_000)
+  byte_time = ByteTime(speed)
+  for bytes in 65_000..=65_535 {
+    expect byte_time.wire_time(FrameBytes(bytes)) == wire_time(FrameBytes(bytes), speed)
+  }
+}
+
 test "quantities are read with their units" {
   expect parse_bytes("208") == 208 and parse_bytes("1.5M") == 1_572_864
   expect parse_speed("2.5G") == 2500 and parse_speed("100M") == 100

@@ -1,0 +1,142 @@
+// A sender keeps to the schedule until it's paused. It's then *late*: its scheduled arrivals don't
+// happen, and its packets are timed here, one at a time, until one is on schedule again.
+import ./arrivals { Arrival }
+import ./schedule { Sent }
+import ./sender { Sender }
+import ./timers { Timers }
+import ./topology { Topology }
+import ./units { ByteTime }
+
+pub type Standing = lossy | on_time | late
+
+// A lossless port's sender. While it's late, its next packet is number `done` of a burst, which is
+// counted among its own in one of the stretches.
+type Lossless {
+  source: u16,
+  sender: Sender,
+  stretch: Int = 0,
+  burst: Int = 0,
+  done: Int = 0,
+  next: Arrival? = none,  // This is none while it waits for a resume or for another stretch.
+}
+
+pub type Senders {
+  pub readonly standings: List<Standing>,
+  links: List<ByteTime>,
+  lossless: List<Lossless>,
+  slots: List<u16>,  // each lossless port's position in `lossless`, and among the timers
+  timers: Timers,
+
+  // The latest stretch, and any earlier ones that a late sender hasn't finished.
+  stretches: Deque<Frozen<Sent>> = Deque(),
+  first_stretch: Int = 0,
+}
+
+pub fn Senders.new(layout: Topology) -> Senders {
+  var lossless = List<Lossless>(), slots = List<u16>()
+  for source, config in layout.ports {
+    slots.push(u16(lossless.size))
+    if config.lossless is some(link) {
+      lossless.push(Lossless { source: u16(source), sender: Sender(link.reaction) })
+    }
+  }
+
+  Senders {
+    standings: layout.ports.map(each => if each.lossless is none { :lossy } else { :on_time }),
+    links: layout.ports.map(each => ByteTime(each.speed)),
+    timers: Timers(lossless.size),
+    lossless,
+    slots,
+  }
+}
+
+pub fn Senders.is_late(self, source: u16) -> Bool { @standings[source] is :late }
+
+pub fn Senders.add(edit self, take sent: Frozen<Sent>) {
+  var oldest = @first_stretch + @stretches.size
+  @stretches.push_back(sent)
+  for slot in 0..@lossless.size {
+    if not @is_late(@lossless[slot].source) { continue }
+    if @lossless[slot].next is none { @send(slot) }
+    oldest = min(oldest, @lossless[slot].stretch)
+  }
+
+  while @first_stretch < oldest {
+    @stretches.pop_front()
+    @first_stretch += 1
+  }
+}
+
+// Returns the first late arrival, if it comes before a scheduled one at this time and port. A tie
+// means that they're the same packet, whose scheduled arrival has to be passed over first.
+pub fn Senders.next_before(self, time: Int, source: Int) -> Arrival? {
+  packet = try @lossless[(try @timers.earliest()).id].next
+  if (packet.time, Int(packet.source)) < (time, source) { packet } else { none }
+}
+
+// Returns where a late sender's next packet is bound.
+pub fn Senders.targets(self, packet: Arrival) -> [u16] {
+  @stretches[@lossless[@slots[packet.source]].stretch - @first_stretch].groups.members(packet.group)
+}
+
+// Moves on from a late packet that has arrived. A port's pauses are caused only by its own
+// arrivals, so none can come between this call and the arrival that it times.
+pub fn Senders.advance(edit self, source: u16) {
+  slot = @slots[source]
+  @lossless[slot].done += 1
+  @send(slot)
+}
+
+// Pauses the sender of a packet that has just arrived.
+pub fn Senders.pause(edit self, source: u16, now: Int) {
+  edit port = @lossless[@slots[source]]
+  port.sender.pause(now)
+  if @standings[source] is :late { return }
+
+  @standings[source] = :late
+  port.sender.finish_frame(now)
+  port.stretch = @first_stretch + @stretches.size - 1
+  bursts = @stretches[@stretches.size - 1].from_source(source)
+  port.burst = bursts.partition_point(burst => burst.start < now) - 1
+  burst = bursts[port.burst]
+  port.done = (now - burst.start) / @links[source].wire_time(burst.bytes)
+  @send(@slots[source])
+}
+
+pub fn Senders.resume(edit self, source: u16, now: Int) {
+  slot = @slots[source]
+  @lossless[slot].sender.resume(now)
+  if @lossless[slot].next is none { @send(slot) }
+}
+
+fn Senders.send(edit self, slot: Int) {
+  next = @time_next(slot)
+  @lossless[slot].next = next
+  if next is some(packet) { @timers.set(slot, packet.time) } else { @timers.clear(slot) }
+}
+
+// Returns none if the sender has to wait, or is back on schedule.
+fn Senders.time_next(edit self, slot: Int) -> Arrival? {
+  edit port = @lossless[slot]
+  loop {
+    sent = try @stretches.get(port.stretch - @first_stretch)
+    burst = sent.from_source(port.source).get(port.burst) else {
+      (port.stretch, port.burst) = (port.stretch + 1, 0)
+      continue
+    }
+
+    if port.done == burst.count {
+      (port.burst, port.done) = (port.burst + 1, 0)
+      continue
+    }
+
+    gap = @links[port.source].wire_time(burst.bytes)
+    time = try port.sender.send(burst.ready, gap)
+    if time > burst.start + (port.done + 1) * gap or port.sender.expects_pause() {
+      return Arrival(@links, burst, port.source, time)
+    }
+
+    @standings[port.source] = :on_time
+    return none
+  }
+}
