@@ -111,6 +111,32 @@ pub fn Budget.admit_lossless(edit self, source: u16, targets: [u16], size: Frame
   if account.is_paused and not was_paused { :admitted_with_pause } else { :admitted }
 }
 
+// Whether a packet for one port is under its limit, and so would go in the shared part.
+pub inline fn Budget.has_room(
+  self,
+  source: u16,
+  target: u16,
+  size: FrameCells,
+  is_lossless: Bool,
+) -> Bool {
+  held = if is_lossless { @accounts[source].shared_used } else { @queued[target] }
+  alpha = if is_lossless { @limits.pause_alpha } else { @limits.queue_alpha }
+  alpha.allows(held, size, @shared_free)
+}
+
+// Admits a packet for one port, for which there's room.
+pub inline fn Budget.charge_shared(edit self, source: u16, target: u16, size: FrameCells) {
+  @shared_free -= size
+  @accounts[source].shared_used += size
+  @queued[target] += size
+}
+
+// Takes back cells from a port that isn't paused.
+pub inline fn Budget.refund_running(edit self, source: u16, size: Int) {
+  @accounts[source].shared_used -= size
+  @shared_free += size
+}
+
 fn lengthen(edit queued: [Cells], targets: [u16], size: FrameCells) {
   claim is_lengthened(old queued, queued, targets, size)
 
@@ -121,8 +147,9 @@ fn lengthen(edit queued: [Cells], targets: [u16], size: FrameCells) {
 pub fn Budget.dequeue(edit self, target: u16, size: FrameCells) { @queued[target] -= size }
 
 // Takes back a packet's cells once its last copy has left, and returns whether that resumes its
-// sender. They refill the reserve first, since the next pause will need all of it.
-pub fn Budget.refund(edit self, source: u16, size: FrameCells) -> Bool {
+// sender. They refill the reserve first, since the next pause will need all of it. If the packet
+// left some time ago, `freed_since` says by how much the free cells have grown since then.
+pub fn Budget.refund(edit self, source: u16, size: FrameCells, freed_since: Int = 0) -> Bool {
   claim held(@accounts[source]) == held(old @accounts[source]) - size
   claim result == (old @accounts[source].is_paused and not @accounts[source].is_paused)
 
@@ -132,7 +159,7 @@ pub fn Budget.refund(edit self, source: u16, size: FrameCells) -> Bool {
   account.shared_used -= size - to_reserve
   @shared_free += size - to_reserve
 
-  resumes = account.is_paused and may_resume(account, @limits, @shared_free)
+  resumes = account.is_paused and may_resume(account, @limits, @shared_free - freed_since)
   if resumes { account.is_paused = false }
   resumes
 }

@@ -1,77 +1,151 @@
-// The switch's packet memory: equal cells, each linked to the next one of its packet or of the
-// free list. A packet's bytes don't affect the results, so a cell holds only its bookkeeping.
+// The switch's packet memory: equal cells, linked into a chain for each packet. A packet's bytes
+// don't affect the results, so a cell holds only its link.
+//
+// A freed chain stays linked, and waits with others of its length for the next packet that needs
+// that many cells. So links are only followed when one length has run out.
 import ./units { Cells, FrameCells }
 
-type Cell {
-  next: u32,
-  copies: u32,  // In a packet's first cell, this counts the copies that have yet to leave.
+// Describes a chain, and the copy of a packet that holds it. The last cell's link means nothing,
+// since `cells` says where the chain ends. Of a packet's copies, only the last to leave has cells.
+pub type Slot {
+  pub leaves: Int,  // when the copy's last bit does
+  pub next: u32,    // the next slot in its queue, or among the spare ones
+  first: u32,
+  pub readonly cells: u16,
+  pub length: u16,  // the packet's size in cells, which counts in every copy's queue
+  pub waste: u16,   // the unfilled bytes of the chain's last cell
+  pub source: u16,
 }
 
-// Refers to a stored packet. All of its copies hold the same Chain. The last cell's link means
-// nothing, since `size` says where the chain ends.
-pub type Chain { first: u32, last: u32, pub readonly size: u16 }
+// This slot ends every list, and never leaves.
+pub const end: u32 = 0
+pub const no_time = Int.max_value()
 
-// The free list is the `free` cells that are linked from `first_free`.
-pub type Pool { cells: List<Cell>, first_free: u32, pub readonly free: Cells }
-
-pub fn Pool.new(size: Cells) -> Pool {
-  cells = List.filled_by(size, index => Cell { next: u32(index + 1), copies: 0 })
-  Pool { cells, first_free: 0, free: size }
+const blank = Slot {
+  leaves: no_time,
+  next: end,
+  first: 0,
+  cells: 0,
+  length: 0,
+  waste: 0,
+  source: 0,
 }
 
-// Stores a packet once, however many copies of it will be sent.
-pub fn Pool.store(edit self, size: FrameCells, copies: u32) -> Chain {
-  require size <= @free, copies > 0
-  claim @free == old @free - size and result.size == size
-  claim @cells[result.first].copies == copies
-
-  // The front of the free list is already linked, so it only has to be cut off.
-  first = @first_free
-  var last = first
-  for _ in 1..size { last = @cells[last].next }
-  @first_free = @cells[last].next
-  @free -= size
-  @cells[first].copies = copies
-  Chain { first, last, size: u16(size) }
+// A free cell is in a spare chain, or is one of the `loose` cells that are linked from
+// `first_loose`, or has never been needed and so has no link yet.
+pub type Pool {
+  pub slots: List<Slot>,
+  pub readonly size: Cells,
+  pub readonly taken: Int = 0,  // These two count cells, from the start.
+  pub readonly returned: Int = 0,
+  spare: List<u32>,  // the first spare slot of each length
+  links: List<u32> = [],
+  first_loose: u32 = 0,
+  loose: Int = 0,
+  next_to_break: Int = 1,
 }
 
-// Lets go of one copy. If that was the last, frees the packet's cells and returns true.
-pub fn Pool.release(edit self, chain: Chain) -> Bool {
-  claim @cells[chain.first].copies == old @cells[chain.first].copies - 1
-  claim result == (@cells[chain.first].copies == 0)
-  claim @free == old @free + if result { chain.size } else { 0 }
-
-  @cells[chain.first].copies -= 1
-  if @cells[chain.first].copies > 0 { return false }
-
-  @cells[chain.last].next = @first_free
-  @first_free = chain.first
-  @free += chain.size
-  true
+// Slots 1 to `heads` have no cells, and are the caller's to keep.
+pub fn Pool.new(size: Cells, longest: FrameCells, heads: Size) -> Pool {
+  Pool { slots: List.filled(heads + 1, blank), size, spare: List.filled(longest + 1, end) }
 }
 
-// Follows every link, and returns whether each cell is in exactly one place: on the free list, or
-// in one of these packets.
-pub fn Pool.is_sound(self, stored: [Chain]) -> Bool {
-  var is_seen = List.filled(@cells.size, false)
-  if @free > 0 and @mark(@first_free, @free, edit is_seen) is none { return false }
+pub inline fn Pool.occupied(self) -> Int { @taken - @returned }
 
-  for chain in stored {
-    if @mark(chain.first, chain.size, edit is_seen) != chain.last { return false }
+pub inline fn Pool.has_spare(self, cells: Int) -> Bool { @spare[cells] != end }
+
+// Returns the slot of a chain of this many cells, which may be 0.
+pub fn Pool.take(edit self, cells: Int) -> u32 {
+  if not @has_spare(cells) { @link_spare(cells) }
+  @take_spare(cells)
+}
+
+pub inline fn Pool.take_spare(edit self, cells: Int) -> u32 {
+  id = @spare[cells]
+  @spare[cells] = @slots[id].next
+  @taken += cells
+  id
+}
+
+pub inline fn Pool.release(edit self, id: u32) {
+  cells = @slots[id].cells
+  @slots[id].next = replace(edit @spare[cells], id)
+  @returned += cells
+}
+
+// Makes a spare chain of this many cells from other free ones.
+fn Pool.link_spare(edit self, cells: Int) {
+  require @occupied() + cells <= @size
+
+  while @loose < cells and @links.size < @size {
+    @links.push(@first_loose)
+    (@first_loose, @loose) = (u32(@links.size - 1), @loose + 1)
+  }
+
+  while @loose < cells { @break_spare() }
+
+  if @spare[0] == end {
+    @spare[0] = u32(@slots.size)
+    @slots.push(blank)
+  }
+
+  // The loose cells are already linked, so the chain only has to be cut off.
+  id = @take_spare(0)
+  @slots[id] = Slot { ..blank, first: @first_loose, cells: u16(cells), next: @spare[cells] }
+  @spare[cells] = id
+  for _ in 0..cells { @first_loose = @links[@first_loose] }
+  @loose -= cells
+}
+
+// Adds a spare chain's cells to the loose ones. Each length takes its turn.
+fn Pool.break_spare(edit self) {
+  length = @next_to_break
+  @next_to_break = if length + 1 < @spare.size { length + 1 } else { 1 }
+  id = @spare[length]
+  if id == end { return }
+
+  slot = @slots[id]
+  var last = slot.first
+  for _ in 1..length { last = @links[last] }
+  @links[last] = @first_loose
+  (@first_loose, @loose) = (slot.first, @loose + length)
+  @spare[length] = slot.next
+  @slots[id] = Slot { ..blank, next: replace(edit @spare[0], id) }
+}
+
+// Follows every link, and returns whether each cell is in exactly one place: free, or in the chain
+// of one of these slots.
+pub fn Pool.is_sound(self, stored: [u32]) -> Bool {
+  var is_seen = List.filled(@links.size, false)
+  if not @mark(@first_loose, @loose, edit is_seen) { return false }
+
+  for length in 1..@spare.size {
+    var id = @spare[length]
+    while id != end {
+      slot = @slots[id]
+      if slot.cells != length or not @mark(slot.first, length, edit is_seen) { return false }
+      id = slot.next
+    }
+  }
+
+  for id in stored {
+    if not @mark(@slots[id].first, @slots[id].cells, edit is_seen) { return false }
   }
 
   is_seen.all(seen => seen)
+    and @links.size <= @size
+    and stored.sum(id => Int(@slots[id].cells)) == @occupied()
 }
 
-// Marks a run of linked cells, and returns the last. Returns none if a link leads out of the pool,
-// or to a cell that's already marked.
-fn Pool.mark(self, first: u32, count: Int, edit is_seen: [Bool]) -> u32? {
-  var at = first, last = first
+// Marks a run of linked cells. Returns false if a link leads out of the pool, or to a cell that's
+// already marked.
+fn Pool.mark(self, first: u32, count: Int, edit is_seen: [Bool]) -> Bool {
+  var at = first
   for _ in 0..count {
-    if try is_seen.get(at) { return none }
+    if is_seen.get(at) != false { return false }
     is_seen[at] = true
-    (last, at) = (at, @cells[at].next)
+    at = @links[at]
   }
 
-  last
+  true
 }

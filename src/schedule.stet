@@ -31,7 +31,7 @@ data Progress { next: Size = 0, done: Int = 0, idle_at: Int = 0 }
 
 pub type Schedule {
   pub readonly links: List<ByteTime>,
-  pub readonly packets: Int = 0,  // how many have been sent
+  pub readonly sent: List<Int>,  // how many packets each port has
   pub readonly is_out_of_time: Bool = false,
   traffic: Trace,
   origin: Int,
@@ -47,6 +47,7 @@ pub fn Schedule.new(
 ) -> Schedule {
   Schedule {
     links: layout.ports.map(each => ByteTime(each.speed)),
+    sent: List.filled(layout.ports.size, 0),
     origin: traffic.earliest() else 0,
     traffic,
     progress: List.filled(layout.ports.size, Progress {}),
@@ -88,9 +89,10 @@ fn Schedule.next_arrival(self) -> Int? {
 // Sends all that arrives by `until`. If that's over two batches, changes nothing and returns none.
 fn Schedule.send(edit self, from: Int, until: Int) -> Sent? {
   var bursts = List<Burst>(), starts: List<Size> = [0], selection = Selection()
-  var after = List<Progress>(), room = 2 * @batch_size
+  var after = List<Progress>(), sent = List<Int>(), room = 2 * @batch_size
   origin = @origin
   for source, link in @links {
+    room_before = room
     unsent = @traffic.by_source[source]
     var next = @progress[source].next, done = @progress[source].done
     var idle_at = @progress[source].idle_at
@@ -115,10 +117,11 @@ fn Schedule.send(edit self, from: Int, until: Int) -> Sent? {
     }
 
     starts.push(bursts.size)
+    sent.push(@sent[source] + room_before - room)
     after.push(Progress { next, done, idle_at })
   }
 
   packets = 2 * @batch_size - room
-  (@progress, @packets) = (after, @packets + packets)
+  (@progress, @sent) = (after, sent)
   Sent { from, until, packets, bursts, starts, groups: take selection.groups }
 }

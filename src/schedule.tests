@@ -30,5 +30,5 @@ test "batches hold every packet once, in order of arrival and then of port" (see
     }
   }
 
-  expect found == expected.sorted() and plan.packets == found.size
+  expect found == expected.sorted() and plan.sent.sum() == found.size
 }

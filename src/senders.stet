@@ -67,12 +67,8 @@ pub fn Senders.add(edit self, take sent: Frozen<Sent>) {
   }
 }
 
-// Returns the first late arrival, if it comes before a scheduled one at this time and port. A tie
-// means that they're the same packet, whose scheduled arrival has to be passed over first.
-pub fn Senders.next_before(self, time: Int, source: Int) -> Arrival? {
-  packet = try @lossless[(try @timers.earliest()).id].next
-  if (packet.time, Int(packet.source)) < (time, source) { packet } else { none }
-}
+// Returns the first late arrival.
+pub fn Senders.next(self) -> Arrival? { @lossless[(try @timers.earliest()).id].next }
 
 // Returns where a late sender's next packet is bound.
 pub fn Senders.targets(self, packet: Arrival) -> [u16] {

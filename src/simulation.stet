@@ -1,17 +1,19 @@
-// Replays a trace through a store-and-forward switch, one arrival or departure at a time.
+// Replays a trace through a store-and-forward switch, a batch of arrivals at a time.
 import ./alpha { Alpha }
 import ./arrivals { Arrival, Batch }
-import ./budget { Budget, Limits }
-import ./groups { Groups }
+import ./budget { Budget, Limits, Verdict }
+import ./buffer { Buffer }
 import ./headroom { Link }
-import ./outcome { Outcome, PortTotals, Usage }
-import ./pool { Chain, Pool }
+import ./outcome { Outcome }
 import ./schedule { Schedule }
 import ./senders { Senders }
-import ./timers { Timers }
+import ./timers { Timer }
 import ./topology { Port, Topology }
 import ./trace { Trace }
-import ./units { CellBytes, Cells, FrameBytes, PoolBytes, cells_for, end_of_time, wire_time }
+import ./units {
+  ByteTime, CellBytes, Cells, FrameBytes, PoolBytes, cells_for, end_of_time, min_frame_bytes,
+  wire_time,
+}
 
 pub data Settings { pool: PoolBytes, cell: CellBytes, queue_alpha: Alpha, pause_alpha: Alpha }
 
@@ -31,26 +33,13 @@ pub Refusal is Shown {
   }
 }
 
-// One copy of a stored packet, in an output queue.
-data Queued { chain: Chain, ready: Int, source: u16, bytes: FrameBytes }
-
-type PortState {
-  config: Port,
-  paused_at: Int = 0,
-  queue: Deque<Queued> = Deque(),  // The first copy is being sent.
-  totals: PortTotals,
-}
-
 pub type Switch {
-  cell: CellBytes,
-  pool_cells: Cells,
-  pool: Pool,
-  budget: Budget,
-  departures: Timers,
+  buffer: Buffer,
   senders: Senders,
-  ports: List<PortState>,
-  wasted_now: Int = 0,
-  usage: Usage = Usage {},
+  must_not_drop: List<Bool>,
+
+  // How far past a departure the switch may go before it looks for a resume that it caused.
+  lookahead: Int,
 }
 
 pub fn replay(
@@ -76,15 +65,24 @@ pub fn Switch.new(layout: Topology, settings: Settings) -> Switch {
     max_frame: cells_for(layout.max_frame, settings.cell),
   }
 
+  budget = Budget(pool_cells - reserved, reserves.map(cells => Cells(cells)), limits)
+  links = layout.ports.map(config => ByteTime(config.speed))
   Switch {
-    cell: settings.cell,
-    pool_cells,
-    pool: Pool(pool_cells),
-    budget: Budget(pool_cells - reserved, reserves.map(cells => Cells(cells)), limits),
-    departures: Timers(layout.ports.size),
+    buffer: Buffer(links, settings.cell, pool_cells, budget),
     senders: Senders(layout),
-    ports: List.filled_by(layout.ports.size, at => PortState(layout.ports[at], reserves[at])),
+    must_not_drop: layout.ports.map(
+      config => config.lossless is some(link) and link.reaction <= link.delay
+    ),
+    lookahead: lookahead(layout),
   }
+}
+
+// A resume has no effect until its sender reacts. But the work of placing one grows with all that
+// happened meanwhile, so that's kept to a few thousand events.
+fn lookahead(layout: Topology) -> Int {
+  reaction = layout.ports.filter_map(config => config.lossless?.reaction).min() else 0
+  quickest = layout.ports.map(config => wire_time(min_frame_bytes, config.speed)).min() else 0
+  min(reaction, quickest * 4096 / layout.ports.size)
 }
 
 fn reserve_for(config: Port, max_frame: FrameBytes, cell: CellBytes) -> Int {
@@ -92,129 +90,70 @@ fn reserve_for(config: Port, max_frame: FrameBytes, cell: CellBytes) -> Int {
   headroom.cells_to_reserve(Link { speed: config.speed, delay: lossless.delay, max_frame }, cell)
 }
 
-fn PortState.new(config: Port, reserve: Int) -> PortState {
-  PortState { config, totals: PortTotals { reserve } }
-}
-
 pub fn Switch.run(edit self, batch: Batch) {
   @senders.add(batch.sent)
-  for packet in batch.arrivals { @step(packet, batch.sent.groups) }
+  var at: Size = 0
+  while batch.arrivals.get(at) is some(next) {
+    alarm = @catch_up(next.time, next.source)
+    stopped_at = @buffer.run(batch.arrivals, at, @senders.standings, alarm)
+    if stopped_at > at or not @buffer.resumes.is_empty() {
+      at = stopped_at
+    } else {
+      @arrive(next, batch.sent.groups.members(next.group))
+      at += 1
+    }
+  }
 }
 
-fn Switch.step(edit self, packet: Arrival, groups: Groups) {
-  @catch_up(packet.time, packet.source)
-  if @senders.is_late(packet.source) { return }
-  if @arrive(packet, groups.members(packet.group)) { @senders.pause(packet.source, packet.time) }
+fn Switch.arrive(edit self, packet: Arrival, targets: [u16]) {
+  is_lossless = @senders.standings[packet.source] is not :lossy
+  @obey(packet, @buffer.arrive(packet, targets, is_lossless))
 }
 
-// Handles the departures and the late arrivals that come before this arrival. Cells that are freed
-// at some instant can take a packet that arrives at that instant.
-fn Switch.catch_up(edit self, time: Int, source: Int) {
+// Handles the resumes and the late arrivals that come before a scheduled arrival at this time and
+// port, and returns when there may be more. A late arrival that ties with it is the same packet,
+// whose scheduled arrival has to be passed over first.
+fn Switch.catch_up(edit self, time: Int, source: Int) -> Timer {
   loop {
-    late = @senders.next_before(time, source)
-    if @departures.earliest() is some(timer) and timer.time <= (late?.time else time) {
-      if timer.time > end_of_time { fail Refusal.out_of_time }
-      @depart(u16(timer.id), timer.time)
-      continue
-    }
+    @pass_on_resumes()
+    deadline = if @buffer.paused > 0 { @buffer.next_due + @lookahead } else { Int.max_value() }
+    if @senders.next() is some(packet) and packet.time <= deadline {
+      if (packet.time, Int(packet.source)) >= (time, source) {
+        return Timer { time: packet.time, id: packet.source }
+      }
 
-    packet = late else return
-    if packet.time > end_of_time { fail Refusal.out_of_time }
-    if @arrive(packet, @senders.targets(packet).list()) {
-      @senders.pause(packet.source, packet.time)
-    }
-
-    @senders.advance(packet.source)
-  }
-}
-
-// The last bit of a packet has arrived. Returns whether that pauses its sender.
-fn Switch.arrive(edit self, packet: Arrival, targets: [u16]) -> Bool {
-  source = packet.source
-  @ports[source].totals.received += 1
-  size = cells_for(packet.bytes, @cell)
-  verdict = if @ports[source].config.lossless is none {
-    @budget.admit_lossy(source, targets, size)
-  } else {
-    @budget.admit_lossless(source, targets, size)
-  }
-
-  if verdict is :dropped {
-    @drop(source, targets)
-  } else {
-    @store(packet, size, source, targets, packet.time)
-  }
-
-  if verdict is not :admitted_with_pause { return false }
-  @ports[source].paused_at = packet.time
-  @ports[source].totals.pauses += 1
-  true
-}
-
-fn Switch.drop(edit self, source: u16, targets: [u16]) {
-  if @ports[source].config.lossless is some(lossless) and lossless.reaction <= lossless.delay {
-    panic("a lossless port's reserve covers a sender that obeys in time")
-  }
-
-  @ports[source].totals.dropped += 1
-  for target in targets { @ports[target].totals.lost += 1 }
-}
-
-fn Switch.store(edit self, packet: Arrival, size: Int, source: u16, targets: [u16], now: Int) {
-  chain = @pool.store(size, u32(targets.size))
-  for target in targets {
-    edit output = @ports[target]
-    output.queue.push_back(Queued { chain, ready: packet.ready, source, bytes: packet.bytes })
-    output.totals.peak_queue = max(output.totals.peak_queue, @budget.queued[target])
-    if output.queue.size == 1 {
-      @departures.set(target, now + wire_time(packet.bytes, output.config.speed))
+      if packet.time > end_of_time { fail Refusal.out_of_time }
+      @obey(packet, @buffer.arrive(packet, @senders.targets(packet), is_lossless: true))
+      @senders.advance(packet.source)
+    } else if deadline < time {
+      @buffer.settle(deadline)
+    } else {
+      return Timer { time: deadline, id: Int.max_value() }
     }
   }
-
-  edit totals = @ports[source].totals
-  totals.peak_reserve = max(totals.peak_reserve, @budget.accounts[source].reserve_used)
-
-  wasted = size * @cell - packet.bytes
-  @wasted_now += wasted
-  @usage.stored_bytes += packet.bytes
-  @usage.wasted_bytes += wasted
-  @usage.peak_wasted_bytes = max(@usage.peak_wasted_bytes, @wasted_now)
-  @usage.peak_cells = max(@usage.peak_cells, @pool_cells - @pool.free)
 }
 
-// The last bit of a copy has left.
-fn Switch.depart(edit self, target: u16, now: Int) {
-  edit output = @ports[target]
-  sent = output.queue.pop_front() else panic("an empty queue has no timer")
-  output.totals.sent += 1
-  output.totals.worst_latency = max(output.totals.worst_latency, now - sent.ready)
-  if output.queue.first() is some(next) {
-    @departures.set(target, now + wire_time(next.bytes, output.config.speed))
-  } else {
-    @departures.clear(target)
-  }
-
-  size = Int(sent.chain.size)
-  @budget.dequeue(target, size)
-  if not @pool.release(sent.chain) { return }
-
-  @wasted_now -= size * @cell - sent.bytes
-  if @budget.refund(sent.source, size) {
-    @senders.resume(sent.source, now)
-    @ports[sent.source].totals.paused_time += now - @ports[sent.source].paused_at
+// A port may have been resumed just before the packet that pauses it again.
+inline fn Switch.obey(edit self, packet: Arrival, verdict: Verdict) {
+  @pass_on_resumes()
+  match verdict {
+    :admitted => {}
+    :admitted_with_pause => @senders.pause(packet.source, packet.time)
+    :dropped => if @must_not_drop[packet.source] {
+      panic("a lossless port's reserve covers a sender that obeys in time")
+    }
   }
 }
 
-// A bug that lost a cell or a packet would make the report wrong without showing in it, so every
-// replay ends with an audit.
+inline fn Switch.pass_on_resumes(edit self) {
+  if @buffer.resumes.is_empty() { return }
+  for resume in @buffer.resumes { @senders.resume(resume.source, resume.time) }
+  @buffer.resumes.clear()
+}
+
 pub fn Switch.finish(edit self, plan: Schedule) -> Outcome {
   if plan.is_out_of_time { fail Refusal.out_of_time }
-  @catch_up(Int.max_value(), 0)
-  if not @pool.is_sound([]) or @budget.shared_free != @budget.shared_size {
-    panic("every cell is free once the traffic has left")
-  }
-
-  result = Outcome { ports: @ports.map(state => state.totals), usage: @usage }
-  if result.packets() != plan.packets { panic("no sender stays paused") }
-  result
+  _ = @catch_up(Int.max_value(), 0)
+  if @buffer.idle_at() > end_of_time { fail Refusal.out_of_time }
+  @buffer.finish(plan.sent)
 }

@@ -1,6 +1,7 @@
 import random
 import ./helpers { parse_trace }
 import ./model { ModelPacket, ModelPort, Scene, tick_ns }
+import ./outcome { PortTotals, Usage }
 import ./plain
 import ./samples { Sample, any_sample }
 import ./units { microsecond }
@@ -168,11 +169,7 @@ test "after every few events, each cell is free or in one queued packet" (seed: 
   var switch = Switch(layout, settings), plan = Schedule(layout, traffic, batch_size: 1)
   while plan.next() is some(sent) {
     switch.run(Batch(plan.links, sent))
-    chains = Set.of(switch.ports.flat_map(state => state.queue.map(each => each.chain))).keys()
-    occupied = chains.sum(chain => Int(chain.size))
-    expect switch.pool.is_sound(chains)
-    expect switch.pool.free + occupied == settings.pool_cells()
-    expect switch.budget.accounts.sum(each => each.shared_used + each.reserve_used) == occupied
+    expect switch.buffer.is_sound()
   }
 }
 
