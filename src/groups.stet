@@ -4,12 +4,22 @@ const first_list = 1 << 16
 
 pub type Groups { ports: List<u16> = [], starts: List<Size> = [0] }
 
+pub fn Groups.new() -> Groups { Groups {} }
+
 pub fn is_list(group: u32) -> Bool { group >= first_list }
 
 pub fn Groups.add(edit self, members: [u16]) -> u32 {
   @ports.extend(members)
   @starts.push(@ports.size)
   u32(first_list + @starts.size - 2)
+}
+
+// Adds another table's lists, and returns by how much their numbers grow.
+pub fn Groups.add_all(edit self, other: Groups) -> u32 {
+  shift = u32(@starts.size - 1)
+  for start in other.starts[1..] { @starts.push(@ports.size + start) }
+  @ports.extend(other.ports)
+  shift
 }
 
 // This is a constant so that one port can be lent as a list.
@@ -37,5 +47,3 @@ fn Selection.select_list(edit self, from: Groups, group: u32) -> u32 {
   @numbers[group] = number
   number
 }
-
-pub fn Groups.new() -> Groups { Groups {} }

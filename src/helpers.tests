@@ -1,8 +1,10 @@
+import ./lines { Parser }
 import ./topology { Topology }
-import ./trace { Parser, Trace }
+import ./trace { Trace }
 
 pub fn parse_trace(layout: Topology, text: [u8]) -> Trace {
-  var parser = Parser(layout)
-  for line in text.split('\n') { parser.add_line(line) }
-  parser.finish()
+  var traffic = Trace(layout)
+  traffic.add(Parser(layout).read(text))
+  traffic.sort()
+  traffic
 }

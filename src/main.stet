@@ -5,6 +5,7 @@ import io
 import system
 import ./compare { Grid }
 import ./incast
+import ./loading
 import ./mistake { Mistake }
 import ./options { Command, Incast }
 import ./report
@@ -29,11 +30,7 @@ fn read_topology(file: cli.File) -> Topology {
 }
 
 fn read_trace(file: cli.FileOrDash, layout: Topology) -> Trace {
-  {
-    var parser = trace.Parser(layout)
-    io.reader_or_stdin(file.path()).each_line(line => parser.add_line(line))
-    parser.finish()
-  } catch e {
+  loading.read_whole(layout, io.reader_or_stdin(file.path()), loading.usual_piece_bytes) catch e {
     fail match e {
       Mistake(mistake) => Failure { exit_code: bad_input, message: "{file.text()}: {mistake}" }
       io.Error(error) => Failure { exit_code: bad_input, message: "{error}" }

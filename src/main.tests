@@ -94,6 +94,13 @@ test "a mistake names its file and line" with scenarios {
   })
 }
 
+test "a byte-order mark is passed over, and the last line needs no ending" with scenarios {
+  with_tool(() => {
+    result = run_command("replay switch -", input: "\u{feff}0 1 2 64\n0 1 2 64")
+    expect result.stdout.contains("packets  2\n")
+  })
+}
+
 test "a setting that's out of range is refused" with scenarios {
   setting = each("--pool 0", "--pool 5G", "--cell 31", "--alpha 0", "--pause-alpha 1/0")
   with_tool(() => {

@@ -1,8 +1,9 @@
 // Works out when packets would arrive if no sender were ever paused. That's the same under every
 // setting, so it's done once, for one stretch of time after another.
 import ./groups { Groups, Selection }
+import ./lines { Packets }
 import ./topology { Topology }
-import ./trace { Packets, Trace }
+import ./trace { Trace }
 import ./units { ByteTime, FrameBytes, end_of_time, nanosecond }
 
 // This many arrivals stay in a core's cache.

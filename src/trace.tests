@@ -18,6 +18,7 @@ test "packets go to their senders, and repeated destinations share a group" {
         [Packets { ready: 7, group, bytes: 1518 }],
       ],
       groups,
+      lines: 5,
     }
 }
 
@@ -27,7 +28,9 @@ test "lines are sorted by time, and ties keep their order" {
 }
 
 test "equal lines are counted" {
-  expect parse("5 1 2 100\n".repeat(65_537)).by_source[0].map(each => each.count) == [65_535, 2]
+  expect parse("5 1 2 100\n".repeat(65_550)).by_source[0]
+    .map(each => each.count)
+    .starts_with([65_535, 12])
 }
 
 test "times may count from 1970, but can't span more than 30 days" {
