@@ -1,12 +1,8 @@
-// Replays one trace under many settings, and ranks them.
-import parallel
+// Lists the settings to try, and ranks their results.
 import ./alpha { Alpha }
-import ./arrivals { Batch }
 import ./outcome { Outcome }
-import ./schedule { Schedule }
-import ./simulation { Refusal, Settings, Switch }
-import ./topology { Topology }
-import ./trace { Trace }
+import ./simulation { Refusal, Settings }
+import ./trial { Ending }
 import ./units { CellBytes, PoolBytes }
 
 pub data Grid {
@@ -36,47 +32,18 @@ pub data Comparison {
   refused: List<(Settings, Refusal)>,
 }
 
-type Trial = running(Switch) | refused(Refusal)
-
-// The order of arrivals is worked out once. Each setting has a switch of its own, and only reads
-// that, so they run on all cores.
-pub fn compare(layout: Topology, candidates: [Settings], take traffic: Trace) -> Comparison {
-  var trials = parallel.map(candidates, settings => Trial(layout, settings))
-  var plan = Schedule(layout, traffic)
-  while plan.next() is some(sent) {
-    batch = Batch(plan.links, sent)
-    trials.parallel_each((_, edit trial) => trial.run(batch))
-  }
-
+// `endings` has one for each candidate.
+pub fn rank(candidates: [Settings], take endings: List<Ending>) -> Comparison {
   var comparison = Comparison { ranked: [], refused: [] }
-  for at, edit trial in trials {
-    result = trial.finish(plan) catch reason {
-      comparison.refused.push((candidates[at], reason))
-      continue
+  for at, ending in take endings {
+    match take ending {
+      :finished(result) => comparison.ranked.push((candidates[at], result))
+      :refused(reason) => comparison.refused.push((candidates[at], reason))
     }
-
-    comparison.ranked.push((candidates[at], result))
   }
 
   comparison.ranked.sort_by(((settings, result)) => cost(settings, result))
   comparison
-}
-
-fn Trial.new(layout: Topology, settings: Settings) -> Trial {
-  :running(Switch(layout, settings) catch reason { return :refused(reason) })
-}
-
-fn Trial.run(edit self, batch: Batch) {
-  if edit self is :running(switch) {
-    switch.run(batch) catch reason { self = :refused(reason) }
-  }
-}
-
-fn Trial.finish(edit self, plan: Schedule) -> Outcome {
-  match edit self {
-    :running(switch) => switch.finish(plan)
-    :refused(reason) => fail reason
-  }
 }
 
 // A drop is worse than any number of pauses. Where both tie, the cheaper memory wins.

@@ -1,4 +1,14 @@
-import ./helpers { parse_trace }
+import system { FakeDisk }
+import ./passes { Sizes }
+import ./plain
+import ./topology { Topology }
+
+with Fs, Disk, FileInfo, FileControl = FakeDisk.new()
+
+fn compare(layout: Topology, candidates: [Settings], text: Str) -> Comparison {
+  Fs.files["trace"] = copy text.bytes
+  rank(candidates, passes.replay_all(layout, candidates, "trace", Sizes { piece_bytes: 400 }))
+}
 
 const alphas: List<Alpha> = [
   Alpha { numerator: 1, denominator: 8 },
@@ -7,7 +17,7 @@ const alphas: List<Alpha> = [
 
 test "settings that run side by side get the results that they get alone, best first" {
   layout = topology.parse("ports 1-3 1G\nports 4 1G lossless delay=1us")
-  traffic = parse_trace(layout, "0 2 1 1230\n0 3 1-2 300\n0 4 1 700\n".repeat(50))
+  traffic = "0 2 1 1230\n0 3 1-2 300\n0 4 1 700\n".repeat(50)
   grid = Grid {
     pools: [1024, 16_384, 1 << 20],
     cells: [64, 256],
@@ -22,7 +32,7 @@ test "settings that run side by side get the results that they get alone, best f
   expect comparison.ranked.size == 16 and comparison.refused.size == 8
   expect comparison.refused.all(((settings, _)) => settings.pool == 1024)
   for (settings, result) in comparison.ranked {
-    expect result == simulation.replay(layout, settings, traffic)
+    expect result == plain.replay(layout, settings, plain.parse(layout, traffic))
   }
 
   scores = comparison.ranked.map(((_, result)) => (result.drops(), result.pauses()))
@@ -38,7 +48,7 @@ test "with nothing lost, the smaller pool wins, and then the smaller waste" {
     pause_alphas: [alphas[1]],
   }
 
-  ranked = compare(layout, grid.combinations(), parse_trace(layout, "0 1 2 64")).ranked
+  ranked = compare(layout, grid.combinations(), "0 1 2 64").ranked
   expect ranked.map(((settings, _)) => (settings.pool, settings.cell))
     == [(4096, 64), (4096, 256), (8192, 64), (8192, 256)]
 }

@@ -6,6 +6,8 @@ pub type Groups { ports: List<u16> = [], starts: List<Size> = [0] }
 
 pub fn Groups.new() -> Groups { Groups {} }
 
+pub fn Groups.member_count(self) -> Int { @ports.size }
+
 pub fn is_list(group: u32) -> Bool { group >= first_list }
 
 pub fn Groups.add(edit self, members: [u16]) -> u32 {

@@ -19,6 +19,7 @@ pub data Piece {
   sources: List<u16> = [],
   groups: Groups = Groups(),
   lines: Int = 0,
+  times: (Int, Int)? = none,  // the earliest and the latest
   mistake: Mistake? = none,
 }
 
@@ -56,6 +57,12 @@ pub fn Parser.read(self, text: [u8]) -> Piece {
     }
   }
 
+  var earliest = Int.max_value(), latest = 0
+  for packets in piece.packets {
+    (earliest, latest) = (min(earliest, packets.ready), max(latest, packets.ready))
+  }
+
+  if not piece.packets.is_empty() { piece.times = (earliest, latest) }
   piece
 }
 

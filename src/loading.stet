@@ -1,14 +1,51 @@
-// Reads a trace's file in pieces, on all cores.
+// Reads a trace's file in pieces of whole lines.
 import cores
 import io
 import ./lines { Parser }
 import ./topology { Topology }
 import ./trace { Trace }
 
-// This much text stays in a core's cache.
-pub const usual_piece_bytes = 256 << 10
-
 const byte_order_mark: [u8; 3] = [0xef, 0xbb, 0xbf]
+
+// Returns the input, and its file if that can be read at any offset and more than once.
+pub fn open(path: Path?) -> (io.Reader, io.File?) {
+  if path is some(name) {
+    reader = io.reader(name)
+    file: io.File? = if reader.size() is none { none } else { io.open(name) }
+    return (reader, file)
+  }
+
+  file = io.open_stdin() else return (io.stdin(), none)
+  (file.reader(), file)
+}
+
+// Cuts up a file of `size` bytes. Each line belongs to the piece in which it begins.
+pub data Pieces { size: Size, piece_bytes: Size }
+
+pub fn Pieces.count(self) -> Int { @size.ceil_div(@piece_bytes) }
+
+// Reads a piece into `space`, and returns where its lines begin and end.
+pub fn Pieces.read(self, file: io.File, number: Int, edit space: List<u8>) -> (Int, Int) {
+  // A line begins where the byte before it ends one, so this works from one byte back.
+  from = max(number * @piece_bytes - 1, 0)
+  last = min((number + 1) * @piece_bytes, @size) - 1 - from
+  var filled = 0, end: Int? = none, start = 0
+  while end is none {
+    wanted = min(if filled == 0 { last + 256 } else { 2 * filled }, @size - from)
+    space.grow_to(wanted, 0)
+    if file.read_at(from + filled, edit space[filled..wanted]) < wanted - filled {
+      fail file.error(:busy)
+    }
+
+    filled = wanted
+    if number > 0 { start = (space[..last].find('\n') else return (0, 0)) + 1 }
+    end = space[last..filled].find('\n').map(at => last + at + 1)
+    if from + filled == @size { break }
+  }
+
+  if number == 0 and space[..filled].starts_with(byte_order_mark) { start = byte_order_mark.size }
+  (start, end else filled)
+}
 
 type Input { reader: io.Reader, piece_bytes: Size }
 
@@ -33,14 +70,19 @@ fn Input.next(edit self) -> List<u8>? {
 pub fn read_whole(layout: Topology, take reader: io.Reader, piece_bytes: Size) -> Trace {
   if reader.fill(3) >= 3 and reader.buffered().starts_with(byte_order_mark) { reader.skip(3) }
   parser = Parser(layout)
-  var (traffic, _) = cores.fold_stream(
-    Input { reader, piece_bytes },
-    Input.next,
-    :in_order,
-    Trace(layout),
-    text => parser.read(text),
-    (edit traffic, take piece) => traffic.add(piece),
-  )
+  var traffic = Trace(layout)
+  if reader.fill(piece_bytes) < piece_bytes {
+    traffic.add(parser.read(reader.buffered()))  // This is too little to start the cores for.
+  } else {
+    (traffic, _) = cores.fold_stream(
+      Input { reader, piece_bytes },
+      Input.next,
+      :in_order,
+      traffic,
+      text => parser.read(text),
+      (edit so_far, take piece) => so_far.add(piece),
+    )
+  }
 
   traffic.sort()
   traffic

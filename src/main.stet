@@ -5,13 +5,13 @@ import io
 import system
 import ./compare { Grid }
 import ./incast
-import ./loading
 import ./mistake { Mistake }
 import ./options { Command, Incast }
+import ./passes
 import ./report
 import ./simulation { Settings }
 import ./topology { Topology }
-import ./trace { Trace }
+import ./trial { Ending }
 
 data Failure { exit_code: u8, message: Text }
 
@@ -29,8 +29,8 @@ fn read_topology(file: cli.File) -> Topology {
   }
 }
 
-fn read_trace(file: cli.FileOrDash, layout: Topology) -> Trace {
-  loading.read_whole(layout, io.reader_or_stdin(file.path()), loading.usual_piece_bytes) catch e {
+fn replay_all(layout: Topology, candidates: [Settings], file: cli.FileOrDash) -> List<Ending> {
+  passes.replay_all(layout, candidates, file.path(), passes.Sizes.suiting(layout)) catch e {
     fail match e {
       Mistake(mistake) => Failure { exit_code: bad_input, message: "{file.text()}: {mistake}" }
       io.Error(error) => Failure { exit_code: bad_input, message: "{error}" }
@@ -47,16 +47,15 @@ fn print_pieces(write: fn(fn([u8]) fails io.Error) fails io.Error) {
 fn print(text: Str) { print_pieces(add => add(text)) }
 
 fn run_replay(layout: Topology, trace_file: cli.FileOrDash, settings: Settings) {
-  traffic = read_trace(trace_file, layout)
-  result = simulation.replay(layout, settings, traffic) catch refusal {
-    fail Failure { exit_code: cant_simulate, message: "{refusal}" }
+  match replay_all(layout, [settings], trace_file)[0] {
+    :finished(result) => print(report.details(layout, settings, result))
+    :refused(refusal) => fail Failure { exit_code: cant_simulate, message: "{refusal}" }
   }
-
-  print(report.details(layout, settings, result))
 }
 
 fn run_compare(layout: Topology, trace_file: cli.FileOrDash, grid: Grid) {
-  comparison = compare.compare(layout, grid.combinations(), read_trace(trace_file, layout))
+  candidates = grid.combinations()
+  comparison = compare.rank(candidates, replay_all(layout, candidates, trace_file))
   print(report.ranking(comparison))
   if comparison.ranked.is_empty() {
     fail Failure { exit_code: cant_simulate, message: "none of the settings could be replayed" }

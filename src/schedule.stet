@@ -1,13 +1,10 @@
 // Works out when packets would arrive if no sender were ever paused. That's the same under every
 // setting, so it's done once, for one stretch of time after another.
 import ./groups { Groups, Selection }
-import ./lines { Packets }
+import ./lines { Packets, Piece }
 import ./topology { Topology }
 import ./trace { Trace }
 import ./units { ByteTime, FrameBytes, end_of_time, nanosecond }
-
-// This many arrivals stay in a core's cache.
-pub const usual_batch_size = 16_384
 
 // Equal packets that follow one another on a cable. The first bit arrives at `start`. Times are in
 // picoseconds since the trace's earliest packet.
@@ -34,40 +31,89 @@ pub type Schedule {
   pub readonly links: List<ByteTime>,
   pub readonly sent: List<Int>,  // how many packets each port has
   pub readonly is_out_of_time: Bool = false,
+  pub readonly is_caught_up: Bool = false,  // There's nothing to send until a piece is added.
   traffic: Trace,
-  origin: Int,
+  origin: Int?,
+  known_until: Int = end_of_time,  // Pieces that are yet to come have no packet ready before this.
   progress: List<Progress>,
   batch_size: Size,
   span: Int = end_of_time,  // a guess at how long that many packets take to arrive
+  tidy_at: Int = 0,         // how many members the groups may have before they're tidied
 }
 
-pub fn Schedule.new(
-  layout: Topology,
-  take traffic: Trace,
-  batch_size: Size = usual_batch_size,
-) -> Schedule {
+pub data OutOfOrder {}
+
+// Schedules a whole trace.
+pub fn Schedule.new(layout: Topology, take traffic: Trace, batch_size: Size) -> Schedule {
   Schedule {
     links: layout.ports.map(each => ByteTime(each.speed)),
     sent: List.filled(layout.ports.size, 0),
-    origin: traffic.earliest() else 0,
+    origin: traffic.earliest(),
     traffic,
     progress: List.filled(layout.ports.size, Progress {}),
     batch_size: max(batch_size, layout.ports.size),  // That many can arrive at one instant.
   }
 }
 
-// Returns the next stretch's packets, or none once there are no more.
+// Starts a whole trace again.
+pub fn Schedule.rewind(edit self) {
+  @sent.fill(0)
+  @progress.fill(Progress {})
+  @is_caught_up = false
+}
+
+// Schedules a trace whose pieces will be added as they're needed.
+pub fn Schedule.open(layout: Topology, batch_size: Size) -> Schedule {
+  Schedule { ..Schedule(layout, Trace(layout), batch_size), known_until: 0, is_caught_up: true }
+}
+
+// Fails if the piece begins earlier than one before it, since that time may have been sent. It also
+// leaves a span that's too long for the reader of a whole trace to report.
+pub fn Schedule.add(edit self, piece: Piece, is_last: Bool) {
+  @forget_sent()
+  if piece.mistake is none and piece.times is some((earliest, latest)) {
+    origin = @origin else earliest
+    if earliest - origin < @known_until / nanosecond or latest - origin > trace.max_span {
+      fail OutOfOrder {}
+    }
+
+    (@origin, @known_until) = (origin, (earliest - origin) * nanosecond)
+  }
+
+  @traffic.merge(piece)
+  if is_last { @known_until = end_of_time }
+  @is_caught_up = false
+}
+
+fn Schedule.forget_sent(edit self) {
+  for source, edit progress in @progress {
+    edit all = @traffic.by_source[source]
+    if 2 * progress.next >= all.size {
+      all.remove_range(0, progress.next)
+      progress.next = 0
+    }
+  }
+
+  if @traffic.groups.member_count() > @tidy_at {
+    @traffic.tidy_groups()
+    @tidy_at = 2 * @traffic.groups.member_count() + @traffic.by_source.sum(all => all.size)
+  }
+}
+
+// Returns the next stretch's packets, or none if there are no more for now.
 pub fn Schedule.next(edit self) -> Sent? {
+  @is_caught_up = true
   from = try @next_arrival()
-  if from > end_of_time {
-    @is_out_of_time = true
+  if from > @known_until {
+    @is_out_of_time = @known_until == end_of_time
     return none
   }
 
   loop {
-    span = min(@span, end_of_time - from)
+    span = min(@span, @known_until - from)
     if @send(from, from + span) is some(sent) {
       if sent.packets < @batch_size { @span = max(@span, min(span, end_of_time / 2) / 2 * 3 + 2) }
+      @is_caught_up = sent.until == @known_until and @known_until < end_of_time
       return sent
     }
 
@@ -76,10 +122,11 @@ pub fn Schedule.next(edit self) -> Sent? {
 }
 
 fn Schedule.next_arrival(self) -> Int? {
+  origin = try @origin
   var earliest: Int? = none
   for source, progress in @progress {
     packets = @traffic.by_source[source].get(progress.next) else continue
-    start = max(progress.idle_at, (packets.ready - @origin) * nanosecond)
+    start = max(progress.idle_at, (packets.ready - origin) * nanosecond)
     time = start + @links[source].wire_time(packets.bytes)
     earliest = min(time, earliest else time)
   }
@@ -91,7 +138,7 @@ fn Schedule.next_arrival(self) -> Int? {
 fn Schedule.send(edit self, from: Int, until: Int) -> Sent? {
   var bursts = List<Burst>(), starts: List<Size> = [0], selection = Selection()
   var after = List<Progress>(), sent = List<Int>(), room = 2 * @batch_size
-  origin = @origin
+  origin = @origin else panic("there are packets to send")
   for source, link in @links {
     room_before = room
     unsent = @traffic.by_source[source]

@@ -9,7 +9,6 @@ import ./schedule { Schedule }
 import ./senders { Senders }
 import ./timers { Timer }
 import ./topology { Port, Topology }
-import ./trace { Trace }
 import ./units {
   ByteTime, CellBytes, Cells, FrameBytes, PoolBytes, cells_for, end_of_time, min_frame_bytes,
   wire_time,
@@ -40,17 +39,6 @@ pub type Switch {
 
   // How far past a departure the switch may go before it looks for a resume that it caused.
   lookahead: Int,
-}
-
-pub fn replay(
-  layout: Topology,
-  settings: Settings,
-  take traffic: Trace,
-  batch_size: Size = schedule.usual_batch_size,
-) -> Outcome {
-  var switch = Switch(layout, settings), plan = Schedule(layout, traffic, batch_size)
-  while plan.next() is some(sent) { switch.run(Batch(plan.links, sent)) }
-  switch.finish(plan)
 }
 
 pub fn Switch.new(layout: Topology, settings: Settings) -> Switch {

@@ -4,9 +4,21 @@ import ./model { ModelPacket, ModelPort, Scene, tick_ns }
 import ./outcome { PortTotals, Usage }
 import ./plain
 import ./samples { Sample, any_sample }
+import ./trace { Trace }
 import ./units { microsecond }
 
 const one = Alpha { numerator: 1, denominator: 1 }
+
+fn replay(
+  layout: Topology,
+  settings: Settings,
+  take traffic: Trace,
+  batch_size: Size = 1000,
+) -> Outcome {
+  var switch = Switch(layout, settings), plan = Schedule(layout, traffic, batch_size)
+  while plan.next() is some(sent) { switch.run(Batch(plan.links, sent)) }
+  switch.finish(plan)
+}
 
 fn run(switch_text: Str, trace_text: Str, pool: PoolBytes, cell: CellBytes = 256) -> Outcome {
   layout = topology.parse(switch_text)

@@ -1,0 +1,145 @@
+// Deals out the work of a pass over a trace. Pieces of the file are *read* in any order, and go in
+// order into the schedule, which *plans* stretches of time. Each is *sorted* into a batch, which
+// every trial then *runs*. Only a few pieces and batches exist at once.
+import ./arrivals { Batch }
+import ./lines { Piece }
+import ./schedule { Schedule, Sent }
+import ./trial { Trial }
+
+pub type Job =
+  | read(number: Int)
+  | plan(Schedule, piece: Piece?, is_last: Bool)
+  | sort(number: Int, Sent)
+  | run(Trial, Frozen<Batch>)
+  | stop
+
+pub type Report =
+  | read(number: Int, Piece)
+  | planned(Schedule, Sent?)
+  | sorted(number: Int, Frozen<Batch>)
+  | ran(Trial)
+
+// `home` is the worker that last ran the trial, and so has it in its cache.
+type Waiting { trial: Trial, home: Int }
+
+// `runs_left` counts the trials that are due to run this batch next, or are running it.
+type Stage { batch: Frozen<Batch>? = none, runs_left: Int = 0 }
+
+pub type Agenda {
+  workers: Int,
+  busy: Int = 0,
+
+  piece_count: Int,
+  pieces: Deque<Piece?> = Deque(),  // Those that are being read are none.
+  first_piece: Int = 0,
+
+  plan: Schedule?,  // This is none while a job has it.
+  unsorted: Deque<(Int, Sent)> = Deque(),
+
+  // There's a stage for each batch that's planned and still needed, and one for the next.
+  stages: Deque<Stage>,
+  first_batch: Int = 0,
+
+  waiting: List<Waiting>,
+}
+
+// `piece_count` is 0 if the schedule has the whole trace.
+pub fn Agenda.new(
+  workers: Int,
+  piece_count: Int,
+  take plan: Schedule,
+  take trials: List<Trial>,
+) -> Agenda {
+  var stages = Deque<Stage>(), waiting = List<Waiting>()
+  stages.push_back(Stage { runs_left: trials.size })
+  for trial in take trials {
+    waiting.push(Waiting { home: waiting.size % workers, trial })
+  }
+
+  Agenda { workers, piece_count, plan, stages, waiting }
+}
+
+// Returns none if the worker has to wait for another's report.
+pub fn Agenda.next_job(edit self, worker: Int) -> Job? {
+  // With few trials, the pass takes as long as one of them, so they come first. With many, any
+  // worker can always run one, as long as the batches keep coming.
+  job = if @waiting.size < @workers {
+    @next_run(worker) else @next_preparation()
+  } else {
+    @next_preparation() else @next_run(worker)
+  }
+
+  if job is none and @busy == 0 { return :stop }
+  @busy += Int(job is not none)
+  job
+}
+
+fn Agenda.next_preparation(edit self) -> Job? {
+  if @unsorted.pop_front() is some((number, sent)) { return :sort(number, sent) }
+  if @next_plan() is some(job) { return job }
+
+  number = @first_piece + @pieces.size
+  if number == @piece_count or @pieces.size > @workers { return none }
+  @pieces.push_back(none)
+  :read(number)
+}
+
+fn Agenda.next_plan(edit self) -> Job? {
+  is_caught_up = (try @plan).is_caught_up
+  if @stages.size > @workers + 4 { return none }
+  if not is_caught_up { return :plan(try @plan.take(), none, false) }
+
+  edit first = try @pieces.first()
+  piece = try first.take()
+  @pieces.pop_front()
+  @first_piece += 1
+  :plan(try @plan.take(), piece, @first_piece == @piece_count)
+}
+
+// Prefers a worker's own trials, and then those that are furthest behind.
+fn Agenda.next_run(edit self, worker: Int) -> Job? {
+  at = try @waiting.find_min_by(each => {
+    number = each.trial.next_batch
+    (@stages[number - @first_batch].batch is none, each.home != worker, number)
+  })
+
+  batch = copy try @stages[@waiting[at].trial.next_batch - @first_batch].batch
+  Waiting { trial, .. } = @waiting.swap_remove(at)
+  :run(trial, batch)
+}
+
+// Takes a job's report, and returns the same worker's next job.
+pub fn Agenda.report(edit self, worker: Int, take report: Report) -> Job? {
+  @busy -= 1
+  match take report {
+    :read(number, piece) => @pieces[number - @first_piece] = piece
+    :planned(plan, planned) => {
+      @plan = plan
+      if take planned is some(sent) {
+        @unsorted.push_back((@first_batch + @stages.size - 1, sent))
+        @stages.push_back(Stage {})
+      }
+    }
+    :sorted(number, batch) => @stages[number - @first_batch].batch = batch
+    :ran(trial) => {
+      @stages[trial.next_batch - 1 - @first_batch].runs_left -= 1
+      @stages[trial.next_batch - @first_batch].runs_left += 1
+      @waiting.push(Waiting { trial, home: worker })
+    }
+  }
+
+  while @stages[0].runs_left == 0 and @stages[0].batch is not none {
+    @stages.pop_front()
+    @first_batch += 1
+  }
+
+  @next_job(worker)
+}
+
+// Hands back the schedule and the trials, once every worker has been told to stop.
+pub fn Agenda.results(edit self) -> (Schedule, List<Trial>) {
+  plan = @plan.take() else panic("no job has the schedule")
+  var trials = List<Trial>()
+  for Waiting { trial, .. } in @waiting.take() { trials.push(trial) }
+  (plan, trials)
+}

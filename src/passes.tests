@@ -1,0 +1,65 @@
+import random
+import system { FakeDisk }
+import ./alpha
+import ./plain
+import ./samples { Sample, any_alpha, any_sample }
+
+with Fs, Disk, FileInfo, FileControl = FakeDisk.new()
+
+fn replay_text(layout: Topology, candidates: [Settings], text: Str, sizes: Sizes) -> List<Ending> {
+  Fs.files["trace"] = copy text.bytes
+  replay_all(layout, candidates, "trace", sizes)
+}
+
+fn plain_endings(layout: Topology, candidates: [Settings], text: Str) -> List<Ending> {
+  by_source = plain.parse(layout, text)
+  candidates.map(settings => :finished(plain.replay(layout, settings, by_source) catch e {
+    return :refused(e)
+  }))
+}
+
+test "however the work is cut up, each setting ends as in the plain replay" (seed: u64) {
+  var rng = random.new(seed)
+  Sample { layout, text, settings } = any_sample(edit rng)
+  candidates = List.filled_by(rng.between(1, 5), _ => Settings {
+    pool: max(settings.pool * rng.between(1, 4) / 2, 1),
+    cell: settings.cell,
+    queue_alpha: if rng.chance(0.5) { settings.queue_alpha } else { any_alpha(edit rng) },
+    pause_alpha: if rng.chance(0.5) { settings.pause_alpha } else { any_alpha(edit rng) },
+  })
+
+  sizes = Sizes {
+    piece_bytes: 8 << rng.below(10),
+    batch: 1 << rng.below(8),
+    settings_at_once: rng.between(3, 6),
+  }
+
+  expect replay_text(layout, candidates, text, sizes) == plain_endings(layout, candidates, text)
+}
+
+const one = alpha.Alpha { numerator: 1, denominator: 1 }
+const usual = Settings { pool: 4096, cell: 256, queue_alpha: one, pause_alpha: one }
+
+fn complaint(text: Str) -> Text {
+  layout = topology.parse("ports 1-2 1G")
+  _ = replay_text(layout, [usual], text, Sizes { piece_bytes: each(3, 50, 200) }) catch e {
+    return "{e}"
+  }
+
+  "accepted"
+}
+
+test "a mistake is found in any piece, and the first is named" {
+  good = "5 1 2 64\n\n# a comment\n".repeat(20)
+  expect complaint("\u{feff}" + good + "5 1 3 64\n" + good + "x")
+    == "line 61: the switch has no port 3"
+}
+
+test "a trace that's read in pieces can't span more than 30 days" {
+  start = "7 1 2 64\n".repeat(30)
+  expect complaint(start + "2592000000000008 1 2 64") == "it spans more than 30 days"
+}
+
+test "a line may be longer than a piece" {
+  expect complaint("5 1 2 64\n5 1 2{" ".repeat(9000)}64\n5 1 2 64") == "accepted"
+}
