@@ -17,7 +17,7 @@ pub type Report =
   | read(number: Int, Piece)
   | planned(Schedule, Sent?)
   | sorted(number: Int, Frozen<Batch>)
-  | ran(Trial)
+  | ran(Trial, split_off: List<Trial>)
 
 // `home` is the worker that last ran the trial, and so has it in its cache.
 type Waiting { trial: Trial, home: Int }
@@ -121,10 +121,10 @@ pub fn Agenda.report(edit self, worker: Int, take report: Report) -> Job? {
       }
     }
     :sorted(number, batch) => @stages[number - @first_batch].batch = batch
-    :ran(trial) => {
+    :ran(trial, split_off) => {
       @stages[trial.next_batch - 1 - @first_batch].runs_left -= 1
-      @stages[trial.next_batch - @first_batch].runs_left += 1
-      @waiting.push(Waiting { trial, home: worker })
+      @wait(trial, worker)
+      for other in take split_off { @wait(other, worker) }
     }
   }
 
@@ -134,6 +134,11 @@ pub fn Agenda.report(edit self, worker: Int, take report: Report) -> Job? {
   }
 
   @next_job(worker)
+}
+
+fn Agenda.wait(edit self, take trial: Trial, home: Int) {
+  @stages[trial.next_batch - @first_batch].runs_left += 1
+  @waiting.push(Waiting { trial, home })
 }
 
 // Hands back the schedule and the trials, once every worker has been told to stop.

@@ -51,6 +51,12 @@ pub fn Budget.new(shared_size: Cells, reserves: [Cells], limits: Limits) -> Budg
   }
 }
 
+pub fn Budget.set_limits(edit self, shared_size: Cells, queue_alpha: Alpha, pause_alpha: Alpha) {
+  @shared_free += shared_size - @shared_size
+  @shared_size = shared_size
+  @limits = Limits { ..@limits, queue_alpha, pause_alpha }
+}
+
 // Admits a packet from a lossy port if every one of its queues has room under the limit.
 pub fn Budget.admit_lossy(edit self, source: u16, targets: [u16], size: FrameCells) -> Verdict {
   require targets.size > 0

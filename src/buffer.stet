@@ -6,6 +6,7 @@
 import hint
 import masks
 import cpu/simd512
+import ./alpha { Alpha }
 import ./arrivals { Arrival }
 import ./budget { Budget, Verdict }
 import ./outcome { Outcome, PortTotals, Usage }
@@ -40,7 +41,11 @@ inline fn Change.is_after(self, leaver: Leaver) -> Bool {
 
 pub data Resume { source: u16, time: Int }
 
+// Whether a packet from each kind of port might get in, although it's over its limit here.
+pub data Doubts { lossy: Bool = false, lossless: Bool = false }
+
 pub type Buffer {
+  doubts: Doubts = Doubts {},
   cell: CellBytes,
   share: CellShare,
   links: List<ByteTime>,
@@ -80,6 +85,18 @@ pub fn Buffer.new(links: [ByteTime], cell: CellBytes, size: Cells, take budget: 
     block_due: List.filled(links.size.ceil_div(block_size), no_time),
     paused_at: List.filled(links.size, 0),
   }
+}
+
+pub fn Buffer.set_limits(
+  edit self,
+  size: Cells,
+  queue_alpha: Alpha,
+  pause_alpha: Alpha,
+  doubts: Doubts,
+) {
+  @budget.set_limits(@budget.shared_size + size - @pool.size, queue_alpha, pause_alpha)
+  @pool.resize(size)
+  @doubts = doubts
 }
 
 // Takes packets from position `from` on, and returns the position of the first that's left for
@@ -128,7 +145,7 @@ fn Buffer.run_unsettled(
     target = u16(packet.group)
     size = @share.cells_for(packet.bytes)
     if not @budget.has_room(packet.source, target, size, is_lossless: standing is :on_time) {
-      if packet.time >= @next_due or standing is :on_time { return at }
+      if packet.time >= @next_due or standing is :on_time or @doubts.lossy { return at }
       @totals[packet.source].dropped += 1
       @totals[target].lost += 1
       continue
@@ -187,13 +204,15 @@ inline fn Buffer.enqueue(
   }
 }
 
-// The last bit of any kind of packet has arrived.
-pub fn Buffer.arrive(edit self, packet: Arrival, targets: [u16], is_lossless: Bool) -> Verdict {
+// The last bit of any kind of packet has arrived. Returns none, and leaves the packet, if it's over
+// a limit that's in doubt.
+pub fn Buffer.arrive(edit self, packet: Arrival, targets: [u16], is_lossless: Bool) -> Verdict? {
   source = packet.source
   size = @share.cells_for(packet.bytes)
-  if @budget.accounts[source].is_paused
-      or not targets.all(target => @budget.has_room(source, target, size, is_lossless)) {
+  if @budget.accounts[source].is_paused or not @has_room(source, targets, size, is_lossless) {
     @settle(packet.time)
+    is_in_doubt = if is_lossless { @doubts.lossless } else { @doubts.lossy }
+    if is_in_doubt and not @has_room(source, targets, size, is_lossless) { return none }
   }
 
   verdict = if is_lossless {
@@ -222,6 +241,16 @@ pub fn Buffer.arrive(edit self, packet: Arrival, targets: [u16], is_lossless: Bo
   }
 
   verdict
+}
+
+inline fn Buffer.has_room(
+  self,
+  source: u16,
+  targets: [u16],
+  size: FrameCells,
+  is_lossless: Bool,
+) -> Bool {
+  targets.all(target => @budget.has_room(source, target, size, is_lossless))
 }
 
 // Stores a packet once, with the copy that will leave last. Of two that leave at once, that's the

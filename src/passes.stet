@@ -105,16 +105,23 @@ fn pass(
   read: concurrent fn(Int, edit List<u8>) -> Piece fails io.Error,
 ) -> (Schedule, List<Ending>) {
   links = copy plan.links
-  fresh = parallel.filled_by(candidates.size, id => Trial(layout, id, candidates[id]))
+  cells = Set.of(candidates.map(settings => settings.cell)).keys()
+  var fresh = List<Trial>(), endings = List<(Int, Ending)>()
+  for (started, refused) in parallel.map(cells, cell => trial.start(layout, candidates, cell)) {
+    if started is some(each) { fresh.push(each) }
+    endings.extend(refused)
+  }
+
   var (finished, trials) = with Board = Agenda(workers, piece_count, plan, fresh) {
     cores.each(workers, worker => work(worker, links, read))
     Board.results()
   }
 
-  trials.sort_by(trial => trial.id)
-  var endings = List<Ending?>.filled(trials.size, none)
-  parallel.each_index(trials.size, at => { endings[at] = trials[at].finish(finished) })
-  (finished, endings.filter_map(ending => ending))
+  var by_trial = trials.map(_ => List<(Int, Ending)>())
+  parallel.each_index(trials.size, at => { by_trial[at] = trials[at].finish(finished) })
+  endings.append(by_trial.flatten())
+  endings.sort_by(((id, _)) => id)
+  (finished, endings.map(((_, ending)) => ending))
 }
 
 fn work(worker: Int, links: [ByteTime], read: fn(Int, edit List<u8>) -> Piece fails io.Error) {
@@ -129,7 +136,7 @@ fn work(worker: Int, links: [ByteTime], read: fn(Int, edit List<u8>) -> Piece fa
       :read(number) => :read(number, read(number, edit text))
       :plan(plan, piece, is_last) => plan_next(plan, piece, is_last)
       :sort(number, sent) => :sorted(number, Frozen.of(Batch(links, sent)))
-      :run(trial, batch) => run(trial, batch)
+      :run(next_trial, batch) => run(next_trial, batch)
       :stop => return
     }
 
@@ -144,7 +151,7 @@ fn plan_next(take plan: Schedule, piece: Piece?, is_last: Bool) -> Report {
   :planned(plan, sent)
 }
 
-fn run(take trial: Trial, batch: Batch) -> Report {
-  trial.run(batch)
-  :ran(trial)
+fn run(take running: Trial, batch: Batch) -> Report {
+  split_off = running.run(batch)
+  :ran(running, split_off)
 }

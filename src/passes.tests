@@ -21,7 +21,7 @@ fn plain_endings(layout: Topology, candidates: [Settings], text: Str) -> List<En
 test "however the work is cut up, each setting ends as in the plain replay" (seed: u64) {
   var rng = random.new(seed)
   Sample { layout, text, settings } = any_sample(edit rng)
-  candidates = List.filled_by(rng.between(1, 5), _ => Settings {
+  candidates = List.filled_by(rng.between(1, 8), _ => Settings {
     pool: max(settings.pool * rng.between(1, 4) / 2, 1),
     cell: settings.cell,
     queue_alpha: if rng.chance(0.5) { settings.queue_alpha } else { any_alpha(edit rng) },
@@ -31,7 +31,7 @@ test "however the work is cut up, each setting ends as in the plain replay" (see
   sizes = Sizes {
     piece_bytes: 8 << rng.below(10),
     batch: 1 << rng.below(8),
-    settings_at_once: rng.between(3, 6),
+    settings_at_once: rng.between(5, 9),
   }
 
   expect replay_text(layout, candidates, text, sizes) == plain_endings(layout, candidates, text)

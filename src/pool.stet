@@ -50,6 +50,12 @@ pub fn Pool.new(size: Cells, longest: FrameCells, heads: Size) -> Pool {
   Pool { slots: List.filled(heads + 1, blank), size, spare: List.filled(longest + 1, end) }
 }
 
+pub fn Pool.resize(edit self, size: Cells) {
+  require @links.size <= size
+
+  @size = size
+}
+
 pub inline fn Pool.occupied(self) -> Int { @taken - @returned }
 
 pub inline fn Pool.has_spare(self, cells: Int) -> Bool { @spare[cells] != end }

@@ -2,7 +2,7 @@
 import ./alpha { Alpha }
 import ./arrivals { Arrival, Batch }
 import ./budget { Budget, Limits, Verdict }
-import ./buffer { Buffer }
+import ./buffer { Buffer, Doubts }
 import ./headroom { Link }
 import ./outcome { Outcome }
 import ./schedule { Schedule }
@@ -36,16 +36,29 @@ pub type Switch {
   buffer: Buffer,
   senders: Senders,
   must_not_drop: List<Bool>,
+  stopped_at: Size? = none,  // in a batch that was begun
 
   // How far past a departure the switch may go before it looks for a resume that it caused.
   lookahead: Int,
 }
 
-pub fn Switch.new(layout: Topology, settings: Settings) -> Switch {
-  pool_cells = settings.pool_cells()
-  reserves = layout.ports.map(config => reserve_for(config, layout.max_frame, settings.cell))
-  reserved = reserves.sum()
-  if reserved > pool_cells { fail Refusal.pool_too_small(reserved, pool_cells) }
+// Returns each port's reserve, in cells.
+pub fn reserves_for(layout: Topology, cell: CellBytes) -> List<Int> {
+  var known = Map<Link, Int>()
+  layout.ports.map(config => {
+    lossless = config.lossless else return 0
+    link = Link { speed: config.speed, delay: lossless.delay, max_frame: layout.max_frame }
+    known.get_or_insert_by(link, () => headroom.cells_to_reserve(link, cell))
+  })
+}
+
+pub fn misfit(reserves: [Int], settings: Settings) -> Refusal? {
+  (reserved, pool_cells) = (reserves.sum(), settings.pool_cells())
+  if reserved > pool_cells { :pool_too_small(reserved, pool_cells) } else { none }
+}
+
+pub fn Switch.new(layout: Topology, settings: Settings, reserves: [Int]) -> Switch {
+  require misfit(reserves, settings) is none
 
   limits = Limits {
     queue_alpha: settings.queue_alpha,
@@ -53,7 +66,8 @@ pub fn Switch.new(layout: Topology, settings: Settings) -> Switch {
     max_frame: cells_for(layout.max_frame, settings.cell),
   }
 
-  budget = Budget(pool_cells - reserved, reserves.map(cells => Cells(cells)), limits)
+  pool_cells = settings.pool_cells()
+  budget = Budget(pool_cells - reserves.sum(), reserves.map(cells => Cells(cells)), limits)
   links = layout.ports.map(config => ByteTime(config.speed))
   Switch {
     buffer: Buffer(links, settings.cell, pool_cells, budget),
@@ -73,29 +87,36 @@ fn lookahead(layout: Topology) -> Int {
   min(reaction, quickest * 4096 / layout.ports.size)
 }
 
-fn reserve_for(config: Port, max_frame: FrameBytes, cell: CellBytes) -> Int {
-  lossless = config.lossless else return 0
-  headroom.cells_to_reserve(Link { speed: config.speed, delay: lossless.delay, max_frame }, cell)
+// Changes the pool and the alphas, to ones under which everything so far would have been the same.
+pub fn Switch.set_limits(edit self, settings: Settings, doubts: Doubts) {
+  @buffer.set_limits(settings.pool_cells(), settings.queue_alpha, settings.pause_alpha, doubts)
 }
 
-pub fn Switch.run(edit self, batch: Batch) {
-  @senders.add(batch.sent)
-  var at: Size = 0
+pub data Doubtful { is_lossless: Bool }
+
+// Stops before a packet that's over a limit that's in doubt. The next call goes on from there.
+pub fn Switch.run(edit self, batch: Batch) -> Doubtful? {
+  if @stopped_at is none { @senders.add(batch.sent) }
+  var at: Size = @stopped_at.take() else 0
   while batch.arrivals.get(at) is some(next) {
     alarm = @catch_up(next.time, next.source)
-    stopped_at = @buffer.run(batch.arrivals, at, @senders.standings, alarm)
-    if stopped_at > at or not @buffer.resumes.is_empty() {
-      at = stopped_at
-    } else {
-      @arrive(next, batch.sent.groups.members(next.group))
-      at += 1
+    reached = @buffer.run(batch.arrivals, at, @senders.standings, alarm)
+    if reached > at or not @buffer.resumes.is_empty() {
+      at = reached
+      continue
     }
-  }
-}
 
-fn Switch.arrive(edit self, packet: Arrival, targets: [u16]) {
-  is_lossless = @senders.standings[packet.source] is not :lossy
-  @obey(packet, @buffer.arrive(packet, targets, is_lossless))
+    is_lossless = @senders.standings[next.source] is not :lossy
+    verdict = @buffer.arrive(next, batch.sent.groups.members(next.group), is_lossless) else {
+      @stopped_at = at
+      return Doubtful { is_lossless }
+    }
+
+    @obey(next, verdict)
+    at += 1
+  }
+
+  none
 }
 
 // Handles the resumes and the late arrivals that come before a scheduled arrival at this time and
@@ -111,7 +132,9 @@ fn Switch.catch_up(edit self, time: Int, source: Int) -> Timer {
       }
 
       if packet.time > end_of_time { fail Refusal.out_of_time }
-      @obey(packet, @buffer.arrive(packet, @senders.targets(packet), is_lossless: true))
+      verdict = @buffer.arrive(packet, @senders.targets(packet), is_lossless: true)
+        else panic("no limit that has caused a pause is in doubt")
+      @obey(packet, verdict)
       @senders.advance(packet.source)
     } else if deadline < time {
       @buffer.settle(deadline)

@@ -9,14 +9,20 @@ import ./units { microsecond }
 
 const one = Alpha { numerator: 1, denominator: 1 }
 
+fn new_switch(layout: Topology, settings: Settings) -> Switch {
+  reserves = reserves_for(layout, settings.cell)
+  if misfit(reserves, settings) is some(reason) { fail reason }
+  Switch(layout, settings, reserves)
+}
+
 fn replay(
   layout: Topology,
   settings: Settings,
   take traffic: Trace,
   batch_size: Size = 1000,
 ) -> Outcome {
-  var switch = Switch(layout, settings), plan = Schedule(layout, traffic, batch_size)
-  while plan.next() is some(sent) { switch.run(Batch(plan.links, sent)) }
+  var switch = new_switch(layout, settings), plan = Schedule(layout, traffic, batch_size)
+  while plan.next() is some(sent) { _ = switch.run(Batch(plan.links, sent)) }
   switch.finish(plan)
 }
 
@@ -178,9 +184,9 @@ test "every total matches the plain replay's" (seed: u64) {
 
 test "after every few events, each cell is free or in one queued packet" (seed: u64) {
   (layout, settings, traffic) = inputs_of(random_scene(seed))
-  var switch = Switch(layout, settings), plan = Schedule(layout, traffic, batch_size: 1)
+  var switch = new_switch(layout, settings), plan = Schedule(layout, traffic, batch_size: 1)
   while plan.next() is some(sent) {
-    switch.run(Batch(plan.links, sent))
+    _ = switch.run(Batch(plan.links, sent))
     expect switch.buffer.is_sound()
   }
 }

@@ -1,31 +1,126 @@
-// One setting's replay, as far as it has got.
+// A replay, as far as it has got. Settings with the same cell size share one, for as long as their
+// limits make no difference. Its switch has the tightest of them, so whatever it admits they all
+// would. Where it would refuse a packet that some of them might not, the trial splits in two.
+import ./alpha { Alpha }
 import ./arrivals { Batch }
+import ./buffer { Doubts }
 import ./outcome { Outcome }
 import ./schedule { Schedule }
 import ./simulation { Refusal, Settings, Switch }
 import ./topology { Topology }
+import ./units { CellBytes }
 
 pub type Ending = finished(Outcome) | refused(Refusal)
 
-type State = running(Switch) | refused(Refusal)
+// `id` is the setting's position among the candidates.
+data Member { id: Int, settings: Settings }
 
-pub type Trial { pub readonly id: Int, pub readonly next_batch: Int = 0, state: State }
-
-pub fn Trial.new(layout: Topology, id: Int, settings: Settings) -> Trial {
-  switch = Switch(layout, settings) catch reason { return Trial { id, state: :refused(reason) } }
-  Trial { id, state: :running(switch) }
+pub type Trial {
+  pub readonly next_batch: Int = 0,
+  members: List<Member>,
+  switch: Switch,
+  refusal: Refusal? = none,
 }
 
-pub fn Trial.run(edit self, batch: Batch) {
+// Returns the trial for the candidates that have this cell size, and the endings of any that can't
+// be in it.
+pub fn start(
+  layout: Topology,
+  candidates: [Settings],
+  cell: CellBytes,
+) -> (Trial?, List<(Int, Ending)>) {
+  reserves = simulation.reserves_for(layout, cell)
+  var members = List<Member>(), refused = List<(Int, Ending)>()
+  for id, settings in candidates {
+    if settings.cell != cell { continue }
+    if simulation.misfit(reserves, settings) is some(reason) {
+      refused.push((id, :refused(reason)))
+    } else {
+      members.push(Member { id, settings })
+    }
+  }
+
+  if members.is_empty() { return (none, refused) }
+  var trial = Trial { switch: Switch(layout, tightest(members), reserves), members }
+  trial.set_limits()
+  (trial, refused)
+}
+
+fn tightest(members: [Member]) -> Settings {
+  var least = members[0].settings
+  for Member { settings, .. } in members {
+    least.pool = min(least.pool, settings.pool)
+    least.queue_alpha = lower(least.queue_alpha, settings.queue_alpha)
+    least.pause_alpha = lower(least.pause_alpha, settings.pause_alpha)
+  }
+
+  least
+}
+
+fn lower(a: Alpha, b: Alpha) -> Alpha {
+  if b.numerator * a.denominator < a.numerator * b.denominator { b } else { a }
+}
+
+fn doubts_among(members: [Member]) -> Doubts {
+  least = tightest(members)
+  pools_differ = members.any(member => member.settings.pool != least.pool)
+  Doubts {
+    lossy: pools_differ or members.any(member => member.settings.queue_alpha != least.queue_alpha),
+    lossless: pools_differ
+      or members.any(member => member.settings.pause_alpha != least.pause_alpha),
+  }
+}
+
+fn Trial.set_limits(edit self) {
+  @switch.set_limits(tightest(@members), doubts_among(@members))
+}
+
+// Runs the next batch, or the rest of it. Returns any trials that split off, and have yet to.
+pub fn Trial.run(edit self, batch: Batch) -> List<Trial> {
+  var others = List<Trial>()
+  while @refusal is none {
+    doubtful = @switch.run(batch) catch reason {
+      @refusal = reason
+      break
+    }
+
+    others.push(@split(is_lossless: doubtful?.is_lossless else break))
+  }
+
   @next_batch += 1
-  if edit @state is :running(switch) {
-    switch.run(batch) catch reason { @state = :refused(reason) }
-  }
+  others
 }
 
-pub fn Trial.finish(edit self, plan: Schedule) -> Ending {
-  match edit @state {
-    :running(switch) => :finished(switch.finish(plan) catch reason { return :refused(reason) })
-    :refused(reason) => :refused(reason)
+// Keeps the members with the smallest pool, or if that's all of them, those with the smallest of
+// the alpha that applies. Returns a trial of the others.
+fn Trial.split(edit self, is_lossless: Bool) -> Trial {
+  least = tightest(@members)
+  pools_differ = @members.any(member => member.settings.pool != least.pool)
+  var other = Trial { next_batch: @next_batch, members: [], switch: @switch }
+  for member in @members.take() {
+    stays = if pools_differ {
+      member.settings.pool == least.pool
+    } else if is_lossless {
+      member.settings.pause_alpha == least.pause_alpha
+    } else {
+      member.settings.queue_alpha == least.queue_alpha
+    }
+
+    if stays { @members.push(member) } else { other.members.push(member) }
   }
+
+  @set_limits()
+  other.set_limits()
+  other
+}
+
+// Returns each member's id and ending.
+pub fn Trial.finish(edit self, plan: Schedule) -> List<(Int, Ending)> {
+  ending: Ending = if @refusal is some(reason) {
+    :refused(reason)
+  } else {
+    Ending.finished(@switch.finish(plan)) catch reason { :refused(reason) }
+  }
+
+  @members.map(member => (member.id, ending))
 }
