@@ -8,7 +8,7 @@ type Term = Int where 1 <= it <= 1_000_000
 pub data Alpha { numerator: Term, denominator: Term }
 
 // Whether a holder of `held` cells may take `more`, at a moment when `free` cells are free.
-pub fn Alpha.allows(self, held: Cells, more: FrameCells, free: Cells) -> Bool {
+pub inline fn Alpha.allows(self, held: u32, more: FrameCells, free: Cells) -> Bool {
   claim result == (more <= free and held + more <= @numerator * free / @denominator)
 
   more <= free and (held + more) * @denominator <= @numerator * free

@@ -6,9 +6,11 @@ import ./units { Cells, FrameCells }
 
 // The cells that are held by the packets that arrived on one port.
 pub data Account {
+  alpha: Alpha,  // whichever applies to its packets, so that choosing takes no branch
   reserve: Cells,
   reserve_used: Cells = 0,
-  shared_used: Cells = 0,
+  shared_used: u32 = 0,
+  is_lossless: Bool,
   is_paused: Bool = false,
 }
 
@@ -18,15 +20,20 @@ pub data Limits {
   max_frame: FrameCells,
 }
 
+fn Limits.alpha_for(self, is_lossless: Bool) -> Alpha {
+  if is_lossless { @pause_alpha } else { @queue_alpha }
+}
+
 pub type Budget {
   pub readonly limits: Limits,
   pub readonly shared_size: Cells,
   pub readonly shared_free: Cells,
+  pub readonly reserves_used: Cells = 0,
   pub readonly accounts: List<Account>,
   // Each output queue's length. A packet counts in full in every queue that has a copy of it.
-  pub readonly queued: List<Cells>,
+  pub readonly queued: List<u32>,
 }
-  claim @shared_free + @accounts.sum(account => account.shared_used) == @shared_size
+  claim @shared_free + @accounts.sum(account => Int(account.shared_used)) == @shared_size
   claim every account in @accounts { is_sound(account) }
 
 // A sender that's running has its whole reserve ahead of it. One that's paused has a packet in the
@@ -46,15 +53,21 @@ pub fn Budget.new(shared_size: Cells, reserves: [Cells], limits: Limits) -> Budg
     limits,
     shared_size,
     shared_free: shared_size,
-    accounts: reserves.map(reserve => Account { reserve }),
+    accounts: reserves.map(reserve => {
+      is_lossless = reserve > 0
+      Account { alpha: limits.alpha_for(is_lossless), reserve, is_lossless }
+    }),
     queued: List.filled(reserves.size, 0),
   }
 }
+
+pub inline fn Budget.occupied(self) -> Int { @shared_size - @shared_free + @reserves_used }
 
 pub fn Budget.set_limits(edit self, shared_size: Cells, queue_alpha: Alpha, pause_alpha: Alpha) {
   @shared_free += shared_size - @shared_size
   @shared_size = shared_size
   @limits = Limits { ..@limits, queue_alpha, pause_alpha }
+  for edit account in @accounts { account.alpha = @limits.alpha_for(account.is_lossless) }
 }
 
 // Admits a packet from a lossy port if every one of its queues has room under the limit.
@@ -78,7 +91,7 @@ pub fn Budget.admit_lossy(edit self, source: u16, targets: [u16], size: FrameCel
   }
 
   @shared_free -= size
-  @accounts[source].shared_used += size
+  @accounts[source].shared_used += u32(size)
   lengthen(edit @queued, targets, size)
   :admitted
 }
@@ -105,9 +118,10 @@ pub fn Budget.admit_lossless(edit self, source: u16, targets: [u16], size: Frame
   was_paused = account.is_paused
   if @limits.pause_alpha.allows(account.shared_used, size, @shared_free) {
     @shared_free -= size
-    account.shared_used += size
+    account.shared_used += u32(size)
   } else if account.reserve_used + size <= account.reserve {
     account.reserve_used += size
+    @reserves_used += size
     account.is_paused = true
   } else {
     return :dropped
@@ -118,39 +132,33 @@ pub fn Budget.admit_lossless(edit self, source: u16, targets: [u16], size: Frame
 }
 
 // Whether a packet for one port is under its limit, and so would go in the shared part.
-pub inline fn Budget.has_room(
-  self,
-  source: u16,
-  target: u16,
-  size: FrameCells,
-  is_lossless: Bool,
-) -> Bool {
-  held = if is_lossless { @accounts[source].shared_used } else { @queued[target] }
-  alpha = if is_lossless { @limits.pause_alpha } else { @limits.queue_alpha }
-  alpha.allows(held, size, @shared_free)
+pub inline fn Budget.has_room(self, source: u16, target: u16, size: FrameCells) -> Bool {
+  account = @accounts[source]
+  (in_queue, from_source) = (@queued[target], account.shared_used)
+  account.alpha.allows(if account.is_lossless { from_source } else { in_queue }, size, @shared_free)
 }
 
 // Admits a packet for one port, for which there's room.
 pub inline fn Budget.charge_shared(edit self, source: u16, target: u16, size: FrameCells) {
   @shared_free -= size
-  @accounts[source].shared_used += size
-  @queued[target] += size
+  @accounts[source].shared_used += u32(size)
+  @queued[target] += u32(size)
 }
 
 // Takes back cells from a port that isn't paused.
-pub inline fn Budget.refund_running(edit self, source: u16, size: Int) {
+pub inline fn Budget.refund_running(edit self, source: u16, size: u16) {
   @accounts[source].shared_used -= size
   @shared_free += size
 }
 
-fn lengthen(edit queued: [Cells], targets: [u16], size: FrameCells) {
+fn lengthen(edit queued: [u32], targets: [u16], size: FrameCells) {
   claim is_lengthened(old queued, queued, targets, size)
 
-  for target in targets { queued[target] += size }
+  for target in targets { queued[target] += u32(size) }
 }
 
-// Records that one copy of a packet has left its queue.
-pub fn Budget.dequeue(edit self, target: u16, size: FrameCells) { @queued[target] -= size }
+// Records that copies of this total size have left a queue.
+pub inline fn Budget.dequeue(edit self, target: u16, size: u32) { @queued[target] -= size }
 
 // Takes back a packet's cells once its last copy has left, and returns whether that resumes its
 // sender. They refill the reserve first, since the next pause will need all of it. If the packet
@@ -162,7 +170,8 @@ pub fn Budget.refund(edit self, source: u16, size: FrameCells, freed_since: Int 
   edit account = @accounts[source]
   to_reserve = min(size, account.reserve_used)
   account.reserve_used -= to_reserve
-  account.shared_used -= size - to_reserve
+  @reserves_used -= to_reserve
+  account.shared_used -= u32(size - to_reserve)
   @shared_free += size - to_reserve
 
   resumes = account.is_paused and may_resume(account, @limits, @shared_free - freed_since)
@@ -192,7 +201,7 @@ spec fn is_charged(before: Budget, after: Budget, source: u16, targets: [u16], s
     and is_lengthened(before.queued, after.queued, targets, size)
 }
 
-spec fn is_lengthened(before: [Cells], after: [Cells], targets: [u16], size: Int) -> Bool {
+spec fn is_lengthened(before: [u32], after: [u32], targets: [u16], size: Int) -> Bool {
   after.size == before.size and every queue in 0..before.size {
     after[queue] == before[queue] + size * targets.count(target => target == queue)
   }

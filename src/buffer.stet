@@ -5,15 +5,18 @@
 // counts are too high, so a packet that fits under them, and sets no record, needs no settling.
 import hint
 import masks
+
+part settling
+
 import cpu/simd512
 import ./alpha { Alpha }
 import ./arrivals { Arrival }
 import ./budget { Budget, Verdict }
 import ./outcome { Outcome, PortTotals, Usage }
-import ./pool { Pool, no_time }
+import ./pool { Length, Pool, Slot, no_time }
 import ./senders { Standing }
 import ./timers { Timer }
-import ./units { ByteTime, CellBytes, CellShare, Cells, FrameBytes, FrameCells }
+import ./units { ByteTime, CellBytes, Cells, FrameBytes, FrameCells }
 
 // Queues are searched for copies that have left in blocks of this many.
 const block_size = 64
@@ -24,19 +27,16 @@ type Output {
   last: u32 = 0,
   peak_queue: u32 = 0,
   worst_latency: Int = 0,
-  sent: Int = 0,
+  sent: u64 = 0,
 }
 
-// These two are kept while a port is paused. Its resume depends on the free cells at the instant
-// that one of its packets left, and so on what changed between then and the settling.
-data Leaver { time: Int, target: u16, source: u16, cells: u16 }
-data Change { time: Int, rank: i32, freed: i32 }
+// How many cells a frame takes, and how many of their bytes it leaves unfilled.
+data Fit { size: Length where it > 0, waste: u16 }
 
-// At one instant, departures rank by their ports, and arrivals come after them all.
-const arrival_rank: i32 = 1 << 16
-
-inline fn Change.is_after(self, leaver: Leaver) -> Bool {
-  @time + Int(@rank > i32(leaver.target)) > leaver.time
+fn Fit.new(bytes: Int, cell: CellBytes) -> Fit {
+  padded = FrameBytes(max(bytes, units.min_frame_bytes))
+  size = units.cells_for(padded, cell)
+  Fit { size: u16(size), waste: u16(size * cell - padded) }
 }
 
 pub data Resume { source: u16, time: Int }
@@ -47,7 +47,7 @@ pub data Doubts { lossy: Bool = false, lossless: Bool = false }
 pub type Buffer {
   doubts: Doubts = Doubts {},
   cell: CellBytes,
-  share: CellShare,
+  fits: List<Fit>,  // by the size of a frame
   links: List<ByteTime>,
   budget: Budget,
   pool: Pool,
@@ -59,10 +59,14 @@ pub type Buffer {
   block_due: List<Int>,
   pub readonly next_due: Int = no_time,
 
-  wasted: Int = 0,  // These two count bytes, from the start.
-  waste_returned: Int = 0,
-  peak_cells: Int = 0,
-  peak_waste: Int = 0,
+  last_block_due: Int = no_time,
+
+  waste: u64 = 0,  // the unfilled bytes of the occupied cells
+  peak_cells: Cells = 0,
+  least_free: Int = 0,  // With fewer shared cells free than this, `peak_cells` is passed.
+  peak_waste: u64 = 0,
+  is_record_in_doubt: Bool = false,
+  usage: Usage = Usage {},  // Its sums are of the packets that have left.
   extra_copies: Int = 0,
 
   pub readonly paused: Int = 0,  // how many ports are
@@ -72,14 +76,21 @@ pub type Buffer {
   pub resumes: List<Resume> = [],  // The caller passes these on to the senders.
 }
 
-pub fn Buffer.new(links: [ByteTime], cell: CellBytes, size: Cells, take budget: Budget) -> Buffer {
+pub fn Buffer.new(
+  links: [ByteTime],
+  max_frame: FrameBytes,
+  cell: CellBytes,
+  size: Cells,
+  take budget: Budget,
+) -> Buffer {
   Buffer {
     cell,
-    share: CellShare(cell),
+    fits: List.filled_by(Int(max_frame) + 1, bytes => Fit(bytes, cell)),
     links,
     pool: Pool(size, budget.limits.max_frame, heads: links.size),
     outputs: List.filled(links.size, Output {}),
     totals: budget.accounts.map(account => PortTotals { reserve: account.reserve }),
+    least_free: budget.shared_size,
     budget,
     due: List.filled(links.size.round_up(16), no_time),
     block_due: List.filled(links.size.ceil_div(block_size), no_time),
@@ -97,11 +108,16 @@ pub fn Buffer.set_limits(
   @budget.set_limits(@budget.shared_size + size - @pool.size, queue_alpha, pause_alpha)
   @pool.resize(size)
   @doubts = doubts
+  @reckon_least_free()
+}
+
+inline fn Buffer.reckon_least_free(edit self) {
+  @least_free = @budget.shared_size + @budget.reserves_used - @peak_cells
 }
 
 // Takes packets from position `from` on, and returns the position of the first that's left for
 // `arrive`. It stops at one that comes after `alarm`, whose id is a port, or once there are
-// resumes.
+// resumes. `standings` is empty if no sender is late.
 pub fn Buffer.run(
   edit self,
   arrivals: [Arrival],
@@ -111,13 +127,24 @@ pub fn Buffer.run(
 ) -> Size {
   var at = from
   loop {
-    at = @run_unsettled(arrivals, at, standings, alarm)
-    packet = arrivals.get(at) else return at
-    if is_after(packet, alarm) or packet.group >= @outputs.size or packet.time < @next_due {
-      return at
+    at = if standings.is_empty() {
+      @run_calmly(arrivals, at)
+    } else {
+      @run_until(arrivals, at, standings, alarm)
     }
 
-    @settle(packet.time)
+    if @is_record_in_doubt {
+      @is_record_in_doubt = false
+      @note_peaks(arrivals[at - 1].time, [u16(arrivals[at - 1].group)])
+    } else {
+      packet = arrivals.get(at) else return at
+      if is_after(packet, alarm) or packet.group >= @outputs.size or packet.time < @next_due {
+        return at
+      }
+
+      @settle(packet.time)
+    }
+
     if not @resumes.is_empty() { return at }
   }
 }
@@ -126,50 +153,95 @@ inline fn is_after(packet: Arrival, alarm: Timer) -> Bool {
   packet.time >= alarm.time and (packet.time > alarm.time or packet.source > alarm.id)
 }
 
-// Takes the packets for one port that need no settling, cause no pause and find a spare chain.
-fn Buffer.run_unsettled(
+fn Buffer.run_calmly(edit self, arrivals: [Arrival], from: Size) -> Size {
+  require @due.size >= @outputs.size, @budget.queued.size == @outputs.size
+  require @budget.accounts.size == @outputs.size, @totals.size == @outputs.size
+
+  require @outputs.size <= 1 << 16
+
+  hint.no_inline()
+
+  for at in from..arrivals.size {
+    match @take_quickly(arrivals[at], is_logged: false) {
+      :taken => {}
+      :left => return at
+      :may_be_record => {
+        @is_record_in_doubt = true
+        return at + 1
+      }
+    }
+  }
+
+  arrivals.size
+}
+
+fn Buffer.run_until(
   edit self,
   arrivals: [Arrival],
   from: Size,
   standings: [Standing],
   alarm: Timer,
 ) -> Size {
+  require @due.size >= @outputs.size, @budget.queued.size == @outputs.size
+  require @budget.accounts.size == @outputs.size, @totals.size == @outputs.size
+  require standings.size == @outputs.size
+
+  require @outputs.size <= 1 << 16
+
   hint.no_inline()
+
   for at in from..arrivals.size {
     packet = arrivals[at]
     if is_after(packet, alarm) { return at }
-    standing = standings[packet.source]
-    if standing is :late { continue }
-    if packet.group >= @outputs.size { return at }
-
-    target = u16(packet.group)
-    size = @share.cells_for(packet.bytes)
-    if not @budget.has_room(packet.source, target, size, is_lossless: standing is :on_time) {
-      if packet.time >= @next_due or standing is :on_time or @doubts.lossy { return at }
-      @totals[packet.source].dropped += 1
-      @totals[target].lost += 1
-      continue
-    }
-
-    waste = size * @cell - packet.bytes
-    length = @budget.queued[target] + size
-    if length > @outputs[target].peak_queue
-        or @pool.occupied() + size > @peak_cells
-        or @wasted - @waste_returned + waste > @peak_waste
-        or not @pool.has_spare(size) {
-      return at
-    }
-
-    @budget.charge_shared(packet.source, target, size)
-    @wasted += waste
-    leaves = max(packet.time, @outputs[target].idle_at) + packet.duration
-    @enqueue(@pool.take_spare(size), packet, target, leaves, size, waste)
-    if @paused > 0 {
-      @changes.push(Change { time: packet.time, rank: arrival_rank, freed: -i32(size) })
+    if standings[packet.source] is :late { continue }
+    match @take_quickly(packet, is_logged: @paused > 0) {
+      :taken => {}
+      :left => return at
+      :may_be_record => {
+        @is_record_in_doubt = true
+        return at + 1
+      }
     }
   }
 
   arrivals.size
+}
+
+type Taking = taken | left | may_be_record
+
+// Admits or drops a packet, if it's for one port, needs no settling, causes no pause and finds a
+// spare chain. Otherwise it changes nothing.
+inline fn Buffer.take_quickly(edit self, packet: Arrival, is_logged: Bool) -> Taking {
+  if packet.group >= @outputs.size { return :left }
+  (source, target) = (packet.source, u16(packet.group))
+  fit = @fits[packet.bytes]
+  if not @budget.has_room(source, target, fit.size) {
+    if packet.time >= @next_due or @budget.accounts[source].is_lossless or @doubts.lossy {
+      return :left
+    }
+
+    @totals[source].dropped += 1
+    @totals[target].lost += 1
+    return :taken
+  }
+
+  if not @pool.has_spare(fit.size) { return :left }
+  @budget.charge_shared(source, target, fit.size)
+  id = @pool.take_spare(fit.size)
+  if is_logged { @log_arrival(packet.time, fit.size) }
+  @waste += fit.waste
+  @enqueue(id, packet, target, packet.duration, fit)
+  if @may_be_record(target) { :may_be_record } else { :taken }
+}
+
+inline fn Buffer.may_be_record(self, target: u16) -> Bool {
+  @budget.queued[target] > @outputs[target].peak_queue
+    or @budget.shared_free < @least_free
+    or @waste > @peak_waste
+}
+
+inline fn Buffer.log_arrival(edit self, time: Int, size: FrameCells) {
+  @changes.push(Change { time, rank: arrival_rank, freed: i32(-size) })
 }
 
 inline fn Buffer.enqueue(
@@ -177,42 +249,44 @@ inline fn Buffer.enqueue(
   id: u32,
   packet: Arrival,
   target: u16,
-  leaves: Int,
-  size: FrameCells,
-  waste: Int,
+  duration: Int,
+  fit: Fit,
 ) {
   edit slot = @pool.slots[id]
-  slot.leaves = leaves
   slot.next = pool.end
-  slot.length = u16(size)
-  slot.waste = u16(waste)
+  slot.length = fit.size
+  slot.waste = fit.waste
   slot.source = packet.source
 
   edit output = @outputs[target]
-  due = @due[target]
-  head = u32(target) + 1
-  @pool.slots[if due == no_time { head } else { output.last }].next = id
-  @due[target] = min(due, leaves)
-  output.last = id
+  leaves = max(packet.time, output.idle_at) + duration
+  slot.leaves = leaves
   output.idle_at = leaves
   output.sent += 1
   output.worst_latency = max(output.worst_latency, leaves - packet.ready)
-  if leaves < @block_due[target / block_size] {
+
+  due = @due[target]
+  (head, last) = (u32(target) + 1, replace(edit output.last, id))
+  @pool.slots[if due == no_time { head } else { last }].next = id
+  @due[target] = min(due, leaves)
+  if leaves < @last_block_due {
     hint.cold_path()
-    @block_due[target / block_size] = leaves
+    @block_due[target / block_size] = min(@block_due[target / block_size], leaves)
     @next_due = min(@next_due, leaves)
+    if @block_due.size == 1 { @last_block_due = leaves }
   }
 }
 
 // The last bit of any kind of packet has arrived. Returns none, and leaves the packet, if it's over
 // a limit that's in doubt.
-pub fn Buffer.arrive(edit self, packet: Arrival, targets: [u16], is_lossless: Bool) -> Verdict? {
+pub fn Buffer.arrive(edit self, packet: Arrival, targets: [u16]) -> Verdict? {
   source = packet.source
-  size = @share.cells_for(packet.bytes)
-  if @budget.accounts[source].is_paused or not @has_room(source, targets, size, is_lossless) {
+  is_lossless = @budget.accounts[source].is_lossless
+  size = @fits[packet.bytes].size
+  if @budget.accounts[source].is_paused or not @has_room(source, targets, size) {
     @settle(packet.time)
     is_in_doubt = if is_lossless { @doubts.lossless } else { @doubts.lossy }
-    if is_in_doubt and not @has_room(source, targets, size, is_lossless) { return none }
+    if is_in_doubt and not @has_room(source, targets, size) { return none }
   }
 
   verdict = if is_lossless {
@@ -228,12 +302,16 @@ pub fn Buffer.arrive(edit self, packet: Arrival, targets: [u16], is_lossless: Bo
   }
 
   // A packet that goes in a reserve comes straight after a settling, so no leaver is before it.
-  if @paused > 0 and packet.time >= @next_due {
-    @changes.push(Change { time: packet.time, rank: arrival_rank, freed: -i32(size) })
+  if @paused > 0 and packet.time >= @next_due { @log_arrival(packet.time, size) }
+
+  @store(packet, targets)
+  if @budget.accounts[source].is_paused {
+    edit totals = @totals[source]
+    totals.peak_reserve = max(totals.peak_reserve, @budget.accounts[source].reserve_used)
+    @reckon_least_free()
   }
 
-  @store(packet, targets, size)
-  @note_peaks(packet, targets)
+  if targets.any(target => @may_be_record(target)) { @note_peaks(packet.time, targets) }
   if verdict is :admitted_with_pause {
     @paused += 1
     @paused_at[source] = packet.time
@@ -243,177 +321,41 @@ pub fn Buffer.arrive(edit self, packet: Arrival, targets: [u16], is_lossless: Bo
   verdict
 }
 
-inline fn Buffer.has_room(
-  self,
-  source: u16,
-  targets: [u16],
-  size: FrameCells,
-  is_lossless: Bool,
-) -> Bool {
-  targets.all(target => @budget.has_room(source, target, size, is_lossless))
+inline fn Buffer.has_room(self, source: u16, targets: [u16], size: FrameCells) -> Bool {
+  targets.all(target => @budget.has_room(source, target, size))
 }
 
 // Stores a packet once, with the copy that will leave last. Of two that leave at once, that's the
 // one for the higher port.
-fn Buffer.store(edit self, packet: Arrival, targets: [u16], size: FrameCells) {
+fn Buffer.store(edit self, packet: Arrival, targets: [u16]) {
   var last = targets[0], latest = 0
   for target in targets {
-    leaves = @leaving_time(packet, target)
+    leaves = max(packet.time, @outputs[target].idle_at) + @links[target].wire_time(packet.bytes)
     if leaves >= latest { (last, latest) = (target, leaves) }
   }
 
-  waste = size * @cell - packet.bytes
+  fit = @fits[packet.bytes]
   for target in targets {
-    owned = Int(target == last)
-    @enqueue(
-      @pool.take(owned * size),
-      packet,
-      target,
-      @leaving_time(packet, target),
-      size,
-      owned * waste,
-    )
+    owned = u16(target == last)
+    duration = @links[target].wire_time(packet.bytes)
+    @enqueue(@pool.take(owned * fit.size), packet, target, duration, Fit {
+      ..fit,
+      waste: owned * fit.waste,
+    })
   }
 
-  @wasted += waste
+  @waste += fit.waste
   @extra_copies += targets.size - 1
 }
 
-inline fn Buffer.leaving_time(self, packet: Arrival, target: u16) -> Int {
-  max(packet.time, @outputs[target].idle_at) + @links[target].wire_time(packet.bytes)
-}
-
-fn Buffer.note_peaks(edit self, packet: Arrival, targets: [u16]) {
-  edit totals = @totals[packet.source]
-  totals.peak_reserve = max(totals.peak_reserve, @budget.accounts[packet.source].reserve_used)
-  if @pool.occupied() <= @peak_cells
-      and @wasted - @waste_returned <= @peak_waste
-      and targets.all(target => @budget.queued[target] <= @outputs[target].peak_queue) {
-    return
-  }
-
-  @settle(packet.time)
-  @peak_cells = max(@peak_cells, @pool.occupied())
-  @peak_waste = max(@peak_waste, @wasted - @waste_returned)
+fn Buffer.note_peaks(edit self, now: Int, targets: [u16]) {
+  @settle(now)
+  @peak_cells = max(@peak_cells, @budget.occupied())
+  @reckon_least_free()
+  @peak_waste = max(@peak_waste, @waste)
   for target in targets {
-    @outputs[target].peak_queue = max(@outputs[target].peak_queue, u32(@budget.queued[target]))
+    @outputs[target].peak_queue = max(@outputs[target].peak_queue, @budget.queued[target])
   }
-}
-
-// Takes out every copy that has left by `now`.
-pub fn Buffer.settle(edit self, now: Int) {
-  if now >= @next_due { @take_out_due(now) }
-  if not @leavers.is_empty() { @refund_leavers() }
-  @changes.clear()
-}
-
-simd fn Buffer.take_out_due(edit self, now: Int) {
-  simd512.enable()
-  var next_due = no_time
-  for block in 0..@block_due.size {
-    if @block_due[block] <= now {
-      first = block * block_size
-      end = min(first + block_size, @due.size)
-      var queues = due_by(@due[first..end], now)
-
-      // Taking one copy from each queue in turn lets the processor work on several at once.
-      while queues != 0 {
-        var again: u64 = 0
-        while queues != 0 {
-          lane = masks.first_set_bit(queues)
-          queues = masks.clear_first_set_bit(queues)
-          again |= u64(@dequeue(u16(first + lane)) <= now) << lane
-        }
-
-        queues = again
-      }
-
-      @block_due[block] = earliest(@due[first..end])
-    }
-
-    next_due = min(next_due, @block_due[block])
-  }
-
-  @next_due = next_due
-}
-
-inline fn due_by(times: [Int], now: Int) -> u64 {
-  var found: u64 = 0, at: Size = 0
-  while at + 16 <= times.size {
-    found |= u64(masks.bitmask_x16(lane => times[at + lane] <= now)) << at
-    at += 16
-  }
-
-  found
-}
-
-inline fn earliest(times: [Int]) -> Int {
-  var least = [no_time; 16], at: Size = 0
-  while at + 16 <= times.size {
-    for lane in 0..16 { least[lane] = min(least[lane], times[at + lane]) }
-    at += 16
-  }
-
-  var time = no_time
-  for lane in 0..16 { time = min(time, least[lane]) }
-  time
-}
-
-// Takes out a queue's first copy, and returns when the next one leaves.
-inline fn Buffer.dequeue(edit self, target: u16) -> Int {
-  head = Int(target) + 1
-  id = @pool.slots[head].next
-  slot = @pool.slots[id]
-  due = @pool.slots[slot.next].leaves
-  @pool.slots[head].next = slot.next
-  @due[target] = due
-  @pool.release(id)
-  @waste_returned += slot.waste
-  @budget.dequeue(target, slot.length)
-  if @paused == 0 {
-    @budget.refund_running(slot.source, slot.cells)
-  } else if @budget.accounts[slot.source].is_paused and slot.cells > 0 {
-    @leavers.push(Leaver { time: slot.leaves, target, source: slot.source, cells: slot.cells })
-  } else {
-    @budget.refund_running(slot.source, slot.cells)
-    @changes.push(Change { time: slot.leaves, rank: i32(target), freed: i32(slot.cells) })
-  }
-
-  due
-}
-
-// Adding up the changes for each of more leavers than this would take longer than sorting them.
-const few_leavers = 12
-
-fn Buffer.refund_leavers(edit self) {
-  @leavers.sort_with((a, b) => (a.time, a.target) < (b.time, b.target))
-  is_sorted = @leavers.size > few_leavers
-  var later = 0, passed = 0
-  if is_sorted {
-    @changes.sort_by(change => (change.time, change.rank))
-    later = @changes.sum(change => Int(change.freed))
-  }
-
-  for position in 0..@leavers.size {
-    leaver = @leavers[position]
-    if is_sorted {
-      while @changes.get(passed) is some(change) and not change.is_after(leaver) {
-        (later, passed) = (later - change.freed, passed + 1)
-      }
-    } else if @budget.accounts[leaver.source].reserve_used <= leaver.cells {
-      later = @changes.sum(change => change.freed * Int(change.is_after(leaver)))
-    } else {
-      later = 0  // The reserve won't be whole, so the free cells don't matter.
-    }
-
-    if @budget.refund(leaver.source, leaver.cells, freed_since: later) {
-      @paused -= 1
-      @totals[leaver.source].paused_time += leaver.time - @paused_at[leaver.source]
-      @resumes.push(Resume { source: leaver.source, time: leaver.time })
-    }
-  }
-
-  @leavers.clear()
 }
 
 pub fn Buffer.idle_at(self) -> Int { @outputs.map(output => output.idle_at).max() else 0 }
@@ -429,22 +371,24 @@ pub fn Buffer.is_sound(self) -> Bool {
     }
   }
 
-  charged = @budget.accounts.sum(account => account.shared_used + account.reserve_used)
-  @pool.is_sound(queued) and charged == @pool.occupied()
+  charged = @budget.accounts.sum(account => Int(account.shared_used) + account.reserve_used)
+  @pool.is_sound(queued)
+    and queued.sum(id => Int(@pool.slots[id].cells)) == charged
+    and charged == @budget.occupied()
 }
 
 // A bug that lost a cell or a packet would make the report wrong without showing in it, so every
 // replay ends with an audit. `received` counts each port's packets.
 pub fn Buffer.finish(edit self, received: [Int]) -> Outcome {
   @settle(@idle_at())
-  if not @is_sound() or @pool.occupied() > 0 or @budget.shared_free != @budget.shared_size {
+  if not @is_sound() or @budget.occupied() > 0 {
     panic("every cell is free once the traffic has left")
   }
 
   ports = List.filled_by(@outputs.size, at => PortTotals {
     ..@totals[at],
     received: received[at],
-    sent: @outputs[at].sent,
+    sent: Int(@outputs[at].sent),
     peak_queue: @outputs[at].peak_queue,
     worst_latency: @outputs[at].worst_latency,
   })
@@ -453,12 +397,6 @@ pub fn Buffer.finish(edit self, received: [Int]) -> Outcome {
     panic("no sender stays paused")
   }
 
-  usage = Usage {
-    peak_cells: @peak_cells,
-    peak_wasted_bytes: @peak_waste,
-    stored_bytes: @pool.taken * @cell - @wasted,
-    wasted_bytes: @wasted,
-  }
-
+  usage = Usage { ..@usage, peak_cells: @peak_cells, peak_wasted_bytes: Int(@peak_waste) }
   Outcome { ports, usage }
 }

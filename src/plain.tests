@@ -202,7 +202,7 @@ fn Switch.depart(edit self, target: u16, now: Int) {
   }
 
   size = cells_for(sent.bytes, @settings.cell)
-  @budget.dequeue(target, size)
+  @budget.dequeue(target, u32(size))
   if sent.copies > 0 { return }
 
   @cells_now -= size

@@ -5,13 +5,16 @@
 // that many cells. So links are only followed when one length has run out.
 import ./units { Cells, FrameCells }
 
+const max_length = 1 << 11
+pub type Length = u16 where it <= max_length
+
 // Describes a chain, and the copy of a packet that holds it. The last cell's link means nothing,
 // since `cells` says where the chain ends. Of a packet's copies, only the last to leave has cells.
 pub type Slot {
   pub leaves: Int,  // when the copy's last bit does
   pub next: u32,    // the next slot in its queue, or among the spare ones
   first: u32,
-  pub readonly cells: u16,
+  pub readonly cells: Length,
   pub length: u16,  // the packet's size in cells, which counts in every copy's queue
   pub waste: u16,   // the unfilled bytes of the chain's last cell
   pub source: u16,
@@ -36,18 +39,17 @@ const blank = Slot {
 pub type Pool {
   pub slots: List<Slot>,
   pub readonly size: Cells,
-  pub readonly taken: Int = 0,  // These two count cells, from the start.
-  pub readonly returned: Int = 0,
-  spare: List<u32>,  // the first spare slot of each length
+  longest: FrameCells,
+  spare: [u32; max_length + 1] = [end; max_length + 1],  // the first spare slot of each length
   links: List<u32> = [],
   first_loose: u32 = 0,
   loose: Int = 0,
-  next_to_break: Int = 1,
+  next_to_break: FrameCells = 1,
 }
 
 // Slots 1 to `heads` have no cells, and are the caller's to keep.
 pub fn Pool.new(size: Cells, longest: FrameCells, heads: Size) -> Pool {
-  Pool { slots: List.filled(heads + 1, blank), size, spare: List.filled(longest + 1, end) }
+  Pool { slots: List.filled(heads + 1, blank), size, longest }
 }
 
 pub fn Pool.resize(edit self, size: Cells) {
@@ -56,39 +58,37 @@ pub fn Pool.resize(edit self, size: Cells) {
   @size = size
 }
 
-pub inline fn Pool.occupied(self) -> Int { @taken - @returned }
-
-pub inline fn Pool.has_spare(self, cells: Int) -> Bool { @spare[cells] != end }
+pub inline fn Pool.has_spare(self, cells: Length) -> Bool { @spare[cells] != end }
 
 // Returns the slot of a chain of this many cells, which may be 0.
-pub fn Pool.take(edit self, cells: Int) -> u32 {
+pub fn Pool.take(edit self, cells: Length) -> u32 {
   if not @has_spare(cells) { @link_spare(cells) }
   @take_spare(cells)
 }
 
-pub inline fn Pool.take_spare(edit self, cells: Int) -> u32 {
+pub inline fn Pool.take_spare(edit self, cells: Length) -> u32 {
   id = @spare[cells]
   @spare[cells] = @slots[id].next
-  @taken += cells
   id
 }
 
 pub inline fn Pool.release(edit self, id: u32) {
   cells = @slots[id].cells
   @slots[id].next = replace(edit @spare[cells], id)
-  @returned += cells
 }
 
 // Makes a spare chain of this many cells from other free ones.
-fn Pool.link_spare(edit self, cells: Int) {
-  require @occupied() + cells <= @size
-
+fn Pool.link_spare(edit self, cells: Length) {
   while @loose < cells and @links.size < @size {
     @links.push(@first_loose)
     (@first_loose, @loose) = (u32(@links.size - 1), @loose + 1)
   }
 
-  while @loose < cells { @break_spare() }
+  var misses = 0
+  while @loose < cells {
+    misses = if @break_spare() { 0 } else { misses + 1 }
+    if misses == @longest { panic("a packet is only admitted if there are cells for it") }
+  }
 
   if @spare[0] == end {
     @spare[0] = u32(@slots.size)
@@ -97,18 +97,18 @@ fn Pool.link_spare(edit self, cells: Int) {
 
   // The loose cells are already linked, so the chain only has to be cut off.
   id = @take_spare(0)
-  @slots[id] = Slot { ..blank, first: @first_loose, cells: u16(cells), next: @spare[cells] }
+  @slots[id] = Slot { ..blank, first: @first_loose, cells, next: @spare[cells] }
   @spare[cells] = id
   for _ in 0..cells { @first_loose = @links[@first_loose] }
   @loose -= cells
 }
 
-// Adds a spare chain's cells to the loose ones. Each length takes its turn.
-fn Pool.break_spare(edit self) {
+// Adds a spare chain's cells to the loose ones. Each length takes its turn, and may have none.
+fn Pool.break_spare(edit self) -> Bool {
   length = @next_to_break
-  @next_to_break = if length + 1 < @spare.size { length + 1 } else { 1 }
+  @next_to_break = if length < @longest { length + 1 } else { 1 }
   id = @spare[length]
-  if id == end { return }
+  if id == end { return false }
 
   slot = @slots[id]
   var last = slot.first
@@ -117,6 +117,7 @@ fn Pool.break_spare(edit self) {
   (@first_loose, @loose) = (slot.first, @loose + length)
   @spare[length] = slot.next
   @slots[id] = Slot { ..blank, next: replace(edit @spare[0], id) }
+  true
 }
 
 // Follows every link, and returns whether each cell is in exactly one place: free, or in the chain
@@ -125,7 +126,7 @@ pub fn Pool.is_sound(self, stored: [u32]) -> Bool {
   var is_seen = List.filled(@links.size, false)
   if not @mark(@first_loose, @loose, edit is_seen) { return false }
 
-  for length in 1..@spare.size {
+  for length in 1..=@longest {
     var id = @spare[length]
     while id != end {
       slot = @slots[id]
@@ -138,9 +139,7 @@ pub fn Pool.is_sound(self, stored: [u32]) -> Bool {
     if not @mark(@slots[id].first, @slots[id].cells, edit is_seen) { return false }
   }
 
-  is_seen.all(seen => seen)
-    and @links.size <= @size
-    and stored.sum(id => Int(@slots[id].cells)) == @occupied()
+  is_seen.all(seen => seen) and @links.size <= @size
 }
 
 // Marks a run of linked cells. Returns false if a link leads out of the pool, or to a cell that's

@@ -1,4 +1,12 @@
-fn Pool.free(self) -> Int { @size - @occupied() }
+fn Pool.free(self) -> Int {
+  var free = @size - @links.size + @loose
+  for length in 1..=@longest {
+    var id = @spare[length]
+    while id != end { (free, id) = (free + length, @slots[id].next) }
+  }
+
+  free
+}
 
 test "a packet's cells are freed by the copy that has them" {
   var pool = Pool(10, 4, heads: 0)
@@ -38,7 +46,7 @@ test "every cell is always free or in exactly one packet" (steps: List<Step>) {
   for step in steps {
     match step {
       :store(size) => if size <= pool.free() {
-        stored.push(pool.take(size))
+        stored.push(pool.take(u16(size)))
         sizes.push(size)
       }
       :release(pick) => if not stored.is_empty() {

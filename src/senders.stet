@@ -22,6 +22,7 @@ type Lossless {
 
 pub type Senders {
   pub readonly standings: List<Standing>,
+  late_count: Int = 0,
   links: List<ByteTime>,
   lossless: List<Lossless>,
   slots: List<u16>,  // each lossless port's position in `lossless`, and among the timers
@@ -51,6 +52,10 @@ pub fn Senders.new(layout: Topology) -> Senders {
 }
 
 pub fn Senders.is_late(self, source: u16) -> Bool { @standings[source] is :late }
+
+pub fn Senders.standings_if_late(self) -> [Standing] {
+  if @late_count > 0 { @standings } else { @standings[..0] }
+}
 
 pub fn Senders.add(edit self, take sent: Frozen<Sent>) {
   var oldest = @first_stretch + @stretches.size
@@ -90,6 +95,7 @@ pub fn Senders.pause(edit self, source: u16, now: Int) {
   if @standings[source] is :late { return }
 
   @standings[source] = :late
+  @late_count += 1
   port.sender.finish_frame(now)
   port.stretch = @first_stretch + @stretches.size - 1
   bursts = @stretches[@stretches.size - 1].from_source(source)
@@ -133,6 +139,7 @@ fn Senders.time_next(edit self, slot: Int) -> Arrival? {
     }
 
     @standings[port.source] = :on_time
+    @late_count -= 1
     return none
   }
 }

@@ -70,7 +70,7 @@ pub fn Switch.new(layout: Topology, settings: Settings, reserves: [Int]) -> Swit
   budget = Budget(pool_cells - reserves.sum(), reserves.map(cells => Cells(cells)), limits)
   links = layout.ports.map(config => ByteTime(config.speed))
   Switch {
-    buffer: Buffer(links, settings.cell, pool_cells, budget),
+    buffer: Buffer(links, layout.max_frame, settings.cell, pool_cells, budget),
     senders: Senders(layout),
     must_not_drop: layout.ports.map(
       config => config.lossless is some(link) and link.reaction <= link.delay
@@ -100,14 +100,14 @@ pub fn Switch.run(edit self, batch: Batch) -> Doubtful? {
   var at: Size = @stopped_at.take() else 0
   while batch.arrivals.get(at) is some(next) {
     alarm = @catch_up(next.time, next.source)
-    reached = @buffer.run(batch.arrivals, at, @senders.standings, alarm)
+    reached = @buffer.run(batch.arrivals, at, @senders.standings_if_late(), alarm)
     if reached > at or not @buffer.resumes.is_empty() {
       at = reached
       continue
     }
 
     is_lossless = @senders.standings[next.source] is not :lossy
-    verdict = @buffer.arrive(next, batch.sent.groups.members(next.group), is_lossless) else {
+    verdict = @buffer.arrive(next, batch.sent.groups.members(next.group)) else {
       @stopped_at = at
       return Doubtful { is_lossless }
     }
@@ -132,7 +132,7 @@ fn Switch.catch_up(edit self, time: Int, source: Int) -> Timer {
       }
 
       if packet.time > end_of_time { fail Refusal.out_of_time }
-      verdict = @buffer.arrive(packet, @senders.targets(packet), is_lossless: true)
+      verdict = @buffer.arrive(packet, @senders.targets(packet))
         else panic("no limit that has caused a pause is in doubt")
       @obey(packet, verdict)
       @senders.advance(packet.source)

@@ -33,15 +33,6 @@ pub fn cells_for(bytes: FrameBytes, cell: CellBytes) -> FrameCells {
   Int(bytes).ceil_div(cell)
 }
 
-// The share of a cell that one byte takes, for counting cells without dividing.
-pub type CellShare { per_byte: Int where 1 << 16 <= it <= 1 << 27 }
-
-pub fn CellShare.new(cell: CellBytes) -> CellShare { CellShare { per_byte: (1 << 32) / cell } }
-
-pub inline fn CellShare.cells_for(self, bytes: FrameBytes) -> FrameCells {
-  (bytes * @per_byte + (1 << 32) - 1) >> 32
-}
-
 // Returns how long a frame keeps a link busy, rounded up to a picosecond.
 pub fn wire_time(bytes: FrameBytes, speed: Megabits) -> Int {
   claim 0 < result < second

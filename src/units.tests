@@ -3,10 +3,6 @@ test "one byte too many takes another cell" {
   expect cells_for(64, 65536) == 1 and cells_for(65535, 32) == 2048
 }
 
-test "a count of cells is the same without dividing" (bytes: FrameBytes, cell: CellBytes) {
-  expect CellShare(cell).cells_for(bytes) == cells_for(bytes, cell)
-}
-
 test "a frame's time includes its preamble and gap" {
   expect wire_time(64, 10_000) == 67_200  // This is the well-known 14.88 million frames a second.
   expect wire_time(1230, 1000) == 10 * microsecond
