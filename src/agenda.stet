@@ -96,11 +96,11 @@ fn Agenda.next_plan(edit self) -> Job? {
   :plan(try @plan.take(), piece, @first_piece == @piece_count)
 }
 
-// Prefers a worker's own trials, and then those that are furthest behind.
+// Prefers a worker's own trials, but has them all meet every few batches, where some may join.
 fn Agenda.next_run(edit self, worker: Int) -> Job? {
   at = try @waiting.find_min_by(each => {
     number = each.trial.next_batch
-    (@stages[number - @first_batch].batch is none, each.home != worker, number)
+    (@stages[number - @first_batch].batch is none, number / 4, each.home != worker, number)
   })
 
   batch = copy try @stages[@waiting[at].trial.next_batch - @first_batch].batch
@@ -137,6 +137,10 @@ pub fn Agenda.report(edit self, worker: Int, take report: Report) -> Job? {
 }
 
 fn Agenda.wait(edit self, take trial: Trial, home: Int) {
+  if @waiting.find_where(each => each.trial.can_join(trial)) is some(at) {
+    return @waiting[at].trial.join(trial)
+  }
+
   @stages[trial.next_batch - @first_batch].runs_left += 1
   @waiting.push(Waiting { trial, home })
 }

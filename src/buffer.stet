@@ -67,7 +67,7 @@ pub type Buffer {
   peak_waste: u64 = 0,
   is_record_in_doubt: Bool = false,
   usage: Usage = Usage {},  // Its sums are of the packets that have left.
-  extra_copies: Int = 0,
+  uncounted: Int = 0,       // Packets number this many more than the copies sent and the drops.
 
   pub readonly paused: Int = 0,  // how many ports are
   paused_at: List<Int>,
@@ -345,7 +345,7 @@ fn Buffer.store(edit self, packet: Arrival, targets: [u16]) {
   }
 
   @waste += fit.waste
-  @extra_copies += targets.size - 1
+  @uncounted -= targets.size - 1
 }
 
 fn Buffer.note_peaks(edit self, now: Int, targets: [u16]) {
@@ -377,6 +377,60 @@ pub fn Buffer.is_sound(self) -> Bool {
     and charged == @budget.occupied()
 }
 
+// Whether two buffers with the same cell size, both just settled, have the same copies queued.
+pub fn Buffer.holds_same_as(self, other: Buffer) -> Bool {
+  if @waste != other.waste or @budget.queued != other.budget.queued { return false }
+  for head in 1..@outputs.size + 1 {
+    var (mine, theirs) = (@pool.slots[head].next, other.pool.slots[head].next)
+    while mine != pool.end and theirs != pool.end {
+      (a, b) = (@pool.slots[mine], other.pool.slots[theirs])
+      if (a.leaves, a.source, a.length, a.cells, a.waste)
+          != (b.leaves, b.source, b.length, b.cells, b.waste) {
+        return false
+      }
+
+      (mine, theirs) = (a.next, b.next)
+    }
+  }
+
+  true
+}
+
+pub fn Buffer.linked_cells(self) -> Int { @pool.linked_cells() }
+
+// How many packets have been dropped, and how many pauses there have been.
+pub fn Buffer.refusals(self) -> (Int, Int) {
+  (@totals.sum(each => each.dropped), @totals.sum(each => each.pauses))
+}
+
+// Returns what's been measured, apart from the packets received, and starts the sums again.
+pub fn Buffer.take_outcome(edit self) -> Outcome {
+  ports = List.filled_by(@outputs.size, at => PortTotals {
+    ..@totals[at],
+    sent: Int(@outputs[at].sent),
+    peak_queue: @outputs[at].peak_queue,
+    worst_latency: @outputs[at].worst_latency,
+  })
+
+  @uncounted += ports.sum(each => each.sent + each.dropped)
+  for edit totals in @totals { totals = PortTotals { reserve: totals.reserve } }
+  for edit output in @outputs { (output.sent, output.worst_latency) = (0, 0) }
+  sums = replace(edit @usage, Usage {})
+  usage = Usage { ..sums, peak_cells: @peak_cells, peak_wasted_bytes: Int(@peak_waste) }
+  Outcome { ports, usage }
+}
+
+// Keeps only the records that both have reached. Starting them from 0 would be right too, but slow.
+pub fn Buffer.lower_peaks_to(edit self, other: Buffer) {
+  @peak_cells = min(@peak_cells, other.peak_cells)
+  @peak_waste = min(@peak_waste, other.peak_waste)
+  for at, edit output in @outputs {
+    output.peak_queue = min(output.peak_queue, other.outputs[at].peak_queue)
+  }
+
+  @reckon_least_free()
+}
+
 // A bug that lost a cell or a packet would make the report wrong without showing in it, so every
 // replay ends with an audit. `received` counts each port's packets.
 pub fn Buffer.finish(edit self, received: [Int]) -> Outcome {
@@ -385,18 +439,8 @@ pub fn Buffer.finish(edit self, received: [Int]) -> Outcome {
     panic("every cell is free once the traffic has left")
   }
 
-  ports = List.filled_by(@outputs.size, at => PortTotals {
-    ..@totals[at],
-    received: received[at],
-    sent: Int(@outputs[at].sent),
-    peak_queue: @outputs[at].peak_queue,
-    worst_latency: @outputs[at].worst_latency,
-  })
-
-  if ports.sum(each => each.sent + each.dropped) - @extra_copies != received.sum() {
-    panic("no sender stays paused")
-  }
-
-  usage = Usage { ..@usage, peak_cells: @peak_cells, peak_wasted_bytes: Int(@peak_waste) }
-  Outcome { ports, usage }
+  var result = @take_outcome()
+  if @uncounted != received.sum() { panic("no sender stays paused") }
+  for at, edit totals in result.ports { totals.received = received[at] }
+  result
 }

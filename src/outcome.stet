@@ -38,3 +38,31 @@ pub fn Outcome.worst_latency(self) -> Int {
 }
 
 pub fn Outcome.reserved_cells(self) -> Int { @ports.sum(totals => totals.reserve) }
+
+// Joins the outcomes of two parts of a replay.
+pub fn Outcome.followed_by(self, later: Outcome) -> Outcome {
+  ports = List.filled_by(@ports.size, at => @ports[at].followed_by(later.ports[at]))
+  usage = Usage {
+    peak_cells: max(@usage.peak_cells, later.usage.peak_cells),
+    peak_wasted_bytes: max(@usage.peak_wasted_bytes, later.usage.peak_wasted_bytes),
+    stored_bytes: @usage.stored_bytes + later.usage.stored_bytes,
+    wasted_bytes: @usage.wasted_bytes + later.usage.wasted_bytes,
+  }
+
+  Outcome { ports, usage }
+}
+
+fn PortTotals.followed_by(self, later: PortTotals) -> PortTotals {
+  PortTotals {
+    received: @received + later.received,
+    dropped: @dropped + later.dropped,
+    pauses: @pauses + later.pauses,
+    paused_time: @paused_time + later.paused_time,
+    reserve: @reserve,
+    peak_reserve: max(@peak_reserve, later.peak_reserve),
+    sent: @sent + later.sent,
+    lost: @lost + later.lost,
+    peak_queue: max(@peak_queue, later.peak_queue),
+    worst_latency: max(@worst_latency, later.worst_latency),
+  }
+}

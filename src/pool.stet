@@ -52,6 +52,9 @@ pub fn Pool.new(size: Cells, longest: FrameCells, heads: Size) -> Pool {
   Pool { slots: List.filled(heads + 1, blank), size, longest }
 }
 
+// How many cells have ever been needed.
+pub fn Pool.linked_cells(self) -> Int { @links.size }
+
 pub fn Pool.resize(edit self, size: Cells) {
   require @links.size <= size
 

@@ -22,7 +22,7 @@ type Lossless {
 
 pub type Senders {
   pub readonly standings: List<Standing>,
-  late_count: Int = 0,
+  pub readonly late_count: Int = 0,
   links: List<ByteTime>,
   lossless: List<Lossless>,
   slots: List<u16>,  // each lossless port's position in `lossless`, and among the timers

@@ -33,7 +33,7 @@ pub Refusal is Shown {
 }
 
 pub type Switch {
-  buffer: Buffer,
+  pub buffer: Buffer,
   senders: Senders,
   must_not_drop: List<Bool>,
   stopped_at: Size? = none,  // in a batch that was begun
@@ -116,8 +116,17 @@ pub fn Switch.run(edit self, batch: Batch) -> Doubtful? {
     at += 1
   }
 
+  if @senders.late_count == 0 { @buffer.settle(batch.sent.until) }
   none
 }
+
+// Whether two switches that have run the same batches, with the same cell size, are now the same
+// in all but their limits and their totals.
+pub fn Switch.is_in_step_with(self, other: Switch) -> Bool {
+  @is_at_rest() and other.is_at_rest() and @buffer.holds_same_as(other.buffer)
+}
+
+fn Switch.is_at_rest(self) -> Bool { @stopped_at is none and @senders.late_count == 0 }
 
 // Handles the resumes and the late arrivals that come before a scheduled arrival at this time and
 // port, and returns when there may be more. A late arrival that ties with it is the same packet,

@@ -1,6 +1,7 @@
 // A replay, as far as it has got. Settings with the same cell size share one, for as long as their
 // limits make no difference. Its switch has the tightest of them, so whatever it admits they all
 // would. Where it would refuse a packet that some of them might not, the trial splits in two.
+// Two trials join again if their switches come to hold the same packets.
 import ./alpha { Alpha }
 import ./arrivals { Batch }
 import ./buffer { Doubts }
@@ -12,14 +13,19 @@ import ./units { CellBytes }
 
 pub type Ending = finished(Outcome) | refused(Refusal)
 
-// `id` is the setting's position among the candidates.
-data Member { id: Int, settings: Settings }
+// `id` is the setting's position among the candidates. `so_far` is its outcome until it last
+// joined.
+data Member { id: Int, settings: Settings, so_far: Outcome? = none }
+
+fn Member.outcome(self, latest: Outcome) -> Outcome { @so_far?.followed_by(latest) else latest }
 
 pub type Trial {
   pub readonly next_batch: Int = 0,
   members: List<Member>,
   switch: Switch,
   refusal: Refusal? = none,
+  had_drops: Bool = false,  // in the last batch
+  had_pauses: Bool = false,
 }
 
 // Returns the trial for the candidates that have this cell size, and the endings of any that can't
@@ -78,6 +84,7 @@ fn Trial.set_limits(edit self) {
 // Runs the next batch, or the rest of it. Returns any trials that split off, and have yet to.
 pub fn Trial.run(edit self, batch: Batch) -> List<Trial> {
   var others = List<Trial>()
+  (drops, pauses) = @switch.buffer.refusals()
   while @refusal is none {
     doubtful = @switch.run(batch) catch reason {
       @refusal = reason
@@ -87,6 +94,8 @@ pub fn Trial.run(edit self, batch: Batch) -> List<Trial> {
     others.push(@split(is_lossless: doubtful?.is_lossless else break))
   }
 
+  (drops_now, pauses_now) = @switch.buffer.refusals()
+  (@had_drops, @had_pauses) = (drops_now > drops, pauses_now > pauses)
   @next_batch += 1
   others
 }
@@ -114,13 +123,47 @@ fn Trial.split(edit self, is_lossless: Bool) -> Trial {
   other
 }
 
-// Returns each member's id and ending.
-pub fn Trial.finish(edit self, plan: Schedule) -> List<(Int, Ending)> {
-  ending: Ending = if @refusal is some(reason) {
-    :refused(reason)
-  } else {
-    Ending.finished(@switch.finish(plan)) catch reason { :refused(reason) }
+// It isn't worth joining trials that the last batch would have split.
+pub fn Trial.can_join(self, other: Trial) -> Bool {
+  (mine, theirs) = (@members[0].settings, other.members[0].settings)
+  pools_differ = mine.pool != theirs.pool
+  @next_batch == other.next_batch
+    and mine.cell == theirs.cell
+    and @refusal is none
+    and other.refusal is none
+    and not ((@had_drops or other.had_drops)
+      and (pools_differ or mine.queue_alpha != theirs.queue_alpha))
+    and not ((@had_pauses or other.had_pauses)
+      and (pools_differ or mine.pause_alpha != theirs.pause_alpha))
+    and @switch.is_in_step_with(other.switch)
+}
+
+pub fn Trial.join(edit self, take other: Trial) {
+  @close_totals()
+  other.close_totals()
+  @members.append(other.members.take())
+
+  // The switch that has used fewer cells fits in every member's pool.
+  if other.switch.buffer.linked_cells() < @switch.buffer.linked_cells() {
+    swap(edit @switch, edit other.switch)
   }
 
-  @members.map(member => (member.id, ending))
+  @switch.buffer.lower_peaks_to(other.switch.buffer)
+  @set_limits()
+}
+
+fn Trial.close_totals(edit self) {
+  latest = @switch.buffer.take_outcome()
+  for edit member in @members { member.so_far = member.outcome(latest) }
+}
+
+// Returns each member's id and ending.
+pub fn Trial.finish(edit self, plan: Schedule) -> List<(Int, Ending)> {
+  if @refusal is some(reason) { return @refuse_all(reason) }
+  latest = @switch.finish(plan) catch reason { return @refuse_all(reason) }
+  @members.map(member => (member.id, Ending.finished(member.outcome(latest))))
+}
+
+fn Trial.refuse_all(self, reason: Refusal) -> List<(Int, Ending)> {
+  @members.map(member => (member.id, Ending.refused(reason)))
 }

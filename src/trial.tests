@@ -1,0 +1,46 @@
+import ./helpers { parse_trace }
+import ./plain
+
+const one = Alpha { numerator: 1, denominator: 1 }
+
+test "settings split where their limits matter, and join again in a lull" {
+  layout = topology.parse("ports 0-3 1G")
+  rush = "0 1 0 1230\n0 2 0 1230\n0 3 0 1230\n"
+  text = rush
+    + "1000000 1 0 64\n".repeat(30)
+    + rush.replace("0 1 0", "9000000 1 0").replace("\n0", "\n9000000")
+  candidates = [20, 40, 80].map(cells => Settings {
+    pool: cells * 256,
+    cell: 256,
+    queue_alpha: one,
+    pause_alpha: one,
+  })
+
+  var trials: List<Trial> = [start(layout, candidates, 256).0 else panic("they all fit")]
+  var plan = Schedule(layout, parse_trace(layout, text), batch_size: 1)
+  var counts = [trials.size].list()
+  while plan.next() is some(sent) {
+    batch = Batch(plan.links, sent)
+    var done = List<Trial>()
+    while trials.pop() is some(popped) {
+      var each = popped
+      trials.append(each.run(batch))
+      if edit done.last() is some(last) and last.can_join(each) {
+        last.join(each)
+      } else {
+        done.push(each)
+      }
+    }
+
+    trials = done
+    counts.push(trials.size)
+  }
+
+  counts.dedup()
+  expect counts == [1, 2, 1, 2]
+  for edit each in trials {
+    for (id, ending) in each.finish(plan) {
+      expect ending == :finished(plain.replay(layout, candidates[id], plain.parse(layout, text)))
+    }
+  }
+}
