@@ -11,8 +11,7 @@ pub type Length = u16 where it <= max_length
 // Describes a chain, and the copy of a packet that holds it. The last cell's link means nothing,
 // since `cells` says where the chain ends. Of a packet's copies, only the last to leave has cells.
 pub type Slot {
-  pub leaves: Int,  // when the copy's last bit does
-  pub next: u32,    // the next slot in its queue, or among the spare ones
+  pub next: u32,  // the next slot in its queue, or among the spare ones
   first: u32,
   pub readonly cells: Length,
   pub length: u16,  // the packet's size in cells, which counts in every copy's queue
@@ -20,19 +19,10 @@ pub type Slot {
   pub source: u16,
 }
 
-// This slot ends every list, and never leaves.
-pub const end: u32 = 0
-pub const no_time = Int.max_value()
+// This is a head, and so is never spare.
+const end: u32 = 0
 
-const blank = Slot {
-  leaves: no_time,
-  next: end,
-  first: 0,
-  cells: 0,
-  length: 0,
-  waste: 0,
-  source: 0,
-}
+const blank = Slot { next: end, first: 0, cells: 0, length: 0, waste: 0, source: 0 }
 
 // A free cell is in a spare chain, or is one of the `loose` cells that are linked from
 // `first_loose`, or has never been needed and so has no link yet.
@@ -47,9 +37,11 @@ pub type Pool {
   next_to_break: FrameCells = 1,
 }
 
-// Slots 1 to `heads` have no cells, and are the caller's to keep.
+// The first `heads` slots have no cells, and are the caller's to keep.
 pub fn Pool.new(size: Cells, longest: FrameCells, heads: Size) -> Pool {
-  Pool { slots: List.filled(heads + 1, blank), size, longest }
+  require heads > 0
+
+  Pool { slots: List.filled(heads, blank), size, longest }
 }
 
 // How many cells have ever been needed.
@@ -64,7 +56,7 @@ pub fn Pool.resize(edit self, size: Cells) {
 pub inline fn Pool.has_spare(self, cells: Length) -> Bool { @spare[cells] != end }
 
 // Returns the slot of a chain of this many cells, which may be 0.
-pub fn Pool.take(edit self, cells: Length) -> u32 {
+pub inline fn Pool.take(edit self, cells: Length) -> u32 {
   if not @has_spare(cells) { @link_spare(cells) }
   @take_spare(cells)
 }

@@ -9,7 +9,7 @@ fn Pool.free(self) -> Int {
 }
 
 test "a packet's cells are freed by the copy that has them" {
-  var pool = Pool(10, 4, heads: 0)
+  var pool = Pool(10, 4, heads: 1)
   copies = [pool.take(0), pool.take(0), pool.take(4)]
   pool.release(copies[0])
   pool.release(copies[1])
@@ -19,7 +19,7 @@ test "a packet's cells are freed by the copy that has them" {
 }
 
 test "scattered free cells can hold one large packet" {
-  var pool = Pool(6, 4, heads: 0)
+  var pool = Pool(6, 4, heads: 1)
   chains = [pool.take(2), pool.take(2), pool.take(2)]
   pool.release(chains[0])
   pool.release(chains[2])
@@ -28,7 +28,7 @@ test "scattered free cells can hold one large packet" {
 }
 
 test "the audit notices a lost cell, a shared cell and a broken link" {
-  var pool = Pool(6, 4, heads: 0)
+  var pool = Pool(6, 4, heads: 1)
   pool.release(pool.take(2))
   chain = pool.take(3)
   expect pool.is_sound([chain])

@@ -29,7 +29,8 @@ data Progress { next: Size = 0, done: Int = 0, idle_at: Int = 0 }
 
 pub type Schedule {
   pub readonly links: List<ByteTime>,
-  pub readonly sent: List<Int>,  // how many packets each port has
+  pub readonly sent: List<Int>,   // how many packets each port has
+  pub readonly bound: List<Int>,  // how many copies have been bound for it
   pub readonly is_out_of_time: Bool = false,
   pub readonly is_caught_up: Bool = false,  // There's nothing to send until a piece is added.
   traffic: Trace,
@@ -48,6 +49,7 @@ pub fn Schedule.new(layout: Topology, take traffic: Trace, batch_size: Size) -> 
   Schedule {
     links: layout.ports.map(each => ByteTime(each.speed)),
     sent: List.filled(layout.ports.size, 0),
+    bound: List.filled(layout.ports.size, 0),
     origin: traffic.earliest(),
     traffic,
     progress: List.filled(layout.ports.size, Progress {}),
@@ -58,6 +60,7 @@ pub fn Schedule.new(layout: Topology, take traffic: Trace, batch_size: Size) -> 
 // Starts a whole trace again.
 pub fn Schedule.rewind(edit self) {
   @sent.fill(0)
+  @bound.fill(0)
   @progress.fill(Progress {})
   @is_caught_up = false
 }
@@ -167,6 +170,14 @@ fn Schedule.send(edit self, from: Int, until: Int) -> Sent? {
     starts.push(bursts.size)
     sent.push(@sent[source] + room_before - room)
     after.push(Progress { next, done, idle_at })
+  }
+
+  for burst in bursts {
+    if edit @bound.get(burst.group) is some(copies) {
+      copies += burst.count
+    } else {
+      for target in selection.groups.members(burst.group) { @bound[target] += burst.count }
+    }
   }
 
   packets = 2 * @batch_size - room

@@ -26,58 +26,58 @@ simd fn Buffer.take_out_due(edit self, now: Int) {
   for block in 0..@block_due.size {
     if @block_due[block] <= now {
       first = block * block_size
-      end = min(first + block_size, @due.size)
-      queues = due_by(@due[first..end], now)
+      (queues, rest) =
+        due_by(@due[first..min(first + block_size, @outputs.size.round_up(row_size))], now)
       if @paused > 0 { @drain_in_pause(first, queues, now) } else { @drain(first, queues, now) }
-      @block_due[block] = earliest(@due[first..end])
+
+      // Where several queues are busy, another copy will soon have left in any case.
+      @block_due[block] = if queues == 0 {
+        rest
+      } else if masks.clear_first_set_bit(queues) == 0 {
+        min(rest, @due[first + masks.first_set_bit(queues)])
+      } else {
+        now + 1
+      }
     }
 
     next_due = min(next_due, @block_due[block])
     last_block_due = max(last_block_due, @block_due[block])
   }
 
-  (@next_due, @last_block_due) = (next_due, last_block_due)
+  (@settled_at, @next_due, @last_block_due) = (now, next_due, last_block_due)
   if not @leavers.is_empty() { @refund_leavers() }
   @usage.wasted_bytes += Int(waste - @waste)
   @usage.stored_bytes += (occupied - @budget.occupied()) * @cell - Int(waste - @waste)
 }
 
-inline fn due_by(times: [Int], now: Int) -> u64 {
-  var found: u64 = 0
-  for quarter in 0..4 {
-    row = times.slice(16 * quarter, 16 * quarter + 16) else break
-    found |= u64(masks.bitmask_x16(lane => row[lane] <= now)) << (16 * quarter)
-  }
-
-  found
-}
-
-inline fn earliest(times: [Int]) -> Int {
-  var least = [no_time; 8]
-  for quarter in 0..4 {
-    row = times.slice(16 * quarter, 16 * quarter + 16) else break
-    for lane in 0..8 {
-      least[lane] = min(least[lane], min(row[lane], row[lane + 8]))
+// Returns a bit for each time that's `now` or earlier, and the earliest of the others.
+inline fn due_by(times: [Int], now: Int) -> (u64, Int) {
+  var found: u64 = 0, least = [no_time; row_size]
+  for number in 0..block_size / row_size {
+    row = times.slice(number * row_size, (number + 1) * row_size) else break
+    found |= u64(masks.bitmask_x16(lane => row[lane] <= now)) << (number * row_size)
+    for lane in 0..row_size {
+      least[lane] = min(least[lane], if row[lane] <= now { no_time } else { row[lane] })
     }
   }
 
-  var time = no_time
-  for lane in 0..8 { time = min(time, least[lane]) }
-  time
+  var rest = no_time
+  for lane in 0..row_size { rest = min(rest, least[lane]) }
+  (found, rest)
 }
 
 // `queues` has a bit for each port from `first` on whose first copy has left.
 simd fn Buffer.drain(edit self, first: Size, queues: u64, now: Int) {
   hint.no_inline()
-  @each_departure(first, queues, now, (edit buffer, _, slot) => {
+  @each_departure(first, queues, now, (edit buffer, _, _, slot) => {
     buffer.budget.refund_running(slot.source, slot.cells)
   })
 }
 
 simd fn Buffer.drain_in_pause(edit self, first: Size, queues: u64, now: Int) {
   hint.no_inline()
-  @each_departure(first, queues, now, (edit buffer, target, slot) => {
-    Slot { leaves: time, source, cells, .. } = slot
+  @each_departure(first, queues, now, (edit buffer, time, target, slot) => {
+    Slot { source, cells, .. } = slot
     if buffer.budget.accounts[source].is_paused and cells > 0 {
       buffer.leavers.push(Leaver { time, target, source, cells })
     } else {
@@ -92,51 +92,51 @@ inline fn Buffer.each_departure(
   first: Size,
   queues: u64,
   now: Int,
-  refund: fn(edit Buffer, u16, Slot),
+  refund: fn(edit Buffer, Int, u16, Slot),
 ) {
-  require @due.size >= @budget.queued.size, @budget.queued.size <= 1 << 16
+  require @is_even()
 
   // Taking one copy from each queue in turn is easier to predict than emptying each.
   var round = queues
   while masks.clear_first_set_bit(round) != 0 {
+    @copies_ended += round.count_ones()
     var left = replace(edit round, 0)
     while left != 0 {
       lane = masks.first_set_bit(left)
       left = masks.clear_first_set_bit(left)
       target = first + lane
-      slot = @take_out(@pool.slots[target + 1].next, u16(target), refund)
+      if target >= @outputs.size { panic("only a port has a queue") }
+      id = @pool.slots[target].next
+      slot = @pool.slots[id]
       @budget.dequeue(u16(target), slot.length)
-      @pool.slots[target + 1].next = slot.next
-      due = @pool.slots[slot.next].leaves
+      @waste -= slot.waste
+      refund(edit self, @due[target], u16(target), slot)
+      @pool.slots[target].next = slot.next
+      @pool.release(id)
+      due = @due[id]
       @due[target] = due
       round |= u64(due <= now) << lane
     }
   }
 
   if round == 0 { return }
-  target = first + masks.first_set_bit(round)
-  var id = @pool.slots[target + 1].next, length: u32 = 0
-  while @pool.slots[id].leaves <= now {
-    slot = @take_out(id, u16(target), refund)
-    (id, length) = (slot.next, length + slot.length)
+  target = u16(first + masks.first_set_bit(round))
+  var id = @pool.slots[target].next, due = @due[target], length: u32 = 0, count: u32 = 0
+  while due <= now {
+    slot = @pool.slots[id]
+    (length, count) = (length + slot.length, count + 1)
+    @waste -= slot.waste
+    refund(edit self, due, target, slot)
+    due = @due[id]
+    next = slot.next
+    @pool.release(id)
+    id = next
   }
 
-  @budget.dequeue(u16(target), length)
-  @pool.slots[target + 1].next = id
-  @due[target] = @pool.slots[id].leaves
-}
-
-inline fn Buffer.take_out(
-  edit self,
-  id: u32,
-  target: u16,
-  refund: fn(edit Buffer, u16, Slot),
-) -> Slot {
-  slot = copy @pool.slots[id]
-  @pool.release(id)
-  @waste -= slot.waste
-  refund(edit self, target, slot)
-  slot
+  @budget.dequeue(target, length)
+  @copies_ended += count
+  @pool.slots[target].next = id
+  @due[target] = due
 }
 
 // Adding up the changes for each of more leavers than this would take longer than sorting them.

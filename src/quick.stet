@@ -1,0 +1,145 @@
+// The loops that take most packets: those for one port, which cause no pause and find a spare
+// chain. They call nothing, so that they keep their registers.
+part of buffer
+
+// Why a loop stopped: at a packet that it can't take, or after one that may have set a record.
+type Stop = before_packet | after_packet
+
+// Takes packets from position `from` on, and returns the position of the first that's left for
+// `arrive`. It stops at one that comes after `alarm`, whose id is a port, or once there are
+// resumes. `standings` is empty if no sender is late.
+pub fn Buffer.run(
+  edit self,
+  arrivals: [Arrival],
+  from: Size,
+  standings: [Standing],
+  alarm: Timer,
+) -> Size {
+  var at = from
+  while @resumes.is_empty() {
+    (taken, stop) = if standings.is_empty() {
+      @run_calmly(arrivals[at..])
+    } else {
+      @run_until(arrivals[at..], standings, alarm)
+    }
+
+    at += taken
+    packet = arrivals.get(at) else break
+    if stop is :after_packet {
+      at += 1
+      @note_peaks(packet.time, [u16(packet.group)])
+    } else if is_after(packet, alarm) or packet.group >= @outputs.size or packet.time < @next_due {
+      break
+    } else {
+      @settle(packet.time)
+    }
+  }
+
+  at
+}
+
+inline fn is_after(packet: Arrival, alarm: Timer) -> Bool {
+  packet.time >= alarm.time and (packet.time > alarm.time or packet.source > alarm.id)
+}
+
+// Testing this once saves testing each index against each list.
+inline fn Buffer.is_even(self) -> Bool {
+  @outputs.size <= 1 << 16
+    and @budget.queued.size == @outputs.size
+    and @budget.accounts.size == @outputs.size
+    and @totals.size == @outputs.size
+    and @due.size == @pool.slots.size
+    and @outputs.size <= @due.size
+}
+
+fn Buffer.run_calmly(edit self, arrivals: [Arrival]) -> (Size, Stop) {
+  require @is_even()
+
+  hint.no_inline()
+
+  var at: Size = 0
+  while at < arrivals.size {
+    packet = arrivals[at]
+    if packet.group >= @outputs.size { break }
+    (target, fit) = (u16(packet.group), @fits[packet.bytes])
+    if @budget.has_room(packet.source, target, fit.size) {
+      if not @pool.has_spare(fit.size) { break }
+      @admit_quickly(packet, target, fit)
+      if @may_be_record(target) { return (at, :after_packet) }
+      at += 1
+    } else {
+      dropped = @drop_alike(arrivals[at..], until: @next_due)
+      if dropped == 0 { break }
+      at += dropped
+    }
+  }
+
+  (at, :before_packet)
+}
+
+fn Buffer.run_until(
+  edit self,
+  arrivals: [Arrival],
+  standings: [Standing],
+  alarm: Timer,
+) -> (Size, Stop) {
+  require @is_even(), standings.size == @outputs.size
+
+  hint.no_inline()
+
+  var at: Size = 0
+  while at < arrivals.size {
+    packet = arrivals[at]
+    if is_after(packet, alarm) { break }
+    if standings[packet.source] is :late {
+      at += 1
+      continue
+    }
+
+    if packet.group >= @outputs.size { break }
+    (target, fit) = (u16(packet.group), @fits[packet.bytes])
+    if @budget.has_room(packet.source, target, fit.size) {
+      if not @pool.has_spare(fit.size) { break }
+      @admit_quickly(packet, target, fit)
+      if @paused > 0 { @log_arrival(packet.time, fit.size) }
+      if @may_be_record(target) { return (at, :after_packet) }
+      at += 1
+    } else {
+      dropped = @drop_alike(arrivals[at..], until: min(@next_due, alarm.time))
+      if dropped == 0 { break }
+      at += dropped
+    }
+  }
+
+  (at, :before_packet)
+}
+
+inline fn Buffer.admit_quickly(edit self, packet: Arrival, target: u16, fit: Fit) {
+  @budget.charge_shared(packet.source, target, fit.size)
+  id = @pool.take_spare(fit.size)
+  edit slot = @pool.slots[id]
+  (slot.length, slot.waste) = (fit.size, fit.waste)
+  @waste += fit.waste
+  @enqueue(id, packet, target, packet.duration)
+}
+
+// The first packet is over its limit. Until something leaves or is admitted, so is each lossy one
+// that's bound for the same port and is no smaller. Drops those, and returns how many there were.
+inline fn Buffer.drop_alike(edit self, arrivals: [Arrival], until: Int) -> Size {
+  require not arrivals.is_empty()
+
+  if @doubts.lossy { return 0 }
+  (target, bytes) = (arrivals[0].group, arrivals[0].bytes)
+  var count: Size = 0
+  while arrivals.get(count) is some(packet)
+      and packet.time < until
+      and packet.group == target
+      and packet.bytes >= bytes
+      and not @budget.accounts[packet.source].is_lossless {
+    @totals[packet.source].dropped += 1
+    count += 1
+  }
+
+  @outputs[target].lost += u64(count)
+  count
+}
