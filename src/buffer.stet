@@ -123,7 +123,6 @@ inline fn Buffer.log_arrival(edit self, time: Int, size: FrameCells) {
 }
 
 inline fn Buffer.enqueue(edit self, id: u32, packet: Arrival, target: u16, duration: Int) {
-  @pool.slots[id].source = packet.source
   @due[id] = no_time
 
   edit output = @outputs[target]
@@ -211,7 +210,7 @@ fn Buffer.store(edit self, packet: Arrival, targets: [u16]) {
     id = @pool.take(owned * fit.size)
     if id == @due.size { @due.push(no_time) }
     edit slot = @pool.slots[id]
-    (slot.length, slot.waste) = (fit.size, owned * fit.waste)
+    (slot.length, slot.waste, slot.source) = (fit.size, owned * fit.waste, packet.source)
     @enqueue(id, packet, target, @links[target].wire_time(packet.bytes))
   }
 

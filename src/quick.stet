@@ -57,24 +57,26 @@ fn Buffer.run_calmly(edit self, arrivals: [Arrival]) -> (Size, Stop) {
 
   hint.no_inline()
 
-  var at: Size = 0
-  while at < arrivals.size {
-    packet = arrivals[at]
+  var rest = arrivals
+  while rest.first() is some(packet) {
     if packet.group >= @outputs.size { break }
     (target, fit) = (u16(packet.group), @fits[packet.bytes])
     if @budget.has_room(packet.source, target, fit.size) {
       if not @pool.has_spare(fit.size) { break }
-      @admit_quickly(packet, target, fit)
-      if @may_be_record(target) { return (at, :after_packet) }
-      at += 1
+      if not @admit_quickly(packet, target, fit) {
+        return (arrivals.size - rest.size, :after_packet)
+      }
+
+      rest = rest[1..]
     } else {
-      dropped = @drop_alike(arrivals[at..], until: @next_due)
+      hint.cold_path()
+      dropped = @drop_alike(rest, until: @next_due)
       if dropped == 0 { break }
-      at += dropped
+      rest = rest[dropped..]
     }
   }
 
-  (at, :before_packet)
+  (arrivals.size - rest.size, :before_packet)
 }
 
 fn Buffer.run_until(
@@ -87,12 +89,11 @@ fn Buffer.run_until(
 
   hint.no_inline()
 
-  var at: Size = 0
-  while at < arrivals.size {
-    packet = arrivals[at]
+  var rest = arrivals
+  while rest.first() is some(packet) {
     if is_after(packet, alarm) { break }
     if standings[packet.source] is :late {
-      at += 1
+      rest = rest[1..]
       continue
     }
 
@@ -100,27 +101,38 @@ fn Buffer.run_until(
     (target, fit) = (u16(packet.group), @fits[packet.bytes])
     if @budget.has_room(packet.source, target, fit.size) {
       if not @pool.has_spare(fit.size) { break }
-      @admit_quickly(packet, target, fit)
       if @paused > 0 { @log_arrival(packet.time, fit.size) }
-      if @may_be_record(target) { return (at, :after_packet) }
-      at += 1
+      if not @admit_quickly(packet, target, fit) {
+        return (arrivals.size - rest.size, :after_packet)
+      }
+
+      rest = rest[1..]
     } else {
-      dropped = @drop_alike(arrivals[at..], until: min(@next_due, alarm.time))
+      hint.cold_path()
+      dropped = @drop_alike(rest, until: min(@next_due, alarm.time))
       if dropped == 0 { break }
-      at += dropped
+      rest = rest[dropped..]
     }
   }
 
-  (at, :before_packet)
+  (arrivals.size - rest.size, :before_packet)
 }
 
-inline fn Buffer.admit_quickly(edit self, packet: Arrival, target: u16, fit: Fit) {
+// Returns false if the packet may have set a record.
+inline fn Buffer.admit_quickly(edit self, packet: Arrival, target: u16, fit: Fit) -> Bool {
   @budget.charge_shared(packet.source, target, fit.size)
   id = @pool.take_spare(fit.size)
   edit slot = @pool.slots[id]
-  (slot.length, slot.waste) = (fit.size, fit.waste)
+  (slot.length, slot.waste, slot.source) = (fit.size, fit.waste, packet.source)
   @waste += fit.waste
+  if @may_be_record(target) {
+    hint.cold_path()
+    @enqueue(id, packet, target, packet.duration)
+    return false
+  }
+
   @enqueue(id, packet, target, packet.duration)
+  true
 }
 
 // The first packet is over its limit. Until something leaves or is admitted, so is each lossy one
