@@ -1,65 +1,65 @@
 // Puts a stretch's packets in the order that the switch sees them: by time, and then by port.
+import hint
 import sorted/numbers
-import ./schedule { Burst, Sent }
-import ./units { ByteTime, FrameBytes }
+import ./schedule { Arrival, Sent }
+import ./topology { Topology }
+import ./units { ByteTime }
 
-pub data Arrival {
-  time: Int,  // when its last bit arrives
-  ready: Int,
-  duration: Int,  // how long it will take to leave, if it's bound for one port
-  group: u32,
-  source: u16,
-  bytes: FrameBytes,
-}
-
-pub inline fn Arrival.new(links: [ByteTime], burst: Burst, source: u16, time: Int) -> Arrival {
-  duration = links.get(burst.group)?.wire_time(burst.bytes) else 0
-  Arrival { time, ready: burst.ready, duration, group: burst.group, source, bytes: burst.bytes }
-}
-
+// `sent` has only the bursts of lossless ports, which a late sender will need.
 pub data Batch { arrivals: List<Arrival>, sent: Frozen<Sent> }
 
-pub fn Batch.new(links: [ByteTime], take sent: Sent) -> Batch {
-  var sources = List<u16>()
-  for source in 0..links.size { sources.grow_to(sent.starts[source + 1], u16(source)) }
+// A key has a packet's time, and then its burst's position. Bursts are in order of their ports, so
+// that breaks a tie in time.
+const position_bits = 20
 
-  // Bursts are in order of their ports, so a burst's position breaks a tie in time.
-  position_bits = u64(sent.bursts.size).bit_width()
-  arrivals = if u64(sent.until - sent.from).bit_width() + position_bits < 64 {
-    sort_as_numbers(links, sent, sources, position_bits)
-  } else {
-    sort_as_records(links, sent, sources)
-  }
-
-  Batch { arrivals, sent: Frozen.of(sent) }
+pub fn Batch.new(layout: Topology, links: [ByteTime], take sent: Sent) -> Batch {
+  fits_keys =
+    sent.bursts.size <= 1 << position_bits and sent.until - sent.from < 1 << (63 - position_bits)
+  arrivals = if fits_keys { sort_as_keys(links, sent) } else { sort_as_records(links, sent) }
+  lossless = sent.only_from(source => layout.ports[source].lossless is not none)
+  Batch { arrivals, sent: Frozen.of(lossless) }
 }
 
-inline fn each_packet(links: [ByteTime], sent: Sent, visit: fn(Int, Int)) {
-  for source, link in links {
-    for position in sent.starts[source]..sent.starts[source + 1] {
-      burst = sent.bursts[position]
-      gap = link.wire_time(burst.bytes)
-      for nth in 1..Int(burst.count) + 1 { visit(burst.start + nth * gap, position) }
+fn sort_as_keys(links: [ByteTime], sent: Sent) -> List<Arrival> {
+  var keys = list_keys(links, sent)
+  numbers.sort_ints(edit keys)
+  (bursts, from) = (sent.bursts[..], sent.from)
+  keys.map(key => Arrival {
+    ..bursts[key & ((1 << position_bits) - 1)].first,
+    time: from + (key >> position_bits),
+  })
+}
+
+fn list_keys(links: [ByteTime], sent: Sent) -> List<Int> {
+  hint.no_inline()
+  var keys = List.filled(sent.packets, 0), at: Size = 0
+  for position, burst in sent.bursts {
+    var key = ((burst.first.time - sent.from) << position_bits) | position
+    keys[at] = key
+    at += 1
+    if burst.count == 1 { continue }
+
+    step = links[burst.first.source].wire_time(burst.first.bytes) << position_bits
+    for edit later in keys[at..at + burst.count - 1] {
+      key += step
+      later = key
+    }
+
+    at += burst.count - 1
+  }
+
+  keys
+}
+
+fn sort_as_records(links: [ByteTime], sent: Sent) -> List<Arrival> {
+  hint.no_inline()
+  var arrivals = List<Arrival>()
+  for burst in sent.bursts {
+    gap = links[burst.first.source].wire_time(burst.first.bytes)
+    for nth in 0..Int(burst.count) {
+      arrivals.push(Arrival { ..burst.first, time: burst.first.time + nth * gap })
     }
   }
-}
-
-fn sort_as_numbers(links: [ByteTime], sent: Sent, sources: [u16], bits: Int) -> List<Arrival> {
-  var keys = List<Int>()
-  keys.reserve_exact(sent.packets)
-  each_packet(links, sent, (time, position) => keys.push(((time - sent.from) << bits) | position))
-  numbers.sort_ints(edit keys)
-  keys.map(key => {
-    position = key & ((1 << bits) - 1)
-    Arrival(links, sent.bursts[position], sources[position], sent.from + (key >> bits))
-  })
-}
-
-fn sort_as_records(links: [ByteTime], sent: Sent, sources: [u16]) -> List<Arrival> {
-  var arrivals = List<Arrival>()
-  each_packet(links, sent, (time, position) => {
-    arrivals.push(Arrival(links, sent.bursts[position], sources[position], time))
-  })
 
   arrivals.sort_by_int(packet => packet.time)
   arrivals

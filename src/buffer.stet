@@ -9,10 +9,10 @@ import hint
 import masks
 import cpu/simd512
 import ./alpha { Alpha }
-import ./arrivals { Arrival }
 import ./budget { Budget, Verdict }
 import ./outcome { Outcome, PortTotals, Usage }
 import ./pool { Length, Pool, Slot }
+import ./schedule { Arrival }
 import ./senders { Standing }
 import ./timers { Timer }
 import ./units { ByteTime, CellBytes, Cells, FrameBytes, FrameCells }

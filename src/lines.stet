@@ -15,18 +15,27 @@ pub data Packets { ready: Int, group: u32, bytes: FrameBytes, count: u16 = 1 }
 
 // Reading stops at a mistake, whose line number counts from the start of the piece.
 pub data Piece {
-  packets: List<Packets> = [],
-  sources: List<u16> = [],
+  by_source: List<List<Packets>> = [],  // Each port's are in order of time.
   groups: Groups = Groups(),
   lines: Int = 0,
-  times: (Int, Int)? = none,  // the earliest and the latest
   mistake: Mistake? = none,
+}
+
+// Returns the earliest time and the latest, of lists that are each in order.
+pub fn time_range(by_source: [List<Packets>]) -> (Int, Int)? {
+  earliest = try by_source.filter_map(all => all.first()?.ready).min()
+  (earliest, try by_source.filter_map(all => all.last()?.ready).max())
+}
+
+pub fn sort_by_time(edit all: [Packets]) {
+  if not all.is_sorted_by(packets => packets.ready) { all.sort_by_int(packets => packets.ready) }
 }
 
 const no_port: u32 = 1 << 16
 
 pub type Parser {
   max_frame: FrameBytes,
+  port_count: Size,
   positions: List<u32>,  // by port number
 }
 
@@ -37,14 +46,13 @@ pub fn Parser.new(layout: Topology) -> Parser {
     positions[each.number] = u32(position)
   }
 
-  Parser { max_frame: layout.max_frame, positions }
+  Parser { max_frame: layout.max_frame, port_count: layout.ports.size, positions }
 }
 
 // `text` has whole lines.
 pub fn Parser.read(self, text: [u8]) -> Piece {
-  var piece = Piece {}, known_groups = Map<List<u8>, u32>(), at: Size = 0
-  piece.packets.reserve(text.size / 16)
-  piece.sources.reserve(text.size / 16)
+  var piece = Piece { by_source: List.filled(@port_count, []) }
+  var known_groups = Map<List<u8>, u32>(), at: Size = 0
   while at < text.size {
     at = @read_usual_lines(text, at, edit piece)
     if at == text.size { break }
@@ -57,12 +65,7 @@ pub fn Parser.read(self, text: [u8]) -> Piece {
     }
   }
 
-  var earliest = Int.max_value(), latest = 0
-  for packets in piece.packets {
-    (earliest, latest) = (min(earliest, packets.ready), max(latest, packets.ready))
-  }
-
-  if not piece.packets.is_empty() { piece.times = (earliest, latest) }
+  for edit all in piece.by_source { sort_by_time(edit all) }
   piece
 }
 
@@ -104,8 +107,7 @@ simd fn Parser.read_usual_lines(self, text: [u8], from: Size, edit piece: Piece)
       (count, at) = (count + 1, at + length)
     }
 
-    piece.packets.push(Packets { ready, group: target, bytes: padded(bytes), count })
-    piece.sources.push(u16(source))
+    piece.by_source[source].push(Packets { ready, group: target, bytes: padded(bytes), count })
     lines += count
   }
 
@@ -113,7 +115,7 @@ simd fn Parser.read_usual_lines(self, text: [u8], from: Size, edit piece: Piece)
   at
 }
 
-// The bytes before `end` are digits.
+// The bytes before `end` are digits. Returns none if there are none, or too many.
 inline fn read_time(text: [u8], end: Int) -> Int? {
   require text.size >= window + 8, 0 <= end <= window
 
@@ -123,7 +125,10 @@ inline fn read_time(text: [u8], end: Int) -> Int? {
   }
 
   if 1 <= end <= 8 { return eight_digits(text.load_le64(0) <<% (8 * (8 - end))) }
-  text[..end].parse_digits(10)
+  if not 17 <= end <= 19 { return none }
+  high = eight_digits(text.load_le64(0) <<% (8 * (24 - end))) * 100_000_000
+  middle = i128(high + eight_digits(text.load_le64(end - 16))) * 100_000_000
+  Int.of(middle + i128(eight_digits(text.load_le64(end - 8))))
 }
 
 // The bytes from `start` to `end` are digits. Returns none unless there are from one to four.
@@ -161,8 +166,7 @@ fn Parser.read_line(self, line: [u8], edit piece: Piece, edit known_groups: Map<
   ready = time.parse_digits(10) else fail Mistake("the time must be a whole number of nanoseconds")
   source = @position(from.parse_digits(10) else fail Mistake("FROM must be one port's number"))
   group = @group(to, edit piece.groups, edit known_groups)
-  piece.packets.push(Packets { ready, group, bytes: @frame_bytes(size) })
-  piece.sources.push(source)
+  piece.by_source[source].push(Packets { ready, group, bytes: @frame_bytes(size) })
 }
 
 fn Parser.position(self, number: Int) -> u16 {

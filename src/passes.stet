@@ -113,7 +113,7 @@ fn pass(
   }
 
   var (finished, trials) = with Board = Agenda(workers, piece_count, plan, fresh) {
-    cores.each(workers, worker => work(worker, links, read))
+    cores.each(workers, worker => work(worker, layout, links, read))
     Board.results()
   }
 
@@ -124,7 +124,12 @@ fn pass(
   (finished, endings.map(((_, ending)) => ending))
 }
 
-fn work(worker: Int, links: [ByteTime], read: fn(Int, edit List<u8>) -> Piece fails io.Error) {
+fn work(
+  worker: Int,
+  layout: Topology,
+  links: [ByteTime],
+  read: fn(Int, edit List<u8>) -> Piece fails io.Error,
+) {
   var text = List<u8>(), next: Job? = none
   loop {
     job = next.take() else {
@@ -135,7 +140,7 @@ fn work(worker: Int, links: [ByteTime], read: fn(Int, edit List<u8>) -> Piece fa
     report: Report = match take job {
       :read(number) => :read(number, read(number, edit text))
       :plan(plan, piece, is_last) => plan_next(plan, piece, is_last)
-      :sort(number, sent) => :sorted(number, Frozen.of(Batch(links, sent)))
+      :sort(number, sent) => :sorted(number, Frozen.of(Batch(layout, links, sent)))
       :run(next_trial, batch) => run(next_trial, batch)
       :stop => return
     }

@@ -1,14 +1,24 @@
 // Works out when packets would arrive if no sender were ever paused. That's the same under every
 // setting, so it's done once, for one stretch of time after another.
+import hint
 import ./groups { Groups, Selection }
 import ./lines { Packets, Piece }
 import ./topology { Topology }
 import ./trace { Trace }
 import ./units { ByteTime, FrameBytes, end_of_time, nanosecond }
 
-// Equal packets that follow one another on a cable. The first bit arrives at `start`. Times are in
-// picoseconds since the trace's earliest packet.
-pub data Burst { start: Int, ready: Int, group: u32, bytes: FrameBytes, count: u16 }
+// Times are in picoseconds since the trace's earliest packet.
+pub data Arrival {
+  time: Int,  // when its last bit arrives
+  ready: Int,
+  duration: Int,  // how long it will take to leave, if it's bound for one port
+  group: u32,
+  source: u16,
+  bytes: FrameBytes,
+}
+
+// Equal packets that follow one another on a cable.
+pub data Burst { first: Arrival, count: u16 }
 
 // The packets whose last bits arrive from `from` until `until`, inclusive.
 pub data Sent {
@@ -20,12 +30,27 @@ pub data Sent {
   groups: Groups,
 }
 
+// Keeps the bursts of just these sources, and has no more room than they need.
+pub fn Sent.only_from(take self, is_kept: fn(Int) -> Bool) -> Sent {
+  var starts: List<Size> = [0], bursts = List<Burst>()
+  for source in 0..@starts.size - 1 {
+    starts.push(starts[source] + if is_kept(source) { @from_source(source).size } else { 0 })
+  }
+
+  bursts.reserve_exact(starts[starts.size - 1])
+  for source in 0..@starts.size - 1 {
+    if is_kept(source) { bursts.extend(@from_source(source)) }
+  }
+
+  Sent { ..self, bursts, starts }
+}
+
 pub fn Sent.from_source(self, source: Int) -> [Burst] {
   @bursts[@starts[source]..@starts[source + 1]]
 }
 
 // A sender has sent `done` of the packets at position `next`, and all that come before.
-data Progress { next: Size = 0, done: Int = 0, idle_at: Int = 0 }
+data Progress { next: Size = 0, done: u16 = 0, idle_at: Int = 0 }
 
 pub type Schedule {
   pub readonly links: List<ByteTime>,
@@ -74,7 +99,7 @@ pub fn Schedule.open(layout: Topology, batch_size: Size) -> Schedule {
 // leaves a span that's too long for the reader of a whole trace to report.
 pub fn Schedule.add(edit self, piece: Piece, is_last: Bool) {
   @forget_sent()
-  if piece.mistake is none and piece.times is some((earliest, latest)) {
+  if piece.mistake is none and lines.time_range(piece.by_source) is some((earliest, latest)) {
     origin = @origin else earliest
     if earliest - origin < @known_until / nanosecond or latest - origin > trace.max_span {
       fail OutOfOrder {}
@@ -140,47 +165,63 @@ fn Schedule.next_arrival(self) -> Int? {
 // Sends all that arrives by `until`. If that's over two batches, changes nothing and returns none.
 fn Schedule.send(edit self, from: Int, until: Int) -> Sent? {
   var bursts = List<Burst>(), starts: List<Size> = [0], selection = Selection()
+  bursts.reserve_exact(min(@traffic.by_source.sum(all => all.size), 2 * @batch_size))
   var after = List<Progress>(), sent = List<Int>(), room = 2 * @batch_size
-  origin = @origin else panic("there are packets to send")
-  for source, link in @links {
-    room_before = room
-    unsent = @traffic.by_source[source]
-    var next = @progress[source].next, done = @progress[source].done
-    var idle_at = @progress[source].idle_at
-    while next < unsent.size {
-      Packets { ready: nanoseconds, group, bytes, count: all } = unsent[next]
-      ready = (nanoseconds - origin) * nanosecond
-      (start, gap, left) = (max(idle_at, ready), link.wire_time(bytes), all - done)
-      count = if start + left * gap <= until { left } else { (until - start) / gap }
-      if count <= 0 { break }
-
-      room -= count
-      if room < 0 { return none }
-      selected = selection.select(@traffic.groups, group)
-      bursts.push(Burst { start, ready, group: selected, bytes, count: u16(count) })
-      idle_at = start + count * gap
-      if count < left {
-        done += count
-        break
-      }
-
-      (next, done) = (next + 1, 0)
-    }
-
+  for source in 0..@links.size {
+    (progress, count) = try @send_from(u16(source), until, room, edit bursts)
+    room -= count
     starts.push(bursts.size)
-    sent.push(@sent[source] + room_before - room)
-    after.push(Progress { next, done, idle_at })
+    sent.push(@sent[source] + count)
+    after.push(progress)
   }
 
-  for burst in bursts {
-    if edit @bound.get(burst.group) is some(copies) {
+  for edit burst in bursts {
+    if edit @bound.get(burst.first.group) is some(copies) {
       copies += burst.count
     } else {
-      for target in selection.groups.members(burst.group) { @bound[target] += burst.count }
+      for target in @traffic.groups.members(burst.first.group) { @bound[target] += burst.count }
+      burst.first.group = selection.select(@traffic.groups, burst.first.group)
     }
   }
 
-  packets = 2 * @batch_size - room
   (@progress, @sent) = (after, sent)
+  packets = 2 * @batch_size - room
   Sent { from, until, packets, bursts, starts, groups: take selection.groups }
+}
+
+// Returns a sender's progress by `until`, and how many packets that is, unless it's over `room`.
+fn Schedule.send_from(
+  self,
+  source: u16,
+  until: Int,
+  room: Int,
+  edit bursts: List<Burst>,
+) -> (Progress, Int)? {
+  hint.no_inline()
+  origin = @origin else panic("there are packets to send")
+  link = @links[source]
+  var Progress { next, done, idle_at } = @progress[source], total = 0
+  for packets in @traffic.by_source[source][next..] {
+    Packets { group, bytes, .. } = packets
+    (ready, gap) = ((packets.ready - origin) * nanosecond, link.wire_time(bytes))
+    start = max(idle_at, ready)
+    left = packets.count - done
+    count = if start + left * gap <= until { left } else { u16(max(until - start, 0) / gap) }
+    if count == 0 { break }
+
+    total += count
+    if total > room { return none }
+    duration = @links.get(group)?.wire_time(bytes) else 0
+    first = Arrival { time: start + gap, ready, duration, group, source, bytes }
+    bursts.push(Burst { first, count })
+    idle_at = start + count * gap
+    if count < left {
+      done += count
+      break
+    }
+
+    (next, done) = (next + 1, 0)
+  }
+
+  (Progress { next, done, idle_at }, total)
 }

@@ -23,7 +23,7 @@ test "batches hold every packet once, in order of arrival and then of port" (see
   var found = List<(Int, Int, Int, List<u16>)>()
   while plan.next() is some(sent) {
     expect 0 < sent.packets <= 2 * max(batch_size, layout.ports.size)
-    batch = Batch(plan.links, sent)
+    batch = Batch(layout, plan.links, sent)
     for packet in batch.arrivals {
       targets = batch.sent.groups.members(packet.group).list()
       found.push((packet.time, Int(packet.source), packet.ready, targets))

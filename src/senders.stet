@@ -1,7 +1,6 @@
 // A sender keeps to the schedule until it's paused. It's then *late*: its scheduled arrivals don't
 // happen, and its packets are timed here, one at a time, until one is on schedule again.
-import ./arrivals { Arrival }
-import ./schedule { Sent }
+import ./schedule { Arrival, Sent }
 import ./sender { Sender }
 import ./timers { Timers }
 import ./topology { Topology }
@@ -99,9 +98,9 @@ pub fn Senders.pause(edit self, source: u16, now: Int) {
   port.sender.finish_frame(now)
   port.stretch = @first_stretch + @stretches.size - 1
   bursts = @stretches[@stretches.size - 1].from_source(source)
-  port.burst = bursts.partition_point(burst => burst.start < now) - 1
+  port.burst = bursts.partition_point(burst => burst.first.time <= now) - 1
   burst = bursts[port.burst]
-  port.done = (now - burst.start) / @links[source].wire_time(burst.bytes)
+  port.done = (now - burst.first.time) / @links[source].wire_time(burst.first.bytes) + 1
   @send(@slots[source])
 }
 
@@ -132,10 +131,10 @@ fn Senders.time_next(edit self, slot: Int) -> Arrival? {
       continue
     }
 
-    gap = @links[port.source].wire_time(burst.bytes)
-    time = try port.sender.send(burst.ready, gap)
-    if time > burst.start + (port.done + 1) * gap or port.sender.expects_pause() {
-      return Arrival(@links, burst, port.source, time)
+    gap = @links[port.source].wire_time(burst.first.bytes)
+    time = try port.sender.send(burst.first.ready, gap)
+    if time > burst.first.time + port.done * gap or port.sender.expects_pause() {
+      return Arrival { ..burst.first, time }
     }
 
     @standings[port.source] = :on_time

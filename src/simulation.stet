@@ -1,11 +1,11 @@
 // Replays a trace through a store-and-forward switch, a batch of arrivals at a time.
 import ./alpha { Alpha }
-import ./arrivals { Arrival, Batch }
+import ./arrivals { Batch }
 import ./budget { Budget, Limits, Verdict }
 import ./buffer { Buffer, Doubts }
 import ./headroom { Link }
 import ./outcome { Outcome }
-import ./schedule { Schedule }
+import ./schedule { Arrival, Schedule }
 import ./senders { Senders }
 import ./timers { Timer }
 import ./topology { Port, Topology }

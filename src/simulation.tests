@@ -22,7 +22,7 @@ fn replay(
   batch_size: Size = 1000,
 ) -> Outcome {
   var switch = new_switch(layout, settings), plan = Schedule(layout, traffic, batch_size)
-  while plan.next() is some(sent) { _ = switch.run(Batch(plan.links, sent)) }
+  while plan.next() is some(sent) { _ = switch.run(Batch(layout, plan.links, sent)) }
   switch.finish(plan)
 }
 
@@ -186,7 +186,7 @@ test "after every few events, each cell is free or in one queued packet" (seed: 
   (layout, settings, traffic) = inputs_of(random_scene(seed))
   var switch = new_switch(layout, settings), plan = Schedule(layout, traffic, batch_size: 1)
   while plan.next() is some(sent) {
-    _ = switch.run(Batch(plan.links, sent))
+    _ = switch.run(Batch(layout, plan.links, sent))
     expect switch.buffer.is_sound()
   }
 }

@@ -73,22 +73,35 @@ fn parse_time(name: Str, word: Str) -> Delay {
 
 // Reads a list of port numbers such as 1,4-7, and returns them in order.
 pub fn parse_numbers(text: [u8]) -> List<u16> {
-  var numbers = Set<u16>()
+  if parse_distinct(text) is some(numbers) { return numbers }
+
+  var seen = Set<u16>()
   for part in text.split(',') {
-    (first, last) = parse_range(part)
-      else fail Mistake("expected port numbers from 0 to 65535, such as 3 or 1,4-7")
+    (first, last) = parse_range(part) else break
     for number in first..=last {
-      if numbers.has(number) { fail Mistake("port {number} is listed twice") }
-      numbers.add(number)
+      if not seen.add(number) { fail Mistake("port {number} is listed twice") }
     }
   }
 
-  numbers.keys().sorted()
+  fail Mistake("expected port numbers from 0 to 65535, such as 3 or 1,4-7")
+}
+
+// Returns none for any mistake, and leaves finding the first to slower code.
+fn parse_distinct(text: [u8]) -> List<u16>? {
+  var numbers = List<u16>()
+  for part in text.split(',') {
+    (first, last) = try parse_range(part)
+    for number in first..=last { numbers.push(number) }
+    if numbers.size > 1 << 16 { return none }
+  }
+
+  numbers.sort()
+  if every at in 1..numbers.size { numbers[at - 1] < numbers[at] } { numbers } else { none }
 }
 
 fn parse_range(text: [u8]) -> (u16, u16)? {
   (low, high) = text.cut('-')
   first = try u16.of(try low.parse_digits(10))
-  last = try u16.of(try (high else low).parse_digits(10))
+  last = try u16.of(try (high else return (first, first)).parse_digits(10))
   if first <= last { (first, last) } else { none }
 }

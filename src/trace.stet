@@ -28,21 +28,28 @@ pub fn Trace.add(edit self, piece: Piece) {
   if piece.mistake is some(mistake) { fail mistake.after_lines(@lines) }
   @lines += piece.lines
   shift = @groups.add_all(piece.groups)
-  for at, packets in piece.packets {
-    group = packets.group + if groups.is_list(packets.group) { shift } else { 0 }
-    @by_source[piece.sources[at]].push(Packets { ..packets, group })
+  has_groups = piece.groups.member_count() > 0
+  for source, more in piece.by_source {
+    edit all = @by_source[source]
+    all.extend(more)
+    if not has_groups { continue }
+    for edit packets in all.last_items(more.size) {
+      if groups.is_list(packets.group) { packets.group += shift }
+    }
   }
 }
 
 // Adds to a sorted trace, and keeps it sorted.
 pub fn Trace.merge(edit self, piece: Piece) {
-  sizes = @by_source.map(all => all.size)
   @add(piece)
-  (earliest, _) = piece.times else return
-  for source, edit all in @by_source {
-    if all[max(sizes[source] - 1, 0)..].is_sorted_by(packets => packets.ready) { continue }
-    unmoved = all[..sizes[source]].partition_point(packets => packets.ready <= earliest)
-    all[unmoved..].sort_by_int(packets => packets.ready)
+  for source, more in piece.by_source {
+    first = more.first() else continue
+    edit all = @by_source[source]
+    added_at = all.size - more.size
+    if added_at > 0 and all[added_at - 1].ready > first.ready {
+      unmoved = all[..added_at].partition_point(packets => packets.ready <= first.ready)
+      lines.sort_by_time(edit all[unmoved..])
+    }
   }
 }
 
@@ -58,12 +65,8 @@ pub fn Trace.tidy_groups(edit self) {
 
 // Puts each sender's packets in order of time.
 pub fn Trace.sort(edit self) {
-  @by_source.parallel_each((_, edit all) => {
-    if not all.is_sorted_by(packets => packets.ready) { all.sort_by_int(packets => packets.ready) }
-  })
-
-  start = @earliest() else return
-  if @by_source.any(all => all.last() is some(last) and last.ready - start > max_span) {
+  @by_source.parallel_each((_, edit all) => lines.sort_by_time(edit all))
+  if lines.time_range(@by_source) is some((earliest, latest)) and latest - earliest > max_span {
     fail Mistake("it spans more than {max_days} days")
   }
 }
