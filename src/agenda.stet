@@ -3,20 +3,18 @@
 // every trial then *runs*. Only a few pieces and batches exist at once.
 import ./arrivals { Batch }
 import ./lines { Piece }
-import ./schedule { Schedule, Sent }
+import ./schedule { Arrival, Schedule }
 import ./trial { Trial }
 
-pub type Job =
-  | read(number: Int)
-  | plan(Schedule, piece: Piece?, is_last: Bool)
-  | sort(number: Int, Sent)
-  | run(Trial, Frozen<Batch>)
-  | stop
+// `space` is for the batch's arrivals.
+pub data Planning { plan: Schedule, piece: Piece?, is_last: Bool, space: List<Arrival> }
+
+pub type Job = read(number: Int, spent: Piece) | plan(Planning) | run(Trial, Frozen<Batch>) | stop
 
 pub type Report =
   | read(number: Int, Piece)
-  | planned(Schedule, Sent?)
   | sorted(number: Int, Frozen<Batch>)
+  | nothing_to_sort
   | ran(Trial, split_off: List<Trial>)
 
 // `home` is the worker that last ran the trial, and so has it in its cache.
@@ -34,13 +32,16 @@ pub type Agenda {
   first_piece: Int = 0,
 
   plan: Schedule?,  // This is none while a job has it.
-  unsorted: Deque<(Int, Sent)> = Deque(),
 
   // There's a stage for each batch that's planned and still needed, and one for the next.
   stages: Deque<Stage>,
   first_batch: Int = 0,
 
   waiting: List<Waiting>,
+
+  // These are used again, since memory that one core frees isn't soon of use to another.
+  spent_pieces: List<Piece> = [],
+  spent_arrivals: List<List<Arrival>> = [],
 }
 
 // `piece_count` is 0 if the schedule has the whole trace.
@@ -75,25 +76,45 @@ pub fn Agenda.next_job(edit self, worker: Int) -> Job? {
 }
 
 fn Agenda.next_preparation(edit self) -> Job? {
-  if @unsorted.pop_front() is some((number, sent)) { return :sort(number, sent) }
   if @next_plan() is some(job) { return job }
 
   number = @first_piece + @pieces.size
   if number == @piece_count or @pieces.size > @workers { return none }
   @pieces.push_back(none)
-  :read(number)
+  :read(number, @spent_pieces.pop() else Piece {})
 }
 
 fn Agenda.next_plan(edit self) -> Job? {
   is_caught_up = (try @plan).is_caught_up
   if @stages.size > @workers + 4 { return none }
-  if not is_caught_up { return :plan(try @plan.take(), none, false) }
+  var piece: Piece? = none
+  if is_caught_up {
+    edit first = try @pieces.first()
+    piece = try first.take()
+    @pieces.pop_front()
+    @first_piece += 1
+  }
 
-  edit first = try @pieces.first()
-  piece = try first.take()
-  @pieces.pop_front()
-  @first_piece += 1
-  :plan(try @plan.take(), piece, @first_piece == @piece_count)
+  :plan(Planning {
+    plan: try @plan.take(),
+    piece,
+    is_last: @first_piece == @piece_count,
+    space: @spent_arrivals.pop() else [],
+  })
+}
+
+// Returns the number of the batch that was planned, if one was.
+pub fn Agenda.return_plan(
+  edit self,
+  take plan: Schedule,
+  take spent: Piece?,
+  has_batch: Bool,
+) -> Int {
+  @plan = plan
+  if take spent is some(piece) { @spent_pieces.push(piece) }
+  number = @first_batch + @stages.size - 1
+  if has_batch { @stages.push_back(Stage {}) }
+  number
 }
 
 // Prefers a worker's own trials, but has them all meet every few batches, where some may join.
@@ -113,13 +134,7 @@ pub fn Agenda.report(edit self, worker: Int, take report: Report) -> Job? {
   @busy -= 1
   match take report {
     :read(number, piece) => @pieces[number - @first_piece] = piece
-    :planned(plan, planned) => {
-      @plan = plan
-      if take planned is some(sent) {
-        @unsorted.push_back((@first_batch + @stages.size - 1, sent))
-        @stages.push_back(Stage {})
-      }
-    }
+    :nothing_to_sort => {}
     :sorted(number, batch) => @stages[number - @first_batch].batch = batch
     :ran(trial, split_off) => {
       @stages[trial.next_batch - 1 - @first_batch].runs_left -= 1
@@ -129,7 +144,10 @@ pub fn Agenda.report(edit self, worker: Int, take report: Report) -> Job? {
   }
 
   while @stages[0].runs_left == 0 and @stages[0].batch is not none {
-    @stages.pop_front()
+    if take @stages.pop_front() is some(Stage { batch: some(batch), .. }) {
+      @spent_arrivals.push(batch.into_owned().arrivals)
+    }
+
     @first_batch += 1
   }
 

@@ -1,7 +1,7 @@
 // Puts a stretch's packets in the order that the switch sees them: by time, and then by port.
 import hint
 import sorted/numbers
-import ./schedule { Arrival, Sent }
+import ./schedule { Arrival, Burst, Sent }
 import ./topology { Topology }
 import ./units { ByteTime }
 
@@ -12,27 +12,62 @@ pub data Batch { arrivals: List<Arrival>, sent: Frozen<Sent> }
 // that breaks a tie in time.
 const position_bits = 20
 
-pub fn Batch.new(layout: Topology, links: [ByteTime], take sent: Sent) -> Batch {
-  fits_keys =
-    sent.bursts.size <= 1 << position_bits and sent.until - sent.from < 1 << (63 - position_bits)
-  arrivals = if fits_keys { sort_as_keys(links, sent) } else { sort_as_records(links, sent) }
-  lossless = sent.only_from(source => layout.ports[source].lossless is not none)
+// Keeps its working space from one batch to the next.
+pub type Sorter {
+  links: List<ByteTime>,
+  is_lossless: List<Bool>,
+  keys: List<Int> = [],
+  bursts: List<Burst> = [],
+}
+
+pub fn Sorter.new(layout: Topology) -> Sorter {
+  Sorter {
+    links: layout.ports.map(each => ByteTime(each.speed)),
+    is_lossless: layout.ports.map(each => each.lossless is not none),
+  }
+}
+
+// Returns the last stretch's list, for the next one to use.
+pub fn Sorter.take_space(edit self) -> List<Burst> { @bursts.take() }
+
+// The batch takes over the memory of `arrivals`.
+pub fn Sorter.sort(edit self, take sent: Sent, take arrivals: List<Arrival> = []) -> Batch {
+  if sent.bursts.size <= 1 << position_bits and sent.until - sent.from < 1 << (63 - position_bits) {
+    resize(edit @keys, sent.packets, 0)
+    list_keys(@links, sent, edit @keys)
+    numbers.sort_ints(edit @keys)
+    resize(edit arrivals, sent.packets, sent.bursts[0].first)
+    look_up(@keys, sent.bursts, sent.from, edit arrivals)
+  } else {
+    arrivals = sort_as_records(@links, sent)
+  }
+
+  lossless = sent.only_from(source => @is_lossless[source])
+  @bursts = take sent.bursts
   Batch { arrivals, sent: Frozen.of(lossless) }
 }
 
-fn sort_as_keys(links: [ByteTime], sent: Sent) -> List<Arrival> {
-  var keys = list_keys(links, sent)
-  numbers.sort_ints(edit keys)
-  (bursts, from) = (sent.bursts[..], sent.from)
-  keys.map(key => Arrival {
-    ..bursts[key & ((1 << position_bits) - 1)].first,
-    time: from + (key >> position_bits),
-  })
+// Leaves little spare room, where growing by itself would double the list.
+fn resize<T: Copy>(edit items: List<T>, size: Size, filler: T) {
+  from filler
+
+  items.truncate(size)
+  items.reserve_exact(size.round_up(512) - items.size)
+  items.grow_to(size, filler)
 }
 
-fn list_keys(links: [ByteTime], sent: Sent) -> List<Int> {
+simd fn look_up(keys: [Int], bursts: [Burst], from: Int, edit arrivals: [Arrival]) {
+  require arrivals.size == keys.size
+
+  for at, key in keys {
+    arrivals[at] = bursts[key & ((1 << position_bits) - 1)].first
+    arrivals[at].time = from + (key >> position_bits)
+  }
+}
+
+fn list_keys(links: [ByteTime], sent: Sent, edit keys: [Int]) {
   hint.no_inline()
-  var keys = List.filled(sent.packets, 0), at: Size = 0
+  var at: Size = 0
   for position, burst in sent.bursts {
     var key = ((burst.first.time - sent.from) << position_bits) | position
     keys[at] = key
@@ -47,8 +82,6 @@ fn list_keys(links: [ByteTime], sent: Sent) -> List<Int> {
 
     at += burst.count - 1
   }
-
-  keys
 }
 
 fn sort_as_records(links: [ByteTime], sent: Sent) -> List<Arrival> {

@@ -7,7 +7,10 @@ with Fs, Disk, FileInfo, FileControl = FakeDisk.new()
 
 fn compare(layout: Topology, candidates: [Settings], text: Str) -> Comparison {
   Fs.files["trace"] = copy text.bytes
-  rank(candidates, passes.replay_all(layout, candidates, "trace", Sizes { piece_bytes: 400 }))
+  rank(candidates, passes.replay_all(layout, candidates, "trace", Sizes {
+    piece_bytes: 400,
+    batch: 50,
+  }))
 }
 
 const alphas: List<Alpha> = [

@@ -49,9 +49,15 @@ pub fn Parser.new(layout: Topology) -> Parser {
   Parser { max_frame: layout.max_frame, port_count: layout.ports.size, positions }
 }
 
-// `text` has whole lines.
-pub fn Parser.read(self, text: [u8]) -> Piece {
-  var piece = Piece { by_source: List.filled(@port_count, []) }
+// Reads whole lines into `piece`, in place of what it had.
+pub fn Parser.read(self, text: [u8], edit piece: Piece) {
+  piece = Piece { by_source: piece.by_source.take() }
+  piece.by_source.grow_to(@port_count, [])
+  for edit all in piece.by_source {
+    // A port that was busy once mustn't keep its room for good.
+    if all.size > 4 * text.size / 16 / @port_count + 16 { all = [] } else { all.clear() }
+  }
+
   var known_groups = Map<List<u8>, u32>(), at: Size = 0
   while at < text.size {
     at = @read_usual_lines(text, at, edit piece)
@@ -66,6 +72,11 @@ pub fn Parser.read(self, text: [u8]) -> Piece {
   }
 
   for edit all in piece.by_source { sort_by_time(edit all) }
+}
+
+pub fn Parser.read_new(self, text: [u8]) -> Piece {
+  var piece = Piece {}
+  @read(text, edit piece)
   piece
 }
 

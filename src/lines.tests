@@ -46,7 +46,7 @@ test "traffic, damaged or not, is read as the plain reader reads it" (seed: u64)
 
 test "lines are counted when the longest usual one is repeated to the end" {
   parser = Parser(topology.parse("ports 10-11 1G"))
-  expect parser.read("1800000000000000000 010 11 1518\n".repeat(9)).lines == 9
+  expect parser.read_new("1800000000000000000 010 11 1518\n".repeat(9)).lines == 9
 }
 
 test "numbers of every length are read exactly" {

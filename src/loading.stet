@@ -72,14 +72,14 @@ pub fn read_whole(layout: Topology, take reader: io.Reader, piece_bytes: Size) -
   parser = Parser(layout)
   var traffic = Trace(layout)
   if reader.fill(piece_bytes) < piece_bytes {
-    traffic.add(parser.read(reader.buffered()))  // This is too little to start the cores for.
+    traffic.add(parser.read_new(reader.buffered()))  // This is too little to start the cores for.
   } else {
     (traffic, _) = cores.fold_stream(
       Input { reader, piece_bytes },
       Input.next,
       :in_order,
       traffic,
-      text => parser.read(text),
+      text => parser.read_new(text),
       (edit so_far, take piece) => so_far.add(piece),
     )
   }

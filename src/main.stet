@@ -30,7 +30,12 @@ fn read_topology(file: cli.File) -> Topology {
 }
 
 fn replay_all(layout: Topology, candidates: [Settings], file: cli.FileOrDash) -> List<Ending> {
-  passes.replay_all(layout, candidates, file.path(), passes.Sizes.suiting(layout)) catch e {
+  passes.replay_all(
+    layout,
+    candidates,
+    file.path(),
+    passes.Sizes.suiting(layout, candidates.size),
+  ) catch e {
     fail match e {
       Mistake(mistake) => Failure { exit_code: bad_input, message: "{file.text()}: {mistake}" }
       io.Error(error) => Failure { exit_code: bad_input, message: "{error}" }

@@ -4,23 +4,23 @@ import cores
 import io
 import parallel
 import tasks
-import ./agenda { Agenda, Job, Report }
-import ./arrivals { Batch }
+import ./agenda { Agenda, Job, Planning, Report }
+import ./arrivals { Batch, Sorter }
 import ./lines { Parser, Piece }
 import ./loading
 import ./schedule { OutOfOrder, Schedule }
 import ./simulation { Settings }
 import ./topology { Topology }
 import ./trial { Ending, Trial }
-import ./units { ByteTime }
 
-// The first two fit in a core's cache. The last keeps a huge grid's switches from filling memory.
-pub data Sizes { piece_bytes: Size = 256 << 10, batch: Size = 16_384, settings_at_once: Size = 128 }
+// `settings_at_once` keeps a huge grid's switches from filling memory.
+pub data Sizes { piece_bytes: Size, batch: Size, settings_at_once: Size = 128 }
 
-// Each piece and batch costs a little for every port, so they grow with a very large switch.
-pub fn Sizes.suiting(layout: Topology) -> Sizes {
-  scale = layout.ports.size.ceil_div(4096)
-  Sizes { piece_bytes: scale * Sizes {}.piece_bytes, batch: scale * Sizes {}.batch }
+// One switch does best if a batch stays in the caches. With more, larger batches save switching
+// between them. Each piece and batch also costs a little for every port.
+pub fn Sizes.suiting(layout: Topology, candidates: Size) -> Sizes {
+  scale = max(if candidates > 1 { 4 } else { 1 }, layout.ports.size.ceil_div(1024))
+  Sizes { piece_bytes: scale * (64 << 10), batch: scale * 4096 }
 }
 
 // Returns an ending for each candidate. With no path, it reads standard input.
@@ -48,7 +48,7 @@ pub fn replay_all(
       plan,
       workers,
       0,
-      (_, _) => Piece {},
+      (_, _, _) => panic("there are no pieces to read"),
     ) catch OutOfOrder(_) {
       panic("a whole trace is sorted")
     }
@@ -77,9 +77,9 @@ fn replay_as_read(
       Schedule.open(layout, sizes.batch),
       cores.count(),
       pieces.count(),
-      (number, edit text) => {
+      (number, edit text, edit piece) => {
         (start, end) = pieces.read(file, number, edit text)
-        parser.read(text[start..end])
+        parser.read(text[start..end], edit piece)
       },
     ) catch OutOfOrder(_) {
       return none
@@ -93,18 +93,17 @@ fn replay_as_read(
 
 const changed = tasks.Notify.new()
 
-locked port Board = Agenda { next_job, report, results }
+locked port Board = Agenda { next_job, return_plan, report, results }
 
-// `read` is given a piece's number, and space for its text.
+// `read` is given a piece's number, space for its text, and a piece to fill.
 fn pass(
   layout: Topology,
   candidates: [Settings],
   take plan: Schedule,
   workers: Int,
   piece_count: Int,
-  read: concurrent fn(Int, edit List<u8>) -> Piece fails io.Error,
+  read: concurrent fn(Int, edit List<u8>, edit Piece) fails io.Error,
 ) -> (Schedule, List<Ending>) {
-  links = copy plan.links
   cells = Set.of(candidates.map(settings => settings.cell)).keys()
   var fresh = List<Trial>(), endings = List<(Int, Ending)>()
   for (started, refused) in parallel.map(cells, cell => trial.start(layout, candidates, cell)) {
@@ -113,7 +112,7 @@ fn pass(
   }
 
   var (finished, trials) = with Board = Agenda(workers, piece_count, plan, fresh) {
-    cores.each(workers, worker => work(worker, layout, links, read))
+    cores.each(workers, worker => work(worker, layout, read))
     Board.results()
   }
 
@@ -124,13 +123,8 @@ fn pass(
   (finished, endings.map(((_, ending)) => ending))
 }
 
-fn work(
-  worker: Int,
-  layout: Topology,
-  links: [ByteTime],
-  read: fn(Int, edit List<u8>) -> Piece fails io.Error,
-) {
-  var text = List<u8>(), next: Job? = none
+fn work(worker: Int, layout: Topology, read: fn(Int, edit List<u8>, edit Piece) fails io.Error) {
+  var text = List<u8>(), sorter = Sorter(layout), next: Job? = none
   loop {
     job = next.take() else {
       :ok(picked) = changed.wait_for_item(() => Board.next_job(worker)) else return
@@ -138,10 +132,13 @@ fn work(
     }
 
     report: Report = match take job {
-      :read(number) => :read(number, read(number, edit text))
-      :plan(plan, piece, is_last) => plan_next(plan, piece, is_last)
-      :sort(number, sent) => :sorted(number, Frozen.of(Batch(layout, links, sent)))
-      :run(next_trial, batch) => run(next_trial, batch)
+      :read(number, spent) => {
+        var piece = spent
+        read(number, edit text, edit piece)
+        :read(number, piece)
+      }
+      :plan(planning) => plan_and_sort(planning, edit sorter)
+      :run(running, batch) => run(running, batch)
       :stop => return
     }
 
@@ -150,10 +147,13 @@ fn work(
   }
 }
 
-fn plan_next(take plan: Schedule, piece: Piece?, is_last: Bool) -> Report {
-  if piece is some(more) { plan.add(more, is_last) }
-  sent = plan.next()
-  :planned(plan, sent)
+// The schedule goes back before the sorting, so that another worker can plan meanwhile.
+fn plan_and_sort(take job: Planning, edit sorter: Sorter) -> Report {
+  if job.piece is some(piece) { job.plan.add(piece, job.is_last) }
+  planned = job.plan.next(sorter.take_space())
+  number = Board.return_plan(take job.plan, take job.piece, planned is not none)
+  changed.wake_all()
+  :sorted(number, Frozen.of(sorter.sort(planned else return :nothing_to_sort, take job.space)))
 }
 
 fn run(take running: Trial, batch: Batch) -> Report {

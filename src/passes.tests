@@ -42,7 +42,10 @@ const usual = Settings { pool: 4096, cell: 256, queue_alpha: one, pause_alpha: o
 
 fn complaint(text: Str) -> Text {
   layout = topology.parse("ports 1-2 1G")
-  _ = replay_text(layout, [usual], text, Sizes { piece_bytes: each(3, 50, 200) }) catch e {
+  _ = replay_text(layout, [usual], text, Sizes {
+    piece_bytes: each(3, 50, 200),
+    batch: 100,
+  }) catch e {
     return "{e}"
   }
 

@@ -2,6 +2,9 @@
 // chain. They call nothing, so that they keep their registers.
 part of buffer
 
+// A batch is usually in the cache of the core that sorted it.
+const fetch_ahead = 48
+
 // Why a loop stopped: at a packet that it can't take, or after one that may have set a record.
 type Stop = before_packet | after_packet
 
@@ -59,6 +62,7 @@ fn Buffer.run_calmly(edit self, arrivals: [Arrival]) -> (Size, Stop) {
 
   var rest = arrivals
   while rest.first() is some(packet) {
+    rest.prefetch(fetch_ahead)
     if packet.group >= @outputs.size { break }
     (target, fit) = (u16(packet.group), @fits[packet.bytes])
     if @budget.has_room(packet.source, target, fit.size) {
@@ -91,6 +95,7 @@ fn Buffer.run_until(
 
   var rest = arrivals
   while rest.first() is some(packet) {
+    rest.prefetch(fetch_ahead)
     if is_after(packet, alarm) { break }
     if standings[packet.source] is :late {
       rest = rest[1..]
@@ -148,6 +153,7 @@ inline fn Buffer.drop_alike(edit self, arrivals: [Arrival], until: Int) -> Size 
       and packet.group == target
       and packet.bytes >= bytes
       and not @budget.accounts[packet.source].is_lossless {
+    arrivals.prefetch(count + fetch_ahead)
     @totals[packet.source].dropped += 1
     count += 1
   }

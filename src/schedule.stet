@@ -31,7 +31,7 @@ pub data Sent {
 }
 
 // Keeps the bursts of just these sources, and has no more room than they need.
-pub fn Sent.only_from(take self, is_kept: fn(Int) -> Bool) -> Sent {
+pub fn Sent.only_from(self, is_kept: fn(Int) -> Bool) -> Sent {
   var starts: List<Size> = [0], bursts = List<Burst>()
   for source in 0..@starts.size - 1 {
     starts.push(starts[source] + if is_kept(source) { @from_source(source).size } else { 0 })
@@ -42,7 +42,7 @@ pub fn Sent.only_from(take self, is_kept: fn(Int) -> Bool) -> Sent {
     if is_kept(source) { bursts.extend(@from_source(source)) }
   }
 
-  Sent { ..self, bursts, starts }
+  Sent { from: @from, until: @until, packets: @packets, bursts, starts, groups: @groups }
 }
 
 pub fn Sent.from_source(self, source: Int) -> [Burst] {
@@ -129,7 +129,7 @@ fn Schedule.forget_sent(edit self) {
 }
 
 // Returns the next stretch's packets, or none if there are no more for now.
-pub fn Schedule.next(edit self) -> Sent? {
+pub fn Schedule.next(edit self, take space: List<Burst> = []) -> Sent? {
   @is_caught_up = true
   from = try @next_arrival()
   if from > @known_until {
@@ -139,7 +139,7 @@ pub fn Schedule.next(edit self) -> Sent? {
 
   loop {
     span = min(@span, @known_until - from)
-    if @send(from, from + span) is some(sent) {
+    if @send(from, from + span, edit space) is some(sent) {
       if sent.packets < @batch_size { @span = max(@span, min(span, end_of_time / 2) / 2 * 3 + 2) }
       @is_caught_up = sent.until == @known_until and @known_until < end_of_time
       return sent
@@ -163,9 +163,9 @@ fn Schedule.next_arrival(self) -> Int? {
 }
 
 // Sends all that arrives by `until`. If that's over two batches, changes nothing and returns none.
-fn Schedule.send(edit self, from: Int, until: Int) -> Sent? {
-  var bursts = List<Burst>(), starts: List<Size> = [0], selection = Selection()
-  bursts.reserve_exact(min(@traffic.by_source.sum(all => all.size), 2 * @batch_size))
+fn Schedule.send(edit self, from: Int, until: Int, edit bursts: List<Burst>) -> Sent? {
+  var starts: List<Size> = [0], selection = Selection()
+  bursts.clear()
   var after = List<Progress>(), sent = List<Int>(), room = 2 * @batch_size
   for source in 0..@links.size {
     (progress, count) = try @send_from(u16(source), until, room, edit bursts)
@@ -186,7 +186,7 @@ fn Schedule.send(edit self, from: Int, until: Int) -> Sent? {
 
   (@progress, @sent) = (after, sent)
   packets = 2 * @batch_size - room
-  Sent { from, until, packets, bursts, starts, groups: take selection.groups }
+  Sent { from, until, packets, bursts: bursts.take(), starts, groups: take selection.groups }
 }
 
 // Returns a sender's progress by `until`, and how many packets that is, unless it's over `room`.

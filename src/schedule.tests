@@ -1,6 +1,5 @@
 import random
-import ./arrivals { Batch }
-import ./helpers { parse_trace }
+import ./helpers { parse_trace, sort }
 import ./plain
 import ./samples { Sample, any_sample }
 
@@ -23,7 +22,7 @@ test "batches hold every packet once, in order of arrival and then of port" (see
   var found = List<(Int, Int, Int, List<u16>)>()
   while plan.next() is some(sent) {
     expect 0 < sent.packets <= 2 * max(batch_size, layout.ports.size)
-    batch = Batch(layout, plan.links, sent)
+    batch = sort(layout, sent)
     for packet in batch.arrivals {
       targets = batch.sent.groups.members(packet.group).list()
       found.push((packet.time, Int(packet.source), packet.ready, targets))

@@ -131,6 +131,7 @@ fn Senders.time_next(edit self, slot: Int) -> Arrival? {
       continue
     }
 
+    sent.from_source(port.source).prefetch(port.burst + 4)
     gap = @links[port.source].wire_time(burst.first.bytes)
     time = try port.sender.send(burst.first.ready, gap)
     if time > burst.first.time + port.done * gap or port.sender.expects_pause() {

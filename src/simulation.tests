@@ -1,5 +1,5 @@
 import random
-import ./helpers { parse_trace }
+import ./helpers { parse_trace, sort }
 import ./model { ModelPacket, ModelPort, Scene, tick_ns }
 import ./outcome { PortTotals, Usage }
 import ./plain
@@ -22,7 +22,7 @@ fn replay(
   batch_size: Size = 1000,
 ) -> Outcome {
   var switch = new_switch(layout, settings), plan = Schedule(layout, traffic, batch_size)
-  while plan.next() is some(sent) { _ = switch.run(Batch(layout, plan.links, sent)) }
+  while plan.next() is some(sent) { _ = switch.run(sort(layout, sent)) }
   switch.finish(plan)
 }
 
@@ -186,7 +186,7 @@ test "after every few events, each cell is free or in one queued packet" (seed: 
   (layout, settings, traffic) = inputs_of(random_scene(seed))
   var switch = new_switch(layout, settings), plan = Schedule(layout, traffic, batch_size: 1)
   while plan.next() is some(sent) {
-    _ = switch.run(Batch(layout, plan.links, sent))
+    _ = switch.run(sort(layout, sent))
     expect switch.buffer.is_sound()
   }
 }

@@ -1,4 +1,4 @@
-import ./helpers { parse_trace }
+import ./helpers { parse_trace, sort }
 import ./plain
 
 const one = Alpha { numerator: 1, denominator: 1 }
@@ -20,7 +20,7 @@ test "settings split where their limits matter, and join again in a lull" {
   var plan = Schedule(layout, parse_trace(layout, text), batch_size: 1)
   var counts = [trials.size].list()
   while plan.next() is some(sent) {
-    batch = Batch(layout, plan.links, sent)
+    batch = sort(layout, sent)
     var done = List<Trial>()
     while trials.pop() is some(popped) {
       var each = popped
