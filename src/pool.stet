@@ -3,31 +3,35 @@
 //
 // A freed chain stays linked, and waits with others of its length for the next packet that needs
 // that many cells. So links are only followed when one length has run out.
+import hint
 import ./units { Cells, FrameCells }
 
 const max_length = 1 << 11
 pub type Length = u16 where it <= max_length
 
-// Describes a chain, and the copy of a packet that holds it. The last cell's link means nothing,
-// since `cells` says where the chain ends. Of a packet's copies, only the last to leave has cells.
+// Stands for a chain, and for the copy of a packet that holds it. Of a packet's copies, only the
+// last to leave has cells.
 pub type Slot {
   pub next: u32,  // the next slot in its queue, or among the spare ones
-  first: u32,
   pub readonly cells: Length,
   pub length: u16,  // the packet's size in cells, which counts in every copy's queue
   pub waste: u16,   // the unfilled bytes of the chain's last cell
   pub source: u16,
 }
 
+// The last cell's link means nothing, since its slot says how long the chain is.
+data Chain { first: u32 = 0, last: u32 = 0 }
+
 // This is a head, and so is never spare.
 const end: u32 = 0
 
-const blank = Slot { next: end, first: 0, cells: 0, length: 0, waste: 0, source: 0 }
+const blank = Slot { next: end, cells: 0, length: 0, waste: 0, source: 0 }
 
 // A free cell is in a spare chain, or is one of the `loose` cells that are linked from
 // `first_loose`, or has never been needed and so has no link yet.
 pub type Pool {
   pub slots: List<Slot>,
+  chains: List<Chain>,  // for each slot
   pub readonly size: Cells,
   longest: FrameCells,
   spare: [u32; max_length + 1] = [end; max_length + 1],  // the first spare slot of each length
@@ -41,7 +45,7 @@ pub type Pool {
 pub fn Pool.new(size: Cells, longest: FrameCells, heads: Size) -> Pool {
   require heads > 0
 
-  Pool { slots: List.filled(heads, blank), size, longest }
+  Pool { slots: List.filled(heads, blank), chains: List.filled(heads, Chain {}), size, longest }
 }
 
 // How many cells have ever been needed.
@@ -74,6 +78,7 @@ pub inline fn Pool.release(edit self, id: u32) {
 
 // Makes a spare chain of this many cells from other free ones.
 fn Pool.link_spare(edit self, cells: Length) {
+  hint.no_inline()
   while @loose < cells and @links.size < @size {
     @links.push(@first_loose)
     (@first_loose, @loose) = (u32(@links.size - 1), @loose + 1)
@@ -88,13 +93,19 @@ fn Pool.link_spare(edit self, cells: Length) {
   if @spare[0] == end {
     @spare[0] = u32(@slots.size)
     @slots.push(blank)
+    @chains.push(Chain {})
   }
 
   // The loose cells are already linked, so the chain only has to be cut off.
   id = @take_spare(0)
-  @slots[id] = Slot { ..blank, first: @first_loose, cells, next: @spare[cells] }
+  @slots[id] = Slot { ..blank, cells, next: @spare[cells] }
   @spare[cells] = id
-  for _ in 0..cells { @first_loose = @links[@first_loose] }
+  if cells == 0 { return }
+
+  var last = @first_loose
+  for _ in 1..cells { last = @links[last] }
+  @chains[id] = Chain { first: @first_loose, last }
+  @first_loose = @links[last]
   @loose -= cells
 }
 
@@ -105,12 +116,9 @@ fn Pool.break_spare(edit self) -> Bool {
   id = @spare[length]
   if id == end { return false }
 
-  slot = @slots[id]
-  var last = slot.first
-  for _ in 1..length { last = @links[last] }
-  @links[last] = @first_loose
-  (@first_loose, @loose) = (slot.first, @loose + length)
-  @spare[length] = slot.next
+  @links[@chains[id].last] = @first_loose
+  (@first_loose, @loose) = (@chains[id].first, @loose + length)
+  @spare[length] = @slots[id].next
   @slots[id] = Slot { ..blank, next: replace(edit @spare[0], id) }
   true
 }
@@ -119,33 +127,38 @@ fn Pool.break_spare(edit self) -> Bool {
 // of one of these slots.
 pub fn Pool.is_sound(self, stored: [u32]) -> Bool {
   var is_seen = List.filled(@links.size, false)
-  if not @mark(@first_loose, @loose, edit is_seen) { return false }
+  if @loose > 0 and @mark(@first_loose, @loose, edit is_seen) is none { return false }
 
   for length in 1..=@longest {
     var id = @spare[length]
     while id != end {
       slot = @slots[id]
-      if slot.cells != length or not @mark(slot.first, length, edit is_seen) { return false }
+      if slot.cells != length or not @mark_chain(id, edit is_seen) { return false }
       id = slot.next
     }
   }
 
   for id in stored {
-    if not @mark(@slots[id].first, @slots[id].cells, edit is_seen) { return false }
+    if not @mark_chain(id, edit is_seen) { return false }
   }
 
   is_seen.all(seen => seen) and @links.size <= @size
 }
 
-// Marks a run of linked cells. Returns false if a link leads out of the pool, or to a cell that's
-// already marked.
-fn Pool.mark(self, first: u32, count: Int, edit is_seen: [Bool]) -> Bool {
-  var at = first
+fn Pool.mark_chain(self, id: u32, edit is_seen: [Bool]) -> Bool {
+  cells = @slots[id].cells
+  cells == 0 or @mark(@chains[id].first, cells, edit is_seen) == @chains[id].last
+}
+
+// Marks a run of linked cells, and returns the last. Returns none if a link leads out of the pool,
+// or to a cell that's already marked.
+fn Pool.mark(self, first: u32, count: Int, edit is_seen: [Bool]) -> u32? {
+  var at = first, last = first
   for _ in 0..count {
-    if is_seen.get(at) != false { return false }
+    if try is_seen.get(at) { return none }
     is_seen[at] = true
-    at = @links[at]
+    (last, at) = (at, @links[at])
   }
 
-  true
+  last
 }

@@ -34,7 +34,7 @@ test "the audit notices a lost cell, a shared cell and a broken link" {
   expect pool.is_sound([chain])
   expect not pool.is_sound([])
   expect not pool.is_sound([chain, chain])
-  pool.links[pool.slots[chain].first] = each(0, 4, 6)
+  pool.links[pool.chains[chain].first] = each(0, 4, 6)
   expect not pool.is_sound([chain])
 }
 

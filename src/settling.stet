@@ -26,18 +26,22 @@ simd fn Buffer.take_out_due(edit self, now: Int) {
   for block in 0..@block_due.size {
     if @block_due[block] <= now {
       first = block * block_size
-      (queues, rest) =
-        due_by(@due[first..min(first + block_size, @outputs.size.round_up(row_size))], now)
-      if @paused > 0 { @drain_in_pause(first, queues, now) } else { @drain(first, queues, now) }
+      times = @due[first..min(first + block_size, @outputs.size.round_up(row_size))]
+      queues = due_by(times, now)
 
       // Where several queues are busy, another copy will soon have left in any case.
-      @block_due[block] = if queues == 0 {
-        rest
-      } else if masks.clear_first_set_bit(queues) == 0 {
-        min(rest, @due[first + masks.first_set_bit(queues)])
+      var due = if masks.clear_first_set_bit(queues) == 0 {
+        earliest_after(times, now)
       } else {
         now + 1
       }
+
+      if queues != 0 {
+        if @paused > 0 { @drain_in_pause(first, queues, now) } else { @drain(first, queues, now) }
+        due = min(due, @due[first + masks.first_set_bit(queues)])
+      }
+
+      @block_due[block] = due
     }
 
     next_due = min(next_due, @block_due[block])
@@ -50,20 +54,29 @@ simd fn Buffer.take_out_due(edit self, now: Int) {
   @usage.stored_bytes += (occupied - @budget.occupied()) * @cell - Int(waste - @waste)
 }
 
-// Returns a bit for each time that's `now` or earlier, and the earliest of the others.
-inline fn due_by(times: [Int], now: Int) -> (u64, Int) {
-  var found: u64 = 0, least = [no_time; row_size]
+// Returns a bit for each time that's `now` or earlier.
+inline fn due_by(times: [Int], now: Int) -> u64 {
+  var found: u64 = 0
   for number in 0..block_size / row_size {
     row = times.slice(number * row_size, (number + 1) * row_size) else break
     found |= u64(masks.bitmask_x16(lane => row[lane] <= now)) << (number * row_size)
+  }
+
+  found
+}
+
+inline fn earliest_after(times: [Int], now: Int) -> Int {
+  var least = [no_time; row_size]
+  for number in 0..block_size / row_size {
+    row = times.slice(number * row_size, (number + 1) * row_size) else break
     for lane in 0..row_size {
       least[lane] = min(least[lane], if row[lane] <= now { no_time } else { row[lane] })
     }
   }
 
-  var rest = no_time
-  for lane in 0..row_size { rest = min(rest, least[lane]) }
-  (found, rest)
+  var earliest = no_time
+  for lane in 0..row_size { earliest = min(earliest, least[lane]) }
+  earliest
 }
 
 // `queues` has a bit for each port from `first` on whose first copy has left.
