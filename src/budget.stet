@@ -1,7 +1,9 @@
 // Decides which packets get in, and when a sender is paused and resumed. The pool is split into a
 // shared part and each lossless port's reserve. That split is in the counts alone, since any cell
 // can serve any packet.
+import hint
 import ./alpha { Alpha }
+import ./schedule { Arrival, fetch_ahead }
 import ./units { Cells, FrameCells }
 
 // The cells that are held by the packets that arrived on one port.
@@ -143,6 +145,26 @@ pub inline fn Budget.charge_shared(edit self, source: u16, target: u16, size: Fr
   @shared_free -= size
   @accounts[source].shared_used += u32(size)
   @queued[target] += u32(size)
+}
+
+// Admits the first packet and those like it that follow, until one has no room. Returns how many.
+pub fn Budget.charge_alike(edit self, arrivals: [Arrival], target: u16, size: FrameCells) -> Size {
+  hint.no_inline()
+  first = arrivals[0]
+  var free = @shared_free, in_queue = @queued[target], count: Size = 0
+  for packet in arrivals {
+    if not packet.is_like(first) { break }
+    arrivals.prefetch(count + fetch_ahead)
+    edit account = @accounts[packet.source]
+    from_source = account.shared_used
+    limited = if account.is_lossless { from_source } else { in_queue }
+    if not account.alpha.allows(limited, size, free) { break }
+    account.shared_used += u32(size)
+    (free, in_queue, count) = (free - size, in_queue + u32(size), count + 1)
+  }
+
+  (@shared_free, @queued[target]) = (free, in_queue)
+  count
 }
 
 // Takes back cells from a port that isn't paused.

@@ -3,7 +3,7 @@
 // Nothing pauses the output, so a copy's time of leaving is known as it's queued. Copies that have
 // left are only taken out of the counts when it matters, which is called *settling*. Until then the
 // counts are too high, so a packet that fits under them, and sets no record, needs no settling.
-part quick, settling, measuring
+part quick, rush, settling, measuring
 
 import hint
 import masks
@@ -12,7 +12,7 @@ import ./alpha { Alpha }
 import ./budget { Budget, Verdict }
 import ./outcome { Outcome, PortTotals, Usage }
 import ./pool { Length, Pool, Slot }
-import ./schedule { Arrival }
+import ./schedule { Arrival, fetch_ahead }
 import ./senders { Standing }
 import ./timers { Timer }
 import ./units { ByteTime, CellBytes, Cells, FrameBytes, FrameCells }
@@ -206,15 +206,19 @@ fn Buffer.store(edit self, packet: Arrival, targets: [u16]) {
 
   fit = @fits[packet.bytes]
   for target in targets {
-    owned = u16(target == last)
-    id = @pool.take(owned * fit.size)
-    if id == @due.size { @due.push(no_time) }
-    edit slot = @pool.slots[id]
-    (slot.length, slot.waste, slot.source) = (fit.size, owned * fit.waste, packet.source)
+    id = @take_slot(packet, fit, has_cells: target == last)
     @enqueue(id, packet, target, @links[target].wire_time(packet.bytes))
   }
 
   @waste += fit.waste
+}
+
+inline fn Buffer.take_slot(edit self, packet: Arrival, fit: Fit, has_cells: Bool) -> u32 {
+  id = @pool.take(u16(has_cells) * fit.size)
+  if id == @due.size { @due.push(no_time) }
+  edit slot = @pool.slots[id]
+  (slot.length, slot.waste, slot.source) = (fit.size, u16(has_cells) * fit.waste, packet.source)
+  id
 }
 
 inline fn Buffer.may_be_record(self, target: u16) -> Bool {

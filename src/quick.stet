@@ -2,8 +2,8 @@
 // chain. They call nothing, so that they keep their registers.
 part of buffer
 
-// A batch is usually in the cache of the core that sorted it.
-const fetch_ahead = 48
+// How many packets are taken one at a time before the next look for a rush.
+const between_looks = 128
 
 // Why a loop stopped: at a packet that it can't take, or after one that may have set a record.
 type Stop = before_packet | after_packet
@@ -21,7 +21,8 @@ pub fn Buffer.run(
   var at = from
   while @resumes.is_empty() {
     (taken, stop) = if standings.is_empty() {
-      @run_calmly(arrivals[at..])
+      at += @admit_rush(arrivals[at..])
+      @run_calmly(arrivals[at..].first_items(between_looks))
     } else {
       @run_until(arrivals[at..], standings, alarm)
     }
@@ -31,6 +32,8 @@ pub fn Buffer.run(
     if stop is :after_packet {
       at += 1
       @note_peaks(packet.time, [u16(packet.group)])
+    } else if taken == between_looks {
+      continue
     } else if is_after(packet, alarm) or packet.group >= @outputs.size or packet.time < @next_due {
       break
     } else {

@@ -17,6 +17,13 @@ pub data Arrival {
   bytes: FrameBytes,
 }
 
+// How far ahead to fetch arrivals, which are usually in the cache of the core that sorted them.
+pub const fetch_ahead = 48
+
+pub inline fn Arrival.is_like(self, other: Arrival) -> Bool {
+  @group == other.group and @bytes == other.bytes
+}
+
 // Equal packets that follow one another on a cable.
 pub data Burst { first: Arrival, count: u16 }
 

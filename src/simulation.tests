@@ -182,6 +182,25 @@ test "every total matches the plain replay's" (seed: u64) {
     == plain.replay(layout, settings, plain.parse(layout, text))
 }
 
+// A rush is only taken in runs once an earlier one has set the records, so there are several.
+test "rushes of alike packets end as in the plain replay" (seed: u64) {
+  var rng = random.new(seed), text = "", time = 0
+  Sample { layout, settings, .. } = any_sample(edit rng)
+  numbers = layout.ports.map(each => each.number)
+  for _ in 0..8 {
+    time += 1 << rng.below(22)
+    client = numbers[rng.below(min(numbers.size, 2))]
+    bytes = if rng.chance(0.7) { Int(layout.max_frame) } else { rng.between(1, layout.max_frame) }
+    for server in rng.sample(numbers, rng.between(1, min(numbers.size, 4))) {
+      text.add("{time} {server} {client} {bytes}\n".repeat(rng.below(40)))
+      text.add("{time} {server} {client} {rng.between(1, bytes)}\n")
+    }
+  }
+
+  expect replay(layout, settings, parse_trace(layout, text), batch_size: 8 << rng.below(8))
+    == plain.replay(layout, settings, plain.parse(layout, text))
+}
+
 test "after every few events, each cell is free or in one queued packet" (seed: u64) {
   (layout, settings, traffic) = inputs_of(random_scene(seed))
   var switch = new_switch(layout, settings), plan = Schedule(layout, traffic, batch_size: 1)

@@ -1,0 +1,71 @@
+// When many servers answer at once, most packets are like the one before: they have the same size,
+// and are bound for the same port. A run of those is charged in one loop, and queued in another.
+part of buffer
+
+// Returns how many packets it admitted. No port may be paused.
+inline fn Buffer.admit_rush(edit self, arrivals: [Arrival]) -> Size {
+  var at: Size = 0
+  while is_rush(arrivals[at..]) {
+    admitted = @admit_alike(arrivals[at..])
+    if admitted == 0 { break }
+    at += admitted
+  }
+
+  at
+}
+
+// This is a guess, which affects only the speed.
+inline fn is_rush(arrivals: [Arrival]) -> Bool {
+  arrivals.size > 4 and (arrivals[1].is_like(arrivals[2]) or arrivals[3].is_like(arrivals[4]))
+}
+
+// Admits the first packet and those like it that follow, for as long as they have room and set no
+// record. Returns how many that was.
+inline fn Buffer.admit_alike(edit self, arrivals: [Arrival]) -> Size {
+  first = arrivals[0]
+  if first.group >= @outputs.size { return 0 }
+  (target, fit) = (u16(first.group), @fits[first.bytes])
+  if not @budget.has_room(first.source, target, fit.size) { return 0 }
+
+  cells = min(
+    Int(@outputs[target].peak_queue) - @budget.queued[target],
+    @budget.shared_free - @least_free,
+  )
+
+  most = min(cells / fit.size, (Int(@peak_waste) - Int(@waste)) / max(fit.waste, 1))
+  if most <= 0 { return 0 }
+  count = @budget.charge_alike(arrivals.first_items(most), target, fit.size)
+  @waste += u64(count * fit.waste)
+
+  var queued: Size = 0
+  while queued < count {
+    packet = arrivals[queued]
+    @enqueue(@take_slot(packet, fit, has_cells: true), packet, target, packet.duration)
+    queued += 1
+    if queued < count { queued += @queue_alike(arrivals[queued..count], target, fit) }
+  }
+
+  count
+}
+
+// The queue ends with a copy that has just been taken from the spare chains. It's still linked to
+// the rest of them, so they join the queue as they are. Returns how many packets got one.
+fn Buffer.queue_alike(edit self, arrivals: [Arrival], target: u16, fit: Fit) -> Size {
+  require @due.size == @pool.slots.size
+
+  hint.no_inline()
+  var Output { idle_at, last, worst_latency, .. } = @outputs[target], count: Size = 0
+  while arrivals.get(count) is some(packet) and @pool.has_spare(fit.size) {
+    idle_at = max(packet.time, idle_at) + packet.duration
+    worst_latency = max(worst_latency, idle_at - packet.ready)
+    @due[last] = idle_at
+    last = @pool.take_spare(fit.size)
+    edit slot = @pool.slots[last]
+    (slot.length, slot.waste, slot.source) = (fit.size, fit.waste, packet.source)
+    count += 1
+  }
+
+  @due[last] = no_time
+  @outputs[target] = Output { ..@outputs[target], idle_at, last, worst_latency }
+  count
+}
