@@ -18,7 +18,7 @@ fn any_layout(edit rng: Rng) -> Topology {
   var text = "max-frame {pick(edit rng, [100, 300, 1518])}", number = 0
   for _ in 0..rng.between(1, 4) {
     count = if rng.chance(0.1) { rng.between(30, 70) } else { rng.between(1, 3) }
-    speed = pick(edit rng, ["10G", "10G", "25G", "1G", "777M"])
+    speed = pick(edit rng, ["10G", "10G", "25G", "1G", "777M", "100M", "1M"])
     text.add("\nports {number}-{number + count - 1} {speed}")
     number += count + pick(edit rng, [0, 0, 1, 995])
     if rng.chance(0.5) {

@@ -13,8 +13,10 @@ inline fn Change.is_after(self, leaver: Leaver) -> Bool {
   @time + Int(@rank > i32(leaver.target)) > leaver.time
 }
 
-// Takes out every copy that has left by `now`.
-pub inline fn Buffer.settle(edit self, now: Int) {
+// Takes out every copy that has left by `time`, or by the last logged arrival if that's later. A
+// copy that left before that arrival would need the log, which is cleared here.
+pub inline fn Buffer.settle(edit self, time: Int) {
+  now = max(time, @changes.last()?.time else time)
   if now >= @next_due { @take_out_due(now) }
   @changes.clear()
 }

@@ -26,6 +26,11 @@ fn replay(
   switch.finish(plan)
 }
 
+fn expect_as_plain(layout: Topology, settings: Settings, text: Str, batch_size: Size) {
+  expect replay(layout, settings, parse_trace(layout, text), batch_size)
+    == plain.replay(layout, settings, plain.parse(layout, text))
+}
+
 fn run(switch_text: Str, trace_text: Str, pool: PoolBytes, cell: CellBytes = 256) -> Outcome {
   layout = topology.parse(switch_text)
   settings = Settings { pool, cell, queue_alpha: one, pause_alpha: one }
@@ -76,6 +81,16 @@ test "the worst traffic fills the reserve exactly" {
 }
 
 test "a sender that obeys too late loses packets" { expect worst_case("4us").dropped == 1 }
+
+// Port 3's packets come and go while one of port 0's is being sent, and the last arrives just after
+// that one has left. It mustn't count against the resume.
+test "a resume is judged by the cells that were free as its packet left" {
+  layout = "max-frame 230\nports 0 1G lossless delay=2us\nports 1 100M\nports 2-3 10G"
+  quick = "47800 2 3 230\n47800 3 3 230\n52200 2 3 230\n63200 3 3 230"
+  text = "0 0 1 230\n".repeat(6) + quick
+  settings = Settings { pool: 11 * 256, cell: 256, queue_alpha: one, pause_alpha: one }
+  expect_as_plain(topology.parse(layout), settings, text, batch_size: 1000)
+}
 
 test "a pool that can't hold the reserves is refused" {
   expect run(
@@ -178,8 +193,7 @@ test "the random scenes reach pauses, both kinds of drop, and full reserves" {
 test "every total matches the plain replay's" (seed: u64) {
   var rng = random.new(seed)
   Sample { layout, text, settings } = any_sample(edit rng)
-  expect replay(layout, settings, parse_trace(layout, text), batch_size: 1 << rng.below(10))
-    == plain.replay(layout, settings, plain.parse(layout, text))
+  expect_as_plain(layout, settings, text, batch_size: 1 << rng.below(10))
 }
 
 // A rush is only taken in runs once an earlier one has set the records, so there are several.
@@ -197,8 +211,7 @@ test "rushes of alike packets end as in the plain replay" (seed: u64) {
     }
   }
 
-  expect replay(layout, settings, parse_trace(layout, text), batch_size: 8 << rng.below(8))
-    == plain.replay(layout, settings, plain.parse(layout, text))
+  expect_as_plain(layout, settings, text, batch_size: 8 << rng.below(8))
 }
 
 test "after every few events, each cell is free or in one queued packet" (seed: u64) {
