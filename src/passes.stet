@@ -19,8 +19,8 @@ pub data Sizes { piece_bytes: Size, batch: Size, settings_at_once: Size = 128 }
 // One switch does best if a batch stays in the caches. With more, larger batches save switching
 // between them. Each piece and batch also costs a little for every port.
 pub fn Sizes.suiting(layout: Topology, candidates: Size) -> Sizes {
-  scale = max(if candidates > 1 { 4 } else { 1 }, layout.ports.size.ceil_div(4096))
-  Sizes { piece_bytes: scale * (64 << 10), batch: scale * 4096 }
+  scale = max(if candidates > 1 { 2 } else { 1 }, layout.ports.size.ceil_div(8192))
+  Sizes { piece_bytes: scale * (128 << 10), batch: scale * 8192 }
 }
 
 // Returns an ending for each candidate. With no path, it reads standard input.

@@ -27,3 +27,6 @@ cmp first second
 alone=$(awk '$1 == "drops" || $1 == "pauses" { print $2 }' details)
 together=$(awk '$1 == "1M" && $2 == 256 && $3 == 1 { print $5; print $7 }' first)
 [ "$alone" = "$together" ]
+
+# A pipe is read whole, and a file as it's replayed, with the same results.
+cat trace | "$PROGRAM" replay switch - --pool 1M | tr -d , | cmp - details
