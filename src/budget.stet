@@ -36,7 +36,11 @@ pub type Budget {
   pub readonly queued: List<u32>,
 }
   claim @shared_free + @accounts.sum(account => Int(account.shared_used)) == @shared_size
+  claim @reserves_used == @accounts.sum(account => account.reserve_used)
   claim every account in @accounts { is_sound(account) }
+  claim every account in @accounts {
+    account.alpha == if account.is_lossless { @limits.pause_alpha } else { @limits.queue_alpha }
+  }
 
 // A sender that's running has its whole reserve ahead of it. One that's paused has a packet in the
 // switch, whose leaving can resume it.
@@ -135,6 +139,14 @@ pub fn Budget.admit_lossless(edit self, source: u16, targets: [u16], size: Frame
 
 // Whether a packet for one port is under its limit, and so would go in the shared part.
 pub inline fn Budget.has_room(self, source: u16, target: u16, size: FrameCells) -> Bool {
+  claim result
+    == (size <= @shared_free
+      and if @accounts[source].is_lossless {
+        is_within(@limits.pause_alpha, @accounts[source].shared_used + size, @shared_free)
+      } else {
+        is_within(@limits.queue_alpha, @queued[target] + size, @shared_free)
+      })
+
   account = @accounts[source]
   (in_queue, from_source) = (@queued[target], account.shared_used)
   account.alpha.allows(if account.is_lossless { from_source } else { in_queue }, size, @shared_free)
@@ -142,6 +154,8 @@ pub inline fn Budget.has_room(self, source: u16, target: u16, size: FrameCells) 
 
 // Admits a packet for one port, for which there's room.
 pub inline fn Budget.charge_shared(edit self, source: u16, target: u16, size: FrameCells) {
+  claim is_charged(old self, self, source, [target], size)
+
   @shared_free -= size
   @accounts[source].shared_used += u32(size)
   @queued[target] += u32(size)
@@ -149,6 +163,9 @@ pub inline fn Budget.charge_shared(edit self, source: u16, target: u16, size: Fr
 
 // Admits the first packet and those like it that follow, until one has no room. Returns how many.
 pub fn Budget.charge_alike(edit self, arrivals: [Arrival], target: u16, size: FrameCells) -> Size {
+  claim @shared_free == old @shared_free - result * size
+  claim @queued[target] == old @queued[target] + result * size
+
   hint.no_inline()
   first = arrivals[0]
   var free = @shared_free, in_queue = @queued[target], count: Size = 0
@@ -169,6 +186,9 @@ pub fn Budget.charge_alike(edit self, arrivals: [Arrival], target: u16, size: Fr
 
 // Takes back cells from a port that isn't paused.
 pub inline fn Budget.refund_running(edit self, source: u16, size: u16) {
+  require not @accounts[source].is_paused or size == 0
+  claim held(@accounts[source]) == held(old @accounts[source]) - size
+
   @accounts[source].shared_used -= size
   @shared_free += size
 }
