@@ -22,6 +22,7 @@
 - A packet from a paused port still uses shared cells if it's under the limit. Freed cells refill the port's reserve first.
 - A paused port is reconsidered whenever one of its own packets has left. It resumes if its reserve is whole, and either the largest frame would fit under its limit or it holds nothing. A resume takes as long to act as a pause.
 - "Paused for" runs from the switch's pause request to its resume.
+- A trace's file mustn't change during a run, since it may be read more than once. One that shrinks while it's replayed is an error.
 - `replay` leaves out ports that had no traffic.
 - Settings whose reserves exceed the pool aren't run. `compare` names them, and succeeds if any other ran.
 - K, M and G are powers of 1,024 in sizes, and of 1,000 in speeds. Bytes of the pool that don't make a whole cell go unused.

@@ -19,7 +19,7 @@ Build it with `stet build -o tmp/buffertune`, and then:
       1M   128      1          1/8  1,250,742     62.54%   1,094  1.25%      107K    636K        538.2us
       1M   256      1          1/8  1,282,712     64.14%   2,699  1.37%      172K  611.5K        518.6us
 
-Ten million packets take about a second and 160 MB. Each further setting adds half a second on one core, and `compare` uses them all. Every command has `--help`. The exit code is 1 if no setting could be replayed, 2 for a mistake in an option or a file, and 3 if output was lost.
+Every command has `--help`. The exit code is 1 if no setting could be replayed, 2 for a mistake in an option or a file, and 3 if output was lost.
 
 ## The files
 A **switch** lists its ports. `max-frame` is 1518 bytes unless you give it.
@@ -44,20 +44,36 @@ A **trace** has a line for each packet, in any order, and `-` reads it from stan
 
 In the reports, *waste* is the unfilled share of the cells that packets took, and *latency* includes the wait at the sender. A port's *dropped* counts packets that arrived on it, and its *lost* counts those that were bound for it. NOTES.md has the finer rules.
 
+## Speed
+These are for examples/rack.switch, on four cores:
+
+| Trace | `replay` | `compare` of 24 settings |
+|-|-|-|
+| 20 million packets from `incast` | 0.3 s, 9 MB | 1.1 s, 18 MB |
+| 10 million packets of mixed traffic | 0.3 s, 15 MB | 1.2 s, 30 MB |
+
+A file that's in order of time, or nearly, is replayed as it's read. A pipe, or a file in any other order, is read whole first, which takes about 18 bytes a line. Packets that are waiting at their senders take memory too, up to 56 bytes each if pauses hold them back.
+
+Three things make it fast:
+- The order of arrivals is worked out once for all settings (src/schedule.stet). A switch only times the packets that a pause has made late (src/senders.stet).
+- Settings share one replay for as long as their limits make no difference (src/trial.stet).
+- Packets that have left are only taken out of the counts when that could change a result (src/buffer.stet).
+
 ## What's proved
-- A packet from a lossy port is admitted exactly when the limit at that moment allows it. One from a lossless port is dropped only if it fits neither under its limit nor in its reserve. An admitted packet is charged in full, and a dropped one is charged nothing.
+- A packet from a lossy port is admitted exactly when the limit allows it, going by the counts of cells. One from a lossless port is dropped only if it fits neither under its limit nor in its reserve. An admitted packet is charged in full, and a dropped one is charged nothing. This is for packets that are judged one at a time. Admitting or dropping a run of alike packets together is only tested.
 - The counts of free and used shared cells always add up to the shared part. No reserve is overdrawn, and a sender that isn't paused has all of its reserve left.
 - A reserve holds the frame that causes a pause, any mix of frames that fits in the stated delay, and one more.
 - A paused port always has cells charged to it, so a port is never left paused once they're all returned.
-- Storing a packet takes its size off the count of free cells, and the count gets it back when the last copy is released, and no sooner.
 
-These are about the parts. That the simulation calls them at the right times and with the right packets is only tested.
+These are about the parts. That the simulation calls them at the right times, with the right packets, and with counts that are recent enough is only tested.
 
 ## What's checked on every run
-The program stops with a panic, and prints no report, if a lossless port drops a packet although its sender obeyed in time. It does the same if, at the end, a packet is still unsent or the free list doesn't link every cell exactly once.
+The program stops with a panic, and prints no report, if a lossless port drops a packet although its sender obeyed in time. It does the same if, at the end, a packet is still unsent, or a cell that was used isn't linked among the free ones exactly once.
 
 ## What's only tested
 - Every total matches that of a separate, plain model that steps a clock, on random switches and traffic.
-- After every event, each cell is either free or linked into exactly one queued packet.
+- Every total also matches that of a plain replay of one event at a time, however the work is cut up and whichever settings share it. The fast reader matches a plain one, on damaged text too.
+- A packet's cells are freed when its last copy leaves, and no sooner.
+- After every few events, each cell is either free or linked into exactly one queued packet.
 - Lossless ports lose nothing on random links, and the worst traffic fills a reserve exactly.
-- Reading the files, ranking, the reports and the made-up traffic, with one run of five million packets through the built program.
+- Reading the files, ranking, the reports and the made-up traffic, with one trace of five million packets through the built program.

@@ -1,5 +1,5 @@
-// buffertune replays traffic through a simulated switch. This module reads the files and prints the
-// reports, and is the only one that reaches the outside world.
+// buffertune replays traffic through a simulated switch. This module runs the commands, and prints
+// their reports.
 import cli
 import io
 import system
