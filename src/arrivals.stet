@@ -1,5 +1,4 @@
 // Puts a stretch's packets in the order that the switch sees them: by time, and then by port.
-import hint
 import sorted/numbers
 import ./schedule { Arrival, Burst, Sent }
 import ./topology { Topology }
@@ -66,7 +65,6 @@ simd fn look_up(keys: [Int], bursts: [Burst], from: Int, edit arrivals: [Arrival
 }
 
 fn list_keys(links: [ByteTime], sent: Sent, edit keys: [Int]) {
-  hint.no_inline()
   var at: Size = 0
   for position, burst in sent.bursts {
     var key = ((burst.first.time - sent.from) << position_bits) | position
@@ -85,7 +83,6 @@ fn list_keys(links: [ByteTime], sent: Sent, edit keys: [Int]) {
 }
 
 fn sort_as_records(links: [ByteTime], sent: Sent) -> List<Arrival> {
-  hint.no_inline()
   var arrivals = List<Arrival>()
   for burst in sent.bursts {
     gap = links[burst.first.source].wire_time(burst.first.bytes)

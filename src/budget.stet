@@ -1,7 +1,6 @@
 // Decides which packets get in, and when a sender is paused and resumed. The pool is split into a
 // shared part and each lossless port's reserve. That split is in the counts alone, since any cell
 // can serve any packet.
-import hint
 import ./alpha { Alpha }
 import ./schedule { Arrival, fetch_ahead }
 import ./units { Cells, FrameCells }
@@ -166,7 +165,6 @@ pub fn Budget.charge_alike(edit self, arrivals: [Arrival], target: u16, size: Fr
   claim @shared_free == old @shared_free - result * size
   claim @queued[target] == old @queued[target] + result * size
 
-  hint.no_inline()
   first = arrivals[0]
   var free = @shared_free, in_queue = @queued[target], count: Size = 0
   for packet in arrivals {

@@ -5,7 +5,6 @@
 // counts are too high, so a packet that fits under them, and sets no record, needs no settling.
 part quick, rush, settling, measuring
 
-import hint
 import masks
 import cpu/simd512
 import ./alpha { Alpha }
@@ -132,13 +131,9 @@ inline fn Buffer.enqueue(edit self, id: u32, packet: Arrival, target: u16, durat
   output.idle_at = leaves
   @pool.slots[before].next = id
   @due[before] = leaves
-  if leaves - packet.ready > output.worst_latency {
-    hint.cold_path()
-    output.worst_latency = leaves - packet.ready
-  }
+  if leaves - packet.ready > output.worst_latency { output.worst_latency = leaves - packet.ready }
 
   if leaves < @last_block_due {
-    hint.cold_path()
     @block_due[target / block_size] = min(@block_due[target / block_size], leaves)
     @next_due = min(@next_due, leaves)
     if @block_due.size == 1 { @last_block_due = leaves }

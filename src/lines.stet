@@ -3,7 +3,6 @@
 //
 //     1000 3 7 1518
 //     1200 4 1,5-8 128
-import hint
 import masks
 import ./groups { Groups }
 import ./mistake { Mistake }
@@ -164,7 +163,6 @@ inline fn eight_digits(word: u64) -> Int {
 inline fn padded(bytes: Int) -> FrameBytes { FrameBytes(max(bytes, min_frame_bytes)) }
 
 fn Parser.read_line(self, line: [u8], edit piece: Piece, edit known_groups: Map<List<u8>, u32>) {
-  hint.no_inline()
   var words = line.words()
   time = words.next() else return
   (some(from), some(to), some(size), none) = (

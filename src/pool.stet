@@ -3,7 +3,6 @@
 //
 // A freed chain stays linked, and waits with others of its length for the next packet that needs
 // that many cells. So links are only followed when one length has run out.
-import hint
 import ./units { Cells, FrameCells }
 
 const max_length = 1 << 11
@@ -78,7 +77,6 @@ pub inline fn Pool.release(edit self, id: u32) {
 
 // Makes a spare chain of this many cells from other free ones.
 fn Pool.link_spare(edit self, cells: Length) {
-  hint.no_inline()
   while @loose < cells and @links.size < @size {
     @links.push(@first_loose)
     (@first_loose, @loose) = (u32(@links.size - 1), @loose + 1)

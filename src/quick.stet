@@ -61,8 +61,6 @@ inline fn Buffer.is_even(self) -> Bool {
 fn Buffer.run_calmly(edit self, arrivals: [Arrival]) -> (Size, Stop) {
   require @is_even()
 
-  hint.no_inline()
-
   var rest = arrivals
   while rest.first() is some(packet) {
     rest.prefetch(fetch_ahead)
@@ -76,7 +74,6 @@ fn Buffer.run_calmly(edit self, arrivals: [Arrival]) -> (Size, Stop) {
 
       rest = rest[1..]
     } else {
-      hint.cold_path()
       dropped = @drop_alike(rest, until: @next_due)
       if dropped == 0 { break }
       rest = rest[dropped..]
@@ -93,8 +90,6 @@ fn Buffer.run_until(
   alarm: Timer,
 ) -> (Size, Stop) {
   require @is_even(), standings.size == @outputs.size
-
-  hint.no_inline()
 
   var rest = arrivals
   while rest.first() is some(packet) {
@@ -116,7 +111,6 @@ fn Buffer.run_until(
 
       rest = rest[1..]
     } else {
-      hint.cold_path()
       dropped = @drop_alike(rest, until: min(@next_due, alarm.time))
       if dropped == 0 { break }
       rest = rest[dropped..]
@@ -134,7 +128,6 @@ inline fn Buffer.admit_quickly(edit self, packet: Arrival, target: u16, fit: Fit
   (slot.length, slot.waste, slot.source) = (fit.size, fit.waste, packet.source)
   @waste += fit.waste
   if @may_be_record(target) {
-    hint.cold_path()
     @enqueue(id, packet, target, packet.duration)
     return false
   }

@@ -53,7 +53,6 @@ inline fn Buffer.admit_alike(edit self, arrivals: [Arrival]) -> Size {
 fn Buffer.queue_alike(edit self, arrivals: [Arrival], target: u16, fit: Fit) -> Size {
   require @due.size == @pool.slots.size
 
-  hint.no_inline()
   var Output { idle_at, last, worst_latency, .. } = @outputs[target], count: Size = 0
   while arrivals.get(count) is some(packet) and @pool.has_spare(fit.size) {
     idle_at = max(packet.time, idle_at) + packet.duration

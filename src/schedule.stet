@@ -1,6 +1,5 @@
 // Works out when packets would arrive if no sender were ever paused. That's the same under every
 // setting, so it's done once, for one stretch of time after another.
-import hint
 import ./groups { Groups, Selection }
 import ./lines { Packets, Piece }
 import ./topology { Topology }
@@ -204,7 +203,6 @@ fn Schedule.send_from(
   room: Int,
   edit bursts: List<Burst>,
 ) -> (Progress, Int)? {
-  hint.no_inline()
   origin = @origin else panic("there are packets to send")
   link = @links[source]
   var Progress { next, done, idle_at } = @progress[source], total = 0

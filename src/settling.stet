@@ -83,14 +83,12 @@ inline fn earliest_after(times: [Int], now: Int) -> Int {
 
 // `queues` has a bit for each port from `first` on whose first copy has left.
 simd fn Buffer.drain(edit self, first: Size, queues: u64, now: Int) {
-  hint.no_inline()
   @each_departure(first, queues, now, (edit buffer, _, _, slot) => {
     buffer.budget.refund_running(slot.source, slot.cells)
   })
 }
 
 simd fn Buffer.drain_in_pause(edit self, first: Size, queues: u64, now: Int) {
-  hint.no_inline()
   @each_departure(first, queues, now, (edit buffer, time, target, slot) => {
     Slot { source, cells, .. } = slot
     if buffer.budget.accounts[source].is_paused and cells > 0 {
