@@ -40,6 +40,18 @@ pub type Budget {
   claim every account in @accounts {
     account.alpha == if account.is_lossless { @limits.pause_alpha } else { @limits.queue_alpha }
   }
+  claim @queued.size == @accounts.size
+  claim every method { has_same_ports(old self, self) }
+  claim every method except [set_limits] {
+    @limits == old @limits and @shared_size == old @shared_size
+  }
+
+spec fn has_same_ports(before: Budget, after: Budget) -> Bool {
+  after.accounts.size == before.accounts.size and every source, was in before.accounts {
+    now = after.accounts[source]
+    now.reserve == was.reserve and now.is_lossless == was.is_lossless
+  }
+}
 
 // A sender that's running has its whole reserve ahead of it. One that's paused has a packet in the
 // switch, whose leaving can resume it.
@@ -81,8 +93,7 @@ pub fn Budget.admit_lossy(edit self, source: u16, targets: [u16], size: FrameCel
   claim result is not :admitted_with_pause
   claim (result is :admitted) == every target in targets {
     (old @queued).get(target) is some(length)
-      and is_within(@limits.queue_alpha, length + size, old @shared_free)
-      and size <= old @shared_free
+      and fits(@limits.queue_alpha, length, size, old @shared_free)
   }
 
   claim if result is :dropped {
@@ -105,10 +116,11 @@ pub fn Budget.admit_lossy(edit self, source: u16, targets: [u16], size: FrameCel
 // to the port's reserve, which pauses the sender. The output queues' limits don't apply.
 pub fn Budget.admit_lossless(edit self, source: u16, targets: [u16], size: FrameCells) -> Verdict {
   spec before = (old @accounts)[source]
-  spec fits = size <= (old @shared_free)
-    and is_within((old @limits).pause_alpha, before.shared_used + size, old @shared_free)
-  claim @shared_free == old @shared_free - if fits { size } else { 0 }
-  claim (result is :dropped) == (not fits and before.reserve_used + size > before.reserve)
+  spec has_room = fits((old @limits).pause_alpha, before.shared_used, size, old @shared_free)
+  claim @shared_free == old @shared_free - if has_room { size } else { 0 }
+  claim (result is :dropped) == (not has_room and before.reserve_used + size > before.reserve)
+  claim @accounts[source].is_paused
+    == (before.is_paused or (not has_room and result is not :dropped))
   claim (result is :admitted_with_pause) == (@accounts[source].is_paused and not before.is_paused)
   claim if result is :dropped {
     identical(self, old self)
@@ -138,13 +150,7 @@ pub fn Budget.admit_lossless(edit self, source: u16, targets: [u16], size: Frame
 
 // Whether a packet for one port is under its limit, and so would go in the shared part.
 pub inline fn Budget.has_room(self, source: u16, target: u16, size: FrameCells) -> Bool {
-  claim result
-    == (size <= @shared_free
-      and if @accounts[source].is_lossless {
-        is_within(@limits.pause_alpha, @accounts[source].shared_used + size, @shared_free)
-      } else {
-        is_within(@limits.queue_alpha, @queued[target] + size, @shared_free)
-      })
+  claim result == @is_under_limit(source, target, size)
 
   account = @accounts[source]
   (in_queue, from_source) = (@queued[target], account.shared_used)
@@ -153,7 +159,10 @@ pub inline fn Budget.has_room(self, source: u16, target: u16, size: FrameCells) 
 
 // Admits a packet for one port, for which there's room.
 pub inline fn Budget.charge_shared(edit self, source: u16, target: u16, size: FrameCells) {
+  proved require @is_under_limit(source, target, size)
   claim is_charged(old self, self, source, [target], size)
+  claim @shared_free == old @shared_free - size
+  claim @accounts[source].is_paused == old @accounts[source].is_paused
 
   @shared_free -= size
   @accounts[source].shared_used += u32(size)
@@ -162,12 +171,23 @@ pub inline fn Budget.charge_shared(edit self, source: u16, target: u16, size: Fr
 
 // Admits the first packet and those like it that follow, until one has no room. Returns how many.
 pub fn Budget.charge_alike(edit self, arrivals: [Arrival], target: u16, size: FrameCells) -> Size {
+  claim result <= arrivals.size
+  claim every at in 0..result { joins_run(old self, arrivals, at, target, size) }
+  claim not joins_run(old self, arrivals, result, target, size)
+
+  // Each is charged to its own port and to the one queue, and no other count changes.
   claim @shared_free == old @shared_free - result * size
-  claim @queued[target] == old @queued[target] + result * size
+  claim is_lengthened(old @queued, @queued, [target], result * size)
+  claim are_charged(old @accounts, @accounts, arrivals[..result], size)
 
   first = arrivals[0]
   var free = @shared_free, in_queue = @queued[target], count: Size = 0
-  for packet in arrivals {
+  for at, packet in arrivals {
+    invariant count == at and free == @shared_free - at * size
+    invariant in_queue == @queued[target] + at * size
+    invariant are_charged(old @accounts, @accounts, arrivals[..at], size)
+    invariant every earlier in 0..at { joins_run(old self, arrivals, earlier, target, size) }
+
     if not packet.is_like(first) { break }
     arrivals.prefetch(count + fetch_ahead)
     edit account = @accounts[packet.source]
@@ -185,7 +205,8 @@ pub fn Budget.charge_alike(edit self, arrivals: [Arrival], target: u16, size: Fr
 // Takes back cells from a port that isn't paused.
 pub inline fn Budget.refund_running(edit self, source: u16, size: u16) {
   require not @accounts[source].is_paused or size == 0
-  claim held(@accounts[source]) == held(old @accounts[source]) - size
+  claim is_refunded(old self, self, source, size)
+  claim @accounts[source].is_paused == old @accounts[source].is_paused
 
   @accounts[source].shared_used -= size
   @shared_free += size
@@ -198,14 +219,31 @@ fn lengthen(edit queued: [u32], targets: [u16], size: FrameCells) {
 }
 
 // Records that copies of this total size have left a queue.
-pub inline fn Budget.dequeue(edit self, target: u16, size: u32) { @queued[target] -= size }
+pub inline fn Budget.dequeue(edit self, target: u16, size: u32) {
+  claim is_lengthened(@queued, old @queued, [target], size)
+  claim identical(self, Budget { ..old self, queued: @queued })
+
+  @queued[target] -= size
+}
 
 // Takes back a packet's cells once its last copy has left, and returns whether that resumes its
 // sender. They refill the reserve first, since the next pause will need all of it. If the packet
 // left some time ago, `freed_since` says by how much the free cells have grown since then.
 pub fn Budget.refund(edit self, source: u16, size: FrameCells, freed_since: Int = 0) -> Bool {
-  claim held(@accounts[source]) == held(old @accounts[source]) - size
-  claim result == (old @accounts[source].is_paused and not @accounts[source].is_paused)
+  claim is_refunded(old self, self, source, size)
+
+  // It resumes if its reserve is whole, and the largest frame would fit or it holds nothing.
+  claim result
+    == (old @accounts[source].is_paused
+      and @accounts[source].reserve_used == 0
+      and (held(@accounts[source]) == 0
+        or fits(
+          @limits.pause_alpha,
+          held(@accounts[source]),
+          @limits.max_frame,
+          @shared_free - freed_since,
+        )))
+  claim @accounts[source].is_paused == (old @accounts[source].is_paused and not result)
 
   edit account = @accounts[source]
   to_reserve = min(size, account.reserve_used)
@@ -226,8 +264,55 @@ fn may_resume(account: Account, limits: Limits, shared_free: Cells) -> Bool {
   account.reserve_used == 0 and (has_room or account.shared_used == 0)
 }
 
-spec fn is_within(alpha: Alpha, cells: Int, free: Int) -> Bool {
-  cells * alpha.denominator <= alpha.numerator * free
+// Whether a holder of some cells stays within its limit if it takes `size` more.
+spec fn fits(alpha: Alpha, cells: Int, size: Int, free: Int) -> Bool {
+  size <= free and (cells + size) * alpha.denominator <= alpha.numerator * free
+}
+
+pub spec fn Budget.is_under_limit(self, source: Int, target: Int, size: Int) -> Bool {
+  @accounts.get(source) is some(account)
+    and @queued.get(target) is some(length)
+    and if account.is_lossless {
+      fits(@limits.pause_alpha, account.shared_used, size, @shared_free)
+    } else {
+      fits(@limits.queue_alpha, length, size, @shared_free)
+    }
+}
+
+// Whether there's a packet at this position that's like the first, and that's under its limit once
+// all those before it have been charged.
+spec fn joins_run(budget: Budget, run: [Arrival], at: Int, target: u16, size: Int) -> Bool {
+  free = budget.shared_free - at * size
+  run.get(at) is some(packet)
+    and packet.is_like(run[0])
+    and budget.accounts.get(packet.source) is some(account)
+    and budget.queued.get(target) is some(length)
+    and if account.is_lossless {
+      own = run[..at].sum(earlier => if earlier.source == packet.source { size } else { 0 })
+      fits(budget.limits.pause_alpha, account.shared_used + own, size, free)
+    } else {
+      fits(budget.limits.queue_alpha, length + at * size, size, free)
+    }
+}
+
+// Each port has been charged shared cells for its own packets, which all have this size.
+spec fn are_charged(before: [Account], after: [Account], packets: [Arrival], size: Int) -> Bool {
+  after.size == before.size and every source, was in before {
+    own = packets.sum(packet => if packet.source == source { size } else { 0 })
+    after[source].shared_used == was.shared_used + own
+      and was == Account { ..after[source], shared_used: was.shared_used }
+  }
+}
+
+// The cells have gone back to the port's reserve until that's whole, and then to the shared part.
+spec fn is_refunded(before: Budget, after: Budget, source: u16, size: Int) -> Bool {
+  before.accounts.get(source) is some(was)
+    and after.accounts.get(source) is some(now)
+    and held(now) == held(was) - size
+    and now.reserve_used == max(was.reserve_used - size, 0)
+    and after.shared_free == before.shared_free + was.shared_used - now.shared_used
+    and after.accounts == before.accounts.with_item_at(source, now)
+    and after.queued == before.queued
 }
 
 // The whole packet is charged to its source, once, and to the queue of each copy.

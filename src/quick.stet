@@ -122,6 +122,8 @@ fn Buffer.run_until(
 
 // Returns false if the packet may have set a record.
 inline fn Buffer.admit_quickly(edit self, packet: Arrival, target: u16, fit: Fit) -> Bool {
+  proved require @budget.is_under_limit(packet.source, target, fit.size)
+
   @budget.charge_shared(packet.source, target, fit.size)
   id = @pool.take_spare(fit.size)
   edit slot = @pool.slots[id]
