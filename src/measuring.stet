@@ -1,48 +1,23 @@
 // Reads a Buffer's results, compares it with another, and audits it.
 part of buffer
 
-pub fn Buffer.idle_at(self) -> Int { @outputs.map(output => output.idle_at).max() else 0 }
-
-// Returns the slots of a port's copies, in order.
-fn Buffer.queue(self, port: Int) -> List<u32> {
-  var ids = List<u32>(), at = u32(port)
-  while @due[at] != no_time {
-    at = @pool.slots[at].next
-    ids.push(at)
-  }
-
-  ids
-}
-
 // Whether each cell is either free or in exactly one queued packet, and is charged to a port if so.
 pub fn Buffer.is_sound(self) -> Bool {
-  queued = List.filled_by(@outputs.size, port => @queue(port)).flatten()
+  queued = List.filled_by(@outputs.size, port => @queues.slots_in(port)).flatten()
   charged = @budget.accounts.sum(account => Int(account.shared_used) + account.reserve_used)
-  @pool.is_sound(queued)
-    and queued.sum(id => Int(@pool.slots[id].cells)) == charged
+  @queues.pool.is_sound(queued)
+    and queued.sum(id => Int(@queues.pool.slots[id].cells)) == charged
     and charged == @budget.occupied()
 }
 
 // Whether two buffers with the same cell size, both just settled, have the same copies queued.
 pub fn Buffer.holds_same_as(self, other: Buffer) -> Bool {
-  if @waste != other.waste or @budget.queued != other.budget.queued { return false }
-  for port in 0..@outputs.size {
-    var mine = u32(port), theirs = u32(port)
-    loop {
-      if @due[mine] != other.due[theirs] { return false }
-      if @due[mine] == no_time { break }
-      (mine, theirs) = (@pool.slots[mine].next, other.pool.slots[theirs].next)
-      (a, b) = (@pool.slots[mine], other.pool.slots[theirs])
-      if (a.source, a.length, a.cells, a.waste) != (b.source, b.length, b.cells, b.waste) {
-        return false
-      }
-    }
-  }
-
-  true
+  @waste == other.waste
+    and @budget.queued == other.budget.queued
+    and @queues.holds_same_as(other.queues)
 }
 
-pub fn Buffer.linked_cells(self) -> Int { @pool.linked_cells() }
+pub fn Buffer.linked_cells(self) -> Int { @queues.pool.linked_cells() }
 
 // How many packets have been dropped, and how many pauses there have been.
 pub fn Buffer.refusals(self) -> (Int, Int) {
@@ -57,12 +32,13 @@ pub fn Buffer.take_outcome(edit self) -> Outcome {
     sent: -Int(@outputs[at].lost),
     lost: Int(@outputs[at].lost),
     peak_queue: @outputs[at].peak_queue,
-    worst_latency: @outputs[at].worst_latency,
+    worst_latency: @queues.tails[at].worst_latency,
   })
 
   @copies_ended += ports.sum(each => each.lost)
   for edit totals in @totals { totals = PortTotals { reserve: totals.reserve } }
-  for edit output in @outputs { (output.lost, output.worst_latency) = (0, 0) }
+  for edit output in @outputs { output.lost = 0 }
+  @queues.forget_latencies()
   sums = replace(edit @usage, Usage {})
   usage = Usage { ..sums, peak_cells: @peak_cells, peak_wasted_bytes: Int(@peak_waste) }
   Outcome { ports, usage }
@@ -82,7 +58,7 @@ pub fn Buffer.lower_peaks_to(edit self, other: Buffer) {
 // A bug that lost a cell or a packet would make the report wrong without showing in it, so every
 // replay ends with an audit.
 pub fn Buffer.finish(edit self, received: [Int], bound: [Int]) -> Outcome {
-  @settle(@idle_at())
+  @settle(@queues.idle_at())
   if not @is_sound() or @budget.occupied() > 0 {
     panic("every cell is free once the traffic has left")
   }

@@ -8,14 +8,19 @@ import ./units { Cells, FrameCells }
 const max_length = 1 << 11
 pub type Length = u16 where it <= max_length
 
+// What a queue has to know about a copy.
+pub data Label {
+  length: u16 = 0,  // the packet's size in cells, which counts in every copy's queue
+  waste: u16 = 0,   // the unfilled bytes of the chain's last cell
+  source: u16 = 0,
+}
+
 // Stands for a chain, and for the copy of a packet that holds it. Of a packet's copies, only the
 // last to leave has cells.
-pub type Slot {
-  pub next: u32,  // the next slot in its queue, or among the spare ones
-  pub readonly cells: Length,
-  pub length: u16,  // the packet's size in cells, which counts in every copy's queue
-  pub waste: u16,   // the unfilled bytes of the chain's last cell
-  pub source: u16,
+pub data Slot {
+  next: u32,  // the next slot in its queue, or among the spare ones
+  cells: Length,
+  label: Label,
 }
 
 // The last cell's link means nothing, since its slot says how long the chain is.
@@ -24,12 +29,12 @@ data Chain { first: u32 = 0, last: u32 = 0 }
 // This is a head, and so is never spare.
 const end: u32 = 0
 
-const blank = Slot { next: end, cells: 0, length: 0, waste: 0, source: 0 }
+const blank = Slot { next: end, cells: 0, label: Label {} }
 
 // A free cell is in a spare chain, or is one of the `loose` cells that are linked from
 // `first_loose`, or has never been needed and so has no link yet.
 pub type Pool {
-  pub slots: List<Slot>,
+  pub readonly slots: List<Slot>,
   chains: List<Chain>,  // for each slot
   pub readonly size: Cells,
   longest: FrameCells,
@@ -58,17 +63,15 @@ pub fn Pool.resize(edit self, size: Cells) {
 
 pub inline fn Pool.has_spare(self, cells: Length) -> Bool { @spare[cells] != end }
 
-// Returns the slot of a chain of this many cells, which may be 0.
-pub inline fn Pool.take(edit self, cells: Length) -> u32 {
-  if not @has_spare(cells) { @link_spare(cells) }
-  @take_spare(cells)
-}
-
-pub inline fn Pool.take_spare(edit self, cells: Length) -> u32 {
+// Returns the slot of a spare chain of this many cells, which may be 0.
+pub inline fn Pool.take(edit self, cells: Length, label: Label) -> u32 {
   id = @spare[cells]
   @spare[cells] = @slots[id].next
+  @slots[id].label = label
   id
 }
+
+pub inline fn Pool.link(edit self, id: u32, next: u32) { @slots[id].next = next }
 
 pub inline fn Pool.release(edit self, id: u32) {
   cells = @slots[id].cells
@@ -76,7 +79,7 @@ pub inline fn Pool.release(edit self, id: u32) {
 }
 
 // Makes a spare chain of this many cells from other free ones.
-fn Pool.link_spare(edit self, cells: Length) {
+pub fn Pool.link_spare(edit self, cells: Length) {
   while @loose < cells and @links.size < @size {
     @links.push(@first_loose)
     (@first_loose, @loose) = (u32(@links.size - 1), @loose + 1)
@@ -95,7 +98,7 @@ fn Pool.link_spare(edit self, cells: Length) {
   }
 
   // The loose cells are already linked, so the chain only has to be cut off.
-  id = @take_spare(0)
+  id = @take(0, Label {})
   @slots[id] = Slot { ..blank, cells, next: @spare[cells] }
   @spare[cells] = id
   if cells == 0 { return }

@@ -8,9 +8,14 @@ fn Pool.free(self) -> Int {
   free
 }
 
+fn Pool.store(edit self, cells: Length) -> u32 {
+  if not @has_spare(cells) { @link_spare(cells) }
+  @take(cells, Label {})
+}
+
 test "a packet's cells are freed by the copy that has them" {
   var pool = Pool(10, 4, heads: 1)
-  copies = [pool.take(0), pool.take(0), pool.take(4)]
+  copies = [pool.store(0), pool.store(0), pool.store(4)]
   pool.release(copies[0])
   pool.release(copies[1])
   expect pool.free() == 6
@@ -20,17 +25,17 @@ test "a packet's cells are freed by the copy that has them" {
 
 test "scattered free cells can hold one large packet" {
   var pool = Pool(6, 4, heads: 1)
-  chains = [pool.take(2), pool.take(2), pool.take(2)]
+  chains = [pool.store(2), pool.store(2), pool.store(2)]
   pool.release(chains[0])
   pool.release(chains[2])
-  large = pool.take(4)
+  large = pool.store(4)
   expect pool.free() == 0 and pool.is_sound([chains[1], large])
 }
 
 test "the audit notices a lost cell, a shared cell and a broken link" {
   var pool = Pool(6, 4, heads: 1)
-  pool.release(pool.take(2))
-  chain = pool.take(3)
+  pool.release(pool.store(2))
+  chain = pool.store(3)
   expect pool.is_sound([chain])
   expect not pool.is_sound([])
   expect not pool.is_sound([chain, chain])
@@ -46,7 +51,7 @@ test "every cell is always free or in exactly one packet" (steps: List<Step>) {
   for step in steps {
     match step {
       :store(size) => if size <= pool.free() {
-        stored.push(pool.take(u16(size)))
+        stored.push(pool.store(u16(size)))
         sizes.push(size)
       }
       :release(pick) => if not stored.is_empty() {

@@ -34,7 +34,9 @@ pub fn Buffer.run(
       @note_peaks(packet.time, [u16(packet.group)])
     } else if taken == between_looks {
       continue
-    } else if is_after(packet, alarm) or packet.group >= @outputs.size or packet.time < @next_due {
+    } else if is_after(packet, alarm)
+        or packet.group >= @outputs.size
+        or packet.time < @queues.next_due {
       break
     } else {
       @settle(packet.time)
@@ -54,8 +56,9 @@ inline fn Buffer.is_even(self) -> Bool {
     and @budget.queued.size == @outputs.size
     and @budget.accounts.size == @outputs.size
     and @totals.size == @outputs.size
-    and @due.size == @pool.slots.size
-    and @outputs.size <= @due.size
+    and @queues.tails.size == @outputs.size
+    and @queues.due.size == @queues.pool.slots.size
+    and @outputs.size <= @queues.due.size
 }
 
 fn Buffer.run_calmly(edit self, arrivals: [Arrival]) -> (Size, Stop) {
@@ -67,14 +70,14 @@ fn Buffer.run_calmly(edit self, arrivals: [Arrival]) -> (Size, Stop) {
     if packet.group >= @outputs.size { break }
     (target, fit) = (u16(packet.group), @fits[packet.bytes])
     if @budget.has_room(packet.source, target, fit.size) {
-      if not @pool.has_spare(fit.size) { break }
+      if not @queues.pool.has_spare(fit.size) { break }
       if not @admit_quickly(packet, target, fit) {
         return (arrivals.size - rest.size, :after_packet)
       }
 
       rest = rest[1..]
     } else {
-      dropped = @drop_alike(rest, until: @next_due)
+      dropped = @drop_alike(rest, until: @queues.next_due)
       if dropped == 0 { break }
       rest = rest[dropped..]
     }
@@ -103,7 +106,7 @@ fn Buffer.run_until(
     if packet.group >= @outputs.size { break }
     (target, fit) = (u16(packet.group), @fits[packet.bytes])
     if @budget.has_room(packet.source, target, fit.size) {
-      if not @pool.has_spare(fit.size) { break }
+      if not @queues.pool.has_spare(fit.size) { break }
       if @paused > 0 { @log_arrival(packet.time, fit.size) }
       if not @admit_quickly(packet, target, fit) {
         return (arrivals.size - rest.size, :after_packet)
@@ -111,7 +114,7 @@ fn Buffer.run_until(
 
       rest = rest[1..]
     } else {
-      dropped = @drop_alike(rest, until: min(@next_due, alarm.time))
+      dropped = @drop_alike(rest, until: min(@queues.next_due, alarm.time))
       if dropped == 0 { break }
       rest = rest[dropped..]
     }
@@ -125,16 +128,13 @@ inline fn Buffer.admit_quickly(edit self, packet: Arrival, target: u16, fit: Fit
   proved require @budget.is_under_limit(packet.source, target, fit.size)
 
   @budget.charge_shared(packet.source, target, fit.size)
-  id = @pool.take_spare(fit.size)
-  edit slot = @pool.slots[id]
-  (slot.length, slot.waste, slot.source) = (fit.size, fit.waste, packet.source)
   @waste += fit.waste
   if @may_be_record(target) {
-    @enqueue(id, packet, target, packet.duration)
+    @queues.push(packet, target, packet.duration, fit, has_cells: true)
     return false
   }
 
-  @enqueue(id, packet, target, packet.duration)
+  @queues.push(packet, target, packet.duration, fit, has_cells: true)
   true
 }
 

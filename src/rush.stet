@@ -36,35 +36,6 @@ inline fn Buffer.admit_alike(edit self, arrivals: [Arrival]) -> Size {
   if most <= 0 { return 0 }
   count = @budget.charge_alike(arrivals.first_items(most), target, fit.size)
   @waste += u64(count * fit.waste)
-
-  var queued: Size = 0
-  while queued < count {
-    packet = arrivals[queued]
-    @enqueue(@take_slot(packet, fit, has_cells: true), packet, target, packet.duration)
-    queued += 1
-    if queued < count { queued += @queue_alike(arrivals[queued..count], target, fit) }
-  }
-
-  count
-}
-
-// The queue ends with a copy that has just been taken from the spare chains. It's still linked to
-// the rest of them, so they join the queue as they are. Returns how many packets got one.
-fn Buffer.queue_alike(edit self, arrivals: [Arrival], target: u16, fit: Fit) -> Size {
-  require @due.size == @pool.slots.size
-
-  var Output { idle_at, last, worst_latency, .. } = @outputs[target], count: Size = 0
-  while arrivals.get(count) is some(packet) and @pool.has_spare(fit.size) {
-    idle_at = max(packet.time, idle_at) + packet.duration
-    worst_latency = max(worst_latency, idle_at - packet.ready)
-    @due[last] = idle_at
-    last = @pool.take_spare(fit.size)
-    edit slot = @pool.slots[last]
-    (slot.length, slot.waste, slot.source) = (fit.size, fit.waste, packet.source)
-    count += 1
-  }
-
-  @due[last] = no_time
-  @outputs[target] = Output { ..@outputs[target], idle_at, last, worst_latency }
+  @queues.store_alike(arrivals[..count], target, fit)
   count
 }

@@ -17,43 +17,36 @@ inline fn Change.is_after(self, leaver: Leaver) -> Bool {
 // copy that left before that arrival would need the log, which is cleared here.
 pub inline fn Buffer.settle(edit self, time: Int) {
   now = max(time, @changes.last()?.time else time)
-  if now >= @next_due { @take_out_due(now) }
+  if now >= @queues.next_due { @take_out_due(now) }
   @changes.clear()
 }
 
 simd fn Buffer.take_out_due(edit self, now: Int) {
   simd512.enable()
   (occupied, waste) = (@budget.occupied(), @waste)
-  var next_due = no_time, last_block_due = 0
-  for block in 0..@block_due.size {
-    if @block_due[block] <= now {
-      first = block * block_size
-      times = @due[first..min(first + block_size, @outputs.size.round_up(row_size))]
-      queues = due_by(times, now)
-
-      // Where several queues are busy, another copy will soon have left in any case.
-      var due = if masks.clear_first_set_bit(queues) == 0 {
-        earliest_after(times, now)
-      } else {
-        now + 1
-      }
-
-      if queues != 0 {
-        if @paused > 0 { @drain_in_pause(first, queues, now) } else { @drain(first, queues, now) }
-        due = min(due, @due[first + masks.first_set_bit(queues)])
-      }
-
-      @block_due[block] = due
-    }
-
-    next_due = min(next_due, @block_due[block])
-    last_block_due = max(last_block_due, @block_due[block])
+  for block in 0..@queues.block_due.size {
+    if @queues.block_due[block] <= now { @take_out_block(block, now) }
   }
 
-  (@settled_at, @next_due, @last_block_due) = (now, next_due, last_block_due)
+  @queues.reckon_next_due()
   if not @leavers.is_empty() { @refund_leavers() }
   @usage.wasted_bytes += Int(waste - @waste)
   @usage.stored_bytes += (occupied - @budget.occupied()) * @cell - Int(waste - @waste)
+}
+
+inline fn Buffer.take_out_block(edit self, block: Size, now: Int) {
+  first = block * block_size
+  times = @queues.due[first..min(first + block_size, @outputs.size.round_up(row_size))]
+  lanes = due_by(times, now)
+
+  // Where several queues are busy, another copy will soon have left in any case.
+  var due = if masks.clear_first_set_bit(lanes) == 0 { earliest_after(times, now) } else { now + 1 }
+  if lanes != 0 {
+    if @paused > 0 { @drain_in_pause(first, lanes, now) } else { @drain(first, lanes, now) }
+    due = min(due, @queues.due[first + masks.first_set_bit(lanes)])
+  }
+
+  @queues.put_off(block, due)
 }
 
 // Returns a bit for each time that's `now` or earlier.
@@ -81,36 +74,20 @@ inline fn earliest_after(times: [Int], now: Int) -> Int {
   earliest
 }
 
-// `queues` has a bit for each port from `first` on whose first copy has left.
-simd fn Buffer.drain(edit self, first: Size, queues: u64, now: Int) {
-  @each_departure(first, queues, now, (edit buffer, _, _, slot) => {
-    buffer.budget.refund_running(slot.source, slot.cells)
-  })
+// `lanes` has a bit for each port from `first` on whose first copy has left.
+simd fn Buffer.drain(edit self, first: Size, lanes: u64, now: Int) {
+  @drain_lanes(first, lanes, now, is_in_pause: false)
 }
 
-simd fn Buffer.drain_in_pause(edit self, first: Size, queues: u64, now: Int) {
-  @each_departure(first, queues, now, (edit buffer, time, target, slot) => {
-    Slot { source, cells, .. } = slot
-    if buffer.budget.accounts[source].is_paused and cells > 0 {
-      buffer.leavers.push(Leaver { time, target, source, cells })
-    } else {
-      buffer.budget.refund_running(source, cells)
-      buffer.changes.push(Change { time, rank: i32(target), freed: i32(cells) })
-    }
-  })
+simd fn Buffer.drain_in_pause(edit self, first: Size, lanes: u64, now: Int) {
+  @drain_lanes(first, lanes, now, is_in_pause: true)
 }
 
-inline fn Buffer.each_departure(
-  edit self,
-  first: Size,
-  queues: u64,
-  now: Int,
-  refund: fn(edit Buffer, Int, u16, Slot),
-) {
+inline fn Buffer.drain_lanes(edit self, first: Size, lanes: u64, now: Int, is_in_pause: Bool) {
   require @is_even()
 
   // Taking one copy from each queue in turn is easier to predict than emptying each.
-  var round = queues
+  var round = lanes
   while masks.clear_first_set_bit(round) != 0 {
     @copies_ended += round.count_ones()
     var left = replace(edit round, 0)
@@ -119,37 +96,36 @@ inline fn Buffer.each_departure(
       left = masks.clear_first_set_bit(left)
       target = first + lane
       if target >= @outputs.size { panic("only a port has a queue") }
-      id = @pool.slots[target].next
-      slot = @pool.slots[id]
-      @budget.dequeue(u16(target), slot.length)
-      @waste -= slot.waste
-      refund(edit self, @due[target], u16(target), slot)
-      @pool.slots[target].next = slot.next
-      @pool.release(id)
-      due = @due[id]
-      @due[target] = due
-      round |= u64(due <= now) << lane
+      @depart(u16(target), is_in_pause)
+      round |= u64(@queues.due[target] <= now) << lane
     }
   }
 
   if round == 0 { return }
   target = u16(first + masks.first_set_bit(round))
-  var id = @pool.slots[target].next, due = @due[target], length: u32 = 0, count: u32 = 0
-  while due <= now {
-    slot = @pool.slots[id]
-    (length, count) = (length + slot.length, count + 1)
-    @waste -= slot.waste
-    refund(edit self, due, target, slot)
-    due = @due[id]
-    next = slot.next
-    @pool.release(id)
-    id = next
+  var count: u32 = 0
+  while @queues.due[target] <= now {
+    @depart(target, is_in_pause)
+    count += 1
   }
 
-  @budget.dequeue(target, length)
   @copies_ended += count
-  @pool.slots[target].next = id
-  @due[target] = due
+}
+
+inline fn Buffer.depart(edit self, target: u16, is_in_pause: Bool) {
+  time = @queues.due[target]
+  slot = @queues.pop(target)
+  (source, cells) = (slot.label.source, slot.cells)
+  @budget.dequeue(target, slot.label.length)
+  @waste -= slot.label.waste
+  if is_in_pause and @budget.accounts[source].is_paused and cells > 0 {
+    @leavers.push(Leaver { time, target, source, cells })
+  } else {
+    @budget.refund_running(source, cells)
+    if is_in_pause {
+      @changes.push(Change { time, rank: i32(target), freed: i32(cells) })
+    }
+  }
 }
 
 // Adding up the changes for each of more leavers than this would take longer than sorting them.

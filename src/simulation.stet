@@ -134,7 +134,12 @@ fn Switch.is_at_rest(self) -> Bool { @stopped_at is none and @senders.late_count
 fn Switch.catch_up(edit self, time: Int, source: Int) -> Timer {
   loop {
     @pass_on_resumes()
-    deadline = if @buffer.paused > 0 { @buffer.next_due + @lookahead } else { Int.max_value() }
+    deadline = if @buffer.paused > 0 {
+      @buffer.queues.next_due + @lookahead
+    } else {
+      Int.max_value()
+    }
+
     if @senders.next() is some(packet) and packet.time <= deadline {
       if (packet.time, Int(packet.source)) >= (time, source) {
         return Timer { time: packet.time, id: packet.source }
@@ -174,6 +179,6 @@ inline fn Switch.pass_on_resumes(edit self) {
 pub fn Switch.finish(edit self, plan: Schedule) -> Outcome {
   if plan.is_out_of_time { fail Refusal.out_of_time }
   _ = @catch_up(Int.max_value(), 0)
-  if @buffer.idle_at() > end_of_time { fail Refusal.out_of_time }
+  if @buffer.queues.idle_at() > end_of_time { fail Refusal.out_of_time }
   @buffer.finish(plan.sent, plan.bound)
 }
