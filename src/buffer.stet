@@ -10,7 +10,7 @@ import cpu/simd512
 import ./alpha { Alpha }
 import ./budget { Budget, Verdict }
 import ./outcome { Outcome, PortTotals, Usage }
-import ./queues { Fit, Queues, block_size, no_time, row_size }
+import ./queues { Fit, Queues, Time, block_size, no_time, row_size }
 import ./schedule { Arrival, fetch_ahead }
 import ./senders { Standing }
 import ./timers { Timer }
@@ -45,6 +45,7 @@ pub type Buffer {
   changes: List<Change> = [],
   pub resumes: List<Resume> = [],  // The caller passes these on to the senders.
 }
+  claim every method { @queues.tails.size == old @queues.tails.size }
 
 pub fn Buffer.new(
   links: [ByteTime],

@@ -1,8 +1,8 @@
-// The switch's packet memory: equal cells, linked into a chain for each packet. A packet's bytes
-// don't affect the results, so a cell holds only its link.
+// The switch's packet memory: equal cells, linked into a chain for each packet.
 //
 // A freed chain stays linked, and waits with others of its length for the next packet that needs
 // that many cells. So links are only followed when one length has run out.
+import ./chains { Chains }
 import ./units { Cells, FrameCells }
 
 const max_length = 1 << 11
@@ -21,42 +21,93 @@ pub data Slot {
   next: u32,  // the next slot in its queue, or among the spare ones
   cells: Length,
   label: Label,
+  is_taken: ProofOnly<Bool>,
 }
-
-// The last cell's link means nothing, since its slot says how long the chain is.
-data Chain { first: u32 = 0, last: u32 = 0 }
 
 // This is a head, and so is never spare.
 const end: u32 = 0
 
-const blank = Slot { next: end, cells: 0, label: Label {} }
+fn blank(next: u32, is_taken: Bool) -> Slot {
+  Slot { next, cells: 0, label: Label {}, is_taken: proof_only(is_taken) }
+}
 
-// A free cell is in a spare chain, or is one of the `loose` cells that are linked from
-// `first_loose`, or has never been needed and so has no link yet.
 pub type Pool {
   pub readonly slots: List<Slot>,
-  chains: List<Chain>,  // for each slot
   pub readonly size: Cells,
+  chains: Chains,  // one for each slot
   longest: FrameCells,
   spare: [u32; max_length + 1] = [end; max_length + 1],  // the first spare slot of each length
-  links: List<u32> = [],
-  first_loose: u32 = 0,
-  loose: Int = 0,
   next_to_break: FrameCells = 1,
+  spare_lists: ProofOnly<List<List<u32>>>,  // all the spare slots of each length, in order
+}
+  // Free and occupied cells add up to the pool.
+  claim @free() + @occupied() == @size and @chains.links.size <= @size
+
+  // A slot really has as many cells as it says.
+  claim @chains.cells.size == @slots.size
+    and every id, slot in @slots { @chains.cells[id].size == slot.cells }
+
+  // A slot is either taken, or is linked once among the spare ones of its length.
+  claim @is_taken(end) and @spare_lists.size == max_length + 1
+  claim every length, ids in @spare_lists {
+    is_linked(@slots, @spare[length], ids) and every id: u32 {
+      ids.count_of(id) == if is_spare(@slots, id, length) { 1 } else { 0 }
+    }
+  }
+  claim every method except [resize] { @size == old @size }
+
+// A free cell is in a spare chain, or is loose, or has never been needed and so has no link yet.
+pub spec fn Pool.free(self) -> Int {
+  in_spares = @slots.sum(slot => if slot.is_taken { 0 } else { Int(slot.cells) })
+  in_spares + @chains.loose + @size - @chains.links.size
+}
+
+pub spec fn Pool.occupied(self) -> Int {
+  @slots.sum(slot => if slot.is_taken { Int(slot.cells) } else { 0 })
+}
+
+pub spec fn Pool.is_taken(self, id: Int) -> Bool { @slots.get(id) is some(slot) and slot.is_taken }
+
+// Whether the same slots are taken, and they hold what they did.
+pub spec fn Pool.has_same_taken(self, before: Pool) -> Bool {
+  @slots.size >= before.slots.size
+    and @occupied() == before.occupied()
+    and every id, slot in @slots {
+      if before.is_taken(id) { slot == before.slots[id] } else { not slot.is_taken }
+    }
+}
+
+spec fn is_spare(slots: [Slot], id: u32, length: Int) -> Bool {
+  slots.get(id) is some(slot) and not slot.is_taken and slot.cells == length
+}
+
+spec fn is_linked(slots: [Slot], first: u32, ids: [u32]) -> Bool {
+  first == (ids.first() else end) and every at, id in ids {
+    slots.get(id) is some(slot) and slot.next == (ids.get(at + 1) else end)
+  }
 }
 
 // The first `heads` slots have no cells, and are the caller's to keep.
 pub fn Pool.new(size: Cells, longest: FrameCells, heads: Size) -> Pool {
   require heads > 0
+  claim result.size == size and result.occupied() == 0
+  claim result.slots.size == heads and every slot in result.slots { slot.is_taken }
 
-  Pool { slots: List.filled(heads, blank), chains: List.filled(heads, Chain {}), size, longest }
+  Pool {
+    slots: List.filled(heads, blank(end, is_taken: true)),
+    chains: Chains(heads),
+    size,
+    longest,
+    spare_lists: proof_only(range_list(0, max_length + 1).map(_ => List<u32>())),
+  }
 }
 
 // How many cells have ever been needed.
-pub fn Pool.linked_cells(self) -> Int { @links.size }
+pub fn Pool.linked_cells(self) -> Int { @chains.links.size }
 
 pub fn Pool.resize(edit self, size: Cells) {
-  require @links.size <= size
+  require @linked_cells() <= size
+  claim @size == size and @slots == old @slots
 
   @size = size
 }
@@ -65,101 +116,112 @@ pub inline fn Pool.has_spare(self, cells: Length) -> Bool { @spare[cells] != end
 
 // Returns the slot of a spare chain of this many cells, which may be 0.
 pub inline fn Pool.take(edit self, cells: Length, label: Label) -> u32 {
+  proved require @has_spare(cells)
+  claim @occupied() == (old self).occupied() + cells and @free() == (old self).free() - cells
+
+  // Nobody else had the slot, and no other slot changes.
+  claim @is_taken(result) and not (old self).is_taken(result)
+  claim @slots[result].cells == cells and @slots[result].label == label
+  claim @slots == (old @slots).with_item_at(result, @slots[result])
+
   id = @spare[cells]
+  prove is_spare(@slots, id, cells)
   @spare[cells] = @slots[id].next
   @slots[id].label = label
+  @slots[id].is_taken = proof_only(true)
+  @spare_lists = proof_only(@spare_lists.with_item_at(cells, @spare_lists[cells][1..]))
   id
 }
 
-pub inline fn Pool.link(edit self, id: u32, next: u32) { @slots[id].next = next }
+pub inline fn Pool.link(edit self, id: u32, next: u32) {
+  proved require @is_taken(id)
+  claim @slots == (old @slots).with_item_at(id, Slot { ..old @slots[id], next })
+  claim @occupied() == (old self).occupied()
 
+  @slots[id].next = next
+}
+
+// Frees a slot's cells. It can't be released twice.
 pub inline fn Pool.release(edit self, id: u32) {
+  proved require @is_taken(id) and id > 0
+  spec freed = (old @slots)[id].cells
+  claim @occupied() == (old self).occupied() - freed and @free() == (old self).free() + freed
+  claim not @is_taken(id) and @slots == (old @slots).with_item_at(id, @slots[id])
+
   cells = @slots[id].cells
   @slots[id].next = replace(edit @spare[cells], id)
+  @slots[id].is_taken = proof_only(false)
+  @spare_lists = proof_only(@spare_lists.with_item_at(cells, [id] + @spare_lists[cells]))
 }
 
 // Makes a spare chain of this many cells from other free ones.
 pub fn Pool.link_spare(edit self, cells: Length) {
-  while @loose < cells and @links.size < @size {
-    @links.push(@first_loose)
-    (@first_loose, @loose) = (u32(@links.size - 1), @loose + 1)
-  }
+  claim @has_spare(cells) and @has_same_taken(old self)
+
+  @loosen(cells)
+  id = @take_blank()
+  if cells > 0 { @chains.fill(id, cells) }
+  @slots[id].cells = cells
+  @release(id)
+}
+
+// Sees to it that this many cells are loose.
+fn Pool.loosen(edit self, cells: Length) {
+  claim @has_same_taken(old self)
+
+  while @chains.loose < cells and @chains.links.size < @size { @chains.add_loose_cell() }
 
   var misses = 0
-  while @loose < cells {
+  while @chains.loose < cells {
+    invariant @has_same_taken(old self)
+
     misses = if @break_spare() { 0 } else { misses + 1 }
     if misses == @longest { panic("a packet is only admitted if there are cells for it") }
   }
+}
 
-  if @spare[0] == end {
-    @spare[0] = u32(@slots.size)
-    @slots.push(blank)
-    @chains.push(Chain {})
-  }
-
-  // The loose cells are already linked, so the chain only has to be cut off.
-  id = @take(0, Label {})
-  @slots[id] = Slot { ..blank, cells, next: @spare[cells] }
-  @spare[cells] = id
-  if cells == 0 { return }
-
-  var last = @first_loose
-  for _ in 1..cells { last = @links[last] }
-  @chains[id] = Chain { first: @first_loose, last }
-  @first_loose = @links[last]
-  @loose -= cells
+// Returns a slot that has no cells, which may be a new one.
+fn Pool.take_blank(edit self) -> u32 {
+  if @has_spare(0) { return @take(0, Label {}) }
+  id = u32(@slots.size)
+  @slots.push(blank(end, is_taken: true))
+  @chains.add_empty()
+  id
 }
 
 // Adds a spare chain's cells to the loose ones. Each length takes its turn, and may have none.
 fn Pool.break_spare(edit self) -> Bool {
-  length = @next_to_break
-  @next_to_break = if length < @longest { length + 1 } else { 1 }
-  id = @spare[length]
-  if id == end { return false }
+  claim @has_same_taken(old self)
 
-  @links[@chains[id].last] = @first_loose
-  (@first_loose, @loose) = (@chains[id].first, @loose + length)
-  @spare[length] = @slots[id].next
-  @slots[id] = Slot { ..blank, next: replace(edit @spare[0], id) }
+  length = u16(@next_to_break)
+  @next_to_break = if length < @longest { length + 1 } else { 1 }
+  if not @has_spare(length) { return false }
+
+  id = @take(length, Label {})
+  @chains.loosen(id, length)
+  @slots[id].cells = 0
+  @release(id)
   true
 }
 
 // Follows every link, and returns whether each cell is in exactly one place: free, or in the chain
 // of one of these slots.
 pub fn Pool.is_sound(self, stored: [u32]) -> Bool {
-  var is_seen = List.filled(@links.size, false)
-  if @loose > 0 and @mark(@first_loose, @loose, edit is_seen) is none { return false }
+  var is_seen = List.filled(@linked_cells(), false)
+  if not @chains.mark_loose(edit is_seen) { return false }
 
   for length in 1..=@longest {
     var id = @spare[length]
     while id != end {
       slot = @slots[id]
-      if slot.cells != length or not @mark_chain(id, edit is_seen) { return false }
+      if slot.cells != length or not @chains.mark_chain(id, length, edit is_seen) { return false }
       id = slot.next
     }
   }
 
   for id in stored {
-    if not @mark_chain(id, edit is_seen) { return false }
+    if not @chains.mark_chain(id, @slots[id].cells, edit is_seen) { return false }
   }
 
-  is_seen.all(seen => seen) and @links.size <= @size
-}
-
-fn Pool.mark_chain(self, id: u32, edit is_seen: [Bool]) -> Bool {
-  cells = @slots[id].cells
-  cells == 0 or @mark(@chains[id].first, cells, edit is_seen) == @chains[id].last
-}
-
-// Marks a run of linked cells, and returns the last. Returns none if a link leads out of the pool,
-// or to a cell that's already marked.
-fn Pool.mark(self, first: u32, count: Int, edit is_seen: [Bool]) -> u32? {
-  var at = first, last = first
-  for _ in 0..count {
-    if try is_seen.get(at) { return none }
-    is_seen[at] = true
-    (last, at) = (at, @links[at])
-  }
-
-  last
+  is_seen.all(seen => seen) and @linked_cells() <= @size
 }

@@ -2,9 +2,10 @@
 // copy's time of leaving is known as it's queued.
 import ./pool { Label, Length, Pool, Slot }
 import ./schedule { Arrival }
-import ./units { ByteTime, CellBytes, Cells, FrameBytes, FrameCells }
+import ./units { ByteTime, CellBytes, Cells, FrameBytes, FrameCells, WireTime }
 
 pub const no_time = Int.max_value()
+pub type Time = Int where it < no_time
 
 // Queues are searched for copies that have left in blocks of this many, a row at a time.
 pub const block_size = 64
@@ -20,10 +21,13 @@ pub fn Fit.new(bytes: Int, cell: CellBytes) -> Fit {
 }
 
 pub data Tail {
-  idle_at: Int = 0,  // when the queue's last copy leaves
-  last: u32 = 0,     // that copy's slot, until it's taken out
+  idle_at: Time = 0,  // when the queue's last copy leaves
+  last: u32 = 0,      // that copy's slot, until it's taken out
   worst_latency: Int = 0,
 }
+
+// One copy of a packet.
+pub data Queued { slot: u32, leaves: Time, cells: Length, label: Label }
 
 // Port n's queue is linked from slot n, which is its *head*.
 pub type Queues {
@@ -36,9 +40,92 @@ pub type Queues {
   pub readonly block_due: List<Int>,
   pub readonly next_due: Int = no_time,
   last_block_due: Int = no_time,
+
+  pub readonly copies: ProofOnly<List<List<Queued>>>,  // what's in each queue, in order
+}
+  claim @copies.size == @tails.size and @due.size == @pool.slots.size
+  claim @block_due.size == @tails.size.ceil_div(block_size)
+  claim @pool.occupied() == cells_in(@copies)
+  claim have_slots(@copies, @pool) and share_no_slot(@copies)
+  claim every target, queue in @copies {
+    is_linked(queue, target, @pool.slots, @due) and is_in_order(queue, @tails[target])
+  }
+  claim every target in 0..@tails.size {
+    @next_due <= @due[target] and @block_due[target / block_size] <= @due[target]
+  }
+  claim heads_for(@tails.size) <= @due.size
+    and every unused in @tails.size..heads_for(@tails.size) { @due[unused] == no_time }
+  claim @next_due <= @last_block_due and every time in @block_due { time <= @last_block_due }
+  claim every method { @tails.size == old @tails.size }
+  claim every method except [resize] { @pool.size == old @pool.size }
+
+// The heads are taken, and so is each copy's slot, which isn't one of them.
+spec fn have_slots(copies: [List<Queued>], memory: Pool) -> Bool {
+  (every head in 0..heads_for(copies.size) { memory.is_taken(head) }) and every queue in copies {
+    every each in queue {
+      each.slot >= heads_for(copies.size) and memory.is_taken(each.slot)
+    }
+  }
+}
+
+spec fn share_no_slot(copies: [List<Queued>]) -> Bool {
+  every a, one in copies {
+    every b, other in copies {
+      every i in 0..one.size {
+        every j in 0..other.size { one[i].slot != other[j].slot or (a == b and i == j) }
+      }
+    }
+  }
+}
+
+spec fn heads_for(ports: Int) -> Int { (ports + row_size - 1) / row_size * row_size }
+
+spec fn is_linked(queue: [Queued], head: Int, slots: [Slot], due: [Int]) -> Bool {
+  leads_to(head, queue.first(), slots, due) and every at, each in queue {
+    leads_to(each.slot, queue.get(at + 1), slots, due)
+      and slots[each.slot].cells == each.cells
+      and slots[each.slot].label == each.label
+  }
+}
+
+spec fn leads_to(id: Int, next: Queued?, slots: [Slot], due: [Int]) -> Bool {
+  0 <= id < slots.size
+    and id < due.size
+    and if next is some(each) {
+      slots[id].next == each.slot and due[id] == each.leaves
+    } else {
+      due[id] == no_time
+    }
+}
+
+spec fn is_in_order(queue: [Queued], tail: Tail) -> Bool {
+  (every later in 0..queue.size {
+    every at in 0..later { queue[at].leaves <= queue[later].leaves }
+  })
+    and (queue.is_empty()
+      or (queue[queue.size - 1].slot == tail.last and queue[queue.size - 1].leaves == tail.idle_at))
+}
+
+spec fn cells_in(copies: [List<Queued>]) -> Int {
+  copies.sum(queue => queue.sum(each => Int(each.cells)))
+}
+
+// A queue's length counts all of a packet's cells, whichever copy has them.
+pub spec fn length_of(queue: [Queued]) -> Int { queue.sum(each => Int(each.label.length)) }
+
+// The cells of the packets that arrived on one port.
+pub spec fn cells_from(copies: [List<Queued>], source: Int) -> Int {
+  copies.sum(queue => queue.sum(each => if each.label.source == source {
+    Int(each.cells)
+  } else {
+    0
+  }))
 }
 
 pub fn Queues.new(links: [ByteTime], size: Cells, longest: FrameCells) -> Queues {
+  claim result.pool.size == size and result.tails.size == links.size
+  claim every queue in result.copies { queue.is_empty() }
+
   heads = links.size.round_up(row_size)
   Queues {
     links,
@@ -46,6 +133,7 @@ pub fn Queues.new(links: [ByteTime], size: Cells, longest: FrameCells) -> Queues
     tails: List.filled(links.size, Tail {}),
     due: List.filled(heads, no_time),
     block_due: List.filled(links.size.ceil_div(block_size), no_time),
+    copies: proof_only(range_list(0, links.size).map(_ => List<Queued>())),
   }
 }
 
@@ -58,15 +146,45 @@ pub fn Queues.forget_latencies(edit self) {
 // Stores a packet once, with the copy that will leave last. Of two that leave at once, that's the
 // one for the higher port.
 pub fn Queues.store(edit self, packet: Arrival, targets: [u16], fit: Fit) {
+  require not targets.is_empty()
+  claim is_added(old @copies, @copies, packet.source, fit.size, targets, fit.size)
+
   last = @last_to_leave(packet, targets)
   for at, target in targets {
+    spec taken = if at > last { fit.size } else { 0 }
+
+    invariant is_added(old @copies, @copies, packet.source, taken, targets[..at], fit.size)
+
     @stock(u16(at == last) * fit.size)
     @push(packet, target, @links[target].wire_time(packet.bytes), fit, has_cells: at == last)
   }
 }
 
+// A packet has taken its cells once, and has lengthened the queue of each copy.
+pub spec fn is_added(
+  before: [List<Queued>],
+  after: [List<Queued>],
+  source: u16,
+  cells: Int,
+  targets: [u16],
+  length: Int,
+) -> Bool {
+  after.size == before.size
+    and cells_in(after) == cells_in(before) + cells
+    and (every other: u16 {
+      cells_from(after, other)
+        == cells_from(before, other) + if other == source { cells } else { 0 }
+    })
+    and every queue in 0..before.size {
+      length_of(after[queue])
+        == length_of(before[queue]) + length * targets.count(target => target == queue)
+    }
+}
+
 // Returns a position among the targets.
 inline fn Queues.last_to_leave(self, packet: Arrival, targets: [u16]) -> Size {
+  claim targets.is_empty() or result < targets.size
+
   var last: Size = 0, latest = Int.min_value()
   if targets.size == 1 { return last }
   for at, target in targets {
@@ -79,8 +197,13 @@ inline fn Queues.last_to_leave(self, packet: Arrival, targets: [u16]) -> Size {
 
 // Stores packets of one size, which are all bound for one port.
 pub inline fn Queues.store_alike(edit self, arrivals: [Arrival], target: u16, fit: Fit) {
+  claim are_added(old @copies, @copies, arrivals, target, fit.size)
+
   var done: Size = 0
   while arrivals.get(done) is some(packet) {
+    invariant done <= arrivals.size
+      and are_added(old @copies, @copies, arrivals[..done], target, fit.size)
+
     @stock(fit.size)
     @push(packet, target, packet.duration, fit, has_cells: true)
     done += 1
@@ -88,8 +211,31 @@ pub inline fn Queues.store_alike(edit self, arrivals: [Arrival], target: u16, fi
   }
 }
 
+// Each packet has taken this many cells for its own port, and has lengthened the one queue.
+pub spec fn are_added(
+  before: [List<Queued>],
+  after: [List<Queued>],
+  packets: [Arrival],
+  target: u16,
+  size: Int,
+) -> Bool {
+  after.size == before.size
+    and cells_in(after) == cells_in(before) + packets.size * size
+    and (every source: u16 {
+      cells_from(after, source)
+        == cells_from(before, source)
+          + packets.sum(packet => if packet.source == source { size } else { 0 })
+    })
+    and every queue in 0..before.size {
+      length_of(after[queue])
+        == length_of(before[queue]) + if queue == target { packets.size * size } else { 0 }
+    }
+}
+
 // Sees to it that there's a spare chain of this many cells.
 inline fn Queues.stock(edit self, cells: Length) {
+  claim @pool.has_spare(cells) and @copies == old @copies
+
   if @pool.has_spare(cells) { return }
   @pool.link_spare(cells)
   @due.grow_to(@pool.slots.size, no_time)
@@ -100,10 +246,21 @@ pub inline fn Queues.push(
   edit self,
   packet: Arrival,
   target: u16,
-  duration: Int,
+  duration: WireTime,
   fit: Fit,
   has_cells: Bool,
 ) {
+  spec cells = if has_cells { fit.size } else { 0 }
+  proved require @pool.has_spare(cells)
+  claim @copies[target].last() is some(added)
+    and @copies == (old @copies).with_item_at(target, (old @copies)[target] + [added])
+    and added.leaves == max(packet.time, old @tails[target].idle_at) + duration
+    and added.cells == cells
+    and added.label.length == fit.size
+    and added.label.source == packet.source
+  claim is_added(old @copies, @copies, packet.source, cells, [target], fit.size)
+  claim @tails == (old @tails).with_item_at(target, @tails[target])
+
   label = Label { length: fit.size, waste: u16(has_cells) * fit.waste, source: packet.source }
   id = @pool.take(u16(has_cells) * fit.size, label)
 
@@ -115,6 +272,9 @@ pub inline fn Queues.push(
   @pool.link(before, id)
   @due[before] = leaves
   @due[id] = no_time
+  @copies = proof_only(
+    @copies.with_item_at(target, @copies[target] + [Queued { slot: id, leaves, cells, label }])
+  )
   if leaves - packet.ready > tail.worst_latency { tail.worst_latency = leaves - packet.ready }
 
   if leaves < @last_block_due {
@@ -128,14 +288,33 @@ pub inline fn Queues.push(
 // got one.
 fn Queues.push_alike(edit self, arrivals: [Arrival], target: u16, fit: Fit) -> Size {
   require @due.size == @pool.slots.size
+  proved require target < @copies.size and not @copies[target].is_empty()
+  claim result <= arrivals.size
+    and are_added(old @copies, @copies, arrivals[..result], target, fit.size)
 
   var Tail { idle_at, last, worst_latency } = @tails[target], count: Size = 0
   while arrivals.get(count) is some(packet) and @pool.has_spare(fit.size) {
+    invariant count <= arrivals.size
+      and are_added(old @copies, @copies, arrivals[..count], target, fit.size)
+    invariant have_slots(@copies, @pool) and share_no_slot(@copies)
+    invariant @pool.occupied() == cells_in(@copies) and @due.size == @pool.slots.size
+    invariant @copies == (old @copies).with_item_at(target, @copies[target])
+    invariant not @copies[target].is_empty()
+      and is_in_order(@copies[target], Tail { idle_at, last })
+    invariant last < @due.size and heads_for(@tails.size) <= last
+    invariant every head in 0..heads_for(@tails.size) { @due[head] == (old @due)[head] }
+    invariant every head, queue in @copies {
+      is_linked(queue, head, @pool.slots, @due.with_item_at(last, no_time))
+    }
+
     idle_at = max(packet.time, idle_at) + packet.duration
     worst_latency = max(worst_latency, idle_at - packet.ready)
-    id = @pool.take(fit.size, Label { length: fit.size, waste: fit.waste, source: packet.source })
+    label = Label { length: fit.size, waste: fit.waste, source: packet.source }
+    id = @pool.take(fit.size, label)
     @pool.link(last, id)
     @due[last] = idle_at
+    spec added = Queued { slot: id, leaves: idle_at, cells: fit.size, label }
+    @copies = proof_only(@copies.with_item_at(target, @copies[target] + [added]))
     (last, count) = (id, count + 1)
   }
 
@@ -146,24 +325,43 @@ fn Queues.push_alike(edit self, arrivals: [Arrival], target: u16, fit: Fit) -> S
 
 // Takes out a queue's first copy, and returns what its slot held.
 pub inline fn Queues.pop(edit self, target: u16) -> Slot {
+  proved require target < @tails.size and @due[target] != no_time
+  claim (old @copies)[target].first() is some(first)
+    and @copies == (old @copies).with_item_at(target, (old @copies)[target][1..])
+    and first.leaves == old @due[target]
+    and first.cells == result.cells
+    and first.label == result.label
+  claim @pool.free() == (old @pool).free() + result.cells
+  claim every other in 0..@tails.size { other == target or @due[other] == (old @due)[other] }
+
   id = @pool.slots[target].next
   slot = @pool.slots[id]
   @pool.link(target, slot.next)
   @pool.release(id)
   @due[target] = @due[id]
+  @copies = proof_only(@copies.with_item_at(target, @copies[target][1..]))
   slot
 }
 
 // Records a later time before which no copy leaves a block.
 pub inline fn Queues.put_off(edit self, block: Size, time: Int) {
+  proved require every target in 0..@tails.size {
+    target / block_size != block or time <= @due[target]
+  }
+
   @block_due[block] = time
   @last_block_due = no_time
 }
 
 pub inline fn Queues.reckon_next_due(edit self) {
   var least = no_time, most = 0
-  for time in @block_due { (least, most) = (min(least, time), max(most, time)) }
-  (@next_due, @last_block_due) = (least, most)
+  for at, time in @block_due {
+    invariant every earlier in 0..at { least <= @block_due[earlier] <= most }
+
+    (least, most) = (min(least, time), max(most, time))
+  }
+
+  (@next_due, @last_block_due) = (least, max(least, most))
 }
 
 pub fn Queues.idle_at(self) -> Int { @tails.map(tail => tail.idle_at).max() else 0 }

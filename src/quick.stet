@@ -126,6 +126,7 @@ fn Buffer.run_until(
 // Returns false if the packet may have set a record.
 inline fn Buffer.admit_quickly(edit self, packet: Arrival, target: u16, fit: Fit) -> Bool {
   proved require @budget.is_under_limit(packet.source, target, fit.size)
+  proved require @queues.pool.has_spare(fit.size)
 
   @budget.charge_shared(packet.source, target, fit.size)
   @waste += fit.waste

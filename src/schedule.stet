@@ -4,13 +4,13 @@ import ./groups { Groups, Selection }
 import ./lines { Packets, Piece }
 import ./topology { Topology }
 import ./trace { Trace }
-import ./units { ByteTime, FrameBytes, end_of_time, nanosecond }
+import ./units { ByteTime, FrameBytes, WireTime, end_of_time, nanosecond }
 
 // Times are in picoseconds since the trace's earliest packet.
 pub data Arrival {
   time: Int,  // when its last bit arrives
   ready: Int,
-  duration: Int,  // how long it will take to leave, if it's bound for one port
+  duration: WireTime,  // how long it will take to leave, if it's bound for one port
   group: u32,
   source: u16,
   bytes: FrameBytes,

@@ -16,15 +16,29 @@ inline fn Change.is_after(self, leaver: Leaver) -> Bool {
 // Takes out every copy that has left by `time`, or by the last logged arrival if that's later. A
 // copy that left before that arrival would need the log, which is cleared here.
 pub inline fn Buffer.settle(edit self, time: Int) {
-  now = max(time, @changes.last()?.time else time)
+  claim @has_none_due(0, @queues.tails.size, time)
+
+  now: Time = max(time, @changes.last()?.time else time)
   if now >= @queues.next_due { @take_out_due(now) }
   @changes.clear()
 }
 
-simd fn Buffer.take_out_due(edit self, now: Int) {
+// Whether the ports from `first` until `end` have no copy that has left by this time.
+spec fn Buffer.has_none_due(self, first: Int, end: Int, time: Int) -> Bool {
+  every target in 0..@queues.tails.size {
+    if first <= target < end { @queues.due[target] > time }
+  }
+}
+
+simd fn Buffer.take_out_due(edit self, now: Time) {
+  claim @has_none_due(0, @queues.tails.size, now)
+
   simd512.enable()
   (occupied, waste) = (@budget.occupied(), @waste)
   for block in 0..@queues.block_due.size {
+    invariant @has_none_due(0, block * block_size, now)
+      and @queues.tails.size == old @queues.tails.size
+
     if @queues.block_due[block] <= now { @take_out_block(block, now) }
   }
 
@@ -34,9 +48,14 @@ simd fn Buffer.take_out_due(edit self, now: Int) {
   @usage.stored_bytes += (occupied - @budget.occupied()) * @cell - Int(waste - @waste)
 }
 
-inline fn Buffer.take_out_block(edit self, block: Size, now: Int) {
+inline fn Buffer.take_out_block(edit self, block: Size, now: Time) {
+  claim @has_none_due(block * block_size, (block + 1) * block_size, now)
+  claim every target in 0..@queues.tails.size {
+    target / block_size == block or @queues.due[target] == (old @queues.due)[target]
+  }
+
   first = block * block_size
-  times = @queues.due[first..min(first + block_size, @outputs.size.round_up(row_size))]
+  times = @queues.due[first..min(first + block_size, @queues.tails.size.round_up(row_size))]
   lanes = due_by(times, now)
 
   // Where several queues are busy, another copy will soon have left in any case.
@@ -51,8 +70,18 @@ inline fn Buffer.take_out_block(edit self, block: Size, now: Int) {
 
 // Returns a bit for each time that's `now` or earlier.
 inline fn due_by(times: [Int], now: Int) -> u64 {
+  proved require times.size % row_size == 0
+  claim every lane in 0..block_size {
+    has_bit(result, lane) == (lane < times.size and times[lane] <= now)
+  }
+
   var found: u64 = 0
   for number in 0..block_size / row_size {
+    invariant number * row_size <= times.size
+    invariant every lane in 0..block_size {
+      has_bit(found, lane) == (lane < number * row_size and times[lane] <= now)
+    }
+
     row = times.slice(number * row_size, (number + 1) * row_size) else break
     found |= u64(masks.bitmask_x16(lane => row[lane] <= now)) << (number * row_size)
   }
@@ -61,8 +90,16 @@ inline fn due_by(times: [Int], now: Int) -> u64 {
 }
 
 inline fn earliest_after(times: [Int], now: Int) -> Int {
+  proved require times.size % row_size == 0 and times.size <= block_size
+  claim every time in times { time <= now or result <= time }
+
   var least = [no_time; row_size]
   for number in 0..block_size / row_size {
+    invariant number * row_size <= times.size
+    invariant every at in 0..number * row_size {
+      times[at] <= now or least[at % row_size] <= times[at]
+    }
+
     row = times.slice(number * row_size, (number + 1) * row_size) else break
     for lane in 0..row_size {
       least[lane] = min(least[lane], if row[lane] <= now { no_time } else { row[lane] })
@@ -75,23 +112,76 @@ inline fn earliest_after(times: [Int], now: Int) -> Int {
 }
 
 // `lanes` has a bit for each port from `first` on whose first copy has left.
-simd fn Buffer.drain(edit self, first: Size, lanes: u64, now: Int) {
+simd fn Buffer.drain(edit self, first: Size, lanes: u64, now: Time) {
+  proved require @are_due(first, lanes, now)
+  claim @is_drained(old self, first, lanes, now)
+
   @drain_lanes(first, lanes, now, is_in_pause: false)
 }
 
-simd fn Buffer.drain_in_pause(edit self, first: Size, lanes: u64, now: Int) {
+simd fn Buffer.drain_in_pause(edit self, first: Size, lanes: u64, now: Time) {
+  proved require @are_due(first, lanes, now)
+  claim @is_drained(old self, first, lanes, now)
+
   @drain_lanes(first, lanes, now, is_in_pause: true)
 }
 
-inline fn Buffer.drain_lanes(edit self, first: Size, lanes: u64, now: Int, is_in_pause: Bool) {
+spec fn is_among(target: Int, first: Int, lanes: u64) -> Bool {
+  0 <= target - first < block_size and has_bit(lanes, target - first)
+}
+
+spec fn Buffer.are_due(self, first: Int, lanes: u64, now: Int) -> Bool {
+  every lane in 0..block_size {
+    if has_bit(lanes, lane) {
+      0 <= first + lane < @queues.tails.size and @queues.due[first + lane] <= now
+    }
+  }
+}
+
+// These queues have no copy left that's due, and the others still begin as they did.
+spec fn Buffer.is_drained(self, before: Buffer, first: Int, lanes: u64, now: Int) -> Bool {
+  @queues.tails.size == before.queues.tails.size and every target in 0..@queues.tails.size {
+    if is_among(target, first, lanes) {
+      @queues.due[target] > now
+    } else {
+      @queues.due[target] == before.queues.due[target]
+    }
+  }
+}
+
+inline fn Buffer.drain_lanes(edit self, first: Size, lanes: u64, now: Time, is_in_pause: Bool) {
   require @is_even()
+  proved require @are_due(first, lanes, now)
+  claim @is_drained(old self, first, lanes, now)
 
   // Taking one copy from each queue in turn is easier to predict than emptying each.
   var round = lanes
   while masks.clear_first_set_bit(round) != 0 {
+    invariant @are_due(first, round, now) and @queues.tails.size == old @queues.tails.size
+    invariant every target in 0..@queues.tails.size {
+      if is_among(target, first, lanes) {
+        @queues.due[target] > now or is_among(target, first, round)
+      } else {
+        @queues.due[target] == (old @queues.due)[target] and not is_among(target, first, round)
+      }
+    }
+
     @copies_ended += round.count_ones()
     var left = replace(edit round, 0)
     while left != 0 {
+      invariant @are_due(first, round, now)
+        and @are_due(first, left, now)
+        and @queues.tails.size == old @queues.tails.size
+      invariant every bit in 0..block_size { not (has_bit(round, bit) and has_bit(left, bit)) }
+      invariant every other in 0..@queues.tails.size {
+        is_to_do = is_among(other, first, round) or is_among(other, first, left)
+        if is_among(other, first, lanes) {
+          @queues.due[other] > now or is_to_do
+        } else {
+          @queues.due[other] == (old @queues.due)[other] and not is_to_do
+        }
+      }
+
       lane = masks.first_set_bit(left)
       left = masks.clear_first_set_bit(left)
       target = first + lane
@@ -103,8 +193,14 @@ inline fn Buffer.drain_lanes(edit self, first: Size, lanes: u64, now: Int, is_in
 
   if round == 0 { return }
   target = u16(first + masks.first_set_bit(round))
+  spec due_before = @queues.due
   var count: u32 = 0
   while @queues.due[target] <= now {
+    invariant @queues.tails.size == old @queues.tails.size
+      and every other in 0..@queues.tails.size {
+        other == target or @queues.due[other] == due_before[other]
+      }
+
     @depart(target, is_in_pause)
     count += 1
   }
@@ -113,6 +209,11 @@ inline fn Buffer.drain_lanes(edit self, first: Size, lanes: u64, now: Int, is_in
 }
 
 inline fn Buffer.depart(edit self, target: u16, is_in_pause: Bool) {
+  proved require target < @queues.tails.size and @queues.due[target] != no_time
+  claim every other in 0..@queues.tails.size {
+    other == target or @queues.due[other] == (old @queues.due)[other]
+  }
+
   time = @queues.due[target]
   slot = @queues.pop(target)
   (source, cells) = (slot.label.source, slot.cells)

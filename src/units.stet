@@ -21,6 +21,7 @@ pub type CellBytes = Int where 32 <= it <= 1 << 16
 pub type PoolBytes = Int where 1 <= it <= 1 << 32
 pub type Megabits = Int where 1 <= it <= 10_000_000  // per second
 pub type Delay = Int where 0 <= it <= second
+pub type WireTime = Int where 0 <= it < second
 
 // As many as the largest pool or the largest frame has, with the smallest cells.
 pub type Cells = Int where 0 <= it <= 1 << 27
@@ -54,7 +55,7 @@ pub fn ByteTime.new(speed: Megabits) -> ByteTime {
   ByteTime { whole: 8 * microsecond / speed, fraction: Int(fraction) }
 }
 
-pub inline fn ByteTime.wire_time(self, bytes: FrameBytes) -> Int {
+pub inline fn ByteTime.wire_time(self, bytes: FrameBytes) -> WireTime {
   count = Int(bytes) + framing_bytes
   count * @whole + ((count * @fraction + one - 1) >> fraction_bits)
 }
