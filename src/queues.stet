@@ -148,16 +148,69 @@ pub fn Queues.forget_latencies(edit self) {
 pub fn Queues.store(edit self, packet: Arrival, targets: [u16], fit: Fit) {
   require not targets.is_empty()
   claim is_added(old @copies, @copies, packet.source, fit.size, targets, fit.size)
+  claim if are_distinct(targets) {
+    leaves_with_last_copy(old @copies, @copies, targets, fit.size)
+  }
 
   last = @last_to_leave(packet, targets)
   for at, target in targets {
     spec taken = if at > last { fit.size } else { 0 }
 
     invariant is_added(old @copies, @copies, packet.source, taken, targets[..at], fit.size)
+    invariant @links == old @links
+      and if are_distinct(targets) {
+        every position, each in targets {
+          if position < at {
+            has_grown(old @copies, @copies, each)
+              and newest(@copies[each]).leaves == (old self).leaving_time(packet, each)
+              and newest(@copies[each]).cells == if position == last { fit.size } else { 0 }
+          } else {
+            @copies.get(each) == (old @copies).get(each)
+              and @tails.get(each) == (old @tails).get(each)
+          }
+        }
+      }
 
     @stock(u16(at == last) * fit.size)
     @push(packet, target, @links[target].wire_time(packet.bytes), fit, has_cells: at == last)
   }
+}
+
+spec fn are_distinct(targets: [u16]) -> Bool {
+  every later in 0..targets.size {
+    every at in 0..later { targets[at] != targets[later] }
+  }
+}
+
+// Each target has one more copy. One that has any cells has them all, and no other leaves after it.
+spec fn leaves_with_last_copy(
+  before: [List<Queued>],
+  after: [List<Queued>],
+  targets: [u16],
+  size: Int,
+) -> Bool {
+  (every target in targets { has_grown(before, after, target) }) and every target in targets {
+    added = newest(after[target])
+    added.cells == 0
+      or (added.cells == size
+        and every other in targets { newest(after[other]).leaves <= added.leaves })
+  }
+}
+
+spec fn has_grown(before: [List<Queued>], after: [List<Queued>], target: u16) -> Bool {
+  target < before.size and target < after.size and after[target].size == before[target].size + 1
+}
+
+spec fn newest(queue: [Queued]) -> Queued {
+  require not queue.is_empty()
+
+  queue[queue.size - 1]
+}
+
+spec fn Queues.leaving_time(self, packet: Arrival, target: u16) -> Int {
+  tail = @tails.get(target) else return no_time
+  link = @links.get(target) else return no_time
+  max(packet.time, tail.idle_at) + link.wire_time(packet.bytes)
 }
 
 // A packet has taken its cells once, and has lengthened the queue of each copy.
@@ -184,10 +237,21 @@ pub spec fn is_added(
 // Returns a position among the targets.
 inline fn Queues.last_to_leave(self, packet: Arrival, targets: [u16]) -> Size {
   claim targets.is_empty() or result < targets.size
+  claim every target in targets {
+    @leaving_time(packet, target) <= @leaving_time(packet, targets[result])
+  }
 
   var last: Size = 0, latest = Int.min_value()
   if targets.size == 1 { return last }
   for at, target in targets {
+    invariant if at == 0 {
+      last == 0 and latest == Int.min_value()
+    } else {
+      last < at and latest == @leaving_time(packet, targets[last])
+    }
+
+    invariant every earlier in targets[..at] { @leaving_time(packet, earlier) <= latest }
+
     leaves = max(packet.time, @tails[target].idle_at) + @links[target].wire_time(packet.bytes)
     if leaves >= latest { (last, latest) = (at, leaves) }
   }
@@ -252,7 +316,8 @@ pub inline fn Queues.push(
 ) {
   spec cells = if has_cells { fit.size } else { 0 }
   proved require @pool.has_spare(cells)
-  claim @copies[target].last() is some(added)
+  claim target < @copies.size
+    and @copies[target].last() is some(added)
     and @copies == (old @copies).with_item_at(target, (old @copies)[target] + [added])
     and added.leaves == max(packet.time, old @tails[target].idle_at) + duration
     and added.cells == cells
