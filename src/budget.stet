@@ -47,10 +47,12 @@ pub type Budget {
   }
 
 spec fn has_same_ports(before: Budget, after: Budget) -> Bool {
-  after.accounts.size == before.accounts.size and every source, was in before.accounts {
-    now = after.accounts[source]
-    now.reserve == was.reserve and now.is_lossless == was.is_lossless
-  }
+  after.size() - after.shared_size == before.size() - before.shared_size
+    and after.accounts.size == before.accounts.size
+    and every source, was in before.accounts {
+      now = after.accounts[source]
+      now.reserve == was.reserve and now.is_lossless == was.is_lossless
+    }
 }
 
 // A sender that's running has its whole reserve ahead of it. One that's paused has a packet in the
@@ -60,12 +62,21 @@ spec fn is_sound(account: Account) -> Bool {
     and if account.is_paused { held(account) > 0 } else { account.reserve_used == 0 }
 }
 
-spec fn held(account: Account) -> Int { account.shared_used + account.reserve_used }
+pub spec fn held(account: Account) -> Int { account.shared_used + account.reserve_used }
 
 pub type Verdict = admitted | admitted_with_pause | dropped
 
 // `reserves` has a number for each port, which is 0 for a lossy one.
 pub fn Budget.new(shared_size: Cells, reserves: [Cells], limits: Limits) -> Budget {
+  claim result.size() == shared_size + reserves.sum() and result.occupied() == 0
+  claim result.limits == limits and result.accounts.size == reserves.size
+  claim every source, account in result.accounts {
+    account.reserve == reserves[source]
+      and account.is_lossless == (reserves[source] > 0)
+      and held(account) == 0
+      and result.queued[source] == 0
+  }
+
   Budget {
     limits,
     shared_size,
@@ -80,7 +91,17 @@ pub fn Budget.new(shared_size: Cells, reserves: [Cells], limits: Limits) -> Budg
 
 pub inline fn Budget.occupied(self) -> Int { @shared_size - @shared_free + @reserves_used }
 
+// The whole pool's cells.
+pub spec fn Budget.size(self) -> Int { @shared_size + @accounts.sum(account => account.reserve) }
+
 pub fn Budget.set_limits(edit self, shared_size: Cells, queue_alpha: Alpha, pause_alpha: Alpha) {
+  claim @shared_size == shared_size
+    and @limits == Limits { ..old @limits, queue_alpha, pause_alpha }
+  claim @occupied() == (old self).occupied() and @queued == old @queued
+  claim every source, was in old @accounts {
+    was == Account { ..@accounts[source], alpha: was.alpha }
+  }
+
   @shared_free += shared_size - @shared_size
   @shared_size = shared_size
   @limits = Limits { ..@limits, queue_alpha, pause_alpha }

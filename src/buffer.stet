@@ -8,9 +8,9 @@ part quick, rush, settling, measuring
 import masks
 import cpu/simd512
 import ./alpha { Alpha }
-import ./budget { Budget, Verdict }
+import ./budget { Budget, Limits, Verdict, held }
 import ./outcome { Outcome, PortTotals, Usage }
-import ./queues { Fit, Queues, Time, block_size, no_time, row_size }
+import ./queues { Fit, Queues, Time, block_size, cells_from, length_of, no_time, row_size }
 import ./schedule { Arrival, fetch_ahead }
 import ./senders { Standing }
 import ./timers { Timer }
@@ -27,7 +27,7 @@ pub type Buffer {
   doubts: Doubts = Doubts {},
   cell: CellBytes,
   fits: List<Fit>,  // by the size of a frame
-  budget: Budget,
+  pub readonly budget: Budget,
   pub readonly queues: Queues,
   outputs: List<Output>,
   totals: List<PortTotals>,  // what `outputs` doesn't count
@@ -45,6 +45,17 @@ pub type Buffer {
   changes: List<Change> = [],
   pub resumes: List<Resume> = [],  // The caller passes these on to the senders.
 }
+  // The budget counts just the cells that the pool has handed out. Only in the middle of a settling
+  // are there leavers, whose cells are free and have yet to be refunded.
+  claim @budget.size() == @queues.pool.size
+  claim @budget.occupied() == @queues.pool.occupied() + @leavers.sum(leaver => Int(leaver.cells))
+
+  // Each port is charged for its own packets, and each queue's length is that of its copies.
+  claim @budget.accounts.size == @queues.copies.size and @queues.copies.size <= 1 << 16
+  claim every source, account in @budget.accounts {
+    held(account) == cells_from(@queues.copies, source) + owed_to(@leavers, source)
+  }
+  claim every target, queue in @queues.copies { @budget.queued[target] == length_of(queue) }
   claim every method { @queues.tails.size == old @queues.tails.size }
 
 pub fn Buffer.new(
@@ -52,8 +63,12 @@ pub fn Buffer.new(
   max_frame: FrameBytes,
   cell: CellBytes,
   size: Cells,
-  take budget: Budget,
+  reserves: [Cells],
+  limits: Limits,
 ) -> Buffer {
+  require reserves.size == links.size, links.size <= 1 << 16
+
+  budget = Budget(size - reserves.sum(), reserves, limits)
   Buffer {
     cell,
     fits: List.filled_by(Int(max_frame) + 1, bytes => Fit(bytes, cell)),
@@ -112,11 +127,12 @@ pub fn Buffer.arrive(edit self, packet: Arrival, targets: [u16]) -> Verdict? {
     return verdict
   }
 
+  @queues.store(packet, targets, fit)
+  @waste += fit.waste
+
   // A packet that goes in a reserve comes straight after a settling, so no leaver is before it.
   if @paused > 0 and packet.time >= @queues.next_due { @log_arrival(packet.time, size) }
 
-  @queues.store(packet, targets, fit)
-  @waste += fit.waste
   if @budget.accounts[source].is_paused {
     edit totals = @totals[source]
     totals.peak_reserve = max(totals.peak_reserve, @budget.accounts[source].reserve_used)

@@ -130,13 +130,8 @@ inline fn Buffer.admit_quickly(edit self, packet: Arrival, target: u16, fit: Fit
 
   @budget.charge_shared(packet.source, target, fit.size)
   @waste += fit.waste
-  if @may_be_record(target) {
-    @queues.push(packet, target, packet.duration, fit, has_cells: true)
-    return false
-  }
-
   @queues.push(packet, target, packet.duration, fit, has_cells: true)
-  true
+  not @may_be_record(target)
 }
 
 // The first packet is over its limit. Until something leaves or is admitted, so is each lossy one

@@ -6,6 +6,10 @@ part of buffer
 data Leaver { time: Int, target: u16, source: u16, cells: u16 }
 data Change { time: Int, rank: i32, freed: i32 }
 
+spec fn owed_to(leavers: [Leaver], source: Int) -> Int {
+  leavers.sum(leaver => if leaver.source == source { Int(leaver.cells) } else { 0 })
+}
+
 // At one instant, departures rank by their ports, and arrivals come after them all.
 const arrival_rank: i32 = 1 << 16
 
@@ -242,6 +246,13 @@ fn Buffer.refund_leavers(edit self) {
   }
 
   for position in 0..@leavers.size {
+    invariant @budget.size() == @queues.pool.size and @budget.queued == old @budget.queued
+    invariant @budget.occupied()
+      == @queues.pool.occupied() + @leavers[position..].sum(each => Int(each.cells))
+    invariant every source, account in @budget.accounts {
+      held(account) == cells_from(@queues.copies, source) + owed_to(@leavers[position..], source)
+    }
+
     leaver = @leavers[position]
     if is_sorted {
       while @changes.get(passed) is some(change) and not change.is_after(leaver) {

@@ -1,7 +1,7 @@
 // Replays a trace through a store-and-forward switch, a batch of arrivals at a time.
 import ./alpha { Alpha }
 import ./arrivals { Batch }
-import ./budget { Budget, Limits, Verdict }
+import ./budget { Limits, Verdict }
 import ./buffer { Buffer, Doubts }
 import ./headroom { Link }
 import ./outcome { Outcome }
@@ -66,11 +66,16 @@ pub fn Switch.new(layout: Topology, settings: Settings, reserves: [Int]) -> Swit
     max_frame: cells_for(layout.max_frame, settings.cell),
   }
 
-  pool_cells = settings.pool_cells()
-  budget = Budget(pool_cells - reserves.sum(), reserves.map(cells => Cells(cells)), limits)
   links = layout.ports.map(config => ByteTime(config.speed))
   Switch {
-    buffer: Buffer(links, layout.max_frame, settings.cell, pool_cells, budget),
+    buffer: Buffer(
+      links,
+      layout.max_frame,
+      settings.cell,
+      settings.pool_cells(),
+      reserves.map(cells => Cells(cells)),
+      limits,
+    ),
     senders: Senders(layout),
     must_not_drop: layout.ports.map(
       config => config.lossless is some(link) and link.reaction <= link.delay
