@@ -14,6 +14,10 @@ pub inline fn Alpha.allows(self, held: u32, more: FrameCells, free: Cells) -> Bo
   more <= free and (held + more) * @denominator <= @numerator * free
 }
 
+pub spec fn Alpha.is_at_most(self, other: Alpha) -> Bool {
+  @numerator * other.denominator <= other.numerator * @denominator
+}
+
 pub Alpha is Shown {
   fn text(self) -> Text {
     if @denominator == 1 { "{@numerator}" } else { "{@numerator}/{@denominator}" }

@@ -111,6 +111,7 @@ pub fn Budget.set_limits(edit self, shared_size: Cells, queue_alpha: Alpha, paus
 // Admits a packet from a lossy port if every one of its queues has room under the limit.
 pub fn Budget.admit_lossy(edit self, source: u16, targets: [u16], size: FrameCells) -> Verdict {
   require targets.size > 0
+  proved require source < @accounts.size and not @accounts[source].is_lossless
   claim result is not :admitted_with_pause
   claim (result is :admitted) == every target in targets {
     (old @queued).get(target) is some(length)
@@ -138,6 +139,7 @@ pub fn Budget.admit_lossy(edit self, source: u16, targets: [u16], size: FrameCel
 pub fn Budget.admit_lossless(edit self, source: u16, targets: [u16], size: FrameCells) -> Verdict {
   spec before = (old @accounts)[source]
   spec has_room = fits((old @limits).pause_alpha, before.shared_used, size, old @shared_free)
+  proved require source < @accounts.size and @accounts[source].is_lossless
   claim @shared_free == old @shared_free - if has_room { size } else { 0 }
   claim (result is :dropped) == (not has_room and before.reserve_used + size > before.reserve)
   claim @accounts[source].is_paused
@@ -300,6 +302,51 @@ pub spec fn Budget.is_under_limit(self, source: Int, target: Int, size: Int) -> 
     }
 }
 
+// Whether no count is higher here than in the other budget, and no limit is tighter.
+pub spec fn Budget.is_as_roomy_as(self, other: Budget) -> Bool {
+  @shared_free >= other.shared_free
+    and other.limits.queue_alpha.is_at_most(@limits.queue_alpha)
+    and other.limits.pause_alpha.is_at_most(@limits.pause_alpha)
+    and @accounts.size == other.accounts.size
+    and every at, account in @accounts {
+      account.is_lossless == other.accounts[at].is_lossless
+        and account.shared_used <= other.accounts[at].shared_used
+        and @queued[at] <= other.queued[at]
+    }
+}
+
+// What fits under counts that are too high, or under tighter settings, fits under the true ones.
+pub proof fn room_carries_over(
+  tight: Budget,
+  real: Budget,
+  source: u16,
+  target: u16,
+  size: FrameCells,
+) {
+  require real.is_as_roomy_as(tight), tight.is_under_limit(source, target, size)
+  claim real.is_under_limit(source, target, size)
+
+  fits_higher_alpha(
+    tight.limits.queue_alpha,
+    real.limits.queue_alpha,
+    real.queued[target],
+    size,
+    real.shared_free,
+  )
+  fits_higher_alpha(
+    tight.limits.pause_alpha,
+    real.limits.pause_alpha,
+    real.accounts[source].shared_used,
+    size,
+    real.shared_free,
+  )
+}
+
+proof fn fits_higher_alpha(low: Alpha, high: Alpha, cells: u32, size: FrameCells, free: Cells) {
+  require low.is_at_most(high)
+  claim if fits(low, cells, size, free) { fits(high, cells, size, free) }
+}
+
 // Whether there's a packet at this position that's like the first, and that's under its limit once
 // all those before it have been charged.
 spec fn joins_run(budget: Budget, run: [Arrival], at: Int, target: u16, size: Int) -> Bool {
@@ -340,6 +387,7 @@ spec fn is_refunded(before: Budget, after: Budget, source: u16, size: Int) -> Bo
 spec fn is_charged(before: Budget, after: Budget, source: u16, targets: [u16], size: Int) -> Bool {
   source < before.accounts.size
     and after.accounts.size == before.accounts.size
+    and after.occupied() == before.occupied() + size
     and held(after.accounts[source]) == held(before.accounts[source]) + size
     and (every other in 0..before.accounts.size {
       other == source or after.accounts[other] == before.accounts[other]

@@ -8,13 +8,13 @@ part quick, rush, settling, measuring
 import masks
 import cpu/simd512
 import ./alpha { Alpha }
-import ./budget { Budget, Limits, Verdict, held }
+import ./budget { Budget, Limits, Verdict, held, room_carries_over }
 import ./outcome { Outcome, PortTotals, Usage }
-import ./queues { Fit, Queues, Time, block_size, cells_from, length_of, no_time, row_size }
+import ./queues { Fit, Queued, Queues, Time, block_size, cells_from, length_of, no_time, row_size }
 import ./schedule { Arrival, fetch_ahead }
 import ./senders { Standing }
 import ./timers { Timer }
-import ./units { ByteTime, CellBytes, Cells, FrameBytes, FrameCells }
+import ./units { ByteTime, CellBytes, Cells, FrameBytes, FrameCells, cells_for }
 
 type Output { peak_queue: u32 = 0, lost: u64 = 0 }
 
@@ -56,6 +56,9 @@ pub type Buffer {
     held(account) == cells_from(@queues.copies, source) + owed_to(@leavers, source)
   }
   claim every target, queue in @queues.copies { @budget.queued[target] == length_of(queue) }
+  claim every bytes: FrameBytes {
+    bytes >= @fits.size or @fits[bytes].size == cells_for(bytes, @cell)
+  }
   claim every method { @queues.tails.size == old @queues.tails.size }
 
 pub fn Buffer.new(
@@ -105,33 +108,75 @@ inline fn Buffer.log_arrival(edit self, time: Int, size: FrameCells) {
 // The last bit of any kind of packet has arrived. Returns none, and leaves the packet, if it's over
 // a limit that's in doubt.
 pub fn Buffer.arrive(edit self, packet: Arrival, targets: [u16]) -> Verdict? {
-  source = packet.source
-  is_lossless = @budget.accounts[source].is_lossless
-  fit = @fits[packet.bytes]
-  size = fit.size
+  require not targets.is_empty()
+  claim if (old self).is_under_limits(packet, targets) { result is some(:admitted) }
+
+  // It's only refused once all that has left is out of the counts, and it's still over a limit.
+  claim if result is none | some(:dropped) {
+    @is_settled(packet.time) and not @is_under_limits(packet, targets)
+  }
+
+  (source, size) = (packet.source, @fits[packet.bytes].size)
   if @budget.accounts[source].is_paused or not @has_room(source, targets, size) {
     @settle(packet.time)
-    is_in_doubt = if is_lossless { @doubts.lossless } else { @doubts.lossy }
+    prove every target in targets {
+      if (old @budget).is_under_limit(source, target, size) {
+        @budget.is_under_limit(source, target, size)
+      }
+    } by {
+      room_carries_over(old @budget, @budget, source, target, size)
+    }
+
+    is_in_doubt = if @budget.accounts[source].is_lossless {
+      @doubts.lossless
+    } else {
+      @doubts.lossy
+    }
+
     if is_in_doubt and not @has_room(source, targets, size) { return none }
   }
 
-  verdict = if is_lossless {
-    @budget.admit_lossless(source, targets, size)
+  verdict = @admit(packet, targets)
+  @measure(packet, targets, verdict)
+  verdict
+}
+
+// Counts that are too high will only do for a packet that fits under them.
+inline fn Buffer.admit(edit self, packet: Arrival, targets: [u16]) -> Verdict {
+  require not targets.is_empty()
+  proved require @is_under_limits(packet, targets) or @is_settled(packet.time)
+  claim if (old self).is_under_limits(packet, targets) { result is :admitted }
+  claim if result is :dropped { identical(self, old self) }
+
+  fit = @fits[packet.bytes]
+  verdict = if @budget.accounts[packet.source].is_lossless {
+    @budget.admit_lossless(packet.source, targets, fit.size)
   } else {
-    @budget.admit_lossy(source, targets, size)
+    @budget.admit_lossy(packet.source, targets, fit.size)
   }
 
+  if verdict is :dropped { return verdict }
+  @queues.store(packet, targets, fit)
+  @waste += fit.waste
+  verdict
+}
+
+inline fn Buffer.measure(edit self, packet: Arrival, targets: [u16], verdict: Verdict) {
+  claim if verdict is :dropped {
+    identical(self, Buffer { ..old self, totals: @totals, outputs: @outputs })
+  }
+
+  source = packet.source
   if verdict is :dropped {
     @totals[source].dropped += 1
     for target in targets { @outputs[target].lost += 1 }
-    return verdict
+    return
   }
 
-  @queues.store(packet, targets, fit)
-  @waste += fit.waste
-
   // A packet that goes in a reserve comes straight after a settling, so no leaver is before it.
-  if @paused > 0 and packet.time >= @queues.next_due { @log_arrival(packet.time, size) }
+  if @paused > 0 and packet.time >= @queues.next_due {
+    @log_arrival(packet.time, @fits[packet.bytes].size)
+  }
 
   if @budget.accounts[source].is_paused {
     edit totals = @totals[source]
@@ -145,11 +190,17 @@ pub fn Buffer.arrive(edit self, packet: Arrival, targets: [u16]) -> Verdict? {
     @paused_at[source] = packet.time
     @totals[source].pauses += 1
   }
+}
 
-  verdict
+pub spec fn Buffer.is_under_limits(self, packet: Arrival, targets: [u16]) -> Bool {
+  every target in targets {
+    @budget.is_under_limit(packet.source, target, cells_for(packet.bytes, @cell))
+  }
 }
 
 inline fn Buffer.has_room(self, source: u16, targets: [u16], size: FrameCells) -> Bool {
+  claim result == every target in targets { @budget.is_under_limit(source, target, size) }
+
   targets.all(target => @budget.has_room(source, target, size))
 }
 

@@ -20,11 +20,33 @@ inline fn Change.is_after(self, leaver: Leaver) -> Bool {
 // Takes out every copy that has left by `time`, or by the last logged arrival if that's later. A
 // copy that left before that arrival would need the log, which is cleared here.
 pub inline fn Buffer.settle(edit self, time: Int) {
-  claim @has_none_due(0, @queues.tails.size, time)
+  claim @is_settled(time)
+  claim @has_only_let_go(old self, max(time, (old @changes).last()?.time else time))
+  claim if (old @leavers).is_empty() { @leavers.is_empty() }
 
   now: Time = max(time, @changes.last()?.time else time)
   if now >= @queues.next_due { @take_out_due(now) }
   @changes.clear()
+}
+
+// Whether every copy that has left by this time has been taken out.
+spec fn Buffer.is_settled(self, time: Int) -> Bool {
+  every queue in @queues.copies {
+    every each in queue { each.leaves > time }
+  }
+}
+
+// No copy has been taken out that leaves after `now`, and no count has grown.
+spec fn Buffer.has_only_let_go(self, before: Buffer, now: Int) -> Bool {
+  @budget.is_as_roomy_as(before.budget)
+    and @budget.limits == before.budget.limits
+    and every target, queue in before.queues.copies {
+      yet_to_leave(@queues.copies[target], now) == yet_to_leave(queue, now)
+    }
+}
+
+spec fn yet_to_leave(queue: [Queued], now: Int) -> [Queued] {
+  queue.filter(each => each.leaves > now)
 }
 
 // Whether the ports from `first` until `end` have no copy that has left by this time.
@@ -35,13 +57,13 @@ spec fn Buffer.has_none_due(self, first: Int, end: Int, time: Int) -> Bool {
 }
 
 simd fn Buffer.take_out_due(edit self, now: Time) {
-  claim @has_none_due(0, @queues.tails.size, now)
+  claim @has_none_due(0, @queues.tails.size, now) and @leavers.is_empty()
+  claim @has_only_let_go(old self, now)
 
   simd512.enable()
   (occupied, waste) = (@budget.occupied(), @waste)
   for block in 0..@queues.block_due.size {
-    invariant @has_none_due(0, block * block_size, now)
-      and @queues.tails.size == old @queues.tails.size
+    invariant @has_none_due(0, block * block_size, now) and @has_only_let_go(old self, now)
 
     if @queues.block_due[block] <= now { @take_out_block(block, now) }
   }
@@ -53,6 +75,7 @@ simd fn Buffer.take_out_due(edit self, now: Time) {
 }
 
 inline fn Buffer.take_out_block(edit self, block: Size, now: Time) {
+  claim @has_only_let_go(old self, now)
   claim @has_none_due(block * block_size, (block + 1) * block_size, now)
   claim every target in 0..@queues.tails.size {
     target / block_size == block or @queues.due[target] == (old @queues.due)[target]
@@ -144,7 +167,7 @@ spec fn Buffer.are_due(self, first: Int, lanes: u64, now: Int) -> Bool {
 
 // These queues have no copy left that's due, and the others still begin as they did.
 spec fn Buffer.is_drained(self, before: Buffer, first: Int, lanes: u64, now: Int) -> Bool {
-  @queues.tails.size == before.queues.tails.size and every target in 0..@queues.tails.size {
+  @has_only_let_go(before, now) and every target in 0..@queues.tails.size {
     if is_among(target, first, lanes) {
       @queues.due[target] > now
     } else {
@@ -161,7 +184,7 @@ inline fn Buffer.drain_lanes(edit self, first: Size, lanes: u64, now: Time, is_i
   // Taking one copy from each queue in turn is easier to predict than emptying each.
   var round = lanes
   while masks.clear_first_set_bit(round) != 0 {
-    invariant @are_due(first, round, now) and @queues.tails.size == old @queues.tails.size
+    invariant @are_due(first, round, now) and @has_only_let_go(old self, now)
     invariant every target in 0..@queues.tails.size {
       if is_among(target, first, lanes) {
         @queues.due[target] > now or is_among(target, first, round)
@@ -175,7 +198,7 @@ inline fn Buffer.drain_lanes(edit self, first: Size, lanes: u64, now: Time, is_i
     while left != 0 {
       invariant @are_due(first, round, now)
         and @are_due(first, left, now)
-        and @queues.tails.size == old @queues.tails.size
+        and @has_only_let_go(old self, now)
       invariant every bit in 0..block_size { not (has_bit(round, bit) and has_bit(left, bit)) }
       invariant every other in 0..@queues.tails.size {
         is_to_do = is_among(other, first, round) or is_among(other, first, left)
@@ -200,10 +223,9 @@ inline fn Buffer.drain_lanes(edit self, first: Size, lanes: u64, now: Time, is_i
   spec due_before = @queues.due
   var count: u32 = 0
   while @queues.due[target] <= now {
-    invariant @queues.tails.size == old @queues.tails.size
-      and every other in 0..@queues.tails.size {
-        other == target or @queues.due[other] == due_before[other]
-      }
+    invariant @has_only_let_go(old self, now) and every other in 0..@queues.tails.size {
+      other == target or @queues.due[other] == due_before[other]
+    }
 
     @depart(target, is_in_pause)
     count += 1
@@ -214,6 +236,10 @@ inline fn Buffer.drain_lanes(edit self, first: Size, lanes: u64, now: Time, is_i
 
 inline fn Buffer.depart(edit self, target: u16, is_in_pause: Bool) {
   proved require target < @queues.tails.size and @queues.due[target] != no_time
+  claim every now: Int {
+    if now >= (old @queues.due)[target] { @has_only_let_go(old self, now) }
+  }
+
   claim every other in 0..@queues.tails.size {
     other == target or @queues.due[other] == (old @queues.due)[other]
   }
@@ -237,6 +263,10 @@ inline fn Buffer.depart(edit self, target: u16, is_in_pause: Bool) {
 const few_leavers = 12
 
 fn Buffer.refund_leavers(edit self) {
+  claim @leavers.is_empty()
+    and @budget.is_as_roomy_as(old @budget)
+    and @budget.limits == old @budget.limits
+
   @leavers.sort_with((a, b) => (a.time, a.target) < (b.time, b.target))
   is_sorted = @leavers.size > few_leavers
   var later = 0, passed = 0
@@ -246,6 +276,7 @@ fn Buffer.refund_leavers(edit self) {
   }
 
   for position in 0..@leavers.size {
+    invariant @budget.is_as_roomy_as(old @budget) and @budget.limits == old @budget.limits
     invariant @budget.size() == @queues.pool.size and @budget.queued == old @budget.queued
     invariant @budget.occupied()
       == @queues.pool.occupied() + @leavers[position..].sum(each => Int(each.cells))
