@@ -127,13 +127,7 @@ pub fn Buffer.arrive(edit self, packet: Arrival, targets: [u16]) -> Verdict? {
       room_carries_over(old @budget, @budget, source, target, size)
     }
 
-    is_in_doubt = if @budget.accounts[source].is_lossless {
-      @doubts.lossless
-    } else {
-      @doubts.lossy
-    }
-
-    if is_in_doubt and not @has_room(source, targets, size) { return none }
+    if @is_in_doubt(source) and not @has_room(source, targets, size) { return none }
   }
 
   verdict = @admit(packet, targets)
@@ -141,10 +135,16 @@ pub fn Buffer.arrive(edit self, packet: Arrival, targets: [u16]) -> Verdict? {
   verdict
 }
 
-// Counts that are too high will only do for a packet that fits under them.
+inline fn Buffer.is_in_doubt(self, source: u16) -> Bool {
+  if @budget.accounts[source].is_lossless { @doubts.lossless } else { @doubts.lossy }
+}
+
+// Counts that are too high, or limits that are too tight, will only do for a packet that fits.
 inline fn Buffer.admit(edit self, packet: Arrival, targets: [u16]) -> Verdict {
   require not targets.is_empty()
-  proved require @is_under_limits(packet, targets) or @is_settled(packet.time)
+  proved require packet.source < @budget.accounts.size
+  proved require @is_under_limits(packet, targets)
+    or (@is_settled(packet.time) and not @is_in_doubt(packet.source))
   claim if (old self).is_under_limits(packet, targets) { result is :admitted }
   claim if result is :dropped { identical(self, old self) }
 

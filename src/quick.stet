@@ -138,6 +138,18 @@ inline fn Buffer.admit_quickly(edit self, packet: Arrival, target: u16, fit: Fit
 // that's bound for the same port and is no smaller. Drops those, and returns how many there were.
 inline fn Buffer.drop_alike(edit self, arrivals: [Arrival], until: Int) -> Size {
   require not arrivals.is_empty()
+  proved require until <= @queues.next_due and not @fits_its_queue(arrivals[0])
+  claim result <= arrivals.size and every packet in arrivals[..result] {
+    @must_drop(packet) and packet.group == arrivals[0].group and packet.time < until
+  }
+
+  // Each is counted against its source and its target, and nothing else changes.
+  claim are_counted(old @totals, @totals, arrivals[..result])
+  claim every target, was in old @outputs {
+    @outputs[target].lost == was.lost + if target == arrivals[0].group { result } else { 0 }
+  }
+
+  claim identical(self, Buffer { ..old self, totals: @totals, outputs: @outputs })
 
   if @doubts.lossy { return 0 }
   (target, bytes) = (arrivals[0].group, arrivals[0].bytes)
@@ -147,6 +159,12 @@ inline fn Buffer.drop_alike(edit self, arrivals: [Arrival], until: Int) -> Size 
       and packet.group == target
       and packet.bytes >= bytes
       and not @budget.accounts[packet.source].is_lossless {
+    invariant count <= arrivals.size and are_counted(old @totals, @totals, arrivals[..count])
+    invariant every earlier in arrivals[..count] {
+      (old self).must_drop(earlier) and earlier.group == target and earlier.time < until
+    }
+
+    prove cells_for(packet.bytes, @cell) >= cells_for(bytes, @cell)
     arrivals.prefetch(count + fetch_ahead)
     @totals[packet.source].dropped += 1
     count += 1
@@ -154,4 +172,23 @@ inline fn Buffer.drop_alike(edit self, arrivals: [Arrival], until: Int) -> Size 
 
   @outputs[target].lost += u64(count)
   count
+}
+
+spec fn Buffer.fits_its_queue(self, packet: Arrival) -> Bool {
+  @budget.is_under_limit(packet.source, packet.group, cells_for(packet.bytes, @cell))
+}
+
+// The packet is lossy, and is over a limit that isn't in doubt, by counts that are up to date.
+spec fn Buffer.must_drop(self, packet: Arrival) -> Bool {
+  @budget.accounts.get(packet.source) is some(account)
+    and not account.is_lossless
+    and not @fits_its_queue(packet)
+    and not @doubts.lossy
+    and @is_settled(packet.time)
+}
+
+spec fn are_counted(before: [PortTotals], after: [PortTotals], dropped: [Arrival]) -> Bool {
+  after.size == before.size and every source, was in before {
+    after[source].dropped == was.dropped + dropped.count(packet => packet.source == source)
+  }
 }
