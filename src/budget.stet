@@ -97,10 +97,7 @@ pub spec fn Budget.size(self) -> Int { @shared_size + @accounts.sum(account => a
 pub fn Budget.set_limits(edit self, shared_size: Cells, queue_alpha: Alpha, pause_alpha: Alpha) {
   claim @shared_size == shared_size
     and @limits == Limits { ..old @limits, queue_alpha, pause_alpha }
-  claim @occupied() == (old self).occupied() and @queued == old @queued
-  claim every source, was in old @accounts {
-    was == Account { ..@accounts[source], alpha: was.alpha }
-  }
+  claim @holds_same_as(old self) and @occupied() == (old self).occupied()
 
   @shared_free += shared_size - @shared_size
   @shared_size = shared_size
@@ -300,6 +297,13 @@ pub spec fn Budget.is_under_limit(self, source: Int, target: Int, size: Int) -> 
     } else {
       fits(@limits.queue_alpha, length, size, @shared_free)
     }
+}
+
+// Whether the two differ only in their settings.
+pub spec fn Budget.holds_same_as(self, other: Budget) -> Bool {
+  @queued == other.queued and every source, theirs in other.accounts {
+    theirs == Account { ..@accounts[source], alpha: theirs.alpha }
+  }
 }
 
 // Whether no count is higher here than in the other budget, and no limit is tighter.

@@ -24,8 +24,8 @@ pub data Resume { source: u16, time: Int }
 pub data Doubts { lossy: Bool = false, lossless: Bool = false }
 
 pub type Buffer {
-  doubts: Doubts = Doubts {},
-  cell: CellBytes,
+  pub readonly doubts: Doubts = Doubts {},
+  pub readonly cell: CellBytes,
   fits: List<Fit>,  // by the size of a frame
   pub readonly budget: Budget,
   pub readonly queues: Queues,
@@ -43,7 +43,7 @@ pub type Buffer {
   paused_at: List<Int>,
   leavers: List<Leaver> = [],
   changes: List<Change> = [],
-  pub resumes: List<Resume> = [],  // The caller passes these on to the senders.
+  pub readonly resumes: List<Resume> = [],  // The caller passes these on to the senders.
 }
   // The budget counts just the cells that the pool has handed out. Only in the middle of a settling
   // are there leavers, whose cells are free and have yet to be refunded.
@@ -59,7 +59,17 @@ pub type Buffer {
   claim every bytes: FrameBytes {
     bytes >= @fits.size or @fits[bytes].size == cells_for(bytes, @cell)
   }
-  claim every method { @queues.tails.size == old @queues.tails.size }
+  claim every method {
+    @queues.tails.size == old @queues.tails.size and @cell == old @cell
+  }
+  claim every method except [set_limits] { @has_limits_of(old self) }
+
+pub spec fn Buffer.has_limits_of(self, other: Buffer) -> Bool {
+  @cell == other.cell
+    and @queues.pool.size == other.queues.pool.size
+    and @budget.limits == other.budget.limits
+    and @doubts == other.doubts
+}
 
 pub fn Buffer.new(
   links: [ByteTime],
@@ -91,11 +101,16 @@ pub fn Buffer.set_limits(
   pause_alpha: Alpha,
   doubts: Doubts,
 ) {
+  claim @queues.pool.size == size and @doubts == doubts
+  claim @budget.limits == Limits { ..old @budget.limits, queue_alpha, pause_alpha }
+
   @budget.set_limits(@budget.shared_size + size - @queues.pool.size, queue_alpha, pause_alpha)
   @queues.resize(size)
   @doubts = doubts
   @reckon_least_free()
 }
+
+pub fn Buffer.clear_resumes(edit self) { @resumes.clear() }
 
 inline fn Buffer.reckon_least_free(edit self) {
   @least_free = @budget.shared_size + @budget.reserves_used - @peak_cells
@@ -135,7 +150,7 @@ pub fn Buffer.arrive(edit self, packet: Arrival, targets: [u16]) -> Verdict? {
   verdict
 }
 
-inline fn Buffer.is_in_doubt(self, source: u16) -> Bool {
+pub inline fn Buffer.is_in_doubt(self, source: u16) -> Bool {
   if @budget.accounts[source].is_lossless { @doubts.lossless } else { @doubts.lossy }
 }
 

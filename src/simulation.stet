@@ -33,7 +33,7 @@ pub Refusal is Shown {
 }
 
 pub type Switch {
-  pub buffer: Buffer,
+  pub readonly buffer: Buffer,
   senders: Senders,
   must_not_drop: List<Bool>,
   stopped_at: Size? = none,  // in a batch that was begun
@@ -41,6 +41,7 @@ pub type Switch {
   // How far past a departure the switch may go before it looks for a resume that it caused.
   lookahead: Int,
 }
+  claim every method except [set_limits] { @buffer.has_limits_of(old @buffer) }
 
 // Returns each port's reserve, in cells.
 pub fn reserves_for(layout: Topology, cell: CellBytes) -> List<Int> {
@@ -96,6 +97,10 @@ fn lookahead(layout: Topology) -> Int {
 pub fn Switch.set_limits(edit self, settings: Settings, doubts: Doubts) {
   @buffer.set_limits(settings.pool_cells(), settings.queue_alpha, settings.pause_alpha, doubts)
 }
+
+pub fn Switch.take_outcome(edit self) -> Outcome { @buffer.take_outcome() }
+
+pub fn Switch.lower_peaks_to(edit self, other: Switch) { @buffer.lower_peaks_to(other.buffer) }
 
 pub data Doubtful { is_lossless: Bool }
 
@@ -178,7 +183,7 @@ inline fn Switch.obey(edit self, packet: Arrival, verdict: Verdict) {
 inline fn Switch.pass_on_resumes(edit self) {
   if @buffer.resumes.is_empty() { return }
   for resume in @buffer.resumes { @senders.resume(resume.source, resume.time) }
-  @buffer.resumes.clear()
+  @buffer.clear_resumes()
 }
 
 pub fn Switch.finish(edit self, plan: Schedule) -> Outcome {

@@ -4,12 +4,13 @@
 // Two trials join again if their switches come to hold the same packets.
 import ./alpha { Alpha }
 import ./arrivals { Batch }
-import ./buffer { Doubts }
+import ./budget { Budget, room_carries_over }
+import ./buffer { Buffer, Doubts }
 import ./outcome { Outcome }
 import ./schedule { Schedule }
 import ./simulation { Refusal, Settings, Switch }
 import ./topology { Topology }
-import ./units { CellBytes }
+import ./units { CellBytes, FrameCells }
 
 pub type Ending = finished(Outcome) | refused(Refusal)
 
@@ -26,6 +27,47 @@ pub type Trial {
   refusal: Refusal? = none,
   had_drops: Bool = false,  // in the last batch
   had_pauses: Bool = false,
+}
+  claim every member in @members { stands_for(@switch.buffer, member.settings) }
+
+// No limit is looser than under these settings, and any that isn't in doubt is the same.
+spec fn stands_for(common: Buffer, settings: Settings) -> Bool {
+  limits = common.budget.limits
+  has_same_pool = common.queues.pool.size == settings.pool_cells()
+  common.cell == settings.cell
+    and common.queues.pool.size <= settings.pool_cells()
+    and limits.queue_alpha.is_at_most(settings.queue_alpha)
+    and limits.pause_alpha.is_at_most(settings.pause_alpha)
+    and (common.doubts.lossy or (has_same_pool and limits.queue_alpha == settings.queue_alpha))
+    and (common.doubts.lossless or (has_same_pool and limits.pause_alpha == settings.pause_alpha))
+}
+
+// `own` is the budget that a member would have by itself, with the same packets in it. It has room
+// wherever the trial has, and nowhere else unless the limit is in doubt.
+pub proof fn members_agree(
+  common: Buffer,
+  settings: Settings,
+  own: Budget,
+  source: u16,
+  target: u16,
+  size: FrameCells,
+) {
+  require stands_for(common, settings), own.holds_same_as(common.budget)
+  require own.size() == settings.pool_cells()
+  require own.limits.queue_alpha == settings.queue_alpha
+  require own.limits.pause_alpha == settings.pause_alpha
+  require source < own.accounts.size
+  claim if common.budget.is_under_limit(source, target, size) {
+    own.is_under_limit(source, target, size)
+  } else {
+    common.is_in_doubt(source) or not own.is_under_limit(source, target, size)
+  }
+
+  prove own.shared_free - common.budget.shared_free == own.size() - common.budget.size()
+
+  if common.budget.is_under_limit(source, target, size) {
+    room_carries_over(common.budget, own, source, target, size)
+  }
 }
 
 // Returns the trial for the candidates that have this cell size, and the endings of any that can't
@@ -47,14 +89,19 @@ pub fn start(
   }
 
   if members.is_empty() { return (none, refused) }
-  var trial = Trial { switch: Switch(layout, tightest(members), reserves), members }
-  trial.set_limits()
-  (trial, refused)
+  var switch = Switch(layout, tightest(members), reserves)
+  set_limits(edit switch, members)
+  (Trial { switch, members }, refused)
 }
 
 fn tightest(members: [Member]) -> Settings {
+  claim result.cell == members[0].settings.cell
+  claim every member in members { is_as_tight(result, member.settings) }
+
   var least = members[0].settings
-  for Member { settings, .. } in members {
+  for at, Member { settings, .. } in members {
+    invariant every member in members[..at] { is_as_tight(least, member.settings) }
+
     least.pool = min(least.pool, settings.pool)
     least.queue_alpha = lower(least.queue_alpha, settings.queue_alpha)
     least.pause_alpha = lower(least.pause_alpha, settings.pause_alpha)
@@ -63,7 +110,17 @@ fn tightest(members: [Member]) -> Settings {
   least
 }
 
+spec fn is_as_tight(a: Settings, b: Settings) -> Bool {
+  a.pool <= b.pool
+    and a.queue_alpha.is_at_most(b.queue_alpha)
+    and a.pause_alpha.is_at_most(b.pause_alpha)
+}
+
 fn lower(a: Alpha, b: Alpha) -> Alpha {
+  claim every other: Alpha {
+    if a.is_at_most(other) or b.is_at_most(other) { result.is_at_most(other) }
+  }
+
   if b.numerator * a.denominator < a.numerator * b.denominator { b } else { a }
 }
 
@@ -77,8 +134,11 @@ fn doubts_among(members: [Member]) -> Doubts {
   }
 }
 
-fn Trial.set_limits(edit self) {
-  @switch.set_limits(tightest(@members), doubts_among(@members))
+fn set_limits(edit switch: Switch, members: [Member]) {
+  proved require every member in members { member.settings.cell == switch.buffer.cell }
+  claim every member in members { stands_for(switch.buffer, member.settings) }
+
+  switch.set_limits(tightest(members), doubts_among(members))
 }
 
 // Runs the next batch, or the rest of it. Returns any trials that split off, and have yet to.
@@ -105,7 +165,7 @@ pub fn Trial.run(edit self, batch: Batch) -> List<Trial> {
 fn Trial.split(edit self, is_lossless: Bool) -> Trial {
   least = tightest(@members)
   pools_differ = @members.any(member => member.settings.pool != least.pool)
-  var other = Trial { next_batch: @next_batch, members: [], switch: @switch }
+  var switch = @switch, others = List<Member>()
   for member in @members.take() {
     stays = if pools_differ {
       member.settings.pool == least.pool
@@ -115,12 +175,12 @@ fn Trial.split(edit self, is_lossless: Bool) -> Trial {
       member.settings.queue_alpha == least.queue_alpha
     }
 
-    if stays { @members.push(member) } else { other.members.push(member) }
+    if stays { @members.push(member) } else { others.push(member) }
   }
 
-  @set_limits()
-  other.set_limits()
-  other
+  set_limits(edit @switch, @members)
+  set_limits(edit switch, others)
+  Trial { next_batch: @next_batch, members: others, switch }
 }
 
 // It isn't worth joining trials that the last batch would have split.
@@ -139,6 +199,8 @@ pub fn Trial.can_join(self, other: Trial) -> Bool {
 }
 
 pub fn Trial.join(edit self, take other: Trial) {
+  require @switch.buffer.cell == other.switch.buffer.cell
+
   @close_totals()
   other.close_totals()
   @members.append(other.members.take())
@@ -148,12 +210,12 @@ pub fn Trial.join(edit self, take other: Trial) {
     swap(edit @switch, edit other.switch)
   }
 
-  @switch.buffer.lower_peaks_to(other.switch.buffer)
-  @set_limits()
+  @switch.lower_peaks_to(other.switch)
+  set_limits(edit @switch, @members)
 }
 
 fn Trial.close_totals(edit self) {
-  latest = @switch.buffer.take_outcome()
+  latest = @switch.take_outcome()
   for edit member in @members { member.so_far = member.outcome(latest) }
 }
 
