@@ -43,7 +43,12 @@ pub fn wire_time(bytes: FrameBytes, speed: Megabits) -> Int {
 }
 
 // The picoseconds that a byte takes on a link, for working out wire times without dividing.
-pub type ByteTime { whole: Int where 0 <= it <= 8 * microsecond, fraction: Int where 0 <= it < one }
+pub type ByteTime {
+  whole: Int where 0 <= it <= 8 * microsecond,
+  fraction: Int where 0 <= it < one,
+  pub readonly speed: ProofOnly<Megabits>,
+}
+  claim 0 <= 8 * microsecond * one - (@whole * one + @fraction) * @speed < @speed
 
 // A fraction is rounded down by less than 1 / `one`. Over the largest frame that adds up to less
 // than 1 / `speed`, which is the least by which a true time can pass a whole picosecond.
@@ -51,13 +56,26 @@ const fraction_bits = 41
 const one = 1 << fraction_bits
 
 pub fn ByteTime.new(speed: Megabits) -> ByteTime {
+  claim result.speed == speed
+
   fraction = i128(8 * microsecond % speed) * one / i128(speed)
-  ByteTime { whole: 8 * microsecond / speed, fraction: Int(fraction) }
+  ByteTime { whole: 8 * microsecond / speed, fraction: Int(fraction), speed: proof_only(speed) }
 }
 
 pub inline fn ByteTime.wire_time(self, bytes: FrameBytes) -> WireTime {
+  claim result == wire_time(bytes, @speed)
+
   count = Int(bytes) + framing_bytes
-  count * @whole + ((count * @fraction + one - 1) >> fraction_bits)
+  time = count * @whole + ((count * @fraction + one - 1) >> fraction_bits)
+  proof {
+    scaled = count * (@whole * one + @fraction)
+    exact = count * 8 * microsecond
+    prove (time - 1) * one < scaled <= time * one
+    prove (exact - 1) * one < scaled * @speed <= exact * one
+    prove (time - 1) * @speed < exact <= time * @speed
+  }
+
+  time
 }
 
 const byte_units: [(Str, Int); 4] = [("G", 1 << 30), ("M", 1 << 20), ("K", 1 << 10), ("", 1)]
