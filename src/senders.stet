@@ -1,10 +1,9 @@
 // A sender keeps to the schedule until it's paused. It's then *late*: its scheduled arrivals don't
 // happen, and its packets are timed here, one at a time, until one is on schedule again.
+import ./cable { Cable }
 import ./schedule { Arrival, Sent }
-import ./sender { Sender }
 import ./timers { Timers }
 import ./topology { Topology }
-import ./units { ByteTime }
 
 pub type Standing = lossy | on_time | late
 
@@ -12,17 +11,15 @@ pub type Standing = lossy | on_time | late
 // counted among its own in one of the stretches.
 type Lossless {
   source: u16,
-  sender: Sender,
+  cable: Cable,  // It has no next packet while it waits for a resume or for another stretch.
   stretch: Int = 0,
   burst: Int = 0,
   done: Int = 0,
-  next: Arrival? = none,  // This is none while it waits for a resume or for another stretch.
 }
 
 pub type Senders {
   pub readonly standings: List<Standing>,
   pub readonly late_count: Int = 0,
-  links: List<ByteTime>,
   lossless: List<Lossless>,
   slots: List<u16>,  // each lossless port's position in `lossless`, and among the timers
   timers: Timers,
@@ -37,13 +34,12 @@ pub fn Senders.new(layout: Topology) -> Senders {
   for source, config in layout.ports {
     slots.push(u16(lossless.size))
     if config.lossless is some(link) {
-      lossless.push(Lossless { source: u16(source), sender: Sender(link.reaction) })
+      lossless.push(Lossless { source: u16(source), cable: Cable(config.speed, link.reaction) })
     }
   }
 
   Senders {
     standings: layout.ports.map(each => if each.lossless is none { :lossy } else { :on_time }),
-    links: layout.ports.map(each => ByteTime(each.speed)),
     timers: Timers(lossless.size),
     lossless,
     slots,
@@ -61,7 +57,7 @@ pub fn Senders.add(edit self, take sent: Frozen<Sent>) {
   @stretches.push_back(sent)
   for slot in 0..@lossless.size {
     if not @is_late(@lossless[slot].source) { continue }
-    if @lossless[slot].next is none { @send(slot) }
+    if @lossless[slot].cable.next is none { @send(slot) }
     oldest = min(oldest, @lossless[slot].stretch)
   }
 
@@ -72,7 +68,7 @@ pub fn Senders.add(edit self, take sent: Frozen<Sent>) {
 }
 
 // Returns the first late arrival.
-pub fn Senders.next(self) -> Arrival? { @lossless[(try @timers.earliest()).id].next }
+pub fn Senders.next(self) -> Arrival? { @lossless[(try @timers.earliest()).id].cable.next }
 
 // Returns where a late sender's next packet is bound.
 pub fn Senders.targets(self, packet: Arrival) -> [u16] {
@@ -83,44 +79,47 @@ pub fn Senders.targets(self, packet: Arrival) -> [u16] {
 // arrivals, so none can come between this call and the arrival that it times.
 pub fn Senders.advance(edit self, source: u16) {
   slot = @slots[source]
+  @lossless[slot].cable.deliver()
   @lossless[slot].done += 1
   @send(slot)
 }
 
-// Pauses the sender of a packet that has just arrived.
-pub fn Senders.pause(edit self, source: u16, now: Int) {
+// Pauses the sender of a packet that has just arrived. That makes it late, with this packet next.
+pub fn Senders.pause(edit self, packet: Arrival) {
+  (source, now) = (packet.source, packet.time)
   edit port = @lossless[@slots[source]]
-  port.sender.pause(now)
+  port.cable.pause(packet)
   if @standings[source] is :late { return }
 
   @standings[source] = :late
   @late_count += 1
-  port.sender.finish_frame(now)
   port.stretch = @first_stretch + @stretches.size - 1
   bursts = @stretches[@stretches.size - 1].from_source(source)
   port.burst = bursts.partition_point(burst => burst.first.time <= now) - 1
   burst = bursts[port.burst]
-  port.done = (now - burst.first.time) / @links[source].wire_time(burst.first.bytes) + 1
-  @send(@slots[source])
+  port.done = (now - burst.first.time) / port.cable.link.wire_time(burst.first.bytes)
 }
 
 pub fn Senders.resume(edit self, source: u16, now: Int) {
   slot = @slots[source]
-  @lossless[slot].sender.resume(now)
-  if @lossless[slot].next is none { @send(slot) }
+  @lossless[slot].cable.resume(now)
+  if @lossless[slot].cable.next is none { @send(slot) }
 }
 
 fn Senders.send(edit self, slot: Int) {
-  next = @time_next(slot)
-  @lossless[slot].next = next
-  if next is some(packet) { @timers.set(slot, packet.time) } else { @timers.clear(slot) }
+  @time_next(slot)
+  if @lossless[slot].cable.next is some(packet) {
+    @timers.set(slot, packet.time)
+  } else {
+    @timers.clear(slot)
+  }
 }
 
-// Returns none if the sender has to wait, or is back on schedule.
-fn Senders.time_next(edit self, slot: Int) -> Arrival? {
+// The cable is left with no packet if the sender has to wait, or is back on schedule.
+inline fn Senders.time_next(edit self, slot: Int) {
   edit port = @lossless[slot]
   loop {
-    sent = try @stretches.get(port.stretch - @first_stretch)
+    sent = @stretches.get(port.stretch - @first_stretch) else return
     burst = sent.from_source(port.source).get(port.burst) else {
       (port.stretch, port.burst) = (port.stretch + 1, 0)
       continue
@@ -132,14 +131,12 @@ fn Senders.time_next(edit self, slot: Int) -> Arrival? {
     }
 
     sent.from_source(port.source).prefetch(port.burst + 4)
-    gap = @links[port.source].wire_time(burst.first.bytes)
-    time = try port.sender.send(burst.first.ready, gap)
-    if time > burst.first.time + port.done * gap or port.sender.expects_pause() {
-      return Arrival { ..burst.first, time }
+    time = burst.first.time + port.done * port.cable.link.wire_time(burst.first.bytes)
+    if port.cable.send(Arrival { ..burst.first, time, source: port.source }) {
+      @standings[port.source] = :on_time
+      @late_count -= 1
     }
 
-    @standings[port.source] = :on_time
-    @late_count -= 1
-    return none
+    return
   }
 }

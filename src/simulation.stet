@@ -159,7 +159,6 @@ fn Switch.catch_up(edit self, time: Int, source: Int) -> Timer {
       verdict = @buffer.arrive(packet, @senders.targets(packet))
         else panic("no limit that has caused a pause is in doubt")
       @obey(packet, verdict)
-      @senders.advance(packet.source)
     } else if deadline < time {
       @buffer.settle(deadline)
     } else {
@@ -173,11 +172,13 @@ inline fn Switch.obey(edit self, packet: Arrival, verdict: Verdict) {
   @pass_on_resumes()
   match verdict {
     :admitted => {}
-    :admitted_with_pause => @senders.pause(packet.source, packet.time)
+    :admitted_with_pause => @senders.pause(packet)
     :dropped => if @must_not_drop[packet.source] {
       panic("a lossless port's reserve covers a sender that obeys in time")
     }
   }
+
+  if @senders.is_late(packet.source) { @senders.advance(packet.source) }
 }
 
 inline fn Switch.pass_on_resumes(edit self) {

@@ -1,0 +1,106 @@
+// A lossless port's sender, and the one frame of its that's on the way to the switch.
+import ./headroom { Link, is_enough, total_cells, total_time }
+import ./schedule { Arrival }
+import ./sender { Sender }
+import ./units { ByteTime, CellBytes, Delay, FrameBytes, Megabits, cells_for }
+
+pub type Cable {
+  pub readonly sender: Sender,
+  pub readonly link: ByteTime,
+  pub readonly next: Arrival? = none,
+
+  // The frames that have arrived since the last pause request, from the one that caused it on.
+  pub readonly arrived: ProofOnly<List<FrameBytes>> = proof_only([]),
+}
+  claim if @next is some(packet) { packet.time == @sender.next_start }
+  claim if @sender.stops_at() is some(stop) {
+    spent = total_time(after_first(@arrived), @link.speed)
+    since_request = @sender.next_start - (stop - @sender.reaction)
+    if @next is some(packet) and not @arrived.is_empty() {
+      spent < @sender.reaction
+        and spent + units.wire_time(packet.bytes, @link.speed) <= since_request
+    } else {
+      spent <= since_request
+    }
+  }
+  claim every method {
+    @link == old @link and @sender.reaction == old @sender.reaction
+  }
+
+spec fn after_first(frames: [FrameBytes]) -> [FrameBytes] { frames[min(frames.size, 1)..] }
+
+// Whether the switch has asked for a pause, and hasn't yet resumed the sender.
+pub spec fn Cable.is_pausing(self) -> Bool { @sender.stops_at() is not none }
+
+pub spec fn Cable.is_covered_by(
+  self,
+  reserve: Int,
+  max_frame: FrameBytes,
+  cell: CellBytes,
+) -> Bool {
+  is_enough(reserve, Link { speed: @link.speed, delay: @sender.reaction, max_frame }, cell)
+}
+
+// Until a resume, the next frame always fits in the reserve, along with all that came before it.
+pub proof fn next_frame_fits(
+  cable: Cable,
+  bytes: FrameBytes,
+  reserve: Int,
+  max_frame: FrameBytes,
+  cell: CellBytes,
+) {
+  require cable.is_pausing(), cable.is_covered_by(reserve, max_frame, cell)
+  require cable.next?.bytes == bytes, bytes <= max_frame
+  require every earlier in cable.arrived { earlier <= max_frame }
+  claim total_cells(cable.arrived, cell) + cells_for(bytes, cell) <= reserve
+
+  link = Link { speed: cable.link.speed, delay: cable.sender.reaction, max_frame }
+  first = cable.arrived.first() else max_frame
+  headroom.reserve_is_enough(reserve, link, cell, first, after_first(cable.arrived), bytes)
+}
+
+pub fn Cable.new(speed: Megabits, reaction: Delay) -> Cable {
+  claim result.link.speed == speed and result.sender.reaction == reaction
+  claim result.next is none and not result.is_pausing()
+
+  Cable { sender: Sender(reaction), link: ByteTime(speed) }
+}
+
+// Asks for a pause as this packet arrives. It's either `next`, or was timed by the schedule.
+pub inline fn Cable.pause(edit self, packet: Arrival) {
+  require @next is none or @next == packet
+  claim @is_pausing() and @next == packet and @arrived.is_empty()
+
+  @sender.finish_frame(packet.time)
+  @sender.pause(packet.time)
+  (@next, @arrived) = (packet, proof_only([]))
+}
+
+pub inline fn Cable.resume(edit self, now: Int) {
+  claim not @is_pausing()
+
+  @sender.resume(now)
+}
+
+// Records that the next packet has arrived.
+pub inline fn Cable.deliver(edit self) {
+  claim old @next is some(delivered) and @arrived == old @arrived + [delivered.bytes]
+  claim @next is none
+
+  packet = @next.take() else panic("only a packet that was sent can arrive")
+  @arrived = proof_only(@arrived + [packet.bytes])
+}
+
+// Times a packet, whose `time` is when the schedule has it arrive. It becomes `next` if it's late,
+// or if a pause may yet come. Returns true if it's neither, and so can be left to the schedule.
+pub inline fn Cable.send(edit self, packet: Arrival) -> Bool {
+  require @next is none
+  claim @is_pausing() == (old self).is_pausing()
+  claim if result { @next is none and not @is_pausing() }
+  claim if @next is some(timed) { timed.source == packet.source }
+
+  time = @sender.send(packet.ready, @link.wire_time(packet.bytes)) else return false
+  if time <= packet.time and not @sender.expects_pause() { return true }
+  @next = Arrival { ..packet, time }
+  false
+}
