@@ -46,7 +46,7 @@ pub type Budget {
     @limits == old @limits and @shared_size == old @shared_size
   }
 
-spec fn has_same_ports(before: Budget, after: Budget) -> Bool {
+pub spec fn has_same_ports(before: Budget, after: Budget) -> Bool {
   after.size() - after.shared_size == before.size() - before.shared_size
     and after.accounts.size == before.accounts.size
     and every source, was in before.accounts {

@@ -8,7 +8,7 @@ part quick, rush, settling, measuring
 import masks
 import cpu/simd512
 import ./alpha { Alpha }
-import ./budget { Budget, Limits, Verdict, held, room_carries_over }
+import ./budget { Budget, Limits, Verdict, has_same_ports, held, room_carries_over }
 import ./outcome { Outcome, PortTotals, Usage }
 import ./queues { Fit, Queued, Queues, Time, block_size, cells_from, length_of, no_time, row_size }
 import ./schedule { Arrival, fetch_ahead }
@@ -26,6 +26,7 @@ pub data Doubts { lossy: Bool = false, lossless: Bool = false }
 pub type Buffer {
   pub readonly doubts: Doubts = Doubts {},
   pub readonly cell: CellBytes,
+  pub readonly max_frame: FrameBytes,
   fits: List<Fit>,  // by the size of a frame
   pub readonly budget: Budget,
   pub readonly queues: Queues,
@@ -56,6 +57,7 @@ pub type Buffer {
     held(account) == cells_from(@queues.copies, source) + owed_to(@leavers, source)
   }
   claim every target, queue in @queues.copies { @budget.queued[target] == length_of(queue) }
+  claim @fits.size == @max_frame + 1
   claim every bytes: FrameBytes {
     bytes >= @fits.size or @fits[bytes].size == cells_for(bytes, @cell)
   }
@@ -63,6 +65,37 @@ pub type Buffer {
     @queues.tails.size == old @queues.tails.size and @cell == old @cell
   }
   claim every method except [set_limits] { @has_limits_of(old self) }
+  claim every method { @has_ports_of(old self) }
+  claim every pub method {
+    if (old self).is_balanced() { @is_balanced() }
+  }
+
+  // Only `arrive` pauses a port, or uses its reserve.
+  claim every method except [arrive, admit, clear_resumes] { @pauses_no_more(old self) }
+
+pub spec fn Buffer.is_balanced(self) -> Bool { @leavers.is_empty() }
+
+pub spec fn Buffer.has_ports_of(self, other: Buffer) -> Bool {
+  @max_frame == other.max_frame and has_same_ports(other.budget, @budget)
+}
+
+pub spec fn Buffer.pauses_no_more(self, before: Buffer) -> Bool {
+  every source in 0..@budget.accounts.size { @continues_pause(before, source, added: 0) }
+}
+
+// If this port is paused then it already was, it hasn't been resumed meanwhile, and no more than
+// `added` cells have gone into its reserve.
+pub spec fn Buffer.continues_pause(self, before: Buffer, source: Int, added: Int) -> Bool {
+  @budget.accounts.get(source) is some(now)
+    and before.budget.accounts.get(source) is some(was)
+    and now.reserve_used <= was.reserve_used + added
+    and (not now.is_paused
+      or (was.is_paused and @resumes_for(source) == before.resumes_for(source)))
+}
+
+pub spec fn Buffer.resumes_for(self, source: Int) -> Int {
+  @resumes.count(resume => resume.source == source)
+}
 
 pub spec fn Buffer.has_limits_of(self, other: Buffer) -> Bool {
   @cell == other.cell
@@ -80,10 +113,18 @@ pub fn Buffer.new(
   limits: Limits,
 ) -> Buffer {
   require reserves.size == links.size, links.size <= 1 << 16
+  claim result.cell == cell and result.max_frame == max_frame and result.is_balanced()
+  claim result.budget.accounts.size == reserves.size
+    and every source, account in result.budget.accounts {
+      account.reserve == reserves[source]
+        and account.is_lossless == (reserves[source] > 0)
+        and not account.is_paused
+    }
 
   budget = Budget(size - reserves.sum(), reserves, limits)
   Buffer {
     cell,
+    max_frame,
     fits: List.filled_by(Int(max_frame) + 1, bytes => Fit(bytes, cell)),
     queues: Queues(links, size, budget.limits.max_frame),
     outputs: List.filled(links.size, Output {}),
@@ -131,6 +172,8 @@ pub fn Buffer.arrive(edit self, packet: Arrival, targets: [u16]) -> Verdict? {
     @is_settled(packet.time) and not @is_under_limits(packet, targets)
   }
 
+  claim @has_judged(old self, packet, result)
+
   (source, size) = (packet.source, @fits[packet.bytes].size)
   if @budget.accounts[source].is_paused or not @has_room(source, targets, size) {
     @settle(packet.time)
@@ -150,6 +193,23 @@ pub fn Buffer.arrive(edit self, packet: Arrival, targets: [u16]) -> Verdict? {
   verdict
 }
 
+// What an arrival does to the reserves and the pauses.
+pub spec fn Buffer.has_judged(self, before: Buffer, packet: Arrival, verdict: Verdict?) -> Bool {
+  (source, size) = (packet.source, cells_for(packet.bytes, @cell))
+  packet.bytes <= @max_frame
+    and (every other in 0..@budget.accounts.size {
+      other == source or @continues_pause(before, other, added: 0)
+    })
+    and @budget.accounts.get(source) is some(account)
+    and match verdict {
+      none => @continues_pause(before, source, added: 0)
+      some(:admitted) => @continues_pause(before, source, added: size)
+      some(:admitted_with_pause) => account.reserve_used <= size
+      some(:dropped) => @continues_pause(before, source, added: 0)
+        and (not account.is_lossless or account.reserve_used + size > account.reserve)
+    }
+}
+
 pub inline fn Buffer.is_in_doubt(self, source: u16) -> Bool {
   if @budget.accounts[source].is_lossless { @doubts.lossless } else { @doubts.lossy }
 }
@@ -162,6 +222,7 @@ inline fn Buffer.admit(edit self, packet: Arrival, targets: [u16]) -> Verdict {
     or (@is_settled(packet.time) and not @is_in_doubt(packet.source))
   claim if (old self).is_under_limits(packet, targets) { result is :admitted }
   claim if result is :dropped { identical(self, old self) }
+  claim @has_judged(old self, packet, result)
 
   fit = @fits[packet.bytes]
   verdict = if @budget.accounts[packet.source].is_lossless {
@@ -177,6 +238,7 @@ inline fn Buffer.admit(edit self, packet: Arrival, targets: [u16]) -> Verdict {
 }
 
 inline fn Buffer.measure(edit self, packet: Arrival, targets: [u16], verdict: Verdict) {
+  claim if (old self).is_balanced() { @is_balanced() }
   claim if verdict is :dropped {
     identical(self, Buffer { ..old self, totals: @totals, outputs: @outputs })
   }
@@ -226,6 +288,8 @@ inline fn Buffer.may_be_record(self, target: u16) -> Bool {
 }
 
 fn Buffer.note_peaks(edit self, now: Int, targets: [u16]) {
+  claim if (old self).is_balanced() { @is_balanced() }
+
   @settle(now)
   @peak_cells = max(@peak_cells, @budget.occupied())
   @reckon_least_free()

@@ -39,6 +39,8 @@ spec fn Buffer.is_settled(self, time: Int) -> Bool {
 // No copy has been taken out that leaves after `now`, and no count has grown.
 spec fn Buffer.has_only_let_go(self, before: Buffer, now: Int) -> Bool {
   @budget.is_as_roomy_as(before.budget)
+    and @pauses_no_more(before)
+    and @has_ports_of(before)
     and @budget.limits == before.budget.limits
     and every target, queue in before.queues.copies {
       yet_to_leave(@queues.copies[target], now) == yet_to_leave(queue, now)
@@ -277,6 +279,7 @@ fn Buffer.refund_leavers(edit self) {
 
   for position in 0..@leavers.size {
     invariant @budget.is_as_roomy_as(old @budget) and @budget.limits == old @budget.limits
+    invariant @pauses_no_more(old self) and @has_ports_of(old self)
     invariant @budget.size() == @queues.pool.size and @budget.queued == old @budget.queued
     invariant @budget.occupied()
       == @queues.pool.occupied() + @leavers[position..].sum(each => Int(each.cells))
