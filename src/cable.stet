@@ -32,6 +32,13 @@ spec fn after_first(frames: [FrameBytes]) -> [FrameBytes] { frames[min(frames.si
 // Whether the switch has asked for a pause, and hasn't yet resumed the sender.
 pub spec fn Cable.is_pausing(self) -> Bool { @sender.stops_at() is not none }
 
+// Nothing has happened to it, except that a packet may have been sent.
+pub spec fn Cable.goes_on_from(self, before: Cable) -> Bool {
+  @is_pausing() == before.is_pausing()
+    and @arrived == before.arrived
+    and (before.next is none or @next == before.next)
+}
+
 pub spec fn Cable.is_covered_by(
   self,
   reserve: Int,
@@ -68,7 +75,7 @@ pub fn Cable.new(speed: Megabits, reaction: Delay) -> Cable {
 
 // Asks for a pause as this packet arrives. It's either `next`, or was timed by the schedule.
 pub inline fn Cable.pause(edit self, packet: Arrival) {
-  require @next is none or @next == packet
+  proved require @next is none or @next == packet
   claim @is_pausing() and @next == packet and @arrived.is_empty()
 
   @sender.finish_frame(packet.time)
@@ -94,7 +101,7 @@ pub inline fn Cable.deliver(edit self) {
 // Times a packet, whose `time` is when the schedule has it arrive. It becomes `next` if it's late,
 // or if a pause may yet come. Returns true if it's neither, and so can be left to the schedule.
 pub inline fn Cable.send(edit self, packet: Arrival) -> Bool {
-  require @next is none
+  proved require @next is none
   claim @is_pausing() == (old self).is_pausing()
   claim if result { @next is none and not @is_pausing() }
   claim if @next is some(timed) { timed.source == packet.source }

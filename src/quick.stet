@@ -18,6 +18,12 @@ pub fn Buffer.run(
   standings: [Standing],
   alarm: Timer,
 ) -> Size {
+  // It leaves no late sender's packet for `arrive`, since that isn't when the packet comes.
+  claim result >= from
+  claim if result == from and @resumes.is_empty() {
+    not is_skipped(arrivals.get(from), standings, alarm)
+  }
+
   var at = from
   while @resumes.is_empty() {
     (taken, stop) = if standings.is_empty() {
@@ -48,6 +54,12 @@ pub fn Buffer.run(
 
 inline fn is_after(packet: Arrival, alarm: Timer) -> Bool {
   packet.time >= alarm.time and (packet.time > alarm.time or packet.source > alarm.id)
+}
+
+spec fn is_skipped(next: Arrival?, standings: [Standing], alarm: Timer) -> Bool {
+  next is some(packet)
+    and not is_after(packet, alarm)
+    and standings.get(packet.source) is some(:late)
 }
 
 // Testing this once saves testing each index against each list.
@@ -93,6 +105,7 @@ fn Buffer.run_until(
   alarm: Timer,
 ) -> (Size, Stop) {
   require @is_even(), standings.size == @outputs.size
+  claim not is_skipped(arrivals.get(result.0), standings, alarm)
 
   var rest = arrivals
   while rest.first() is some(packet) {

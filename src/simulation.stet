@@ -3,7 +3,8 @@ import ./alpha { Alpha }
 import ./arrivals { Batch }
 import ./budget { Limits, Verdict }
 import ./buffer { Buffer, Doubts }
-import ./headroom { Link }
+import ./cable
+import ./headroom { Link, is_enough, total_cells }
 import ./outcome { Outcome }
 import ./schedule { Arrival, Schedule }
 import ./senders { Senders }
@@ -35,18 +36,58 @@ pub Refusal is Shown {
 pub type Switch {
   pub readonly buffer: Buffer,
   senders: Senders,
-  must_not_drop: List<Bool>,
-  stopped_at: Size? = none,  // in a batch that was begun
+  must_not_drop: List<Bool>,  // for each port
+  stopped_at: Size? = none,   // in a batch that was begun
 
   // How far past a departure the switch may go before it looks for a resume that it caused.
   lookahead: Int,
 }
+  claim @buffer.is_balanced()
+  claim @must_not_drop.size == @buffer.budget.accounts.size
+    and @must_not_drop.size == @senders.standings.size
+  claim every source, is_protected in @must_not_drop {
+    if is_protected { has_enough_reserve(@buffer, @senders, source) }
+  }
+  claim every source in 0..@must_not_drop.size { agree_on_pause(@buffer, @senders, source) }
+  claim every method { @must_not_drop == old @must_not_drop }
   claim every method except [set_limits] { @buffer.has_limits_of(old @buffer) }
+
+spec fn has_enough_reserve(memory: Buffer, far_ends: Senders, source: Int) -> Bool {
+  memory.budget.accounts.get(source) is some(account)
+    and account.is_lossless
+    and far_ends.cable(source) is some(line)
+    and line.is_covered_by(account.reserve, memory.max_frame, memory.cell)
+}
+
+// A paused port's sender has been told, and its reserve has only what has arrived since then.
+spec fn agree_on_pause(memory: Buffer, far_ends: Senders, source: Int) -> Bool {
+  account = memory.budget.accounts.get(source) else return false
+  not account.is_paused
+    or (memory.resumes_for(source) == 0
+      and far_ends.cable(source) is some(line)
+      and line.is_pausing()
+      and account.reserve_used <= total_cells(line.arrived, memory.cell)
+      and every bytes in line.arrived { bytes <= memory.max_frame })
+}
+
+pub spec fn are_enough(reserves: [Int], layout: Topology, cell: CellBytes) -> Bool {
+  reserves.size == layout.ports.size
+    and every at, config in layout.ports { suits(reserves[at], config, layout.max_frame, cell) }
+}
+
+spec fn suits(reserve: Int, config: Port, max_frame: FrameBytes, cell: CellBytes) -> Bool {
+  lossless = config.lossless else return reserve == 0
+  is_enough(reserve, Link { speed: config.speed, delay: lossless.delay, max_frame }, cell)
+}
 
 // Returns each port's reserve, in cells.
 pub fn reserves_for(layout: Topology, cell: CellBytes) -> List<Int> {
+  claim are_enough(result, layout, cell)
+
   var known = Map<Link, Int>()
   layout.ports.map(config => {
+    invariant every each, reserve in known { is_enough(reserve, each, cell) }
+
     lossless = config.lossless else return 0
     link = Link { speed: config.speed, delay: lossless.delay, max_frame: layout.max_frame }
     known.get_or_insert_by(link, () => headroom.cells_to_reserve(link, cell))
@@ -60,6 +101,11 @@ pub fn misfit(reserves: [Int], settings: Settings) -> Refusal? {
 
 pub fn Switch.new(layout: Topology, settings: Settings, reserves: [Int]) -> Switch {
   require misfit(reserves, settings) is none
+  proved require are_enough(reserves, layout, settings.cell)
+  claim result.buffer.cell == settings.cell
+  claim every source, config in layout.ports {
+    result.must_not_drop[source] == (config.lossless is some(link) and link.reaction <= link.delay)
+  }
 
   limits = Limits {
     queue_alpha: settings.queue_alpha,
@@ -117,12 +163,11 @@ pub fn Switch.run(edit self, batch: Batch) -> Doubtful? {
     }
 
     is_lossless = @senders.standings[next.source] is not :lossy
-    verdict = @buffer.arrive(next, batch.sent.groups.members(next.group)) else {
+    if not @receive(next) {
       @stopped_at = at
       return Doubtful { is_lossless }
     }
 
-    @obey(next, verdict)
     at += 1
   }
 
@@ -142,8 +187,10 @@ fn Switch.is_at_rest(self) -> Bool { @stopped_at is none and @senders.late_count
 // port, and returns when there may be more. A late arrival that ties with it is the same packet,
 // whose scheduled arrival has to be passed over first.
 fn Switch.catch_up(edit self, time: Int, source: Int) -> Timer {
+  claim if succeeds { (result.time, result.id) >= (time, source) }
+
   loop {
-    @pass_on_resumes()
+    pass_on_resumes(edit @buffer, edit @senders)
     deadline = if @buffer.paused > 0 {
       @buffer.queues.next_due + @lookahead
     } else {
@@ -156,9 +203,7 @@ fn Switch.catch_up(edit self, time: Int, source: Int) -> Timer {
       }
 
       if packet.time > end_of_time { fail Refusal.out_of_time }
-      verdict = @buffer.arrive(packet, @senders.targets(packet))
-        else panic("no limit that has caused a pause is in doubt")
-      @obey(packet, verdict)
+      if not @receive(packet) { panic("no limit that has caused a pause is in doubt") }
     } else if deadline < time {
       @buffer.settle(deadline)
     } else {
@@ -167,24 +212,87 @@ fn Switch.catch_up(edit self, time: Int, source: Int) -> Timer {
   }
 }
 
-// A port may have been resumed just before the packet that pauses it again.
-inline fn Switch.obey(edit self, packet: Arrival, verdict: Verdict) {
-  @pass_on_resumes()
-  match verdict {
-    :admitted => {}
-    :admitted_with_pause => @senders.pause(packet)
-    :dropped => if @must_not_drop[packet.source] {
-      panic("a lossless port's reserve covers a sender that obeys in time")
-    }
+// Returns false, and leaves the packet, if it's over a limit that's in doubt.
+inline fn Switch.receive(edit self, packet: Arrival) -> Bool {
+  proved require @senders.expects(packet)
+
+  verdict = @judge(packet) else return false
+  if verdict is :dropped and @must_not_drop[packet.source] {
+    panic("a lossless port's reserve covers a sender that obeys in time")
   }
 
-  if @senders.is_late(packet.source) { @senders.advance(packet.source) }
+  true
 }
 
-inline fn Switch.pass_on_resumes(edit self) {
-  if @buffer.resumes.is_empty() { return }
-  for resume in @buffer.resumes { @senders.resume(resume.source, resume.time) }
-  @buffer.clear_resumes()
+inline fn Switch.judge(edit self, packet: Arrival) -> Verdict? {
+  proved require @senders.expects(packet)
+
+  // A lossless port never drops while its sender obeys pauses within the stated delay.
+  claim if @must_not_drop[packet.source] { result is not some(:dropped) }
+
+  source = packet.source
+  verdict = try @buffer.arrive(packet, @senders.targets(packet))
+  proof if @must_not_drop[source]
+      and (old @buffer).budget.accounts[source].is_paused
+      and @senders.cable(source) is some(line) {
+    cable.next_frame_fits(
+      line,
+      packet.bytes,
+      @buffer.budget.accounts[source].reserve,
+      @buffer.max_frame,
+      @buffer.cell,
+    )
+  }
+
+  // A port may have been resumed just before the packet that pauses it again.
+  pass_on_resumes(edit @buffer, edit @senders)
+  prove every other in 0..@must_not_drop.size {
+    other == source or agree_on_pause(@buffer, @senders, other)
+  }
+
+  if verdict is :admitted_with_pause { @senders.pause(packet) }
+  spec account = @buffer.budget.accounts[source]
+  prove if account.is_paused {
+    @senders.cable(source) is some(told)
+      and told.is_pausing()
+      and told.next == packet
+      and account.reserve_used <= total_cells(told.arrived + [packet.bytes], @buffer.cell)
+      and every bytes in told.arrived { bytes <= @buffer.max_frame }
+  }
+
+  if @senders.is_late(source) { @senders.advance(source) }
+  prove agree_on_pause(@buffer, @senders, source)
+  verdict
+}
+
+inline fn pass_on_resumes(edit memory: Buffer, edit far_ends: Senders) {
+  claim memory.resumes.is_empty() and memory.budget == old memory.budget
+  claim memory.has_limits_of(old memory) and memory.has_ports_of(old memory)
+  claim memory.is_balanced() == (old memory).is_balanced()
+  claim hears_only(old far_ends, far_ends, old memory)
+  claim every source in 0..far_ends.standings.size {
+    if agree_on_pause(old memory, old far_ends, source) { agree_on_pause(memory, far_ends, source) }
+  }
+
+  if memory.resumes.is_empty() { return }
+  for resume in memory.resumes {
+    invariant hears_only(old far_ends, far_ends, memory)
+
+    far_ends.resume(resume.source, resume.time)
+  }
+
+  memory.clear_resumes()
+}
+
+// No sender has been affected but those that the buffer has resumes for.
+spec fn hears_only(before: Senders, after: Senders, memory: Buffer) -> Bool {
+  after.has_cables_of(before)
+    and (every packet: Arrival {
+      if before.expects(packet) { after.expects(packet) }
+    })
+    and every source in 0..after.standings.size {
+      memory.resumes_for(source) > 0 or after.cable(source) == before.cable(source)
+    }
 }
 
 pub fn Switch.finish(edit self, plan: Schedule) -> Outcome {
