@@ -221,7 +221,12 @@ inline fn Buffer.admit(edit self, packet: Arrival, targets: [u16]) -> Verdict {
   proved require @is_under_limits(packet, targets)
     or (@is_settled(packet.time) and not @is_in_doubt(packet.source))
   claim if (old self).is_under_limits(packet, targets) { result is :admitted }
-  claim if result is :dropped { identical(self, old self) }
+  claim if result is :dropped {
+    identical(self, old self)
+  } else {
+    @has_stored(old self, packet, targets)
+  }
+
   claim @has_judged(old self, packet, result)
 
   fit = @fits[packet.bytes]
@@ -235,6 +240,11 @@ inline fn Buffer.admit(edit self, packet: Arrival, targets: [u16]) -> Verdict {
   @queues.store(packet, targets, fit)
   @waste += fit.waste
   verdict
+}
+
+spec fn Buffer.has_stored(self, before: Buffer, packet: Arrival, targets: [u16]) -> Bool {
+  size = cells_for(packet.bytes, @cell)
+  queues.is_added(before.queues.copies, @queues.copies, packet.source, size, targets, size)
 }
 
 inline fn Buffer.measure(edit self, packet: Arrival, targets: [u16], verdict: Verdict) {

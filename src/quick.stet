@@ -138,8 +138,10 @@ fn Buffer.run_until(
 
 // Returns false if the packet may have set a record.
 inline fn Buffer.admit_quickly(edit self, packet: Arrival, target: u16, fit: Fit) -> Bool {
+  proved require target == packet.group and fit.size == cells_for(packet.bytes, @cell)
   proved require @budget.is_under_limit(packet.source, target, fit.size)
   proved require @queues.pool.has_spare(fit.size)
+  claim @has_stored(old self, packet, [target])
 
   @budget.charge_shared(packet.source, target, fit.size)
   @waste += fit.waste

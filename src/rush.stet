@@ -22,6 +22,17 @@ inline fn is_rush(arrivals: [Arrival]) -> Bool {
 // Admits the first packet and those like it that follow, for as long as they have room and set no
 // record. Returns how many that was.
 inline fn Buffer.admit_alike(edit self, arrivals: [Arrival]) -> Size {
+  claim result <= arrivals.size and every packet in arrivals[..result] {
+    u16.of(packet.group) is some(bound_for)
+      and queues.are_added(
+        old @queues.copies,
+        @queues.copies,
+        arrivals[..result],
+        bound_for,
+        cells_for(packet.bytes, @cell),
+      )
+  }
+
   first = arrivals[0]
   if first.group >= @outputs.size { return 0 }
   (target, fit) = (u16(first.group), @fits[first.bytes])
