@@ -443,16 +443,39 @@ pub fn Queues.slots_in(self, target: Int) -> List<u32> {
 }
 
 pub fn Queues.holds_same_as(self, other: Queues) -> Bool {
+  require @tails.size == other.tails.size
+  claim if result { @has_copies_of(other) }
+
   for target in 0..@tails.size {
+    invariant every done in 0..target { are_alike(@copies[done], other.copies[done]) }
+
     var mine = u32(target), theirs = u32(target)
+    spec var count = 0
     loop {
+      invariant 0 <= count <= min(@copies[target].size, other.copies[target].size)
+      invariant mine == if count == 0 { target } else { @copies[target][count - 1].slot }
+      invariant theirs == if count == 0 { target } else { other.copies[target][count - 1].slot }
+      invariant are_alike(@copies[target][..count], other.copies[target][..count])
+
       if @due[mine] != other.due[theirs] { return false }
       if @due[mine] == no_time { break }
       (mine, theirs) = (@pool.slots[mine].next, other.pool.slots[theirs].next)
       (a, b) = (@pool.slots[mine], other.pool.slots[theirs])
       if a.cells != b.cells or a.label != b.label { return false }
+      spec count += 1
     }
   }
 
   true
+}
+
+pub spec fn Queues.has_copies_of(self, other: Queues) -> Bool {
+  @copies.size == other.copies.size
+    and every target, queue in @copies { are_alike(queue, other.copies[target]) }
+}
+
+// They may be in different slots.
+spec fn are_alike(queue: [Queued], other: [Queued]) -> Bool {
+  queue.size == other.size
+    and every at, each in queue { each == Queued { ..other[at], slot: each.slot } }
 }

@@ -185,6 +185,10 @@ fn Trial.split(edit self, is_lossless: Bool) -> Trial {
 
 // It isn't worth joining trials that the last batch would have split.
 pub fn Trial.can_join(self, other: Trial) -> Bool {
+  claim if result {
+    @switch.buffer.queues.has_copies_of(other.switch.buffer.queues)
+  }
+
   (mine, theirs) = (@members[0].settings, other.members[0].settings)
   pools_differ = mine.pool != theirs.pool
   @next_batch == other.next_batch
