@@ -241,6 +241,10 @@ inline fn Queues.last_to_leave(self, packet: Arrival, targets: [u16]) -> Size {
     @leaving_time(packet, target) <= @leaving_time(packet, targets[result])
   }
 
+  claim every later in result + 1..targets.size {
+    @leaving_time(packet, targets[later]) < @leaving_time(packet, targets[result])
+  }
+
   var last: Size = 0, latest = Int.min_value()
   if targets.size == 1 { return last }
   for at, target in targets {
@@ -251,6 +255,7 @@ inline fn Queues.last_to_leave(self, packet: Arrival, targets: [u16]) -> Size {
     }
 
     invariant every earlier in targets[..at] { @leaving_time(packet, earlier) <= latest }
+    invariant every later in last + 1..at { @leaving_time(packet, targets[later]) < latest }
 
     leaves = max(packet.time, @tails[target].idle_at) + @links[target].wire_time(packet.bytes)
     if leaves >= latest { (last, latest) = (at, leaves) }

@@ -106,9 +106,15 @@ fn Buffer.run_until(
 ) -> (Size, Stop) {
   require @is_even(), standings.size == @outputs.size
   claim not is_skipped(arrivals.get(result.0), standings, alarm)
+  claim result.0 <= arrivals.size and every at in 0..result.0 { not is_after(arrivals[at], alarm) }
 
   var rest = arrivals
   while rest.first() is some(packet) {
+    spec done = arrivals.size - rest.size
+
+    invariant done >= 0 and rest == arrivals[done..]
+    invariant every at in 0..done { not is_after(arrivals[at], alarm) }
+
     rest.prefetch(fetch_ahead)
     if is_after(packet, alarm) { break }
     if standings[packet.source] is :late {

@@ -134,6 +134,10 @@ pub fn Switch.new(layout: Topology, settings: Settings, reserves: [Int]) -> Swit
 // A resume has no effect until its sender reacts. But the work of placing one grows with all that
 // happened meanwhile, so that's kept to a few thousand events.
 fn lookahead(layout: Topology) -> Int {
+  claim every config in layout.ports {
+    if config.lossless is some(link) { result <= link.reaction }
+  }
+
   reaction = layout.ports.filter_map(config => config.lossless?.reaction).min() else 0
   quickest = layout.ports.map(config => wire_time(min_frame_bytes, config.speed)).min() else 0
   min(reaction, quickest * 4096 / layout.ports.size)

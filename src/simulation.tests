@@ -214,6 +214,24 @@ test "rushes of alike packets end as in the plain replay" (seed: u64) {
   expect_as_plain(layout, settings, text, batch_size: 8 << rng.below(8))
 }
 
+// Every port has the same speed and sends the same sizes, so events tie, and one settling finds
+// dozens of packets that paused ports were waiting for.
+test "a crowd of paused ports in exact step resumes as in the plain replay" (seed: u64) {
+  var rng = random.new(seed), text = ""
+  layout =
+    topology.parse("max-frame 230\nports 0-7,16-23 1G\nports 8-15,24-31 1G lossless delay=6us")
+  for _ in 0..600 { text.add("0 {rng.below(32)} {rng.below(32)} 230\n") }
+
+  settings = Settings {
+    pool: (reserves_for(layout, 256).sum() + rng.between(10, 60)) * 256,
+    cell: 256,
+    queue_alpha: samples.any_alpha(edit rng),
+    pause_alpha: samples.any_alpha(edit rng),
+  }
+
+  expect_as_plain(layout, settings, text, batch_size: 1000)
+}
+
 test "after every few events, each cell is free or in one queued packet" (seed: u64) {
   (layout, settings, traffic) = inputs_of(random_scene(seed))
   var switch = new_switch(layout, settings), plan = Schedule(layout, traffic, batch_size: 1)
