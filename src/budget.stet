@@ -329,26 +329,6 @@ pub proof fn room_carries_over(
 ) {
   require real.is_as_roomy_as(tight), tight.is_under_limit(source, target, size)
   claim real.is_under_limit(source, target, size)
-
-  fits_higher_alpha(
-    tight.limits.queue_alpha,
-    real.limits.queue_alpha,
-    real.queued[target],
-    size,
-    real.shared_free,
-  )
-  fits_higher_alpha(
-    tight.limits.pause_alpha,
-    real.limits.pause_alpha,
-    real.accounts[source].shared_used,
-    size,
-    real.shared_free,
-  )
-}
-
-proof fn fits_higher_alpha(low: Alpha, high: Alpha, cells: u32, size: FrameCells, free: Cells) {
-  require low.is_at_most(high)
-  claim if fits(low, cells, size, free) { fits(high, cells, size, free) }
 }
 
 // Whether there's a packet at this position that's like the first, and that's under its limit once

@@ -125,7 +125,6 @@ pub inline fn Pool.take(edit self, cells: Length, label: Label) -> u32 {
   claim @slots == (old @slots).with_item_at(result, @slots[result])
 
   id = @spare[cells]
-  prove is_spare(@slots, id, cells)
   @spare[cells] = @slots[id].next
   @slots[id].label = label
   @slots[id].is_taken = proof_only(true)
@@ -173,8 +172,6 @@ fn Pool.loosen(edit self, cells: Length) {
 
   var misses = 0
   while @chains.loose < cells {
-    invariant @has_same_taken(old self)
-
     misses = if @break_spare() { 0 } else { misses + 1 }
     if misses == @longest { panic("a packet is only admitted if there are cells for it") }
   }

@@ -254,9 +254,6 @@ inline fn Queues.last_to_leave(self, packet: Arrival, targets: [u16]) -> Size {
       last < at and latest == @leaving_time(packet, targets[last])
     }
 
-    invariant every earlier in targets[..at] { @leaving_time(packet, earlier) <= latest }
-    invariant every later in last + 1..at { @leaving_time(packet, targets[later]) < latest }
-
     leaves = max(packet.time, @tails[target].idle_at) + @links[target].wire_time(packet.bytes)
     if leaves >= latest { (last, latest) = (at, leaves) }
   }

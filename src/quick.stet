@@ -110,11 +110,6 @@ fn Buffer.run_until(
 
   var rest = arrivals
   while rest.first() is some(packet) {
-    spec done = arrivals.size - rest.size
-
-    invariant done >= 0 and rest == arrivals[done..]
-    invariant every at in 0..done { not is_after(arrivals[at], alarm) }
-
     rest.prefetch(fetch_ahead)
     if is_after(packet, alarm) { break }
     if standings[packet.source] is :late {

@@ -49,8 +49,6 @@ pub fn Sender.send(edit self, ready: Int, duration: Int) -> Int? {
 
   @next_start = max(@next_start, ready)
   while @pauses.first() is some(pause) and pause.from <= @next_start {
-    invariant @next_start >= max(old @next_start, ready)
-    invariant every each in @pauses { each.from <= @pauses[@pauses.size - 1].from }
     invariant @stops_at() == (old self).stops_at()
 
     @next_start = max(@next_start, try pause.until)

@@ -106,11 +106,6 @@ inline fn due_by(times: [Int], now: Int) -> u64 {
 
   var found: u64 = 0
   for number in 0..block_size / row_size {
-    invariant number * row_size <= times.size
-    invariant every lane in 0..block_size {
-      has_bit(found, lane) == (lane < number * row_size and times[lane] <= now)
-    }
-
     row = times.slice(number * row_size, (number + 1) * row_size) else break
     found |= u64(masks.bitmask_x16(lane => row[lane] <= now)) << (number * row_size)
   }
@@ -124,11 +119,6 @@ inline fn earliest_after(times: [Int], now: Int) -> Int {
 
   var least = [no_time; row_size]
   for number in 0..block_size / row_size {
-    invariant number * row_size <= times.size
-    invariant every at in 0..number * row_size {
-      times[at] <= now or least[at % row_size] <= times[at]
-    }
-
     row = times.slice(number * row_size, (number + 1) * row_size) else break
     for lane in 0..row_size {
       least[lane] = min(least[lane], if row[lane] <= now { no_time } else { row[lane] })

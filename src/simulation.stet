@@ -279,11 +279,7 @@ inline fn pass_on_resumes(edit memory: Buffer, edit far_ends: Senders) {
   }
 
   if memory.resumes.is_empty() { return }
-  for resume in memory.resumes {
-    invariant hears_only(old far_ends, far_ends, memory)
-
-    far_ends.resume(resume.source, resume.time)
-  }
+  for resume in memory.resumes { far_ends.resume(resume.source, resume.time) }
 
   memory.clear_resumes()
 }

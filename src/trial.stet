@@ -63,8 +63,6 @@ pub proof fn members_agree(
     common.is_in_doubt(source) or not own.is_under_limit(source, target, size)
   }
 
-  prove own.shared_free - common.budget.shared_free == own.size() - common.budget.size()
-
   if common.budget.is_under_limit(source, target, size) {
     room_carries_over(common.budget, own, source, target, size)
   }
@@ -99,9 +97,7 @@ fn tightest(members: [Member]) -> Settings {
   claim every member in members { is_as_tight(result, member.settings) }
 
   var least = members[0].settings
-  for at, Member { settings, .. } in members {
-    invariant every member in members[..at] { is_as_tight(least, member.settings) }
-
+  for Member { settings, .. } in members {
     least.pool = min(least.pool, settings.pool)
     least.queue_alpha = lower(least.queue_alpha, settings.queue_alpha)
     least.pause_alpha = lower(least.pause_alpha, settings.pause_alpha)

@@ -67,6 +67,8 @@ pub inline fn ByteTime.wire_time(self, bytes: FrameBytes) -> WireTime {
 
   count = Int(bytes) + framing_bytes
   time = count * @whole + ((count * @fraction + one - 1) >> fraction_bits)
+
+  // The time rounds up `scaled`, which is too close to the exact time to round any other way.
   proof {
     scaled = count * (@whole * one + @fraction)
     exact = count * 8 * microsecond
