@@ -403,8 +403,8 @@ pub inline fn Queues.pop(edit self, target: u16) -> Slot {
 
   id = @pool.slots[target].next
   slot = @pool.slots[id]
-  @pool.link(target, slot.next)
   @pool.release(id)
+  @pool.link(target, slot.next)  // Linking last is a little faster, as the next pop reads it.
   @due[target] = @due[id]
   @copies = proof_only(@copies.with_item_at(target, @copies[target][1..]))
   slot
