@@ -60,20 +60,39 @@ Three things make it fast:
 - Packets that have left are only taken out of the counts when that could change a result (src/buffer.stet).
 
 ## What's proved
-- A packet from a lossy port is admitted exactly when the limit allows it, going by the counts of cells. One from a lossless port is dropped only if it fits neither under its limit nor in its reserve. An admitted packet is charged in full, and a dropped one is charged nothing. This is for packets that are judged one at a time. Admitting or dropping a run of alike packets together is only tested.
-- The counts of free and used shared cells always add up to the shared part. No reserve is overdrawn, and a sender that isn't paused has all of its reserve left.
-- A reserve holds the frame that causes a pause, any mix of frames that fits in the stated delay, and one more.
-- A paused port always has cells charged to it, so a port is never left paused once they're all returned.
+These hold for every switch, trace and setting, in any run that doesn't stop with a panic. They begin with packets that have been read and put in order, and end before the report.
 
-These are about the parts. That the simulation calls them at the right times, with the right packets, and with counts that are recent enough is only tested.
+**A packet is admitted whole or not at all, according to the limit** (src/budget.stet, src/buffer.stet and its parts).
+- A packet goes in the shared cells only if it's under its limit, whether it's judged alone or in a run of alike ones. An admitted packet is charged in full to its own port and queues, and a dropped one is charged nothing.
+- A packet is dropped, or goes in a reserve, only if it's still over its limit once every copy that has left by then is out of the counts. One from a lossless port is dropped only if it doesn't fit in the reserve either.
+- What fits under counts that are too high, or under tighter settings, fits under the true ones. Bringing the counts up to some time takes out just the copies that have left by then, and raises no count.
+- A replay that settings share has no limit looser than any of theirs, and only drops or pauses by a limit that's the same for them all. Two replays only join if they have the same copies queued.
+- *Only tested:* that each packet is judged once, at the right time and in the right order, and so that the counts are never brought past the packet that's being judged.
+
+**A lossless port never drops if its sender's reaction is within the stated delay** (`Switch.judge` in src/simulation.stet).
+- This is proved of the running switch and its senders together. The sender is told of each pause, sends no faster than its link, and begins no frame once its reaction time is up. The reserve holds all that, for any mix of sizes.
+- *Only tested:* that a resumed sender starts again on time, with the right packet.
+
+**Free and occupied cells always add up to the pool** (src/chains.stet, src/pool.stet, src/queues.stet).
+- Each cell that has ever been needed is linked in exactly one place. The occupied cells are just those of the queued copies, and no two copies have the same ones.
+- The counts that packets are judged by match the pool: in all, for each port, and for each queue. No reserve is overdrawn, and a sender that isn't paused has all of its reserve left.
+- A packet takes its cells once, however many ports it's bound for. They go with a copy that no other leaves after, and are freed when that one is taken out, and never twice.
+- *Only tested:* that the reader refuses a destination that's named twice. The proof of which copy has the cells relies on that.
+
+**A paused port resumes by the rule in NOTES.md** (`Budget.refund`).
+- Freed cells refill the port's reserve first, and no other port's counts change. It resumes exactly when its reserve is whole, and either the largest frame would fit or it holds nothing. So no port is left paused with nothing in the switch.
+- *Only tested:* working out how many cells were free at the instant that its packet left.
 
 ## What's checked on every run
-The program stops with a panic, and prints no report, if a lossless port drops a packet although its sender obeyed in time. It does the same if, at the end, a packet is still unsent, or a cell that was used isn't linked among the free ones exactly once.
+The program stops with a panic, and prints no report, if:
+- a copy has been neither sent nor counted as lost by the end. That no sender waits for good isn't proved.
+- the pool's search doesn't find cells for a packet that was admitted.
+- a lossy port's sender is paused, a sender's pauses come out of order, or one that was never paused is resumed. The proof about lossless ports relies on these checks.
+- a lossless port drops a packet although its sender obeyed in time, or a cell isn't linked among the free ones exactly once at the end. These back up the proofs.
 
 ## What's only tested
-- Every total matches that of a separate, plain model that steps a clock, on random switches and traffic.
-- Every total also matches that of a plain replay of one event at a time, however the work is cut up and whichever settings share it. The fast reader matches a plain one, on damaged text too.
-- A packet's cells are freed when its last copy leaves, and no sooner.
-- After every few events, each cell is either free or linked into exactly one queued packet.
-- Lossless ports lose nothing on random links, and the worst traffic fills a reserve exactly.
+- Every total, including peaks, waste and latency, matches that of a separate, plain model that steps a clock, on random switches and traffic.
+- Every total also matches that of a plain replay of one event at a time, however the work is cut up and whichever settings share it, and when many paused ports' events tie. The fast reader matches a plain one, on damaged text too.
+- The same input gives the same report, on all cores.
+- The worst traffic fills a reserve exactly.
 - Reading the files, ranking, the reports and the made-up traffic, with one trace of five million packets through the built program.

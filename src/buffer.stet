@@ -57,6 +57,7 @@ pub type Buffer {
     held(account) == cells_from(@queues.copies, source) + owed_to(@leavers, source)
   }
   claim every target, queue in @queues.copies { @budget.queued[target] == length_of(queue) }
+
   claim @fits.size == @max_frame + 1
   claim every bytes: FrameBytes {
     bytes >= @fits.size or @fits[bytes].size == cells_for(bytes, @cell)
@@ -73,6 +74,7 @@ pub type Buffer {
   // Only `arrive` pauses a port, or uses its reserve.
   claim every method except [arrive, admit, clear_resumes] { @pauses_no_more(old self) }
 
+// Whether the budget has had back every cell that the pool has freed.
 pub spec fn Buffer.is_balanced(self) -> Bool { @leavers.is_empty() }
 
 pub spec fn Buffer.has_ports_of(self, other: Buffer) -> Bool {

@@ -13,6 +13,9 @@ pub type Cable {
   pub readonly arrived: ProofOnly<List<FrameBytes>> = proof_only([]),
 }
   claim if @next is some(packet) { packet.time == @sender.next_start }
+
+  // Since a pause request, frames have come no faster than the link allows, and the next one began
+  // before the sender's reaction time was up.
   claim if @sender.stops_at() is some(stop) {
     spent = total_time(after_first(@arrived), @link.speed)
     since_request = @sender.next_start - (stop - @sender.reaction)

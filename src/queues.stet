@@ -45,17 +45,22 @@ pub type Queues {
 }
   claim @copies.size == @tails.size and @due.size == @pool.slots.size
   claim @block_due.size == @tails.size.ceil_div(block_size)
+
+  // The copies have all the occupied cells, and the real links and times agree with `copies`.
   claim @pool.occupied() == cells_in(@copies)
   claim have_slots(@copies, @pool) and share_no_slot(@copies)
   claim every target, queue in @copies {
     is_linked(queue, target, @pool.slots, @due) and is_in_order(queue, @tails[target])
   }
+
+  // A search that goes by the blocks' times misses no copy, and finds none where there's no port.
   claim every target in 0..@tails.size {
     @next_due <= @due[target] and @block_due[target / block_size] <= @due[target]
   }
   claim heads_for(@tails.size) <= @due.size
     and every unused in @tails.size..heads_for(@tails.size) { @due[unused] == no_time }
   claim @next_due <= @last_block_due and every time in @block_due { time <= @last_block_due }
+
   claim every method { @tails.size == old @tails.size }
   claim every method except [resize] { @pool.size == old @pool.size }
 

@@ -18,7 +18,11 @@ import ./units {
 pub data Settings { pool: PoolBytes, cell: CellBytes, queue_alpha: Alpha, pause_alpha: Alpha }
 
 // Bytes that don't make up a whole cell go unused.
-pub fn Settings.pool_cells(self) -> Cells { @pool / @cell }
+pub fn Settings.pool_cells(self) -> Cells {
+  claim result * @cell <= @pool < (result + 1) * @cell
+
+  @pool / @cell
+}
 
 pub type Refusal = pool_too_small(reserved: Int, pool_cells: Int) | out_of_time
 
@@ -45,10 +49,13 @@ pub type Switch {
   claim @buffer.is_balanced()
   claim @must_not_drop.size == @buffer.budget.accounts.size
     and @must_not_drop.size == @senders.standings.size
+
+  // These two are why `judge` never drops a protected port's packet.
   claim every source, is_protected in @must_not_drop {
     if is_protected { has_enough_reserve(@buffer, @senders, source) }
   }
   claim every source in 0..@must_not_drop.size { agree_on_pause(@buffer, @senders, source) }
+
   claim every method { @must_not_drop == old @must_not_drop }
   claim every method except [set_limits] { @buffer.has_limits_of(old @buffer) }
 
@@ -280,7 +287,6 @@ inline fn pass_on_resumes(edit memory: Buffer, edit far_ends: Senders) {
 
   if memory.resumes.is_empty() { return }
   for resume in memory.resumes { far_ends.resume(resume.source, resume.time) }
-
   memory.clear_resumes()
 }
 
