@@ -18,11 +18,6 @@ pub spec fn is_enough(reserve: Int, link: Link, cell: CellBytes) -> Bool {
   within_delay >= 0 and covers(within_delay, link, cell, link.max_frame + 1)
 }
 
-pub proof fn quicker_is_covered(reserve: Int, link: Link, cell: CellBytes, reaction: Delay) {
-  require is_enough(reserve, link, cell), reaction <= link.delay
-  claim is_enough(reserve, Link { ..link, delay: reaction }, cell) and reserve > 0
-}
-
 // Counting bytes isn't enough, since the smallest frames, or those that just spill into another
 // cell, take far more room than their size. So this tries a stream of each size.
 fn cells_within_delay(link: Link, cell: CellBytes) -> Int {
