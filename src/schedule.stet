@@ -66,7 +66,10 @@ pub type Schedule {
   pub readonly is_caught_up: Bool = false,  // There's nothing to send until a piece is added.
   traffic: Trace,
   origin: Int?,
-  known_until: Int = end_of_time,  // Pieces that are yet to come have no packet ready before this.
+  last_piece_from: Int = 0,        // Pieces that are yet to come have no packet ready before this.
+  known_until: Int = end_of_time,  // Nor has any entry that's unsorted, and this is never later.
+  unsorted: List<Size>,            // how many entries at the end of each sender's list
+  sort_at: Int = 0,                // how many of those there may be in all before they're sorted in
   progress: List<Progress>,
   batch_size: Size,
   span: Int = end_of_time,  // a guess at how long that many packets take to arrive
@@ -83,6 +86,7 @@ pub fn Schedule.new(layout: Topology, take traffic: Trace, batch_size: Size) -> 
     bound: List.filled(layout.ports.size, 0),
     origin: traffic.earliest(),
     traffic,
+    unsorted: List.filled(layout.ports.size, 0),
     progress: List.filled(layout.ports.size, Progress {}),
     batch_size: max(batch_size, layout.ports.size),  // That many can arrive at one instant.
   }
@@ -107,15 +111,22 @@ pub fn Schedule.add(edit self, piece: Piece, is_last: Bool) {
   @forget_sent()
   if piece.mistake is none and lines.time_range(piece.by_source) is some((earliest, latest)) {
     origin = @origin else earliest
-    if earliest - origin < @known_until / nanosecond or latest - origin > trace.max_span {
+    if earliest - origin < @last_piece_from / nanosecond or latest - origin > trace.max_span {
       fail OutOfOrder {}
     }
 
-    (@origin, @known_until) = (origin, (earliest - origin) * nanosecond)
+    (@origin, @last_piece_from) = (origin, (earliest - origin) * nanosecond)
   }
 
-  @traffic.merge(piece)
-  if is_last { @known_until = end_of_time }
+  @traffic.add(piece)
+  for source, more in piece.by_source { @unsorted[source] += more.size }
+
+  // Packets for much later would be sorted again with every piece. So a sort waits for as many new
+  // entries as the last one moved old ones, which keeps the work in proportion to the file.
+  if @unsorted.sum() < @sort_at and not is_last { return }
+  @sort_at = @traffic.sort_in(@unsorted)
+  @unsorted.fill(0)
+  @known_until = if is_last { end_of_time } else { @last_piece_from }
   @is_caught_up = false
 }
 

@@ -31,3 +31,31 @@ test "batches hold every packet once, in order of arrival and then of port" (see
 
   expect found == expected.sorted() and plan.sent.sum() == found.size
 }
+
+// Each piece has a packet for now and some for much later. Those take turns between two times, so
+// that their sizes show whether ties keep the file's order.
+test "pieces with packets for much later are sent before the end, and as if read whole" {
+  layout = topology.parse("ports 0-1 10G")
+  lead = each(30, 1000)
+  pieces = List.filled_by(200, at => {
+    later = List.filled_by(5, nth => "{(at / 3 + lead - nth % 2) * 3000} 0 1 {64 + at + nth}\n")
+    "{at * 1000} {at % 2} 1 64\n" + later.join("")
+  })
+
+  var plan = Schedule.open(layout, batch_size: 8), found = List<Arrival>()
+  for at, text in pieces {
+    is_last = at == pieces.size - 1
+    if is_last { expect found.size >= 100 }
+    plan.add(lines.Parser(layout).read_new(text), is_last)
+    found.extend(arrivals_so_far(layout, edit plan))
+  }
+
+  var whole = Schedule(layout, parse_trace(layout, pieces.join("")), batch_size: 8)
+  expect found == arrivals_so_far(layout, edit whole) and found.size == 1200
+}
+
+fn arrivals_so_far(layout: Topology, edit plan: Schedule) -> List<Arrival> {
+  var found = List<Arrival>()
+  while plan.next() is some(sent) { found.extend(sort(layout, sent).arrivals) }
+  found
+}

@@ -39,18 +39,23 @@ pub fn Trace.add(edit self, piece: Piece) {
   }
 }
 
-// Adds to a sorted trace, and keeps it sorted.
-pub fn Trace.merge(edit self, piece: Piece) {
-  @add(piece)
-  for source, more in piece.by_source {
-    first = more.first() else continue
+// Sorts a trace that's in order but for each sender's last few entries, which `added` counts.
+// Returns how many of the others had to be sorted again with them.
+pub fn Trace.sort_in(edit self, added: [Size]) -> Int {
+  var moved = 0
+  for source, count in added {
     edit all = @by_source[source]
-    added_at = all.size - more.size
+    added_at = all.size - count
+    lines.sort_by_time(edit all[added_at..])
+    first = copy all.get(added_at) else continue
     if added_at > 0 and all[added_at - 1].ready > first.ready {
       unmoved = all[..added_at].partition_point(packets => packets.ready <= first.ready)
       lines.sort_by_time(edit all[unmoved..])
+      moved += added_at - unmoved
     }
   }
+
+  moved
 }
 
 // Forgets the groups that no packet uses any more.
