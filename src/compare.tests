@@ -55,3 +55,13 @@ test "with nothing lost, the smaller pool wins, and then the smaller waste" {
   expect ranked.map(((settings, _)) => (settings.pool, settings.cell))
     == [(4096, 64), (4096, 256), (8192, 64), (8192, 256)]
 }
+
+// Each drops one packet. Keeping the large one wastes more bytes, but a smaller share.
+test "settings that drop different packets are ranked by the share that they waste" {
+  layout = topology.parse("ports 1-3 10G")
+  queue_alphas: List<Alpha> = [Alpha { numerator: 1, denominator: 2 }, alphas[1]]
+  grid = Grid { pools: [1536], cells: [256], queue_alphas, pause_alphas: [alphas[1]] }
+  ranked = compare(layout, grid.combinations(), "0 1 3 1281\n1000 2 3 128").ranked
+  expect ranked.map(((_, result)) => (result.drops(), result.usage.wasted_bytes))
+    == [(1, 255), (1, 128)]
+}
