@@ -1,6 +1,9 @@
+import random
 import system { FakeDisk }
+import ./outcome { PortTotals, Usage }
 import ./passes { Sizes }
 import ./plain
+import ./report
 import ./topology { Topology }
 
 with Fs, Disk, FileInfo, FileControl = FakeDisk.new()
@@ -64,4 +67,26 @@ test "settings that drop different packets are ranked by the share that they was
   ranked = compare(layout, grid.combinations(), "0 1 3 1281\n1000 2 3 128").ranked
   expect ranked.map(((_, result)) => (result.drops(), result.usage.wasted_bytes))
     == [(1, 255), (1, 128)]
+}
+
+// With so few values for each column, most rows tie in some of them.
+test "the printed ranking is in order of its drops, pauses, pool and waste" (seed: u64) {
+  var rng = random.new(seed)
+  grid = Grid { pools: [900, 600], cells: [64, 256], queue_alphas: alphas, pause_alphas: alphas }
+  candidates = grid.combinations()
+  endings = candidates.map(_ => {
+    stored_bytes = 64 * rng.below(8)
+    Ending.finished(Outcome {
+      ports: [PortTotals { received: 9, dropped: rng.below(2), pauses: rng.below(2) }],
+      usage: Usage { stored_bytes, wasted_bytes: rng.between(0, stored_bytes) },
+    })
+  })
+
+  rows = report.ranking(rank(candidates, endings)).lines()[3..].map(line => {
+    columns = line.words().list()
+    [4, 6, 0, 7].map(at => columns[at].trim_suffix("%").to_float() else panic("it's a number"))
+  })
+
+  expect rows.size == candidates.size
+    and rows == rows.sorted_by(row => (row[0], row[1], row[2], row[3]))
 }
