@@ -47,6 +47,6 @@ pub fn rank(candidates: [Settings], take endings: List<Ending>) -> Comparison {
 }
 
 // A drop is worse than any number of pauses. Where both tie, the cheaper memory wins.
-fn cost(settings: Settings, result: Outcome) -> (Int, Int, Int, Int) {
-  (result.drops(), result.pauses(), settings.pool, result.usage.wasted_bytes)
+fn cost(settings: Settings, result: Outcome) -> (Int, Int, Int, F64) {
+  (result.drops(), result.pauses(), settings.pool, result.usage.waste_share())
 }

@@ -27,6 +27,13 @@ pub data Usage {
   wasted_bytes: Int = 0,
 }
 
+// All the space that packets took.
+pub fn Usage.taken_bytes(self) -> Int { @stored_bytes + @wasted_bytes }
+
+pub fn Usage.waste_share(self) -> F64 {
+  if @wasted_bytes == 0 { 0.0 } else { F64(@wasted_bytes) / F64(@taken_bytes()) }
+}
+
 pub data Outcome { ports: List<PortTotals>, usage: Usage }
 
 pub fn Outcome.packets(self) -> Int { @ports.sum(totals => totals.received) }

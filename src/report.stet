@@ -114,9 +114,7 @@ fn right_aligned(rows: [List<Text>]) -> Text {
   unicode.format_table(rows, List.filled(rows[0].size, Align.right))
 }
 
-fn waste_share(usage: Usage) -> Text {
-  percent(usage.wasted_bytes, usage.stored_bytes + usage.wasted_bytes)
-}
+fn waste_share(usage: Usage) -> Text { percent(usage.wasted_bytes, usage.taken_bytes()) }
 
 // A few drops among millions of packets mustn't look like none.
 fn percent(part: Int, whole: Int) -> Text {
