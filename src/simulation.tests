@@ -1,5 +1,6 @@
 import random
 import ./helpers { parse_trace, sort }
+import ./lines { Packets }
 import ./model { ModelPacket, ModelPort, Scene, tick_ns }
 import ./outcome { PortTotals, Usage }
 import ./plain
@@ -109,6 +110,26 @@ test "time can't overflow" {
   expect replay(
     layout,
     Settings { pool: 4096, cell: 256, queue_alpha: one, pause_alpha: one },
+    traffic,
+  ) fails Refusal.out_of_time
+}
+
+// The schedule has every packet arrive in time, but pauses hold them back for over a week, which is
+// past where picoseconds overflow.
+test "time can't overflow for a sender that pauses have made late" {
+  layout = topology.parse("max-frame 65535\nports 0 10000G lossless delay=0s\nports 1 1M")
+  var traffic = parse_trace(layout, "0 0 1 64")
+  late = Packets {
+    ready: (end_of_time - units.second) / units.nanosecond,
+    group: 1,
+    bytes: 65_535,
+    count: 65_535,
+  }
+
+  traffic.by_source[0].grow_by(20, late)
+  expect replay(
+    layout,
+    Settings { pool: 1 << 20, cell: 65_536, queue_alpha: one, pause_alpha: one },
     traffic,
   ) fails Refusal.out_of_time
 }
