@@ -58,6 +58,9 @@ pub type Buffer {
   }
   claim every target, queue in @queues.copies { @budget.queued[target] == length_of(queue) }
 
+  // A resume waits for room for the switch's real largest frame.
+  claim @budget.limits.max_frame == cells_for(@max_frame, @cell)
+
   claim @fits.size == @max_frame + 1
   claim every bytes: FrameBytes {
     bytes >= @fits.size or @fits[bytes].size == cells_for(bytes, @cell)
@@ -115,6 +118,7 @@ pub fn Buffer.new(
   limits: Limits,
 ) -> Buffer {
   require reserves.size == links.size, links.size <= 1 << 16
+  proved require limits.max_frame == cells_for(max_frame, cell)
   claim result.cell == cell and result.max_frame == max_frame and result.is_balanced()
   claim result.budget.accounts.size == reserves.size
     and every source, account in result.budget.accounts {

@@ -109,7 +109,7 @@ pub fn misfit(reserves: [Int], settings: Settings) -> Refusal? {
 pub fn Switch.new(layout: Topology, settings: Settings, reserves: [Int]) -> Switch {
   require misfit(reserves, settings) is none
   proved require are_enough(reserves, layout, settings.cell)
-  claim result.buffer.cell == settings.cell
+  claim result.buffer.cell == settings.cell and result.buffer.max_frame == layout.max_frame
   claim every source, config in layout.ports {
     result.must_not_drop[source] == (config.lossless is some(link) and link.reaction <= link.delay)
   }

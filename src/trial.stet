@@ -200,6 +200,7 @@ pub fn Trial.can_join(self, other: Trial) -> Bool {
 
 pub fn Trial.join(edit self, take other: Trial) {
   require @switch.buffer.cell == other.switch.buffer.cell
+  proved require @switch.buffer.queues.has_copies_of(other.switch.buffer.queues)
 
   @close_totals()
   other.close_totals()
