@@ -3,6 +3,8 @@
 ## Open questions
 - **Does "whole or not at all" cover a packet's copies?** We take it that it does: if one destination's queue has no room, the packet is dropped for all of them. Many real switches drop only that copy, so they lose less multicast than this one.
 - **Which packets does a lossless port protect?** We take it to be those that arrive on it, since only their sender can be paused. A packet from a lossy port can be dropped on its way to a lossless one, and counts as the lossy port's drop.
+- **Should a trace whose last line has no ending be refused?** We accept it, since files that are written by hand often lack one. But a trace that was cut off, as when a pipe's writer dies, then gives a report with no warning.
+- **Should `compare --pool 1M --pool 2M` try both?** An option that's repeated keeps only its last value, so this tries just 2M. Lists are written with commas.
 
 ## Rules that must always hold
 1. A packet is admitted whole or not at all, according to the limit at that moment.

@@ -52,7 +52,7 @@ These are for examples/rack.switch, on four cores:
 | 20 million packets from `incast` | 0.3 s, 9 MB | 1.1 s, 18 MB |
 | 10 million packets of mixed traffic | 0.3 s, 15 MB | 1.2 s, 30 MB |
 
-A file that's in order of time, or nearly, is replayed as it's read. A pipe, or a file in any other order, is read whole first, which takes about 18 bytes a line. Packets that are waiting at their senders take memory too, up to 56 bytes each if pauses hold them back.
+A file that's in order of time, or nearly, is replayed as it's read. A pipe, or a file in any other order, is read whole first, which takes about 18 bytes a line. Packets that are waiting at their senders take memory too. While pauses keep any one sender behind, the program also keeps every lossless port's packets from that sender's place in the trace on, at up to 56 bytes each. So one sender that's held up for the whole of ten million such packets can cost 400 MB.
 
 Three things make it fast:
 - The order of arrivals is worked out once for all settings (src/schedule.stet). A switch only times the packets that a pause has made late (src/senders.stet).
@@ -70,7 +70,8 @@ These hold for every switch, trace and setting, in any run that doesn't stop wit
 - *Only tested:* that each packet is judged once, at the right time and in the right order, and so that the counts are never brought past the packet that's being judged.
 
 **A lossless port never drops if its sender's reaction is within the stated delay** (`Switch.judge` in src/simulation.stet).
-- This is proved of the running switch and its senders together. The sender is told of each pause, sends no faster than its link, and begins no frame once its reaction time is up. The reserve holds all that, for any mix of sizes.
+- This is about the packets that arrive on the port. One from a lossy port can still be dropped on its way to a lossless one.
+- It's proved of the running switch and its senders together. The sender is told of each pause. From then on it sends no faster than its link, and begins no frame once its reaction time is up. The reserve holds all that, for any mix of sizes.
 - *Only tested:* that a resumed sender starts again on time, with the right packet.
 
 **Free and occupied cells always add up to the pool** (src/chains.stet, src/pool.stet, src/queues.stet).
@@ -81,7 +82,7 @@ These hold for every switch, trace and setting, in any run that doesn't stop wit
 
 **A paused port resumes by the rule in NOTES.md** (`Budget.refund`).
 - Freed cells refill the port's reserve first, and no other port's counts change. It resumes exactly when its reserve is whole, and either the largest frame would fit or it holds nothing. So no port is left paused with nothing in the switch.
-- *Only tested:* working out how many cells were free at the instant that its packet left.
+- *Only tested:* working out how many cells were free at the instant that its packet left, passing the resume on to its sender, and that settings which share a replay would all resume at that instant.
 
 ## What's checked on every run
 The program stops with a panic, and prints no report, if:
@@ -94,5 +95,6 @@ The program stops with a panic, and prints no report, if:
 - Every total, including peaks, waste and latency, matches that of a separate, plain model that steps a clock, on random switches and traffic.
 - Every total also matches that of a plain replay of one event at a time, however the work is cut up and whichever settings share it, and when many paused ports' events tie. The fast reader matches a plain one, on damaged text too.
 - The same input gives the same report, on all cores.
+- The order of a trace's lines makes little difference to how long a replay takes.
 - The worst traffic fills a reserve exactly.
 - Reading the files, ranking, the reports and the made-up traffic, with one trace of five million packets through the built program.
