@@ -1,16 +1,24 @@
 // Reads a piece of a trace's text. Each line is a packet: when its sender has it ready, in
-// nanoseconds, the port that it arrives on, the ports that it's bound for, and its size.
+// nanoseconds, the port that it arrives on, the ports that it's bound for, its size, and its
+// priority, which is 0 if it's left out.
 //
 //     1000 3 7 1518
-//     1200 4 1,5-8 128
+//     1200 4 1,5-8 128 3
 import masks
 import ./groups { Groups }
 import ./mistake { Mistake }
 import ./topology { Topology }
-import ./units { FrameBytes, min_frame_bytes }
+import ./units { FrameBytes, Priority, min_frame_bytes }
 
 // `count` equal packets, as a long message makes. `ready` is in nanoseconds, as the file has it.
-pub data Packets { ready: Int, group: u32, bytes: FrameBytes, count: u16 = 1 }
+// A trace may have one of these for each line, so they're kept to 16 bytes.
+pub data Packets {
+  ready: Int,
+  group: u32,
+  bytes: FrameBytes,
+  priority: Priority = 0,
+  count: u8 = 1,
+}
 
 // Reading stops at a mistake, whose line number counts from the start of the piece.
 pub data Piece {
@@ -83,7 +91,8 @@ pub fn Parser.read_new(self, text: [u8]) -> Piece {
 const window = 32
 
 // Reads lines that are just four numbers with one blank between each, of which the last three have
-// up to four digits. Returns where the first other line begins, or one that's near the end.
+// up to four digits, and perhaps a priority of one digit. Returns where the first other line
+// begins, or one that's near the end.
 simd fn Parser.read_usual_lines(self, text: [u8], from: Size, edit piece: Piece) -> Size {
   var at = from, lines = 0
   while at + 2 * window + 8 <= text.size {
@@ -101,7 +110,16 @@ simd fn Parser.read_usual_lines(self, text: [u8], from: Size, edit piece: Piece)
     (to_end, size_end) = (ends_3.trailing_zeros(), ends_4.trailing_zeros())
     blanks = masks.bitmask_x32(k => (here[k] == ' ') | (here[k] == '\t'))
     if (ends ^ ends_4) & ~blanks != 0 { break }
-    if size_end + 1 != length and (size_end + 2 != length or here[size_end] != '\r') { break }
+    var priority: Priority = 0
+    if size_end + 1 != length {
+      var end = size_end
+      if here[end] is ' ' | '\t' {
+        priority = Priority.of(here[end + 1] -% '0') else break
+        end += 2
+      }
+
+      if end + 1 != length and (end + 2 != length or here[end] != '\r') { break }
+    }
 
     ready = read_time(here, time_end) else break
     source = @positions.get(read_short(here, time_end + 1, from_end) else break) else break
@@ -109,15 +127,16 @@ simd fn Parser.read_usual_lines(self, text: [u8], from: Size, edit piece: Piece)
     bytes = read_short(here, to_end + 1, size_end) else break
     if source | target >= no_port or not 1 <= bytes <= @max_frame { break }
 
-    var count: u16 = 1
+    var count: u8 = 1
     at += length
-    while at + window <= text.size and count < u16.max_value() {
+    while at + window <= text.size and count < u8.max_value() {
       next = text[at..at + window]
       if (~masks.bitmask_x32(k => next[k] == here[k])).trailing_zeros() < length { break }
       (count, at) = (count + 1, at + length)
     }
 
-    piece.by_source[source].push(Packets { ready, group: target, bytes: padded(bytes), count })
+    packets = Packets { ready, group: target, bytes: padded(bytes), priority, count }
+    piece.by_source[source].push(packets)
     lines += count
   }
 
@@ -165,18 +184,23 @@ inline fn padded(bytes: Int) -> FrameBytes { FrameBytes(max(bytes, min_frame_byt
 fn Parser.read_line(self, line: [u8], edit piece: Piece, edit known_groups: Map<List<u8>, u32>) {
   var words = line.words()
   time = words.next() else return
-  (some(from), some(to), some(size), none) = (
+  (some(from), some(to), some(size), fifth, none) = (
     words.next(),
     words.next(),
     words.next(),
     words.next(),
-  ) else fail Mistake("expected TIME FROM TO BYTES")
+    words.next(),
+  ) else fail Mistake("expected TIME FROM TO BYTES, and perhaps PRIORITY")
 
   ready = time.parse_digits(10) else fail Mistake("the time must be a whole number of nanoseconds")
   source = @position(from.parse_digits(10) else fail Mistake("FROM must be one port's number"))
   group = @group(to, edit piece.groups, edit known_groups)
-  piece.by_source[source].push(Packets { ready, group, bytes: @frame_bytes(size) })
+  bytes = @frame_bytes(size)
+  priority = parse_priority(fifth else "0") else fail Mistake("the priority must be from 0 to 7")
+  piece.by_source[source].push(Packets { ready, group, bytes, priority })
 }
+
+fn parse_priority(text: [u8]) -> Priority? { Priority.of(try text.parse_digits(10)) }
 
 fn Parser.position(self, number: Int) -> u16 {
   u16.of(@positions.get(number) else no_port) else fail Mistake("the switch has no port {number}")

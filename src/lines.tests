@@ -7,7 +7,8 @@ fn read_fast(layout: Topology, text: [u8]) -> List<List<PlainPacket>> {
   traffic = parse_trace(layout, text)
   traffic.by_source.map(all => all.flat_map(packets => {
     targets = traffic.groups.members(packets.group).list()
-    List.filled(packets.count, PlainPacket { ready: packets.ready, targets, bytes: packets.bytes })
+    Packets { ready, bytes, priority, count, .. } = packets
+    List.filled(count, PlainPacket { ready, targets, bytes, priority })
   }))
 }
 
@@ -54,4 +55,11 @@ test "numbers of every length are read exactly" {
   time = "92233720368547758079"[..each(0..=20)]
   rest = each("0 7 1", "98 765 64", "4321 0 9999", "54321 7 65535", "7 54321 0007", "7 0 0", "7 0 ")
   expect_agreement(layout, "{time} {rest}\n".repeat(20))
+}
+
+test "whatever follows the size is read as the plain reader reads it" {
+  layout = topology.parse("ports 1-2 1G")
+  time = "1800000000000000000"[..each(1, 17, 18, 19)]
+  rest = each(" 0", "\t7", " 8", " /", " 07", " 10", " 3 3", " 3x", "x3", "\r3", " ", "  3", " 3#")
+  expect_agreement(layout, "{time} 01 2 1518{rest}{each("\n", "\r\n")}".repeat(20))
 }

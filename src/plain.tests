@@ -8,10 +8,10 @@ import ./sender { Sender }
 import ./simulation { Refusal, Settings }
 import ./timers { Timers }
 import ./topology { Port, Topology }
-import ./units { Cells, FrameBytes, cells_for, wire_time }
+import ./units { Cells, FrameBytes, Priority, cells_for, wire_time }
 
 // `ready` is in nanoseconds, as the file has it.
-pub data PlainPacket { ready: Int, targets: List<u16>, bytes: FrameBytes }
+pub data PlainPacket { ready: Int, targets: List<u16>, bytes: FrameBytes, priority: Priority }
 
 // Returns each port's packets, in the order that they're sent.
 pub fn parse(layout: Topology, text: [u8]) -> List<List<PlainPacket>> {
@@ -32,7 +32,11 @@ pub fn parse(layout: Topology, text: [u8]) -> List<List<PlainPacket>> {
 fn read_line(layout: Topology, line: [u8], edit by_source: [List<PlainPacket>]) {
   words = line.words().list()
   if words.is_empty() { return }
-  [time, from, to, size] = words else fail Mistake("expected TIME FROM TO BYTES")
+  if not 4 <= words.size <= 5 {
+    fail Mistake("expected TIME FROM TO BYTES, and perhaps PRIORITY")
+  }
+
+  (time, from, to, size) = (words[0], words[1], words[2], words[3])
   ready = time.parse_digits(10) else fail Mistake("the time must be a whole number of nanoseconds")
   source =
     position(layout, from.parse_digits(10) else fail Mistake("FROM must be one port's number"))
@@ -50,7 +54,14 @@ fn read_line(layout: Topology, line: [u8], edit by_source: [List<PlainPacket>]) 
     )
   }
 
-  by_source[source].push(PlainPacket { ready, targets, bytes: FrameBytes(max(bytes, 64)) })
+  priority = if words.size == 5 { words[4].parse_digits(10) else -1 } else { 0 }
+  if not 0 <= priority <= 7 { fail Mistake("the priority must be from 0 to 7") }
+  by_source[source].push(PlainPacket {
+    ready,
+    targets,
+    bytes: FrameBytes(max(bytes, 64)),
+    priority: Priority(priority),
+  })
 }
 
 fn position(layout: Topology, number: Int) -> u16 {

@@ -31,11 +31,13 @@ fn any_layout(edit rng: Rng) -> Topology {
   topology.parse(text) catch e { panic("{e}") }
 }
 
-// Has bursts, lulls, repeated lines, a busy port that moves, and sometimes lines out of order.
+// Has bursts, lulls, repeated lines and a busy port that moves. Sometimes it has priorities, or
+// lines out of order.
 fn any_traffic(edit rng: Rng, layout: Topology, lines: Int) -> Text {
   numbers = layout.ports.map(each => Int(each.number))
   (gap, jitter) = (pick(edit rng, [1, 50, 400, 3000]), pick(edit rng, [1, 1, 300, 100_000]))
   var text = "", busy = numbers[0], time = pick(edit rng, [0, 99_990_000, 1 << 60])
+  has_priorities = rng.chance(0.6)
   for _ in 0..lines {
     time += rng.below(gap)
     if rng.chance(0.02) { time += pick(edit rng, [20_000, 1_000_000, 1 << 40]) }
@@ -49,7 +51,8 @@ fn any_traffic(edit rng: Rng, layout: Topology, lines: Int) -> Text {
     most = Int(layout.max_frame)
     bytes = pick(edit rng, [64, most, rng.between(1, most)])
     to = targets.map(target => "{target}").join(",")
-    line = "{time + rng.below(jitter)} {pick(edit rng, numbers)} {to} {bytes}\n"
+    priority = if has_priorities and rng.chance(0.8) { " {rng.below(8)}" } else { "" }
+    line = "{time + rng.below(jitter)} {pick(edit rng, numbers)} {to} {bytes}{priority}\n"
     text.add(line.repeat(if rng.chance(0.1) { rng.between(2, 20) } else { 1 }))
   }
 

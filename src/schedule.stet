@@ -24,7 +24,7 @@ pub inline fn Arrival.is_like(self, other: Arrival) -> Bool {
 }
 
 // Equal packets that follow one another on a cable.
-pub data Burst { first: Arrival, count: u16 }
+pub data Burst { first: Arrival, count: u8 }
 
 // The packets whose last bits arrive from `from` until `until`, inclusive.
 pub data Sent {
@@ -56,7 +56,7 @@ pub fn Sent.from_source(self, source: Int) -> [Burst] {
 }
 
 // A sender has sent `done` of the packets at position `next`, and all that come before.
-data Progress { next: Size = 0, done: u16 = 0, idle_at: Int = 0 }
+data Progress { next: Size = 0, done: u8 = 0, idle_at: Int = 0 }
 
 pub type Schedule {
   pub readonly links: List<ByteTime>,
@@ -222,7 +222,7 @@ fn Schedule.send_from(
     (ready, gap) = ((packets.ready - origin) * nanosecond, link.wire_time(bytes))
     start = max(idle_at, ready)
     left = packets.count - done
-    count = if start + left * gap <= until { left } else { u16(max(until - start, 0) / gap) }
+    count = if start + left * gap <= until { left } else { u8(max(until - start, 0) / gap) }
     if count == 0 { break }
 
     total += count

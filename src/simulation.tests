@@ -123,10 +123,10 @@ test "time can't overflow for a sender that pauses have made late" {
     ready: (end_of_time - units.second) / units.nanosecond,
     group: 1,
     bytes: 65_535,
-    count: 65_535,
+    count: 255,
   }
 
-  traffic.by_source[0].grow_by(20, late)
+  traffic.by_source[0].grow_by(20 * 257, late)
   expect replay(
     layout,
     Settings { pool: 1 << 20, cell: 65_536, queue_alpha: one, pause_alpha: one },

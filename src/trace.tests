@@ -29,8 +29,13 @@ test "lines are sorted by time, and ties keep their order" {
 
 test "equal lines are counted" {
   expect parse("5 1 2 100\n".repeat(65_550)).by_source[0]
-    .map(each => each.count)
-    .starts_with([65_535, 12])
+    .map(each => Int(each.count))
+    .starts_with(List.filled(257, 255) + [12])
+}
+
+test "a line may give a priority, which is otherwise 0" {
+  packets = parse("5 1 2 100 7\n5 1 2 100\n5 1 2,5 100 3 # storage\n5 1 2 100 0").by_source[0]
+  expect packets.map(packet => packet.priority) == [7, 0, 3, 0]
 }
 
 test "times may count from 1970, but can't span more than 30 days" {
@@ -47,7 +52,10 @@ test "a short frame is padded" {
 expect parse("").size() == 0
 
 test "a mistake is reported with its line" {
-  expect complaint("\n{each("0 1 2", "0 1 2 64 9")}") == "line 2: expected TIME FROM TO BYTES"
+  expect complaint("\n{each("0 1 2", "0 1 2 64 1 9")}")
+    == "line 2: expected TIME FROM TO BYTES, and perhaps PRIORITY"
+  expect complaint("\n0 1 2 64 {each("8", "9", "-1", "256", "1,2", "x")}")
+    == "line 2: the priority must be from 0 to 7"
   expect complaint("{each("-1", "1.5", "9223372036854775808")} 1 2 64")
     == "line 1: the time must be a whole number of nanoseconds"
   expect complaint("0 1,2 5 64") == "line 1: FROM must be one port's number"

@@ -23,6 +23,9 @@ pub type Megabits = Int where 1 <= it <= 10_000_000  // per second
 pub type Delay = Int where 0 <= it <= second
 pub type WireTime = Int where 0 <= it < second
 
+pub const priority_count = 8
+pub type Priority = u8 where it < priority_count
+
 // As many as the largest pool or the largest frame has, with the smallest cells.
 pub type Cells = Int where 0 <= it <= 1 << 27
 pub type FrameCells = Int where 1 <= it <= 1 << 11
