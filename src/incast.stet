@@ -2,7 +2,7 @@
 // sends one request to several servers, and each of them answers with a burst of packets.
 import random { Rng }
 import ./topology { Topology }
-import ./units { PoolBytes }
+import ./units { PoolBytes, Priority }
 
 const request_bytes = 128
 
@@ -17,16 +17,19 @@ pub data Workload {
   period: Interval,   // from one request to the next
   spread: Interval,   // Each answer begins at most this long after its request.
   seed: u64,
+  priority: Priority? = none,
 }
 
-type Generator { rng: Rng, left: Int, text: List<u8> = [] }
+type Generator { rng: Rng, left: Int, line_end: Text, text: List<u8> = [] }
 
 // Passes a trace to `add`, a piece at a time. Its last round stops wherever the count is reached.
 pub fn generate<E>(layout: Topology, workload: Workload, add: fn([u8]) fails E) fails E {
   require 1 <= workload.servers < layout.ports.size
 
   numbers = layout.ports.map(each => each.number)
-  var generator = Generator { rng: random.new(workload.seed), left: workload.packets }, time = 0
+  line_end = if workload.priority is some(priority) { " {priority}\n" } else { "\n" }
+  var generator = Generator { rng: random.new(workload.seed), left: workload.packets, line_end }
+  var time = 0
   while generator.left > 0 {
     chosen = generator.rng.sample(numbers, workload.servers + 1)
     (client, servers) = ("{chosen[0]}", chosen[1..].sorted())
@@ -54,7 +57,7 @@ fn Generator.write<E>(edit self, prefix: Str, bytes: Int, max_frame: Int, add: f
     size = min(unsent, max_frame)
     @text.extend(prefix)
     @text.extend_number(size, 10)
-    @text.push('\n')
+    @text.extend(@line_end)
     unsent -= size
     @left -= 1
     if @text.size >= 1 << 16 {

@@ -51,3 +51,9 @@ test "the seed decides the traffic" {
   expect generated(layout, workload) == generated(layout, workload)
   expect generated(layout, workload) != generated(layout, Workload { ..workload, seed: 2 })
 }
+
+test "a priority ends each line, and changes nothing else" (priority: Priority) {
+  layout = topology.parse("ports 1-8 10G")
+  expect generated(layout, Workload { ..workload, priority })
+    == generated(layout, workload).replace("\n", " {priority}\n")
+}

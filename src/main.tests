@@ -78,6 +78,26 @@ test "incast makes a trace that replay accepts" with scenarios {
   })
 }
 
+test "incast marks its packets with a priority from 0 to 7" with scenarios {
+  expected = """
+    0 34 26,29 128 3
+    3913 26 34 1518 3
+    3913 26 34 934 3
+    1435 29 34 1169 3
+    1000000 19 28,42 128 3
+    1009326 28 19 1518 3
+    1009326 28 19 1467 3
+    1009328 42 19 1518 3
+
+    """
+  with_tool(() => {
+    scenarios.write_file("rack", "ports 1-40 10G\nports 41-48 25G lossless delay=2us\n")
+    expect run_command("incast rack --packets 8 --servers 2 --answer 2K --priority 3")
+      == CommandResult { stdout: expected }
+    expect run_command("incast rack --priority {each("8", "-1", "x")}").exit_code == 2
+  })
+}
+
 test "an empty trace has nothing to report" with scenarios {
   with_tool(() => {
     expect run_command("replay switch -").stdout.contains("drops    0 (0%)\n")

@@ -4,7 +4,7 @@ import ./alpha { Alpha }
 import ./compare { Grid }
 import ./incast { Interval, PacketCount, Workload }
 import ./simulation { Settings }
-import ./units { CellBytes, PoolBytes }
+import ./units { CellBytes, PoolBytes, Priority }
 
 // Replays traffic through a simulated switch with a shared packet buffer.
 pub type Command =
@@ -49,6 +49,7 @@ pub data Incast {
   period: Interval = 1ms,  // the time between requests
   spread: Interval = 10us,  // answers begin within this time of their request
   seed: u64 = 1,  // the same seed gives the same trace
+  priority: Priority?,  // end each line with this priority
 }
 
 Incast is cli.Cli { answer as "--answer BYTES" }
@@ -82,6 +83,7 @@ pub fn Incast.workload(self, port_count: Int) -> Workload? {
     period: @period,
     spread: @spread,
     seed: @seed,
+    priority: @priority,
   }
 }
 
