@@ -9,12 +9,12 @@ import masks
 import cpu/simd512
 import ./alpha { Alpha }
 import ./budget { Budget, Limits, Verdict, has_same_ports, held, room_carries_over }
-import ./outcome { Outcome, PortTotals, Usage }
+import ./outcome { Outcome, PortTotals, PriorityTotals, Usage }
 import ./queues { Fit, Queued, Queues, Time, block_size, cells_from, length_of, no_time, row_size }
 import ./schedule { Arrival, fetch_ahead }
 import ./senders { Standing }
 import ./timers { Timer }
-import ./units { ByteTime, CellBytes, Cells, FrameBytes, FrameCells, cells_for }
+import ./units { ByteTime, CellBytes, Cells, FrameBytes, FrameCells, cells_for, priority_count }
 
 type Output { peak_queue: u32 = 0, lost: u64 = 0 }
 
@@ -32,6 +32,7 @@ pub type Buffer {
   pub readonly queues: Queues,
   outputs: List<Output>,
   totals: List<PortTotals>,  // what `outputs` doesn't count
+  drops: [Int; priority_count] = [0; priority_count],
 
   waste: u64 = 0,  // the unfilled bytes of the occupied cells
   peak_cells: Cells = 0,
@@ -256,12 +257,13 @@ spec fn Buffer.has_stored(self, before: Buffer, packet: Arrival, targets: [u16])
 inline fn Buffer.measure(edit self, packet: Arrival, targets: [u16], verdict: Verdict) {
   claim if (old self).is_balanced() { @is_balanced() }
   claim if verdict is :dropped {
-    identical(self, Buffer { ..old self, totals: @totals, outputs: @outputs })
+    identical(self, Buffer { ..old self, totals: @totals, outputs: @outputs, drops: @drops })
   }
 
   source = packet.source
   if verdict is :dropped {
     @totals[source].dropped += 1
+    @drops[packet.tag.priority()] += 1
     for target in targets { @outputs[target].lost += 1 }
     return
   }

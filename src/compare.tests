@@ -1,6 +1,6 @@
 import random
 import system { FakeDisk }
-import ./outcome { PortTotals, Usage }
+import ./outcome { PortTotals, PriorityTotals, Usage }
 import ./passes { Sizes }
 import ./plain
 import ./report
@@ -78,6 +78,7 @@ test "the printed ranking is in order of its drops, pauses, pool and waste" (see
     stored_bytes = 64 * rng.below(8)
     Ending.finished(Outcome {
       ports: [PortTotals { received: 9, dropped: rng.below(2), pauses: rng.below(2) }],
+      priorities: [PriorityTotals {}; 8],
       usage: Usage { stored_bytes, wasted_bytes: rng.between(0, stored_bytes) },
     })
   })

@@ -42,6 +42,23 @@ test "replay reports the totals and each busy port" with scenarios {
   })
 }
 
+test "replay ends with a table of priorities, unless they're all 0" with scenarios {
+  expected = """
+
+    priority  packets  drops  drop rate  worst latency
+           2        3      1     33.33%           40us
+           7        3      0         0%           60us
+
+    """
+  with_tool(() => {
+    usual = run_command("replay switch trace --pool 8K").stdout
+    marked = "0 2 1 1230 7\n0 3 1 1230 2\n0 9 1 1230 2\n0 2 1 1230 7\n0 3 1 1230 2\n0 9 1 1230 7\n"
+    expect run_command("replay switch - --pool 8K", input: marked).stdout == usual + expected
+    expect run_command("replay switch - --pool 8K", input: trace_text.replace("\n", " 0\n")).stdout
+      == usual
+  })
+}
+
 test "compare ranks the settings, and names those that can't run" with scenarios {
   expected = """
     6 packets, best settings first

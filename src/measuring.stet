@@ -24,8 +24,8 @@ pub fn Buffer.refusals(self) -> (Int, Int) {
   (@totals.sum(each => each.dropped), @totals.sum(each => each.pauses))
 }
 
-// Returns what's been measured, and starts the sums again. The packets that each port received and
-// the copies that were bound for it are the same in every replay, so `finish` adds those.
+// Returns what's been measured, and starts the sums again. The packets of each port and priority,
+// and the copies that were bound for each port, are the same in every replay. `finish` adds those.
 pub fn Buffer.take_outcome(edit self) -> Outcome {
   ports = List.filled_by(@outputs.size, at => PortTotals {
     ..@totals[at],
@@ -35,13 +35,19 @@ pub fn Buffer.take_outcome(edit self) -> Outcome {
     worst_latency: @queues.tails[at].worst_latency,
   })
 
+  var priorities = [PriorityTotals {}; priority_count]
+  for at, edit totals in priorities {
+    totals = PriorityTotals { drops: @drops[at], worst_latency: @queues.worst_latencies[at] }
+  }
+
   @copies_ended += ports.sum(each => each.lost)
   for edit totals in @totals { totals = PortTotals { reserve: totals.reserve } }
   for edit output in @outputs { output.lost = 0 }
+  @drops.fill(0)
   @queues.forget_latencies()
   sums = replace(edit @usage, Usage {})
   usage = Usage { ..sums, peak_cells: @peak_cells, peak_wasted_bytes: Int(@peak_waste) }
-  Outcome { ports, usage }
+  Outcome { ports, priorities, usage }
 }
 
 // Keeps only the records that both have reached. Starting them from 0 would be right too, but slow.
@@ -57,7 +63,7 @@ pub fn Buffer.lower_peaks_to(edit self, other: Buffer) {
 
 // A bug that lost a cell or a packet would make the report wrong without showing in it, so every
 // replay ends with an audit.
-pub fn Buffer.finish(edit self, received: [Int], bound: [Int]) -> Outcome {
+pub fn Buffer.finish(edit self, received: [Int], bound: [Int], by_priority: [Int]) -> Outcome {
   @settle(@queues.idle_at())
   if not @is_sound() or @budget.occupied() > 0 {
     panic("every cell is free once the traffic has left")
@@ -70,5 +76,6 @@ pub fn Buffer.finish(edit self, received: [Int], bound: [Int]) -> Outcome {
     totals.sent += bound[at]
   }
 
+  for at, edit totals in result.priorities { totals.packets = by_priority[at] }
   result
 }

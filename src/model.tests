@@ -1,6 +1,6 @@
 // A slow and plain switch, written from the rules, that calls none of the simulator's code. It has
 // no events or links: it steps a clock, and recounts whatever it needs from lists of packets.
-import ./outcome { Outcome, PortTotals, Usage }
+import ./outcome { Outcome, PortTotals, PriorityTotals, Usage }
 
 // Every time in the model is a whole number of ticks. So a frame, with its 20 bytes of framing, has
 // to be a multiple of 28 bytes, which take one tick at 8 Gbit/s.
@@ -9,7 +9,7 @@ const tick_ps = 1000 * tick_ns
 pub const max_frame = 288
 
 pub data ModelPort { slowness: Int, is_lossless: Bool, delay: Int, reaction: Int }
-pub data ModelPacket { ready: Int, source: Int, targets: List<Int>, bytes: Int }
+pub data ModelPacket { ready: Int, source: Int, targets: List<Int>, bytes: Int, priority: Int }
 
 pub data Scene {
   ports: List<ModelPort>,
@@ -44,7 +44,13 @@ data Lane {
   totals: PortTotals,
 }
 
-type Model { scene: Scene, lanes: List<Lane>, usage: Usage = Usage {}, now: Int = 0 }
+type Model {
+  scene: Scene,
+  lanes: List<Lane>,
+  priorities: [PriorityTotals; 8] = [PriorityTotals {}; 8],
+  usage: Usage = Usage {},
+  now: Int = 0,
+}
 
 fn Model.stored(self) -> List<ModelPacket> {
   Set.of(@lanes.flat_map(lane => lane.queue)).keys().map(id => @scene.packets[id])
@@ -76,6 +82,8 @@ fn Model.depart(edit self, at: Int) {
   edit totals = @lanes[at].totals
   totals.sent += 1
   totals.worst_latency = max(totals.worst_latency, (@now - packet.ready) * tick_ps)
+  edit alike = @priorities[packet.priority]
+  alike.worst_latency = max(alike.worst_latency, (@now - packet.ready) * tick_ps)
   if @lanes.any(lane => lane.queue.has(id)) { return }
 
   from = packet.source
@@ -104,8 +112,10 @@ fn Model.arrive(edit self, at: Int) {
   packet = copy @scene.packets[id]
   @lanes[at].arrives_at = none
   @lanes[at].totals.received += 1
+  @priorities[packet.priority].packets += 1
   if not @admits(packet) {
     @lanes[at].totals.dropped += 1
+    @priorities[packet.priority].drops += 1
     for target in packet.targets { @lanes[target].totals.lost += 1 }
     return
   }
@@ -161,5 +171,9 @@ pub fn Scene.outcome(self) -> Outcome {
     model.now += 1
   }
 
-  Outcome { ports: model.lanes.map(lane => lane.totals), usage: model.usage }
+  Outcome {
+    ports: model.lanes.map(lane => lane.totals),
+    priorities: model.priorities,
+    usage: model.usage,
+  }
 }

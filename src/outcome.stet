@@ -1,4 +1,5 @@
 // What a replay measures.
+import ./units { priority_count }
 
 // Times are in picoseconds, and amounts of memory are in cells.
 pub data PortTotals {
@@ -17,6 +18,9 @@ pub data PortTotals {
   worst_latency: Int = 0,  // from when the sender had a packet ready, until its last bit left
 }
 
+// The latency is the worst of any copy that was delivered.
+pub data PriorityTotals { packets: Int = 0, drops: Int = 0, worst_latency: Int = 0 }
+
 // How the pool was used. Waste is the unfilled part of each packet's last cell.
 pub data Usage {
   peak_cells: Int = 0,
@@ -34,7 +38,11 @@ pub fn Usage.waste_share(self) -> F64 {
   if @wasted_bytes == 0 { 0.0 } else { F64(@wasted_bytes) / F64(@taken_bytes()) }
 }
 
-pub data Outcome { ports: List<PortTotals>, usage: Usage }
+pub data Outcome {
+  ports: List<PortTotals>,
+  priorities: [PriorityTotals; priority_count],
+  usage: Usage,
+}
 
 pub fn Outcome.packets(self) -> Int { @ports.sum(totals => totals.received) }
 pub fn Outcome.drops(self) -> Int { @ports.sum(totals => totals.dropped) }
@@ -56,7 +64,17 @@ pub fn Outcome.followed_by(self, later: Outcome) -> Outcome {
     wasted_bytes: @usage.wasted_bytes + later.usage.wasted_bytes,
   }
 
-  Outcome { ports, usage }
+  var priorities = @priorities
+  for at, edit totals in priorities { totals = totals.followed_by(later.priorities[at]) }
+  Outcome { ports, priorities, usage }
+}
+
+fn PriorityTotals.followed_by(self, later: PriorityTotals) -> PriorityTotals {
+  PriorityTotals {
+    packets: @packets + later.packets,
+    drops: @drops + later.drops,
+    worst_latency: max(@worst_latency, later.worst_latency),
+  }
 }
 
 fn PortTotals.followed_by(self, later: PortTotals) -> PortTotals {

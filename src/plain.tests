@@ -3,7 +3,7 @@
 import ./budget { Budget, Limits }
 import ./headroom { Link }
 import ./mistake { Mistake }
-import ./outcome { Outcome, PortTotals, Usage }
+import ./outcome { Outcome, PortTotals, PriorityTotals, Usage }
 import ./sender { Sender }
 import ./simulation { Refusal, Settings }
 import ./timers { Timers }
@@ -71,7 +71,7 @@ fn position(layout: Topology, number: Int) -> u16 {
   )
 }
 
-data Stored { ready: Int, source: u16, bytes: FrameBytes, copies: Int }
+data Stored { ready: Int, source: u16, bytes: FrameBytes, priority: Priority, copies: Int }
 
 type PortState {
   config: Port,
@@ -93,6 +93,7 @@ type Switch {
   stored: List<Stored> = [],
   cells_now: Int = 0,
   wasted_now: Int = 0,
+  priorities: [PriorityTotals; 8] = [PriorityTotals {}; 8],
   usage: Usage = Usage {},
 }
 
@@ -135,7 +136,11 @@ pub fn replay(layout: Topology, settings: Settings, by_source: [List<PlainPacket
     }
   }
 
-  Outcome { ports: switch.ports.map(state => state.totals), usage: switch.usage }
+  Outcome {
+    ports: switch.ports.map(state => state.totals),
+    priorities: switch.priorities,
+    usage: switch.usage,
+  }
 }
 
 fn Switch.schedule_arrival(edit self, source: u16) {
@@ -151,6 +156,7 @@ fn Switch.schedule_arrival(edit self, source: u16) {
 fn Switch.arrive(edit self, source: u16, now: Int) {
   packet = copy @ports[source].packets[@ports[source].totals.received]
   @ports[source].totals.received += 1
+  @priorities[packet.priority].packets += 1
   size = cells_for(packet.bytes, @settings.cell)
   verdict = if @ports[source].config.lossless is none {
     @budget.admit_lossy(source, packet.targets, size)
@@ -160,6 +166,7 @@ fn Switch.arrive(edit self, source: u16, now: Int) {
 
   if verdict is :dropped {
     @ports[source].totals.dropped += 1
+    @priorities[packet.priority].drops += 1
     for target in packet.targets { @ports[target].totals.lost += 1 }
   } else {
     @store(packet, size, source, now)
@@ -186,7 +193,14 @@ fn Switch.store(edit self, packet: PlainPacket, size: Int, source: u16, now: Int
   }
 
   ready = (packet.ready - @start) * units.nanosecond
-  @stored.push(Stored { ready, source, bytes: packet.bytes, copies: packet.targets.size })
+  @stored.push(Stored {
+    ready,
+    source,
+    bytes: packet.bytes,
+    priority: packet.priority,
+    copies: packet.targets.size,
+  })
+
   edit totals = @ports[source].totals
   totals.peak_reserve = max(totals.peak_reserve, @budget.accounts[source].reserve_used)
 
@@ -206,6 +220,8 @@ fn Switch.depart(edit self, target: u16, now: Int) {
   sent = @stored[id]
   output.totals.sent += 1
   output.totals.worst_latency = max(output.totals.worst_latency, now - sent.ready)
+  edit alike = @priorities[sent.priority]
+  alike.worst_latency = max(alike.worst_latency, now - sent.ready)
   if output.queue.first() is some(next) {
     @timers.set(target, now + wire_time(@stored[next].bytes, output.config.speed))
   } else {

@@ -2,7 +2,7 @@
 // copy's time of leaving is known as it's queued.
 import ./pool { Label, Length, Pool, Slot }
 import ./schedule { Arrival }
-import ./units { ByteTime, CellBytes, Cells, FrameBytes, FrameCells, WireTime }
+import ./units { ByteTime, CellBytes, Cells, FrameBytes, FrameCells, WireTime, priority_count }
 
 pub const no_time = Int.max_value()
 pub type Time = Int where it < no_time
@@ -34,6 +34,7 @@ pub type Queues {
   pub readonly links: List<ByteTime>,
   pub readonly pool: Pool,
   pub readonly tails: List<Tail>,
+  pub readonly worst_latencies: [Int; priority_count] = [0; priority_count],
   pub readonly due: List<Int>,  // for each slot, when the copy after it in its queue leaves
 
   // No copy leaves each block before these times. Then come the least and the most of them.
@@ -146,6 +147,7 @@ pub fn Queues.resize(edit self, size: Cells) { @pool.resize(size) }
 
 pub fn Queues.forget_latencies(edit self) {
   for edit tail in @tails { tail.worst_latency = 0 }
+  @worst_latencies.fill(0)
 }
 
 // Stores a packet once, with the copy that will leave last. Of two that leave at once, that's the
@@ -276,7 +278,7 @@ pub inline fn Queues.store_alike(edit self, arrivals: [Arrival], target: u16, fi
       and are_added(old @copies, @copies, arrivals[..done], target, fit.size)
 
     @stock(fit.size)
-    @push(packet, target, packet.duration, fit, has_cells: true)
+    @push(packet, target, packet.tag.duration(), fit, has_cells: true)
     done += 1
     if done < arrivals.size { done += @push_alike(arrivals[done..], target, fit) }
   }
@@ -348,12 +350,18 @@ pub inline fn Queues.push(
     @copies.with_item_at(target, @copies[target] + [Queued { slot: id, leaves, cells, label }])
   )
   if leaves - packet.ready > tail.worst_latency { tail.worst_latency = leaves - packet.ready }
+  raise(edit @worst_latencies[packet.tag.priority()], leaves - packet.ready)
 
   if leaves < @last_block_due {
     @block_due[target / block_size] = min(@block_due[target / block_size], leaves)
     @next_due = min(@next_due, leaves)
     if @block_due.size == 1 { @last_block_due = leaves }
   }
+}
+
+// A record is seldom broken, so a test is quicker than `max`.
+inline fn raise(edit record: Int, value: Int) {
+  if value > record { record = value }
 }
 
 // Adds packets to a queue that isn't empty, for as long as there are spare chains. Returns how many
@@ -379,8 +387,9 @@ fn Queues.push_alike(edit self, arrivals: [Arrival], target: u16, fit: Fit) -> S
       is_linked(queue, head, @pool.slots, @due.with_item_at(last, no_time))
     }
 
-    idle_at = max(packet.time, idle_at) + packet.duration
+    idle_at = max(packet.time, idle_at) + packet.tag.duration()
     worst_latency = max(worst_latency, idle_at - packet.ready)
+    raise(edit @worst_latencies[packet.tag.priority()], idle_at - packet.ready)
     label = Label { length: fit.size, waste: fit.waste, source: packet.source }
     id = @pool.take(fit.size, label)
     @pool.link(last, id)

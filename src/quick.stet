@@ -146,7 +146,7 @@ inline fn Buffer.admit_quickly(edit self, packet: Arrival, target: u16, fit: Fit
 
   @budget.charge_shared(packet.source, target, fit.size)
   @waste += fit.waste
-  @queues.push(packet, target, packet.duration, fit, has_cells: true)
+  @queues.push(packet, target, packet.tag.duration(), fit, has_cells: true)
   not @may_be_record(target)
 }
 
@@ -159,13 +159,13 @@ inline fn Buffer.drop_alike(edit self, arrivals: [Arrival], until: Int) -> Size 
     @must_drop(packet) and packet.group == arrivals[0].group and packet.time < until
   }
 
-  // Each is counted against its source and its target, and nothing else changes.
-  claim are_counted(old @totals, @totals, arrivals[..result])
+  // Each is counted against its source, its priority and its target, and nothing else changes.
+  claim @has_counted(old self, arrivals[..result])
   claim every target, was in old @outputs {
     @outputs[target].lost == was.lost + if target == arrivals[0].group { result } else { 0 }
   }
 
-  claim identical(self, Buffer { ..old self, totals: @totals, outputs: @outputs })
+  claim identical(self, Buffer { ..old self, totals: @totals, outputs: @outputs, drops: @drops })
 
   if @doubts.lossy { return 0 }
   (target, bytes) = (arrivals[0].group, arrivals[0].bytes)
@@ -175,7 +175,7 @@ inline fn Buffer.drop_alike(edit self, arrivals: [Arrival], until: Int) -> Size 
       and packet.group == target
       and packet.bytes >= bytes
       and not @budget.accounts[packet.source].is_lossless {
-    invariant count <= arrivals.size and are_counted(old @totals, @totals, arrivals[..count])
+    invariant count <= arrivals.size and @has_counted(old self, arrivals[..count])
     invariant every earlier in arrivals[..count] {
       (old self).must_drop(earlier) and earlier.group == target and earlier.time < until
     }
@@ -183,6 +183,7 @@ inline fn Buffer.drop_alike(edit self, arrivals: [Arrival], until: Int) -> Size 
     prove cells_for(packet.bytes, @cell) >= cells_for(bytes, @cell)
     arrivals.prefetch(count + fetch_ahead)
     @totals[packet.source].dropped += 1
+    @drops[packet.tag.priority()] += 1
     count += 1
   }
 
@@ -203,8 +204,12 @@ spec fn Buffer.must_drop(self, packet: Arrival) -> Bool {
     and @is_settled(packet.time)
 }
 
-spec fn are_counted(before: [PortTotals], after: [PortTotals], dropped: [Arrival]) -> Bool {
-  after.size == before.size and every source, was in before {
-    after[source].dropped == was.dropped + dropped.count(packet => packet.source == source)
-  }
+spec fn Buffer.has_counted(self, before: Buffer, dropped: [Arrival]) -> Bool {
+  @totals.size == before.totals.size
+    and (every source, was in before.totals {
+      @totals[source].dropped == was.dropped + dropped.count(packet => packet.source == source)
+    })
+    and every priority, was in before.drops {
+      @drops[priority] == was + dropped.count(packet => packet.tag.priority() == priority)
+    }
 }

@@ -1,12 +1,13 @@
 // Lays out results for people to read.
 import unicode { Align }
 import ./compare { Comparison }
-import ./outcome { Outcome, PortTotals, Usage }
+import ./outcome { Outcome, PortTotals, PriorityTotals, Usage }
 import ./simulation { Settings }
 import ./topology { Port, Topology }
 import ./units { bytes_text, exact_bytes_text, time_text }
 
-// Describes one replay: its totals, and then a row for each port that had traffic.
+// Describes one replay: its totals, a row for each port that had traffic, and then one for each
+// priority that had, unless every packet's was 0.
 pub fn details(layout: Topology, settings: Settings, result: Outcome) -> Text {
   var rows: List<List<Text>> = [port_columns]
   for at, totals in result.ports {
@@ -15,7 +16,12 @@ pub fn details(layout: Topology, settings: Settings, result: Outcome) -> Text {
     }
   }
 
-  summary(settings, result) + "\n" + right_aligned(rows)
+  var sections: List<Text> = [summary(settings, result), right_aligned(rows)]
+  if result.priorities[1..].any(totals => totals.packets > 0) {
+    sections.push(priority_table(result.priorities))
+  }
+
+  sections.join("\n")
 }
 
 fn summary(settings: Settings, result: Outcome) -> Text {
@@ -67,6 +73,22 @@ fn port_row(config: Port, totals: PortTotals, cell: Int) -> List<Text> {
   ]
 
   arriving + pausing + leaving
+}
+
+fn priority_table(priorities: [PriorityTotals]) -> Text {
+  var rows: List<List<Text>> = [["priority", "packets", "drops", "drop rate", "worst latency"]]
+  for priority, totals in priorities {
+    if totals.packets == 0 { continue }
+    rows.push([
+      "{priority}",
+      totals.packets.with_commas(),
+      totals.drops.with_commas(),
+      percent(totals.drops, totals.packets),
+      time_text(totals.worst_latency),
+    ])
+  }
+
+  right_aligned(rows)
 }
 
 // Lists the settings that could be replayed, best first, and then why any others couldn't.

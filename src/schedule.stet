@@ -2,15 +2,16 @@
 // setting, so it's done once, for one stretch of time after another.
 import ./groups { Groups, Selection }
 import ./lines { Packets, Piece }
+import ./tag { Tag }
 import ./topology { Topology }
 import ./trace { Trace }
-import ./units { ByteTime, FrameBytes, WireTime, end_of_time, nanosecond }
+import ./units { ByteTime, FrameBytes, end_of_time, nanosecond, priority_count }
 
 // Times are in picoseconds since the trace's earliest packet.
 pub data Arrival {
   time: Int,  // when its last bit arrives
   ready: Int,
-  duration: WireTime,  // how long it will take to leave, if it's bound for one port
+  tag: Tag,
   group: u32,
   source: u16,
   bytes: FrameBytes,
@@ -60,8 +61,9 @@ data Progress { next: Size = 0, done: u8 = 0, idle_at: Int = 0 }
 
 pub type Schedule {
   pub readonly links: List<ByteTime>,
-  pub readonly sent: List<Int>,   // how many packets each port has
+  pub readonly sent: List<Int>,  // how many packets each port has
   pub readonly bound: List<Int>,  // how many copies have been bound for it
+  pub readonly by_priority: [Int; priority_count] = [0; priority_count],  // packets sent
   pub readonly is_out_of_time: Bool = false,
   pub readonly is_caught_up: Bool = false,  // There's nothing to send until a piece is added.
   traffic: Trace,
@@ -96,6 +98,7 @@ pub fn Schedule.new(layout: Topology, take traffic: Trace, batch_size: Size) -> 
 pub fn Schedule.rewind(edit self) {
   @sent.fill(0)
   @bound.fill(0)
+  @by_priority.fill(0)
   @progress.fill(Progress {})
   @is_caught_up = false
 }
@@ -193,6 +196,7 @@ fn Schedule.send(edit self, from: Int, until: Int, edit bursts: List<Burst>) -> 
   }
 
   for edit burst in bursts {
+    @by_priority[burst.first.tag.priority()] += burst.count
     if edit @bound.get(burst.first.group) is some(copies) {
       copies += burst.count
     } else {
@@ -218,7 +222,7 @@ fn Schedule.send_from(
   link = @links[source]
   var Progress { next, done, idle_at } = @progress[source], total = 0
   for packets in @traffic.by_source[source][next..] {
-    Packets { group, bytes, .. } = packets
+    Packets { group, bytes, priority, .. } = packets
     (ready, gap) = ((packets.ready - origin) * nanosecond, link.wire_time(bytes))
     start = max(idle_at, ready)
     left = packets.count - done
@@ -228,7 +232,7 @@ fn Schedule.send_from(
     total += count
     if total > room { return none }
     duration = @links.get(group)?.wire_time(bytes) else 0
-    first = Arrival { time: start + gap, ready, duration, group, source, bytes }
+    first = Arrival { time: start + gap, ready, tag: Tag(duration, priority), group, source, bytes }
     bursts.push(Burst { first, count })
     idle_at = start + count * gap
     if count < left {

@@ -316,5 +316,5 @@ pub fn Switch.finish(edit self, plan: Schedule) -> Outcome {
   if plan.is_out_of_time { fail Refusal.out_of_time }
   _ = @catch_up(Int.max_value(), 0)
   if @buffer.queues.idle_at() > end_of_time { fail Refusal.out_of_time }
-  @buffer.finish(plan.sent, plan.bound)
+  @buffer.finish(plan.sent, plan.bound, plan.by_priority)
 }

@@ -2,7 +2,7 @@ import random
 import ./helpers { parse_trace, sort }
 import ./lines { Packets }
 import ./model { ModelPacket, ModelPort, Scene, tick_ns }
-import ./outcome { PortTotals, Usage }
+import ./outcome { PortTotals, PriorityTotals, Usage }
 import ./plain
 import ./samples { Sample, any_sample }
 import ./trace { Trace }
@@ -40,11 +40,14 @@ fn run(switch_text: Str, trace_text: Str, pool: PoolBytes, cell: CellBytes = 256
 
 // At 1 Gbit/s, a frame of 1,230 bytes takes 10 us. It fills 5 cells, and wastes 50 bytes.
 test "a packet is stored whole before it's forwarded" {
+  var priorities = [PriorityTotals {}; 8]
+  priorities[0] = PriorityTotals { packets: 1, worst_latency: 20 * microsecond }
   expect run("ports 0-1 1G", "0 0 1 1230", 4096) == Outcome {
     ports: [
       PortTotals { received: 1 },
       PortTotals { sent: 1, peak_queue: 5, worst_latency: 20 * microsecond },
     ],
+    priorities,
     usage: Usage { peak_cells: 5, peak_wasted_bytes: 50, stored_bytes: 1230, wasted_bytes: 50 },
   }
 }
@@ -151,6 +154,7 @@ fn random_scene(seed: u64) -> Scene {
       source: rng.below(ports.size),
       targets,
       bytes: 64 + 28 * rng.below(9),
+      priority: rng.below(8),
     })
 
     if rng.chance(0.1) { ready += rng.below(100) }
@@ -182,7 +186,9 @@ fn inputs_of(scene: Scene) -> (Topology, Settings, Trace) {
 
   for packet in scene.packets {
     targets = packet.targets.map(target => "{target}").join(",")
-    trace_text.add("{packet.ready * tick_ns} {packet.source} {targets} {packet.bytes}\n")
+    trace_text.add(
+      "{packet.ready * tick_ns} {packet.source} {targets} {packet.bytes} {packet.priority}\n"
+    )
   }
 
   settings = Settings {
@@ -227,7 +233,7 @@ test "rushes of alike packets end as in the plain replay" (seed: u64) {
     client = numbers[rng.below(min(numbers.size, 2))]
     bytes = if rng.chance(0.7) { Int(layout.max_frame) } else { rng.between(1, layout.max_frame) }
     for server in rng.sample(numbers, rng.between(1, min(numbers.size, 4))) {
-      text.add("{time} {server} {client} {bytes}\n".repeat(rng.below(40)))
+      text.add("{time} {server} {client} {bytes} {rng.below(8)}\n".repeat(rng.below(40)))
       text.add("{time} {server} {client} {rng.between(1, bytes)}\n")
     }
   }
