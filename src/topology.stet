@@ -3,12 +3,15 @@
 //     max-frame 1518
 //     ports 1-32 10G
 //     ports 33-40,48 25G lossless delay=1.5us
+//     ports 41-47 25G lossless delay=1.5us priorities=3,5-6
 import ./mistake { Mistake }
 import ./units { Delay, FrameBytes, Megabits }
 
 // The switch reserves room for the stated `delay`, while the sender really takes `reaction` to stop
-// or start. Packets can be lost if that's longer.
-pub data Lossless { delay: Delay, reaction: Delay }
+// or start. Packets can be lost if that's longer. `priorities` has a bit for each that's listed.
+pub data Lossless { delay: Delay, reaction: Delay, priorities: u8 = all_priorities }
+
+const all_priorities: u8 = 0xff
 
 pub data Port { number: u16, speed: Megabits, lossless: Lossless? = none }
 
@@ -55,15 +58,31 @@ fn read_line(line: Str, edit ports: Map<u16, Port>, edit max_frame: FrameBytes?)
 fn parse_frame(text: Str) -> FrameBytes? { FrameBytes.of(try text.parse_digits(10)) }
 
 fn parse_lossless(words: [Str]) -> Lossless? {
-  (delay, reaction) = match words {
-    [] => return none
-    ["lossless", stated] => (parse_time("delay", stated), parse_time("delay", stated))
-    ["lossless", stated, real] => (parse_time("delay", stated), parse_time("reaction", real))
-    else =>
-      fail Mistake("only `lossless delay=TIME`, and then `reaction=TIME`, may follow the speed")
+  listed = (try words.last()).strip_prefix("priorities=")
+  if listed is not none and words[0] != "lossless" {
+    fail Mistake("only a lossless port may list priorities, after its delay")
   }
 
-  Lossless { delay, reaction }
+  (delay, reaction) = match words[..words.size - Int(listed is not none)] {
+    ["lossless", stated] => (parse_time("delay", stated), parse_time("delay", stated))
+    ["lossless", stated, real] => (parse_time("delay", stated), parse_time("reaction", real))
+    else => fail Mistake(
+      "only `lossless delay=TIME`, and then `reaction=TIME` and `priorities=LIST`, may follow "
+        + "the speed"
+    )
+  }
+
+  priorities = if listed is some(text) { parse_priorities(text) } else { all_priorities }
+  Lossless { delay, reaction, priorities }
+}
+
+fn parse_priorities(text: Str) -> u8 {
+  if parse_distinct(text) is some(numbers)
+      and numbers.all(number => number < units.priority_count) {
+    return u8(numbers.sum(number => 1 << number))
+  }
+
+  fail Mistake("expected priorities from 0 to 7, each listed once, such as 3 or 3,5-6")
 }
 
 fn parse_time(name: Str, word: Str) -> Delay {

@@ -52,3 +52,28 @@ test "a lossless port has to state its delay" {
   expect complaint("ports 1 1G lossless delay=2")
     == "line 1: delay must be a time of up to 1s, such as 1.5us"
 }
+
+fn listed(rest: Str) -> u8? {
+  parse("ports 1 1G lossless delay=1us {rest}").ports[0].lossless?.priorities
+}
+
+test "a lossless port may list its priorities, and otherwise has all eight" {
+  expect listed("priorities=3") == 0b0000_1000
+  expect listed("reaction=2us priorities=5-6,0,3 # storage") == 0b0110_1001
+  expect listed(each("", "reaction=2us", "priorities=0-7")) == 0b1111_1111
+}
+
+test "a bad list of priorities is refused" {
+  list = each("", "8", "6-8", "65536", "-1", "3,3", "2-5,4", "5-3", "3,", "x")
+  expect complaint("\nports 1 1G lossless delay=1us priorities={list}")
+    == "line 2: expected priorities from 0 to 7, each listed once, such as 3 or 3,5-6"
+}
+
+test "priorities come last, and only on a lossless port" {
+  expect complaint("ports 1 1G priorities=3")
+    == "line 1: only a lossless port may list priorities, after its delay"
+  rest = each("priorities=3", "delay=1us priorities=3 reaction=1us")
+  expect complaint("ports 1 1G lossless {rest}").starts_with("line 1: only `lossless delay=TIME`")
+  expect complaint("ports 1 1G lossless delay=1us priorities=3 priorities=4")
+    == "line 1: expected reaction=TIME"
+}
