@@ -3,9 +3,11 @@
 // can serve any packet.
 import ./alpha { Alpha }
 import ./schedule { Arrival, fetch_ahead }
+import ./topology { Payer }
 import ./units { Cells, FrameCells }
 
-// The cells that are held by the packets that arrived on one port.
+// The cells that are held by the packets that arrived on one port. A lossless port's account has
+// only its protected packets, and the last account has the others.
 pub data Account {
   alpha: Alpha,  // whichever applies to its packets, so that choosing takes no branch
   reserve: Cells,
@@ -16,7 +18,7 @@ pub data Account {
 }
 
 pub data Limits {
-  queue_alpha: Alpha,  // limits an output queue, for packets from lossy ports
+  queue_alpha: Alpha,  // limits an output queue, for unprotected packets
   pause_alpha: Alpha,  // limits a lossless port's use of the shared part
   max_frame: FrameCells,
 }
@@ -40,7 +42,7 @@ pub type Budget {
   claim every account in @accounts {
     account.alpha == if account.is_lossless { @limits.pause_alpha } else { @limits.queue_alpha }
   }
-  claim @queued.size == @accounts.size
+  claim @accounts.size == @queued.size + 1 and not @accounts[@queued.size].is_lossless
   claim every method { has_same_ports(old self, self) }
   claim every method except [set_limits] {
     @limits == old @limits and @shared_size == old @shared_size
@@ -49,8 +51,8 @@ pub type Budget {
 pub spec fn has_same_ports(before: Budget, after: Budget) -> Bool {
   after.size() - after.shared_size == before.size() - before.shared_size
     and after.accounts.size == before.accounts.size
-    and every source, was in before.accounts {
-      now = after.accounts[source]
+    and every payer, was in before.accounts {
+      now = after.accounts[payer]
       now.reserve == was.reserve and now.is_lossless == was.is_lossless
     }
 }
@@ -69,22 +71,25 @@ pub type Verdict = admitted | admitted_with_pause | dropped
 // `reserves` has a number for each port, which is 0 for a lossy one.
 pub fn Budget.new(shared_size: Cells, reserves: [Cells], limits: Limits) -> Budget {
   claim result.size() == shared_size + reserves.sum() and result.occupied() == 0
-  claim result.limits == limits and result.accounts.size == reserves.size
-  claim every source, account in result.accounts {
-    account.reserve == reserves[source]
-      and account.is_lossless == (reserves[source] > 0)
-      and held(account) == 0
+  claim result.limits == limits and result.queued.size == reserves.size
+  claim every account in result.accounts { held(account) == 0 }
+  claim every source, reserve in reserves {
+    result.accounts[source].reserve == reserve
+      and result.accounts[source].is_lossless == (reserve > 0)
       and result.queued[source] == 0
   }
 
+  var accounts = reserves.map(reserve => {
+    is_lossless = reserve > 0
+    Account { alpha: limits.alpha_for(is_lossless), reserve, is_lossless }
+  })
+
+  accounts.push(Account { alpha: limits.queue_alpha, reserve: 0, is_lossless: false })
   Budget {
     limits,
     shared_size,
     shared_free: shared_size,
-    accounts: reserves.map(reserve => {
-      is_lossless = reserve > 0
-      Account { alpha: limits.alpha_for(is_lossless), reserve, is_lossless }
-    }),
+    accounts,
     queued: List.filled(reserves.size, 0),
   }
 }
@@ -105,10 +110,10 @@ pub fn Budget.set_limits(edit self, shared_size: Cells, queue_alpha: Alpha, paus
   for edit account in @accounts { account.alpha = @limits.alpha_for(account.is_lossless) }
 }
 
-// Admits a packet from a lossy port if every one of its queues has room under the limit.
-pub fn Budget.admit_lossy(edit self, source: u16, targets: [u16], size: FrameCells) -> Verdict {
+// Admits an unprotected packet if every one of its queues has room under the limit.
+pub fn Budget.admit_lossy(edit self, payer: Payer, targets: [u16], size: FrameCells) -> Verdict {
   require targets.size > 0
-  proved require source < @accounts.size and not @accounts[source].is_lossless
+  proved require payer < @accounts.size and not @accounts[payer].is_lossless
   claim result is not :admitted_with_pause
   claim (result is :admitted) == every target in targets {
     (old @queued).get(target) is some(length)
@@ -118,7 +123,7 @@ pub fn Budget.admit_lossy(edit self, source: u16, targets: [u16], size: FrameCel
   claim if result is :dropped {
     identical(self, old self)
   } else {
-    is_charged(old self, self, source, targets, size)
+    is_charged(old self, self, payer, targets, size)
   }
 
   for target in targets {
@@ -126,32 +131,32 @@ pub fn Budget.admit_lossy(edit self, source: u16, targets: [u16], size: FrameCel
   }
 
   @shared_free -= size
-  @accounts[source].shared_used += u32(size)
+  @accounts[payer].shared_used += u32(size)
   lengthen(edit @queued, targets, size)
   :admitted
 }
 
-// Admits a packet from a lossless port: to the shared part if the port is under its limit, or else
-// to the port's reserve, which pauses the sender. The output queues' limits don't apply.
-pub fn Budget.admit_lossless(edit self, source: u16, targets: [u16], size: FrameCells) -> Verdict {
-  spec before = (old @accounts)[source]
+// Admits a protected packet: to the shared part if its port is under the limit, or else to the
+// port's reserve, which pauses the sender. The output queues' limits don't apply.
+pub fn Budget.admit_lossless(edit self, payer: Payer, targets: [u16], size: FrameCells) -> Verdict {
+  spec before = (old @accounts)[payer]
   spec has_room = fits((old @limits).pause_alpha, before.shared_used, size, old @shared_free)
-  proved require source < @accounts.size and @accounts[source].is_lossless
+  proved require payer < @accounts.size and @accounts[payer].is_lossless
   claim @shared_free == old @shared_free - if has_room { size } else { 0 }
   claim (result is :dropped) == (not has_room and before.reserve_used + size > before.reserve)
-  claim @accounts[source].is_paused
+  claim @accounts[payer].is_paused
     == (before.is_paused or (not has_room and result is not :dropped))
-  claim (result is :admitted_with_pause) == (@accounts[source].is_paused and not before.is_paused)
+  claim (result is :admitted_with_pause) == (@accounts[payer].is_paused and not before.is_paused)
   claim if result is :dropped {
     identical(self, old self)
   } else {
-    is_charged(old self, self, source, targets, size)
+    is_charged(old self, self, payer, targets, size)
   }
 
   // No packet is lost from a sender that hasn't been asked to pause.
   claim if not before.is_paused and size <= before.reserve { result is not :dropped }
 
-  edit account = @accounts[source]
+  edit account = @accounts[payer]
   was_paused = account.is_paused
   if @limits.pause_alpha.allows(account.shared_used, size, @shared_free) {
     @shared_free -= size
@@ -169,23 +174,23 @@ pub fn Budget.admit_lossless(edit self, source: u16, targets: [u16], size: Frame
 }
 
 // Whether a packet for one port is under its limit, and so would go in the shared part.
-pub inline fn Budget.has_room(self, source: u16, target: u16, size: FrameCells) -> Bool {
-  claim result == @is_under_limit(source, target, size)
+pub inline fn Budget.has_room(self, payer: Payer, target: u16, size: FrameCells) -> Bool {
+  claim result == @is_under_limit(payer, target, size)
 
-  account = @accounts[source]
-  (in_queue, from_source) = (@queued[target], account.shared_used)
-  account.alpha.allows(if account.is_lossless { from_source } else { in_queue }, size, @shared_free)
+  account = @accounts[payer]
+  (in_queue, from_payer) = (@queued[target], account.shared_used)
+  account.alpha.allows(if account.is_lossless { from_payer } else { in_queue }, size, @shared_free)
 }
 
 // Admits a packet for one port, for which there's room.
-pub inline fn Budget.charge_shared(edit self, source: u16, target: u16, size: FrameCells) {
-  proved require @is_under_limit(source, target, size)
-  claim is_charged(old self, self, source, [target], size)
+pub inline fn Budget.charge_shared(edit self, payer: Payer, target: u16, size: FrameCells) {
+  proved require @is_under_limit(payer, target, size)
+  claim is_charged(old self, self, payer, [target], size)
   claim @shared_free == old @shared_free - size
-  claim @accounts[source].is_paused == old @accounts[source].is_paused
+  claim @accounts[payer].is_paused == old @accounts[payer].is_paused
 
   @shared_free -= size
-  @accounts[source].shared_used += u32(size)
+  @accounts[payer].shared_used += u32(size)
   @queued[target] += u32(size)
 }
 
@@ -195,7 +200,7 @@ pub fn Budget.charge_alike(edit self, arrivals: [Arrival], target: u16, size: Fr
   claim every at in 0..result { joins_run(old self, arrivals, at, target, size) }
   claim not joins_run(old self, arrivals, result, target, size)
 
-  // Each is charged to its own port and to the one queue, and no other count changes.
+  // Each is charged to its own payer and to the one queue, and no other count changes.
   claim @shared_free == old @shared_free - result * size
   claim is_lengthened(old @queued, @queued, [target], result * size)
   claim are_charged(old @accounts, @accounts, arrivals[..result], size)
@@ -210,9 +215,9 @@ pub fn Budget.charge_alike(edit self, arrivals: [Arrival], target: u16, size: Fr
 
     if not packet.is_like(first) { break }
     arrivals.prefetch(count + fetch_ahead)
-    edit account = @accounts[packet.source]
-    from_source = account.shared_used
-    limited = if account.is_lossless { from_source } else { in_queue }
+    edit account = @accounts[packet.tag.payer()]
+    from_payer = account.shared_used
+    limited = if account.is_lossless { from_payer } else { in_queue }
     if not account.alpha.allows(limited, size, free) { break }
     account.shared_used += u32(size)
     (free, in_queue, count) = (free - size, in_queue + u32(size), count + 1)
@@ -222,13 +227,13 @@ pub fn Budget.charge_alike(edit self, arrivals: [Arrival], target: u16, size: Fr
   count
 }
 
-// Takes back cells from a port that isn't paused.
-pub inline fn Budget.refund_running(edit self, source: u16, size: u16) {
-  require not @accounts[source].is_paused or size == 0
-  claim is_refunded(old self, self, source, size)
-  claim @accounts[source].is_paused == old @accounts[source].is_paused
+// Takes back cells from an account that isn't paused.
+pub inline fn Budget.refund_running(edit self, payer: Payer, size: u16) {
+  require not @accounts[payer].is_paused or size == 0
+  claim is_refunded(old self, self, payer, size)
+  claim @accounts[payer].is_paused == old @accounts[payer].is_paused
 
-  @accounts[source].shared_used -= size
+  @accounts[payer].shared_used -= size
   @shared_free += size
 }
 
@@ -249,23 +254,23 @@ pub inline fn Budget.dequeue(edit self, target: u16, size: u32) {
 // Takes back a packet's cells once its last copy has left, and returns whether that resumes its
 // sender. They refill the reserve first, since the next pause will need all of it. If the packet
 // left some time ago, `freed_since` says by how much the free cells have grown since then.
-pub fn Budget.refund(edit self, source: u16, size: FrameCells, freed_since: Int = 0) -> Bool {
-  claim is_refunded(old self, self, source, size)
+pub fn Budget.refund(edit self, payer: Payer, size: FrameCells, freed_since: Int = 0) -> Bool {
+  claim is_refunded(old self, self, payer, size)
 
   // It resumes if its reserve is whole, and the largest frame would fit or it holds nothing.
   claim result
-    == (old @accounts[source].is_paused
-      and @accounts[source].reserve_used == 0
-      and (held(@accounts[source]) == 0
+    == (old @accounts[payer].is_paused
+      and @accounts[payer].reserve_used == 0
+      and (held(@accounts[payer]) == 0
         or fits(
           @limits.pause_alpha,
-          held(@accounts[source]),
+          held(@accounts[payer]),
           @limits.max_frame,
           @shared_free - freed_since,
         )))
-  claim @accounts[source].is_paused == (old @accounts[source].is_paused and not result)
+  claim @accounts[payer].is_paused == (old @accounts[payer].is_paused and not result)
 
-  edit account = @accounts[source]
+  edit account = @accounts[payer]
   to_reserve = min(size, account.reserve_used)
   account.reserve_used -= to_reserve
   @reserves_used -= to_reserve
@@ -289,8 +294,8 @@ spec fn fits(alpha: Alpha, cells: Int, size: Int, free: Int) -> Bool {
   size <= free and (cells + size) * alpha.denominator <= alpha.numerator * free
 }
 
-pub spec fn Budget.is_under_limit(self, source: Int, target: Int, size: Int) -> Bool {
-  @accounts.get(source) is some(account)
+pub spec fn Budget.is_under_limit(self, payer: Int, target: Int, size: Int) -> Bool {
+  @accounts.get(payer) is some(account)
     and @queued.get(target) is some(length)
     and if account.is_lossless {
       fits(@limits.pause_alpha, account.shared_used, size, @shared_free)
@@ -301,8 +306,8 @@ pub spec fn Budget.is_under_limit(self, source: Int, target: Int, size: Int) -> 
 
 // Whether the two differ only in their settings.
 pub spec fn Budget.holds_same_as(self, other: Budget) -> Bool {
-  @queued == other.queued and every source, theirs in other.accounts {
-    theirs == Account { ..@accounts[source], alpha: theirs.alpha }
+  @queued == other.queued and every payer, theirs in other.accounts {
+    theirs == Account { ..@accounts[payer], alpha: theirs.alpha }
   }
 }
 
@@ -312,10 +317,10 @@ pub spec fn Budget.is_as_roomy_as(self, other: Budget) -> Bool {
     and other.limits.queue_alpha.is_at_most(@limits.queue_alpha)
     and other.limits.pause_alpha.is_at_most(@limits.pause_alpha)
     and @accounts.size == other.accounts.size
+    and (every at, length in @queued { length <= other.queued[at] })
     and every at, account in @accounts {
       account.is_lossless == other.accounts[at].is_lossless
         and account.shared_used <= other.accounts[at].shared_used
-        and @queued[at] <= other.queued[at]
     }
 }
 
@@ -323,12 +328,12 @@ pub spec fn Budget.is_as_roomy_as(self, other: Budget) -> Bool {
 pub proof fn room_carries_over(
   tight: Budget,
   real: Budget,
-  source: u16,
+  payer: Payer,
   target: u16,
   size: FrameCells,
 ) {
-  require real.is_as_roomy_as(tight), tight.is_under_limit(source, target, size)
-  claim real.is_under_limit(source, target, size)
+  require real.is_as_roomy_as(tight), tight.is_under_limit(payer, target, size)
+  claim real.is_under_limit(payer, target, size)
 }
 
 // Whether there's a packet at this position that's like the first, and that's under its limit once
@@ -337,44 +342,49 @@ spec fn joins_run(budget: Budget, run: [Arrival], at: Int, target: u16, size: In
   free = budget.shared_free - at * size
   run.get(at) is some(packet)
     and packet.is_like(run[0])
-    and budget.accounts.get(packet.source) is some(account)
+    and budget.accounts.get(packet.tag.payer()) is some(account)
     and budget.queued.get(target) is some(length)
     and if account.is_lossless {
-      own = run[..at].sum(earlier => if earlier.source == packet.source { size } else { 0 })
+      own = run[..at].sum(earlier => if earlier.tag.payer() == packet.tag.payer() {
+        size
+      } else {
+        0
+      })
+
       fits(budget.limits.pause_alpha, account.shared_used + own, size, free)
     } else {
       fits(budget.limits.queue_alpha, length + at * size, size, free)
     }
 }
 
-// Each port has been charged shared cells for its own packets, which all have this size.
+// Each account has been charged shared cells for its own packets, which all have this size.
 spec fn are_charged(before: [Account], after: [Account], packets: [Arrival], size: Int) -> Bool {
-  after.size == before.size and every source, was in before {
-    own = packets.sum(packet => if packet.source == source { size } else { 0 })
-    after[source].shared_used == was.shared_used + own
-      and was == Account { ..after[source], shared_used: was.shared_used }
+  after.size == before.size and every payer, was in before {
+    own = packets.sum(packet => if packet.tag.payer() == payer { size } else { 0 })
+    after[payer].shared_used == was.shared_used + own
+      and was == Account { ..after[payer], shared_used: was.shared_used }
   }
 }
 
 // The cells have gone back to the port's reserve until that's whole, and then to the shared part.
-spec fn is_refunded(before: Budget, after: Budget, source: u16, size: Int) -> Bool {
-  before.accounts.get(source) is some(was)
-    and after.accounts.get(source) is some(now)
+spec fn is_refunded(before: Budget, after: Budget, payer: Payer, size: Int) -> Bool {
+  before.accounts.get(payer) is some(was)
+    and after.accounts.get(payer) is some(now)
     and held(now) == held(was) - size
     and now.reserve_used == max(was.reserve_used - size, 0)
     and after.shared_free == before.shared_free + was.shared_used - now.shared_used
-    and after.accounts == before.accounts.with_item_at(source, now)
+    and after.accounts == before.accounts.with_item_at(payer, now)
     and after.queued == before.queued
 }
 
-// The whole packet is charged to its source, once, and to the queue of each copy.
-spec fn is_charged(before: Budget, after: Budget, source: u16, targets: [u16], size: Int) -> Bool {
-  source < before.accounts.size
+// The whole packet is charged to its payer, once, and to the queue of each copy.
+spec fn is_charged(before: Budget, after: Budget, payer: Payer, targets: [u16], size: Int) -> Bool {
+  payer < before.accounts.size
     and after.accounts.size == before.accounts.size
     and after.occupied() == before.occupied() + size
-    and held(after.accounts[source]) == held(before.accounts[source]) + size
+    and held(after.accounts[payer]) == held(before.accounts[payer]) + size
     and (every other in 0..before.accounts.size {
-      other == source or after.accounts[other] == before.accounts[other]
+      other == payer or after.accounts[other] == before.accounts[other]
     })
     and is_lengthened(before.queued, after.queued, targets, size)
 }

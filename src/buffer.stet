@@ -14,13 +14,15 @@ import ./queues { Fit, Queued, Queues, Time, block_size, cells_from, length_of, 
 import ./schedule { Arrival, fetch_ahead }
 import ./senders { Standing }
 import ./timers { Timer }
+import ./topology { Payer }
 import ./units { ByteTime, CellBytes, Cells, FrameBytes, FrameCells, cells_for, priority_count }
 
 type Output { peak_queue: u32 = 0, lost: u64 = 0 }
 
 pub data Resume { source: u16, time: Int }
 
-// Whether a packet from each kind of port might get in, although it's over its limit here.
+// Whether a packet that's charged to each kind of account might get in, although it's over its
+// limit here.
 pub data Doubts { lossy: Bool = false, lossless: Bool = false }
 
 pub type Buffer {
@@ -52,10 +54,10 @@ pub type Buffer {
   claim @budget.size() == @queues.pool.size
   claim @budget.occupied() == @queues.pool.occupied() + @leavers.sum(leaver => Int(leaver.cells))
 
-  // Each port is charged for its own packets, and each queue's length is that of its copies.
-  claim @budget.accounts.size == @queues.copies.size and @queues.copies.size <= 1 << 16
-  claim every source, account in @budget.accounts {
-    held(account) == cells_from(@queues.copies, source) + owed_to(@leavers, source)
+  // Each account is charged for its own packets, and each queue's length is that of its copies.
+  claim @budget.queued.size == @queues.copies.size and @queues.copies.size <= 1 << 16
+  claim every payer, account in @budget.accounts {
+    held(account) == cells_from(@queues.copies, payer) + owed_to(@leavers, payer)
   }
   claim every target, queue in @queues.copies { @budget.queued[target] == length_of(queue) }
 
@@ -121,12 +123,12 @@ pub fn Buffer.new(
   require reserves.size == links.size, links.size <= 1 << 16
   proved require limits.max_frame == cells_for(max_frame, cell)
   claim result.cell == cell and result.max_frame == max_frame and result.is_balanced()
-  claim result.budget.accounts.size == reserves.size
-    and every source, account in result.budget.accounts {
-      account.reserve == reserves[source]
-        and account.is_lossless == (reserves[source] > 0)
-        and not account.is_paused
-    }
+  claim result.budget.queued.size == reserves.size
+  claim every account in result.budget.accounts { not account.is_paused }
+  claim every source, reserve in reserves {
+    result.budget.accounts[source].reserve == reserve
+      and result.budget.accounts[source].is_lossless == (reserve > 0)
+  }
 
   budget = Budget(size - reserves.sum(), reserves, limits)
   Buffer {
@@ -135,7 +137,7 @@ pub fn Buffer.new(
     fits: List.filled_by(Int(max_frame) + 1, bytes => Fit(bytes, cell)),
     queues: Queues(links, size, budget.limits.max_frame),
     outputs: List.filled(links.size, Output {}),
-    totals: budget.accounts.map(account => PortTotals { reserve: account.reserve }),
+    totals: reserves.map(reserve => PortTotals { reserve }),
     least_free: budget.shared_size,
     budget,
     paused_at: List.filled(links.size, 0),
@@ -181,18 +183,18 @@ pub fn Buffer.arrive(edit self, packet: Arrival, targets: [u16]) -> Verdict? {
 
   claim @has_judged(old self, packet, result)
 
-  (source, size) = (packet.source, @fits[packet.bytes].size)
-  if @budget.accounts[source].is_paused or not @has_room(source, targets, size) {
+  (payer, size) = (packet.tag.payer(), @fits[packet.bytes].size)
+  if @budget.accounts[payer].is_paused or not @has_room(payer, targets, size) {
     @settle(packet.time)
     prove every target in targets {
-      if (old @budget).is_under_limit(source, target, size) {
-        @budget.is_under_limit(source, target, size)
+      if (old @budget).is_under_limit(payer, target, size) {
+        @budget.is_under_limit(payer, target, size)
       }
     } by {
-      room_carries_over(old @budget, @budget, source, target, size)
+      room_carries_over(old @budget, @budget, payer, target, size)
     }
 
-    if @is_in_doubt(source) and not @has_room(source, targets, size) { return none }
+    if @is_in_doubt(payer) and not @has_room(payer, targets, size) { return none }
   }
 
   verdict = @admit(packet, targets)
@@ -202,31 +204,31 @@ pub fn Buffer.arrive(edit self, packet: Arrival, targets: [u16]) -> Verdict? {
 
 // What an arrival does to the reserves and the pauses.
 pub spec fn Buffer.has_judged(self, before: Buffer, packet: Arrival, verdict: Verdict?) -> Bool {
-  (source, size) = (packet.source, cells_for(packet.bytes, @cell))
+  (payer, size) = (packet.tag.payer(), cells_for(packet.bytes, @cell))
   packet.bytes <= @max_frame
     and (every other in 0..@budget.accounts.size {
-      other == source or @continues_pause(before, other, added: 0)
+      other == payer or @continues_pause(before, other, added: 0)
     })
-    and @budget.accounts.get(source) is some(account)
+    and @budget.accounts.get(payer) is some(account)
     and match verdict {
-      none => @continues_pause(before, source, added: 0)
-      some(:admitted) => @continues_pause(before, source, added: size)
+      none => @continues_pause(before, payer, added: 0)
+      some(:admitted) => @continues_pause(before, payer, added: size)
       some(:admitted_with_pause) => account.reserve_used <= size
-      some(:dropped) => @continues_pause(before, source, added: 0)
+      some(:dropped) => @continues_pause(before, payer, added: 0)
         and (not account.is_lossless or account.reserve_used + size > account.reserve)
     }
 }
 
-pub inline fn Buffer.is_in_doubt(self, source: u16) -> Bool {
-  if @budget.accounts[source].is_lossless { @doubts.lossless } else { @doubts.lossy }
+pub inline fn Buffer.is_in_doubt(self, payer: Payer) -> Bool {
+  if @budget.accounts[payer].is_lossless { @doubts.lossless } else { @doubts.lossy }
 }
 
 // Counts that are too high, or limits that are too tight, will only do for a packet that fits.
 inline fn Buffer.admit(edit self, packet: Arrival, targets: [u16]) -> Verdict {
   require not targets.is_empty()
-  proved require packet.source < @budget.accounts.size
+  proved require packet.tag.payer() < @budget.accounts.size
   proved require @is_under_limits(packet, targets)
-    or (@is_settled(packet.time) and not @is_in_doubt(packet.source))
+    or (@is_settled(packet.time) and not @is_in_doubt(packet.tag.payer()))
   claim if (old self).is_under_limits(packet, targets) { result is :admitted }
   claim if result is :dropped {
     identical(self, old self)
@@ -237,10 +239,10 @@ inline fn Buffer.admit(edit self, packet: Arrival, targets: [u16]) -> Verdict {
   claim @has_judged(old self, packet, result)
 
   fit = @fits[packet.bytes]
-  verdict = if @budget.accounts[packet.source].is_lossless {
-    @budget.admit_lossless(packet.source, targets, fit.size)
+  verdict = if @budget.accounts[packet.tag.payer()].is_lossless {
+    @budget.admit_lossless(packet.tag.payer(), targets, fit.size)
   } else {
-    @budget.admit_lossy(packet.source, targets, fit.size)
+    @budget.admit_lossy(packet.tag.payer(), targets, fit.size)
   }
 
   if verdict is :dropped { return verdict }
@@ -251,7 +253,7 @@ inline fn Buffer.admit(edit self, packet: Arrival, targets: [u16]) -> Verdict {
 
 spec fn Buffer.has_stored(self, before: Buffer, packet: Arrival, targets: [u16]) -> Bool {
   size = cells_for(packet.bytes, @cell)
-  queues.is_added(before.queues.copies, @queues.copies, packet.source, size, targets, size)
+  queues.is_added(before.queues.copies, @queues.copies, packet.tag.payer(), size, targets, size)
 }
 
 inline fn Buffer.measure(edit self, packet: Arrival, targets: [u16], verdict: Verdict) {
@@ -260,9 +262,9 @@ inline fn Buffer.measure(edit self, packet: Arrival, targets: [u16], verdict: Ve
     identical(self, Buffer { ..old self, totals: @totals, outputs: @outputs, drops: @drops })
   }
 
-  source = packet.source
+  payer = packet.tag.payer()
   if verdict is :dropped {
-    @totals[source].dropped += 1
+    @totals[packet.source].dropped += 1
     @drops[packet.tag.priority()] += 1
     for target in targets { @outputs[target].lost += 1 }
     return
@@ -273,30 +275,30 @@ inline fn Buffer.measure(edit self, packet: Arrival, targets: [u16], verdict: Ve
     @log_arrival(packet.time, @fits[packet.bytes].size)
   }
 
-  if @budget.accounts[source].is_paused {
-    edit totals = @totals[source]
-    totals.peak_reserve = max(totals.peak_reserve, @budget.accounts[source].reserve_used)
+  if @budget.accounts[payer].is_paused {
+    edit totals = @totals[payer]
+    totals.peak_reserve = max(totals.peak_reserve, @budget.accounts[payer].reserve_used)
     @reckon_least_free()
   }
 
   if targets.any(target => @may_be_record(target)) { @note_peaks(packet.time, targets) }
   if verdict is :admitted_with_pause {
     @paused += 1
-    @paused_at[source] = packet.time
-    @totals[source].pauses += 1
+    @paused_at[payer] = packet.time
+    @totals[payer].pauses += 1
   }
 }
 
 pub spec fn Buffer.is_under_limits(self, packet: Arrival, targets: [u16]) -> Bool {
   every target in targets {
-    @budget.is_under_limit(packet.source, target, cells_for(packet.bytes, @cell))
+    @budget.is_under_limit(packet.tag.payer(), target, cells_for(packet.bytes, @cell))
   }
 }
 
-inline fn Buffer.has_room(self, source: u16, targets: [u16], size: FrameCells) -> Bool {
-  claim result == every target in targets { @budget.is_under_limit(source, target, size) }
+inline fn Buffer.has_room(self, payer: Payer, targets: [u16], size: FrameCells) -> Bool {
+  claim result == every target in targets { @budget.is_under_limit(payer, target, size) }
 
-  targets.all(target => @budget.has_room(source, target, size))
+  targets.all(target => @budget.has_room(payer, target, size))
 }
 
 inline fn Buffer.may_be_record(self, target: u16) -> Bool {

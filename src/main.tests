@@ -159,3 +159,78 @@ test "a reader that goes away ends the tool with 141" with scenarios {
     expect process.wait_for_exit(1m) == 141
   })
 }
+
+// A frame of 980 bytes takes one cell, and 1 us on the fast ports.
+fn mixed_switch(rest: Str) -> Text {
+  "max-frame 980\nports 1 8G lossless delay=1us {rest}\nports 2,4 800M\nports 3,5 8G\n"
+}
+
+fn expect_replay(switch: Str, trace: Str, alpha: Str, expected: Str) {
+  scenarios.run(main, autostart: false, files: [("s", switch), ("t", trace)], () => {
+    expect run_command("replay s t --pool 21K --cell 1K --alpha {alpha} --pause-alpha 1/4")
+      == CommandResult { stdout: expected }
+  })
+}
+
+test "a port that lists no priorities pauses them all" with scenarios {
+  expected = """
+    pool     21K in 21 cells of 1024 bytes, with 13 reserved
+    alpha    1 for queues, 1/4 for pauses
+    packets  5
+    drops    0 (0%)
+    pauses   2
+    peak     3K occupied (14.29%)
+    waste    4.30% of the space that packets took, up to 132 bytes at once
+
+    port  received  dropped  pauses  paused for  reserve  peak reserve  sent  lost  peak queue  worst latency
+       1         5        0       2        38us      13K            2K     0     0           0              0
+       2         0        0       -           -        -             -     4     0          3K           43us
+       3         0        0       -           -        -             -     1     0          1K           35us
+
+    priority  packets  drops  drop rate  worst latency
+           0        1      0         0%           35us
+           3        4      0         0%           43us
+
+    """
+  trace = "0 1 2 980 3\n".repeat(4) + "0 1 3 980\n"
+  expect_replay(mixed_switch(""), trace, alpha: "1", expected)
+}
+
+test "a priority that its port doesn't list follows the lossy rules" with scenarios {
+  expected = """
+    pool     21K in 21 cells of 1024 bytes, with 13 reserved
+    alpha    1/2 for queues, 1/4 for pauses
+    packets  7
+    drops    3 (42.86%)
+    pauses   0
+    peak     4K occupied (19.05%)
+    waste    4.30% of the space that packets took, up to 176 bytes at once
+
+    port  received  dropped  pauses  paused for  reserve  peak reserve  sent  lost  peak queue  worst latency
+       1         6        2       0           0      13K             0     0     0           0              0
+       2         0        0       -           -        -             -     4     3          4K           41us
+       3         0        0       -           -        -             -     0     1           0              0
+       5         1        1       -           -        -             -     0     0           0              0
+
+    priority  packets  drops  drop rate  worst latency
+           0        4      1     25.00%           31us
+           3        2      1     50.00%           41us
+           7        1      1    100.00%              0
+
+    """
+  trace = "0 1 2 980 0\n".repeat(4) + "0 1 2,3 980 7\n0 1 2 980 3\n7000 5 2 980 3\n"
+  expect_replay(mixed_switch("priorities=3"), trace, alpha: "1/2", expected)
+}
+
+test "a mistake in a priority names its line" with scenarios {
+  with_tool(() => {
+    expect run_command("replay switch -", input: "0 1 2 980 7\n0 1 2 980 8\n")
+      == refused(2, "-: line 2: the priority must be from 0 to 7")
+    scenarios.write_file(
+      "s",
+      "ports 1 8G lossless delay=1us priorities=3\nports 2 8G priorities=3\n",
+    )
+    expect run_command("replay s trace")
+      == refused(2, "s: line 2: only a lossless port may list priorities, after its delay")
+  })
+}

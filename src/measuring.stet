@@ -1,7 +1,7 @@
 // Reads a Buffer's results, compares it with another, and audits it.
 part of buffer
 
-// Whether each cell is either free or in exactly one queued packet, and is charged to a port if so.
+// Whether each cell is either free or in exactly one queued packet, and is charged for if so.
 pub fn Buffer.is_sound(self) -> Bool {
   queued = List.filled_by(@outputs.size, port => @queues.slots_in(port)).flatten()
   charged = @budget.accounts.sum(account => Int(account.shared_used) + account.reserve_used)

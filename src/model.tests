@@ -8,7 +8,14 @@ pub const tick_ns = 28
 const tick_ps = 1000 * tick_ns
 pub const max_frame = 288
 
-pub data ModelPort { slowness: Int, is_lossless: Bool, delay: Int, reaction: Int }
+pub data ModelPort {
+  slowness: Int,
+  is_lossless: Bool,
+  listed: List<Int>,
+  delay: Int,
+  reaction: Int,
+}
+
 pub data ModelPacket { ready: Int, source: Int, targets: List<Int>, bytes: Int, priority: Int }
 
 pub data Scene {
@@ -22,6 +29,10 @@ pub data Scene {
 
 fn Scene.cells(self, bytes: Int) -> Int { (bytes + @cell - 1) / @cell }
 fn Scene.ticks(self, at: Int, bytes: Int) -> Int { (bytes + 20) / 28 * @ports[at].slowness }
+
+pub fn Scene.is_protected(self, packet: ModelPacket) -> Bool {
+  @ports[packet.source].is_lossless and @ports[packet.source].listed.has(packet.priority)
+}
 
 pub fn Scene.reserve(self, at: Int) -> Int {
   if not @ports[at].is_lossless { return 0 }
@@ -57,7 +68,7 @@ fn Model.stored(self) -> List<ModelPacket> {
 }
 
 fn Model.in_shared(self, at: Int) -> Int {
-  own = @stored().filter(packet => packet.source == at)
+  own = @stored().filter(packet => packet.source == at and @scene.is_protected(packet))
   own.sum(packet => @scene.cells(packet.bytes)) - @lanes[at].in_reserve
 }
 
@@ -84,7 +95,7 @@ fn Model.depart(edit self, at: Int) {
   totals.worst_latency = max(totals.worst_latency, (@now - packet.ready) * tick_ps)
   edit alike = @priorities[packet.priority]
   alike.worst_latency = max(alike.worst_latency, (@now - packet.ready) * tick_ps)
-  if @lanes.any(lane => lane.queue.has(id)) { return }
+  if @lanes.any(lane => lane.queue.has(id)) or not @scene.is_protected(packet) { return }
 
   from = packet.source
   @lanes[from].in_reserve = max(@lanes[from].in_reserve - @scene.cells(packet.bytes), 0)
@@ -93,7 +104,7 @@ fn Model.depart(edit self, at: Int) {
 }
 
 fn Model.admits(edit self, packet: ModelPacket) -> Bool {
-  if not @scene.ports[packet.source].is_lossless {
+  if not @scene.is_protected(packet) {
     return packet.targets.all(at => @fits(@length(at), packet.bytes, @scene.queue_eighths))
   }
 

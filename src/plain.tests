@@ -143,6 +143,15 @@ pub fn replay(layout: Topology, settings: Settings, by_source: [List<PlainPacket
   }
 }
 
+fn is_protected(config: Port, priority: Priority) -> Bool {
+  config.lossless is some(link) and Int(link.priorities) / 2.pow(priority) % 2 == 1
+}
+
+// Nothing depends on which lossy account a packet is charged to, so here it's always the last.
+fn Switch.payer(self, source: u16, priority: Priority) -> u32 {
+  if is_protected(@ports[source].config, priority) { source } else { u32(@ports.size) }
+}
+
 fn Switch.schedule_arrival(edit self, source: u16) {
   timer = @ports.size + source
   edit input = @ports[source]
@@ -158,10 +167,11 @@ fn Switch.arrive(edit self, source: u16, now: Int) {
   @ports[source].totals.received += 1
   @priorities[packet.priority].packets += 1
   size = cells_for(packet.bytes, @settings.cell)
-  verdict = if @ports[source].config.lossless is none {
-    @budget.admit_lossy(source, packet.targets, size)
+  payer = @payer(source, packet.priority)
+  verdict = if is_protected(@ports[source].config, packet.priority) {
+    @budget.admit_lossless(payer, packet.targets, size)
   } else {
-    @budget.admit_lossless(source, packet.targets, size)
+    @budget.admit_lossy(payer, packet.targets, size)
   }
 
   if verdict is :dropped {
@@ -234,7 +244,7 @@ fn Switch.depart(edit self, target: u16, now: Int) {
 
   @cells_now -= size
   @wasted_now -= size * @settings.cell - sent.bytes
-  if @budget.refund(sent.source, size) {
+  if @budget.refund(@payer(sent.source, sent.priority), size) {
     edit input = @ports[sent.source]
     input.sender.resume(now)
     input.totals.paused_time += now - input.paused_at

@@ -3,6 +3,7 @@
 // A freed chain stays linked, and waits with others of its length for the next packet that needs
 // that many cells. So links are only followed when one length has run out.
 import ./chains { Chains }
+import ./topology { Payer }
 import ./units { Cells, FrameCells }
 
 const max_length = 1 << 11
@@ -12,7 +13,7 @@ pub type Length = u16 where it <= max_length
 pub data Label {
   length: u16 = 0,  // the packet's size in cells, which counts in every copy's queue
   waste: u16 = 0,   // the unfilled bytes of the chain's last cell
-  source: u16 = 0,
+  payer: Payer = 0,
 }
 
 // Stands for a chain, and for the copy of a packet that holds it. Of a packet's copies, only the

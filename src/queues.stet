@@ -2,6 +2,7 @@
 // copy's time of leaving is known as it's queued.
 import ./pool { Label, Length, Pool, Slot }
 import ./schedule { Arrival }
+import ./topology { Payer }
 import ./units { ByteTime, CellBytes, Cells, FrameBytes, FrameCells, WireTime, priority_count }
 
 pub const no_time = Int.max_value()
@@ -119,9 +120,9 @@ spec fn cells_in(copies: [List<Queued>]) -> Int {
 // A queue's length counts all of a packet's cells, whichever copy has them.
 pub spec fn length_of(queue: [Queued]) -> Int { queue.sum(each => Int(each.label.length)) }
 
-// The cells of the packets that arrived on one port.
-pub spec fn cells_from(copies: [List<Queued>], source: Int) -> Int {
-  copies.sum(queue => queue.sum(each => if each.label.source == source {
+// The cells of the packets that are charged to one account.
+pub spec fn cells_from(copies: [List<Queued>], payer: Int) -> Int {
+  copies.sum(queue => queue.sum(each => if each.label.payer == payer {
     Int(each.cells)
   } else {
     0
@@ -154,7 +155,7 @@ pub fn Queues.forget_latencies(edit self) {
 // one for the higher port.
 pub fn Queues.store(edit self, packet: Arrival, targets: [u16], fit: Fit) {
   require not targets.is_empty()
-  claim is_added(old @copies, @copies, packet.source, fit.size, targets, fit.size)
+  claim is_added(old @copies, @copies, packet.tag.payer(), fit.size, targets, fit.size)
   claim if are_distinct(targets) {
     leaves_with_last_copy(old @copies, @copies, targets, fit.size)
   }
@@ -163,7 +164,7 @@ pub fn Queues.store(edit self, packet: Arrival, targets: [u16], fit: Fit) {
   for at, target in targets {
     spec taken = if at > last { fit.size } else { 0 }
 
-    invariant is_added(old @copies, @copies, packet.source, taken, targets[..at], fit.size)
+    invariant is_added(old @copies, @copies, packet.tag.payer(), taken, targets[..at], fit.size)
     invariant @links == old @links
       and if are_distinct(targets) {
         every position, each in targets {
@@ -224,16 +225,15 @@ spec fn Queues.leaving_time(self, packet: Arrival, target: u16) -> Int {
 pub spec fn is_added(
   before: [List<Queued>],
   after: [List<Queued>],
-  source: u16,
+  payer: Payer,
   cells: Int,
   targets: [u16],
   length: Int,
 ) -> Bool {
   after.size == before.size
     and cells_in(after) == cells_in(before) + cells
-    and (every other: u16 {
-      cells_from(after, other)
-        == cells_from(before, other) + if other == source { cells } else { 0 }
+    and (every other: Payer {
+      cells_from(after, other) == cells_from(before, other) + if other == payer { cells } else { 0 }
     })
     and every queue in 0..before.size {
       length_of(after[queue])
@@ -284,7 +284,7 @@ pub inline fn Queues.store_alike(edit self, arrivals: [Arrival], target: u16, fi
   }
 }
 
-// Each packet has taken this many cells for its own port, and has lengthened the one queue.
+// Each packet has taken this many cells for its own payer, and has lengthened the one queue.
 pub spec fn are_added(
   before: [List<Queued>],
   after: [List<Queued>],
@@ -294,10 +294,10 @@ pub spec fn are_added(
 ) -> Bool {
   after.size == before.size
     and cells_in(after) == cells_in(before) + packets.size * size
-    and (every source: u16 {
-      cells_from(after, source)
-        == cells_from(before, source)
-          + packets.sum(packet => if packet.source == source { size } else { 0 })
+    and (every payer: Payer {
+      cells_from(after, payer)
+        == cells_from(before, payer)
+          + packets.sum(packet => if packet.tag.payer() == payer { size } else { 0 })
     })
     and every queue in 0..before.size {
       length_of(after[queue])
@@ -331,11 +331,11 @@ pub inline fn Queues.push(
     and added.leaves == max(packet.time, old @tails[target].idle_at) + duration
     and added.cells == cells
     and added.label.length == fit.size
-    and added.label.source == packet.source
-  claim is_added(old @copies, @copies, packet.source, cells, [target], fit.size)
+    and added.label.payer == packet.tag.payer()
+  claim is_added(old @copies, @copies, packet.tag.payer(), cells, [target], fit.size)
   claim @tails == (old @tails).with_item_at(target, @tails[target])
 
-  label = Label { length: fit.size, waste: u16(has_cells) * fit.waste, source: packet.source }
+  label = Label { length: fit.size, waste: u16(has_cells) * fit.waste, payer: packet.tag.payer() }
   id = @pool.take(u16(has_cells) * fit.size, label)
 
   edit tail = @tails[target]
@@ -390,7 +390,7 @@ fn Queues.push_alike(edit self, arrivals: [Arrival], target: u16, fit: Fit) -> S
     idle_at = max(packet.time, idle_at) + packet.tag.duration()
     worst_latency = max(worst_latency, idle_at - packet.ready)
     raise(edit @worst_latencies[packet.tag.priority()], idle_at - packet.ready)
-    label = Label { length: fit.size, waste: fit.waste, source: packet.source }
+    label = Label { length: fit.size, waste: fit.waste, payer: packet.tag.payer() }
     id = @pool.take(fit.size, label)
     @pool.link(last, id)
     @due[last] = idle_at

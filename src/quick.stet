@@ -66,7 +66,7 @@ spec fn is_skipped(next: Arrival?, standings: [Standing], alarm: Timer) -> Bool 
 inline fn Buffer.is_even(self) -> Bool {
   @outputs.size <= 1 << 16
     and @budget.queued.size == @outputs.size
-    and @budget.accounts.size == @outputs.size
+    and @budget.accounts.size == @outputs.size + 1
     and @totals.size == @outputs.size
     and @queues.tails.size == @outputs.size
     and @queues.due.size == @queues.pool.slots.size
@@ -81,7 +81,7 @@ fn Buffer.run_calmly(edit self, arrivals: [Arrival]) -> (Size, Stop) {
     rest.prefetch(fetch_ahead)
     if packet.group >= @outputs.size { break }
     (target, fit) = (u16(packet.group), @fits[packet.bytes])
-    if @budget.has_room(packet.source, target, fit.size) {
+    if @budget.has_room(packet.tag.payer(), target, fit.size) {
       if not @queues.pool.has_spare(fit.size) { break }
       if not @admit_quickly(packet, target, fit) {
         return (arrivals.size - rest.size, :after_packet)
@@ -89,7 +89,7 @@ fn Buffer.run_calmly(edit self, arrivals: [Arrival]) -> (Size, Stop) {
 
       rest = rest[1..]
     } else {
-      dropped = @drop_alike(rest, until: @queues.next_due)
+      dropped = @drop_alike(rest, [], until: @queues.next_due)
       if dropped == 0 { break }
       rest = rest[dropped..]
     }
@@ -119,7 +119,7 @@ fn Buffer.run_until(
 
     if packet.group >= @outputs.size { break }
     (target, fit) = (u16(packet.group), @fits[packet.bytes])
-    if @budget.has_room(packet.source, target, fit.size) {
+    if @budget.has_room(packet.tag.payer(), target, fit.size) {
       if not @queues.pool.has_spare(fit.size) { break }
       if @paused > 0 { @log_arrival(packet.time, fit.size) }
       if not @admit_quickly(packet, target, fit) {
@@ -128,7 +128,7 @@ fn Buffer.run_until(
 
       rest = rest[1..]
     } else {
-      dropped = @drop_alike(rest, until: min(@queues.next_due, alarm.time))
+      dropped = @drop_alike(rest, standings, until: min(@queues.next_due, alarm.time))
       if dropped == 0 { break }
       rest = rest[dropped..]
     }
@@ -140,23 +140,32 @@ fn Buffer.run_until(
 // Returns false if the packet may have set a record.
 inline fn Buffer.admit_quickly(edit self, packet: Arrival, target: u16, fit: Fit) -> Bool {
   proved require target == packet.group and fit.size == cells_for(packet.bytes, @cell)
-  proved require @budget.is_under_limit(packet.source, target, fit.size)
+  proved require @budget.is_under_limit(packet.tag.payer(), target, fit.size)
   proved require @queues.pool.has_spare(fit.size)
   claim @has_stored(old self, packet, [target])
 
-  @budget.charge_shared(packet.source, target, fit.size)
+  @budget.charge_shared(packet.tag.payer(), target, fit.size)
   @waste += fit.waste
   @queues.push(packet, target, packet.tag.duration(), fit, has_cells: true)
   not @may_be_record(target)
 }
 
-// The first packet is over its limit. Until something leaves or is admitted, so is each lossy one
-// that's bound for the same port and is no smaller. Drops those, and returns how many there were.
-inline fn Buffer.drop_alike(edit self, arrivals: [Arrival], until: Int) -> Size {
+// The first packet is over its limit. Until something leaves or is admitted, so is each unprotected
+// one that's bound for the same port and is no smaller. Drops those, and returns how many there
+// were. It stops at a late sender's packet, since that isn't when the packet comes.
+inline fn Buffer.drop_alike(
+  edit self,
+  arrivals: [Arrival],
+  standings: [Standing],
+  until: Int,
+) -> Size {
   require not arrivals.is_empty()
   proved require until <= @queues.next_due and not @fits_its_queue(arrivals[0])
   claim result <= arrivals.size and every packet in arrivals[..result] {
-    @must_drop(packet) and packet.group == arrivals[0].group and packet.time < until
+    @must_drop(packet)
+      and packet.group == arrivals[0].group
+      and packet.time < until
+      and standings.get(packet.source) is not some(:late)
   }
 
   // Each is counted against its source, its priority and its target, and nothing else changes.
@@ -174,10 +183,14 @@ inline fn Buffer.drop_alike(edit self, arrivals: [Arrival], until: Int) -> Size 
       and packet.time < until
       and packet.group == target
       and packet.bytes >= bytes
-      and not @budget.accounts[packet.source].is_lossless {
+      and not @budget.accounts[packet.tag.payer()].is_lossless
+      and standings.get(packet.source) is not some(:late) {
     invariant count <= arrivals.size and @has_counted(old self, arrivals[..count])
     invariant every earlier in arrivals[..count] {
-      (old self).must_drop(earlier) and earlier.group == target and earlier.time < until
+      (old self).must_drop(earlier)
+        and earlier.group == target
+        and earlier.time < until
+        and standings.get(earlier.source) is not some(:late)
     }
 
     prove cells_for(packet.bytes, @cell) >= cells_for(bytes, @cell)
@@ -192,12 +205,13 @@ inline fn Buffer.drop_alike(edit self, arrivals: [Arrival], until: Int) -> Size 
 }
 
 spec fn Buffer.fits_its_queue(self, packet: Arrival) -> Bool {
-  @budget.is_under_limit(packet.source, packet.group, cells_for(packet.bytes, @cell))
+  @budget.is_under_limit(packet.tag.payer(), packet.group, cells_for(packet.bytes, @cell))
 }
 
-// The packet is lossy, and is over a limit that isn't in doubt, by counts that are up to date.
+// The packet is unprotected, and is over a limit that isn't in doubt, by counts that are up to
+// date.
 spec fn Buffer.must_drop(self, packet: Arrival) -> Bool {
-  @budget.accounts.get(packet.source) is some(account)
+  @budget.accounts.get(packet.tag.payer()) is some(account)
     and not account.is_lossless
     and not @fits_its_queue(packet)
     and not @doubts.lossy

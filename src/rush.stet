@@ -36,7 +36,7 @@ inline fn Buffer.admit_alike(edit self, arrivals: [Arrival]) -> Size {
   first = arrivals[0]
   if first.group >= @outputs.size { return 0 }
   (target, fit) = (u16(first.group), @fits[first.bytes])
-  if not @budget.has_room(first.source, target, fit.size) { return 0 }
+  if not @budget.has_room(first.tag.payer(), target, fit.size) { return 0 }
 
   cells = min(
     Int(@outputs[target].peak_queue) - @budget.queued[target],

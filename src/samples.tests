@@ -25,6 +25,9 @@ fn any_layout(edit rng: Rng) -> Topology {
       delay = pick(edit rng, [0, 100, 672, 2000])
       reaction = pick(edit rng, [delay, delay, delay / 2, 3 * delay + 500])
       text.add(" lossless delay={delay}ns reaction={reaction}ns")
+      if rng.chance(0.6) {
+        text.add(" priorities={pick(edit rng, ["3", "0", "1-7", "0-2,5"])}")
+      }
     }
   }
 

@@ -3,7 +3,7 @@
 import ./groups { Groups, Selection }
 import ./lines { Packets, Piece }
 import ./tag { Tag }
-import ./topology { Topology }
+import ./topology { Port, Topology }
 import ./trace { Trace }
 import ./units { ByteTime, FrameBytes, end_of_time, nanosecond, priority_count }
 
@@ -23,6 +23,9 @@ pub const fetch_ahead = 48
 pub inline fn Arrival.is_like(self, other: Arrival) -> Bool {
   @group == other.group and @bytes == other.bytes
 }
+
+// Whether it arrives on a lossless port that doesn't list its priority, and so isn't protected.
+pub inline fn Arrival.is_unlisted(self) -> Bool { @tag.payer() != @source }
 
 // Equal packets that follow one another on a cable.
 pub data Burst { first: Arrival, count: u8 }
@@ -66,6 +69,7 @@ pub type Schedule {
   pub readonly by_priority: [Int; priority_count] = [0; priority_count],  // packets sent
   pub readonly is_out_of_time: Bool = false,
   pub readonly is_caught_up: Bool = false,  // There's nothing to send until a piece is added.
+  ports: List<Port>,
   traffic: Trace,
   origin: Int?,
   last_piece_from: Int = 0,        // Pieces that are yet to come have no packet ready before this.
@@ -86,6 +90,7 @@ pub fn Schedule.new(layout: Topology, take traffic: Trace, batch_size: Size) -> 
     links: layout.ports.map(each => ByteTime(each.speed)),
     sent: List.filled(layout.ports.size, 0),
     bound: List.filled(layout.ports.size, 0),
+    ports: layout.ports,
     origin: traffic.earliest(),
     traffic,
     unsorted: List.filled(layout.ports.size, 0),
@@ -232,7 +237,8 @@ fn Schedule.send_from(
     total += count
     if total > room { return none }
     duration = @links.get(group)?.wire_time(bytes) else 0
-    first = Arrival { time: start + gap, ready, tag: Tag(duration, priority), group, source, bytes }
+    tag = Tag(duration, topology.payer_for(@ports, source, priority), priority)
+    first = Arrival { time: start + gap, ready, tag, group, source, bytes }
     bursts.push(Burst { first, count })
     idle_at = start + count * gap
     if count < left {

@@ -3,11 +3,11 @@ part of buffer
 
 // These two are kept while a port is paused. Its resume depends on the free cells at the instant
 // that one of its packets left, and so on what changed between then and the settling.
-data Leaver { time: Int, target: u16, source: u16, cells: u16 }
+data Leaver { time: Int, target: u16, payer: Payer, cells: u16 }
 data Change { time: Int, rank: i32, freed: i32 }
 
-spec fn owed_to(leavers: [Leaver], source: Int) -> Int {
-  leavers.sum(leaver => if leaver.source == source { Int(leaver.cells) } else { 0 })
+spec fn owed_to(leavers: [Leaver], payer: Int) -> Int {
+  leavers.sum(leaver => if leaver.payer == payer { Int(leaver.cells) } else { 0 })
 }
 
 // At one instant, departures rank by their ports, and arrivals come after them all.
@@ -238,13 +238,13 @@ inline fn Buffer.depart(edit self, target: u16, is_in_pause: Bool) {
 
   time = @queues.due[target]
   slot = @queues.pop(target)
-  (source, cells) = (slot.label.source, slot.cells)
+  (payer, cells) = (slot.label.payer, slot.cells)
   @budget.dequeue(target, slot.label.length)
   @waste -= slot.label.waste
-  if is_in_pause and @budget.accounts[source].is_paused and cells > 0 {
-    @leavers.push(Leaver { time, target, source, cells })
+  if is_in_pause and @budget.accounts[payer].is_paused and cells > 0 {
+    @leavers.push(Leaver { time, target, payer, cells })
   } else {
-    @budget.refund_running(source, cells)
+    @budget.refund_running(payer, cells)
     if is_in_pause {
       @changes.push(Change { time, rank: i32(target), freed: i32(cells) })
     }
@@ -273,8 +273,8 @@ fn Buffer.refund_leavers(edit self) {
     invariant @budget.size() == @queues.pool.size and @budget.queued == old @budget.queued
     invariant @budget.occupied()
       == @queues.pool.occupied() + @leavers[position..].sum(each => Int(each.cells))
-    invariant every source, account in @budget.accounts {
-      held(account) == cells_from(@queues.copies, source) + owed_to(@leavers[position..], source)
+    invariant every payer, account in @budget.accounts {
+      held(account) == cells_from(@queues.copies, payer) + owed_to(@leavers[position..], payer)
     }
 
     leaver = @leavers[position]
@@ -282,16 +282,16 @@ fn Buffer.refund_leavers(edit self) {
       while @changes.get(passed) is some(change) and not change.is_after(leaver) {
         (later, passed) = (later - change.freed, passed + 1)
       }
-    } else if @budget.accounts[leaver.source].reserve_used <= leaver.cells {
+    } else if @budget.accounts[leaver.payer].reserve_used <= leaver.cells {
       later = @changes.sum(change => change.freed * Int(change.is_after(leaver)))
     } else {
       later = 0  // The reserve won't be whole, so the free cells don't matter.
     }
 
-    if @budget.refund(leaver.source, leaver.cells, freed_since: later) {
+    if @budget.refund(leaver.payer, leaver.cells, freed_since: later) {
       @paused -= 1
-      @totals[leaver.source].paused_time += leaver.time - @paused_at[leaver.source]
-      @resumes.push(Resume { source: leaver.source, time: leaver.time })
+      @totals[leaver.payer].paused_time += leaver.time - @paused_at[leaver.payer]
+      @resumes.push(Resume { source: u16(leaver.payer), time: leaver.time })
     }
   }
 

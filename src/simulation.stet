@@ -47,10 +47,10 @@ pub type Switch {
   lookahead: Int,
 }
   claim @buffer.is_balanced()
-  claim @must_not_drop.size == @buffer.budget.accounts.size
+  claim @must_not_drop.size == @buffer.budget.queued.size
     and @must_not_drop.size == @senders.standings.size
 
-  // These two are why `judge` never drops a protected port's packet.
+  // These two are why `judge` never drops a protected packet whose sender obeys in time.
   claim every source, is_protected in @must_not_drop {
     if is_protected { has_enough_reserve(@buffer, @senders, source) }
   }
@@ -177,14 +177,18 @@ pub fn Switch.run(edit self, batch: Batch) -> Doubtful? {
   if @stopped_at is none { @senders.add(batch.sent) }
   var at: Size = @stopped_at.take() else 0
   while batch.arrivals.get(at) is some(next) {
-    alarm = @catch_up(next.time, next.source)
+    alarm = @catch_up(next.time, next.source) else {
+      @stopped_at = at
+      return Doubtful { is_lossless: false }
+    }
+
     reached = @buffer.run(batch.arrivals, at, @senders.standings_if_late(), alarm)
     if reached > at or not @buffer.resumes.is_empty() {
       at = reached
       continue
     }
 
-    is_lossless = @senders.standings[next.source] is not :lossy
+    is_lossless = @buffer.budget.accounts[next.tag.payer()].is_lossless
     if not @receive(next) {
       @stopped_at = at
       return Doubtful { is_lossless }
@@ -207,9 +211,10 @@ fn Switch.is_at_rest(self) -> Bool { @stopped_at is none and @senders.late_count
 
 // Handles the resumes and the late arrivals that come before a scheduled arrival at this time and
 // port, and returns when there may be more. A late arrival that ties with it is the same packet,
-// whose scheduled arrival has to be passed over first.
-fn Switch.catch_up(edit self, time: Int, source: Int) -> Timer {
-  claim if succeeds { (result.time, result.id) >= (time, source) }
+// whose scheduled arrival has to be passed over first. Returns none if it stopped before an
+// unprotected packet that's over a limit that's in doubt.
+fn Switch.catch_up(edit self, time: Int, source: Int) -> Timer? {
+  claim if succeeds and result is some(alarm) { (alarm.time, alarm.id) >= (time, source) }
 
   loop {
     pass_on_resumes(edit @buffer, edit @senders)
@@ -225,7 +230,9 @@ fn Switch.catch_up(edit self, time: Int, source: Int) -> Timer {
       }
 
       if packet.time > end_of_time { fail Refusal.out_of_time }
-      if not @receive(packet) { panic("no limit that has caused a pause is in doubt") }
+      if @receive(packet) { continue }
+      if packet.is_unlisted() { return none }
+      panic("no limit that has caused a pause is in doubt")
     } else if deadline < time {
       @buffer.settle(deadline)
     } else {
@@ -239,7 +246,7 @@ inline fn Switch.receive(edit self, packet: Arrival) -> Bool {
   proved require @senders.expects(packet)
 
   verdict = @judge(packet) else return false
-  if verdict is :dropped and @must_not_drop[packet.source] {
+  if verdict is :dropped and @must_not_drop[packet.source] and not packet.is_unlisted() {
     panic("a lossless port's reserve covers a sender that obeys in time")
   }
 
@@ -247,10 +254,13 @@ inline fn Switch.receive(edit self, packet: Arrival) -> Bool {
 }
 
 inline fn Switch.judge(edit self, packet: Arrival) -> Verdict? {
+  require not packet.is_unlisted() or packet.tag.payer() == @must_not_drop.size
   proved require @senders.expects(packet)
 
-  // A lossless port never drops while its sender obeys pauses within the stated delay.
-  claim if @must_not_drop[packet.source] { result is not some(:dropped) }
+  // A protected packet is never dropped while its sender obeys pauses within the stated delay.
+  claim if @must_not_drop[packet.source] and not packet.is_unlisted() {
+    result is not some(:dropped)
+  }
 
   source = packet.source
   verdict = try @buffer.arrive(packet, @senders.targets(packet))
@@ -312,9 +322,12 @@ spec fn hears_only(before: Senders, after: Senders, memory: Buffer) -> Bool {
     }
 }
 
-pub fn Switch.finish(edit self, plan: Schedule) -> Outcome {
+pub type Finish = finished(Outcome) | stopped(Doubtful)
+
+// Takes the late senders' last packets. Like `run`, it stops before one whose limit is in doubt.
+pub fn Switch.finish(edit self, plan: Schedule) -> Finish {
   if plan.is_out_of_time { fail Refusal.out_of_time }
-  _ = @catch_up(Int.max_value(), 0)
+  if @catch_up(Int.max_value(), 0) is none { return :stopped(Doubtful { is_lossless: false }) }
   if @buffer.queues.idle_at() > end_of_time { fail Refusal.out_of_time }
-  @buffer.finish(plan.sent, plan.bound, plan.by_priority)
+  :finished(@buffer.finish(plan.sent, plan.bound, plan.by_priority))
 }

@@ -24,7 +24,8 @@ fn replay(
 ) -> Outcome {
   var switch = new_switch(layout, settings), plan = Schedule(layout, traffic, batch_size)
   while plan.next() is some(sent) { _ = switch.run(sort(layout, sent)) }
-  switch.finish(plan)
+  :finished(result) = switch.finish(plan) else panic("no limit is in doubt")
+  result
 }
 
 fn expect_as_plain(layout: Topology, settings: Settings, text: Str, batch_size: Size) {
@@ -143,7 +144,9 @@ fn random_scene(seed: u64) -> Scene {
   ports = List.filled_by(rng.between(1, 5), _ => {
     delay = rng.below(30)
     reaction = if rng.chance(0.5) { rng.between(delay / 2, delay) } else { rng.below(200) }
-    ModelPort { slowness: 1 << rng.below(3), is_lossless: rng.chance(0.5), delay, reaction }
+    listed =
+      rng.sample([0, 1, 2, 3, 4, 5, 6, 7], if rng.chance(0.5) { 8 } else { rng.between(1, 7) })
+    ModelPort { slowness: 1 << rng.below(3), is_lossless: rng.chance(0.5), listed, delay, reaction }
   })
 
   everyone = List.filled_by(ports.size, at => at)
@@ -181,6 +184,7 @@ fn inputs_of(scene: Scene) -> (Topology, Settings, Trace) {
       switch_text.add(
         " lossless delay={each.delay * tick_ns}ns reaction={each.reaction * tick_ns}ns"
       )
+      switch_text.add(" priorities=" + each.listed.map(priority => "{priority}").join(","))
     }
   }
 

@@ -5,7 +5,7 @@
 //     ports 33-40,48 25G lossless delay=1.5us
 //     ports 41-47 25G lossless delay=1.5us priorities=3,5-6
 import ./mistake { Mistake }
-import ./units { Delay, FrameBytes, Megabits }
+import ./units { Delay, FrameBytes, Megabits, Priority }
 
 // The switch reserves room for the stated `delay`, while the sender really takes `reaction` to stop
 // or start. Packets can be lost if that's longer. `priorities` has a bit for each that's listed.
@@ -20,6 +20,27 @@ pub data Port { number: u16, speed: Megabits, lossless: Lossless? = none }
 pub data Topology { ports: List<Port>, max_frame: FrameBytes = standard_max_frame }
 
 const standard_max_frame = 1518
+
+// Whether a packet that arrives on this port, with this priority, is protected.
+pub spec fn Port.protects(self, priority: Priority) -> Bool {
+  @lossless is some(link) and has_bit(link.priorities, priority)
+}
+
+// The number of the account that a packet's cells are charged to. Each port has its own, and after
+// those comes a lossy one, for the packets whose priorities their lossless ports don't list.
+pub type Payer = u32
+
+pub inline fn payer_for(ports: [Port], source: u16, priority: Priority) -> Payer {
+  claim result
+    == if ports[source].lossless is none or ports[source].protects(priority) {
+      Int(source)
+    } else {
+      ports.size
+    }
+
+  link = ports[source].lossless else return source
+  if (link.priorities >> priority) & 1 == 1 { source } else { Payer(ports.size) }
+}
 
 pub fn parse(text: Str) -> Topology {
   var ports = Map<u16, Port>(), max_frame: FrameBytes? = none

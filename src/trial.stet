@@ -9,7 +9,7 @@ import ./buffer { Buffer, Doubts }
 import ./outcome { Outcome }
 import ./schedule { Schedule }
 import ./simulation { Refusal, Settings, Switch }
-import ./topology { Topology }
+import ./topology { Payer, Topology }
 import ./units { CellBytes, FrameCells }
 
 pub type Ending = finished(Outcome) | refused(Refusal)
@@ -48,7 +48,7 @@ pub proof fn members_agree(
   common: Buffer,
   settings: Settings,
   own: Budget,
-  source: u16,
+  payer: Payer,
   target: u16,
   size: FrameCells,
 ) {
@@ -56,15 +56,15 @@ pub proof fn members_agree(
   require own.size() == settings.pool_cells()
   require own.limits.queue_alpha == settings.queue_alpha
   require own.limits.pause_alpha == settings.pause_alpha
-  require source < own.accounts.size
-  claim if common.budget.is_under_limit(source, target, size) {
-    own.is_under_limit(source, target, size)
+  require payer < own.accounts.size
+  claim if common.budget.is_under_limit(payer, target, size) {
+    own.is_under_limit(payer, target, size)
   } else {
-    common.is_in_doubt(source) or not own.is_under_limit(source, target, size)
+    common.is_in_doubt(payer) or not own.is_under_limit(payer, target, size)
   }
 
-  if common.budget.is_under_limit(source, target, size) {
-    room_carries_over(common.budget, own, source, target, size)
+  if common.budget.is_under_limit(payer, target, size) {
+    room_carries_over(common.budget, own, payer, target, size)
   }
 }
 
@@ -220,11 +220,21 @@ fn Trial.close_totals(edit self) {
   for edit member in @members { member.so_far = member.outcome(latest) }
 }
 
-// Returns each member's id and ending.
+// Returns each member's id and ending. Late senders' last packets may yet split the trial.
 pub fn Trial.finish(edit self, plan: Schedule) -> List<(Int, Ending)> {
   if @refusal is some(reason) { return @refuse_all(reason) }
-  latest = @switch.finish(plan) catch reason { return @refuse_all(reason) }
-  @members.map(member => (member.id, Ending.finished(member.outcome(latest))))
+  var endings = List<(Int, Ending)>()
+  loop {
+    ending = @switch.finish(plan) catch reason { return endings + @refuse_all(reason) }
+    match ending {
+      :finished(latest) => return endings
+        + @members.map(member => (member.id, Ending.finished(member.outcome(latest))))
+      :stopped(doubtful) => {
+        var other = @split(doubtful.is_lossless)
+        endings.append(other.finish(plan))
+      }
+    }
+  }
 }
 
 fn Trial.refuse_all(self, reason: Refusal) -> List<(Int, Ending)> {
