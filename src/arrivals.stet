@@ -1,7 +1,7 @@
 // Puts a stretch's packets in the order that the switch sees them: by time, and then by port.
 import sorted/numbers
 import ./schedule { Arrival, Burst, Sent }
-import ./topology { Topology }
+import ./topology { Port, Topology }
 import ./units { ByteTime }
 
 // `sent` has only the bursts of lossless ports, which a late sender will need.
@@ -14,16 +14,13 @@ const position_bits = 20
 // Keeps its working space from one batch to the next.
 pub type Sorter {
   links: List<ByteTime>,
-  is_lossless: List<Bool>,
+  ports: List<Port>,
   keys: List<Int> = [],
   bursts: List<Burst> = [],
 }
 
 pub fn Sorter.new(layout: Topology) -> Sorter {
-  Sorter {
-    links: layout.ports.map(each => ByteTime(each.speed)),
-    is_lossless: layout.ports.map(each => each.lossless is not none),
-  }
+  Sorter { links: layout.ports.map(each => ByteTime(each.speed)), ports: layout.ports }
 }
 
 // Returns the last stretch's list, for the next one to use.
@@ -41,7 +38,7 @@ pub fn Sorter.sort(edit self, take sent: Sent, take arrivals: List<Arrival> = []
     arrivals = sort_as_records(@links, sent)
   }
 
-  lossless = sent.only_from(source => @is_lossless[source])
+  lossless = sent.for_senders(@ports)
   @bursts = take sent.bursts
   Batch { arrivals, sent: Frozen.of(lossless) }
 }

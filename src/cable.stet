@@ -9,17 +9,17 @@ pub type Cable {
   pub readonly link: ByteTime,
   pub readonly next: Arrival? = none,
 
-  // The frames that have arrived since the last pause request, from the one that caused it on.
+  // The protected frames that have arrived since the last pause request, starting with its cause.
   pub readonly arrived: ProofOnly<List<FrameBytes>> = proof_only([]),
 }
   claim if @next is some(packet) { packet.time == @sender.next_start }
 
-  // Since a pause request, frames have come no faster than the link allows, and the next one began
-  // before the sender's reaction time was up.
+  // Since a pause request, frames have come no faster than the link allows. If the next one is
+  // protected, it began before the sender's reaction time was up.
   claim if @sender.stops_at() is some(stop) {
     spent = total_time(after_first(@arrived), @link.speed)
     since_request = @sender.next_start - (stop - @sender.reaction)
-    if @next is some(packet) and not @arrived.is_empty() {
+    if @next is some(packet) and not packet.is_unlisted() and not @arrived.is_empty() {
       spent < @sender.reaction
         and spent + units.wire_time(packet.bytes, @link.speed) <= since_request
     } else {
@@ -31,6 +31,10 @@ pub type Cable {
   }
 
 spec fn after_first(frames: [FrameBytes]) -> [FrameBytes] { frames[min(frames.size, 1)..] }
+
+pub spec fn with_frame(frames: [FrameBytes], packet: Arrival) -> [FrameBytes] {
+  if packet.is_unlisted() { frames } else { frames + [packet.bytes] }
+}
 
 // Whether the switch has asked for a pause, and hasn't yet resumed the sender.
 pub spec fn Cable.is_pausing(self) -> Bool { @sender.stops_at() is not none }
@@ -51,7 +55,7 @@ pub spec fn Cable.is_covered_by(
   is_enough(reserve, Link { speed: @link.speed, delay: @sender.reaction, max_frame }, cell)
 }
 
-// Until a resume, the next frame always fits in the reserve, along with all that came before it.
+// Until a resume, the next protected frame always fits in the reserve, along with those before it.
 pub proof fn next_frame_fits(
   cable: Cable,
   bytes: FrameBytes,
@@ -60,7 +64,8 @@ pub proof fn next_frame_fits(
   cell: CellBytes,
 ) {
   require cable.is_pausing(), cable.is_covered_by(reserve, max_frame, cell)
-  require cable.next?.bytes == bytes, bytes <= max_frame
+  require cable.next is some(packet) and not packet.is_unlisted() and packet.bytes == bytes
+  require bytes <= max_frame
   require every earlier in cable.arrived { earlier <= max_frame }
   claim total_cells(cable.arrived, cell) + cells_for(bytes, cell) <= reserve
 
@@ -92,25 +97,67 @@ pub inline fn Cable.resume(edit self, now: Int) {
   @sender.resume(now)
 }
 
-// Records that the next packet has arrived.
-pub inline fn Cable.deliver(edit self) {
-  claim old @next is some(delivered) and @arrived == old @arrived + [delivered.bytes]
+// Records that the next packet has arrived, and returns it.
+pub inline fn Cable.deliver(edit self) -> Arrival {
+  claim old @next == result and @arrived == with_frame(old @arrived, result)
   claim @next is none
 
   packet = @next.take() else panic("only a packet that was sent can arrive")
-  @arrived = proof_only(@arrived + [packet.bytes])
+  @arrived = proof_only(with_frame(@arrived, packet))
+  packet
 }
+
+pub type Sending =
+  | on_schedule   // The packet can be left to the schedule.
+  | arrives(Int)  // It has become `next`.
+  | chooses(Int)  // The sender has to be asked again at this time.
+  | waits         // Nothing can be sent before a resume, or another stretch.
 
 // Times a packet, whose `time` is when the schedule has it arrive. It becomes `next` if it's late,
-// or if a pause may yet come. Returns true if it's neither, and so can be left to the schedule.
-pub inline fn Cable.send(edit self, packet: Arrival) -> Bool {
+// or if a pause may yet come.
+pub inline fn Cable.send(edit self, packet: Arrival) -> Sending {
   proved require @next is none
   claim @is_pausing() == (old self).is_pausing()
-  claim if result { @next is none and not @is_pausing() }
+  claim if result is :on_schedule { @next is none and not @is_pausing() }
   claim if @next is some(timed) { timed.source == packet.source }
 
-  time = @sender.send(packet.ready, @link.wire_time(packet.bytes)) else return false
-  if time <= packet.time and not @sender.expects_pause() { return true }
+  duration = @link.wire_time(packet.bytes)
+  time = if packet.is_unlisted() {
+    @sender.send_unprotected(packet.ready, duration)
+  } else {
+    @sender.send(packet.ready, duration) else return :waits
+  }
+
+  if time <= packet.time and not @sender.expects_pause() { return :on_schedule }
   @next = Arrival { ..packet, time }
-  false
+  :arrives(time)
 }
+
+// Sends the earlier of a mixed sender's first protected packet and its first unprotected one, or
+// the unprotected one if a pause holds the other. All that takes effect before `now` is known.
+pub fn Cable.send_either(
+  edit self,
+  protected: Arrival?,
+  unprotected: Arrival?,
+  now: Int,
+) -> Sending {
+  proved require @next is none
+  claim @is_pausing() == (old self).is_pausing()
+  claim if result is :on_schedule { @next is none and not @is_pausing() }
+  claim if @next is some(timed) {
+    timed.source == protected?.source or timed.source == unprotected?.source
+  }
+
+  if protected is some(first) and not (unprotected is some(other) and is_before(other, first)) {
+    match @sender.choose(first.ready, unprotected?.ready, now) {
+      :protected => return @send(first)
+      :undecided(until) => return :chooses((until else return :waits) + 1)
+      :unprotected => {}
+    }
+  }
+
+  @send(unprotected else return :waits)
+}
+
+// The schedule has one sender's packets in the file's order where they're ready at once.
+fn is_before(a: Arrival, b: Arrival) -> Bool { (a.ready, a.time) < (b.ready, b.time) }

@@ -234,3 +234,76 @@ test "a mistake in a priority names its line" with scenarios {
       == refused(2, "s: line 2: only a lossless port may list priorities, after its delay")
   })
 }
+
+test "an unprotected packet passes those that a pause holds" with scenarios {
+  expected = """
+    pool     21K in 21 cells of 1024 bytes, with 13 reserved
+    alpha    1 for queues, 1/4 for pauses
+    packets  5
+    drops    0 (0%)
+    pauses   1
+    peak     4K occupied (19.05%)
+    waste    4.30% of the space that packets took, up to 176 bytes at once
+
+    port  received  dropped  pauses  paused for  reserve  peak reserve  sent  lost  peak queue  worst latency
+       1         5        0       1        29us      13K            2K     0     0           0              0
+       2         0        0       -           -        -             -     4     0          3K           43us
+       3         0        0       -           -        -             -     1     0          1K            5us
+
+    priority  packets  drops  drop rate  worst latency
+           0        1      0         0%            5us
+           3        4      0         0%           43us
+
+    """
+  trace = "0 1 2 980 3\n".repeat(4) + "0 1 3 980\n"
+  expect_replay(mixed_switch("priorities=3"), trace, alpha: "1", expected)
+}
+
+test "after a resume, the held packets go before any later one" with scenarios {
+  expected = """
+    pool     21K in 21 cells of 1024 bytes, with 13 reserved
+    alpha    1 for queues, 1/4 for pauses
+    packets  7
+    drops    0 (0%)
+    pauses   1
+    peak     3K occupied (14.29%)
+    waste    4.30% of the space that packets took, up to 132 bytes at once
+
+    port  received  dropped  pauses  paused for  reserve  peak reserve  sent  lost  peak queue  worst latency
+       1         7        0       1        29us      13K            2K     0     0           0              0
+       2         0        0       -           -        -             -     4     0          3K         43.5us
+       3         0        0       -           -        -             -     2     0          1K          3.9us
+       4         0        0       -           -        -             -     1     0          1K           11us
+
+    priority  packets  drops  drop rate  worst latency
+           0        1      0         0%           11us
+           1        1      0         0%            2us
+           2        1      0         0%          3.9us
+           3        4      0         0%         43.5us
+
+    """
+  trace = "0 1 2 980 3\n".repeat(4) + "29000 1 4 980 0\n31500 1 3 980 1\n31600 1 3 980 2\n"
+  expect_replay(mixed_switch("priorities=3"), trace, alpha: "1", expected)
+}
+
+test "compare counts all priorities together" with scenarios {
+  expected = """
+    8 packets, best settings first
+
+    pool  cell  alpha  pause alpha  drops  drop rate  pauses  waste  reserved  peak  worst latency
+     64K  1024    1/2          1/4      0         0%       0  4.30%       13K    8K           43us
+     64K  1024      4          1/4      0         0%       0  4.30%       13K    8K           43us
+     21K  1024      4          1/4      0         0%       2  4.30%       13K    6K           43us
+     21K  1024    1/2          1/4      2     25.00%       2  4.30%       13K    4K         42.5us
+
+    not run: pool 12K, cell 1024: the lossless ports reserve 13 cells, and the pool has only 12
+
+    """
+  trace = "0 1 2 980 3\n0 1 2 980 5\n0 1 4 980 4\n0 1 2 980 6\n"
+    + "0 1 4 980 4\n0 1 2 980 3\n0 1 4 980 4\n0 1 4 980\n"
+  with_tool(() => {
+    scenarios.write_file("s", mixed_switch("reaction=500ns priorities=3,5-6"))
+    grid = "--pool 12K,21K,64K --cell 1K --alpha 1/2,4 --pause-alpha 1/4"
+    expect run_command("compare s - {grid}", input: trace) == CommandResult { stdout: expected }
+  })
+}

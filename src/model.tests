@@ -46,6 +46,7 @@ pub fn Scene.reserve(self, at: Int) -> Int {
 
 data Lane {
   unsent: List<Int>,  // Packets are named by their positions in the scene.
+  on_cable: Int = 0,
   arrives_at: Int? = none,
   queue: List<Int> = [],
   leaves_at: Int? = none,
@@ -119,7 +120,7 @@ fn Model.admits(edit self, packet: ModelPacket) -> Bool {
 }
 
 fn Model.arrive(edit self, at: Int) {
-  id = @lanes[at].unsent.remove(0)
+  id = @lanes[at].on_cable
   packet = copy @scene.packets[id]
   @lanes[at].arrives_at = none
   @lanes[at].totals.received += 1
@@ -154,10 +155,14 @@ fn Model.start(edit self, at: Int) {
   }
 
   sees_pause = lane.was_paused.get(@now - @scene.ports[at].reaction) == true
-  packet = @scene.packets[lane.unsent.first() else return]
-  if lane.arrives_at is none and packet.ready <= @now and not sees_pause {
-    lane.arrives_at = @now + @scene.ticks(at, packet.bytes)
-  }
+  if lane.arrives_at is not none { return }
+  earliest = lane.unsent.find_where(id => {
+    packet = @scene.packets[id]
+    packet.ready <= @now and not (sees_pause and @scene.is_protected(packet))
+  })
+
+  lane.on_cable = lane.unsent.remove(earliest else return)
+  lane.arrives_at = @now + @scene.ticks(at, @scene.packets[lane.on_cable].bytes)
 }
 
 pub fn Scene.outcome(self) -> Outcome {
@@ -169,7 +174,9 @@ pub fn Scene.outcome(self) -> Outcome {
   for id, packet in @packets { lanes[packet.source].unsent.push(id) }
 
   var model = Model { scene: self, lanes }
-  while model.lanes.any(lane => lane.unsent.size + lane.queue.size > 0) {
+  while model.lanes.any(
+    lane => lane.unsent.size + lane.queue.size > 0 or lane.arrives_at is not none
+  ) {
     for at in 0..@ports.size {
       if model.lanes[at].leaves_at == model.now { model.depart(at) }
     }

@@ -4,7 +4,6 @@ import ./budget { Budget, Limits }
 import ./headroom { Link }
 import ./mistake { Mistake }
 import ./outcome { Outcome, PortTotals, PriorityTotals, Usage }
-import ./sender { Sender }
 import ./simulation { Refusal, Settings }
 import ./timers { Timers }
 import ./topology { Port, Topology }
@@ -75,15 +74,17 @@ data Stored { ready: Int, source: u16, bytes: FrameBytes, priority: Priority, co
 
 type PortState {
   config: Port,
-  packets: List<PlainPacket>,
-  sender: Sender,
-  is_held: Bool = false,  // The sender's next packet is waiting for a resume.
+  unsent: List<PlainPacket>,
+  on_cable: PlainPacket? = none,
+  signals: Deque<Int> = Deque(),  // when each pause or resume that's on its way takes effect
+  is_stopped: Bool = false,
   paused_at: Int = 0,
   queue: Deque<Int> = Deque(),  // These are positions in `stored`. The first is being sent.
-  totals: PortTotals,           // Its `received` is also the position of the sender's next packet.
+  totals: PortTotals,
 }
 
-// Port n's departures use timer n, and the timers for arrivals come after all of those.
+// Port n's departures use timer n, then come the timers for arrivals, and then for senders'
+// choices.
 type Switch {
   settings: Settings,
   start: Int,
@@ -117,22 +118,22 @@ pub fn replay(layout: Topology, settings: Settings, by_source: [List<PlainPacket
     settings,
     start: by_source.filter_map(packets => packets.first()?.ready).min() else 0,
     budget: Budget(pool_cells - reserved, reserves.map(cells => Cells(cells)), limits),
-    timers: Timers(2 * layout.ports.size),
+    timers: Timers(3 * layout.ports.size),
     ports: List.filled_by(layout.ports.size, at => PortState {
       config: layout.ports[at],
-      packets: by_source[at],
-      sender: Sender(layout.ports[at].lossless?.reaction else 0),
+      unsent: by_source[at],
       totals: PortTotals { reserve: reserves[at] },
     }),
   }
 
-  for source in 0..layout.ports.size { switch.schedule_arrival(u16(source)) }
+  for source in 0..layout.ports.size { switch.choose(u16(source), 0) }
   while switch.timers.earliest() is some(timer) {
     if timer.time > 100 * 24 * 3600 * units.second { fail Refusal.out_of_time }
-    if timer.id < layout.ports.size {
-      switch.depart(u16(timer.id), timer.time)
-    } else {
-      switch.arrive(u16(timer.id - layout.ports.size), timer.time)
+    at = u16(timer.id % layout.ports.size)
+    match timer.id / layout.ports.size {
+      0 => switch.depart(at, timer.time)
+      1 => switch.arrive(at, timer.time)
+      else => switch.choose(at, timer.time)
     }
   }
 
@@ -152,18 +153,39 @@ fn Switch.payer(self, source: u16, priority: Priority) -> u32 {
   if is_protected(@ports[source].config, priority) { source } else { u32(@ports.size) }
 }
 
-fn Switch.schedule_arrival(edit self, source: u16) {
-  timer = @ports.size + source
+// Begins the earliest packet that's ready and not stopped, or else waits for something to change.
+fn Switch.choose(edit self, source: u16, now: Int) {
+  (arrival, choice) = (@ports.size + source, 2 * @ports.size + source)
+  @timers.clear(choice)
   edit input = @ports[source]
-  packet = input.packets.get(input.totals.received) else return @timers.clear(timer)
-  ready = (packet.ready - @start) * units.nanosecond
-  arrival = input.sender.send(ready, wire_time(packet.bytes, input.config.speed))
-  input.is_held = arrival is none
-  if arrival is some(time) { @timers.set(timer, time) } else { @timers.clear(timer) }
+  if input.on_cable is not none { return }
+  while input.signals.first() is some(time) and time <= now {
+    input.signals.pop_front()
+    input.is_stopped = not input.is_stopped
+  }
+
+  first = input.unsent.find_where(packet => {
+    not (input.is_stopped and is_protected(input.config, packet.priority))
+  })
+
+  ready = first.map(at => (input.unsent[at].ready - @start) * units.nanosecond)
+  if first is some(at) and ready is some(time) and time <= now {
+    @timers.set(arrival, now + wire_time(input.unsent[at].bytes, input.config.speed))
+    input.on_cable = input.unsent.remove(at)
+  } else if [ready, copy input.signals.first()].filter_map(time => time).min() is some(time) {
+    if not input.unsent.is_empty() { @timers.set(choice, time) }
+  }
+}
+
+// Sends a pause or a resume, which take turns.
+fn Switch.signal(edit self, source: u16, now: Int) {
+  edit input = @ports[source]
+  input.signals.push_back(now + (input.config.lossless?.reaction else panic("it's lossless")))
+  @timers.set(2 * @ports.size + source, now)
 }
 
 fn Switch.arrive(edit self, source: u16, now: Int) {
-  packet = copy @ports[source].packets[@ports[source].totals.received]
+  packet = @ports[source].on_cable.take() else panic("an idle cable has no timer")
   @ports[source].totals.received += 1
   @priorities[packet.priority].packets += 1
   size = cells_for(packet.bytes, @settings.cell)
@@ -183,13 +205,14 @@ fn Switch.arrive(edit self, source: u16, now: Int) {
   }
 
   if verdict is :admitted_with_pause {
+    @signal(source, now)
     edit input = @ports[source]
-    input.sender.pause(now)
     input.paused_at = now
     input.totals.pauses += 1
   }
 
-  @schedule_arrival(source)
+  @timers.clear(@ports.size + source)
+  @timers.set(2 * @ports.size + source, now)
 }
 
 fn Switch.store(edit self, packet: PlainPacket, size: Int, source: u16, now: Int) {
@@ -245,9 +268,8 @@ fn Switch.depart(edit self, target: u16, now: Int) {
   @cells_now -= size
   @wasted_now -= size * @settings.cell - sent.bytes
   if @budget.refund(@payer(sent.source, sent.priority), size) {
+    @signal(sent.source, now)
     edit input = @ports[sent.source]
-    input.sender.resume(now)
     input.totals.paused_time += now - input.paused_at
-    if input.is_held { @schedule_arrival(sent.source) }
   }
 }

@@ -38,21 +38,31 @@ pub data Sent {
   bursts: List<Burst>,  // by source, and then by time
   starts: List<Size>,   // where each source's bursts begin, and the last one's end
   groups: Groups,
+
+  // The mixed ports' packets that have become ready since the last stretch, in the same order. One
+  // that passes held packets can arrive long before the stretch that has it in `bursts`.
+  ready: List<Burst> = [],
 }
 
-// Keeps the bursts of just these sources, and has no more room than they need.
-pub fn Sent.only_from(self, is_kept: fn(Int) -> Bool) -> Sent {
+// Keeps just the bursts that late senders will need, and has no more room than they take. Those of
+// a mixed port are the ones that became ready, whenever they're due to arrive.
+pub fn Sent.for_senders(self, ports: [Port]) -> Sent {
   var starts: List<Size> = [0], bursts = List<Burst>()
-  for source in 0..@starts.size - 1 {
-    starts.push(starts[source] + if is_kept(source) { @from_source(source).size } else { 0 })
+  for source, config in ports {
+    starts.push(starts[source] + @for_sender(source, config).size)
   }
 
-  bursts.reserve_exact(starts[starts.size - 1])
-  for source in 0..@starts.size - 1 {
-    if is_kept(source) { bursts.extend(@from_source(source)) }
-  }
+  bursts.reserve_exact(starts[ports.size])
+  for source, config in ports { bursts.extend(@for_sender(source, config)) }
 
   Sent { from: @from, until: @until, packets: @packets, bursts, starts, groups: @groups }
+}
+
+fn Sent.for_sender(self, source: Int, config: Port) -> [Burst] {
+  if config.lossless is none { return @bursts[..0] }
+  if not config.is_mixed() { return @from_source(source) }
+  first = @ready.partition_point(burst => burst.first.source < source)
+  @ready[first..@ready.partition_point(burst => burst.first.source <= source)]
 }
 
 pub fn Sent.from_source(self, source: Int) -> [Burst] {
@@ -77,6 +87,7 @@ pub type Schedule {
   unsorted: List<Size>,            // how many entries at the end of each sender's list
   sort_at: Int = 0,                // how many of those there may be in all before they're sorted in
   progress: List<Progress>,
+  announced: List<Progress>,  // how far `Sent.ready` has got, for a mixed port
   batch_size: Size,
   span: Int = end_of_time,  // a guess at how long that many packets take to arrive
   tidy_at: Int = 0,         // how many members the groups may have before they're tidied
@@ -95,6 +106,7 @@ pub fn Schedule.new(layout: Topology, take traffic: Trace, batch_size: Size) -> 
     traffic,
     unsorted: List.filled(layout.ports.size, 0),
     progress: List.filled(layout.ports.size, Progress {}),
+    announced: List.filled(layout.ports.size, Progress {}),
     batch_size: max(batch_size, layout.ports.size),  // That many can arrive at one instant.
   }
 }
@@ -105,6 +117,7 @@ pub fn Schedule.rewind(edit self) {
   @bound.fill(0)
   @by_priority.fill(0)
   @progress.fill(Progress {})
+  @announced.fill(Progress {})
   @is_caught_up = false
 }
 
@@ -143,6 +156,7 @@ fn Schedule.forget_sent(edit self) {
     edit all = @traffic.by_source[source]
     if 2 * progress.next >= all.size {
       all.remove_range(0, progress.next)
+      if @ports[source].is_mixed() { @announced[source].next -= progress.next }
       progress.next = 0
     }
   }
@@ -210,9 +224,18 @@ fn Schedule.send(edit self, from: Int, until: Int, edit bursts: List<Burst>) -> 
     }
   }
 
+  var ready = List<Burst>()
+  for source in 0..@ports.size {
+    if @ports[source].is_mixed() { @announce(u16(source), until, edit ready) }
+  }
+
+  for edit burst in ready {
+    burst.first.group = selection.select(@traffic.groups, burst.first.group)
+  }
+
   (@progress, @sent) = (after, sent)
   packets = 2 * @batch_size - room
-  Sent { from, until, packets, bursts: bursts.take(), starts, groups: take selection.groups }
+  Sent { from, until, packets, bursts: bursts.take(), starts, groups: take selection.groups, ready }
 }
 
 // Returns a sender's progress by `until`, and how many packets that is, unless it's over `room`.
@@ -227,8 +250,7 @@ fn Schedule.send_from(
   link = @links[source]
   var Progress { next, done, idle_at } = @progress[source], total = 0
   for packets in @traffic.by_source[source][next..] {
-    Packets { group, bytes, priority, .. } = packets
-    (ready, gap) = ((packets.ready - origin) * nanosecond, link.wire_time(bytes))
+    (ready, gap) = ((packets.ready - origin) * nanosecond, link.wire_time(packets.bytes))
     start = max(idle_at, ready)
     left = packets.count - done
     count = if start + left * gap <= until { left } else { u8(max(until - start, 0) / gap) }
@@ -236,10 +258,7 @@ fn Schedule.send_from(
 
     total += count
     if total > room { return none }
-    duration = @links.get(group)?.wire_time(bytes) else 0
-    tag = Tag(duration, topology.payer_for(@ports, source, priority), priority)
-    first = Arrival { time: start + gap, ready, tag, group, source, bytes }
-    bursts.push(Burst { first, count })
+    bursts.push(Burst { first: @arrival(packets, source, ready, time: start + gap), count })
     idle_at = start + count * gap
     if count < left {
       done += count
@@ -250,4 +269,29 @@ fn Schedule.send_from(
   }
 
   (Progress { next, done, idle_at }, total)
+}
+
+// Adds a sender's packets that are ready before `until`, and haven't been announced yet.
+fn Schedule.announce(edit self, source: u16, until: Int, edit bursts: List<Burst>) {
+  origin = @origin else panic("there are packets to send")
+  var Progress { next, idle_at, .. } = @announced[source]
+  for packets in @traffic.by_source[source][next..] {
+    // A link that's busy past the end of time has the whole replay refused.
+    ready = (packets.ready - origin) * nanosecond
+    if ready >= until or idle_at > end_of_time { break }
+
+    (start, gap) = (max(idle_at, ready), @links[source].wire_time(packets.bytes))
+    first = @arrival(packets, source, ready, time: start + gap)
+    bursts.push(Burst { first, count: packets.count })
+    (next, idle_at) = (next + 1, start + packets.count * gap)
+  }
+
+  @announced[source] = Progress { next, idle_at }
+}
+
+inline fn Schedule.arrival(self, packets: Packets, source: u16, ready: Int, time: Int) -> Arrival {
+  Packets { group, bytes, priority, .. } = packets
+  duration = @links.get(group)?.wire_time(bytes) else 0
+  tag = Tag(duration, topology.payer_for(@ports, source, priority), priority)
+  Arrival { time, ready, tag, group, source, bytes }
 }

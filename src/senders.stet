@@ -1,20 +1,20 @@
 // A sender keeps to the schedule until it's paused. It's then *late*: its scheduled arrivals don't
-// happen, and its packets are timed here, one at a time, until one is on schedule again.
-import ./cable { Cable }
+// happen, and its packets are timed here, one at a time, until one is on schedule again. Those
+// of a mixed port's that pass held ones may be early instead.
+import ./cable { Cable, Sending, with_frame }
+import ./place { Place, Stretches }
 import ./schedule { Arrival, Sent }
 import ./timers { Timers }
 import ./topology { Topology }
 
 pub type Standing = lossy | on_time | late
 
-// A lossless port's sender. While it's late, its next packet is number `done` of a burst, which is
-// counted among its own in one of the stretches.
+// A lossless port's sender. While it's late, its places are those of its next packet of each kind.
 type Lossless {
   source: u16,
-  cable: Cable,  // It has no next packet while it waits for a resume or for another stretch.
-  stretch: Int = 0,
-  burst: Int = 0,
-  done: Int = 0,
+  cable: Cable,  // It has no next packet while it waits to choose, for a resume or for a stretch.
+  protected: Place = Place {},
+  unprotected: Place?,  // Only a mixed port has this.
 }
 
 pub type Senders {
@@ -24,9 +24,8 @@ pub type Senders {
   slots: List<u16>,  // each lossless port's position in `lossless`, and among the timers
   timers: Timers,
 
-  // The latest stretch, and any earlier ones that a late sender hasn't finished.
-  stretches: Deque<Frozen<Sent>> = Deque(),
-  first_stretch: Int = 0,
+  // The latest stretch, and any earlier ones that a late or mixed sender hasn't finished.
+  stretches: Stretches = Stretches {},
 }
   claim @late_count == @standings.count(standing => standing is :late)
   claim @slots.size == @standings.size and every source, standing in @standings {
@@ -100,7 +99,12 @@ pub fn Senders.new(layout: Topology) -> Senders {
 
     slots.push(u16(lossless.size))
     if config.lossless is some(link) {
-      lossless.push(Lossless { source: u16(source), cable: Cable(config.speed, link.reaction) })
+      unprotected: Place? = if config.is_mixed() { Place {} } else { none }
+      lossless.push(Lossless {
+        source: u16(source),
+        cable: Cable(config.speed, link.reaction),
+        unprotected,
+      })
     }
   }
 
@@ -125,39 +129,60 @@ pub fn Senders.standings_if_late(self) -> [Standing] {
 pub fn Senders.add(edit self, take sent: Frozen<Sent>) {
   claim every source in 0..@standings.size { @goes_on_from(old self, source) }
 
-  var oldest = @first_stretch + @stretches.size
-  @stretches.push_back(sent)
+  from = sent.from
+  @stretches.kept.push_back(sent)
+  var oldest = @stretches.latest()
   for slot in 0..@lossless.size {
     invariant @has_cables_of(old self)
       and every source in 0..@standings.size { @goes_on_from(old self, source) }
 
-    if not @is_late(@lossless[slot].source) { continue }
-    if @lossless[slot].cable.next is none { @send(slot) }
-    oldest = min(oldest, @lossless[slot].stretch)
+    if @is_late(@lossless[slot].source) {
+      if @lossless[slot].cable.next is none { @send(slot) }
+    } else if @lossless[slot].unprotected is not none {
+      @lossless[slot].skip_to(from, @stretches)
+    } else {
+      continue
+    }
+
+    port = @lossless[slot]
+    oldest = min(oldest, min(port.protected.stretch, port.unprotected?.stretch else oldest))
   }
 
-  while @first_stretch < oldest {
-    @stretches.pop_front()
-    @first_stretch += 1
+  while @stretches.first < oldest {
+    @stretches.kept.pop_front()
+    @stretches.first += 1
   }
 }
 
-// Returns the first late arrival.
-pub fn Senders.next(self) -> Arrival? {
-  claim if result is some(packet) { @expects(packet) }
+// What a late sender does next: its packet arrives, or if there's none, it chooses one.
+pub data Event { time: Int, source: u16, packet: Arrival? }
 
-  @lossless[(try @timers.earliest()).id].cable.next
+pub inline fn Senders.next(self) -> Event? {
+  claim if result?.packet is some(packet) { @expects(packet) }
+
+  timer = try @timers.earliest()
+  port = @lossless[timer.id]
+  Event { time: timer.time, source: port.source, packet: port.cable.next }
+}
+
+// Every resume that takes effect before `now` has to have been passed on, and every stretch that
+// begins before then has to have been added.
+pub fn Senders.choose(edit self, source: u16, now: Int) {
+  require @is_late(source), @lossless[@slots[source]].cable.next is none
+  claim every other in 0..@standings.size { @goes_on_from(old self, other) }
+
+  @send(@slots[source], now)
 }
 
 // Returns where a packet is bound. It's in the latest stretch, unless its sender is late.
 pub fn Senders.targets(self, packet: Arrival) -> [u16] {
-  at = if @is_late(packet.source) {
-    @lossless[@slots[packet.source]].stretch - @first_stretch
+  stretch = if @is_late(packet.source) {
+    @lossless[@slots[packet.source]].place_of(packet).stretch
   } else {
-    @stretches.size - 1
+    @stretches.latest()
   }
 
-  @stretches[at].groups.members(packet.group)
+  @stretches.kept[stretch - @stretches.first].groups.members(packet.group)
 }
 
 // Moves on from a late packet that has arrived. A port's pauses are caused only by its own
@@ -172,11 +197,11 @@ pub fn Senders.advance(edit self, source: u16) {
     and was.next is some(packet)
     and @cable(source) is some(now)
     and now.is_pausing() == was.is_pausing()
-    and now.arrived == was.arrived + [packet.bytes]
+    and now.arrived == with_frame(was.arrived, packet)
 
   slot = @slots[source]
-  @lossless[slot].cable.deliver()
-  @lossless[slot].done += 1
+  edit port = @lossless[slot]
+  port.place_of(port.cable.deliver()).done += 1
   @send(slot)
 }
 
@@ -194,18 +219,15 @@ pub fn Senders.pause(edit self, packet: Arrival) {
     and paused.next == packet
     and paused.arrived.is_empty()
 
-  (source, now) = (packet.source, packet.time)
+  source = packet.source
   edit port = @lossless[@slots[source]]
   port.cable.pause(packet)
   if @standings[source] is :late { return }
 
   @standings[source] = :late
   @late_count += 1
-  port.stretch = @first_stretch + @stretches.size - 1
-  bursts = @stretches[@stretches.size - 1].from_source(source)
-  port.burst = bursts.partition_point(burst => burst.first.time <= now) - 1
-  burst = bursts[port.burst]
-  port.done = (now - burst.first.time) / port.cable.link.wire_time(burst.first.bytes)
+  if port.unprotected is none { port.protected = Place { stretch: @stretches.latest() } }
+  port.skip_to(packet.time, @stretches)
 }
 
 pub fn Senders.resume(edit self, source: u16, now: Int) {
@@ -223,23 +245,22 @@ pub fn Senders.resume(edit self, source: u16, now: Int) {
   if @lossless[slot].cable.next is none { @send(slot) }
 }
 
-// The cable is left with no packet if the sender has to wait, or is back on schedule.
-fn Senders.send(edit self, slot: Int) {
+// The cable is left with no packet if the sender has to wait, or is back on schedule. Only `choose`
+// gives a `now`, so a choice between a held packet and another is always left to it.
+fn Senders.send(edit self, slot: Int, now: Int = 0) {
   proved require @lossless.get(slot) is some(each)
     and each.cable.next is none
     and @is_late(each.source)
   claim @has_sent_from(old self, slot)
 
-  edit port = @lossless[slot]
-  if port.find_next(@stretches, @first_stretch) is some(packet) and port.cable.send(packet) {
-    @standings[port.source] = :on_time
-    @late_count -= 1
-  }
-
-  if @lossless[slot].cable.next is some(packet) {
-    @timers.set(slot, packet.time)
-  } else {
-    @timers.clear(slot)
+  match @lossless[slot].send(@stretches, now) {
+    :arrives(time) | :chooses(time) => @timers.set(slot, time)
+    :waits => @timers.clear(slot)
+    :on_schedule => {
+      @standings[@lossless[slot].source] = :on_time
+      @late_count -= 1
+      @timers.clear(slot)
+    }
   }
 }
 
@@ -255,29 +276,21 @@ spec fn Senders.has_sent_from(self, before: Senders, slot: Int) -> Bool {
     }
 }
 
-// Returns its next packet as the schedule has it, or none if that's in a stretch that's yet to
-// come.
-inline fn Lossless.find_next(
-  edit self,
-  stretches: Deque<Frozen<Sent>>,
-  first_stretch: Int,
-) -> Arrival? {
-  claim if result is some(packet) { packet.source == @source }
+inline fn Lossless.send(edit self, stretches: Stretches, now: Int) -> Sending {
+  proved require @cable.next is none
 
-  loop {
-    bursts = (try stretches.get(@stretch - first_stretch)).from_source(@source)
-    burst = bursts.get(@burst) else {
-      (@stretch, @burst) = (@stretch + 1, 0)
-      continue
-    }
+  protected = @protected.find(stretches, @source, @cable.link, is_unlisted: false)
+  edit place = @unprotected else return @cable.send(protected else return :waits)
+  @cable.send_either(protected, place.find(stretches, @source, @cable.link, is_unlisted: true), now)
+}
 
-    if @done == burst.count {
-      (@burst, @done) = (@burst + 1, 0)
-      continue
-    }
+fn Lossless.skip_to(edit self, time: Int, stretches: Stretches) {
+  @protected.skip_to(time, stretches, @source, @cable.link)
+  if edit @unprotected is some(place) { place.skip_to(time, stretches, @source, @cable.link) }
+}
 
-    bursts.prefetch(@burst + 4)
-    time = burst.first.time + @done * @cable.link.wire_time(burst.first.bytes)
-    return Arrival { ..burst.first, time, source: @source }
-  }
+// Returns the place of a packet that's on its cable.
+inline fn Lossless.place_of(self, packet: Arrival) -> edit Place {
+  if not packet.is_unlisted() { return @protected }
+  @unprotected else panic("only a mixed port has unlisted packets")
 }

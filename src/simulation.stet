@@ -209,9 +209,9 @@ pub fn Switch.is_in_step_with(self, other: Switch) -> Bool {
 
 fn Switch.is_at_rest(self) -> Bool { @stopped_at is none and @senders.late_count == 0 }
 
-// Handles the resumes and the late arrivals that come before a scheduled arrival at this time and
-// port, and returns when there may be more. A late arrival that ties with it is the same packet,
-// whose scheduled arrival has to be passed over first. Returns none if it stopped before an
+// Handles the resumes and late senders' events that come before a scheduled arrival at this time
+// and port, and returns when there may be more. A late arrival that ties with it is the same
+// packet, whose scheduled arrival has to be passed over first. Returns none if it stopped before an
 // unprotected packet that's over a limit that's in doubt.
 fn Switch.catch_up(edit self, time: Int, source: Int) -> Timer? {
   claim if succeeds and result is some(alarm) { (alarm.time, alarm.id) >= (time, source) }
@@ -224,12 +224,17 @@ fn Switch.catch_up(edit self, time: Int, source: Int) -> Timer? {
       Int.max_value()
     }
 
-    if @senders.next() is some(packet) and packet.time <= deadline {
-      if (packet.time, Int(packet.source)) >= (time, source) {
-        return Timer { time: packet.time, id: packet.source }
+    if @senders.next() is some(event) and event.time <= deadline {
+      if (event.time, Int(event.source)) >= (time, source) {
+        return Timer { time: event.time, id: event.source }
       }
 
-      if packet.time > end_of_time { fail Refusal.out_of_time }
+      if event.time > end_of_time { fail Refusal.out_of_time }
+      packet = event.packet else {
+        @senders.choose(event.source, event.time)
+        continue
+      }
+
       if @receive(packet) { continue }
       if packet.is_unlisted() { return none }
       panic("no limit that has caused a pause is in doubt")
@@ -265,6 +270,7 @@ inline fn Switch.judge(edit self, packet: Arrival) -> Verdict? {
   source = packet.source
   verdict = try @buffer.arrive(packet, @senders.targets(packet))
   proof if @must_not_drop[source]
+      and not packet.is_unlisted()
       and (old @buffer).budget.accounts[source].is_paused
       and @senders.cable(source) is some(line) {
     cable.next_frame_fits(
@@ -288,7 +294,7 @@ inline fn Switch.judge(edit self, packet: Arrival) -> Verdict? {
     @senders.cable(source) is some(told)
       and told.is_pausing()
       and told.next == packet
-      and account.reserve_used <= total_cells(told.arrived + [packet.bytes], @buffer.cell)
+      and account.reserve_used <= total_cells(cable.with_frame(told.arrived, packet), @buffer.cell)
       and every bytes in told.arrived { bytes <= @buffer.max_frame }
   }
 

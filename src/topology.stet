@@ -26,6 +26,11 @@ pub spec fn Port.protects(self, priority: Priority) -> Bool {
   @lossless is some(link) and has_bit(link.priorities, priority)
 }
 
+// Whether its link carries both protected packets and others, which can pass them in a pause.
+pub fn Port.is_mixed(self) -> Bool {
+  @lossless is some(link) and link.priorities != all_priorities
+}
+
 // The number of the account that a packet's cells are charged to. Each port has its own, and after
 // those comes a lossy one, for the packets whose priorities their lossless ports don't list.
 pub type Payer = u32

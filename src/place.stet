@@ -1,0 +1,60 @@
+// A place among one sender's packets, in the stretches that a switch still has.
+import ./schedule { Arrival, Burst, Sent }
+import ./units { ByteTime }
+
+// `first` is the number of the oldest that's kept.
+pub data Stretches { kept: Deque<Frozen<Sent>> = Deque(), first: Int = 0 }
+
+pub fn Stretches.latest(self) -> Int { @first + @kept.size - 1 }
+
+// Packet number `done` of a burst, which is counted among the sender's own in one of the stretches.
+pub data Place { stretch: Int = 0, burst: Int = 0, done: Int = 0 }
+
+// Moves on to the next packet that's unlisted, or the next that isn't, and returns it as the
+// schedule has it. Returns none if that's in a stretch that's yet to come.
+pub inline fn Place.find(
+  edit self,
+  stretches: Stretches,
+  source: u16,
+  link: ByteTime,
+  is_unlisted: Bool,
+) -> Arrival? {
+  claim if result is some(packet) { packet.source == source }
+
+  loop {
+    bursts = (try stretches.kept.get(@stretch - stretches.first)).from_source(source)
+    burst = bursts.get(@burst) else {
+      (@stretch, @burst) = (@stretch + 1, 0)
+      continue
+    }
+
+    if @done == burst.count or burst.first.is_unlisted() != is_unlisted {
+      (@burst, @done) = (@burst + 1, 0)
+      continue
+    }
+
+    bursts.prefetch(@burst + 4)
+    time = burst.first.time + @done * link.wire_time(burst.first.bytes)
+    return Arrival { ..burst.first, time, source }
+  }
+}
+
+// Moves past the packets that the schedule has arrive before `time`. It never moves back, so `find`
+// doesn't search the same packets again after each pause.
+pub fn Place.skip_to(edit self, time: Int, stretches: Stretches, source: u16, link: ByteTime) {
+  while stretches.kept.get(@stretch - stretches.first) is some(sent) {
+    bursts = sent.from_source(source)
+    at = bursts.partition_point(burst => last_arrival(burst, link) < time)
+    if bursts.get(at) is some(burst) {
+      done = max(time - burst.first.time, 0).ceil_div(link.wire_time(burst.first.bytes))
+      if (at, done) > (@burst, @done) { (@burst, @done) = (at, done) }
+      return
+    }
+
+    self = Place { stretch: @stretch + 1 }
+  }
+}
+
+inline fn last_arrival(burst: Burst, link: ByteTime) -> Int {
+  burst.first.time + (Int(burst.count) - 1) * link.wire_time(burst.first.bytes)
+}
