@@ -268,7 +268,7 @@ inline fn Queues.last_to_leave(self, packet: Arrival, targets: [u16]) -> Size {
   last
 }
 
-// Stores packets of one size, which are all bound for one port.
+// Stores packets of one size and priority, which are all bound for one port.
 pub inline fn Queues.store_alike(edit self, arrivals: [Arrival], target: u16, fit: Fit) {
   claim are_added(old @copies, @copies, arrivals, target, fit.size)
 
@@ -372,7 +372,7 @@ fn Queues.push_alike(edit self, arrivals: [Arrival], target: u16, fit: Fit) -> S
   claim result <= arrivals.size
     and are_added(old @copies, @copies, arrivals[..result], target, fit.size)
 
-  var Tail { idle_at, last, worst_latency } = @tails[target], count: Size = 0
+  var Tail { idle_at, last, .. } = @tails[target], worst_latency = 0, count: Size = 0
   while arrivals.get(count) is some(packet) and @pool.has_spare(fit.size) {
     invariant count <= arrivals.size
       and are_added(old @copies, @copies, arrivals[..count], target, fit.size)
@@ -389,7 +389,6 @@ fn Queues.push_alike(edit self, arrivals: [Arrival], target: u16, fit: Fit) -> S
 
     idle_at = max(packet.time, idle_at) + packet.tag.duration()
     worst_latency = max(worst_latency, idle_at - packet.ready)
-    raise(edit @worst_latencies[packet.tag.priority()], idle_at - packet.ready)
     label = Label { length: fit.size, waste: fit.waste, payer: packet.tag.payer() }
     id = @pool.take(fit.size, label)
     @pool.link(last, id)
@@ -400,6 +399,8 @@ fn Queues.push_alike(edit self, arrivals: [Arrival], target: u16, fit: Fit) -> S
   }
 
   @due[last] = no_time
+  raise(edit @worst_latencies[arrivals[0].tag.priority()], worst_latency)
+  raise(edit worst_latency, @tails[target].worst_latency)
   @tails[target] = Tail { idle_at, last, worst_latency }
   count
 }

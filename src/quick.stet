@@ -151,8 +151,8 @@ inline fn Buffer.admit_quickly(edit self, packet: Arrival, target: u16, fit: Fit
 }
 
 // The first packet is over its limit. Until something leaves or is admitted, so is each unprotected
-// one that's bound for the same port and is no smaller. Drops those, and returns how many there
-// were. It stops at a late sender's packet, since that isn't when the packet comes.
+// one that's bound for the same port and is no smaller. Drops a run of those that have one
+// priority, and returns its length. It stops at a late sender's packet, which doesn't come now.
 inline fn Buffer.drop_alike(
   edit self,
   arrivals: [Arrival],
@@ -177,12 +177,13 @@ inline fn Buffer.drop_alike(
   claim identical(self, Buffer { ..old self, totals: @totals, outputs: @outputs, drops: @drops })
 
   if @doubts.lossy { return 0 }
-  (target, bytes) = (arrivals[0].group, arrivals[0].bytes)
+  (target, bytes, priority) = (arrivals[0].group, arrivals[0].bytes, arrivals[0].tag.priority())
   var count: Size = 0
   while arrivals.get(count) is some(packet)
       and packet.time < until
       and packet.group == target
       and packet.bytes >= bytes
+      and packet.tag.priority() == priority
       and not @budget.accounts[packet.tag.payer()].is_lossless
       and standings.get(packet.source) is not some(:late) {
     invariant count <= arrivals.size and @has_counted(old self, arrivals[..count])
@@ -196,11 +197,11 @@ inline fn Buffer.drop_alike(
     prove cells_for(packet.bytes, @cell) >= cells_for(bytes, @cell)
     arrivals.prefetch(count + fetch_ahead)
     @totals[packet.source].dropped += 1
-    @drops[packet.tag.priority()] += 1
     count += 1
   }
 
   @outputs[target].lost += u64(count)
+  @drops[priority] += count
   count
 }
 

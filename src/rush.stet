@@ -1,5 +1,5 @@
-// When many servers answer at once, most packets are like the one before: they have the same size,
-// and are bound for the same port. A run of those is charged in one loop, and queued in another.
+// When many servers answer at once, most packets are like the one before: they have the same size
+// and priority, and are bound for one port. A run is charged in one loop, and queued in another.
 part of buffer
 
 // Returns how many packets it admitted. No port may be paused.

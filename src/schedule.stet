@@ -3,7 +3,7 @@
 import ./groups { Groups, Selection }
 import ./lines { Packets, Piece }
 import ./tag { Tag }
-import ./topology { Port, Topology }
+import ./topology { Payer, Port, Topology }
 import ./trace { Trace }
 import ./units { ByteTime, FrameBytes, end_of_time, nanosecond, priority_count }
 
@@ -21,7 +21,7 @@ pub data Arrival {
 pub const fetch_ahead = 48
 
 pub inline fn Arrival.is_like(self, other: Arrival) -> Bool {
-  @group == other.group and @bytes == other.bytes
+  @group == other.group and @bytes == other.bytes and @tag.priority() == other.tag.priority()
 }
 
 // Whether it arrives on a lossless port that doesn't list its priority, and so isn't protected.
@@ -79,7 +79,7 @@ pub type Schedule {
   pub readonly by_priority: [Int; priority_count] = [0; priority_count],  // packets sent
   pub readonly is_out_of_time: Bool = false,
   pub readonly is_caught_up: Bool = false,  // There's nothing to send until a piece is added.
-  ports: List<Port>,
+  unlisted: List<u8>,  // each port's priorities that it doesn't list, which only a mixed one has
   traffic: Trace,
   origin: Int?,
   last_piece_from: Int = 0,        // Pieces that are yet to come have no packet ready before this.
@@ -101,7 +101,7 @@ pub fn Schedule.new(layout: Topology, take traffic: Trace, batch_size: Size) -> 
     links: layout.ports.map(each => ByteTime(each.speed)),
     sent: List.filled(layout.ports.size, 0),
     bound: List.filled(layout.ports.size, 0),
-    ports: layout.ports,
+    unlisted: layout.ports.map(each => each.unlisted()),
     origin: traffic.earliest(),
     traffic,
     unsorted: List.filled(layout.ports.size, 0),
@@ -156,7 +156,7 @@ fn Schedule.forget_sent(edit self) {
     edit all = @traffic.by_source[source]
     if 2 * progress.next >= all.size {
       all.remove_range(0, progress.next)
-      if @ports[source].is_mixed() { @announced[source].next -= progress.next }
+      if @unlisted[source] != 0 { @announced[source].next -= progress.next }
       progress.next = 0
     }
   }
@@ -215,7 +215,8 @@ fn Schedule.send(edit self, from: Int, until: Int, edit bursts: List<Burst>) -> 
   }
 
   for edit burst in bursts {
-    @by_priority[burst.first.tag.priority()] += burst.count
+    priority = burst.first.tag.priority()
+    if priority != 0 { @by_priority[priority] += burst.count }
     if edit @bound.get(burst.first.group) is some(copies) {
       copies += burst.count
     } else {
@@ -224,17 +225,10 @@ fn Schedule.send(edit self, from: Int, until: Int, edit bursts: List<Burst>) -> 
     }
   }
 
-  var ready = List<Burst>()
-  for source in 0..@ports.size {
-    if @ports[source].is_mixed() { @announce(u16(source), until, edit ready) }
-  }
-
-  for edit burst in ready {
-    burst.first.group = selection.select(@traffic.groups, burst.first.group)
-  }
-
+  ready = @announce(until, edit selection)
   (@progress, @sent) = (after, sent)
   packets = 2 * @batch_size - room
+  @by_priority[0] = @sent.sum() - @by_priority[1..].sum()  // That's quicker than counting them.
   Sent { from, until, packets, bursts: bursts.take(), starts, groups: take selection.groups, ready }
 }
 
@@ -247,7 +241,7 @@ fn Schedule.send_from(
   edit bursts: List<Burst>,
 ) -> (Progress, Int)? {
   origin = @origin else panic("there are packets to send")
-  link = @links[source]
+  (link, unlisted) = (@links[source], @unlisted[source])
   var Progress { next, done, idle_at } = @progress[source], total = 0
   for packets in @traffic.by_source[source][next..] {
     (ready, gap) = ((packets.ready - origin) * nanosecond, link.wire_time(packets.bytes))
@@ -258,7 +252,8 @@ fn Schedule.send_from(
 
     total += count
     if total > room { return none }
-    bursts.push(Burst { first: @arrival(packets, source, ready, time: start + gap), count })
+    first = @arrival(packets, source, unlisted, ready, time: start + gap)
+    bursts.push(Burst { first, count })
     idle_at = start + count * gap
     if count < left {
       done += count
@@ -271,8 +266,21 @@ fn Schedule.send_from(
   (Progress { next, done, idle_at }, total)
 }
 
-// Adds a sender's packets that are ready before `until`, and haven't been announced yet.
-fn Schedule.announce(edit self, source: u16, until: Int, edit bursts: List<Burst>) {
+// Returns the mixed ports' packets that are ready before `until`, and haven't been announced yet.
+fn Schedule.announce(edit self, until: Int, edit selection: Selection) -> List<Burst> {
+  var ready = List<Burst>()
+  for source in 0..@links.size {
+    if @unlisted[source] != 0 { @announce_from(u16(source), until, edit ready) }
+  }
+
+  for edit burst in ready {
+    burst.first.group = selection.select(@traffic.groups, burst.first.group)
+  }
+
+  ready
+}
+
+fn Schedule.announce_from(edit self, source: u16, until: Int, edit bursts: List<Burst>) {
   origin = @origin else panic("there are packets to send")
   var Progress { next, idle_at, .. } = @announced[source]
   for packets in @traffic.by_source[source][next..] {
@@ -281,7 +289,7 @@ fn Schedule.announce(edit self, source: u16, until: Int, edit bursts: List<Burst
     if ready >= until or idle_at > end_of_time { break }
 
     (start, gap) = (max(idle_at, ready), @links[source].wire_time(packets.bytes))
-    first = @arrival(packets, source, ready, time: start + gap)
+    first = @arrival(packets, source, @unlisted[source], ready, time: start + gap)
     bursts.push(Burst { first, count: packets.count })
     (next, idle_at) = (next + 1, start + packets.count * gap)
   }
@@ -289,9 +297,21 @@ fn Schedule.announce(edit self, source: u16, until: Int, edit bursts: List<Burst
   @announced[source] = Progress { next, idle_at }
 }
 
-inline fn Schedule.arrival(self, packets: Packets, source: u16, ready: Int, time: Int) -> Arrival {
+inline fn Schedule.arrival(
+  self,
+  packets: Packets,
+  source: u16,
+  unlisted: u8,
+  ready: Int,
+  time: Int,
+) -> Arrival {
+  require @links.size <= 1 << 16
+  claim result.tag.priority() == packets.priority
+  claim result.tag.payer() == if has_bit(unlisted, packets.priority) { @links.size } else { source }
+
   Packets { group, bytes, priority, .. } = packets
   duration = @links.get(group)?.wire_time(bytes) else 0
-  tag = Tag(duration, topology.payer_for(@ports, source, priority), priority)
-  Arrival { time, ready, tag, group, source, bytes }
+  is_unlisted = unlisted != 0 and (unlisted >> priority) & 1 == 1
+  payer = if is_unlisted { Payer(@links.size) } else { source }
+  Arrival { time, ready, tag: Tag(duration, payer, priority), group, source, bytes }
 }

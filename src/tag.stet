@@ -12,12 +12,12 @@ pub inline fn Tag.new(duration: WireTime, payer: Payer, priority: Priority) -> T
   require payer < payer_limit
   claim result.duration() == duration and result.payer() == payer and result.priority() == priority
 
-  Tag { word: duration * duration_unit + Int(payer) * priority_count + priority }
+  Tag { word: duration * duration_unit + Int(priority) * payer_limit + payer }
 }
 
 // How long the packet will take to leave, if it's bound for one port.
 pub inline fn Tag.duration(self) -> WireTime { @word / duration_unit }
 
-pub inline fn Tag.payer(self) -> Payer { Payer(@word / priority_count % payer_limit) }
+pub inline fn Tag.payer(self) -> Payer { Payer(@word % payer_limit) }
 
-pub inline fn Tag.priority(self) -> Priority { Priority(@word % priority_count) }
+pub inline fn Tag.priority(self) -> Priority { Priority(@word / payer_limit % priority_count) }

@@ -26,26 +26,21 @@ pub spec fn Port.protects(self, priority: Priority) -> Bool {
   @lossless is some(link) and has_bit(link.priorities, priority)
 }
 
-// Whether its link carries both protected packets and others, which can pass them in a pause.
-pub fn Port.is_mixed(self) -> Bool {
-  @lossless is some(link) and link.priorities != all_priorities
+// Has a bit for each priority that a lossless port doesn't list.
+pub fn Port.unlisted(self) -> u8 {
+  claim every priority: Priority {
+    has_bit(result, priority) == (@lossless is not none and not @protects(priority))
+  }
+
+  ~(@lossless?.priorities else all_priorities)
 }
+
+// Whether its link carries both protected packets and others, which can pass them in a pause.
+pub fn Port.is_mixed(self) -> Bool { @unlisted() != 0 }
 
 // The number of the account that a packet's cells are charged to. Each port has its own, and after
 // those comes a lossy one, for the packets whose priorities their lossless ports don't list.
 pub type Payer = u32
-
-pub inline fn payer_for(ports: [Port], source: u16, priority: Priority) -> Payer {
-  claim result
-    == if ports[source].lossless is none or ports[source].protects(priority) {
-      Int(source)
-    } else {
-      ports.size
-    }
-
-  link = ports[source].lossless else return source
-  if (link.priorities >> priority) & 1 == 1 { source } else { Payer(ports.size) }
-}
 
 pub fn parse(text: Str) -> Topology {
   var ports = Map<u16, Port>(), max_frame: FrameBytes? = none
