@@ -2,7 +2,7 @@ import random
 import system { FakeDisk }
 import ./alpha
 import ./plain
-import ./samples { Sample, any_alpha, any_sample }
+import ./samples { Sample, any_alpha, any_mixed_sample, any_sample }
 
 with Fs, Disk, FileInfo, FileControl = FakeDisk.new()
 
@@ -20,7 +20,17 @@ fn plain_endings(layout: Topology, candidates: [Settings], text: Str) -> List<En
 
 test "however the work is cut up, each setting ends as in the plain replay" (seed: u64) {
   var rng = random.new(seed)
-  Sample { layout, text, settings } = any_sample(edit rng)
+  expect_as_plain(any_sample(edit rng), edit rng)
+}
+
+// Settings that differ only in alpha share a replay through pauses, and part at a late packet.
+test "on mixed links that are often paused, each setting ends as in the plain replay" (seed: u64) {
+  var rng = random.new(seed)
+  expect_as_plain(any_mixed_sample(edit rng), edit rng)
+}
+
+fn expect_as_plain(sample: Sample, edit rng: random.Rng) {
+  Sample { layout, text, settings } = sample
   candidates = List.filled_by(rng.between(1, 8), _ => Settings {
     pool: max(settings.pool * rng.between(1, 4) / 2, 1),
     cell: settings.cell,

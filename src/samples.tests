@@ -81,3 +81,30 @@ pub fn any_sample(edit rng: Rng) -> Sample {
 
   Sample { text: any_traffic(edit rng, layout, rng.below(250)), layout, settings }
 }
+
+// Mixed ports with backlogs, which pauses hold again and again. With round sizes, many events tie.
+pub fn any_mixed_sample(edit rng: Rng) -> Sample {
+  var switch = "max-frame 230\nports 0 {pick(edit rng, ["250M", "1G"])}", text = "", time = 0
+  for number in 1..4 {
+    reaction = pick(edit rng, [0, 1000, 2000, 2000, 9000])
+    switch.add("\nports {number} 1G lossless delay=2us reaction={reaction}ns priorities=1-2")
+  }
+
+  protected_share = pick(edit rng, [0.2, 0.6, 0.95])
+  for _ in 0..rng.below(150) {
+    if rng.chance(0.3) { time += 1000 * rng.below(pick(edit rng, [3, 30, 200])) }
+    priority = pick(edit rng, if rng.chance(protected_share) { [1, 2] } else { [0, 5] })
+    to = pick(edit rng, ["0", "0", "0", "1", "2", "0,3", "1-3"])
+    line = "{time} {rng.below(4)} {to} {pick(edit rng, [105, 230])} {priority}\n"
+    text.add(line.repeat(pick(edit rng, [1, 1, 2, 12])))
+  }
+
+  settings = Settings {
+    pool: (3 * 4 + rng.below(30)) * 256,
+    cell: 256,
+    queue_alpha: any_alpha(edit rng),
+    pause_alpha: any_alpha(edit rng),
+  }
+
+  Sample { layout: topology.parse(switch) catch e { panic("{e}") }, text, settings }
+}

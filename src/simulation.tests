@@ -4,7 +4,7 @@ import ./lines { Packets }
 import ./model { ModelPacket, ModelPort, Scene, tick_ns }
 import ./outcome { PortTotals, PriorityTotals, Usage }
 import ./plain
-import ./samples { Sample, any_sample }
+import ./samples { Sample, any_mixed_sample, any_sample }
 import ./trace { Trace }
 import ./units { microsecond }
 
@@ -138,6 +138,34 @@ test "time can't overflow for a sender that pauses have made late" {
   ) fails Refusal.out_of_time
 }
 
+// A mixed port's packets are timed as soon as they're ready, and these would take over a year.
+test "time can't overflow for a mixed port's backlog" {
+  layout = topology.parse("max-frame 65535\nports 0 1M lossless delay=0s priorities=3")
+  var traffic = Trace(layout)
+  traffic.by_source[0].grow_by(250_000, Packets { ready: 0, group: 0, bytes: 65_535, count: 255 })
+  var plan = Schedule(layout, traffic, batch_size: 1 << 20)
+  while plan.next() is not none {}
+  expect plan.is_out_of_time
+}
+
+// Port 1 takes 10 ms to send each of the held packets, so the schedule is many batches away from
+// the last two when they pass. The first frame causes the pause, and each takes 10 us to arrive.
+test "unprotected packets pass a long backlog at once" {
+  layout = topology.parse("ports 0 1G lossless delay=0s priorities=3\nports 1 1M\nports 2 1G")
+  text = "0 0 1 1230 3\n".repeat(1000) + "0 0 2 1230 1\n5000000 0 2 1230 2\n"
+  settings = Settings {
+    pool: 17 * 256,
+    cell: 256,
+    queue_alpha: one,
+    pause_alpha: Alpha { numerator: 1, denominator: 8 },
+  }
+
+  result = replay(layout, settings, parse_trace(layout, text), batch_size: each(1, 10, 10_000))
+  expect result.priorities[1] == PriorityTotals { packets: 1, worst_latency: 30 * microsecond }
+  expect result.priorities[2] == PriorityTotals { packets: 1, worst_latency: 20 * microsecond }
+  expect result.drops() == 0 and result.pauses() == 1000
+}
+
 // Makes a small, crowded switch, in which ties are common and some senders obey too late.
 fn random_scene(seed: u64) -> Scene {
   var rng = random.new(seed), packets = List<ModelPacket>(), ready = 0
@@ -210,7 +238,7 @@ fn inputs_of(scene: Scene) -> (Topology, Settings, Trace) {
 test "every total matches the plain model's" (seed: u64) {
   scene = random_scene(seed)
   (layout, settings, traffic) = inputs_of(scene)
-  expect replay(layout, settings, traffic) == scene.outcome()
+  expect replay(layout, settings, traffic, batch_size: each(1, 1000)) == scene.outcome()
 }
 
 test "the random scenes reach pauses, both kinds of drop, and full reserves" {
@@ -218,12 +246,27 @@ test "the random scenes reach pauses, both kinds of drop, and full reserves" {
   expect ports.count(totals => totals.pauses > 2) >= 10
   expect ports.count(totals => totals.reserve == 0 and totals.dropped > 0) >= 10
   expect ports.count(totals => totals.reserve > 0 and totals.dropped > 0) >= 3
+
+  // Some of those drops are of protected packets, since their ports list every priority.
+  expect List.filled_by(100, seed => random_scene(u64(seed))).count(scene => {
+    result = scene.outcome()
+    any at, each in scene.ports {
+      each.is_lossless and each.listed.size == 8 and result.ports[at].dropped > 0
+    }
+  }) >= 3
+
   expect ports.any(totals => totals.reserve > 0 and totals.peak_reserve == totals.reserve)
 }
 
 test "every total matches the plain replay's" (seed: u64) {
   var rng = random.new(seed)
   Sample { layout, text, settings } = any_sample(edit rng)
+  expect_as_plain(layout, settings, text, batch_size: 1 << rng.below(10))
+}
+
+test "mixed links that are often paused end as in the plain replay" (seed: u64) {
+  var rng = random.new(seed)
+  Sample { layout, text, settings } = any_mixed_sample(edit rng)
   expect_as_plain(layout, settings, text, batch_size: 1 << rng.below(10))
 }
 
@@ -297,4 +340,25 @@ test "senders that obey in time lose nothing" (
   pool_bytes = (2 * headroom.cells_to_reserve(link, cell_bytes) + spare_cells) * cell_bytes
   layout = "max-frame 600\nports 0-1 {speed}M lossless delay={delay_ns}ns\nports 2 100M"
   expect run(layout, trace_text, pool_bytes, cell_bytes).ports[2].sent == 600
+}
+
+// Priority 0 floods the same links and the same queue, and takes all the shared cells that it can.
+test "protected packets lose nothing, whatever shares their link" (
+  seed: u64,
+  megabits: u16,
+  delay_ns: ShortDelay,
+  spare_cells: u8,
+) {
+  var rng = random.new(seed), text = ""
+  for _ in 0..600 {
+    bytes = if rng.chance(0.8) { 64 } else { rng.between(64, 600) }
+    text.add("0 {rng.below(2)} 2 {bytes} {rng.below(3)}\n")
+  }
+
+  link = "{Int(megabits) + 1}M lossless delay={delay_ns}ns priorities=1-2"
+  layout = "max-frame 600\nports 0-1 {link}\nports 2 100M"
+  pool = (reserves_for(topology.parse(layout), 64).sum() + spare_cells) * 64
+  result = run(layout, text, pool, cell: 64)
+  expect result.drops() == result.priorities[0].drops
+  expect result.ports[2].sent == 600 - result.drops()
 }

@@ -44,3 +44,25 @@ test "settings split where their limits matter, and join again in a lull" {
     }
   }
 }
+
+// The second line's packet is held until 10.01 ms, and makes the last one miss its schedule. So
+// that's judged after the last batch, and is the first packet on which the alphas disagree.
+test "settings can still split at a late sender's last packet" {
+  layout = topology.parse("max-frame 1230\nports 0 1G lossless delay=0s priorities=3\nports 1 1M")
+  text = "0 0 1 1230 3\n0 0 1 1230 3\n10010000 0 1 1230 0\n"
+  candidates = [1, 8].map(numerator => Settings {
+    pool: 15 * 256,
+    cell: 256,
+    queue_alpha: Alpha { numerator, denominator: 1 },
+    pause_alpha: Alpha { numerator: 1, denominator: 8 },
+  })
+
+  var shared = start(layout, candidates, 256).0 else panic("they both fit")
+  var plan = Schedule(layout, parse_trace(layout, text), batch_size: 100)
+  while plan.next() is some(sent) { expect shared.run(sort(layout, sent)).is_empty() }
+
+  alone = candidates.map(settings => plain.replay(layout, settings, plain.parse(layout, text)))
+  expect alone.map(result => result.drops()) == [1, 0]
+  expect shared.finish(plan).sorted_by(((id, _)) => id)
+    == [(0, :finished(alone[0])), (1, :finished(alone[1]))]
+}
