@@ -218,6 +218,8 @@ pub fn Budget.charge_alike(edit self, arrivals: [Arrival], target: u16, size: Fr
     edit account = @accounts[packet.tag.payer()]
     from_payer = account.shared_used
     limited = if account.is_lossless { from_payer } else { in_queue }
+    prove joins_run(old self, arrivals, at, target, size)
+      == account.alpha.allows(limited, size, free)
     if not account.alpha.allows(limited, size, free) { break }
     account.shared_used += u32(size)
     (free, in_queue, count) = (free - size, in_queue + u32(size), count + 1)

@@ -169,7 +169,11 @@ inline fn Buffer.drop_alike(
   }
 
   // Each is counted against its source, its priority and its target, and nothing else changes.
-  claim @has_counted(old self, arrivals[..result])
+  claim are_counted(old @totals, @totals, arrivals[..result])
+  claim every priority, was in old @drops {
+    @drops[priority] == was + arrivals[..result].count(packet => packet.tag.priority() == priority)
+  }
+
   claim every target, was in old @outputs {
     @outputs[target].lost == was.lost + if target == arrivals[0].group { result } else { 0 }
   }
@@ -186,10 +190,11 @@ inline fn Buffer.drop_alike(
       and packet.tag.priority() == priority
       and not @budget.accounts[packet.tag.payer()].is_lossless
       and standings.get(packet.source) is not some(:late) {
-    invariant count <= arrivals.size and @has_counted(old self, arrivals[..count])
+    invariant count <= arrivals.size and are_counted(old @totals, @totals, arrivals[..count])
     invariant every earlier in arrivals[..count] {
       (old self).must_drop(earlier)
         and earlier.group == target
+        and earlier.tag.priority() == priority
         and earlier.time < until
         and standings.get(earlier.source) is not some(:late)
     }
@@ -219,12 +224,8 @@ spec fn Buffer.must_drop(self, packet: Arrival) -> Bool {
     and @is_settled(packet.time)
 }
 
-spec fn Buffer.has_counted(self, before: Buffer, dropped: [Arrival]) -> Bool {
-  @totals.size == before.totals.size
-    and (every source, was in before.totals {
-      @totals[source].dropped == was.dropped + dropped.count(packet => packet.source == source)
-    })
-    and every priority, was in before.drops {
-      @drops[priority] == was + dropped.count(packet => packet.tag.priority() == priority)
-    }
+spec fn are_counted(before: [PortTotals], after: [PortTotals], dropped: [Arrival]) -> Bool {
+  after.size == before.size and every source, was in before {
+    after[source].dropped == was.dropped + dropped.count(packet => packet.source == source)
+  }
 }

@@ -188,7 +188,7 @@ pub fn Switch.run(edit self, batch: Batch) -> Doubtful? {
       continue
     }
 
-    is_lossless = @buffer.budget.accounts[next.tag.payer()].is_lossless
+    is_lossless = @senders.standings[next.source] is not :lossy and not next.is_unlisted()
     if not @receive(next) {
       @stopped_at = at
       return Doubtful { is_lossless }
