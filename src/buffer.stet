@@ -183,6 +183,11 @@ pub fn Buffer.arrive(edit self, packet: Arrival, targets: [u16]) -> Verdict? {
 
   claim @has_judged(old self, packet, result)
 
+  // An unprotected packet never uses a reserve or causes a pause.
+  claim if not @budget.accounts[packet.tag.payer()].is_lossless {
+    @pauses_no_more(old self) and result is not some(:admitted_with_pause)
+  }
+
   (payer, size) = (packet.tag.payer(), @fits[packet.bytes].size)
   if @budget.accounts[payer].is_paused or not @has_room(payer, targets, size) {
     @settle(packet.time)

@@ -142,10 +142,34 @@ pub fn Cable.send_either(
   now: Int,
 ) -> Sending {
   proved require @next is none
+  proved require protected?.is_unlisted() != true and unprotected?.is_unlisted() != false
   claim @is_pausing() == (old self).is_pausing()
   claim if result is :on_schedule { @next is none and not @is_pausing() }
   claim if @next is some(timed) {
     timed.source == protected?.source or timed.source == unprotected?.source
+  }
+
+  // A pause never holds back an unprotected packet. Once it's ready and the link is free, some
+  // frame begins, or the choice is put off just until that instant has passed.
+  claim if unprotected is some(waiting) {
+    latest = max(old @sender.next_start, waiting.ready)
+    match result {
+      :on_schedule =>
+        @has_begun(waiting, latest) or (protected is some(first) and @has_begun(first, latest))
+      :arrives(time) => @next is some(sent) and sent.time == time and @has_begun(sent, latest)
+      :chooses(time) => now < time <= latest + 1 and @sender.next_start <= latest
+      :waits => false
+    }
+  }
+
+  // The earlier packet goes first, unless it's protected and a pause is in effect.
+  claim if protected is some(first) and unprotected is some(other) and @next is some(sent) {
+    if is_before(other, first) {
+      sent == Arrival { ..other, time: sent.time }
+    } else {
+      sent == Arrival { ..first, time: sent.time }
+        or (sent == Arrival { ..other, time: sent.time } and @sender.is_stopped())
+    }
   }
 
   if protected is some(first) and not (unprotected is some(other) and is_before(other, first)) {
@@ -157,6 +181,11 @@ pub fn Cable.send_either(
   }
 
   @send(unprotected else return :waits)
+}
+
+// Whether the last frame that was sent began by this time, if it was this packet.
+spec fn Cable.has_begun(self, packet: Arrival, time: Int) -> Bool {
+  @sender.next_start - units.wire_time(packet.bytes, @link.speed) <= time
 }
 
 // The schedule has one sender's packets in the file's order where they're ready at once.

@@ -19,7 +19,9 @@ pub inline fn Place.find(
   link: ByteTime,
   is_unlisted: Bool,
 ) -> Arrival? {
-  claim if result is some(packet) { packet.source == source }
+  claim if result is some(packet) {
+    packet.source == source and packet.is_unlisted() == is_unlisted
+  }
 
   loop {
     bursts = (try stretches.kept.get(@stretch - stretches.first)).from_source(source)
@@ -28,14 +30,14 @@ pub inline fn Place.find(
       continue
     }
 
-    if @done == burst.count or burst.first.is_unlisted() != is_unlisted {
+    packet = Arrival { ..burst.first, source }
+    if @done == burst.count or packet.is_unlisted() != is_unlisted {
       (@burst, @done) = (@burst + 1, 0)
       continue
     }
 
     bursts.prefetch(@burst + 4)
-    time = burst.first.time + @done * link.wire_time(burst.first.bytes)
-    return Arrival { ..burst.first, time, source }
+    return Arrival { ..packet, time: packet.time + @done * link.wire_time(packet.bytes) }
   }
 }
 

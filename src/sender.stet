@@ -48,9 +48,16 @@ pub fn Sender.send(edit self, ready: Int, duration: Int) -> Int? {
     @next_start >= old @next_start
   }
 
+  claim if ready <= old @next_start and not (old self).is_stopped() {
+    result == old @next_start + duration
+  }
+
   @next_start = max(@next_start, ready)
   while @pauses.first() is some(pause) and pause.from <= @next_start {
     invariant @stops_at() == (old self).stops_at()
+    invariant if ready <= old @next_start and not (old self).is_stopped() {
+      identical(self, old self)
+    }
 
     @next_start = max(@next_start, try pause.until)
     @pauses.pop_front()
@@ -64,6 +71,7 @@ pub fn Sender.send(edit self, ready: Int, duration: Int) -> Int? {
 pub fn Sender.send_unprotected(edit self, ready: Int, duration: Int) -> Int {
   claim @stops_at() == (old self).stops_at()
   claim result == @next_start and result == max(old @next_start, ready) + duration
+  claim if ready <= old @next_start and (old self).is_in_pause() { @pauses == old @pauses }
 
   @idle_until(ready)
   @next_start += duration
@@ -82,7 +90,7 @@ pub fn Sender.choose(edit self, ready: Int, behind: Int?, now: Int) -> Turn {
   claim @stops_at() == (old self).stops_at() and @next_start >= max(old @next_start, ready)
   claim match result {
     :protected => not @is_stopped()
-    :unprotected => @is_stopped() and behind is some(time) and time <= @next_start
+    :unprotected => @is_in_pause() and behind is some(time) and time <= @next_start
     :undecided(until) => until is none or until is some(time) and time >= now
   }
 
@@ -108,12 +116,20 @@ pub fn Sender.choose(edit self, ready: Int, behind: Int?, now: Int) -> Turn {
 fn earlier(a: Int?, b: Int?) -> Int? { min(a else return b, b else return a) }
 
 // Whether a pause is in effect as the link comes free.
+pub spec fn Sender.is_in_pause(self) -> Bool {
+  @is_stopped() and not (@pauses.first()?.until is some(end) and end <= @next_start)
+}
+
+// The same, once the pauses that are over have been forgotten.
 pub fn Sender.is_stopped(self) -> Bool {
   @pauses.first() is some(pause) and pause.from <= @next_start
 }
 
 // Also forgets the pauses that are over by then.
 fn Sender.idle_until(edit self, time: Int) {
+  claim @next_start == max(old @next_start, time) and @is_stopped() == @is_in_pause()
+  claim if time <= old @next_start and (old self).is_in_pause() { @pauses == old @pauses }
+
   @next_start = max(@next_start, time)
   while @pauses.first()?.until is some(end) and end <= @next_start { @pauses.pop_front() }
 }
