@@ -76,3 +76,11 @@ test "a trace that's read in pieces can't span more than 30 days" {
 test "a line may be longer than a piece" {
   expect complaint("5 1 2 64\n5 1 2{" ".repeat(9000)}64\n5 1 2 64") == "accepted"
 }
+
+test "a mixed link's trace that's read whole can be replayed more than once" {
+  layout = topology.parse("ports 0 1G lossless delay=0s priorities=3\nports 1 1G")
+  text = "0 0 1 1230 3\n0 0 0 64 0\n".repeat(10)
+  sizes = Sizes { piece_bytes: 1000, batch: 4, settings_at_once: 1 }
+  expect replay_text(layout, [usual, usual], text, sizes)
+    == plain_endings(layout, [usual, usual], text)
+}

@@ -66,3 +66,31 @@ test "settings can still split at a late sender's last packet" {
   expect shared.finish(plan).sorted_by(((id, _)) => id)
     == [(0, :finished(alone[0])), (1, :finished(alone[1]))]
 }
+
+// With the small pool, a pause holds up priority 5. That replay's switch is the one that's kept.
+test "settings that join keep their own totals for each priority" {
+  layout = topology.parse("max-frame 1230\nports 0 1G lossless delay=0s\nports 1 100M\nports 2 1G")
+  text = "0 0 1 1230 3\n".repeat(3)
+    + "0 0 2 1230 5\n9000000 0 2 64 1\n"
+    + "9900000 2 2 64 1\n".repeat(30)
+  candidates = [12, 80].map(cells => Settings {
+    pool: cells * 256,
+    cell: 256,
+    queue_alpha: one,
+    pause_alpha: one,
+  })
+
+  var first = start(layout, candidates, 256).0 else panic("they both fit"), others = List<Trial>()
+  var plan = Schedule(layout, parse_trace(layout, text), batch_size: 1)
+  while plan.next() is some(sent) {
+    batch = sort(layout, sent)
+    others.append(first.run(batch))
+    for edit other in others { expect other.run(batch).is_empty() }
+  }
+
+  expect others.size == 1 and first.can_join(others[0])
+  first.join(others.remove(0))
+  for (id, ending) in first.finish(plan) {
+    expect ending == :finished(plain.replay(layout, candidates[id], plain.parse(layout, text)))
+  }
+}
