@@ -28,19 +28,37 @@ A **switch** lists its ports. `max-frame` is 1518 bytes unless you give it.
     ports 1-40 10G                      # servers
     ports 41-48 25G lossless delay=2us  # storage
 
-`delay` runs from a pause request until the last moment at which a new frame can begin to arrive, so it covers the cable both ways and the sender's reaction. To see what a slower sender would cost, add its real time, as in `delay=2us reaction=5us`.
+`delay` runs from a pause request until the last moment at which a new frame can begin to arrive, so it covers the cable both ways and the sender's reaction. To see what a slower sender would cost, add its real time, as in `delay=2us reaction=5us`. The line may end with the priorities that the port protects, as in `priorities=3` or `priorities=3,5-6`. Without that, it protects all eight.
 
-A **trace** has a line for each packet, in any order, and `-` reads it from standard input.
+A **trace** has a line for each packet, in any order, and `-` reads it from standard input. A priority is from 0 to 7, and is 0 if it's left out.
 
-    # nanoseconds  from  to       bytes
+    # nanoseconds  from  to       bytes  priority
     1000           3     7        1518
-    1200           4     1,41-44  128
+    1200           4     1,41-44  128    3
+
+## Priorities
+A packet is **protected** if the port that it arrives on is lossless and lists its priority. A pause stops only those, and the sender's other packets pass them. Any other packet is lossy, even on a lossless port. All priorities share each port's one output queue, so they still wait for each other there.
+
+In examples/priorities.switch, every port lists priority 3. This mixes large storage transfers at that priority with small, frequent answers at priority 0:
+
+    switch=examples/priorities.switch
+    tmp/buffertune incast $switch --packets 1000000 --servers 40 --answer 128K --period 10ms --priority 3 > tmp/storage
+    tmp/buffertune incast $switch --packets 200000 --servers 4 --answer 8K --period 40us --seed 2 > tmp/other
+    cat tmp/storage tmp/other | tmp/buffertune replay $switch -
+
+If any packet's priority isn't 0, `replay` ends with a second table:
+
+    priority    packets  drops  drop rate  worst latency
+           0    200,000    963      0.48%          1.4ms
+           3  1,000,000      0         0%          4.9ms
+
+With lossy ports, priority 3 would lose 56% of its packets. With ports that pause everything, priority 0's worst latency would be 4.4ms. The rest of the report, and `compare`, count all priorities together.
 
 ## The settings
 - **`--pool`** is the packet memory, and **`--cell`** is the size of its cells. A packet takes whole cells, once, however many ports it's bound for.
 - Each lossless port has a **reserve**, which is worked out from its speed and delay for the worst mix of frame sizes. The rest of the pool is shared.
-- **`--alpha`** limits each output queue. A packet from a lossy port gets in if it fits in the free shared cells, and each of its queues, with the packet, would be at most alpha times those free cells.
-- **`--pause-alpha`** limits the shared cells that a lossless port's packets hold, in the same way. A packet that's over the limit goes in the reserve, and the sender is paused.
+- **`--alpha`** limits each output queue. An unprotected packet gets in if it fits in the free shared cells, and each of its queues, with the packet, would be at most alpha times those free cells.
+- **`--pause-alpha`** limits the shared cells that a port's protected packets hold, in the same way. A packet that's over the limit goes in the reserve, and the sender is paused.
 
 In the reports, *waste* is the unfilled share of the cells that packets took, and *latency* includes the wait at the sender. A port's *dropped* counts packets that arrived on it, and its *lost* counts those that were bound for it. NOTES.md has the finer rules.
 
@@ -52,49 +70,58 @@ These are for examples/rack.switch, on four cores:
 | 20 million packets from `incast` | 0.3 s, 9 MB | 1.1 s, 18 MB |
 | 10 million packets of mixed traffic | 0.3 s, 15 MB | 1.2 s, 30 MB |
 
-A file that's in order of time, or nearly, is replayed as it's read. A pipe, or a file in any other order, is read whole first, which takes about 18 bytes a line. Packets that are waiting at their senders take memory too. While pauses keep any one sender behind, the program also keeps every lossless port's packets from that sender's place in the trace on, at up to 56 bytes each. So one sender that's held up for the whole of ten million such packets can cost 400 MB.
+Ten million packets with priorities, on 48 ports that list one and often pause, take about 0.7 s to replay.
+
+A file that's in order of time, or nearly, is replayed as it's read. A pipe, or a file in any other order, is read whole first, which takes about 18 bytes a line. Packets that are waiting at their senders take memory too. While pauses keep any one sender behind, the program also keeps every lossless port's packets from that sender's place in the trace on, at up to 56 bytes each. So one sender that's held up for the whole of ten million such packets can cost 400 MB. A port that lists only some priorities counts as behind whenever it has a backlog, even with no pause, and ten million different packets that are all ready at once on such ports take 1 GB.
 
 Three things make it fast:
-- The order of arrivals is worked out once for all settings (src/schedule.stet). A switch only times the packets that a pause has made late (src/senders.stet).
+- The order of arrivals is worked out once for all settings (src/schedule.stet). A switch only times the packets of senders that a pause has put off that schedule (src/senders.stet).
 - Settings share one replay for as long as their limits make no difference (src/trial.stet).
 - Packets that have left are only taken out of the counts when that could change a result (src/buffer.stet).
 
 ## What's proved
-These hold for every switch, trace and setting, in any run that doesn't stop with a panic. They begin with packets that have been read and put in order, and end before the report.
+These hold for every switch, trace and setting, in any run that doesn't stop with a panic. They begin with packets that have been read, marked as protected or not, and put in order, and end before the report.
 
 **A packet is admitted whole or not at all, according to the limit** (src/budget.stet, src/buffer.stet and its parts).
-- A packet goes in the shared cells only if it's under its limit, whether it's judged alone or in a run of alike ones. An admitted packet is charged in full to its own port and queues, and a dropped one is charged nothing.
-- A packet is dropped, or goes in a reserve, only if it's still over its limit once every copy that has left by then is out of the counts. One from a lossless port is dropped only if it doesn't fit in the reserve either.
+- A packet goes in the shared cells only if it's under its limit, whether it's judged alone or in a run of alike ones. An admitted packet is charged in full to its queues and to one account, and a dropped one is charged nothing. That's its port's account, unless the port is lossless and doesn't list its priority.
+- An unprotected packet never uses a reserve or causes a pause.
+- A packet is dropped, or goes in a reserve, only if it's still over its limit once every copy that has left by then is out of the counts. A protected one is dropped only if it doesn't fit in the reserve either.
 - What fits under counts that are too high, or under tighter settings, fits under the true ones. Bringing the counts up to some time takes out just the copies that have left by then, and raises no count.
 - A replay that settings share has no limit looser than any of theirs, and only drops or pauses by a limit that's the same for them all. Two replays only join if they have the same copies queued.
 - *Only tested:* that each packet is judged once, at the right time and in the right order, and so that the counts are never brought past the packet that's being judged.
 
-**A lossless port never drops if its sender's reaction is within the stated delay** (`Switch.judge` in src/simulation.stet).
-- This is about the packets that arrive on the port. One from a lossy port can still be dropped on its way to a lossless one.
-- It's proved of the running switch and its senders together. The sender is told of each pause. From then on it sends no faster than its link, and begins no frame once its reaction time is up. The reserve holds all that, for any mix of sizes.
+**A protected packet is never dropped if its sender's reaction is within the stated delay** (`Switch.judge` in src/simulation.stet).
+- That holds whatever else shares its link. An unprotected packet can still be dropped on its way to a lossless port.
+- It's proved of the running switch and its senders together. The sender is told of each pause. From then on it sends no faster than its link, and begins no protected frame once its reaction time is up. The reserve holds all that, for any mix of sizes.
 - *Only tested:* that a resumed sender starts again on time, with the right packet.
+
+**A pause never holds back an unprotected packet** (`Cable.send_either` in src/cable.stet).
+- This is proved of each choice that a sender makes between its first protected packet and its first unprotected one. Once the unprotected one is ready and the link is free, a frame begins at once, or the choice is put off just until that instant has passed.
+- Where the sender times the packet itself, the earlier one goes first, unless it's protected and a pause has taken effect.
+- *Only tested:* finding those two packets, coming back on time to a choice that was put off, and the schedule that a sender keeps to when no pause affects it.
 
 **Free and occupied cells always add up to the pool** (src/chains.stet, src/pool.stet, src/queues.stet).
 - Each cell that has ever been needed is linked in exactly one place. The occupied cells are just those of the queued copies, and no two copies have the same ones.
-- The counts that packets are judged by match the pool: in all, for each port, and for each queue. No reserve is overdrawn, and a sender that isn't paused has all of its reserve left.
+- The counts that packets are judged by match the pool: in all, for each account, and for each queue. No reserve is overdrawn, and a sender that isn't paused has all of its reserve left.
 - A packet takes its cells once, however many ports it's bound for. They go with a copy that no other leaves after, and are freed when that one is taken out, and never twice.
 - *Only tested:* that the reader refuses a destination that's named twice. The proof of which copy has the cells relies on that.
 
 **A paused port resumes by the rule in NOTES.md** (`Budget.refund`).
-- Freed cells refill the port's reserve first, and no other port's counts change. It resumes exactly when its reserve is whole, and either the largest frame would fit or it holds nothing. So no port is left paused with nothing in the switch.
+- Freed cells go back to the account that was charged, so only a protected packet's can affect a lossless port. They refill its reserve first, and no other account changes. It resumes exactly when its reserve is whole, and either the largest frame would fit or it holds no protected packet. So no port is left paused with nothing in the switch.
 - *Only tested:* working out how many cells were free at the instant that its packet left, passing the resume on to its sender, and that settings which share a replay would all resume at that instant.
 
 ## What's checked on every run
 The program stops with a panic, and prints no report, if:
 - a copy has been neither sent nor counted as lost by the end. That no sender waits for good isn't proved.
 - the pool's search doesn't find cells for a packet that was admitted.
-- a lossy port's sender is paused, a sender's pauses come out of order, or one that was never paused is resumed. The proof about lossless ports relies on these checks.
-- a lossless port drops a packet although its sender obeyed in time, or a cell isn't linked among the free ones exactly once at the end. These back up the proofs.
+- a lossy port's sender is paused, a sender's pauses come out of order, or one that was never paused is resumed. The proof about protected packets relies on these checks.
+- a packet that's judged by itself is marked with another port's account. That proof relies on this too.
+- a protected packet is dropped although its sender obeyed in time, or a cell isn't linked among the free ones exactly once at the end. These back up the proofs.
 
 ## What's only tested
-- Every total, including peaks, waste and latency, matches that of a separate, plain model that steps a clock, on random switches and traffic.
-- Every total also matches that of a plain replay of one event at a time, however the work is cut up and whichever settings share it, and when many paused ports' events tie. The fast reader matches a plain one, on damaged text too.
+- Every total, including peaks, waste, latency and each priority's, matches that of a separate, plain model that steps a clock, on random switches and traffic.
+- Every total also matches that of a plain replay of one event at a time, however the work is cut up and whichever settings share it, when many paused ports' events tie, and when unprotected packets pass long backlogs. The fast reader matches a plain one, on damaged text too.
 - The same input gives the same report, on all cores.
 - The order of a trace's lines makes little difference to how long a replay takes.
 - The worst traffic fills a reserve exactly.
-- Reading the files, ranking, the reports and the made-up traffic, with one trace of five million packets through the built program.
+- Reading the files, ranking, the reports and the made-up traffic, with traces of five million packets, and of ten million with priorities, through the built program.
