@@ -107,7 +107,7 @@ These hold for every switch, trace and setting, in any run that doesn't stop wit
 - *Only tested:* that the reader refuses a destination that's named twice. The proof of which copy has the cells relies on that.
 
 **A paused port resumes by the rule in NOTES.md** (`Budget.refund`).
-- Freed cells go back to the account that was charged, so only a protected packet's can affect a lossless port. They refill its reserve first, and no other account changes. It resumes exactly when its reserve is whole, and either the largest frame would fit or it holds no protected packet. So no port is left paused with nothing in the switch.
+- Freed cells go back to the account that was charged, and no other account changes. So only a protected packet's leaving refills its port's reserve, which comes first, or resumes it. The port resumes exactly when its reserve is whole, and either the largest frame would fit or it holds no protected packet. So no port is left paused with nothing in the switch.
 - *Only tested:* working out how many cells were free at the instant that its packet left, passing the resume on to its sender, and that settings which share a replay would all resume at that instant.
 
 ## What's checked on every run

@@ -211,6 +211,8 @@ pub fn Budget.charge_alike(edit self, arrivals: [Arrival], target: u16, size: Fr
     invariant count == at and free == @shared_free - at * size
     invariant in_queue == @queued[target] + at * size
     invariant are_charged(old @accounts, @accounts, arrivals[..at], size)
+
+    // Each packet so far was under its limit when its turn came.
     invariant every earlier in 0..at { joins_run(old self, arrivals, earlier, target, size) }
 
     if not packet.is_like(first) { break }

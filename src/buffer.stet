@@ -196,6 +196,7 @@ pub fn Buffer.arrive(edit self, packet: Arrival, targets: [u16]) -> Verdict? {
         @budget.is_under_limit(payer, target, size)
       }
     } by {
+      // Settling only lowers the counts, so what fitted still does.
       room_carries_over(old @budget, @budget, payer, target, size)
     }
 

@@ -55,9 +55,6 @@ pub fn Sender.send(edit self, ready: Int, duration: Int) -> Int? {
   @next_start = max(@next_start, ready)
   while @pauses.first() is some(pause) and pause.from <= @next_start {
     invariant @stops_at() == (old self).stops_at()
-    invariant if ready <= old @next_start and not (old self).is_stopped() {
-      identical(self, old self)
-    }
 
     @next_start = max(@next_start, try pause.until)
     @pauses.pop_front()
