@@ -20,16 +20,15 @@ pub data Workload {
   priority: Priority? = none,
 }
 
-type Generator { rng: Rng, left: Int, line_end: Text, text: List<u8> = [] }
+type Generator { rng: Rng, left: Int, priority: Priority?, text: List<u8> = [] }
 
 // Passes a trace to `add`, a piece at a time. Its last round stops wherever the count is reached.
 pub fn generate<E>(layout: Topology, workload: Workload, add: fn([u8]) fails E) fails E {
   require 1 <= workload.servers < layout.ports.size
 
   numbers = layout.ports.map(each => each.number)
-  line_end = if workload.priority is some(priority) { " {priority}\n" } else { "\n" }
-  var generator = Generator { rng: random.new(workload.seed), left: workload.packets, line_end }
-  var time = 0
+  Workload { seed, packets, priority, .. } = workload
+  var generator = Generator { rng: random.new(seed), left: packets, priority }, time = 0
   while generator.left > 0 {
     chosen = generator.rng.sample(numbers, workload.servers + 1)
     (client, servers) = ("{chosen[0]}", chosen[1..].sorted())
@@ -57,7 +56,8 @@ fn Generator.write<E>(edit self, prefix: Str, bytes: Int, max_frame: Int, add: f
     size = min(unsent, max_frame)
     @text.extend(prefix)
     @text.extend_number(size, 10)
-    @text.extend(@line_end)
+    if @priority is some(priority) { @text.extend([' ', '0' + priority]) }
+    @text.push('\n')
     unsent -= size
     @left -= 1
     if @text.size >= 1 << 16 {
