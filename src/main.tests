@@ -307,3 +307,22 @@ test "compare counts all priorities together" with scenarios {
     expect run_command("compare s - {grid}", input: trace) == CommandResult { stdout: expected }
   })
 }
+
+test "a mistake in a reserve names its line" with scenarios {
+  with_tool(() => {
+    scenarios.write_file("s", "ports 1 8G lossless delay=1us reserve=32K\nports 2 8G reserve=32K\n")
+    expect run_command("replay s trace")
+      == refused(2, "s: line 2: only a lossless port may state a reserve, after its delay")
+    scenarios.write_file("s", "ports 1 8G\nports 2 8G lossless delay=1us reserve=plenty\n")
+    expect run_command("replay s trace")
+      == refused(2, "s: line 2: reserve must be a size from 1 byte to 4G, such as 32K")
+  })
+}
+
+test "incast makes the same trace whatever reserve is stated" with scenarios {
+  with_tool(() => {
+    scenarios.write_file("s", "{switch_text} reserve={each("1", "32K", "4G")}")
+    usual = run_command("incast switch --packets 50")
+    expect usual.stdout.lines().size == 50 and run_command("incast s --packets 50") == usual
+  })
+}

@@ -113,9 +113,7 @@ pub ByteSize is Shown {
 pub ByteSize is FromText {
   misfit = "must be a size of up to 4G, such as 512K or 12M"
 
-  fn read(text: Str) -> ByteSize? {
-    ByteSize { bytes: try PoolBytes.of(try units.parse_bytes(text)) }
-  }
+  fn read(text: Str) -> ByteSize? { ByteSize { bytes: try units.parse_pool_bytes(text) } }
 }
 
 pub data CellSize { bytes: CellBytes }

@@ -3,13 +3,18 @@
 //     max-frame 1518
 //     ports 1-32 10G
 //     ports 33-40,48 25G lossless delay=1.5us
-//     ports 41-47 25G lossless delay=1.5us priorities=3,5-6
+//     ports 41-47 25G lossless delay=1.5us priorities=3,5-6 reserve=32K
 import ./mistake { Mistake }
-import ./units { Delay, FrameBytes, Megabits, Priority }
+import ./units { Delay, FrameBytes, Megabits, PoolBytes, Priority }
 
 // The switch reserves room for the stated `delay`, while the sender really takes `reaction` to stop
 // or start. Packets can be lost if that's longer. `priorities` has a bit for each that's listed.
-pub data Lossless { delay: Delay, reaction: Delay, priorities: u8 = all_priorities }
+pub data Lossless {
+  delay: Delay,
+  reaction: Delay,
+  priorities: u8 = all_priorities,
+  reserve: PoolBytes? = none,  // in place of the room that's worked out for the delay
+}
 
 const all_priorities: u8 = 0xff
 
@@ -79,6 +84,18 @@ fn read_line(line: Str, edit ports: Map<u16, Port>, edit max_frame: FrameBytes?)
 fn parse_frame(text: Str) -> FrameBytes? { FrameBytes.of(try text.parse_digits(10)) }
 
 fn parse_lossless(words: [Str]) -> Lossless? {
+  size = (try words.last()).strip_prefix("reserve=") else return parse_pausing(words)
+  before = words[..words.size - 1]
+  if before.any(word => word.starts_with("reserve=")) { fail Mistake("reserve is given twice") }
+  pausing = parse_pausing(before)
+    else fail Mistake("only a lossless port may state a reserve, after its delay")
+  reserve = units.parse_pool_bytes(size)
+    else fail Mistake("reserve must be a size from 1 byte to 4G, such as 32K")
+  Lossless { ..pausing, reserve }
+}
+
+// Reads what comes between the speed and any reserve.
+fn parse_pausing(words: [Str]) -> Lossless? {
   listed = (try words.last()).strip_prefix("priorities=")
   if listed is not none and words[0] != "lossless" {
     fail Mistake("only a lossless port may list priorities, after its delay")
@@ -88,8 +105,8 @@ fn parse_lossless(words: [Str]) -> Lossless? {
     ["lossless", stated] => (parse_time("delay", stated), parse_time("delay", stated))
     ["lossless", stated, real] => (parse_time("delay", stated), parse_time("reaction", real))
     else => fail Mistake(
-      "only `lossless delay=TIME`, and then `reaction=TIME` and `priorities=LIST`, may follow "
-        + "the speed"
+      "only `lossless delay=TIME`, and then `reaction=TIME`, `priorities=LIST` and "
+        + "`reserve=BYTES`, may follow the speed"
     )
   }
 

@@ -69,11 +69,41 @@ test "a bad list of priorities is refused" {
     == "line 2: expected priorities from 0 to 7, each listed once, such as 3 or 3,5-6"
 }
 
-test "priorities come last, and only on a lossless port" {
+test "priorities come after the times, and only on a lossless port" {
   expect complaint("ports 1 1G priorities=3")
     == "line 1: only a lossless port may list priorities, after its delay"
   rest = each("priorities=3", "delay=1us priorities=3 reaction=1us")
   expect complaint("ports 1 1G lossless {rest}").starts_with("line 1: only `lossless delay=TIME`")
   expect complaint("ports 1 1G lossless delay=1us priorities=3 priorities=4")
     == "line 1: expected reaction=TIME"
+}
+
+fn stated(rest: Str) -> List<PoolBytes?> {
+  parse("ports 1-2 1G lossless delay=1us {rest}").ports.map(each => each.lossless?.reserve)
+}
+
+test "a lossless line may end with a reserve for each of its ports" {
+  before = each("", "reaction=2us", "priorities=3", "reaction=2us priorities=3")
+  expect stated("{before} reserve=13.5K # from the table") == [13_824, 13_824]
+  expect stated(before) == [none, none]
+  expect listed("{before} reserve=32K") == listed(before)
+}
+
+expect stated("reserve=1") == [1, 1] and stated("reserve=4G") == [1 << 32, 1 << 32]
+
+test "a reserve that wouldn't do as a pool's size is refused" {
+  size = each("", "plenty", "0", "-1K", "0.5", "32k", "32KB", "4294967297", "99999999999G")
+  expect complaint("\nports 1 1G lossless delay=1us reserve={size}")
+    == "line 2: reserve must be a size from 1 byte to 4G, such as 32K"
+}
+
+test "a reserve comes once and last, and only on a lossless port" {
+  expect complaint("ports 1 1G reserve=32K")
+    == "line 1: only a lossless port may state a reserve, after its delay"
+  expect complaint("ports 1 1G lossless delay=1us reserve=1K {each("", "priorities=3")} reserve=1K")
+    == "line 1: reserve is given twice"
+  expect complaint("ports 1 1G lossless delay=1us reserve=1K priorities=3")
+    == "line 1: expected reaction=TIME"
+  rest = each("reserve=1K", "delay=1us reserve=1K reaction=1us")
+  expect complaint("ports 1 1G lossless {rest}").starts_with("line 1: only `lossless delay=TIME`")
 }

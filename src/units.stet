@@ -88,6 +88,9 @@ const byte_units: [(Str, Int); 4] = [("G", 1 << 30), ("M", 1 << 20), ("K", 1 << 
 // Reads a size such as 256, 64K or 1.5M.
 pub fn parse_bytes(text: Str) -> Int? { parse_quantity(text, byte_units) }
 
+// Reads the size of a pool, or of a part of one.
+pub fn parse_pool_bytes(text: Str) -> PoolBytes? { PoolBytes.of(try parse_bytes(text)) }
+
 // Reads a speed such as 100M or 2.5G.
 pub fn parse_speed(text: Str) -> Megabits? {
   Megabits.of(try parse_quantity(text, [("M", 1), ("G", 1000)]))
