@@ -165,9 +165,9 @@ fn mixed_switch(rest: Str) -> Text {
   "max-frame 980\nports 1 8G lossless delay=1us {rest}\nports 2,4 800M\nports 3,5 8G\n"
 }
 
-fn expect_replay(switch: Str, trace: Str, alpha: Str, expected: Str) {
+fn expect_replay(switch: Str, trace: Str, alpha: Str, expected: Str, pool: Str = "21K") {
   scenarios.run(main, autostart: false, files: [("s", switch), ("t", trace)], () => {
-    expect run_command("replay s t --pool 21K --cell 1K --alpha {alpha} --pause-alpha 1/4")
+    expect run_command("replay s t --pool {pool} --cell 1K --alpha {alpha} --pause-alpha 1/4")
       == CommandResult { stdout: expected }
   })
 }
@@ -324,5 +324,138 @@ test "incast makes the same trace whatever reserve is stated" with scenarios {
     scenarios.write_file("s", "{switch_text} reserve={each("1", "32K", "4G")}")
     usual = run_command("incast switch --packets 50")
     expect usual.stdout.lines().size == 50 and run_command("incast s --packets 50") == usual
+  })
+}
+
+test "a stated reserve takes the place of the one that's worked out" with scenarios {
+  expected = """
+    pool     24K in 24 cells of 1024 bytes, with 16 reserved
+    alpha    1 for queues, 1/4 for pauses
+    packets  4
+    drops    0 (0%)
+    pauses   1
+    peak     3K occupied (12.50%)
+    waste    4.30% of the space that packets took, up to 132 bytes at once
+
+    port  received  dropped  pauses  paused for  reserve  peak reserve  sent  lost  peak queue  worst latency
+       1         4        0       1        29us      16K            2K     0     0           0              0
+       2         0        0       -           -        -             -     4     0          3K           43us
+
+    """
+  trace = "0 1 2 980\n".repeat(4)
+  expect_replay(mixed_switch("reserve=16K"), trace, alpha: "1", expected, pool: "24K")
+}
+
+test "each port on a line has its reserve, in whole cells, and only the rest is shared"
+    with scenarios {
+  expected = """
+    pool     47K in 47 cells of 1024 bytes, with 41 reserved
+    alpha    1 for queues, 1/4 for pauses
+    packets  7
+    drops    1 (14.29%)
+    pauses   0
+    peak     3K occupied (6.38%)
+    waste    4.30% of the space that packets took, up to 132 bytes at once
+
+    port  received  dropped  pauses  paused for  reserve  peak reserve  sent  lost  peak queue  worst latency
+       1         1        0       0           0      14K             0     0     0           0              0
+       2         0        0       -           -        -             -     3     1          3K           31us
+       3         4        1       -           -        -             -     0     0           0              0
+       5         0        0       -           -        -             -     3     0          3K            4us
+       6         1        0       0           0      14K             0     0     0           0              0
+       7         1        0       0           0      13K             0     0     0           0              0
+
+    """
+  switch = "max-frame 980\nports 1,6 8G lossless delay=1us reserve=13313\n"
+    + "ports 7 8G lossless delay=1us\nports 2,4 800M\nports 3,5 8G\n"
+  trace = "0 3 2 980\n".repeat(4) + "50000 1 5 980\n50000 6 5 980\n50000 7 5 980\n"
+  expect_replay(switch, trace, alpha: "1", expected, pool: "47K")
+}
+
+test "a sender that obeys too late fills a stated reserve, and loses the rest" with scenarios {
+  expected = """
+    pool     28K in 28 cells of 1024 bytes, with 20 reserved
+    alpha    1 for queues, 1/4 for pauses
+    packets  26
+    drops    2 (7.69%)
+    pauses   1
+    peak     22K occupied (78.57%)
+    waste    4.30% of the space that packets took, up to 968 bytes at once
+
+    port  received  dropped  pauses  paused for  reserve  peak reserve  sent  lost  peak queue  worst latency
+       1        26        2       1       229us      20K           20K     0     0           0              0
+       2         0        0       -           -        -             -    23     2         21K          231us
+       3         0        0       -           -        -             -     1     0          1K           27us
+
+    priority  packets  drops  drop rate  worst latency
+           0        1      0         0%           27us
+           3       25      2      8.00%          231us
+
+    """
+  switch = mixed_switch("reaction=30us priorities=3 reserve=20K")
+  trace = "0 1 2 980 3\n".repeat(25) + "0 1 3 980 0\n"
+  expect_replay(switch, trace, alpha: "1", expected, pool: "28K")
+}
+
+test "compare rounds a stated reserve for each cell" with scenarios {
+  expected = """
+    8 packets, best settings first
+
+    pool  cell  alpha  pause alpha  drops  drop rate  pauses  waste  reserved  peak  worst latency
+     64K   256      1          1/4      0         0%       0  4.30%     13.5K    8K           41us
+     64K  1024      1          1/4      0         0%       0  4.30%       14K    8K           41us
+     20K   256      1          1/4      1     12.50%       1  4.30%     13.5K    6K           43us
+     20K  1024      1          1/4      1     12.50%       1  4.30%       14K    6K           43us
+
+    not run: pool 13K, cell 256: the lossless ports reserve 54 cells, and the pool has only 52
+    not run: pool 13K, cell 1024: the lossless ports reserve 14 cells, and the pool has only 13
+
+    """
+  trace = "0 1 2 980\n".repeat(4) + "0 3 4 980\n".repeat(4)
+  with_tool(() => {
+    scenarios.write_file("s", mixed_switch("reserve=13.5K"))
+    grid = "--pool 13K,20K,64K --cell 256,1K --pause-alpha 1/4"
+    expect run_command("compare s - {grid}", input: trace) == CommandResult { stdout: expected }
+  })
+}
+
+test "a pool that's too small for a stated reserve is refused" with scenarios {
+  with_tool(() => {
+    scenarios.write_file("s", mixed_switch("reserve=32K"))
+    settings = "--pool 24K --cell 1K --alpha 1 --pause-alpha 1/4"
+    expect run_command("replay s - {settings}", input: "0 1 2 980\n".repeat(4))
+      == refused(1, "the lossless ports reserve 32 cells, and the pool has only 24")
+  })
+}
+
+const overflow =
+  "port 1 would drop a protected packet, since it reserves 2 cells, and its delay " + "calls for 13"
+
+test "a small reserve is used as stated, unless it would drop a protected packet" with scenarios {
+  command = "replay s - --pool 10K --cell 1K --pause-alpha 1/4"
+  with_tool(() => {
+    scenarios.write_file("s", mixed_switch("reserve=2K"))
+    report = run_command(command, input: "0 1 2 980\n".repeat(4)).stdout
+    expect report.contains("with 2 reserved\n") and report.contains("drops    0 (0%)\n")
+    expect report.contains("1        29us       2K            2K")
+    expect run_command(command, input: "0 1 2 64\n".repeat(8)) == refused(1, overflow)
+  })
+}
+
+test "compare names the alphas with which a small reserve overflows" with scenarios {
+  expected = """
+    4 packets, best settings first
+
+    pool  cell  alpha  pause alpha  drops  drop rate  pauses   waste  reserved  peak  worst latency
+     10K  1024      1            1      0         0%       0  93.75%        2K    4K          3.4us
+
+    not run: pool 10K, cell 1024, alpha 1, pause alpha 1/8: {overflow}
+
+    """
+  with_tool(() => {
+    scenarios.write_file("s", mixed_switch("reserve=2K"))
+    grid = "--pool 10K --cell 1K --pause-alpha 1/8,1"
+    expect run_command("compare s - {grid}", input: "0 1 2 64\n".repeat(4))
+      == CommandResult { stdout: expected }
   })
 }

@@ -101,10 +101,16 @@ pub fn ranking(comparison: Comparison) -> Text {
     sections.push(right_aligned(rows))
   }
 
-  // Alphas don't affect the reserves, so many settings are refused in the same words.
+  // Alphas don't affect the reserves, so many settings are refused in the same words. But they do
+  // affect whether a reserve overflows.
   var reasons = Set<Text>()
   for (settings, reason) in comparison.refused {
-    reasons.add("not run: pool {exact_bytes_text(settings.pool)}, cell {settings.cell}: {reason}\n")
+    var name = "pool {exact_bytes_text(settings.pool)}, cell {settings.cell}"
+    if reason is :reserve_too_small(_) {
+      name.add(", alpha {settings.queue_alpha}, pause alpha {settings.pause_alpha}")
+    }
+
+    reasons.add("not run: {name}: {reason}\n")
   }
 
   if not reasons.is_empty() { sections.push(reasons.keys().join("")) }

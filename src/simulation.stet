@@ -24,7 +24,16 @@ pub fn Settings.pool_cells(self) -> Cells {
   @pool / @cell
 }
 
-pub type Refusal = pool_too_small(reserved: Int, pool_cells: Int) | out_of_time
+// A port's cells, and how many its delay calls for. Those differ only if it states its reserve.
+pub data Reserve { cells: Int, worked_out: Int }
+
+// A stated reserve that some traffic could overflow, although its sender obeys in time.
+pub data Shortfall { port_number: u16, reserve: Reserve }
+
+pub type Refusal =
+  | pool_too_small(reserved: Int, pool_cells: Int)
+  | reserve_too_small(Shortfall)
+  | out_of_time
 
 pub Refusal is Shown {
   fn text(self) -> Text {
@@ -32,6 +41,10 @@ pub Refusal is Shown {
       :pool_too_small(reserved, pool_cells) =>
         "the lossless ports reserve {reserved.with_commas()} cells, and the pool has only "
           + pool_cells.with_commas()
+      :reserve_too_small(Shortfall { port_number, reserve }) =>
+        "port {port_number} would drop a protected packet, since it reserves "
+          + "{reserve.cells.with_noun("cell", "cells")}, and its delay calls for "
+          + reserve.worked_out.with_commas()
       :out_of_time => "the traffic would take more than {units.max_replay_days} days to send"
     }
   }
@@ -40,8 +53,12 @@ pub Refusal is Shown {
 pub type Switch {
   pub readonly buffer: Buffer,
   senders: Senders,
-  must_not_drop: List<Bool>,  // for each port
-  stopped_at: Size? = none,   // in a batch that was begun
+  stopped_at: Size? = none,  // in a batch that was begun
+
+  // A port whose sender obeys in time has one or the other. Either its reserve covers any traffic,
+  // or the replay is refused at the first protected packet that doesn't fit.
+  must_not_drop: List<Bool>,
+  shortfalls: List<Shortfall?>,
 
   // How far past a departure the switch may go before it looks for a resume that it caused.
   lookahead: Int,
@@ -49,14 +66,17 @@ pub type Switch {
   claim @buffer.is_balanced()
   claim @must_not_drop.size == @buffer.budget.queued.size
     and @must_not_drop.size == @senders.standings.size
+    and @must_not_drop.size == @shortfalls.size
 
-  // These two are why `judge` never drops a protected packet whose sender obeys in time.
+  // These two are why `judge` never drops a protected packet from a port that mustn't drop one.
   claim every source, is_protected in @must_not_drop {
     if is_protected { has_enough_reserve(@buffer, @senders, source) }
   }
   claim every source in 0..@must_not_drop.size { agree_on_pause(@buffer, @senders, source) }
 
-  claim every method { @must_not_drop == old @must_not_drop }
+  claim every method {
+    @must_not_drop == old @must_not_drop and @shortfalls == old @shortfalls
+  }
   claim every method except [set_limits] { @buffer.has_limits_of(old @buffer) }
 
 spec fn has_enough_reserve(memory: Buffer, far_ends: Senders, source: Int) -> Bool {
@@ -77,51 +97,67 @@ spec fn agree_on_pause(memory: Buffer, far_ends: Senders, source: Int) -> Bool {
       and every bytes in line.arrived { bytes <= memory.max_frame })
 }
 
-pub spec fn are_enough(reserves: [Int], layout: Topology, cell: CellBytes) -> Bool {
+pub spec fn are_reserves_of(reserves: [Reserve], layout: Topology, cell: CellBytes) -> Bool {
   reserves.size == layout.ports.size
     and every at, config in layout.ports { suits(reserves[at], config, layout.max_frame, cell) }
 }
 
-spec fn suits(reserve: Int, config: Port, max_frame: FrameBytes, cell: CellBytes) -> Bool {
-  lossless = config.lossless else return reserve == 0
-  is_enough(reserve, Link { speed: config.speed, delay: lossless.delay, max_frame }, cell)
+spec fn suits(reserve: Reserve, config: Port, max_frame: FrameBytes, cell: CellBytes) -> Bool {
+  lossless = config.lossless else return reserve.cells == 0
+  link = Link { speed: config.speed, delay: lossless.delay, max_frame }
+  is_enough(reserve.worked_out, link, cell)
+    and if lossless.reserve is some(bytes) {
+      (reserve.cells - 1) * cell < bytes <= reserve.cells * cell
+    } else {
+      reserve.cells == reserve.worked_out
+    }
 }
 
-// Returns each port's reserve, in cells.
-pub fn reserves_for(layout: Topology, cell: CellBytes) -> List<Int> {
-  claim are_enough(result, layout, cell)
+pub fn reserves_for(layout: Topology, cell: CellBytes) -> List<Reserve> {
+  claim are_reserves_of(result, layout, cell)
 
   var known = Map<Link, Int>()
   layout.ports.map(config => {
     invariant every each, reserve in known { is_enough(reserve, each, cell) }
 
-    lossless = config.lossless else return 0
+    lossless = config.lossless else return Reserve { cells: 0, worked_out: 0 }
     link = Link { speed: config.speed, delay: lossless.delay, max_frame: layout.max_frame }
-    known.get_or_insert_by(link, () => headroom.cells_to_reserve(link, cell))
+    worked_out = known.get_or_insert_by(link, () => headroom.cells_to_reserve(link, cell))
+    Reserve { cells: lossless.reserve?.ceil_div(cell) else worked_out, worked_out }
   })
 }
 
-pub fn misfit(reserves: [Int], settings: Settings) -> Refusal? {
-  (reserved, pool_cells) = (reserves.sum(), settings.pool_cells())
+pub fn misfit(reserves: [Reserve], settings: Settings) -> Refusal? {
+  (reserved, pool_cells) = (reserves.sum(reserve => reserve.cells), settings.pool_cells())
   if reserved > pool_cells { :pool_too_small(reserved, pool_cells) } else { none }
 }
 
-pub fn Switch.new(layout: Topology, settings: Settings, reserves: [Int]) -> Switch {
+fn shortfall(config: Port, reserve: Reserve) -> Shortfall? {
+  if not config.obeys_in_time() or reserve.cells >= reserve.worked_out { return none }
+  Shortfall { port_number: config.number, reserve }
+}
+
+pub fn Switch.new(layout: Topology, settings: Settings, reserves: [Reserve]) -> Switch {
   require misfit(reserves, settings) is none
-  proved require are_enough(reserves, layout, settings.cell)
+  proved require are_reserves_of(reserves, layout, settings.cell)
   claim result.buffer.cell == settings.cell and result.buffer.max_frame == layout.max_frame
   claim every source, config in layout.ports {
-    result.must_not_drop[source] == (config.lossless is some(link) and link.reaction <= link.delay)
+    is_in_time = config.lossless is some(link) and link.reaction <= link.delay
+    is_short = reserves[source].cells < reserves[source].worked_out
+    result.must_not_drop[source] == (is_in_time and not is_short)
+      and (result.shortfalls[source] is not none) == (is_in_time and is_short)
   }
 
-  // A reserve for the stated delay also covers a sender that reacts sooner.
+  // A reserve for the stated delay also covers a sender that reacts sooner, as does a larger one.
   prove every at, config in layout.ports {
-    if config.lossless is some(link) and link.reaction <= link.delay {
+    if config.lossless is some(link)
+        and link.reaction <= link.delay
+        and reserves[at].cells >= reserves[at].worked_out {
       is_enough(
-        reserves[at],
+        reserves[at].cells,
         Link { speed: config.speed, delay: link.reaction, max_frame: layout.max_frame },
         settings.cell,
-      ) and reserves[at] > 0
+      ) and reserves[at].cells > 0
     }
   }
 
@@ -132,19 +168,22 @@ pub fn Switch.new(layout: Topology, settings: Settings, reserves: [Int]) -> Swit
   }
 
   links = layout.ports.map(config => ByteTime(config.speed))
+  shortfalls = List.filled_by(reserves.size, at => shortfall(layout.ports[at], reserves[at]))
   Switch {
     buffer: Buffer(
       links,
       layout.max_frame,
       settings.cell,
       settings.pool_cells(),
-      reserves.map(cells => Cells(cells)),
+      reserves.map(reserve => Cells(reserve.cells)),
       limits,
     ),
     senders: Senders(layout),
-    must_not_drop: layout.ports.map(
-      config => config.lossless is some(link) and link.reaction <= link.delay
+    must_not_drop: List.filled_by(
+      reserves.size,
+      at => layout.ports[at].obeys_in_time() and shortfalls[at] is none,
     ),
+    shortfalls,
     lookahead: lookahead(layout),
   }
 }
@@ -251,8 +290,12 @@ inline fn Switch.receive(edit self, packet: Arrival) -> Bool {
   proved require @senders.expects(packet)
 
   verdict = @judge(packet) else return false
-  if verdict is :dropped and @must_not_drop[packet.source] and not packet.is_unlisted() {
-    panic("a lossless port's reserve covers a sender that obeys in time")
+  if verdict is :dropped and not packet.is_unlisted() {
+    if @must_not_drop[packet.source] {
+      panic("a lossless port's reserve covers a sender that obeys in time")
+    }
+
+    if @shortfalls[packet.source] is some(short) { fail Refusal.reserve_too_small(short) }
   }
 
   true
@@ -262,7 +305,8 @@ inline fn Switch.judge(edit self, packet: Arrival) -> Verdict? {
   require not packet.is_unlisted() or packet.tag.payer() == @must_not_drop.size
   proved require @senders.expects(packet)
 
-  // A protected packet is never dropped while its sender obeys pauses within the stated delay.
+  // A protected packet is never dropped while its sender obeys pauses within the stated delay, and
+  // its port reserves all that the delay calls for.
   claim if @must_not_drop[packet.source] and not packet.is_unlisted() {
     result is not some(:dropped)
   }

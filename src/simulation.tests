@@ -16,6 +16,10 @@ fn new_switch(layout: Topology, settings: Settings) -> Switch {
   Switch(layout, settings, reserves)
 }
 
+fn reserved_cells(layout: Topology, cell: CellBytes) -> Int {
+  reserves_for(layout, cell).sum(reserve => reserve.cells)
+}
+
 fn replay(
   layout: Topology,
   settings: Settings,
@@ -74,18 +78,39 @@ test "copies share cells, which stay taken until the slowest has left" {
 
 // With no shared cells, the first frame causes a pause. Then come as many small frames as can begin
 // within the stated delay, and a large one in place of the last.
-fn worst_case(reaction: Str) -> PortTotals {
+fn worst_case(rest: Str, pool_cells: Int = 41) -> PortTotals {
   traffic = "0 0 1 1500\n" + "0 0 1 64\n".repeat(29) + "0 0 1 1500\n0 0 1 64"
-  layout = "max-frame 1500\nports 0 10G lossless delay=2us reaction={reaction}\nports 1 1M"
-  run(layout, traffic, 41 * 256).ports[0]
+  layout = "max-frame 1500\nports 0 10G lossless delay=2us {rest}\nports 1 1M"
+  run(layout, traffic, pool_cells * 256).ports[0]
 }
 
 test "the worst traffic fills the reserve exactly" {
-  totals = worst_case("2us")
+  totals = worst_case("reaction=2us")
   expect totals.dropped == 0 and totals.reserve == 41 and totals.peak_reserve == 41
 }
 
-test "a sender that obeys too late loses packets" { expect worst_case("4us").dropped == 1 }
+test "a sender that obeys too late loses packets" { expect worst_case("reaction=4us").dropped == 1 }
+
+test "a stated reserve that the worst traffic overflows by one cell is refused" {
+  expect worst_case("reserve={40 * 256 + 1}") == worst_case("")
+  short = Shortfall { port_number: 0, reserve: Reserve { cells: 40, worked_out: 41 } }
+  expect worst_case("reserve={40 * 256}", pool_cells: 40) fails Refusal.reserve_too_small(short)
+}
+
+test "a reserve that's smaller than a frame takes only smaller ones" {
+  layout = "ports 0 1G lossless delay=0s reserve=1\nports 1 1G"
+  expect run(layout, "0 0 1 256", 256).ports[0].peak_reserve == 1
+  expect run(layout, "0 0 1 257", 256) fails Refusal.reserve_too_small(_)
+
+  // No packet's leaving could end a pause, so a slow sender's drop doesn't cause one.
+  slow = run(layout.replace("0s", "0s reaction=1ns"), "0 0 1 257\n0 0 1 257", 256)
+  expect slow.ports[0] == PortTotals { received: 2, dropped: 2, reserve: 1 }
+}
+
+test "a port whose reserve is short still drops unprotected packets" {
+  layout = "ports 0 1G lossless delay=1us priorities=3 reserve=1\nports 1 1G"
+  expect run(layout, "0 0 1 64 0", 256).drops() == 1
+}
 
 // Port 3's packets come and go while one of port 0's is being sent, and the last arrives just after
 // that one has left. It mustn't count against the resume.
@@ -297,7 +322,7 @@ test "a crowd of paused ports in exact step resumes as in the plain replay" (see
   for _ in 0..600 { text.add("0 {rng.below(32)} {rng.below(32)} 230\n") }
 
   settings = Settings {
-    pool: (reserves_for(layout, 256).sum() + rng.between(10, 60)) * 256,
+    pool: (reserved_cells(layout, 256) + rng.between(10, 60)) * 256,
     cell: 256,
     queue_alpha: samples.any_alpha(edit rng),
     pause_alpha: samples.any_alpha(edit rng),
@@ -357,7 +382,7 @@ test "protected packets lose nothing, whatever shares their link" (
 
   link = "{Int(megabits) + 1}M lossless delay={delay_ns}ns priorities=1-2"
   layout = "max-frame 600\nports 0-1 {link}\nports 2 100M"
-  pool = (reserves_for(topology.parse(layout), 64).sum() + spare_cells) * 64
+  pool = (reserved_cells(topology.parse(layout), 64) + spare_cells) * 64
   result = run(layout, text, pool, cell: 64)
   expect result.drops() == result.priorities[0].drops
   expect result.ports[2].sent == 600 - result.drops()

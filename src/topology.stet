@@ -40,6 +40,9 @@ pub fn Port.unlisted(self) -> u8 {
   ~(@lossless?.priorities else all_priorities)
 }
 
+// Whether it's lossless, and its sender obeys a pause within the stated delay.
+pub fn Port.obeys_in_time(self) -> Bool { @lossless is some(link) and link.reaction <= link.delay }
+
 // Whether its link carries both protected packets and others, which can pass them in a pause.
 pub fn Port.is_mixed(self) -> Bool { @unlisted() != 0 }
 
