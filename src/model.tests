@@ -14,6 +14,7 @@ pub data ModelPort {
   listed: List<Int>,
   delay: Int,
   reaction: Int,
+  reserve_bytes: Int? = none,
 }
 
 pub data ModelPacket { ready: Int, source: Int, targets: List<Int>, bytes: Int, priority: Int }
@@ -36,6 +37,10 @@ pub fn Scene.is_protected(self, packet: ModelPacket) -> Bool {
 
 pub fn Scene.reserve(self, at: Int) -> Int {
   if not @ports[at].is_lossless { return 0 }
+  if @ports[at].reserve_bytes is some(bytes) { @cells(bytes) } else { @worked_out(at) }
+}
+
+pub fn Scene.worked_out(self, at: Int) -> Int {
   var most = 0
   for bytes in 64..=max_frame {
     most = max(most, @ports[at].delay * 28 * @cells(bytes) / ((bytes + 20) * @ports[at].slowness))
@@ -43,6 +48,9 @@ pub fn Scene.reserve(self, at: Int) -> Int {
 
   most + 2 * @cells(max_frame)
 }
+
+// This port would drop a protected packet, although its sender obeys in time.
+pub data Overflow { at: Int }
 
 data Lane {
   unsent: List<Int>,  // Packets are named by their positions in the scene.
@@ -126,6 +134,10 @@ fn Model.arrive(edit self, at: Int) {
   @lanes[at].totals.received += 1
   @priorities[packet.priority].packets += 1
   if not @admits(packet) {
+    if @scene.is_protected(packet) and @scene.ports[at].reaction <= @scene.ports[at].delay {
+      fail Overflow { at }
+    }
+
     @lanes[at].totals.dropped += 1
     @priorities[packet.priority].drops += 1
     for target in packet.targets { @lanes[target].totals.lost += 1 }

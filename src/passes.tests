@@ -29,6 +29,14 @@ test "on mixed links that are often paused, each setting ends as in the plain re
   expect_as_plain(any_mixed_sample(edit rng), edit rng)
 }
 
+// A small reserve may overflow under some of the settings that share a replay, and not the others.
+test "with stated reserves, each setting ends as in the plain replay" (seed: u64) {
+  var rng = random.new(seed)
+  sample = if each(false, true) { any_mixed_sample(edit rng) } else { any_sample(edit rng) }
+  stated = samples.with_reserves(edit rng, sample)
+  expect_as_plain(stated, edit rng)
+}
+
 fn expect_as_plain(sample: Sample, edit rng: random.Rng) {
   Sample { layout, text, settings } = sample
   candidates = List.filled_by(rng.between(1, 8), _ => Settings {

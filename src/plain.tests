@@ -4,7 +4,7 @@ import ./budget { Budget, Limits }
 import ./headroom { Link }
 import ./mistake { Mistake }
 import ./outcome { Outcome, PortTotals, PriorityTotals, Usage }
-import ./simulation { Refusal, Settings }
+import ./simulation { Refusal, Reserve, Settings, Shortfall }
 import ./timers { Timers }
 import ./topology { Port, Topology }
 import ./units { Cells, FrameBytes, Priority, cells_for, wire_time }
@@ -87,6 +87,7 @@ type PortState {
 // choices.
 type Switch {
   settings: Settings,
+  reserves: List<Reserve>,
   start: Int,
   budget: Budget,
   timers: Timers,
@@ -100,12 +101,14 @@ type Switch {
 
 pub fn replay(layout: Topology, settings: Settings, by_source: [List<PlainPacket>]) -> Outcome {
   reserves = layout.ports.map(config => {
-    lossless = config.lossless else return 0
+    lossless = config.lossless else return Reserve { cells: 0, worked_out: 0 }
     link = Link { speed: config.speed, delay: lossless.delay, max_frame: layout.max_frame }
-    headroom.cells_to_reserve(link, settings.cell)
+    worked_out = headroom.cells_to_reserve(link, settings.cell)
+    bytes = lossless.reserve else return Reserve { cells: worked_out, worked_out }
+    Reserve { cells: (bytes + settings.cell - 1) / settings.cell, worked_out }
   })
 
-  (reserved, pool_cells) = (reserves.sum(), settings.pool / settings.cell)
+  (reserved, pool_cells) = (reserves.sum(each => each.cells), settings.pool / settings.cell)
   if reserved > pool_cells { fail Refusal.pool_too_small(reserved, pool_cells) }
 
   limits = Limits {
@@ -116,13 +119,14 @@ pub fn replay(layout: Topology, settings: Settings, by_source: [List<PlainPacket
 
   var switch = Switch {
     settings,
+    reserves,
     start: by_source.filter_map(packets => packets.first()?.ready).min() else 0,
-    budget: Budget(pool_cells - reserved, reserves.map(cells => Cells(cells)), limits),
+    budget: Budget(pool_cells - reserved, reserves.map(each => Cells(each.cells)), limits),
     timers: Timers(3 * layout.ports.size),
     ports: List.filled_by(layout.ports.size, at => PortState {
       config: layout.ports[at],
       unsent: by_source[at],
-      totals: PortTotals { reserve: reserves[at] },
+      totals: PortTotals { reserve: reserves[at].cells },
     }),
   }
 
@@ -197,6 +201,14 @@ fn Switch.arrive(edit self, source: u16, now: Int) {
   }
 
   if verdict is :dropped {
+    config = @ports[source].config
+    if is_protected(config, packet.priority)
+        and config.lossless is some(link)
+        and link.reaction <= link.delay {
+      short = Shortfall { port_number: config.number, reserve: @reserves[source] }
+      fail Refusal.reserve_too_small(short)
+    }
+
     @ports[source].totals.dropped += 1
     @priorities[packet.priority].drops += 1
     for target in packet.targets { @ports[target].totals.lost += 1 }

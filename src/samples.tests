@@ -108,3 +108,22 @@ pub fn any_mixed_sample(edit rng: Rng) -> Sample {
 
   Sample { layout: topology.parse(switch) catch e { panic("{e}") }, text, settings }
 }
+
+// Has about half of the lossless ports state a reserve, from one byte to twice the worked-out size.
+// The shared part stays as it was.
+pub fn with_reserves(edit rng: Rng, take sample: Sample) -> Sample {
+  (max_frame, cell) = (sample.layout.max_frame, sample.settings.cell)
+  var added = 0
+  for edit config in sample.layout.ports {
+    speed = config.speed
+    if edit config.lossless is some(link) and rng.chance(0.5) {
+      usual = headroom.cells_to_reserve(Link { speed, delay: link.delay, max_frame }, cell)
+      bytes = rng.between(1, 2 * usual * cell)
+      link.reserve = bytes
+      added += bytes.ceil_div(cell) - usual
+    }
+  }
+
+  sample.settings.pool += added * cell
+  sample
+}

@@ -238,6 +238,7 @@ fn inputs_of(scene: Scene) -> (Topology, Settings, Trace) {
         " lossless delay={each.delay * tick_ns}ns reaction={each.reaction * tick_ns}ns"
       )
       switch_text.add(" priorities=" + each.listed.map(priority => "{priority}").join(","))
+      if each.reserve_bytes is some(bytes) { switch_text.add(" reserve={bytes}") }
     }
   }
 
@@ -281,6 +282,52 @@ test "the random scenes reach pauses, both kinds of drop, and full reserves" {
   }) >= 3
 
   expect ports.any(totals => totals.reserve > 0 and totals.peak_reserve == totals.reserve)
+}
+
+// Most ports state a reserve, from one byte to twice the worked-out size. The shared part stays.
+fn scene_with_reserves(seed: u64) -> Scene {
+  var scene = random_scene(seed), rng = random.new(~seed)
+  for at in 0..scene.ports.size {
+    usual = scene.reserve(at)
+    if usual == 0 or rng.chance(0.2) { continue }
+    scene.ports[at].reserve_bytes = rng.between(1, (2 * usual * scene.cell) >> rng.below(3))
+    scene.pool_cells += scene.reserve(at) - usual
+  }
+
+  scene
+}
+
+test "with stated reserves, the totals or the first overflow match the plain model's" (seed: u64) {
+  scene = scene_with_reserves(seed)
+  (layout, settings, traffic) = inputs_of(scene)
+  batch_size = each(1, 1000)
+  expected = scene.outcome() catch overflow {
+    at = overflow.at
+    reserve = Reserve { cells: scene.reserve(at), worked_out: scene.worked_out(at) }
+    short = Shortfall { port_number: u16(at), reserve }
+    expect replay(layout, settings, traffic, batch_size) fails Refusal.reserve_too_small(short)
+    return
+  }
+
+  expect replay(layout, settings, traffic, batch_size) == expected
+}
+
+test "those scenes reach overflows, and small reserves that pause and hold" {
+  var overflows = 0, held = 0
+  for seed in 0..100 {
+    scene = scene_with_reserves(u64(seed))
+    result = scene.outcome() catch _ {
+      overflows += 1
+      continue
+    }
+
+    for at, each in scene.ports {
+      is_short = each.reaction <= each.delay and scene.reserve(at) < scene.worked_out(at)
+      held += Int(is_short and result.ports[at].pauses > 0)
+    }
+  }
+
+  expect overflows >= 5 and held >= 5
 }
 
 test "every total matches the plain replay's" (seed: u64) {
