@@ -228,7 +228,7 @@ pub fn Switch.run(edit self, batch: Batch) -> Doubtful? {
     }
 
     is_lossless = @senders.standings[next.source] is not :lossy and not next.is_unlisted()
-    if not @receive(next) {
+    if @receive(next) is none {
       @stopped_at = at
       return Doubtful { is_lossless }
     }
@@ -274,7 +274,7 @@ fn Switch.catch_up(edit self, time: Int, source: Int) -> Timer? {
         continue
       }
 
-      if @receive(packet) { continue }
+      if @receive(packet) is not none { continue }
       if packet.is_unlisted() { return none }
       panic("no limit that has caused a pause is in doubt")
     } else if deadline < time {
@@ -285,11 +285,20 @@ fn Switch.catch_up(edit self, time: Int, source: Int) -> Timer? {
   }
 }
 
-// Returns false, and leaves the packet, if it's over a limit that's in doubt.
-inline fn Switch.receive(edit self, packet: Arrival) -> Bool {
+// Returns none, and leaves the packet, if it's over a limit that's in doubt.
+inline fn Switch.receive(edit self, packet: Arrival) -> Verdict? {
+  spec is_short = (old @shortfalls)[packet.source] is not none
   proved require @senders.expects(packet)
 
-  verdict = @judge(packet) else return false
+  // Whatever the reserve, no replay goes on past a protected packet's drop if its sender obeys in
+  // time. Only a reserve that's short has a replay refused for that.
+  claim if succeeds and (@must_not_drop[packet.source] or is_short) and not packet.is_unlisted() {
+    result is not some(:dropped)
+  }
+
+  claim if fails { is_short and not packet.is_unlisted() }
+
+  verdict = try @judge(packet)
   if verdict is :dropped and not packet.is_unlisted() {
     if @must_not_drop[packet.source] {
       panic("a lossless port's reserve covers a sender that obeys in time")
@@ -298,7 +307,7 @@ inline fn Switch.receive(edit self, packet: Arrival) -> Bool {
     if @shortfalls[packet.source] is some(short) { fail Refusal.reserve_too_small(short) }
   }
 
-  true
+  verdict
 }
 
 inline fn Switch.judge(edit self, packet: Arrival) -> Verdict? {
