@@ -137,7 +137,7 @@ pub fn Buffer.new(
     fits: List.filled_by(Int(max_frame) + 1, bytes => Fit(bytes, cell)),
     queues: Queues(links, size, budget.limits.max_frame),
     outputs: List.filled(links.size, Output {}),
-    totals: reserves.map(reserve => PortTotals { reserve }),
+    totals: List.filled(links.size, PortTotals {}),
     least_free: budget.shared_size,
     budget,
     paused_at: List.filled(links.size, 0),

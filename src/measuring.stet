@@ -27,8 +27,11 @@ pub fn Buffer.refusals(self) -> (Int, Int) {
 // Returns what's been measured, and starts the sums again. The packets of each port and priority,
 // and the copies that were bound for each port, are the same in every replay. `finish` adds those.
 pub fn Buffer.take_outcome(edit self) -> Outcome {
+  claim @has_reserves_in(result)
+
   ports = List.filled_by(@outputs.size, at => PortTotals {
     ..@totals[at],
+    reserve: @budget.accounts[at].reserve,
     sent: -Int(@outputs[at].lost),
     lost: Int(@outputs[at].lost),
     peak_queue: @outputs[at].peak_queue,
@@ -41,13 +44,18 @@ pub fn Buffer.take_outcome(edit self) -> Outcome {
   }
 
   @copies_ended += ports.sum(each => each.lost)
-  for edit totals in @totals { totals = PortTotals { reserve: totals.reserve } }
+  @totals.fill(PortTotals {})
   for edit output in @outputs { output.lost = 0 }
   @drops.fill(0)
   @queues.forget_latencies()
   sums = replace(edit @usage, Usage {})
   usage = Usage { ..sums, peak_cells: @peak_cells, peak_wasted_bytes: Int(@peak_waste) }
   Outcome { ports, priorities, usage }
+}
+
+// Whether the outcome gives the reserves that packets are judged by.
+pub spec fn Buffer.has_reserves_in(self, result: Outcome) -> Bool {
+  every at, totals in result.ports { @budget.accounts.get(at)?.reserve == totals.reserve }
 }
 
 // Keeps only the records that both have reached. Starting them from 0 would be right too, but slow.
@@ -64,6 +72,8 @@ pub fn Buffer.lower_peaks_to(edit self, other: Buffer) {
 // A bug that lost a cell or a packet would make the report wrong without showing in it, so every
 // replay ends with an audit.
 pub fn Buffer.finish(edit self, received: [Int], bound: [Int], by_priority: [Int]) -> Outcome {
+  claim @has_reserves_in(result)
+
   @settle(@queues.idle_at())
   if not @is_sound() or @budget.occupied() > 0 {
     panic("every cell is free once the traffic has left")

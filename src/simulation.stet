@@ -77,6 +77,7 @@ pub type Switch {
   claim every method {
     @must_not_drop == old @must_not_drop and @shortfalls == old @shortfalls
   }
+  claim every method { @buffer.has_ports_of(old @buffer) }
   claim every method except [set_limits] { @buffer.has_limits_of(old @buffer) }
 
 spec fn has_enough_reserve(memory: Buffer, far_ends: Senders, source: Int) -> Bool {
@@ -144,7 +145,8 @@ pub fn Switch.new(layout: Topology, settings: Settings, reserves: [Reserve]) -> 
   claim every source, config in layout.ports {
     is_in_time = config.lossless is some(link) and link.reaction <= link.delay
     is_short = reserves[source].cells < reserves[source].worked_out
-    result.must_not_drop[source] == (is_in_time and not is_short)
+    result.buffer.budget.accounts[source].reserve == reserves[source].cells
+      and result.must_not_drop[source] == (is_in_time and not is_short)
       and (result.shortfalls[source] is not none) == (is_in_time and is_short)
   }
 
@@ -385,6 +387,8 @@ pub type Finish = finished(Outcome) | stopped(Doubtful)
 
 // Takes the late senders' last packets. Like `run`, it stops before one whose limit is in doubt.
 pub fn Switch.finish(edit self, plan: Schedule) -> Finish {
+  claim if succeeds and result is :finished(latest) { @buffer.has_reserves_in(latest) }
+
   if plan.is_out_of_time { fail Refusal.out_of_time }
   if @catch_up(Int.max_value(), 0) is none { return :stopped(Doubtful { is_lossless: false }) }
   if @buffer.queues.idle_at() > end_of_time { fail Refusal.out_of_time }
