@@ -28,7 +28,19 @@ A **switch** lists its ports. `max-frame` is 1518 bytes unless you give it.
     ports 1-40 10G                      # servers
     ports 41-48 25G lossless delay=2us  # storage
 
-`delay` runs from a pause request until the last moment at which a new frame can begin to arrive, so it covers the cable both ways and the sender's reaction. To see what a slower sender would cost, add its real time, as in `delay=2us reaction=5us`. The line may end with the priorities that the port protects, as in `priorities=3` or `priorities=3,5-6`. Without that, it protects all eight.
+`delay` runs from a pause request until the last moment at which a new frame can begin to arrive, so it covers the cable both ways and the sender's reaction. To see what a slower sender would cost, add its real time, as in `delay=2us reaction=5us`. Next may come the priorities that the port protects, as in `priorities=3` or `priorities=3,5-6`. Without that, it protects all eight.
+
+A lossless port's line may end with its reserve, if your switch's configuration gives one:
+
+    ports 1-40 10G lossless delay=2us priorities=3 reserve=32K
+
+The size is written as for `--pool`, up to 4G. Each port on the line reserves that much, rounded up to whole cells, in place of the reserve that's worked out. In `compare`, it's rounded for each setting's cell.
+
+A reserve that's smaller than the worked-out one is used as stated, but it may overflow. A lossless port never drops a protected packet whose sender obeys in time, so a setting in which that would happen gets no report. `replay` exits with 1, and `compare` lists the setting as not run:
+
+    port 41 would drop a protected packet, since it reserves 32 cells, and its delay calls for 78
+
+So a report shows that such a reserve is enough for that trace and setting only. One of the worked-out size, which a report gives if you leave out `reserve=`, is enough for any.
 
 A **trace** has a line for each packet, in any order, and `-` reads it from standard input. A priority is from 0 to 7, and is 0 if it's left out.
 
@@ -56,7 +68,7 @@ With lossy ports, priority 3 would lose 56% of its packets. With ports that paus
 
 ## The settings
 - **`--pool`** is the packet memory, and **`--cell`** is the size of its cells. A packet takes whole cells, once, however many ports it's bound for.
-- Each lossless port has a **reserve**, which is worked out from its speed and delay for the worst mix of frame sizes. The rest of the pool is shared.
+- Each lossless port has a **reserve**, which is worked out from its speed and delay for the worst mix of frame sizes, unless its line states one. The rest of the pool is shared.
 - **`--alpha`** limits each output queue. An unprotected packet gets in if it fits in the free shared cells, and each of its queues, with the packet, would be at most alpha times those free cells.
 - **`--pause-alpha`** limits the shared cells that a port's protected packets hold, in the same way. A packet that's over the limit goes in the reserve, and the sender is paused.
 
@@ -90,10 +102,15 @@ These hold for every switch, trace and setting, in any run that doesn't stop wit
 - A replay that settings share has no limit looser than any of theirs, and only drops or pauses by a limit that's the same for them all. Two replays only join if they have the same copies queued.
 - *Only tested:* that each packet is judged once, at the right time and in the right order, and so that the counts are never brought past the packet that's being judged.
 
-**A protected packet is never dropped if its sender's reaction is within the stated delay** (`Switch.judge` in src/simulation.stet).
+**A protected packet is never dropped if its sender's reaction is within the stated delay, and its port reserves at least the worked-out size** (`Switch.judge` in src/simulation.stet).
+- With a smaller stated reserve, the rule is checked at every drop, and a replay that would break it is refused. No other port can have a replay refused for that (`Switch.receive`).
 - That holds whatever else shares its link. An unprotected packet can still be dropped on its way to a lossless port.
 - It's proved of the running switch and its senders together. The sender is told of each pause. From then on it sends no faster than its link, and begins no protected frame once its reaction time is up. The reserve holds all that, for any mix of sizes.
 - *Only tested:* that a resumed sender starts again on time, with the right packet.
+
+**A replay's results give the reserves that it used** (`reserves_for`, `Switch.new` and `Switch.finish` in src/simulation.stet).
+- A stated reserve is rounded up to whole cells. Packets are judged by that reserve from start to finish, and it's the one in the switch's results.
+- *Only tested:* adding up the results of settings that shared a replay, and printing them.
 
 **A pause never holds back an unprotected packet** (`Cable.send_either` in src/cable.stet).
 - This is proved of each choice that a sender makes between its first protected packet and its first unprotected one. Once the unprotected one is ready and the link is free, a frame begins at once, or the choice is put off just until that instant has passed.
@@ -116,12 +133,13 @@ The program stops with a panic, and prints no report, if:
 - the pool's search doesn't find cells for a packet that was admitted.
 - a lossy port's sender is paused, a sender's pauses come out of order, or one that was never paused is resumed. The proof about protected packets relies on these checks.
 - a packet that's judged by itself is marked with another port's account. That proof relies on this too.
-- a protected packet is dropped although its sender obeyed in time, or a cell isn't linked among the free ones exactly once at the end. These back up the proofs.
+- a protected packet is dropped although its sender obeyed in time and its port reserves at least the worked-out size, or a cell isn't linked among the free ones exactly once at the end. These back up the proofs.
 
 ## What's only tested
 - Every total, including peaks, waste, latency and each priority's, matches that of a separate, plain model that steps a clock, on random switches and traffic.
 - Every total also matches that of a plain replay of one event at a time, however the work is cut up and whichever settings share it, when many paused ports' events tie, and when unprotected packets pass long backlogs. The fast reader matches a plain one, on damaged text too.
 - The same input gives the same report, on all cores.
 - The order of a trace's lines makes little difference to how long a replay takes.
-- The worst traffic fills a reserve exactly.
+- The worst traffic fills a worked-out reserve exactly, and overflows one that's a cell smaller.
+- With stated reserves, the same settings are refused as in both plain versions, for the same port.
 - Reading the files, ranking, the reports and the made-up traffic, with traces of five million packets, and of ten million with priorities, through the built program.
