@@ -92,25 +92,27 @@ Three things make it fast:
 - Packets that have left are only taken out of the counts when that could change a result (src/buffer.stet).
 
 ## What's proved
-These hold for every switch, trace and setting, in any run that doesn't stop with a panic. They begin with packets that have been read, marked as protected or not, and put in order, and end before the report.
+These hold for every switch, trace and setting, in any run that doesn't stop with a panic. They cover the replay itself. What comes before and after is only tested: reading the files, marking which packets are protected, putting them in order, and printing the report. So is working out when each copy leaves the switch.
 
 **A packet is admitted whole or not at all, according to the limit** (src/budget.stet, src/buffer.stet and its parts).
-- A packet goes in the shared cells only if it's under its limit, whether it's judged alone or in a run of alike ones. An admitted packet is charged in full to its queues and to one account, and a dropped one is charged nothing. That's its port's account, unless the port is lossless and doesn't list its priority.
+- A packet goes in the shared cells only if it's under its limit. An admitted packet counts in full in each of its queues, and a dropped one counts nowhere.
+- An admitted packet's cells are charged to one account. That's its port's, unless the port is lossless and doesn't list its priority.
 - An unprotected packet never uses a reserve or causes a pause.
 - A packet is dropped, or goes in a reserve, only if it's still over its limit once every copy that has left by then is out of the counts. A protected one is dropped only if it doesn't fit in the reserve either.
-- What fits under counts that are too high, or under tighter settings, fits under the true ones. Bringing the counts up to some time takes out just the copies that have left by then, and raises no count.
-- A replay that settings share has no limit looser than any of theirs, and only drops or pauses by a limit that's the same for them all. Two replays only join if they have the same copies queued.
-- *Only tested:* that each packet is judged once, at the right time and in the right order, and so that the counts are never brought past the packet that's being judged.
+- Taking copies out of the counts late, for speed, never lets in a packet that's over its limit. Catching up to some time takes out just the copies that have left by then.
+- When settings share a replay, it admits a packet to the shared cells only if they all would, and drops or pauses only by a limit that's the same for them all. Two replays only join if they have the same copies queued.
+- *Only tested:* that each packet is judged once, at the right time and in the right order, and that the counts never run ahead of it.
 
 **A protected packet is never dropped if its sender's reaction is within the stated delay, and its port reserves at least the worked-out size** (`Switch.judge` in src/simulation.stet).
-- With a smaller stated reserve, the rule is checked at every drop, and a replay that would break it is refused. No other port can have a replay refused for that (`Switch.receive`).
 - That holds whatever else shares its link. An unprotected packet can still be dropped on its way to a lossless port.
 - It's proved of the running switch and its senders together. The sender is told of each pause. From then on it sends no faster than its link, and begins no protected frame once its reaction time is up. The reserve holds all that, for any mix of sizes.
-- *Only tested:* that a resumed sender starts again on time, with the right packet.
+- With a smaller stated reserve, the rule is checked at every drop, and a replay that would break it is refused. Only a port with such a reserve can cause that refusal (`Switch.receive`).
+- *Only tested:* that a small reserve is refused only if it really overflows, and that a resumed sender starts again on time, with the right packet.
 
-**A replay's results give the reserves that it used** (`reserves_for`, `Switch.new` and `Switch.finish` in src/simulation.stet).
-- A stated reserve is rounded up to whole cells. Packets are judged by that reserve from start to finish, and it's the one in the switch's results.
-- *Only tested:* adding up the results of settings that shared a replay, and printing them.
+**A replay records the reserves that it used, in cells** (`reserves_for`, `Switch.new` and `Switch.finish` in src/simulation.stet).
+- A stated reserve is rounded up to whole cells. Packets are judged by that reserve from start to finish, and it's the one that's recorded.
+- The reports' `reserve` and `reserved` columns round to one decimal place, up or down. So a printed size can be less than the reserve that's proved to be enough.
+- *Only tested:* adding up the results of settings that shared a replay.
 
 **A pause never holds back an unprotected packet** (`Cable.send_either` in src/cable.stet).
 - This is proved of each choice that a sender makes between its first protected packet and its first unprotected one. Once the unprotected one is ready and the link is free, a frame begins at once, or the choice is put off just until that instant has passed.
@@ -120,11 +122,12 @@ These hold for every switch, trace and setting, in any run that doesn't stop wit
 **Free and occupied cells always add up to the pool** (src/chains.stet, src/pool.stet, src/queues.stet).
 - Each cell that has ever been needed is linked in exactly one place. The occupied cells are just those of the queued copies, and no two copies have the same ones.
 - The counts that packets are judged by match the pool: in all, for each account, and for each queue. No reserve is overdrawn, and a sender that isn't paused has all of its reserve left.
-- A packet takes its cells once, however many ports it's bound for. They go with a copy that no other leaves after, and are freed when that one is taken out, and never twice.
+- A packet takes its cells once, however many ports it's bound for. They stay with its last copy to leave, and are freed once, when that copy is taken out.
 - *Only tested:* that the reader refuses a destination that's named twice. The proof of which copy has the cells relies on that.
 
 **A paused port resumes by the rule in NOTES.md** (`Budget.refund`).
-- Freed cells go back to the account that was charged, and no other account changes. So only a protected packet's leaving refills its port's reserve, which comes first, or resumes it. The port resumes exactly when its reserve is whole, and either the largest frame would fit or it holds no protected packet. So no port is left paused with nothing in the switch.
+- Freed cells go back to the account that was charged, and no other account changes. So only a port's own protected packets refill its reserve or resume it.
+- When one of those leaves, its cells refill the reserve first. The port then resumes if, and only if, its reserve is whole, and either the largest frame would fit or it holds no protected packet. So no port is left paused with nothing in the switch.
 - *Only tested:* working out how many cells were free at the instant that its packet left, passing the resume on to its sender, and that settings which share a replay would all resume at that instant.
 
 ## What's checked on every run
