@@ -459,3 +459,74 @@ test "compare names the alphas with which a small reserve overflows" with scenar
       == CommandResult { stdout: expected }
   })
 }
+
+test "a report gives each reserve exactly" with scenarios {
+  expected = """
+    pool     4M in 16,384 cells of 256 bytes, with 9,339 reserved
+    alpha    1 for queues, 1/8 for pauses
+    packets  3
+    drops    0 (0%)
+    pauses   0
+    peak     3.3K occupied (0.08%)
+    waste    6.85% of the space that packets took, up to 228 bytes at once
+
+    port  received  dropped  pauses  paused for  reserve  peak reserve  sent  lost  peak queue  worst latency
+       1         1        0       0           0  1044.5K             0     0     0           0              0
+       2         0        0       -           -        -             -     3     0        3.3K         25.3us
+       3         1        0       0           0   10.25K             0     0     0           0              0
+       4         1        0       0           0    1.25M             0     0     0           0              0
+
+    """
+  switch = "ports 1 400G lossless delay=7us\nports 2 1G\n"
+    + "ports 3 10G lossless delay=2us reserve=10.25K\n"
+    + "ports 4 10G lossless delay=2us reserve=1280K\n"
+  with_tool(() => {
+    scenarios.write_file("s", switch)
+    expect run_command("replay s -", input: "0 1 2 1518\n0 3 2 1518\n0 4 2 64\n")
+      == CommandResult { stdout: expected }
+  })
+}
+
+const two_ports = "ports 1 10G lossless delay=2us\nports 2 1G\n"
+
+test "a report gives a reserve and its peak exactly, after pauses" with scenarios {
+  expected = """
+    pool     20K in 80 cells of 256 bytes, with 41 reserved
+    alpha    1 for queues, 1/8 for pauses
+    packets  40
+    drops    0 (0%)
+    pauses   2
+    peak     8K occupied (40.00%)
+    waste    75.00% of the space that packets took, up to 6K bytes at once
+
+    port  received  dropped  pauses  paused for  reserve  peak reserve  sent  lost  peak queue  worst latency
+       1        40        0       2      26.3us   10.25K            7K     0     0           0              0
+       2         0        0       -           -        -             -    40     0          8K         29.0us
+
+    """
+  with_tool(() => {
+    scenarios.write_file("s", two_ports)
+    expect run_command("replay s - --pool 20K", input: "0 1 2 64\n".repeat(40))
+      == CommandResult { stdout: expected }
+  })
+}
+
+test "a ranking gives what's reserved exactly, in bytes if no unit will do" with scenarios {
+  expected = """
+    6 packets, best settings first
+
+    pool  cell  alpha  pause alpha  drops  drop rate  pauses   waste  reserved  peak  worst latency
+     64K    80      1          1/8      0         0%       1   0.13%      6960  8.9K         75.1us
+     64K   256      1          1/8      0         0%       1   1.17%    10.25K    9K         75.1us
+     64K   208      1          1/8      0         0%       1   8.77%      9360  9.8K         75.1us
+     64K  1024      1          1/8      0         0%       2  25.88%       33K    8K         78.3us
+
+    """
+  with_tool(() => {
+    scenarios.write_file("s", two_ports)
+    expect run_command(
+      "compare s - --pool 64K --cell 80,208,256,1K",
+      input: "0 1 2 1518\n".repeat(6),
+    ) == CommandResult { stdout: expected }
+  })
+}
