@@ -1,7 +1,7 @@
 # Notes
 
 ## Open questions
-1. What should happen when a stated reserve is too small? The ticket has `reserve=` replace the reserve that's worked out, whatever its size, but a smaller one can overflow while its sender obeys in time, which SPEC.md and rule 2 forbid. For now the rule wins, on just those replays: a setting that would drop such a packet is refused, and any other runs with the reserve as stated. So a clean report doesn't show that a small reserve is enough for other traffic. Would you rather see those drops counted, which changes rule 2, or have every reserve that's under the worked-out size refused?
+None.
 
 ## Rules that must always hold
 1. A packet is admitted whole or not at all, according to the limit at that moment.
@@ -12,6 +12,7 @@
 6. The same switch, traffic and settings always give the same report.
 7. A pause never holds back an unprotected packet: a sender's link is never idle while one is ready.
 8. A report gives the reserves that its replay really used.
+9. Stating a port's printed reserve, with the same settings, gives the same report.
 
 ## Other rules
 - The switch stores and forwards. A packet is judged when its last bit arrives, and its cells are freed when its last copy's last bit leaves.
@@ -35,6 +36,7 @@
 - A stated reserve is from 1 byte to 4G, like a pool, so `reserve=0` is a mistake. Each port on its line gets that much, rounded up to whole cells of each setting, and never raised to the size that's worked out.
 - A sender whose reaction is longer than its delay loses whatever doesn't fit in its reserve, however small that is. A dropped packet causes no pause, even if it's larger than the whole reserve.
 - Settings whose reserves exceed the pool aren't run. Nor is one reported in which a stated reserve would drop a protected packet whose sender obeys in time: the refusal names the first port to do so, and the reserve that's worked out for it. `compare` names both kinds, the second with its alphas, and succeeds if any other ran.
+- The `reserve`, `peak reserve` and `reserved` columns use the largest of G, M and K that the size reaches and that needs at most two decimal places, with no trailing zeros. Otherwise they give bytes, with no commas.
 - K, M and G are powers of 1,024 in sizes, and of 1,000 in speeds. Bytes of the pool that don't make a whole cell go unused.
 - The ranges keep the arithmetic exact: port numbers and frames up to 65,535, speeds from 1M to 10000G, delays up to 1s, cells from 32 bytes to 64K, and pools up to 4G. Alpha's numerator and denominator go up to a million. A trace may start at any time and span 30 days, and a replay may last 100.
 - In `incast`, each round is one request of 128 bytes from a random port to its servers, and an answer from each of half to one and a half times `--answer`. The answers are in the trace whether or not the request gets through. `--priority` marks the requests too, and is written out even if it's 0.

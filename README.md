@@ -72,7 +72,7 @@ With lossy ports, priority 3 would lose 56% of its packets. With ports that paus
 - **`--alpha`** limits each output queue. An unprotected packet gets in if it fits in the free shared cells, and each of its queues, with the packet, would be at most alpha times those free cells.
 - **`--pause-alpha`** limits the shared cells that a port's protected packets hold, in the same way. A packet that's over the limit goes in the reserve, and the sender is paused.
 
-In the reports, *waste* is the unfilled share of the cells that packets took, and *latency* includes the wait at the sender. A port's *dropped* counts packets that arrived on it, and its *lost* counts those that were bound for it. NOTES.md has the finer rules.
+In the reports, *waste* is the unfilled share of the cells that packets took, and *latency* includes the wait at the sender. A port's *dropped* counts packets that arrived on it, and its *lost* counts those that were bound for it. *Reserve*, *peak reserve* and *reserved* are exact, as in `10.25K` or `8528`, so a port's can be copied to its `reserve=`. Other measured sizes are rounded. NOTES.md has the finer rules.
 
 ## Speed
 These are for examples/rack.switch, on four cores:
@@ -111,8 +111,7 @@ These hold for every switch, trace and setting, in any run that doesn't stop wit
 
 **A replay records the reserves that it used, in cells** (`reserves_for`, `Switch.new` and `Switch.finish` in src/simulation.stet).
 - A stated reserve is rounded up to whole cells. Packets are judged by that reserve from start to finish, and it's the one that's recorded.
-- The reports' `reserve` and `reserved` columns round to one decimal place, up or down. So a printed size can be less than the reserve that's proved to be enough.
-- *Only tested:* adding up the results of settings that shared a replay.
+- *Only tested:* adding up the results of settings that shared a replay, that reserves are printed exactly, and that stating a printed one gives the same report.
 
 **A pause never holds back an unprotected packet** (`Cable.send_either` in src/cable.stet).
 - This is proved of each choice that a sender makes between its first protected packet and its first unprotected one. Once the unprotected one is ready and the link is free, a frame begins at once, or the choice is put off just until that instant has passed.

@@ -33,7 +33,7 @@ test "replay reports the totals and each busy port" with scenarios {
        1         0        0       -           -        -             -     5     1          5K           60us
        2         2        0       -           -        -             -     0     0           0              0
        3         2        1       -           -        -             -     0     0           0              0
-       9         2        0       1        50us     2.8K          2.5K     0     0           0              0
+       9         2        0       1        50us    2.75K          2.5K     0     0           0              0
 
     """
   with_tool(() => {
@@ -64,10 +64,10 @@ test "compare ranks the settings, and names those that can't run" with scenarios
     6 packets, best settings first
 
     pool  cell  alpha  pause alpha  drops  drop rate  pauses  waste  reserved  peak  worst latency
-      1M   256    1/8          1/8      0         0%       0  3.91%      2.8K  6.3K           70us
-      1M   256      1          1/8      0         0%       0  3.91%      2.8K  6.3K           70us
-      8K   256      1          1/8      1     16.67%       1  3.91%      2.8K    5K           60us
-      8K   256    1/8          1/8      4     66.67%       2  3.91%      2.8K  1.3K           30us
+      1M   256    1/8          1/8      0         0%       0  3.91%     2.75K  6.3K           70us
+      1M   256      1          1/8      0         0%       0  3.91%     2.75K  6.3K           70us
+      8K   256      1          1/8      1     16.67%       1  3.91%     2.75K    5K           60us
+      8K   256    1/8          1/8      4     66.67%       2  3.91%     2.75K  1.3K           30us
 
     not run: pool 2K, cell 256: the lossless ports reserve 11 cells, and the pool has only 8
 

@@ -4,7 +4,7 @@ import ./compare { Comparison }
 import ./outcome { Outcome, PortTotals, PriorityTotals, Usage }
 import ./simulation { Settings }
 import ./topology { Port, Topology }
-import ./units { bytes_text, exact_bytes_text, time_text }
+import ./units { bytes_text, exact_bytes_text, reserve_text, time_text }
 
 // Describes one replay: its totals, a row for each port that had traffic, and then one for each
 // priority that had, unless every packet's was 0.
@@ -55,8 +55,8 @@ fn port_row(config: Port, totals: PortTotals, cell: Int) -> List<Text> {
     [
       totals.pauses.with_commas(),
       time_text(totals.paused_time),
-      bytes_text(totals.reserve * cell),
-      bytes_text(totals.peak_reserve * cell),
+      reserve_text(totals.reserve * cell),
+      reserve_text(totals.peak_reserve * cell),
     ]
   }
 
@@ -132,7 +132,7 @@ fn ranking_row(settings: Settings, result: Outcome) -> List<Text> {
     percent(result.drops(), result.packets()),
     result.pauses().with_commas(),
     waste_share(result.usage),
-    bytes_text(result.reserved_cells() * settings.cell),
+    reserve_text(result.reserved_cells() * settings.cell),
     bytes_text(result.usage.peak_cells * settings.cell),
     time_text(result.worst_latency()),
   ]

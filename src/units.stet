@@ -132,6 +132,16 @@ pub fn exact_bytes_text(bytes: PoolBytes) -> Text {
   "{bytes / worth}{suffix}"
 }
 
+type Hundredths = Decimal(2)
+
+// Writes a size with no rounding, since a switch may be set from it. It's in the largest unit that
+// it reaches and that needs at most two decimal places.
+pub fn reserve_text(bytes: Int) -> Text {
+  (suffix, worth) =
+    byte_units.first_where(unit => bytes >= unit.1 and 100 * bytes % unit.1 == 0) else return "0"
+  "{Hundredths.units(100 * bytes / worth).text().without_trailing_zeros()}{suffix}"
+}
+
 pub fn time_text(time: Int) -> Text {
   for (suffix, worth) in [("s", second), ("ms", millisecond), ("us", microsecond)] {
     if time >= worth { return "{rounded(time, worth)}{suffix}" }

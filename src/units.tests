@@ -43,3 +43,17 @@ test "an exact size reads back" (bytes: PoolBytes) {
   expect parse_bytes(exact_bytes_text(bytes)) == bytes
   expect exact_bytes_text(1536 << 10) == "1536K"
 }
+
+test reserve_text {
+  0             => "0"
+  768           => "768"
+  8528          => "8528"
+  10_240        => "10K"
+  10_496        => "10.25K"
+  1_069_568     => "1044.5K"
+  1_179_648     => "1152K"
+  1_310_720     => "1.25M"
+  536_870_912   => "512M"
+  4_294_967_295 => "4294967295"
+  4_294_967_296 => "4G"
+}
