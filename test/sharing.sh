@@ -1,0 +1,41 @@
+#!/bin/sh
+# The built program, $PROGRAM, mustn't take longer to compare settings together than one by one.
+set -eu
+
+# Runs a command into a file, and prints the seconds of CPU time that it took.
+timed() {
+  ("$1" > "$1"; times) | awk -F '[ms]' 'NR == 2 { print 60 * ($1 + $3) + $2 + $4 }'
+}
+
+rows() {
+  timeout 60 "$PROGRAM" compare switch trace --cell "$cell" --alpha 8 --pool "$1" --pause-alpha "$2" |
+    awk 'NR > 3 { $1 = $1; print }'
+}
+
+together() { rows "$pools" "$pause_alphas" | sort; }
+
+alone() {
+  for pool in $(echo "$pools" | tr , ' '); do
+    for alpha in $(echo "$pause_alphas" | tr , ' '); do rows "$pool" "$alpha"; done
+  done | sort
+}
+
+# Takes a title, a cell, pools and pause alphas, and tries them on the files `switch` and `trace`.
+check() {
+  cell=$2 pools=$3 pause_alphas=$4
+  usual=$(timed alone)
+  took=$(timed together)
+  echo "$1: $took s, against $usual s"
+  awk -v took="$took" -v usual="$usual" 'BEGIN { exit !(took <= 1.25 * usual + 0.2) }'
+  [ -s alone ]
+  cmp together alone
+}
+
+# For a long time, the replays differ only in a queue that comes after a very long one.
+printf 'ports 1-2 100M\nports 3-8 10G\nports 9-48 10G lossless delay=2us\n' > switch
+awk 'BEGIN {
+  for (i = 0; i < 300000; i++) print 0, 3, 1, 64
+  for (i = 0; i < 4000; i++) print 0, 9 + i % 4, 2, 1518
+  for (i = 0; i < 1000000; i++) print 450000000 + i * 5, 9 + i % 40, 9 + (i + 7) % 40, 64
+}' > trace
+check 'nearly alike' 128 64M,80M,96M,112M 1/512,1/384,1/256,1/192,1/160,1/128,1/96,1/64
