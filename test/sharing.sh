@@ -39,3 +39,37 @@ awk 'BEGIN {
   for (i = 0; i < 1000000; i++) print 450000000 + i * 5, 9 + i % 40, 9 + (i + 7) % 40, 64
 }' > trace
 check 'nearly alike' 128 64M,80M,96M,112M 1/512,1/384,1/256,1/192,1/160,1/128,1/96,1/64
+
+# Writes a backlog of packets for port 1. In each round after it, a burst of frames splits a shared
+# replay, and then calm traffic lets it join again.
+rounds() {
+  awk "BEGIN { $* }"'
+  BEGIN {
+    for (i = 0; i < backlog; i++) print "0 3 1 64"
+    for (round = 1; round <= rounds; round++) {
+      for (i = 0; i < frames; i++) print round "000000000 4 2 " bytes
+      line = round "900000000 4 3 64"
+      for (i = 0; i < calm; i++) print line
+    }
+  }' > trace
+}
+
+ports='ports 2 25G\nports 3 100G\nports 4 100G lossless delay=2us\n'
+small_alphas=1/9000,1/8000,1/7000,1/6000,1/5000,1/4000,1/3000,1/2000
+rounds 'backlog = 4000000; rounds = 50; frames = 400; bytes = 1518; calm = 80000'
+
+printf "${ports}ports 1 1M\n" > switch
+check 'a backlog that stays' 128 1G "$small_alphas"
+
+printf "${ports}ports 1 4G\n" > switch
+check 'a backlog that has gone' 128 1G "$small_alphas"
+
+# The largest pool links 30 million cells in a burst, which a join throws away.
+printf "${ports}ports 1 1M\nmax-frame 65535\n" > switch
+rounds 'rounds = 20; frames = 20000; bytes = 65535; calm = 300000'
+check 'long chains' 32 1M,2M,4G 8
+
+# Each setting has totals for every port, which are added to as it joins.
+printf "${ports}ports 1,5-3000 10G\n" > switch
+rounds 'rounds = 4; frames = 400; bytes = 1518; calm = 80000'
+check 'many ports' 128 "$(seq -s , -f %gM 100 115)" "$small_alphas"
