@@ -13,6 +13,7 @@ None.
 7. A pause never holds back an unprotected packet: a sender's link is never idle while one is ready.
 8. A report gives the reserves that its replay really used.
 9. Stating a port's printed reserve, with the same settings, gives the same report.
+10. Every row of `compare` is what that setting gives alone.
 
 ## Other rules
 - The switch stores and forwards. A packet is judged when its last bit arrives, and its cells are freed when its last copy's last bit leaves.
@@ -32,6 +33,7 @@ None.
 - A trace's last line needs no ending, so one that was cut off inside its last number gives a report with no warning.
 - A trace's file mustn't change during a run, since it may be read more than once. One that shrinks while it's replayed is an error.
 - `replay` leaves out ports that had no traffic, and priorities that had no packets. It has a table of priorities only if some packet's isn't 0. There, a packet for several ports counts once, its latency is that of its slowest copy, and the latency is 0 if no packet was delivered.
+- On any trace, comparing settings together takes about as long as separate commands would, at worst.
 - An option that's repeated keeps its last value, so `compare --pool 1M --pool 2M` tries just 2M. Lists are written with commas.
 - A stated reserve is from 1 byte to 4G, like a pool, so `reserve=0` is a mistake. Each port on its line gets that much, rounded up to whole cells of each setting, and never raised to the size that's worked out.
 - A sender whose reaction is longer than its delay loses whatever doesn't fit in its reserve, however small that is. A dropped packet causes no pause, even if it's larger than the whole reserve.

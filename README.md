@@ -88,7 +88,7 @@ A file that's in order of time, or nearly, is replayed as it's read. A pipe, or 
 
 Three things make it fast:
 - The order of arrivals is worked out once for all settings (src/schedule.stet). A switch only times the packets of senders that a pause has put off that schedule (src/senders.stet).
-- Settings share one replay for as long as their limits make no difference (src/trial.stet).
+- Settings share one replay for as long as their limits make no difference (src/trial.stet). The work of joining replays again is rationed by the packets that they run, so at worst `compare` takes about as long as its settings do one by one.
 - Packets that have left are only taken out of the counts when that could change a result (src/buffer.stet).
 
 ## What's proved
@@ -142,6 +142,7 @@ The program stops with a panic, and prints no report, if:
 - Every total also matches that of a plain replay of one event at a time, however the work is cut up and whichever settings share it, when many paused ports' events tie, and when unprotected packets pass long backlogs. The fast reader matches a plain one, on damaged text too.
 - The same input gives the same report, on all cores.
 - The order of a trace's lines makes little difference to how long a replay takes.
+- On traces that are made to make sharing costly, `compare` gives the rows that its settings give alone, and takes no longer than they do.
 - The worst traffic fills a worked-out reserve exactly, and overflows one that's a cell smaller.
 - With stated reserves, the same settings are refused as in both plain versions, for the same port.
 - Reading the files, ranking, the reports and the made-up traffic, with traces of five million packets, and of ten million with priorities, through the built program.

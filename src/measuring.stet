@@ -11,10 +11,11 @@ pub fn Buffer.is_sound(self) -> Bool {
 }
 
 // Whether two buffers with the same cell size, both just settled, have the same copies queued.
-pub fn Buffer.holds_same_as(self, other: Buffer) -> Bool {
-  @waste == other.waste
-    and @budget.queued == other.budget.queued
-    and @queues.holds_same_as(other.queues)
+// Adds a step for each port or copy that it compares.
+pub fn Buffer.holds_same_as(self, other: Buffer, edit steps: Int) -> Bool {
+  if @waste != other.waste or @budget.occupied() != other.budget.occupied() { return false }
+  steps += @outputs.size
+  @budget.queued == other.budget.queued and @queues.holds_same_as(other.queues, edit steps)
 }
 
 pub fn Buffer.linked_cells(self) -> Int { @queues.pool.linked_cells() }

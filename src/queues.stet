@@ -459,7 +459,8 @@ pub fn Queues.slots_in(self, target: Int) -> List<u32> {
   ids
 }
 
-pub fn Queues.holds_same_as(self, other: Queues) -> Bool {
+// Adds a step for each pair of copies that it compares.
+pub fn Queues.holds_same_as(self, other: Queues, edit steps: Int) -> Bool {
   require @tails.size == other.tails.size
   claim if result { @has_copies_of(other) }
 
@@ -479,6 +480,7 @@ pub fn Queues.holds_same_as(self, other: Queues) -> Bool {
       (mine, theirs) = (@pool.slots[mine].next, other.pool.slots[theirs].next)
       (a, b) = (@pool.slots[mine], other.pool.slots[theirs])
       if a.cells != b.cells or a.label != b.label { return false }
+      steps += 1
       spec count += 1
     }
   }

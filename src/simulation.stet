@@ -243,9 +243,9 @@ pub fn Switch.run(edit self, batch: Batch) -> Doubtful? {
 }
 
 // Whether two switches that have run the same batches, with the same cell size, are now the same
-// in all but their limits and their totals.
-pub fn Switch.is_in_step_with(self, other: Switch) -> Bool {
-  @is_at_rest() and other.is_at_rest() and @buffer.holds_same_as(other.buffer)
+// in all but their limits and their totals. Adds the work of finding out to `steps`.
+pub fn Switch.is_in_step_with(self, other: Switch, edit steps: Int) -> Bool {
+  @is_at_rest() and other.is_at_rest() and @buffer.holds_same_as(other.buffer, edit steps)
 }
 
 fn Switch.is_at_rest(self) -> Bool { @stopped_at is none and @senders.late_count == 0 }

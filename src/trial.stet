@@ -2,6 +2,10 @@
 // limits make no difference. Its switch has the tightest of them, so whatever it admits they all
 // would. Where it would refuse a packet that some of them might not, the trial splits in two.
 // Two trials join again if their switches come to hold the same packets.
+//
+// Comparing two switches, or copying one for a split, can take far longer than running a batch. So
+// a trial earns *credit* for the packets that it runs, and spends it on trying to join. While it's
+// in debt it doesn't try, which keeps all that work in proportion to the trace.
 import ./alpha { Alpha }
 import ./arrivals { Batch }
 import ./budget { Budget, room_carries_over }
@@ -27,6 +31,8 @@ pub type Trial {
   refusal: Refusal? = none,
   had_drops: Bool = false,  // in the last batch
   had_pauses: Bool = false,
+  has_open_totals: Bool = true,  // It has run since its members' `so_far` were last added to.
+  credit: Int = 0,               // Each packet earns 1 for each member.
 }
   claim every member in @members { stands_for(@switch.buffer, member.settings) }
 
@@ -153,6 +159,8 @@ pub fn Trial.run(edit self, batch: Batch) -> List<Trial> {
   (drops_now, pauses_now) = @switch.buffer.refusals()
   (@had_drops, @had_pauses) = (drops_now > drops, pauses_now > pauses)
   @next_batch += 1
+  @has_open_totals = true
+  @credit += batch.arrivals.size * @members.size
   others
 }
 
@@ -176,18 +184,32 @@ fn Trial.split(edit self, is_lossless: Bool) -> Trial {
 
   set_limits(edit @switch, @members)
   set_limits(edit switch, others)
-  Trial { next_batch: @next_batch, members: others, switch }
+  credit = @credit / (@members.size + others.size) * others.size
+  @credit -= credit
+  Trial { next_batch: @next_batch, members: others, switch, credit }
 }
 
-// It isn't worth joining trials that the last batch would have split.
-pub fn Trial.can_join(self, other: Trial) -> Bool {
+// The credit that it takes to compare one port or copy. Like `price_of`, it affects only the speed.
+const step_price = 4
+
+// A rough price for freeing a switch and making it again. It keeps every slot and link that it has
+// ever needed, so this doesn't fall when its queues do.
+fn price_of(switch: Switch) -> Int {
+  queues = switch.buffer.queues
+  16 * queues.tails.size + queues.pool.slots.size + queues.pool.linked_cells() / 8
+}
+
+// It isn't worth joining trials that the last batch would have split. This one pays for the answer.
+pub fn Trial.can_join(edit self, other: Trial) -> Bool {
   claim if result {
     @switch.buffer.queues.has_copies_of(other.switch.buffer.queues)
   }
 
   (mine, theirs) = (@members[0].settings, other.members[0].settings)
   pools_differ = mine.pool != theirs.pool
-  @next_batch == other.next_batch
+  var steps = 0
+  is_match = @credit >= 0
+    and @next_batch == other.next_batch
     and mine.cell == theirs.cell
     and @refusal is none
     and other.refusal is none
@@ -195,7 +217,9 @@ pub fn Trial.can_join(self, other: Trial) -> Bool {
       and (pools_differ or mine.queue_alpha != theirs.queue_alpha))
     and not ((@had_pauses or other.had_pauses)
       and (pools_differ or mine.pause_alpha != theirs.pause_alpha))
-    and @switch.is_in_step_with(other.switch)
+    and @switch.is_in_step_with(other.switch, edit steps)
+  @credit -= steps * step_price
+  is_match
 }
 
 pub fn Trial.join(edit self, take other: Trial) {
@@ -205,6 +229,7 @@ pub fn Trial.join(edit self, take other: Trial) {
   @close_totals()
   other.close_totals()
   @members.append(other.members.take())
+  @credit += other.credit - price_of(@switch) - price_of(other.switch)
 
   // The switch that has used fewer cells fits in every member's pool.
   if other.switch.buffer.linked_cells() < @switch.buffer.linked_cells() {
@@ -215,7 +240,9 @@ pub fn Trial.join(edit self, take other: Trial) {
   set_limits(edit @switch, @members)
 }
 
+// When many trials join at once, each member's totals are only added to once.
 fn Trial.close_totals(edit self) {
+  if not replace(edit @has_open_totals, false) { return }
   latest = @switch.take_outcome()
   for edit member in @members { member.so_far = member.outcome(latest) }
 }
