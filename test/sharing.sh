@@ -8,21 +8,22 @@ timed() {
 }
 
 rows() {
-  timeout 60 "$PROGRAM" compare switch trace --cell "$cell" --alpha 8 --pool "$1" --pause-alpha "$2" |
+  timeout 60 "$PROGRAM" compare switch trace --cell "$cell" --alpha 8 --pool "$1" "$option" "$2" |
     awk 'NR > 3 { $1 = $1; print }'
 }
 
-together() { rows "$pools" "$pause_alphas" | sort; }
+together() { rows "$pools" "$alphas" | sort; }
 
 alone() {
   for pool in $(echo "$pools" | tr , ' '); do
-    for alpha in $(echo "$pause_alphas" | tr , ' '); do rows "$pool" "$alpha"; done
+    for alpha in $(echo "$alphas" | tr , ' '); do rows "$pool" "$alpha"; done
   done | sort
 }
 
-# Takes a title, a cell, pools and pause alphas, and tries them on the files `switch` and `trace`.
+# Takes a title, a cell, pools and alphas, and tries them on the files `switch` and `trace`. The
+# alphas are for pauses, unless another option's name follows.
 check() {
-  cell=$2 pools=$3 pause_alphas=$4
+  cell=$2 pools=$3 alphas=$4 option=${5:---pause-alpha}
   usual=$(timed alone)
   took=$(timed together)
   echo "$1: $took s, against $usual s"
@@ -73,3 +74,15 @@ check 'long chains' 32 1M,2M,4G 8
 printf "${ports}ports 1,5-3000 10G\n" > switch
 rounds 'rounds = 4; frames = 400; bytes = 1518; calm = 80000'
 check 'many ports' 128 "$(seq -s , -f %gM 100 115)" "$small_alphas"
+
+# The smallest alpha keeps port 2's peak low, and a replay is slow while a queue is near its peak.
+# The others join it, and then split off for good, before port 2 is busy again.
+printf 'ports 1 1M\nports 2 25G\nports 3 100G\nports 4-3000 10G\n' > switch
+awk 'function repeat(count, line) { while (count--) print line }
+BEGIN {
+  repeat(90000, "0 3 2 64")
+  repeat(300000, "10000000 3 3 64")
+  repeat(2000, "200000000 3 1 1518")
+  repeat(5000000, "210000000 4 2 64")
+}' > trace
+check 'a low peak' 256 4M 1/16000,1/8,1/7,1/6,1/5,1/4,1/3,1/2 --alpha
