@@ -70,6 +70,22 @@ pub fn Buffer.lower_peaks_to(edit self, other: Buffer) {
   @reckon_least_free()
 }
 
+// Raises each record to the lowest that these outcomes have, if there are any.
+pub fn Buffer.raise_peaks_to(edit self, earlier: [read Outcome]) {
+  @peak_cells = max(@peak_cells, lowest(earlier, each => each.usage.peak_cells))
+  @peak_waste = max(@peak_waste, u64(lowest(earlier, each => each.usage.peak_wasted_bytes)))
+  for at, edit output in @outputs {
+    reached = lowest(earlier, each => each.ports[at].peak_queue)
+    output.peak_queue = max(output.peak_queue, u32(reached))
+  }
+
+  @reckon_least_free()
+}
+
+fn lowest(outcomes: [read Outcome], peak: fn(Outcome) -> Int) -> Int {
+  peak(outcomes.min_by(each => peak(each)) else return 0)
+}
+
 // A bug that lost a cell or a packet would make the report wrong without showing in it, so every
 // replay ends with an audit.
 pub fn Buffer.finish(edit self, received: [Int], bound: [Int], by_priority: [Int]) -> Outcome {

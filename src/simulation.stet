@@ -211,6 +211,8 @@ pub fn Switch.take_outcome(edit self) -> Outcome { @buffer.take_outcome() }
 
 pub fn Switch.lower_peaks_to(edit self, other: Switch) { @buffer.lower_peaks_to(other.buffer) }
 
+pub fn Switch.raise_peaks_to(edit self, earlier: [read Outcome]) { @buffer.raise_peaks_to(earlier) }
+
 pub data Doubtful { is_lossless: Bool }
 
 // Stops before a packet that's over a limit that's in doubt. The next call goes on from there.

@@ -184,9 +184,19 @@ fn Trial.split(edit self, is_lossless: Bool) -> Trial {
 
   set_limits(edit @switch, @members)
   set_limits(edit switch, others)
+  restore_peaks(edit @switch, @members)
+  restore_peaks(edit switch, others)
   credit = @credit / (@members.size + others.size) * others.size
   @credit -= credit
   Trial { next_batch: @next_batch, members: others, switch, credit }
+}
+
+// A join lowers a switch's peaks, and it runs slowly while it's near them. This puts back those
+// that all of these members have reached.
+fn restore_peaks(edit switch: Switch, members: [Member]) {
+  var earlier = List<read Outcome>()
+  for member in members { earlier.push(member.so_far else return) }
+  switch.raise_peaks_to(earlier)
 }
 
 // The credit that it takes to compare one port or copy. Like `price_of`, it affects only the speed.
@@ -196,7 +206,7 @@ const step_price = 4
 // ever needed, so this doesn't fall when its queues do.
 fn price_of(switch: Switch) -> Int {
   queues = switch.buffer.queues
-  16 * queues.tails.size + queues.pool.slots.size + queues.pool.linked_cells() / 8
+  16 * queues.tails.size + queues.pool.slots.size + queues.pool.linked_cells() / 2
 }
 
 // It isn't worth joining trials that the last batch would have split. This one pays for the answer.

@@ -94,3 +94,26 @@ test "settings that join keep their own totals for each priority" {
     expect ending == :finished(plain.replay(layout, candidates[id], plain.parse(layout, text)))
   }
 }
+
+// The alphas only disagree about the first packets. Both switches then have the same long backlog.
+test "a trial stops comparing when its credit runs out, until it has run more packets" {
+  layout = topology.parse("ports 0 1M\nports 1 1G lossless delay=0s\nports 2-3 1G")
+  text = "0 2 3 1518\n" + "1000000 1 0 64\n".repeat(500) + "2000000 2 3 64\n".repeat(3000)
+  candidates = [1, 1000].map(denominator => Settings {
+    pool: 1 << 20,
+    cell: 256,
+    queue_alpha: Alpha { numerator: 1, denominator },
+    pause_alpha: one,
+  })
+
+  var first = start(layout, candidates, 256).0 else panic("they both fit"), others = List<Trial>()
+  var plan = Schedule(layout, parse_trace(layout, text), batch_size: 10), answers = List<Bool>()
+  while plan.next() is some(sent) {
+    batch = sort(layout, sent)
+    others.append(first.run(batch))
+    expect others[0].run(batch).is_empty()
+    if batch.sent.from > 2 * units.millisecond { answers.push(first.can_join(others[0])) }
+  }
+
+  expect answers.size > 100 and 2 <= answers.count(answer => answer) <= 3
+}
