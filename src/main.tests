@@ -1,4 +1,5 @@
 // These tests run the real main on a simulated machine.
+import sim
 import server/scenarios { CommandResult, run_command, start_command }
 
 const switch_text = "max-frame 1230\nports 1-4 1G\nports 9 1G lossless delay=1us"
@@ -528,5 +529,36 @@ test "a ranking gives what's reserved exactly, in bytes if no unit will do" with
       "compare s - --pool 64K --cell 80,208,256,1K",
       input: "0 1 2 1518\n".repeat(6),
     ) == CommandResult { stdout: expected }
+  })
+}
+
+// Runs a command again and again, and changes the disk just before each of its file operations in
+// turn. Returns the results, without repeats.
+fn results_if_changed(command: Str, trace: Str, change: concurrent fn()) -> List<CommandResult> {
+  var results = List<CommandResult>()
+  loop {
+    scenarios.write_file("trace", trace)
+    scenarios.wait(1s)
+    (result, made) =
+      sim.pause_at_file_operation(results.size + 1, 1m, () => run_command(command), _ => change())
+    if made is none { break }
+    results.push(result)
+  }
+
+  results.dedup()
+  results
+}
+
+fn overwrite_trace(text: Str) {
+  scenarios.main_host().edit_disk(disk => disk.write_file("trace", text))
+}
+
+const changed = "trace: it changed during the run"
+
+test "a trace that's overwritten with one of the same length gets no ranking" with scenarios {
+  with_tool(() => {
+    other = trace_text.replace("1230", "1000")
+    results = results_if_changed("compare switch trace", trace_text, () => overwrite_trace(other))
+    expect results.last() == refused(2, changed)
   })
 }
