@@ -48,6 +48,13 @@ A **trace** has a line for each packet, in any order, and `-` reads it from stan
     1000           3     7        1518
     1200           4     1,41-44  128    3
 
+A trace's file may be read more than once, so it mustn't change during a run. If its size or modification time has changed by the time that the replays end, there's no report, and the exit code is 2. Renaming another file over it is safe, since the run keeps the one that it opened. The check can miss:
+- a change that keeps the size, and whose time is put back, as `touch -r` or `cp -p` can do.
+- one that keeps the size, within the same tick of the disk's clock as the write before it. That's a few milliseconds, or 2 s on FAT.
+- a write through a memory mapping, or one from another machine that a network disk hasn't shown yet.
+- a file that's only partly written, if its writer does nothing during the run.
+- any change behind a pipe. `- < FILE` is checked, unless some of it has already been read or it's open for writing too.
+
 ## Priorities
 A packet is **protected** if the port that it arrives on is lossless and lists its priority. A pause stops only those, and the sender's other packets pass them. Any other packet is lossy, even on a lossless port. All priorities share each port's one output queue, so they still wait for each other there.
 

@@ -2,21 +2,34 @@
 import cores
 import io
 import ./lines { Parser }
+import ./mistake { Mistake }
 import ./topology { Topology }
 import ./trace { Trace }
 
 const byte_order_mark: [u8; 3] = [0xef, 0xbb, 0xbf]
 
-// Returns the input, and its file if that can be read at any offset and more than once.
-pub fn open(path: Path?) -> (io.Reader, io.File?) {
-  if path is some(name) {
-    reader = io.reader(name)
-    file: io.File? = if reader.size() is none { none } else { io.open(name) }
-    return (reader, file)
+// A regular file, and how it was before any of it was read.
+pub type Opened { pub readonly file: io.File, at_first: io.Stat }
+
+// Returns the input, and its file if that can be read at any offset and more than once. The name is
+// only used once, since another file may take it.
+pub fn open(path: Path?) -> (io.Reader, Opened?) {
+  file = if path is some(name) {
+    io.open(name)
+  } else {
+    io.open_stdin() else return (io.stdin(), none)
   }
 
-  file = io.open_stdin() else return (io.stdin(), none)
-  (file.reader(), file)
+  at_first = file.stat()
+  if at_first.kind is not :file { return (file.into_reader(), none) }
+  (file.reader(), Opened { file, at_first })
+}
+
+pub fn Opened.fail_if_changed(self) {
+  now = @file.stat()
+  if now.size != @at_first.size or now.modified != @at_first.modified {
+    fail Mistake("it changed during the run")
+  }
 }
 
 // Cuts up a file of `size` bytes. Each line belongs to the piece in which it begins.
@@ -34,7 +47,7 @@ pub fn Pieces.read(self, file: io.File, number: Int, edit space: List<u8>) -> (I
     wanted = min(if filled == 0 { last + 256 } else { 2 * filled }, @size - from)
     space.grow_to(wanted, 0)
     if file.read_at(from + filled, edit space[filled..wanted]) < wanted - filled {
-      fail file.error(:busy)
+      fail file.error(:changed)
     }
 
     filled = wanted

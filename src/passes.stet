@@ -30,13 +30,40 @@ pub fn replay_all(
   path: Path?,
   sizes: Sizes,
 ) -> List<Ending> {
-  (reader, file) = loading.open(path)
-  size = reader.size() else 0
-  if file is some(opened) and size > sizes.piece_bytes {
-    pieces = loading.Pieces { size, piece_bytes: sizes.piece_bytes }
-    if replay_as_read(layout, candidates, opened, pieces, sizes) is some(endings) { return endings }
+  (reader, regular) = loading.open(path)
+  opened = regular else return replay_whole(layout, candidates, reader, sizes)
+
+  // A change can also look like a mistake in a line, or a read that failed.
+  endings = replay_file(layout, candidates, opened.file, reader, sizes) catch e {
+    opened.fail_if_changed()
+    fail e
   }
 
+  opened.fail_if_changed()
+  endings
+}
+
+fn replay_file(
+  layout: Topology,
+  candidates: [Settings],
+  file: io.File,
+  take reader: io.Reader,
+  sizes: Sizes,
+) -> List<Ending> {
+  if reader.size() is some(size) and size > sizes.piece_bytes {
+    pieces = loading.Pieces { size, piece_bytes: sizes.piece_bytes }
+    if replay_as_read(layout, candidates, file, pieces, sizes) is some(endings) { return endings }
+  }
+
+  replay_whole(layout, candidates, reader, sizes)
+}
+
+fn replay_whole(
+  layout: Topology,
+  candidates: [Settings],
+  take reader: io.Reader,
+  sizes: Sizes,
+) -> List<Ending> {
   traffic = loading.read_whole(layout, reader, sizes.piece_bytes)
   workers = if traffic.size() * candidates.size > sizes.batch { cores.count() } else { 1 }
   var plan = Schedule(layout, traffic, sizes.batch), endings = List<Ending>()

@@ -30,3 +30,18 @@ together=$(awk '$1 == "1M" && $2 == 256 && $3 == 1 { print $5; print $7 }' first
 
 # A pipe is read whole, and a file as it's replayed, with the same results.
 cat trace | "$PROGRAM" replay switch - --pool 1M | tr -d , | cmp - details
+
+# Writing to a named pipe moves its modification time, but that's no change to a trace.
+mkfifo pipe
+cat trace > pipe &
+"$PROGRAM" replay switch pipe --pool 1M | tr -d , | cmp - details
+
+# A file that keeps changing gets no report, whether it's named or is standard input.
+for name in trace -; do
+  rm -f code
+  (set +e; "$PROGRAM" compare switch "$name" --alpha "$(seq -s , 40)" < trace > out 2> err; echo $? > code) &
+  until [ -s code ]; do touch trace; done
+  [ "$(cat code)" = 2 ]
+  [ ! -s out ]
+  grep -qxF "buffertune: $name: it changed during the run" err
+done
