@@ -116,9 +116,13 @@ test "incast marks its packets with a priority from 0 to 7" with scenarios {
   })
 }
 
-test "an empty trace has nothing to report" with scenarios {
+test "a trace with no packets is a mistake" with scenarios {
   with_tool(() => {
-    expect run_command("replay switch -").stdout.contains("drops    0 (0%)\n")
+    expect run_command("compare switch - --pool {each("1K,4M", "1K")}")
+      == refused(2, "-: it has no packets")
+    scenarios.write_file("t", "# nanoseconds from to bytes\n\n")
+    expect run_command("replay switch t") == refused(2, "t: it has no packets")
+    expect run_command("incast switch --packets 0") == CommandResult {}
   })
 }
 
