@@ -1,6 +1,7 @@
 import random
 import system { FakeDisk }
 import ./alpha
+import ./mistake
 import ./plain
 import ./samples { Sample, any_alpha, any_mixed_sample, any_sample }
 
@@ -91,4 +92,33 @@ test "a mixed link's trace that's read whole can be replayed more than once" {
   sizes = Sizes { piece_bytes: 1000, batch: 4, settings_at_once: 1 }
   expect replay_text(layout, [usual, usual], text, sizes)
     == plain_endings(layout, [usual, usual], text)
+}
+
+table Line | text: Str {
+  empty    | "\n"
+  blank    | " \t\r\n"
+  comment  | "# 5 1 2 64\r5 1 2 64\n"
+}
+
+test "however it's read, a trace is replayed just if it has a packet" (
+  before: List<Line>,
+  has_packet: Bool,
+  after: List<Line>,
+) {
+  text = each("", "\u{feff}")
+    + before.map(line => line.text).join("")
+    + (if has_packet { "5 1 2 64\n" } else { "" })
+    + after.map(line => line.text).join("")
+
+  // With the second of these, the setting doesn't fit.
+  layout = topology.parse(each("ports 1-2 1G", "ports 1-2 1G lossless delay=1ms"))
+  sizes = Sizes { piece_bytes: each(7, 10_000), batch: 100 }
+  if has_packet {
+    expect replay_text(layout, [usual], text, sizes) == plain_endings(layout, [usual], "5 1 2 64")
+  } else {
+    expect replay_text(layout, [usual], text, sizes) fails mistake.Mistake {
+      message: "it has no packets",
+      ..,
+    }
+  }
 }
