@@ -30,6 +30,7 @@ None.
 - A protected packet from a paused port still uses shared cells if it's under the limit. Freed cells refill the port's reserve first.
 - A paused port is reconsidered whenever one of its own protected packets has left. It resumes if its reserve is whole, and either the largest frame would fit under its limit or it holds no protected packet. A resume takes as long to act as a pause.
 - "Paused for" runs from the switch's pause request to its resume.
+- A trace with no packets is a mistake even if it has comments, or no setting fits. `incast --packets 0` succeeds.
 - A trace's last line needs no ending, so one that was cut off inside its last number gives a report with no warning.
 - A trace's file mustn't change during a run, since it may be read more than once. If the opened file's size or modification time differs once the replays end, that's reported in place of any report, refusal or other mistake in the trace.
 - `replay` leaves out ports that had no traffic, and priorities that had no packets. It has a table of priorities only if some packet's isn't 0. There, a packet for several ports counts once, its latency is that of its slowest copy, and the latency is 0 if no packet was delivered.

@@ -42,7 +42,7 @@ A reserve that's smaller than the worked-out one is used as stated, but it may o
 
 So a report shows that such a reserve is enough for that trace and setting only. One of the worked-out size, which a report gives if you leave out `reserve=`, is enough for any.
 
-A **trace** has a line for each packet, in any order, and `-` reads it from standard input. A priority is from 0 to 7, and is 0 if it's left out.
+A **trace** has a line for each packet, in any order, and `-` reads it from standard input. A priority is from 0 to 7, and is 0 if it's left out. A trace with no packets is a mistake.
 
     # nanoseconds  from  to       bytes  priority
     1000           3     7        1518

@@ -8,6 +8,7 @@ import ./agenda { Agenda, Job, Planning, Report }
 import ./arrivals { Batch, Sorter }
 import ./lines { Parser, Piece }
 import ./loading
+import ./mistake { Mistake }
 import ./schedule { OutOfOrder, Schedule }
 import ./simulation { Settings }
 import ./topology { Topology }
@@ -142,6 +143,8 @@ fn pass(
     cores.each(workers, worker => work(worker, layout, read))
     Board.results()
   }
+
+  if finished.sent.sum() == 0 { fail Mistake("it has no packets") }
 
   var by_trial = trials.map(_ => List<(Int, Ending)>())
   parallel.each_index(trials.size, at => { by_trial[at] = trials[at].finish(finished) })

@@ -1,7 +1,7 @@
 import random
 import system { FakeDisk }
 import ./alpha
-import ./mistake
+import ./mistake { Mistake }
 import ./plain
 import ./samples { Sample, any_alpha, any_mixed_sample, any_sample }
 
@@ -53,7 +53,12 @@ fn expect_as_plain(sample: Sample, edit rng: random.Rng) {
     settings_at_once: rng.between(5, 9),
   }
 
-  expect replay_text(layout, candidates, text, sizes) == plain_endings(layout, candidates, text)
+  endings = replay_text(layout, candidates, text, sizes) catch e {
+    expect text.is_empty() and "{e}" == "it has no packets"
+    return
+  }
+
+  expect endings == plain_endings(layout, candidates, text)
 }
 
 const one = alpha.Alpha { numerator: 1, denominator: 1 }
@@ -116,7 +121,7 @@ test "however it's read, a trace is replayed just if it has a packet" (
   if has_packet {
     expect replay_text(layout, [usual], text, sizes) == plain_endings(layout, [usual], "5 1 2 64")
   } else {
-    expect replay_text(layout, [usual], text, sizes) fails mistake.Mistake {
+    expect replay_text(layout, [usual], text, sizes) fails Mistake {
       message: "it has no packets",
       ..,
     }

@@ -23,6 +23,6 @@ echo '0 1 2 1518' | "$PROGRAM" replay switch - --pool 4G --cell 32 > out
 grep -qF 'with 134,217,728 reserved' out
 echo 'ports 0-65535 10G lossless delay=2us reserve=4G' > switch
 code=0
-"$PROGRAM" replay switch - --pool 4G --cell 32 < /dev/null 2> err || code=$?
+echo '0 1 2 1518' | "$PROGRAM" replay switch - --pool 4G --cell 32 2> err || code=$?
 [ "$code" = 1 ]
 grep -qF 'reserve 8,796,093,022,208 cells, and the pool has only 134,217,728' err
