@@ -604,3 +604,41 @@ test "whenever a file is renamed over a trace, there's a report on one of the tw
     expect results == [run_command("replay switch -", input: "0 1 2 64\n"), on_old]
   })
 }
+
+test "a decimal alpha is read as its exact fraction" with scenarios {
+  expected = """
+    12 packets, best settings first
+
+    pool  cell  alpha  pause alpha  drops  drop rate  pauses  waste  reserved  peak  worst latency
+      1M   256  1/128        1/256      1      8.33%       1  1.17%    10.25K   15K         75.1us
+      1M   256  1/512        1/256      5     41.67%       1  1.17%    10.25K    9K         75.1us
+
+    """
+  trace = "0 1 2 1518\n".repeat(6) + "0 3 4 1518\n".repeat(6)
+  limit = "--alpha must be a positive number, such as 2, 0.5 or 1/8, whose numerator and "
+    + "denominator in lowest terms are from 1 to 1,000,000 (see --help)"
+  with_tool(() => {
+    scenarios.write_file("s", "ports 1 10G lossless delay=2us\nports 2,4 1G\nports 3 10G\n")
+    grid = "--pool 1M --alpha 0.0078125,0.001953125 --pause-alpha 0.00390625"
+    expect run_command("compare s - {grid}", input: trace) == CommandResult { stdout: expected }
+    expect run_command("replay switch trace --alpha 0.0000001") == refused(2, limit)
+  })
+}
+
+test "incast's times needn't be whole microseconds" with scenarios {
+  expected = """
+    0 34 26 128
+    0 26 34 913
+    1500 34 8 128
+    1500 8 34 902
+    3000 42 27 128
+    3000 27 42 1493
+    4500 45 33 128
+
+    """
+  with_tool(() => {
+    scenarios.write_file("s", "ports 1-40 10G\nports 41-48 25G lossless delay=2us\n")
+    expect run_command("incast s --packets 7 --servers 1 --answer 1K --spread 0ns --period 1.5us")
+      == CommandResult { stdout: expected }
+  })
+}
