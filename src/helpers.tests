@@ -15,3 +15,14 @@ pub fn sort(layout: Topology, take sent: Sent) -> Batch {
   var sorter = Sorter(layout)
   sorter.sort(sent)
 }
+
+// Writes a fraction by long division, which has to come to an end.
+pub fn as_decimal(numerator: Int, denominator: Int) -> Text {
+  var text = "{numerator / denominator}.", rest = numerator % denominator
+  while rest > 0 {
+    text.add_int(10 * rest / denominator)
+    rest = 10 * rest % denominator
+  }
+
+  text.trim_suffix(".")
+}

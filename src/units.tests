@@ -1,3 +1,5 @@
+import ./helpers { as_decimal }
+
 test "one byte too many takes another cell" {
   expect cells_for(256, 256) == 1 and cells_for(257, 256) == 2
   expect cells_for(64, 65536) == 1 and cells_for(65535, 32) == 2048
@@ -57,3 +59,33 @@ test reserve_text {
   4_294_967_295 => "4294967295"
   4_294_967_296 => "4G"
 }
+
+test "any size or delay can be written in any unit" (bytes: PoolBytes, delay: Delay) {
+  for power, suffix in ["", "K", "M", "G"] {
+    expect parse_bytes(as_decimal(bytes, 1 << (10 * power)) + suffix) == bytes
+  }
+
+  for power, suffix in ["ns", "us", "ms", "s"] {
+    expect parse_delay(as_decimal(delay, Int(1000).pow(power + 1)) + suffix) == delay
+  }
+}
+
+// These are all the texts of up to five of these characters.
+test "a number may be spelled in just the ways that a Decimal may" {
+  var texts: List<Text> = [""]
+  for _ in 0..5 {
+    texts =
+      texts.flat_map(text => ["0", "5", ".", "e", "E", "+", "-", "_"].map(last => text + last))
+    for text in texts {
+      expected: Int? = if Places.read(text) is some(number) and number >= 0 {
+        number.units
+      } else {
+        none
+      }
+
+      expect parse_quantity(text, [("", 1_000_000)]) == expected
+    }
+  }
+}
+
+type Places = Decimal(6)
