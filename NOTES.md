@@ -14,6 +14,7 @@ None.
 8. A report gives the reserves that its replay really used.
 9. Stating a port's printed reserve, with the same settings, gives the same report.
 10. Every row of `compare` is what that setting gives alone.
+11. A decimal alpha and its fraction give the same report.
 
 ## Other rules
 - The switch stores and forwards. A packet is judged when its last bit arrives, and its cells are freed when its last copy's last bit leaves.
@@ -41,5 +42,6 @@ None.
 - Settings whose reserves exceed the pool aren't run. Nor is one reported in which a stated reserve would drop a protected packet whose sender obeys in time: the refusal names the first port to do so, and the reserve that's worked out for it. `compare` names both kinds, the second with its alphas, and succeeds if any other ran.
 - The `reserve`, `peak reserve` and `reserved` columns use the largest of G, M and K that the size reaches and that needs at most two decimal places, with no trailing zeros. Otherwise they give bytes, with no commas.
 - K, M and G are powers of 1,024 in sizes, and of 1,000 in speeds. Bytes of the pool that don't make a whole cell go unused.
-- The ranges keep the arithmetic exact: port numbers and frames up to 65,535, speeds from 1M to 10000G, delays up to 1s, cells from 32 bytes to 64K, and pools up to 4G. Alpha's numerator and denominator go up to a million. A trace may start at any time and span 30 days, and a replay may last 100.
+- A decimal is read exactly, however many places it has. A size has to come to whole bytes, a speed to whole megabits and a delay to whole picoseconds.
+- The ranges keep the arithmetic exact: port numbers and frames up to 65,535, speeds from 1M to 10000G, delays up to 1s, cells from 32 bytes to 64K, and pools up to 4G. Alpha's numerator and denominator are from 1 to a million, in lowest terms. A trace may start at any time and span 30 days, and a replay may last 100.
 - In `incast`, each round is one request of 128 bytes from a random port to its servers, and an answer from each of half to one and a half times `--answer`. The answers are in the trace whether or not the request gets through. `--priority` marks the requests too, and is written out even if it's 0.

@@ -78,6 +78,7 @@ With lossy ports, priority 3 would lose 56% of its packets. With ports that paus
 - Each lossless port has a **reserve**, which is worked out from its speed and delay for the worst mix of frame sizes, unless its line states one. The rest of the pool is shared.
 - **`--alpha`** limits each output queue. An unprotected packet gets in if it fits in the free shared cells, and each of its queues, with the packet, would be at most alpha times those free cells.
 - **`--pause-alpha`** limits the shared cells that a port's protected packets hold, in the same way. A packet that's over the limit goes in the reserve, and the sender is paused.
+- Either alpha is a fraction or a decimal, so `1/128` and `0.0078125` are the same. In lowest terms, both parts have to be from 1 to a million.
 
 In the reports, *waste* is the unfilled share of the cells that packets took, and *latency* includes the wait at the sender. A port's *dropped* counts packets that arrived on it, and its *lost* counts those that were bound for it. *Reserve*, *peak reserve* and *reserved* are exact, as in `10.25K` or `8528`, so a port's can be copied to its `reserve=`. Other measured sizes are rounded. NOTES.md has the finer rules.
 

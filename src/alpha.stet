@@ -1,5 +1,6 @@
 // The setting that makes a limit move with the free space.
-import ./units { Cells, FrameCells }
+import big { Nat }
+import ./units { Cells, FrameCells, exact_quotient, parse_whole }
 
 type Term = Int where 1 <= it <= 1_000_000
 
@@ -25,22 +26,23 @@ pub Alpha is Shown {
 }
 
 pub Alpha is FromText {
-  misfit = "must be a positive number, such as 2, 0.5 or 1/8"
+  misfit = "must be a positive number, such as 2, 0.5 or 1/8, whose numerator and denominator in "
+    + "lowest terms are from 1 to 1,000,000"
 
   fn read(text: Str) -> Alpha? {
     if text.cut('/') is (above, some(below)) {
-      return in_lowest_terms(try above.parse_digits(10), try below.parse_digits(10))
+      return in_lowest_terms(try parse_whole(above), try parse_whole(below))
     }
 
-    in_lowest_terms(try units.parse_quantity(text, [("", 1_000_000)]), 1_000_000)
+    (numerator, denominator) = try units.parse_decimal(text)
+    in_lowest_terms(numerator, denominator)
   }
 }
 
-fn in_lowest_terms(numerator: Int, denominator: Int) -> Alpha? {
-  if numerator <= 0 or denominator <= 0 { return none }
+fn in_lowest_terms(numerator: Nat, denominator: Nat) -> Alpha? {
   common = numerator.gcd(denominator)
   Alpha {
-    numerator: try Term.of(numerator / common),
-    denominator: try Term.of(denominator / common),
+    numerator: try Term.of(try exact_quotient(numerator, common)),
+    denominator: try Term.of(try exact_quotient(denominator, common)),
   }
 }

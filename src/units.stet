@@ -1,4 +1,5 @@
 // The quantities that describe a switch, with their ranges and how they're written.
+import big { Nat }
 
 // Simulated time is counted in picoseconds, since a byte takes only 10 of them at 800 Gbit/s.
 pub const nanosecond = 1000
@@ -102,19 +103,43 @@ pub fn parse_delay(text: Str) -> Delay? {
   Delay.of(try parse_quantity(text, suffixes))
 }
 
-type Millionths = Decimal(6)
-
 // Reads a decimal number, and multiplies it by the worth of the first suffix that it has. Returns
 // none unless that gives a whole number.
 pub fn parse_quantity(text: Str, suffixes: [(Str, Int)]) -> Int? {
   for (suffix, worth) in suffixes {
     digits = text.strip_suffix(suffix) else continue
-    millionths = i128((try Millionths.read(digits)).units) * i128(worth)
-    if millionths < 0 or millionths % 1_000_000 != 0 { return none }
-    return Int.of(millionths / 1_000_000)
+    (numerator, denominator) = try parse_decimal(digits)
+    return exact_quotient(numerator.mul(Nat.from_u64(u64(worth))), denominator)
   }
 
   none
+}
+
+// Reads a number such as 2, .5 or 1.5e-3 as a numerator and a denominator, however many places it
+// has. Returns none if it's negative.
+pub fn parse_decimal(text: Str) -> (Nat, Nat)? {
+  lowered = text.lower_ascii()
+  (number, power) = lowered.cut('e')
+  exponent = try (power else "0").to_int()
+  if without_sign(power else "0").size > 3 { return none }
+
+  (whole, rest) = without_sign(number).cut('.')
+  fraction = rest else ""
+  digits = try parse_whole(whole + fraction)
+  if number.starts_with("-") and not digits.is_zero() { return none }
+
+  ten = Nat.from_u64(10)
+  (digits.mul(ten.pow(max(exponent, 0))), ten.pow(fraction.size + max(-exponent, 0)))
+}
+
+fn without_sign(text: Str) -> Str { text.strip_prefix("-") else text.trim_prefix("+") }
+
+pub fn parse_whole(digits: Str) -> Nat? { Nat.parse_decimal(digits, max_digits: digits.size) }
+
+// Returns none unless it's a whole number that fits in an Int.
+pub fn exact_quotient(dividend: Nat, divisor: Nat) -> Int? {
+  division = try dividend.div_rem(divisor)
+  if division.remainder.is_zero() { Int.of(try division.quotient.to_u64()) } else { none }
 }
 
 // Writes a size in the largest unit that it reaches, to one decimal place unless it's whole.
