@@ -44,4 +44,5 @@ None.
 - K, M and G are powers of 1,024 in sizes, and of 1,000 in speeds. Bytes of the pool that don't make a whole cell go unused.
 - A decimal is read exactly, however many places it has. A size has to come to whole bytes, a speed to whole megabits and a delay to whole picoseconds.
 - The ranges keep the arithmetic exact: port numbers and frames up to 65,535, speeds from 1M to 10000G, delays up to 1s, cells from 32 bytes to 64K, and pools up to 4G. Alpha's numerator and denominator are from 1 to a million, in lowest terms. A trace may start at any time and span 30 days, and a replay may last 100.
+- `incast`'s `--period` and `--spread` are whole nanoseconds up to 1s, written as for a delay. Whole microseconds may also be spelled in other usual ways, such as `0`, `1ms500us` or `PT0.5S`.
 - In `incast`, each round is one request of 128 bytes from a random port to its servers, and an answer from each of half to one and a half times `--answer`. The answers are in the trace whether or not the request gets through. `--priority` marks the requests too, and is written out even if it's 0.

@@ -8,7 +8,7 @@ const request_bytes = 128
 
 // With at most a billion rounds of at most a second, a time in nanoseconds can't overflow.
 pub type PacketCount = Int where 0 <= it <= 1_000_000_000
-pub type Interval = Duration where 0s <= it <= 1s
+pub type Interval = Int where 0 <= it <= 1_000_000_000  // nanoseconds
 
 pub data Workload {
   packets: PacketCount,
@@ -35,18 +35,16 @@ pub fn generate<E>(layout: Topology, workload: Workload, add: fn([u8]) fails E) 
     server_list = servers.map(number => "{number}").join(",")
     generator.write("{time} {client} {server_list} ", request_bytes, layout.max_frame, add)
     for server in servers {
-      start = time + generator.rng.between(0, nanoseconds(workload.spread))
+      start = time + generator.rng.between(0, workload.spread)
       bytes = generator.rng.between(workload.answer.ceil_div(2), workload.answer * 3 / 2)
       generator.write("{start} {server} {client} ", bytes, layout.max_frame, add)
     }
 
-    time += nanoseconds(workload.period)
+    time += workload.period
   }
 
   add(generator.text)
 }
-
-fn nanoseconds(interval: Interval) -> Int { interval.micros() * 1000 }
 
 // Cuts a message into frames that are all ready at once. The replay paces them at the link's speed.
 fn Generator.write<E>(edit self, prefix: Str, bytes: Int, max_frame: Int, add: fn([u8]) fails E)

@@ -4,8 +4,8 @@ const workload = Workload {
   packets: 500,
   servers: 3,
   answer: 4000,
-  period: 1ms,
-  spread: 5us,
+  period: 1_000_000,
+  spread: 5000,
   seed: 1,
 }
 

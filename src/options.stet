@@ -4,7 +4,7 @@ import ./alpha { Alpha }
 import ./compare { Grid }
 import ./incast { Interval, PacketCount, Workload }
 import ./simulation { Settings }
-import ./units { CellBytes, PoolBytes, Priority }
+import ./units { CellBytes, PoolBytes, Priority, nanosecond }
 
 // Replays traffic through a simulated switch with a shared packet buffer.
 pub type Command =
@@ -46,18 +46,22 @@ pub data Incast {
   packets: PacketCount = 1_000_000,  // how many packets to make
   servers: Int?,  // how many answer each request (all other ports by default)
   answer: ByteSize = ByteSize { bytes: 32 << 10 },  // the average size of an answer
-  period: Interval = 1ms,  // the time between requests
-  spread: Interval = 10us,  // answers begin within this time of their request
+  period: Time = default_period,  // the time between requests (0s to 1s)
+  spread: Time = default_spread,  // answers begin within this time of their request (0s to 1s)
   seed: u64 = 1,  // the same seed gives the same trace
   priority: Priority?,  // end each line with this priority
 }
 
-Incast is cli.Cli { answer as "--answer BYTES" }
+Incast is cli.Cli {
+  answer as "--answer BYTES", period as "--period TIME", spread as "--spread TIME"
+}
 
 const default_pool = ByteSize { bytes: 4 << 20 }
 const default_cell = CellSize { bytes: 256 }
 const default_alpha = Alpha { numerator: 1, denominator: 1 }
 const default_pause_alpha = Alpha { numerator: 1, denominator: 8 }
+const default_period = Time { nanoseconds: 1_000_000 }
+const default_spread = Time { nanoseconds: 10_000 }
 
 pub fn Replay.settings(self) -> Settings {
   Settings { pool: @pool.bytes, cell: @cell.bytes, queue_alpha: @alpha, pause_alpha: @pause_alpha }
@@ -80,8 +84,8 @@ pub fn Incast.workload(self, port_count: Int) -> Workload? {
     packets: @packets,
     servers,
     answer: @answer.bytes,
-    period: @period,
-    spread: @spread,
+    period: @period.nanoseconds,
+    spread: @spread.nanoseconds,
     seed: @seed,
     priority: @priority,
   }
@@ -128,4 +132,36 @@ pub CellSize is FromText {
   fn read(text: Str) -> CellSize? {
     CellSize { bytes: try CellBytes.of(try units.parse_bytes(text)) }
   }
+}
+
+pub data Time { nanoseconds: Interval }
+
+pub Time is Shown {
+  fn text(self) -> Text {
+    for (suffix, worth) in [("ms", 1_000_000), ("us", 1000)] {
+      if @nanoseconds % worth == 0 { return "{@nanoseconds / worth}{suffix}" }
+    }
+
+    "{@nanoseconds}ns"
+  }
+}
+
+pub Time is FromText {
+  misfit = "must be 0s to 1s, in whole nanoseconds, such as 500ns or 1.5us"
+
+  fn read(text: Str) -> Time? {
+    delay = units.parse_delay(text) else return read_as_duration(text)
+    if delay % nanosecond == 0 { Time { nanoseconds: delay / nanosecond } } else { none }
+  }
+}
+
+data AnyDuration { length: Duration }
+
+AnyDuration is cli.Cli
+
+// Reads the other ways to spell whole microseconds, such as 0 or 1ms500us. This goes through `cli`
+// because `time.parse_duration` would round down a finer time, and not refuse it.
+fn read_as_duration(text: Str) -> Time? {
+  AnyDuration { length } = cli.parse<AnyDuration>("", ["--length", text]) catch _ { return none }
+  if 0s <= length <= 1s { Time { nanoseconds: length.micros() * 1000 } } else { none }
 }
