@@ -150,7 +150,9 @@ The program stops with a panic, and prints no report, if:
 - Every total also matches that of a plain replay of one event at a time, however the work is cut up and whichever settings share it, when many paused ports' events tie, and when unprotected packets pass long backlogs. The fast reader matches a plain one, on damaged text too.
 - The same input gives the same report, on all cores.
 - The order of a trace's lines makes little difference to how long a replay takes.
-- On traces that are made to make sharing costly, `compare` gives the rows that its settings give alone, and takes no longer than they do.
+- On traces that are built to make sharing costly, `compare` gives the rows that its settings give alone, and takes about as long as they do, or less.
+- A trace whose size or modification time changes at any point in a run gets no report, and nor does one with no packets.
+- A decimal alpha is read as its fraction, and a size or a time is the same in any unit.
 - The worst traffic fills a worked-out reserve exactly, and overflows one that's a cell smaller.
 - With stated reserves, the same settings are refused as in both plain versions, for the same port.
 - Reading the files, ranking, the reports and the made-up traffic, with traces of five million packets, and of ten million with priorities, through the built program.
