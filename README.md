@@ -75,7 +75,7 @@ With lossy ports, priority 3 would lose 56% of its packets. With ports that paus
 
 ## The settings
 - **`--pool`** is the packet memory, and **`--cell`** is the size of its cells. A packet takes whole cells, once, however many ports it's bound for.
-- Each lossless port has a **reserve**, which is worked out from its speed and delay for the worst mix of frame sizes, unless its line states one. The rest of the pool is shared.
+- Each lossless port has a **reserve**, which is worked out from its speed and delay for the worst mix of frame sizes, unless its line states one. The rest of the pool is shared, and a setting whose reserves exceed its pool isn't run.
 - **`--alpha`** limits each output queue. An unprotected packet gets in if it fits in the free shared cells, and each of its queues, with the packet, would be at most alpha times those free cells.
 - **`--pause-alpha`** limits the shared cells that a port's protected packets hold, in the same way. A packet that's over the limit goes in the reserve, and the sender is paused.
 - Either alpha is a fraction or a decimal, so `1/128` and `0.0078125` are the same. In lowest terms, both parts have to be from 1 to a million.
@@ -132,7 +132,7 @@ These hold for every switch, trace and setting, in any run that doesn't stop wit
 - A packet takes its cells once, however many ports it's bound for. They stay with its last copy to leave, and are freed once, when that copy is taken out.
 - *Only tested:* that the reader refuses a destination that's named twice. The proof of which copy has the cells relies on that.
 
-**A paused port resumes by the rule in NOTES.md** (`Budget.refund`).
+**A paused port resumes once it has room again** (`Budget.refund`).
 - Freed cells go back to the account that was charged, and no other account changes. So only a port's own protected packets refill its reserve or resume it.
 - When one of those leaves, its cells refill the reserve first. The port then resumes if, and only if, its reserve is whole, and either the largest frame would fit or it holds no protected packet. So no port is left paused with nothing in the switch.
 - *Only tested:* working out how many cells were free at the instant that its packet left, passing the resume on to its sender, and that settings which share a replay would all resume at that instant.
