@@ -22,6 +22,21 @@ test "compare fails if no settings can run" with scenarios {
   expect result_of("compare switch trace --pool 1K,2K").exit_code == 1
 }
 
+test "an option that's repeated keeps its last value" with scenarios {
+  expected = """
+    2 packets, best settings first
+
+    pool  cell  alpha  pause alpha  drops  drop rate  pauses   waste  reserved  peak  worst latency
+    1000    64      1          1/8      0         0%       0  14.58%         0   192        225.4ns
+    1000   256      1          1/8      0         0%       0  67.97%         0   512        225.4ns
+
+    """
+  switch = "ports 1-2 10G\n"
+  trace = "# two packets\r\n0\t1\t2\t15\r\n5 2 2 100"
+  command = "compare switch - --pool 1M --pool 1000 --cell 256,64"
+  expect result_of(command, switch, input: trace) == printed(expected)
+}
+
 test "compare counts all priorities together" with scenarios {
   expected = """
     8 packets, best settings first
@@ -104,4 +119,21 @@ test "compare names the alphas with which a small reserve overflows" with scenar
   trace = "0 1 2 64\n".repeat(4)
   command = "compare switch - --pool 10K --cell 1K --pause-alpha 1/8,1"
   expect result_of(command, mixed_switch("reserve=2K"), input: trace) == printed(expected)
+}
+
+test "one comparison may have both kinds of refusal" with scenarios {
+  expected = """
+    6 packets, best settings first
+
+    pool  cell  alpha  pause alpha  drops  drop rate  pauses   waste  reserved  peak  worst latency
+     10K  1024      1            2      0         0%       0  93.75%        2K    6K          5.1us
+
+    not run: pool 1K, cell 1024: the lossless ports reserve 2 cells, and the pool has only 1
+    not run: pool 10K, cell 1024, alpha 1, pause alpha 1/8: {overflow}
+
+    """
+  switch = "max-frame 980\nports 1 8G lossless delay=1us reserve=2K\nports 2 800M\n"
+  trace = "0 1 2 64\n".repeat(6)
+  command = "compare switch trace --pool 1K,10K --cell 1K --pause-alpha 1/8,2"
+  expect result_of(command, switch, trace) == printed(expected)
 }

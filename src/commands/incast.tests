@@ -44,6 +44,21 @@ test "incast's times needn't be whole microseconds" with scenarios {
   expect result_of(command, rack) == printed(expected)
 }
 
+test "incast's times may be spelled as other durations are" with scenarios {
+  expected = """
+    0 34 26 128
+    0 26 34 913
+    1500000 34 8 128
+    1500000 8 34 902
+    3000000 42 27 128
+    3000000 27 42 1493
+    4500000 45 33 128
+
+    """
+  command = "incast switch --packets 7 --servers 1 --answer 1K --spread 0 --period 1ms500us"
+  expect result_of(command, rack) == printed(expected)
+}
+
 test "incast makes the same trace whatever reserve is stated" with scenarios {
   usual = result_of("incast switch --packets 50")
   stating = "{usual_switch} reserve={each("1", "32K", "4G")}"

@@ -52,6 +52,14 @@ test "a mistake in a reserve names its line" with scenarios {
     == refused(2, "switch: line 2: reserve must be a size from 1 byte to 4G, such as 32K")
 }
 
+test "a reserve or a destination can't be given twice" with scenarios {
+  switch = "ports 2 1G\nports 1 1G lossless delay=1us reserve=1K priorities=3 reserve=2K\n"
+  expect result_of("replay switch trace", switch, "0 1 2 64\n")
+    == refused(2, "switch: line 2: reserve is given twice")
+  expect result_of("replay switch trace", "ports 1-4 1G\n", "0 1 2 64\n\n0 1 2-4,3 64\n")
+    == refused(2, "trace: line 3: port 3 is listed twice")
+}
+
 test "a trace with no packets is a mistake" with scenarios {
   expect result_of("compare switch - --pool {each("1K,4M", "1K")}")
     == refused(2, "-: it has no packets")

@@ -23,6 +23,55 @@ test "replay reports the totals and each busy port" with scenarios {
   expect result_of("replay switch - --pool 8K", input: usual_trace) == printed(expected)
 }
 
+// The packet for two ports keeps the whole pool until its slower copy has left.
+test "a trace may count from 1970 and be out of order" with scenarios {
+  expected = """
+    pool     1280 in 5 cells of 256 bytes, with 0 reserved
+    alpha    1 for queues, 1/8 for pauses
+    packets  3
+    drops    1 (33.33%)
+    pauses   0
+    peak     1.3K occupied (100.00%)
+    waste    3.91% of the space that packets took, up to 50 bytes at once
+
+    port  received  dropped  pauses  paused for  reserve  peak reserve  sent  lost  peak queue  worst latency
+       1         3        1       -           -        -             -     0     0           0              0
+       2         0        0       -           -        -             -     2     1        1.3K           20us
+       3         0        0       -           -        -             -     1     0        1.3K          110us
+
+    """
+  switch = "ports 1-2 1G\nports 3 100M\n"
+  trace = "1800000000000109000 1 2 1230\n1800000000000000000 1 2,3 1230\n"
+    + "1800000000000099000 1 2 1230\n"
+  command = "replay switch trace --pool 1280"
+  expect result_of(command, switch, trace) == printed(expected)
+}
+
+test "a lossless port loses what lossy ports send it, and the higher ports lose a tie"
+    with scenarios {
+  expected = """
+    pool     8K in 32 cells of 256 bytes, with 11 reserved
+    alpha    1 for queues, 1/8 for pauses
+    packets  4
+    drops    2 (50.00%)
+    pauses   0
+    peak     2.5K occupied (31.25%)
+    waste    3.91% of the space that packets took, up to 100 bytes at once
+
+    port  received  dropped  pauses  paused for  reserve  peak reserve  sent  lost  peak queue  worst latency
+       1         1        0       -           -        -             -     0     0           0              0
+       2         1        0       -           -        -             -     0     0           0              0
+       3         1        1       -           -        -             -     0     0           0              0
+       4         1        1       -           -        -             -     0     0           0              0
+       9         0        0       0           0    2.75K             0     2     2        2.5K           30us
+
+    """
+  switch = "max-frame 1230\nports 1-5 1G\nports 9 1G lossless delay=1us\n"
+  trace = "0 4 9 1230\n0 3 9 1230\n0 2 9 1230\n0 1 9 1230\n"
+  command = "replay switch trace --pool 8K"
+  expect result_of(command, switch, trace) == printed(expected)
+}
+
 test "a byte-order mark is passed over, and the last line needs no ending" with scenarios {
   result = result_of("replay switch -", input: "\u{feff}0 1 2 64\n0 1 2 64")
   expect result.stdout.contains("packets  2\n")
@@ -287,4 +336,11 @@ test "a small reserve is used as stated, unless it would drop a protected packet
   expect report.contains("with 2 reserved\n") and report.contains("drops    0 (0%)\n")
   expect report.contains("1        29us       2K            2K")
   expect result_of(command, switch, input: "0 1 2 64\n".repeat(8)) == refused(1, overflow)
+}
+
+test "a small reserve overflows under the default alphas too" with scenarios {
+  switch = "max-frame 980\nports 1 8G lossless delay=1us reserve=2K\nports 2 800M\n"
+  trace = "0 1 2 64\n".repeat(6)
+  command = "replay switch trace --pool 10K --cell 1K"
+  expect result_of(command, switch, trace) == refused(1, overflow)
 }
