@@ -1,4 +1,4 @@
-const one = Alpha { numerator: 1, denominator: 1 }
+import ./helpers { one }
 
 // Port 0 is lossless, with a reserve of 6 cells, and the largest frame takes 3.
 fn budget_of(shared_size: Cells) -> Budget {

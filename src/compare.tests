@@ -1,25 +1,17 @@
 import random
-import system { FakeDisk }
+import ./helpers { eighth, replay_from_disk }
 import ./outcome { PortTotals, PriorityTotals, Usage }
 import ./passes { Sizes }
 import ./plain
 import ./report
 import ./topology { Topology }
 
-with Fs, Disk, FileInfo, FileControl = FakeDisk.new()
-
 fn compare(layout: Topology, candidates: [Settings], text: Str) -> Comparison {
-  Fs.files["trace"] = copy text.bytes
-  rank(candidates, passes.replay_all(layout, candidates, "trace", Sizes {
-    piece_bytes: 400,
-    batch: 50,
-  }))
+  sizes = Sizes { piece_bytes: 400, batch: 50 }
+  rank(candidates, replay_from_disk(layout, candidates, text, sizes))
 }
 
-const alphas: List<Alpha> = [
-  Alpha { numerator: 1, denominator: 8 },
-  Alpha { numerator: 2, denominator: 1 },
-]
+const alphas: List<Alpha> = [eighth, Alpha { numerator: 2, denominator: 1 }]
 
 test "settings that run side by side get the results that they get alone, best first" {
   layout = topology.parse("ports 1-3 1G\nports 4 1G lossless delay=1us")
@@ -38,7 +30,7 @@ test "settings that run side by side get the results that they get alone, best f
   expect comparison.ranked.size == 16 and comparison.refused.size == 8
   expect comparison.refused.all(((settings, _)) => settings.pool == 1024)
   for (settings, result) in comparison.ranked {
-    expect result == plain.replay(layout, settings, plain.parse(layout, traffic))
+    expect result == plain.replay_text(layout, settings, traffic)
   }
 
   scores = comparison.ranked.map(((_, result)) => (result.drops(), result.pauses()))

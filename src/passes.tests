@@ -1,16 +1,8 @@
 import random
-import system { FakeDisk }
-import ./alpha
+import ./helpers { replay_from_disk, settings_of }
 import ./mistake { Mistake }
 import ./plain
 import ./samples { Sample, any_alpha, any_mixed_sample, any_sample }
-
-with Fs, Disk, FileInfo, FileControl = FakeDisk.new()
-
-fn replay_text(layout: Topology, candidates: [Settings], text: Str, sizes: Sizes) -> List<Ending> {
-  Fs.files["trace"] = copy text.bytes
-  replay_all(layout, candidates, "trace", sizes)
-}
 
 fn plain_endings(layout: Topology, candidates: [Settings], text: Str) -> List<Ending> {
   by_source = plain.parse(layout, text)
@@ -21,13 +13,13 @@ fn plain_endings(layout: Topology, candidates: [Settings], text: Str) -> List<En
 
 test "however the work is cut up, each setting ends as in the plain replay" (seed: u64) {
   var rng = random.new(seed)
-  expect_as_plain(any_sample(edit rng), edit rng)
+  expect_plain_endings(any_sample(edit rng), edit rng)
 }
 
 // Settings that differ only in alpha share a replay through pauses, and part at a late packet.
 test "on mixed links that are often paused, each setting ends as in the plain replay" (seed: u64) {
   var rng = random.new(seed)
-  expect_as_plain(any_mixed_sample(edit rng), edit rng)
+  expect_plain_endings(any_mixed_sample(edit rng), edit rng)
 }
 
 // A small reserve may overflow under some of the settings that share a replay, and not the others.
@@ -35,10 +27,11 @@ test "with stated reserves, each setting ends as in the plain replay" (seed: u64
   var rng = random.new(seed)
   sample = if each(false, true) { any_mixed_sample(edit rng) } else { any_sample(edit rng) }
   stated = samples.with_reserves(edit rng, sample)
-  expect_as_plain(stated, edit rng)
+  expect_plain_endings(stated, edit rng)
 }
 
-fn expect_as_plain(sample: Sample, edit rng: random.Rng) {
+// Tries several settings around the sample's, with the work cut up at random.
+fn expect_plain_endings(sample: Sample, edit rng: random.Rng) {
   Sample { layout, text, settings } = sample
   candidates = List.filled_by(rng.between(1, 8), _ => Settings {
     pool: max(settings.pool * rng.between(1, 4) / 2, 1),
@@ -53,7 +46,7 @@ fn expect_as_plain(sample: Sample, edit rng: random.Rng) {
     settings_at_once: rng.between(5, 9),
   }
 
-  endings = replay_text(layout, candidates, text, sizes) catch e {
+  endings = replay_from_disk(layout, candidates, text, sizes) catch e {
     expect text.is_empty() and "{e}" == "it has no packets"
     return
   }
@@ -61,12 +54,11 @@ fn expect_as_plain(sample: Sample, edit rng: random.Rng) {
   expect endings == plain_endings(layout, candidates, text)
 }
 
-const one = alpha.Alpha { numerator: 1, denominator: 1 }
-const usual = Settings { pool: 4096, cell: 256, queue_alpha: one, pause_alpha: one }
+const usual = settings_of(4096)
 
 fn complaint(text: Str) -> Text {
   layout = topology.parse("ports 1-2 1G")
-  _ = replay_text(layout, [usual], text, Sizes {
+  _ = replay_from_disk(layout, [usual], text, Sizes {
     piece_bytes: each(3, 50, 200),
     batch: 100,
   }) catch e {
@@ -95,7 +87,7 @@ test "a mixed link's trace that's read whole can be replayed more than once" {
   layout = topology.parse("ports 0 1G lossless delay=0s priorities=3\nports 1 1G")
   text = "0 0 1 1230 3\n0 0 0 64 0\n".repeat(10)
   sizes = Sizes { piece_bytes: 1000, batch: 4, settings_at_once: 1 }
-  expect replay_text(layout, [usual, usual], text, sizes)
+  expect replay_from_disk(layout, [usual, usual], text, sizes)
     == plain_endings(layout, [usual, usual], text)
 }
 
@@ -119,9 +111,10 @@ test "however it's read, a trace is replayed just if it has a packet" (
   layout = topology.parse(each("ports 1-2 1G", "ports 1-2 1G lossless delay=1ms"))
   sizes = Sizes { piece_bytes: each(7, 10_000), batch: 100 }
   if has_packet {
-    expect replay_text(layout, [usual], text, sizes) == plain_endings(layout, [usual], "5 1 2 64")
+    expect replay_from_disk(layout, [usual], text, sizes)
+      == plain_endings(layout, [usual], "5 1 2 64")
   } else {
-    expect replay_text(layout, [usual], text, sizes) fails Mistake {
+    expect replay_from_disk(layout, [usual], text, sizes) fails Mistake {
       message: "it has no packets",
       ..,
     }

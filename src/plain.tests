@@ -99,6 +99,10 @@ type Switch {
   usage: Usage = Usage {},
 }
 
+pub fn replay_text(layout: Topology, settings: Settings, text: Str) -> Outcome {
+  replay(layout, settings, parse(layout, text))
+}
+
 pub fn replay(layout: Topology, settings: Settings, by_source: [List<PlainPacket>]) -> Outcome {
   reserves = layout.ports.map(config => {
     lossless = config.lossless else return Reserve { cells: 0, worked_out: 0 }

@@ -1,5 +1,5 @@
 import random
-import ./helpers { parse_trace, sort }
+import ./helpers { eighth, parse_trace, settings_of, sort }
 import ./lines { Packets }
 import ./model { ModelPacket, ModelPort, Scene, tick_ns }
 import ./outcome { PortTotals, PriorityTotals, Usage }
@@ -7,8 +7,6 @@ import ./plain
 import ./samples { Sample, any_mixed_sample, any_sample }
 import ./trace { Trace }
 import ./units { microsecond }
-
-const one = Alpha { numerator: 1, denominator: 1 }
 
 fn new_switch(layout: Topology, settings: Settings) -> Switch {
   reserves = reserves_for(layout, settings.cell)
@@ -32,15 +30,14 @@ fn replay(
   result
 }
 
-fn expect_as_plain(layout: Topology, settings: Settings, text: Str, batch_size: Size) {
+fn expect_plain_totals(layout: Topology, settings: Settings, text: Str, batch_size: Size) {
   expect replay(layout, settings, parse_trace(layout, text), batch_size)
-    == plain.replay(layout, settings, plain.parse(layout, text))
+    == plain.replay_text(layout, settings, text)
 }
 
 fn run(switch_text: Str, trace_text: Str, pool: PoolBytes, cell: CellBytes = 256) -> Outcome {
   layout = topology.parse(switch_text)
-  settings = Settings { pool, cell, queue_alpha: one, pause_alpha: one }
-  replay(layout, settings, parse_trace(layout, trace_text))
+  replay(layout, settings_of(pool, cell), parse_trace(layout, trace_text))
 }
 
 // At 1 Gbit/s, a frame of 1,230 bytes takes 10 us. It fills 5 cells, and wastes 50 bytes.
@@ -118,8 +115,8 @@ test "a resume is judged by the cells that were free as its packet left" {
   layout = "max-frame 230\nports 0 1G lossless delay=2us\nports 1 100M\nports 2-3 10G"
   quick = "47800 2 3 230\n47800 3 3 230\n52200 2 3 230\n63200 3 3 230"
   text = "0 0 1 230\n".repeat(6) + quick
-  settings = Settings { pool: 11 * 256, cell: 256, queue_alpha: one, pause_alpha: one }
-  expect_as_plain(topology.parse(layout), settings, text, batch_size: 1000)
+  settings = settings_of(11 * 256)
+  expect_plain_totals(topology.parse(layout), settings, text, batch_size: 1000)
 }
 
 test "a pool that can't hold the reserves is refused" {
@@ -136,11 +133,7 @@ test "time can't overflow" {
 
   // The last packet arrives too late, or else arrives in time and leaves too late.
   traffic.by_source[0][1].ready = (end_of_time - each(0, units.millisecond)) / units.nanosecond
-  expect replay(
-    layout,
-    Settings { pool: 4096, cell: 256, queue_alpha: one, pause_alpha: one },
-    traffic,
-  ) fails Refusal.out_of_time
+  expect replay(layout, settings_of(4096), traffic) fails Refusal.out_of_time
 }
 
 // The schedule has every packet arrive in time, but pauses hold them back for over a week, which is
@@ -156,11 +149,7 @@ test "time can't overflow for a sender that pauses have made late" {
   }
 
   traffic.by_source[0].grow_by(20 * 257, late)
-  expect replay(
-    layout,
-    Settings { pool: 1 << 20, cell: 65_536, queue_alpha: one, pause_alpha: one },
-    traffic,
-  ) fails Refusal.out_of_time
+  expect replay(layout, settings_of(1 << 20, cell: 65_536), traffic) fails Refusal.out_of_time
 }
 
 // A mixed port's packets are timed as soon as they're ready, and these would take over a year.
@@ -178,12 +167,7 @@ test "time can't overflow for a mixed port's backlog" {
 test "unprotected packets pass a long backlog at once" {
   layout = topology.parse("ports 0 1G lossless delay=0s priorities=3\nports 1 1M\nports 2 1G")
   text = "0 0 1 1230 3\n".repeat(1000) + "0 0 2 1230 1\n5000000 0 2 1230 2\n"
-  settings = Settings {
-    pool: 17 * 256,
-    cell: 256,
-    queue_alpha: one,
-    pause_alpha: Alpha { numerator: 1, denominator: 8 },
-  }
+  settings = settings_of(17 * 256, pause_alpha: eighth)
 
   result = replay(layout, settings, parse_trace(layout, text), batch_size: each(1, 10, 10_000))
   expect result.priorities[1] == PriorityTotals { packets: 1, worst_latency: 30 * microsecond }
@@ -333,13 +317,13 @@ test "those scenes reach overflows, and small reserves that pause and hold" {
 test "every total matches the plain replay's" (seed: u64) {
   var rng = random.new(seed)
   Sample { layout, text, settings } = any_sample(edit rng)
-  expect_as_plain(layout, settings, text, batch_size: 1 << rng.below(10))
+  expect_plain_totals(layout, settings, text, batch_size: 1 << rng.below(10))
 }
 
 test "mixed links that are often paused end as in the plain replay" (seed: u64) {
   var rng = random.new(seed)
   Sample { layout, text, settings } = any_mixed_sample(edit rng)
-  expect_as_plain(layout, settings, text, batch_size: 1 << rng.below(10))
+  expect_plain_totals(layout, settings, text, batch_size: 1 << rng.below(10))
 }
 
 // A rush is only taken in runs once an earlier one has set the records, so there are several.
@@ -357,7 +341,7 @@ test "rushes of alike packets end as in the plain replay" (seed: u64) {
     }
   }
 
-  expect_as_plain(layout, settings, text, batch_size: 8 << rng.below(8))
+  expect_plain_totals(layout, settings, text, batch_size: 8 << rng.below(8))
 }
 
 // Every port has the same speed and sends the same sizes, so events tie, and one settling finds
@@ -375,7 +359,7 @@ test "a crowd of paused ports in exact step resumes as in the plain replay" (see
     pause_alpha: samples.any_alpha(edit rng),
   }
 
-  expect_as_plain(layout, settings, text, batch_size: 1000)
+  expect_plain_totals(layout, settings, text, batch_size: 1000)
 }
 
 test "after every few events, each cell is free or in one queued packet" (seed: u64) {

@@ -1,7 +1,5 @@
-import ./helpers { parse_trace, sort }
+import ./helpers { eighth, one, parse_trace, settings_of, sort }
 import ./plain
-
-const one = Alpha { numerator: 1, denominator: 1 }
 
 test "settings split where their limits matter, and join again in a lull" {
   layout = topology.parse("ports 0-3 1G")
@@ -9,12 +7,7 @@ test "settings split where their limits matter, and join again in a lull" {
   text = rush
     + "1000000 1 0 64\n".repeat(30)
     + rush.replace("0 1 0", "9000000 1 0").replace("\n0", "\n9000000")
-  candidates = [20, 40, 80].map(cells => Settings {
-    pool: cells * 256,
-    cell: 256,
-    queue_alpha: one,
-    pause_alpha: one,
-  })
+  candidates = [20, 40, 80].map(cells => settings_of(cells * 256))
 
   var trials: List<Trial> = [start(layout, candidates, 256).0 else panic("they all fit")]
   var plan = Schedule(layout, parse_trace(layout, text), batch_size: 1)
@@ -40,7 +33,7 @@ test "settings split where their limits matter, and join again in a lull" {
   expect counts == [1, 2, 1, 2]
   for edit each in trials {
     for (id, ending) in each.finish(plan) {
-      expect ending == :finished(plain.replay(layout, candidates[id], plain.parse(layout, text)))
+      expect ending == :finished(plain.replay_text(layout, candidates[id], text))
     }
   }
 }
@@ -50,18 +43,14 @@ test "settings split where their limits matter, and join again in a lull" {
 test "settings can still split at a late sender's last packet" {
   layout = topology.parse("max-frame 1230\nports 0 1G lossless delay=0s priorities=3\nports 1 1M")
   text = "0 0 1 1230 3\n0 0 1 1230 3\n10010000 0 1 1230 0\n"
-  candidates = [1, 8].map(numerator => Settings {
-    pool: 15 * 256,
-    cell: 256,
-    queue_alpha: Alpha { numerator, denominator: 1 },
-    pause_alpha: Alpha { numerator: 1, denominator: 8 },
-  })
+  alphas = [one, Alpha { numerator: 8, denominator: 1 }]
+  candidates = alphas.map(each => settings_of(15 * 256, queue_alpha: each, pause_alpha: eighth))
 
   var shared = start(layout, candidates, 256).0 else panic("they both fit")
   var plan = Schedule(layout, parse_trace(layout, text), batch_size: 100)
   while plan.next() is some(sent) { expect shared.run(sort(layout, sent)).is_empty() }
 
-  alone = candidates.map(settings => plain.replay(layout, settings, plain.parse(layout, text)))
+  alone = candidates.map(settings => plain.replay_text(layout, settings, text))
   expect alone.map(result => result.drops()) == [1, 0]
   expect shared.finish(plan).sorted_by(((id, _)) => id)
     == [(0, :finished(alone[0])), (1, :finished(alone[1]))]
@@ -73,12 +62,7 @@ test "settings that join keep their own totals for each priority" {
   text = "0 0 1 1230 3\n".repeat(3)
     + "0 0 2 1230 5\n9000000 0 2 64 1\n"
     + "9900000 2 2 64 1\n".repeat(30)
-  candidates = [12, 80].map(cells => Settings {
-    pool: cells * 256,
-    cell: 256,
-    queue_alpha: one,
-    pause_alpha: one,
-  })
+  candidates = [12, 80].map(cells => settings_of(cells * 256))
 
   var first = start(layout, candidates, 256).0 else panic("they both fit"), others = List<Trial>()
   var plan = Schedule(layout, parse_trace(layout, text), batch_size: 1)
@@ -91,7 +75,7 @@ test "settings that join keep their own totals for each priority" {
   expect others.size == 1 and first.can_join(others[0])
   first.join(others.remove(0))
   for (id, ending) in first.finish(plan) {
-    expect ending == :finished(plain.replay(layout, candidates[id], plain.parse(layout, text)))
+    expect ending == :finished(plain.replay_text(layout, candidates[id], text))
   }
 }
 
@@ -99,12 +83,8 @@ test "settings that join keep their own totals for each priority" {
 test "a trial stops comparing when its credit runs out, until it has run more packets" {
   layout = topology.parse("ports 0 1M\nports 1 1G lossless delay=0s\nports 2-3 1G")
   text = "0 2 3 1518\n" + "1000000 1 0 64\n".repeat(500) + "2000000 2 3 64\n".repeat(3000)
-  candidates = [1, 1000].map(denominator => Settings {
-    pool: 1 << 20,
-    cell: 256,
-    queue_alpha: Alpha { numerator: 1, denominator },
-    pause_alpha: one,
-  })
+  alphas = [one, Alpha { numerator: 1, denominator: 1000 }]
+  candidates = alphas.map(each => settings_of(1 << 20, queue_alpha: each))
 
   var first = start(layout, candidates, 256).0 else panic("they both fit"), others = List<Trial>()
   var plan = Schedule(layout, parse_trace(layout, text), batch_size: 10), answers = List<Bool>()
