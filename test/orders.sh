@@ -1,15 +1,11 @@
 #!/bin/sh
 # The order of a trace's lines mustn't make the built program, $PROGRAM, much slower.
 set -eu
-
-# Replays a trace into the file `report`, and prints the seconds of CPU time that it took.
-replay() {
-  ("$PROGRAM" replay switch "$1" > report; times) | awk -F '[ms]' 'NR == 2 { print 60 * $1 + $2 }'
-}
+. "$(dirname "$0")/timing.sh"
 
 # Fails unless the file `trace` gives the expected report, in not much more than the usual time.
 check() {
-  took=$(replay trace)
+  took=$(user_seconds report "$PROGRAM" replay switch trace)
   echo "$1: $took s, against $usual s"
   cmp report expected
   awk -v took="$took" -v usual="$usual" 'BEGIN { exit !(took <= 4 * usual + 1) }'
@@ -19,7 +15,7 @@ printf 'ports 1-40 10G\nports 41-48 25G lossless delay=2us\n' > switch
 
 # Each round begins in order, but its answers come long after the rounds that follow it.
 "$PROGRAM" incast switch --packets 4000000 --answer 1K --period 10us --spread 1s > trace
-usual=$(cat trace | replay -)
+usual=$(cat trace | user_seconds report "$PROGRAM" replay switch -)
 grep -qxF 'packets  4,000,000' report
 mv report expected
 check 'late answers'
@@ -36,7 +32,7 @@ write() {
 }
 
 write line
-usual=$(cat trace | replay -)
+usual=$(cat trace | user_seconds report "$PROGRAM" replay switch -)
 grep -qxF 'packets  3,000,000' report
 mv report expected
 check 'in order'

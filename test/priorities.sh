@@ -1,11 +1,14 @@
 #!/bin/sh
 # Runs ten million packets with priorities through the built program, $PROGRAM.
 set -eu
+. "$(dirname "$0")/timing.sh"
 
 # Replays a trace into the file `report`, and fails if that takes a minute of CPU time.
 replay() {
-  ("$PROGRAM" replay switch "$@" | tr -d , > report; times) |
-    awk -F '[ms]' 'NR == 2 { print 60 * $1 + $2, "s"; exit $1 > 0 }'
+  took=$(user_seconds printed "$PROGRAM" replay switch "$@")
+  echo "$took s"
+  awk -v took="$took" 'BEGIN { exit !(took < 60) }'
+  tr -d , < printed > report
 }
 
 # Fails unless there were pauses, and priority 0 lost some of its packets and priority 3 none.

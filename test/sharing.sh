@@ -1,20 +1,16 @@
 #!/bin/sh
 # The built program, $PROGRAM, mustn't take longer to compare settings together than one by one.
 set -eu
-
-# Runs a command into a file, and prints the seconds of CPU time that it took.
-timed() {
-  ("$1" > "$1"; times) | awk -F '[ms]' 'NR == 2 { print 60 * ($1 + $3) + $2 + $4 }'
-}
+. "$(dirname "$0")/timing.sh"
 
 rows() {
   timeout 60 "$PROGRAM" compare switch trace --cell "$cell" --alpha 8 --pool "$1" "$option" "$2" |
     awk 'NR > 3 { $1 = $1; print }'
 }
 
-together() { rows "$pools" "$alphas" | sort; }
+rows_together() { rows "$pools" "$alphas" | sort; }
 
-alone() {
+rows_alone() {
   for pool in $(echo "$pools" | tr , ' '); do
     for alpha in $(echo "$alphas" | tr , ' '); do rows "$pool" "$alpha"; done
   done | sort
@@ -24,8 +20,8 @@ alone() {
 # alphas are for pauses, unless another option's name follows.
 check() {
   cell=$2 pools=$3 alphas=$4 option=${5:---pause-alpha}
-  usual=$(timed alone)
-  took=$(timed together)
+  usual=$(total_seconds alone rows_alone)
+  took=$(total_seconds together rows_together)
   echo "$1: $took s, against $usual s"
   awk -v took="$took" -v usual="$usual" 'BEGIN { exit !(took <= 1.25 * usual + 0.2) }'
   [ -s alone ]
