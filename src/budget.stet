@@ -6,8 +6,8 @@ import ./schedule { Arrival, fetch_ahead }
 import ./topology { Payer }
 import ./units { Cells, FrameCells }
 
-// The cells that are held by the packets that arrived on one port. A lossless port's account has
-// only its protected packets, and the last account has the others.
+// The cells that are held by the protected packets from one port, or by all the unprotected ones.
+// A lossy port protects nothing, so its account stays empty.
 pub data Account {
   alpha: Alpha,  // whichever applies to its packets, so that choosing takes no branch
   reserve: Cells,
@@ -42,7 +42,7 @@ pub type Budget {
   claim every account in @accounts {
     account.alpha == if account.is_lossless { @limits.pause_alpha } else { @limits.queue_alpha }
   }
-  claim @accounts.size == @queued.size + 1 and not @accounts[@queued.size].is_lossless
+  claim @accounts.size == @queued.size + 1 and not @accounts[@unprotected_payer()].is_lossless
   claim every method { has_same_ports(old self, self) }
   claim every method except [set_limits] {
     @limits == old @limits and @shared_size == old @shared_size
@@ -93,6 +93,8 @@ pub fn Budget.new(shared_size: Cells, reserves: [Cells], limits: Limits) -> Budg
     queued: List.filled(reserves.size, 0),
   }
 }
+
+pub inline fn Budget.unprotected_payer(self) -> Payer { topology.unprotected_payer(@queued.size) }
 
 pub inline fn Budget.occupied(self) -> Int { @shared_size - @shared_free + @reserves_used }
 

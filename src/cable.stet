@@ -19,7 +19,7 @@ pub type Cable {
   claim if @sender.stops_at() is some(stop) {
     spent = total_time(after_first(@arrived), @link.speed)
     since_request = @sender.next_start - (stop - @sender.reaction)
-    if @next is some(packet) and not packet.is_unlisted() and not @arrived.is_empty() {
+    if @next is some(packet) and packet.is_protected() and not @arrived.is_empty() {
       spent < @sender.reaction
         and spent + units.wire_time(packet.bytes, @link.speed) <= since_request
     } else {
@@ -33,7 +33,7 @@ pub type Cable {
 spec fn after_first(frames: [FrameBytes]) -> [FrameBytes] { frames[min(frames.size, 1)..] }
 
 pub spec fn with_frame(frames: [FrameBytes], packet: Arrival) -> [FrameBytes] {
-  if packet.is_unlisted() { frames } else { frames + [packet.bytes] }
+  if packet.is_protected() { frames + [packet.bytes] } else { frames }
 }
 
 // Whether the switch has asked for a pause, and hasn't yet resumed the sender.
@@ -64,7 +64,7 @@ pub proof fn next_frame_fits(
   cell: CellBytes,
 ) {
   require cable.is_pausing(), cable.is_covered_by(reserve, max_frame, cell)
-  require cable.next is some(packet) and not packet.is_unlisted() and packet.bytes == bytes
+  require cable.next is some(packet) and packet.is_protected() and packet.bytes == bytes
   require bytes <= max_frame
   require every earlier in cable.arrived { earlier <= max_frame }
   claim total_cells(cable.arrived, cell) + cells_for(bytes, cell) <= reserve
@@ -122,10 +122,10 @@ pub inline fn Cable.send(edit self, packet: Arrival) -> Sending {
   claim if @next is some(timed) { timed.source == packet.source }
 
   duration = @link.wire_time(packet.bytes)
-  time = if packet.is_unlisted() {
-    @sender.send_unprotected(packet.ready, duration)
-  } else {
+  time = if packet.is_protected() {
     @sender.send(packet.ready, duration) else return :waits
+  } else {
+    @sender.send_unprotected(packet.ready, duration)
   }
 
   if time <= packet.time and not @sender.expects_pause() { return :on_schedule }
@@ -142,7 +142,7 @@ pub fn Cable.send_either(
   now: Int,
 ) -> Sending {
   proved require @next is none
-  proved require protected?.is_unlisted() != true and unprotected?.is_unlisted() != false
+  proved require protected?.is_protected() != false and unprotected?.is_protected() != true
   claim @is_pausing() == (old self).is_pausing()
   claim if result is :on_schedule { @next is none and not @is_pausing() }
   claim if @next is some(timed) {

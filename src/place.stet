@@ -10,17 +10,17 @@ pub fn Stretches.latest(self) -> Int { @first + @kept.size - 1 }
 // Packet number `done` of a burst, which is counted among the sender's own in one of the stretches.
 pub data Place { stretch: Int = 0, burst: Int = 0, done: Int = 0 }
 
-// Moves on to the next packet that's unlisted, or the next that isn't, and returns it as the
+// Moves on to the next packet that's protected, or the next that isn't, and returns it as the
 // schedule has it. Returns none if that's in a stretch that's yet to come.
 pub inline fn Place.find(
   edit self,
   stretches: Stretches,
   source: u16,
   link: ByteTime,
-  is_unlisted: Bool,
+  is_protected: Bool,
 ) -> Arrival? {
   claim if result is some(packet) {
-    packet.source == source and packet.is_unlisted() == is_unlisted
+    packet.source == source and packet.is_protected() == is_protected
   }
 
   loop {
@@ -31,7 +31,7 @@ pub inline fn Place.find(
     }
 
     packet = Arrival { ..burst.first, source }
-    if @done == burst.count or packet.is_unlisted() != is_unlisted {
+    if @done == burst.count or packet.is_protected() != is_protected {
       (@burst, @done) = (@burst + 1, 0)
       continue
     }

@@ -156,7 +156,6 @@ fn is_protected(config: Port, priority: Priority) -> Bool {
   config.lossless is some(link) and Int(link.priorities) / 2.pow(priority) % 2 == 1
 }
 
-// Nothing depends on which lossy account a packet is charged to, so here it's always the last.
 fn Switch.payer(self, source: u16, priority: Priority) -> u32 {
   if is_protected(@ports[source].config, priority) { source } else { u32(@ports.size) }
 }

@@ -3,7 +3,7 @@
 import ./groups { Groups, Selection }
 import ./lines { Packets, Piece }
 import ./tag { Tag }
-import ./topology { Payer, Port, Topology }
+import ./topology { Port, Topology, unprotected_payer }
 import ./trace { Trace }
 import ./units { ByteTime, FrameBytes, end_of_time, nanosecond, priority_count }
 
@@ -24,8 +24,8 @@ pub inline fn Arrival.is_like(self, other: Arrival) -> Bool {
   @group == other.group and @bytes == other.bytes and @tag.priority() == other.tag.priority()
 }
 
-// Whether it arrives on a lossless port that doesn't list its priority, and so isn't protected.
-pub inline fn Arrival.is_unlisted(self) -> Bool { @tag.payer() != @source }
+// A port's own account is for just the packets that it protects.
+pub inline fn Arrival.is_protected(self) -> Bool { @tag.payer() == @source }
 
 // Equal packets that follow one another on a cable.
 pub data Burst { first: Arrival, count: u8 }
@@ -79,7 +79,8 @@ pub type Schedule {
   pub readonly by_priority: [Int; priority_count] = [0; priority_count],  // packets sent
   pub readonly is_out_of_time: Bool = false,
   pub readonly is_caught_up: Bool = false,  // There's nothing to send until a piece is added.
-  unlisted: List<u8>,  // each port's priorities that it doesn't list, which only a mixed one has
+  protected: List<u8>,                      // each port's priorities that it protects
+  is_mixed: List<Bool>,
   traffic: Trace,
   origin: Int?,
   last_piece_from: Int = 0,        // Pieces that are yet to come have no packet ready before this.
@@ -101,7 +102,8 @@ pub fn Schedule.new(layout: Topology, take traffic: Trace, batch_size: Size) -> 
     links: layout.ports.map(each => ByteTime(each.speed)),
     sent: List.filled(layout.ports.size, 0),
     bound: List.filled(layout.ports.size, 0),
-    unlisted: layout.ports.map(each => each.unlisted()),
+    protected: layout.ports.map(each => each.protected_priorities()),
+    is_mixed: layout.ports.map(each => each.is_mixed()),
     origin: traffic.earliest(),
     traffic,
     unsorted: List.filled(layout.ports.size, 0),
@@ -156,7 +158,7 @@ fn Schedule.forget_sent(edit self) {
     edit all = @traffic.by_source[source]
     if 2 * progress.next >= all.size {
       all.remove_range(0, progress.next)
-      if @unlisted[source] != 0 { @announced[source].next -= progress.next }
+      if @is_mixed[source] { @announced[source].next -= progress.next }
       progress.next = 0
     }
   }
@@ -241,7 +243,7 @@ fn Schedule.send_from(
   edit bursts: List<Burst>,
 ) -> (Progress, Int)? {
   origin = @origin else panic("there are packets to send")
-  (link, unlisted) = (@links[source], @unlisted[source])
+  (link, protected) = (@links[source], @protected[source])
   var Progress { next, done, idle_at } = @progress[source], total = 0
   for packets in @traffic.by_source[source][next..] {
     (ready, gap) = ((packets.ready - origin) * nanosecond, link.wire_time(packets.bytes))
@@ -252,7 +254,7 @@ fn Schedule.send_from(
 
     total += count
     if total > room { return none }
-    first = @arrival(packets, source, unlisted, ready, time: start + gap)
+    first = @arrival(packets, source, protected, ready, time: start + gap)
     bursts.push(Burst { first, count })
     idle_at = start + count * gap
     if count < left {
@@ -270,7 +272,7 @@ fn Schedule.send_from(
 fn Schedule.announce(edit self, until: Int, edit selection: Selection) -> List<Burst> {
   var ready = List<Burst>()
   for source in 0..@links.size {
-    if @unlisted[source] != 0 { @announce_from(u16(source), until, edit ready) }
+    if @is_mixed[source] { @announce_from(u16(source), until, edit ready) }
   }
 
   for edit burst in ready {
@@ -289,7 +291,7 @@ fn Schedule.announce_from(edit self, source: u16, until: Int, edit bursts: List<
     if ready >= until or idle_at > end_of_time { break }
 
     (start, gap) = (max(idle_at, ready), @links[source].wire_time(packets.bytes))
-    first = @arrival(packets, source, @unlisted[source], ready, time: start + gap)
+    first = @arrival(packets, source, @protected[source], ready, time: start + gap)
     bursts.push(Burst { first, count: packets.count })
     (next, idle_at) = (next + 1, start + packets.count * gap)
   }
@@ -301,17 +303,18 @@ inline fn Schedule.arrival(
   self,
   packets: Packets,
   source: u16,
-  unlisted: u8,
+  protected: u8,
   ready: Int,
   time: Int,
 ) -> Arrival {
   require @links.size <= 1 << 16
   claim result.tag.priority() == packets.priority
-  claim result.tag.payer() == if has_bit(unlisted, packets.priority) { @links.size } else { source }
+  claim result.tag.payer()
+    == if has_bit(protected, packets.priority) { source } else { unprotected_payer(@links.size) }
 
   Packets { group, bytes, priority, .. } = packets
   duration = @links.get(group)?.wire_time(bytes) else 0
-  is_unlisted = unlisted != 0 and (unlisted >> priority) & 1 == 1
-  payer = if is_unlisted { Payer(@links.size) } else { source }
+  is_protected = (protected >> priority) & 1 == 1
+  payer = if is_protected { source } else { unprotected_payer(@links.size) }
   Arrival { time, ready, tag: Tag(duration, payer, priority), group, source, bytes }
 }

@@ -279,9 +279,13 @@ spec fn Senders.has_sent_from(self, before: Senders, slot: Int) -> Bool {
 inline fn Lossless.send(edit self, stretches: Stretches, now: Int) -> Sending {
   proved require @cable.next is none
 
-  protected = @protected.find(stretches, @source, @cable.link, is_unlisted: false)
+  protected = @protected.find(stretches, @source, @cable.link, is_protected: true)
   edit place = @unprotected else return @cable.send(protected else return :waits)
-  @cable.send_either(protected, place.find(stretches, @source, @cable.link, is_unlisted: true), now)
+  @cable.send_either(
+    protected,
+    place.find(stretches, @source, @cable.link, is_protected: false),
+    now,
+  )
 }
 
 fn Lossless.skip_to(edit self, time: Int, stretches: Stretches) {
@@ -291,6 +295,6 @@ fn Lossless.skip_to(edit self, time: Int, stretches: Stretches) {
 
 // Returns the place of a packet that's on its cable.
 inline fn Lossless.place_of(self, packet: Arrival) -> edit Place {
-  if not packet.is_unlisted() { return @protected }
-  @unprotected else panic("only a mixed port has unlisted packets")
+  if packet.is_protected() { return @protected }
+  @unprotected else panic("a lossless port with unprotected packets is mixed")
 }

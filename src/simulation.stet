@@ -231,10 +231,9 @@ pub fn Switch.run(edit self, batch: Batch) -> Doubtful? {
       continue
     }
 
-    is_lossless = @senders.standings[next.source] is not :lossy and not next.is_unlisted()
     if @receive(next) is none {
       @stopped_at = at
-      return Doubtful { is_lossless }
+      return Doubtful { is_lossless: next.is_protected() }
     }
 
     at += 1
@@ -279,7 +278,7 @@ fn Switch.catch_up(edit self, time: Int, source: Int) -> Timer? {
       }
 
       if @receive(packet) is not none { continue }
-      if packet.is_unlisted() { return none }
+      if not packet.is_protected() { return none }
       panic("no limit that has caused a pause is in doubt")
     } else if deadline < time {
       @buffer.settle(deadline)
@@ -296,14 +295,14 @@ inline fn Switch.receive(edit self, packet: Arrival) -> Verdict? {
 
   // Whatever the reserve, no replay goes on past a protected packet's drop if its sender obeys in
   // time. Only a reserve that's short has a replay refused for that.
-  claim if succeeds and (@must_not_drop[packet.source] or is_short) and not packet.is_unlisted() {
+  claim if succeeds and (@must_not_drop[packet.source] or is_short) and packet.is_protected() {
     result is not some(:dropped)
   }
 
-  claim if fails { is_short and not packet.is_unlisted() }
+  claim if fails { is_short and packet.is_protected() }
 
   verdict = try @judge(packet)
-  if verdict is :dropped and not packet.is_unlisted() {
+  if verdict is :dropped and packet.is_protected() {
     if @must_not_drop[packet.source] {
       panic("a lossless port's reserve covers a sender that obeys in time")
     }
@@ -315,19 +314,17 @@ inline fn Switch.receive(edit self, packet: Arrival) -> Verdict? {
 }
 
 inline fn Switch.judge(edit self, packet: Arrival) -> Verdict? {
-  require not packet.is_unlisted() or packet.tag.payer() == @must_not_drop.size
+  require packet.is_protected() or packet.tag.payer() == @buffer.budget.unprotected_payer()
   proved require @senders.expects(packet)
 
   // A protected packet is never dropped while its sender obeys pauses within the stated delay, and
   // its port reserves all that the delay calls for.
-  claim if @must_not_drop[packet.source] and not packet.is_unlisted() {
-    result is not some(:dropped)
-  }
+  claim if @must_not_drop[packet.source] and packet.is_protected() { result is not some(:dropped) }
 
   source = packet.source
   verdict = try @buffer.arrive(packet, @senders.targets(packet))
   proof if @must_not_drop[source]
-      and not packet.is_unlisted()
+      and packet.is_protected()
       and (old @buffer).budget.accounts[source].is_paused
       and @senders.cable(source) is some(line) {
     cable.next_frame_fits(

@@ -7,6 +7,8 @@
 import ./mistake { Mistake }
 import ./units { Delay, FrameBytes, Megabits, PoolBytes, Priority }
 
+// A *lossless* port pauses its sender, so that it needn't drop the packets that it *protects*.
+//
 // The switch reserves room for the stated `delay`, while the sender really takes `reaction` to stop
 // or start. Packets can be lost if that's longer. `priorities` has a bit for each that's listed.
 pub data Lossless {
@@ -31,24 +33,27 @@ pub spec fn Port.protects(self, priority: Priority) -> Bool {
   @lossless is some(link) and has_bit(link.priorities, priority)
 }
 
-// Has a bit for each priority that a lossless port doesn't list.
-pub fn Port.unlisted(self) -> u8 {
-  claim every priority: Priority {
-    has_bit(result, priority) == (@lossless is not none and not @protects(priority))
-  }
+// Has a bit for each priority that it protects.
+pub fn Port.protected_priorities(self) -> u8 {
+  claim every priority: Priority { has_bit(result, priority) == @protects(priority) }
 
-  ~(@lossless?.priorities else all_priorities)
+  @lossless?.priorities else 0
 }
 
 // Whether it's lossless, and its sender obeys a pause within the stated delay.
 pub fn Port.obeys_in_time(self) -> Bool { @lossless is some(link) and link.reaction <= link.delay }
 
 // Whether its link carries both protected packets and others, which can pass them in a pause.
-pub fn Port.is_mixed(self) -> Bool { @unlisted() != 0 }
+pub fn Port.is_mixed(self) -> Bool {
+  @lossless is some(link) and link.priorities != all_priorities
+}
 
-// The number of the account that a packet's cells are charged to. Each port has its own, and after
-// those comes a lossy one, for the packets whose priorities their lossless ports don't list.
+// The number of the account that a packet's cells are charged to. For a protected packet, that's
+// the position of the port that it arrives on.
 pub type Payer = u32
+
+// All unprotected packets share one account, which comes after the ports' own.
+pub inline fn unprotected_payer(port_count: Size) -> Payer { Payer(port_count) }
 
 pub fn parse(text: Str) -> Topology {
   var ports = Map<u16, Port>(), max_frame: FrameBytes? = none

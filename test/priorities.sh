@@ -37,7 +37,7 @@ awk 'BEGIN { for (n = 0; n < 1400000; n++) print 0, 1 + n % 4, 5, 64 + n % 1400,
 replay trace
 check 200000 1200000
 
-# With the most ports that there can be, unlisted packets' account needs a 17th bit.
+# With the most ports that there can be, unprotected packets' account needs a 17th bit.
 echo 'ports 0-65535 10G lossless delay=100ns priorities=3' > switch
 awk 'BEGIN { for (n = 0; n < 3 * 65536; n++) print 0, n % 65536, 0, 1518, (n < 65536 ? 0 : 3) }' > trace
 replay trace --pool 230M
