@@ -13,18 +13,18 @@ pub data Account {
   reserve: Cells,
   reserve_used: Cells = 0,
   shared_used: u32 = 0,
-  is_lossless: Bool,
+  is_protected: Bool,  // whether its packets are
   is_paused: Bool = false,
 }
 
 pub data Limits {
   queue_alpha: Alpha,  // limits an output queue, for unprotected packets
-  pause_alpha: Alpha,  // limits a lossless port's use of the shared part
+  pause_alpha: Alpha,  // limits a port's use of the shared part, for protected packets
   max_frame: FrameCells,
 }
 
-fn Limits.alpha_for(self, is_lossless: Bool) -> Alpha {
-  if is_lossless { @pause_alpha } else { @queue_alpha }
+fn Limits.alpha_for(self, is_protected: Bool) -> Alpha {
+  if is_protected { @pause_alpha } else { @queue_alpha }
 }
 
 pub type Budget {
@@ -40,9 +40,9 @@ pub type Budget {
   claim @reserves_used == @accounts.sum(account => account.reserve_used)
   claim every account in @accounts { is_sound(account) }
   claim every account in @accounts {
-    account.alpha == if account.is_lossless { @limits.pause_alpha } else { @limits.queue_alpha }
+    account.alpha == if account.is_protected { @limits.pause_alpha } else { @limits.queue_alpha }
   }
-  claim @accounts.size == @queued.size + 1 and not @accounts[@unprotected_payer()].is_lossless
+  claim @accounts.size == @queued.size + 1 and not @accounts[@unprotected_payer()].is_protected
   claim every method { has_same_ports(old self, self) }
   claim every method except [set_limits] {
     @limits == old @limits and @shared_size == old @shared_size
@@ -53,7 +53,7 @@ pub spec fn has_same_ports(before: Budget, after: Budget) -> Bool {
     and after.accounts.size == before.accounts.size
     and every payer, was in before.accounts {
       now = after.accounts[payer]
-      now.reserve == was.reserve and now.is_lossless == was.is_lossless
+      now.reserve == was.reserve and now.is_protected == was.is_protected
     }
 }
 
@@ -75,16 +75,16 @@ pub fn Budget.new(shared_size: Cells, reserves: [Cells], limits: Limits) -> Budg
   claim every account in result.accounts { held(account) == 0 }
   claim every source, reserve in reserves {
     result.accounts[source].reserve == reserve
-      and result.accounts[source].is_lossless == (reserve > 0)
+      and result.accounts[source].is_protected == (reserve > 0)
       and result.queued[source] == 0
   }
 
   var accounts = reserves.map(reserve => {
-    is_lossless = reserve > 0
-    Account { alpha: limits.alpha_for(is_lossless), reserve, is_lossless }
+    is_protected = reserve > 0
+    Account { alpha: limits.alpha_for(is_protected), reserve, is_protected }
   })
 
-  accounts.push(Account { alpha: limits.queue_alpha, reserve: 0, is_lossless: false })
+  accounts.push(Account { alpha: limits.queue_alpha, reserve: 0, is_protected: false })
   Budget {
     limits,
     shared_size,
@@ -109,13 +109,18 @@ pub fn Budget.set_limits(edit self, shared_size: Cells, queue_alpha: Alpha, paus
   @shared_free += shared_size - @shared_size
   @shared_size = shared_size
   @limits = Limits { ..@limits, queue_alpha, pause_alpha }
-  for edit account in @accounts { account.alpha = @limits.alpha_for(account.is_lossless) }
+  for edit account in @accounts { account.alpha = @limits.alpha_for(account.is_protected) }
 }
 
 // Admits an unprotected packet if every one of its queues has room under the limit.
-pub fn Budget.admit_lossy(edit self, payer: Payer, targets: [u16], size: FrameCells) -> Verdict {
+pub fn Budget.admit_unprotected(
+  edit self,
+  payer: Payer,
+  targets: [u16],
+  size: FrameCells,
+) -> Verdict {
   require targets.size > 0
-  proved require payer < @accounts.size and not @accounts[payer].is_lossless
+  proved require payer < @accounts.size and not @accounts[payer].is_protected
   claim result is not :admitted_with_pause
   claim (result is :admitted) == every target in targets {
     (old @queued).get(target) is some(length)
@@ -140,10 +145,15 @@ pub fn Budget.admit_lossy(edit self, payer: Payer, targets: [u16], size: FrameCe
 
 // Admits a protected packet: to the shared part if its port is under the limit, or else to the
 // port's reserve, which pauses the sender. The output queues' limits don't apply.
-pub fn Budget.admit_lossless(edit self, payer: Payer, targets: [u16], size: FrameCells) -> Verdict {
+pub fn Budget.admit_protected(
+  edit self,
+  payer: Payer,
+  targets: [u16],
+  size: FrameCells,
+) -> Verdict {
   spec before = (old @accounts)[payer]
   spec has_room = fits((old @limits).pause_alpha, before.shared_used, size, old @shared_free)
-  proved require payer < @accounts.size and @accounts[payer].is_lossless
+  proved require payer < @accounts.size and @accounts[payer].is_protected
   claim @shared_free == old @shared_free - if has_room { size } else { 0 }
   claim (result is :dropped) == (not has_room and before.reserve_used + size > before.reserve)
   claim @accounts[payer].is_paused
@@ -181,7 +191,7 @@ pub inline fn Budget.has_room(self, payer: Payer, target: u16, size: FrameCells)
 
   account = @accounts[payer]
   (in_queue, from_payer) = (@queued[target], account.shared_used)
-  account.alpha.allows(if account.is_lossless { from_payer } else { in_queue }, size, @shared_free)
+  account.alpha.allows(if account.is_protected { from_payer } else { in_queue }, size, @shared_free)
 }
 
 // Admits a packet for one port, for which there's room.
@@ -221,7 +231,7 @@ pub fn Budget.charge_alike(edit self, arrivals: [Arrival], target: u16, size: Fr
     arrivals.prefetch(count + fetch_ahead)
     edit account = @accounts[packet.tag.payer()]
     from_payer = account.shared_used
-    limited = if account.is_lossless { from_payer } else { in_queue }
+    limited = if account.is_protected { from_payer } else { in_queue }
     prove joins_run(old self, arrivals, at, target, size)
       == account.alpha.allows(limited, size, free)
     if not account.alpha.allows(limited, size, free) { break }
@@ -303,7 +313,7 @@ spec fn fits(alpha: Alpha, cells: Int, size: Int, free: Int) -> Bool {
 pub spec fn Budget.is_under_limit(self, payer: Int, target: Int, size: Int) -> Bool {
   @accounts.get(payer) is some(account)
     and @queued.get(target) is some(length)
-    and if account.is_lossless {
+    and if account.is_protected {
       fits(@limits.pause_alpha, account.shared_used, size, @shared_free)
     } else {
       fits(@limits.queue_alpha, length, size, @shared_free)
@@ -325,7 +335,7 @@ pub spec fn Budget.is_as_roomy_as(self, other: Budget) -> Bool {
     and @accounts.size == other.accounts.size
     and (every at, length in @queued { length <= other.queued[at] })
     and every at, account in @accounts {
-      account.is_lossless == other.accounts[at].is_lossless
+      account.is_protected == other.accounts[at].is_protected
         and account.shared_used <= other.accounts[at].shared_used
     }
 }
@@ -350,7 +360,7 @@ spec fn joins_run(budget: Budget, run: [Arrival], at: Int, target: u16, size: In
     and packet.is_like(run[0])
     and budget.accounts.get(packet.tag.payer()) is some(account)
     and budget.queued.get(target) is some(length)
-    and if account.is_lossless {
+    and if account.is_protected {
       own = run[..at].sum(earlier => if earlier.tag.payer() == packet.tag.payer() {
         size
       } else {

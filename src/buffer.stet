@@ -21,9 +21,10 @@ type Output { peak_queue: u32 = 0, lost: u64 = 0 }
 
 pub data Resume { source: u16, time: Int }
 
-// Whether a packet that's charged to each kind of account might get in, although it's over its
-// limit here.
-pub data Doubts { lossy: Bool = false, lossless: Bool = false }
+// A limit is *in doubt* if the settings that share a replay differ in it. A packet that's over it
+// here might then get in under some of them.
+pub type Doubt = queue_limit | pause_limit
+pub data Doubts { queue_limit: Bool = false, pause_limit: Bool = false }
 
 pub type Buffer {
   pub readonly doubts: Doubts = Doubts {},
@@ -127,7 +128,7 @@ pub fn Buffer.new(
   claim every account in result.budget.accounts { not account.is_paused }
   claim every source, reserve in reserves {
     result.budget.accounts[source].reserve == reserve
-      and result.budget.accounts[source].is_lossless == (reserve > 0)
+      and result.budget.accounts[source].is_protected == (reserve > 0)
   }
 
   budget = Budget(size - reserves.sum(), reserves, limits)
@@ -184,7 +185,7 @@ pub fn Buffer.arrive(edit self, packet: Arrival, targets: [u16]) -> Verdict? {
   claim @has_judged(old self, packet, result)
 
   // An unprotected packet never uses a reserve or causes a pause.
-  claim if not @budget.accounts[packet.tag.payer()].is_lossless {
+  claim if not @budget.accounts[packet.tag.payer()].is_protected {
     @pauses_no_more(old self) and result is not some(:admitted_with_pause)
   }
 
@@ -221,12 +222,12 @@ pub spec fn Buffer.has_judged(self, before: Buffer, packet: Arrival, verdict: Ve
       some(:admitted) => @continues_pause(before, payer, added: size)
       some(:admitted_with_pause) => account.reserve_used <= size
       some(:dropped) => @continues_pause(before, payer, added: 0)
-        and (not account.is_lossless or account.reserve_used + size > account.reserve)
+        and (not account.is_protected or account.reserve_used + size > account.reserve)
     }
 }
 
 pub inline fn Buffer.is_in_doubt(self, payer: Payer) -> Bool {
-  if @budget.accounts[payer].is_lossless { @doubts.lossless } else { @doubts.lossy }
+  if @budget.accounts[payer].is_protected { @doubts.pause_limit } else { @doubts.queue_limit }
 }
 
 // Counts that are too high, or limits that are too tight, will only do for a packet that fits.
@@ -245,10 +246,10 @@ inline fn Buffer.admit(edit self, packet: Arrival, targets: [u16]) -> Verdict {
   claim @has_judged(old self, packet, result)
 
   fit = @fits[packet.bytes]
-  verdict = if @budget.accounts[packet.tag.payer()].is_lossless {
-    @budget.admit_lossless(packet.tag.payer(), targets, fit.size)
+  verdict = if @budget.accounts[packet.tag.payer()].is_protected {
+    @budget.admit_protected(packet.tag.payer(), targets, fit.size)
   } else {
-    @budget.admit_lossy(packet.tag.payer(), targets, fit.size)
+    @budget.admit_unprotected(packet.tag.payer(), targets, fit.size)
   }
 
   if verdict is :dropped { return verdict }

@@ -198,9 +198,9 @@ fn Switch.arrive(edit self, source: u16, now: Int) {
   size = cells_for(packet.bytes, @settings.cell)
   payer = @payer(source, packet.priority)
   verdict = if is_protected(@ports[source].config, packet.priority) {
-    @budget.admit_lossless(payer, packet.targets, size)
+    @budget.admit_protected(payer, packet.targets, size)
   } else {
-    @budget.admit_lossy(payer, packet.targets, size)
+    @budget.admit_unprotected(payer, packet.targets, size)
   }
 
   if verdict is :dropped {

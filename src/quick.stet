@@ -180,7 +180,7 @@ inline fn Buffer.drop_alike(
 
   claim identical(self, Buffer { ..old self, totals: @totals, outputs: @outputs, drops: @drops })
 
-  if @doubts.lossy { return 0 }
+  if @doubts.queue_limit { return 0 }
   (target, bytes, priority) = (arrivals[0].group, arrivals[0].bytes, arrivals[0].tag.priority())
   var count: Size = 0
   while arrivals.get(count) is some(packet)
@@ -188,7 +188,7 @@ inline fn Buffer.drop_alike(
       and packet.group == target
       and packet.bytes >= bytes
       and packet.tag.priority() == priority
-      and not @budget.accounts[packet.tag.payer()].is_lossless
+      and not @budget.accounts[packet.tag.payer()].is_protected
       and standings.get(packet.source) is not some(:late) {
     invariant count <= arrivals.size and are_counted(old @totals, @totals, arrivals[..count])
     invariant every earlier in arrivals[..count] {
@@ -218,9 +218,9 @@ spec fn Buffer.fits_its_queue(self, packet: Arrival) -> Bool {
 // date.
 spec fn Buffer.must_drop(self, packet: Arrival) -> Bool {
   @budget.accounts.get(packet.tag.payer()) is some(account)
-    and not account.is_lossless
+    and not account.is_protected
     and not @fits_its_queue(packet)
-    and not @doubts.lossy
+    and not @doubts.queue_limit
     and @is_settled(packet.time)
 }
 

@@ -10,7 +10,7 @@ import ./topology { Topology }
 pub type Standing = lossy | on_time | late
 
 // A lossless port's sender. While it's late, its places are those of its next packet of each kind.
-type Lossless {
+type PausableSender {
   source: u16,
   cable: Cable,  // It has no next packet while it waits to choose, for a resume or for a stretch.
   protected: Place = Place {},
@@ -20,8 +20,8 @@ type Lossless {
 pub type Senders {
   pub readonly standings: List<Standing>,
   pub readonly late_count: Int = 0,
-  lossless: List<Lossless>,
-  slots: List<u16>,  // each lossless port's position in `lossless`, and among the timers
+  pausable: List<PausableSender>,
+  slots: List<u16>,  // each lossless port's position in `pausable`, and among the timers
   timers: Timers,
 
   // The latest stretch, and any earlier ones that a late or mixed sender hasn't finished.
@@ -30,9 +30,9 @@ pub type Senders {
   claim @late_count == @standings.count(standing => standing is :late)
   claim @slots.size == @standings.size and every source, standing in @standings {
     standing is :lossy
-      or (@slots[source] < @lossless.size and @lossless[@slots[source]].source == source)
+      or (@slots[source] < @pausable.size and @pausable[@slots[source]].source == source)
   }
-  claim every slot, each in @lossless {
+  claim every slot, each in @pausable {
     each.source < @slots.size and @slots[each.source] == slot and match @standings[each.source] {
       :lossy => false
       :on_time => each.cable.next is none and not each.cable.is_pausing()
@@ -43,7 +43,7 @@ pub type Senders {
 
 // A lossy port has none.
 pub spec fn Senders.cable(self, source: Int) -> Cable? {
-  if (try @standings.get(source)) is :lossy { none } else { @lossless[@slots[source]].cable }
+  if (try @standings.get(source)) is :lossy { none } else { @pausable[@slots[source]].cable }
 }
 
 pub spec fn Senders.has_cables_of(self, other: Senders) -> Bool {
@@ -81,14 +81,14 @@ pub fn Senders.new(layout: Topology) -> Senders {
     }
   }
 
-  var lossless = List<Lossless>(), slots = List<u16>()
+  var pausable = List<PausableSender>(), slots = List<u16>()
   for source, config in layout.ports {
     invariant slots.size == source and every earlier, slot in slots {
       layout.ports[earlier].lossless is none
-        or (slot < lossless.size and lossless[slot].source == earlier)
+        or (slot < pausable.size and pausable[slot].source == earlier)
     }
 
-    invariant every slot, each in lossless {
+    invariant every slot, each in pausable {
       each.source < source
         and slots[each.source] == slot
         and layout.ports[each.source].lossless?.reaction == each.cable.sender.reaction
@@ -97,10 +97,10 @@ pub fn Senders.new(layout: Topology) -> Senders {
         and not each.cable.is_pausing()
     }
 
-    slots.push(u16(lossless.size))
+    slots.push(u16(pausable.size))
     if config.lossless is some(link) {
       unprotected: Place? = if config.is_mixed() { Place {} } else { none }
-      lossless.push(Lossless {
+      pausable.push(PausableSender {
         source: u16(source),
         cable: Cable(config.speed, link.reaction),
         unprotected,
@@ -110,8 +110,8 @@ pub fn Senders.new(layout: Topology) -> Senders {
 
   Senders {
     standings: layout.ports.map(each => if each.lossless is none { :lossy } else { :on_time }),
-    timers: Timers(lossless.size),
-    lossless,
+    timers: Timers(pausable.size),
+    pausable,
     slots,
   }
 }
@@ -132,19 +132,19 @@ pub fn Senders.add(edit self, take sent: Frozen<Sent>) {
   from = sent.from
   @stretches.kept.push_back(sent)
   var oldest = @stretches.latest()
-  for slot in 0..@lossless.size {
+  for slot in 0..@pausable.size {
     invariant @has_cables_of(old self)
       and every source in 0..@standings.size { @goes_on_from(old self, source) }
 
-    if @is_late(@lossless[slot].source) {
-      if @lossless[slot].cable.next is none { @send(slot) }
-    } else if @lossless[slot].unprotected is not none {
-      @lossless[slot].skip_to(from, @stretches)
+    if @is_late(@pausable[slot].source) {
+      if @pausable[slot].cable.next is none { @send(slot) }
+    } else if @pausable[slot].unprotected is not none {
+      @pausable[slot].skip_to(from, @stretches)
     } else {
       continue
     }
 
-    port = @lossless[slot]
+    port = @pausable[slot]
     oldest = min(oldest, min(port.protected.stretch, port.unprotected?.stretch else oldest))
   }
 
@@ -161,14 +161,14 @@ pub inline fn Senders.next(self) -> Event? {
   claim if result?.packet is some(packet) { @expects(packet) }
 
   timer = try @timers.earliest()
-  port = @lossless[timer.id]
+  port = @pausable[timer.id]
   Event { time: timer.time, source: port.source, packet: port.cable.next }
 }
 
 // Every resume that takes effect before `now` has to have been passed on, and every stretch that
 // begins before then has to have been added.
 pub fn Senders.choose(edit self, source: u16, now: Int) {
-  require @is_late(source), @lossless[@slots[source]].cable.next is none
+  require @is_late(source), @pausable[@slots[source]].cable.next is none
   claim every other in 0..@standings.size { @goes_on_from(old self, other) }
 
   @send(@slots[source], now)
@@ -177,7 +177,7 @@ pub fn Senders.choose(edit self, source: u16, now: Int) {
 // Returns where a packet is bound. It's in the latest stretch, unless its sender is late.
 pub fn Senders.targets(self, packet: Arrival) -> [u16] {
   stretch = if @is_late(packet.source) {
-    @lossless[@slots[packet.source]].place_of(packet).stretch
+    @pausable[@slots[packet.source]].place_of(packet).stretch
   } else {
     @stretches.latest()
   }
@@ -200,7 +200,7 @@ pub fn Senders.advance(edit self, source: u16) {
     and now.arrived == with_frame(was.arrived, packet)
 
   slot = @slots[source]
-  edit port = @lossless[slot]
+  edit port = @pausable[slot]
   port.place_of(port.cable.deliver()).done += 1
   @send(slot)
 }
@@ -220,7 +220,7 @@ pub fn Senders.pause(edit self, packet: Arrival) {
     and paused.arrived.is_empty()
 
   source = packet.source
-  edit port = @lossless[@slots[source]]
+  edit port = @pausable[@slots[source]]
   port.cable.pause(packet)
   if @standings[source] is :late { return }
 
@@ -241,23 +241,23 @@ pub fn Senders.resume(edit self, source: u16, now: Int) {
   }
 
   slot = @slots[source]
-  @lossless[slot].cable.resume(now)
-  if @lossless[slot].cable.next is none { @send(slot) }
+  @pausable[slot].cable.resume(now)
+  if @pausable[slot].cable.next is none { @send(slot) }
 }
 
 // The cable is left with no packet if the sender has to wait, or is back on schedule. Only `choose`
 // gives a `now`, so a choice between a held packet and another is always left to it.
 fn Senders.send(edit self, slot: Int, now: Int = 0) {
-  proved require @lossless.get(slot) is some(each)
+  proved require @pausable.get(slot) is some(each)
     and each.cable.next is none
     and @is_late(each.source)
   claim @has_sent_from(old self, slot)
 
-  match @lossless[slot].send(@stretches, now) {
+  match @pausable[slot].send(@stretches, now) {
     :arrives(time) | :chooses(time) => @timers.set(slot, time)
     :waits => @timers.clear(slot)
     :on_schedule => {
-      @standings[@lossless[slot].source] = :on_time
+      @standings[@pausable[slot].source] = :on_time
       @late_count -= 1
       @timers.clear(slot)
     }
@@ -265,18 +265,18 @@ fn Senders.send(edit self, slot: Int, now: Int = 0) {
 }
 
 spec fn Senders.has_sent_from(self, before: Senders, slot: Int) -> Bool {
-  @lossless.get(slot) is some(now)
-    and before.lossless.get(slot) is some(was)
+  @pausable.get(slot) is some(now)
+    and before.pausable.get(slot) is some(was)
     and now.source == was.source
     and now.cable.goes_on_from(was.cable)
-    and @lossless == before.lossless.with_item_at(slot, now)
+    and @pausable == before.pausable.with_item_at(slot, now)
     and @standings == before.standings.with_item_at(now.source, @standings[now.source])
     and every other in 0..@standings.size {
       other == now.source or @cable(other) == before.cable(other)
     }
 }
 
-inline fn Lossless.send(edit self, stretches: Stretches, now: Int) -> Sending {
+inline fn PausableSender.send(edit self, stretches: Stretches, now: Int) -> Sending {
   proved require @cable.next is none
 
   protected = @protected.find(stretches, @source, @cable.link, is_protected: true)
@@ -288,13 +288,13 @@ inline fn Lossless.send(edit self, stretches: Stretches, now: Int) -> Sending {
   )
 }
 
-fn Lossless.skip_to(edit self, time: Int, stretches: Stretches) {
+fn PausableSender.skip_to(edit self, time: Int, stretches: Stretches) {
   @protected.skip_to(time, stretches, @source, @cable.link)
   if edit @unprotected is some(place) { place.skip_to(time, stretches, @source, @cable.link) }
 }
 
 // Returns the place of a packet that's on its cable.
-inline fn Lossless.place_of(self, packet: Arrival) -> edit Place {
+inline fn PausableSender.place_of(self, packet: Arrival) -> edit Place {
   if packet.is_protected() { return @protected }
   @unprotected else panic("a lossless port with unprotected packets is mixed")
 }

@@ -2,7 +2,7 @@
 import ./alpha { Alpha }
 import ./arrivals { Batch }
 import ./budget { Limits, Verdict }
-import ./buffer { Buffer, Doubts }
+import ./buffer { Buffer, Doubt, Doubts }
 import ./cable
 import ./headroom { Link, is_enough, total_cells }
 import ./outcome { Outcome }
@@ -82,7 +82,7 @@ pub type Switch {
 
 spec fn has_enough_reserve(memory: Buffer, far_ends: Senders, source: Int) -> Bool {
   memory.budget.accounts.get(source) is some(account)
-    and account.is_lossless
+    and account.is_protected
     and far_ends.cable(source) is some(line)
     and line.is_covered_by(account.reserve, memory.max_frame, memory.cell)
 }
@@ -213,16 +213,15 @@ pub fn Switch.lower_peaks_to(edit self, other: Switch) { @buffer.lower_peaks_to(
 
 pub fn Switch.raise_peaks_to(edit self, earlier: [read Outcome]) { @buffer.raise_peaks_to(earlier) }
 
-pub data Doubtful { is_lossless: Bool }
-
-// Stops before a packet that's over a limit that's in doubt. The next call goes on from there.
-pub fn Switch.run(edit self, batch: Batch) -> Doubtful? {
+// Stops before a packet that's over a limit that's in doubt, and returns which limit that is. The
+// next call goes on from there.
+pub fn Switch.run(edit self, batch: Batch) -> Doubt? {
   if @stopped_at is none { @senders.add(batch.sent) }
   var at: Size = @stopped_at.take() else 0
   while batch.arrivals.get(at) is some(next) {
     alarm = @catch_up(next.time, next.source) else {
       @stopped_at = at
-      return Doubtful { is_lossless: false }
+      return :queue_limit
     }
 
     reached = @buffer.run(batch.arrivals, at, @senders.standings_if_late(), alarm)
@@ -233,7 +232,7 @@ pub fn Switch.run(edit self, batch: Batch) -> Doubtful? {
 
     if @receive(next) is none {
       @stopped_at = at
-      return Doubtful { is_lossless: next.is_protected() }
+      return if next.is_protected() { :pause_limit } else { :queue_limit }
     }
 
     at += 1
@@ -382,14 +381,14 @@ spec fn hears_only(before: Senders, after: Senders, memory: Buffer) -> Bool {
     }
 }
 
-pub type Finish = finished(Outcome) | stopped(Doubtful)
+pub type Finish = finished(Outcome) | stopped(Doubt)
 
 // Takes the late senders' last packets. Like `run`, it stops before one whose limit is in doubt.
 pub fn Switch.finish(edit self, plan: Schedule) -> Finish {
   claim if succeeds and result is :finished(latest) { @buffer.has_reserves_in(latest) }
 
   if plan.is_out_of_time { fail Refusal.out_of_time }
-  if @catch_up(Int.max_value(), 0) is none { return :stopped(Doubtful { is_lossless: false }) }
+  if @catch_up(Int.max_value(), 0) is none { return :stopped(:queue_limit) }
   if @buffer.queues.idle_at() > end_of_time { fail Refusal.out_of_time }
   :finished(@buffer.finish(plan.sent, plan.bound, plan.by_priority))
 }

@@ -9,7 +9,7 @@
 import ./alpha { Alpha }
 import ./arrivals { Batch }
 import ./budget { Budget, room_carries_over }
-import ./buffer { Buffer, Doubts }
+import ./buffer { Buffer, Doubt, Doubts }
 import ./outcome { Outcome }
 import ./schedule { Schedule }
 import ./simulation { Refusal, Settings, Switch }
@@ -44,8 +44,10 @@ spec fn stands_for(common: Buffer, settings: Settings) -> Bool {
     and common.queues.pool.size <= settings.pool_cells()
     and limits.queue_alpha.is_at_most(settings.queue_alpha)
     and limits.pause_alpha.is_at_most(settings.pause_alpha)
-    and (common.doubts.lossy or (has_same_pool and limits.queue_alpha == settings.queue_alpha))
-    and (common.doubts.lossless or (has_same_pool and limits.pause_alpha == settings.pause_alpha))
+    and (common.doubts.queue_limit
+      or (has_same_pool and limits.queue_alpha == settings.queue_alpha))
+    and (common.doubts.pause_limit
+      or (has_same_pool and limits.pause_alpha == settings.pause_alpha))
 }
 
 // `own` is the budget that a member would have by itself, with the same packets in it. It has room
@@ -130,8 +132,9 @@ fn doubts_among(members: [Member]) -> Doubts {
   least = tightest(members)
   pools_differ = members.any(member => member.settings.pool != least.pool)
   Doubts {
-    lossy: pools_differ or members.any(member => member.settings.queue_alpha != least.queue_alpha),
-    lossless: pools_differ
+    queue_limit: pools_differ
+      or members.any(member => member.settings.queue_alpha != least.queue_alpha),
+    pause_limit: pools_differ
       or members.any(member => member.settings.pause_alpha != least.pause_alpha),
   }
 }
@@ -148,12 +151,12 @@ pub fn Trial.run(edit self, batch: Batch) -> List<Trial> {
   var others = List<Trial>()
   (drops, pauses) = @switch.buffer.refusals()
   while @refusal is none {
-    doubtful = @switch.run(batch) catch reason {
+    doubt = @switch.run(batch) catch reason {
       @refusal = reason
       break
     }
 
-    others.push(@split(is_lossless: doubtful?.is_lossless else break))
+    others.push(@split(doubt else break))
   }
 
   (drops_now, pauses_now) = @switch.buffer.refusals()
@@ -165,18 +168,19 @@ pub fn Trial.run(edit self, batch: Batch) -> List<Trial> {
 }
 
 // Keeps the members with the smallest pool, or if that's all of them, those with the smallest of
-// the alpha that applies. Returns a trial of the others.
-fn Trial.split(edit self, is_lossless: Bool) -> Trial {
+// the alpha that's in doubt. Returns a trial of the others.
+fn Trial.split(edit self, doubt: Doubt) -> Trial {
   least = tightest(@members)
   pools_differ = @members.any(member => member.settings.pool != least.pool)
   var switch = @switch, others = List<Member>()
   for member in @members.take() {
     stays = if pools_differ {
       member.settings.pool == least.pool
-    } else if is_lossless {
-      member.settings.pause_alpha == least.pause_alpha
     } else {
-      member.settings.queue_alpha == least.queue_alpha
+      match doubt {
+        :queue_limit => member.settings.queue_alpha == least.queue_alpha
+        :pause_limit => member.settings.pause_alpha == least.pause_alpha
+      }
     }
 
     if stays { @members.push(member) } else { others.push(member) }
@@ -266,8 +270,8 @@ pub fn Trial.finish(edit self, plan: Schedule) -> List<(Int, Ending)> {
     match ending {
       :finished(latest) => return endings
         + @members.map(member => (member.id, Ending.finished(member.outcome(latest))))
-      :stopped(doubtful) => {
-        var other = @split(doubtful.is_lossless)
+      :stopped(doubt) => {
+        var other = @split(doubt)
         endings.append(other.finish(plan))
       }
     }
