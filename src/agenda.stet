@@ -1,9 +1,10 @@
 // Deals out the work of a pass over a trace. Pieces of the file are *read* in any order, and go in
 // order into the schedule, which *plans* stretches of time. Each is *sorted* into a batch, which
 // every trial then *runs*. Only a few pieces and batches exist at once.
-import ./arrivals { Batch }
+import ./arrival { Arrival }
 import ./lines { Piece }
-import ./schedule { Arrival, Schedule }
+import ./schedule { Schedule }
+import ./sorting { Batch }
 import ./trial { Trial }
 
 // `space` is for the batch's arrivals.

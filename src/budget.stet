@@ -2,7 +2,7 @@
 // shared part and each lossless port's reserve. That split is in the counts alone, since any cell
 // can serve any packet.
 import ./alpha { Alpha }
-import ./schedule { Arrival, fetch_ahead }
+import ./arrival { Arrival, fetch_ahead }
 import ./topology { Payer }
 import ./units { Cells, FrameCells }
 

@@ -8,10 +8,10 @@ part quick, rush, settling, measuring
 import masks
 import cpu/simd512
 import ./alpha { Alpha }
+import ./arrival { Arrival, fetch_ahead }
 import ./budget { Budget, Limits, Verdict, has_same_ports, held, room_carries_over }
 import ./outcome { Outcome, PortTotals, PriorityTotals, Usage }
 import ./queues { Fit, Queued, Queues, Time, block_size, cells_from, length_of, no_time, row_size }
-import ./schedule { Arrival, fetch_ahead }
 import ./senders { Standing }
 import ./timers { Timer }
 import ./topology { Payer }

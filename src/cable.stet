@@ -1,6 +1,6 @@
 // A lossless port's sender, and the one frame of its that's on the way to the switch.
+import ./arrival { Arrival }
 import ./headroom { Link, is_enough, total_cells, total_time }
-import ./schedule { Arrival }
 import ./sender { Sender }
 import ./units { ByteTime, CellBytes, Delay, FrameBytes, Megabits, cells_for }
 

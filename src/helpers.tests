@@ -1,11 +1,11 @@
 // What several modules' tests need. The slow models are in plain.tests and model.tests.
 import system { FakeDisk }
 import ./alpha { Alpha }
-import ./arrivals { Batch, Sorter }
 import ./lines { Parser }
 import ./passes { Sizes }
-import ./schedule { Sent }
 import ./simulation { Settings }
+import ./sorting { Batch, Sorter }
+import ./stretch { Stretch }
 import ./topology { Topology }
 import ./trace { Trace }
 import ./trial { Ending }
@@ -30,9 +30,9 @@ pub fn parse_trace(layout: Topology, text: [u8]) -> Trace {
   traffic
 }
 
-pub fn sort(layout: Topology, take sent: Sent) -> Batch {
+pub fn sort(layout: Topology, take stretch: Stretch) -> Batch {
   var sorter = Sorter(layout)
-  sorter.sort(sent)
+  sorter.sort(stretch)
 }
 
 // Replays a trace as the commands do, from a file.

@@ -5,12 +5,12 @@ import io
 import parallel
 import tasks
 import ./agenda { Agenda, Job, Planning, Report }
-import ./arrivals { Batch, Sorter }
 import ./lines { Parser, Piece }
 import ./loading
 import ./mistake { Mistake }
 import ./schedule { OutOfOrder, Schedule }
 import ./simulation { Settings }
+import ./sorting { Batch, Sorter }
 import ./topology { Topology }
 import ./trial { Ending, Trial }
 

@@ -1,20 +1,22 @@
-// A place among one sender's packets, in the stretches that a switch still has.
-import ./schedule { Arrival, Burst, Sent }
+// A place among one sender's packets, in the timetables that a switch still has.
+import ./arrival { Arrival }
+import ./stretch { Burst, Timetable }
 import ./units { ByteTime }
 
-// `first` is the number of the oldest that's kept.
-pub data Stretches { kept: Deque<Frozen<Sent>> = Deque(), first: Int = 0 }
+// There's one for each stretch, and `first` is the number of the oldest that's kept.
+pub data Timetables { kept: Deque<Frozen<Timetable>> = Deque(), first: Int = 0 }
 
-pub fn Stretches.latest(self) -> Int { @first + @kept.size - 1 }
+pub fn Timetables.latest(self) -> Int { @first + @kept.size - 1 }
 
-// Packet number `done` of a burst, which is counted among the sender's own in one of the stretches.
+// Packet number `done` of a burst, which is counted among the sender's own in a stretch's
+// timetable.
 pub data Place { stretch: Int = 0, burst: Int = 0, done: Int = 0 }
 
 // Moves on to the next packet that's protected, or the next that isn't, and returns it as the
 // schedule has it. Returns none if that's in a stretch that's yet to come.
 pub inline fn Place.find(
   edit self,
-  stretches: Stretches,
+  timetables: Timetables,
   source: u16,
   link: ByteTime,
   is_protected: Bool,
@@ -24,7 +26,7 @@ pub inline fn Place.find(
   }
 
   loop {
-    bursts = (try stretches.kept.get(@stretch - stretches.first)).from_source(source)
+    bursts = (try timetables.kept.get(@stretch - timetables.first)).from_source(source)
     burst = bursts.get(@burst) else {
       (@stretch, @burst) = (@stretch + 1, 0)
       continue
@@ -43,9 +45,9 @@ pub inline fn Place.find(
 
 // Moves past the packets that the schedule has arrive before `time`. It never moves back, so `find`
 // doesn't search the same packets again after each pause.
-pub fn Place.skip_to(edit self, time: Int, stretches: Stretches, source: u16, link: ByteTime) {
-  while stretches.kept.get(@stretch - stretches.first) is some(sent) {
-    bursts = sent.from_source(source)
+pub fn Place.skip_to(edit self, time: Int, timetables: Timetables, source: u16, link: ByteTime) {
+  while timetables.kept.get(@stretch - timetables.first) is some(timetable) {
+    bursts = timetable.from_source(source)
     at = bursts.partition_point(burst => last_arrival(burst, link) < time)
     if bursts.get(at) is some(burst) {
       done = max(time - burst.first.time, 0).ceil_div(link.wire_time(burst.first.bytes))

@@ -1,7 +1,7 @@
 // The output queues, which are linked through the pool's slots. Nothing pauses the output, so a
 // copy's time of leaving is known as it's queued.
+import ./arrival { Arrival }
 import ./pool { Label, Length, Pool, Slot }
-import ./schedule { Arrival }
 import ./topology { Payer }
 import ./units { ByteTime, CellBytes, Cells, FrameBytes, FrameCells, WireTime, priority_count }
 

@@ -1,73 +1,13 @@
 // Works out when packets would arrive if no sender were ever paused. That's the same under every
 // setting, so it's done once, for one stretch of time after another.
+import ./arrival { Arrival }
 import ./groups { Groups, Selection }
 import ./lines { Packets, Piece }
+import ./stretch { Burst, Stretch }
 import ./tag { Tag }
-import ./topology { Port, Topology, unprotected_payer }
+import ./topology { Topology, unprotected_payer }
 import ./trace { Trace }
-import ./units { ByteTime, FrameBytes, end_of_time, nanosecond, priority_count }
-
-// Times are in picoseconds since the trace's earliest packet.
-pub data Arrival {
-  time: Int,  // when its last bit arrives
-  ready: Int,
-  tag: Tag,
-  group: u32,
-  source: u16,
-  bytes: FrameBytes,
-}
-
-// How far ahead to fetch arrivals, which are usually in the cache of the core that sorted them.
-pub const fetch_ahead = 48
-
-pub inline fn Arrival.is_like(self, other: Arrival) -> Bool {
-  @group == other.group and @bytes == other.bytes and @tag.priority() == other.tag.priority()
-}
-
-// A port's own account is for just the packets that it protects.
-pub inline fn Arrival.is_protected(self) -> Bool { @tag.payer() == @source }
-
-// Equal packets that follow one another on a cable.
-pub data Burst { first: Arrival, count: u8 }
-
-// The packets whose last bits arrive from `from` until `until`, inclusive.
-pub data Sent {
-  from: Int,
-  until: Int,
-  packets: Int,
-  bursts: List<Burst>,  // by source, and then by time
-  starts: List<Size>,   // where each source's bursts begin, and the last one's end
-  groups: Groups,
-
-  // The mixed ports' packets that have become ready since the last stretch, in the same order. One
-  // that passes held packets can arrive long before the stretch that has it in `bursts`.
-  ready: List<Burst> = [],
-}
-
-// Keeps just the bursts that late senders will need, and has no more room than they take. Those of
-// a mixed port are the ones that became ready, whenever they're due to arrive.
-pub fn Sent.for_senders(self, ports: [Port]) -> Sent {
-  var starts: List<Size> = [0], bursts = List<Burst>()
-  for source, config in ports {
-    starts.push(starts[source] + @for_sender(source, config).size)
-  }
-
-  bursts.reserve_exact(starts[ports.size])
-  for source, config in ports { bursts.extend(@for_sender(source, config)) }
-
-  Sent { from: @from, until: @until, packets: @packets, bursts, starts, groups: @groups }
-}
-
-fn Sent.for_sender(self, source: Int, config: Port) -> [Burst] {
-  if config.lossless is none { return @bursts[..0] }
-  if not config.is_mixed() { return @from_source(source) }
-  first = @ready.partition_point(burst => burst.first.source < source)
-  @ready[first..@ready.partition_point(burst => burst.first.source <= source)]
-}
-
-pub fn Sent.from_source(self, source: Int) -> [Burst] {
-  @bursts[@starts[source]..@starts[source + 1]]
-}
+import ./units { ByteTime, end_of_time, nanosecond, priority_count }
 
 // A sender has sent `done` of the packets at position `next`, and all that come before.
 data Progress { next: Size = 0, done: u8 = 0, idle_at: Int = 0 }
@@ -88,7 +28,7 @@ pub type Schedule {
   unsorted: List<Size>,            // how many entries at the end of each sender's list
   sort_at: Int = 0,                // how many of those there may be in all before they're sorted in
   progress: List<Progress>,
-  announced: List<Progress>,  // how far `Sent.ready` has got, for a mixed port
+  announced: List<Progress>,  // how far `Stretch.announced` has got, for a mixed port
   batch_size: Size,
   span: Int = end_of_time,  // a guess at how long that many packets take to arrive
   tidy_at: Int = 0,         // how many members the groups may have before they're tidied
@@ -170,7 +110,7 @@ fn Schedule.forget_sent(edit self) {
 }
 
 // Returns the next stretch's packets, or none if there are no more for now.
-pub fn Schedule.next(edit self, take space: List<Burst> = []) -> Sent? {
+pub fn Schedule.next(edit self, take space: List<Burst> = []) -> Stretch? {
   @is_caught_up = true
   from = try @next_arrival()
   if from > @known_until {
@@ -180,10 +120,13 @@ pub fn Schedule.next(edit self, take space: List<Burst> = []) -> Sent? {
 
   loop {
     span = min(@span, @known_until - from)
-    if @send(from, from + span, edit space) is some(sent) {
-      if sent.packets < @batch_size { @span = max(@span, min(span, end_of_time / 2) / 2 * 3 + 2) }
-      @is_caught_up = sent.until == @known_until and @known_until < end_of_time
-      return sent
+    if @send(from, from + span, edit space) is some(stretch) {
+      if stretch.packets < @batch_size {
+        @span = max(@span, min(span, end_of_time / 2) / 2 * 3 + 2)
+      }
+
+      @is_caught_up = stretch.until == @known_until and @known_until < end_of_time
+      return stretch
     }
 
     @span = span / 2
@@ -204,7 +147,7 @@ fn Schedule.next_arrival(self) -> Int? {
 }
 
 // Sends all that arrives by `until`. If that's over two batches, changes nothing and returns none.
-fn Schedule.send(edit self, from: Int, until: Int, edit bursts: List<Burst>) -> Sent? {
+fn Schedule.send(edit self, from: Int, until: Int, edit bursts: List<Burst>) -> Stretch? {
   var starts: List<Size> = [0], selection = Selection()
   bursts.clear()
   var after = List<Progress>(), sent = List<Int>(), room = 2 * @batch_size
@@ -227,11 +170,19 @@ fn Schedule.send(edit self, from: Int, until: Int, edit bursts: List<Burst>) -> 
     }
   }
 
-  ready = @announce(until, edit selection)
+  announced = @announce(until, edit selection)
   (@progress, @sent) = (after, sent)
   packets = 2 * @batch_size - room
   @by_priority[0] = @sent.sum() - @by_priority[1..].sum()  // That's quicker than counting them.
-  Sent { from, until, packets, bursts: bursts.take(), starts, groups: take selection.groups, ready }
+  Stretch {
+    from,
+    until,
+    packets,
+    bursts: bursts.take(),
+    starts,
+    groups: take selection.groups,
+    announced,
+  }
 }
 
 // Returns a sender's progress by `until`, and how many packets that is, unless it's over `room`.

@@ -20,11 +20,11 @@ test "batches hold every packet once, in order of arrival and then of port" (see
   batch_size = 1 << rng.below(10)
   var plan = Schedule(layout, parse_trace(layout, text), batch_size)
   var found = List<(Int, Int, Int, List<u16>)>()
-  while plan.next() is some(sent) {
-    expect 0 < sent.packets <= 2 * max(batch_size, layout.ports.size)
-    batch = sort(layout, sent)
+  while plan.next() is some(stretch) {
+    expect 0 < stretch.packets <= 2 * max(batch_size, layout.ports.size)
+    batch = sort(layout, stretch)
     for packet in batch.arrivals {
-      targets = batch.sent.groups.members(packet.group).list()
+      targets = batch.timetable.groups.members(packet.group).list()
       found.push((packet.time, Int(packet.source), packet.ready, targets))
     }
   }
@@ -56,6 +56,6 @@ test "pieces with packets for much later are sent before the end, and as if read
 
 fn arrivals_so_far(layout: Topology, edit plan: Schedule) -> List<Arrival> {
   var found = List<Arrival>()
-  while plan.next() is some(sent) { found.extend(sort(layout, sent).arrivals) }
+  while plan.next() is some(stretch) { found.extend(sort(layout, stretch).arrivals) }
   found
 }

@@ -1,9 +1,10 @@
 // A sender keeps to the schedule until it's paused. It's then *late*: its scheduled arrivals don't
 // happen, and its packets are timed here, one at a time, until one is on schedule again. Those
 // of a mixed port's that pass held ones may be early instead.
+import ./arrival { Arrival }
 import ./cable { Cable, Sending, with_frame }
-import ./place { Place, Stretches }
-import ./schedule { Arrival, Sent }
+import ./place { Place, Timetables }
+import ./stretch { Timetable }
 import ./timers { Timers }
 import ./topology { Topology }
 
@@ -24,8 +25,8 @@ pub type Senders {
   slots: List<u16>,  // each lossless port's position in `pausable`, and among the timers
   timers: Timers,
 
-  // The latest stretch, and any earlier ones that a late or mixed sender hasn't finished.
-  stretches: Stretches = Stretches {},
+  // The latest stretch's, and any earlier ones that a late or mixed sender hasn't finished.
+  timetables: Timetables = Timetables {},
 }
   claim @late_count == @standings.count(standing => standing is :late)
   claim @slots.size == @standings.size and every source, standing in @standings {
@@ -126,12 +127,12 @@ pub fn Senders.standings_if_late(self) -> [Standing] {
   if @late_count > 0 { @standings } else { @standings[..0] }
 }
 
-pub fn Senders.add(edit self, take sent: Frozen<Sent>) {
+// Takes the timetable of the next stretch, which begins at `from`.
+pub fn Senders.add(edit self, take timetable: Frozen<Timetable>, from: Int) {
   claim every source in 0..@standings.size { @goes_on_from(old self, source) }
 
-  from = sent.from
-  @stretches.kept.push_back(sent)
-  var oldest = @stretches.latest()
+  @timetables.kept.push_back(timetable)
+  var oldest = @timetables.latest()
   for slot in 0..@pausable.size {
     invariant @has_cables_of(old self)
       and every source in 0..@standings.size { @goes_on_from(old self, source) }
@@ -139,7 +140,7 @@ pub fn Senders.add(edit self, take sent: Frozen<Sent>) {
     if @is_late(@pausable[slot].source) {
       if @pausable[slot].cable.next is none { @send(slot) }
     } else if @pausable[slot].unprotected is not none {
-      @pausable[slot].skip_to(from, @stretches)
+      @pausable[slot].skip_to(from, @timetables)
     } else {
       continue
     }
@@ -148,9 +149,9 @@ pub fn Senders.add(edit self, take sent: Frozen<Sent>) {
     oldest = min(oldest, min(port.protected.stretch, port.unprotected?.stretch else oldest))
   }
 
-  while @stretches.first < oldest {
-    @stretches.kept.pop_front()
-    @stretches.first += 1
+  while @timetables.first < oldest {
+    @timetables.kept.pop_front()
+    @timetables.first += 1
   }
 }
 
@@ -179,10 +180,10 @@ pub fn Senders.targets(self, packet: Arrival) -> [u16] {
   stretch = if @is_late(packet.source) {
     @pausable[@slots[packet.source]].place_of(packet).stretch
   } else {
-    @stretches.latest()
+    @timetables.latest()
   }
 
-  @stretches.kept[stretch - @stretches.first].groups.members(packet.group)
+  @timetables.kept[stretch - @timetables.first].groups.members(packet.group)
 }
 
 // Moves on from a late packet that has arrived. A port's pauses are caused only by its own
@@ -226,8 +227,8 @@ pub fn Senders.pause(edit self, packet: Arrival) {
 
   @standings[source] = :late
   @late_count += 1
-  if port.unprotected is none { port.protected = Place { stretch: @stretches.latest() } }
-  port.skip_to(packet.time, @stretches)
+  if port.unprotected is none { port.protected = Place { stretch: @timetables.latest() } }
+  port.skip_to(packet.time, @timetables)
 }
 
 pub fn Senders.resume(edit self, source: u16, now: Int) {
@@ -253,7 +254,7 @@ fn Senders.send(edit self, slot: Int, now: Int = 0) {
     and @is_late(each.source)
   claim @has_sent_from(old self, slot)
 
-  match @pausable[slot].send(@stretches, now) {
+  match @pausable[slot].send(@timetables, now) {
     :arrives(time) | :chooses(time) => @timers.set(slot, time)
     :waits => @timers.clear(slot)
     :on_schedule => {
@@ -276,21 +277,21 @@ spec fn Senders.has_sent_from(self, before: Senders, slot: Int) -> Bool {
     }
 }
 
-inline fn PausableSender.send(edit self, stretches: Stretches, now: Int) -> Sending {
+inline fn PausableSender.send(edit self, timetables: Timetables, now: Int) -> Sending {
   proved require @cable.next is none
 
-  protected = @protected.find(stretches, @source, @cable.link, is_protected: true)
+  protected = @protected.find(timetables, @source, @cable.link, is_protected: true)
   edit place = @unprotected else return @cable.send(protected else return :waits)
   @cable.send_either(
     protected,
-    place.find(stretches, @source, @cable.link, is_protected: false),
+    place.find(timetables, @source, @cable.link, is_protected: false),
     now,
   )
 }
 
-fn PausableSender.skip_to(edit self, time: Int, stretches: Stretches) {
-  @protected.skip_to(time, stretches, @source, @cable.link)
-  if edit @unprotected is some(place) { place.skip_to(time, stretches, @source, @cable.link) }
+fn PausableSender.skip_to(edit self, time: Int, timetables: Timetables) {
+  @protected.skip_to(time, timetables, @source, @cable.link)
+  if edit @unprotected is some(place) { place.skip_to(time, timetables, @source, @cable.link) }
 }
 
 // Returns the place of a packet that's on its cable.

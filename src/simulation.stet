@@ -1,13 +1,14 @@
 // Replays a trace through a store-and-forward switch, a batch of arrivals at a time.
 import ./alpha { Alpha }
-import ./arrivals { Batch }
+import ./arrival { Arrival }
 import ./budget { Limits, Verdict }
 import ./buffer { Buffer, Doubt, Doubts }
 import ./cable
 import ./headroom { Link, is_enough, total_cells }
 import ./outcome { Outcome }
-import ./schedule { Arrival, Schedule }
+import ./schedule { Schedule }
 import ./senders { Senders }
+import ./sorting { Batch }
 import ./timers { Timer }
 import ./topology { Port, Topology }
 import ./units {
@@ -216,7 +217,7 @@ pub fn Switch.raise_peaks_to(edit self, earlier: [read Outcome]) { @buffer.raise
 // Stops before a packet that's over a limit that's in doubt, and returns which limit that is. The
 // next call goes on from there.
 pub fn Switch.run(edit self, batch: Batch) -> Doubt? {
-  if @stopped_at is none { @senders.add(batch.sent) }
+  if @stopped_at is none { @senders.add(batch.timetable, batch.from) }
   var at: Size = @stopped_at.take() else 0
   while batch.arrivals.get(at) is some(next) {
     alarm = @catch_up(next.time, next.source) else {
@@ -238,7 +239,7 @@ pub fn Switch.run(edit self, batch: Batch) -> Doubt? {
     at += 1
   }
 
-  if @senders.late_count == 0 { @buffer.settle(batch.sent.until) }
+  if @senders.late_count == 0 { @buffer.settle(batch.until) }
   none
 }
 

@@ -25,7 +25,7 @@ fn replay(
   batch_size: Size = 1000,
 ) -> Outcome {
   var switch = new_switch(layout, settings), plan = Schedule(layout, traffic, batch_size)
-  while plan.next() is some(sent) { _ = switch.run(sort(layout, sent)) }
+  while plan.next() is some(stretch) { _ = switch.run(sort(layout, stretch)) }
   :finished(result) = switch.finish(plan) else panic("no limit is in doubt")
   result
 }
@@ -365,8 +365,8 @@ test "a crowd of paused ports in exact step resumes as in the plain replay" (see
 test "after every few events, each cell is free or in one queued packet" (seed: u64) {
   (layout, settings, traffic) = inputs_of(random_scene(seed))
   var switch = new_switch(layout, settings), plan = Schedule(layout, traffic, batch_size: 1)
-  while plan.next() is some(sent) {
-    _ = switch.run(sort(layout, sent))
+  while plan.next() is some(stretch) {
+    _ = switch.run(sort(layout, stretch))
     expect switch.buffer.is_sound()
   }
 }

@@ -7,12 +7,12 @@
 // a trial earns *credit* for the packets that it runs, and spends it on trying to join. While it's
 // in debt it doesn't try, which keeps all that work in proportion to the trace.
 import ./alpha { Alpha }
-import ./arrivals { Batch }
 import ./budget { Budget, room_carries_over }
 import ./buffer { Buffer, Doubt, Doubts }
 import ./outcome { Outcome }
 import ./schedule { Schedule }
 import ./simulation { Refusal, Settings, Switch }
+import ./sorting { Batch }
 import ./topology { Payer, Topology }
 import ./units { CellBytes, FrameCells }
 

@@ -12,8 +12,8 @@ test "settings split where their limits matter, and join again in a lull" {
   var trials: List<Trial> = [start(layout, candidates, 256).0 else panic("they all fit")]
   var plan = Schedule(layout, parse_trace(layout, text), batch_size: 1)
   var counts = [trials.size].list()
-  while plan.next() is some(sent) {
-    batch = sort(layout, sent)
+  while plan.next() is some(stretch) {
+    batch = sort(layout, stretch)
     var done = List<Trial>()
     while trials.pop() is some(popped) {
       var each = popped
@@ -48,7 +48,7 @@ test "settings can still split at a late sender's last packet" {
 
   var shared = start(layout, candidates, 256).0 else panic("they both fit")
   var plan = Schedule(layout, parse_trace(layout, text), batch_size: 100)
-  while plan.next() is some(sent) { expect shared.run(sort(layout, sent)).is_empty() }
+  while plan.next() is some(stretch) { expect shared.run(sort(layout, stretch)).is_empty() }
 
   alone = candidates.map(settings => plain.replay_text(layout, settings, text))
   expect alone.map(result => result.drops()) == [1, 0]
@@ -66,8 +66,8 @@ test "settings that join keep their own totals for each priority" {
 
   var first = start(layout, candidates, 256).0 else panic("they both fit"), others = List<Trial>()
   var plan = Schedule(layout, parse_trace(layout, text), batch_size: 1)
-  while plan.next() is some(sent) {
-    batch = sort(layout, sent)
+  while plan.next() is some(stretch) {
+    batch = sort(layout, stretch)
     others.append(first.run(batch))
     for edit other in others { expect other.run(batch).is_empty() }
   }
@@ -88,11 +88,11 @@ test "a trial stops comparing when its credit runs out, until it has run more pa
 
   var first = start(layout, candidates, 256).0 else panic("they both fit"), others = List<Trial>()
   var plan = Schedule(layout, parse_trace(layout, text), batch_size: 10), answers = List<Bool>()
-  while plan.next() is some(sent) {
-    batch = sort(layout, sent)
+  while plan.next() is some(stretch) {
+    batch = sort(layout, stretch)
     others.append(first.run(batch))
     expect others[0].run(batch).is_empty()
-    if batch.sent.from > 2 * units.millisecond { answers.push(first.can_join(others[0])) }
+    if batch.from > 2 * units.millisecond { answers.push(first.can_join(others[0])) }
   }
 
   expect answers.size > 100 and 2 <= answers.count(answer => answer) <= 3

@@ -1,11 +1,12 @@
 // Puts a stretch's packets in the order that the switch sees them: by time, and then by port.
 import sorted/numbers
-import ./schedule { Arrival, Burst, Sent }
+import ./arrival { Arrival }
+import ./stretch { Burst, Stretch, Timetable }
 import ./topology { Port, Topology }
 import ./units { ByteTime }
 
-// `sent` has only the bursts of lossless ports, which a late sender will need.
-pub data Batch { arrivals: List<Arrival>, sent: Frozen<Sent> }
+// A stretch that's ready for a switch to run. `from` and `until` are the stretch's.
+pub data Batch { from: Int, until: Int, arrivals: List<Arrival>, timetable: Frozen<Timetable> }
 
 // A key has a packet's time, and then its burst's position. Bursts are in order of their ports, so
 // that breaks a tie in time.
@@ -27,20 +28,21 @@ pub fn Sorter.new(layout: Topology) -> Sorter {
 pub fn Sorter.take_space(edit self) -> List<Burst> { @bursts.take() }
 
 // The batch takes over the memory of `arrivals`.
-pub fn Sorter.sort(edit self, take sent: Sent, take arrivals: List<Arrival> = []) -> Batch {
-  if sent.bursts.size <= 1 << position_bits and sent.until - sent.from < 1 << (63 - position_bits) {
-    resize(edit @keys, sent.packets, 0)
-    list_keys(@links, sent, edit @keys)
+pub fn Sorter.sort(edit self, take stretch: Stretch, take arrivals: List<Arrival> = []) -> Batch {
+  if stretch.bursts.size <= 1 << position_bits
+      and stretch.until - stretch.from < 1 << (63 - position_bits) {
+    resize(edit @keys, stretch.packets, 0)
+    list_keys(@links, stretch, edit @keys)
     numbers.sort_ints(edit @keys)
-    resize(edit arrivals, sent.packets, sent.bursts[0].first)
-    look_up(@keys, sent.bursts, sent.from, edit arrivals)
+    resize(edit arrivals, stretch.packets, stretch.bursts[0].first)
+    look_up(@keys, stretch.bursts, stretch.from, edit arrivals)
   } else {
-    arrivals = sort_as_records(@links, sent)
+    arrivals = sort_as_records(@links, stretch)
   }
 
-  lossless = sent.for_senders(@ports)
-  @bursts = take sent.bursts
-  Batch { arrivals, sent: Frozen.of(lossless) }
+  timetable = Frozen.of(Timetable(stretch, @ports))
+  @bursts = take stretch.bursts
+  Batch { from: stretch.from, until: stretch.until, arrivals, timetable }
 }
 
 // Leaves little spare room, where growing by itself would double the list.
@@ -61,10 +63,10 @@ simd fn look_up(keys: [Int], bursts: [Burst], from: Int, edit arrivals: [Arrival
   }
 }
 
-fn list_keys(links: [ByteTime], sent: Sent, edit keys: [Int]) {
+fn list_keys(links: [ByteTime], stretch: Stretch, edit keys: [Int]) {
   var at: Size = 0
-  for position, burst in sent.bursts {
-    var key = ((burst.first.time - sent.from) << position_bits) | position
+  for position, burst in stretch.bursts {
+    var key = ((burst.first.time - stretch.from) << position_bits) | position
     keys[at] = key
     at += 1
     if burst.count == 1 { continue }
@@ -79,9 +81,9 @@ fn list_keys(links: [ByteTime], sent: Sent, edit keys: [Int]) {
   }
 }
 
-fn sort_as_records(links: [ByteTime], sent: Sent) -> List<Arrival> {
+fn sort_as_records(links: [ByteTime], stretch: Stretch) -> List<Arrival> {
   var arrivals = List<Arrival>()
-  for burst in sent.bursts {
+  for burst in stretch.bursts {
     gap = links[burst.first.source].wire_time(burst.first.bytes)
     for nth in 0..Int(burst.count) {
       arrivals.push(Arrival { ..burst.first, time: burst.first.time + nth * gap })
