@@ -5,10 +5,11 @@ import io
 import parallel
 import tasks
 import ./agenda { Agenda, Job, Planning, Report }
+import ./intake { OutOfOrder }
 import ./lines { Parser, Piece }
 import ./loading
 import ./mistake { Mistake }
-import ./schedule { OutOfOrder, Schedule }
+import ./schedule { Schedule }
 import ./simulation { Settings }
 import ./sorting { Batch, Sorter }
 import ./topology { Topology }

@@ -2,6 +2,7 @@
 // setting, so it's done once, for one stretch of time after another.
 import ./arrival { Arrival }
 import ./groups { Groups, Selection }
+import ./intake { Intake }
 import ./lines { Packets, Piece }
 import ./stretch { Burst, Stretch }
 import ./tag { Tag }
@@ -21,32 +22,31 @@ pub type Schedule {
   pub readonly is_caught_up: Bool = false,  // There's nothing to send until a piece is added.
   protected: List<u8>,                      // each port's priorities that it protects
   is_mixed: List<Bool>,
-  traffic: Trace,
-  origin: Int?,
-  last_piece_from: Int = 0,        // Pieces that are yet to come have no packet ready before this.
-  known_until: Int = end_of_time,  // Nor has any entry that's unsorted, and this is never later.
-  unsorted: List<Size>,            // how many entries at the end of each sender's list
-  sort_at: Int = 0,                // how many of those there may be in all before they're sorted in
+  intake: Intake,
   progress: List<Progress>,
   announced: List<Progress>,  // how far `Stretch.announced` has got, for a mixed port
   batch_size: Size,
   span: Int = end_of_time,  // a guess at how long that many packets take to arrive
-  tidy_at: Int = 0,         // how many members the groups may have before they're tidied
 }
-
-pub data OutOfOrder {}
 
 // Schedules a whole trace.
 pub fn Schedule.new(layout: Topology, take traffic: Trace, batch_size: Size) -> Schedule {
+  Schedule.of(layout, Intake.whole(traffic), batch_size)
+}
+
+// Schedules a trace whose pieces will be added as they're needed.
+pub fn Schedule.open(layout: Topology, batch_size: Size) -> Schedule {
+  Schedule { ..Schedule.of(layout, Intake.empty(layout), batch_size), is_caught_up: true }
+}
+
+fn Schedule.of(layout: Topology, take intake: Intake, batch_size: Size) -> Schedule {
   Schedule {
     links: layout.ports.map(each => ByteTime(each.speed)),
     sent: List.filled(layout.ports.size, 0),
     bound: List.filled(layout.ports.size, 0),
     protected: layout.ports.map(each => each.protected_priorities()),
     is_mixed: layout.ports.map(each => each.is_mixed()),
-    origin: traffic.earliest(),
-    traffic,
-    unsorted: List.filled(layout.ports.size, 0),
+    intake,
     progress: List.filled(layout.ports.size, Progress {}),
     announced: List.filled(layout.ports.size, Progress {}),
     batch_size: max(batch_size, layout.ports.size),  // That many can arrive at one instant.
@@ -63,69 +63,34 @@ pub fn Schedule.rewind(edit self) {
   @is_caught_up = false
 }
 
-// Schedules a trace whose pieces will be added as they're needed.
-pub fn Schedule.open(layout: Topology, batch_size: Size) -> Schedule {
-  Schedule { ..Schedule(layout, Trace(layout), batch_size), known_until: 0, is_caught_up: true }
-}
-
-// Fails if the piece begins earlier than one before it, since that time may have been sent. It also
-// leaves a span that's too long for the reader of a whole trace to report.
+// Fails with `OutOfOrder` if the trace has to be read whole instead.
 pub fn Schedule.add(edit self, piece: Piece, is_last: Bool) {
-  @forget_sent()
-  if piece.mistake is none and lines.time_range(piece.by_source) is some((earliest, latest)) {
-    origin = @origin else earliest
-    if earliest - origin < @last_piece_from / nanosecond or latest - origin > trace.max_span {
-      fail OutOfOrder {}
-    }
-
-    (@origin, @last_piece_from) = (origin, (earliest - origin) * nanosecond)
-  }
-
-  @traffic.add(piece)
-  for source, more in piece.by_source { @unsorted[source] += more.size }
-
-  // Packets for much later would be sorted again with every piece. So a sort waits for as many new
-  // entries as the last one moved old ones, which keeps the work in proportion to the file.
-  if @unsorted.sum() < @sort_at and not is_last { return }
-  @sort_at = @traffic.sort_in(@unsorted)
-  @unsorted.fill(0)
-  @known_until = if is_last { end_of_time } else { @last_piece_from }
-  @is_caught_up = false
-}
-
-fn Schedule.forget_sent(edit self) {
   for source, edit progress in @progress {
-    edit all = @traffic.by_source[source]
-    if 2 * progress.next >= all.size {
-      all.remove_range(0, progress.next)
-      if @is_mixed[source] { @announced[source].next -= progress.next }
-      progress.next = 0
-    }
+    forgotten = @intake.forget(source, progress.next)
+    progress.next -= forgotten
+    if @is_mixed[source] { @announced[source].next -= forgotten }
   }
 
-  if @traffic.groups.member_count() > @tidy_at {
-    @traffic.tidy_groups()
-    @tidy_at = 2 * @traffic.groups.member_count() + @traffic.by_source.sum(all => all.size)
-  }
+  if @intake.add(piece, is_last) { @is_caught_up = false }
 }
 
 // Returns the next stretch's packets, or none if there are no more for now.
 pub fn Schedule.next(edit self, take space: List<Burst> = []) -> Stretch? {
   @is_caught_up = true
-  from = try @next_arrival()
-  if from > @known_until {
-    @is_out_of_time = @known_until == end_of_time
+  (from, known_until) = (try @next_arrival(), @intake.known_until)
+  if from > known_until {
+    @is_out_of_time = known_until == end_of_time
     return none
   }
 
   loop {
-    span = min(@span, @known_until - from)
+    span = min(@span, known_until - from)
     if @send(from, from + span, edit space) is some(stretch) {
       if stretch.packets < @batch_size {
         @span = max(@span, min(span, end_of_time / 2) / 2 * 3 + 2)
       }
 
-      @is_caught_up = stretch.until == @known_until and @known_until < end_of_time
+      @is_caught_up = stretch.until == known_until and known_until < end_of_time
       return stretch
     }
 
@@ -134,10 +99,10 @@ pub fn Schedule.next(edit self, take space: List<Burst> = []) -> Stretch? {
 }
 
 fn Schedule.next_arrival(self) -> Int? {
-  origin = try @origin
+  origin = try @intake.origin
   var earliest: Int? = none
   for source, progress in @progress {
-    packets = @traffic.by_source[source].get(progress.next) else continue
+    packets = @intake.traffic.by_source[source].get(progress.next) else continue
     start = max(progress.idle_at, (packets.ready - origin) * nanosecond)
     time = start + @links[source].wire_time(packets.bytes)
     earliest = min(time, earliest else time)
@@ -165,8 +130,11 @@ fn Schedule.send(edit self, from: Int, until: Int, edit bursts: List<Burst>) -> 
     if edit @bound.get(burst.first.group) is some(copies) {
       copies += burst.count
     } else {
-      for target in @traffic.groups.members(burst.first.group) { @bound[target] += burst.count }
-      burst.first.group = selection.select(@traffic.groups, burst.first.group)
+      for target in @intake.traffic.groups.members(burst.first.group) {
+        @bound[target] += burst.count
+      }
+
+      burst.first.group = selection.select(@intake.traffic.groups, burst.first.group)
     }
   }
 
@@ -193,10 +161,10 @@ fn Schedule.send_from(
   room: Int,
   edit bursts: List<Burst>,
 ) -> (Progress, Int)? {
-  origin = @origin else panic("there are packets to send")
+  origin = @intake.origin else panic("there are packets to send")
   (link, protected) = (@links[source], @protected[source])
   var Progress { next, done, idle_at } = @progress[source], total = 0
-  for packets in @traffic.by_source[source][next..] {
+  for packets in @intake.traffic.by_source[source][next..] {
     (ready, gap) = ((packets.ready - origin) * nanosecond, link.wire_time(packets.bytes))
     start = max(idle_at, ready)
     left = packets.count - done
@@ -227,16 +195,16 @@ fn Schedule.announce(edit self, until: Int, edit selection: Selection) -> List<B
   }
 
   for edit burst in ready {
-    burst.first.group = selection.select(@traffic.groups, burst.first.group)
+    burst.first.group = selection.select(@intake.traffic.groups, burst.first.group)
   }
 
   ready
 }
 
 fn Schedule.announce_from(edit self, source: u16, until: Int, edit bursts: List<Burst>) {
-  origin = @origin else panic("there are packets to send")
+  origin = @intake.origin else panic("there are packets to send")
   var Progress { next, idle_at, .. } = @announced[source]
-  for packets in @traffic.by_source[source][next..] {
+  for packets in @intake.traffic.by_source[source][next..] {
     // A link that's busy past the end of time has the whole replay refused.
     ready = (packets.ready - origin) * nanosecond
     if ready >= until or idle_at > end_of_time { break }
