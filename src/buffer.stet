@@ -10,6 +10,7 @@ import cpu/simd512
 import ./alpha { Alpha }
 import ./arrival { Arrival, fetch_ahead }
 import ./budget { Budget, Limits, Verdict, has_same_ports, held, room_carries_over }
+import ./counts { PacketCounts }
 import ./outcome { Outcome, PortTotals, PriorityTotals, Usage }
 import ./queues { Fit, Queued, Queues, Time, block_size, cells_from, length_of, no_time, row_size }
 import ./senders { Standing }

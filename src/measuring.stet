@@ -88,7 +88,7 @@ fn lowest(outcomes: [read Outcome], peak: fn(Outcome) -> Int) -> Int {
 
 // A bug that lost a cell or a packet would make the report wrong without showing in it, so every
 // replay ends with an audit.
-pub fn Buffer.finish(edit self, received: [Int], bound: [Int], by_priority: [Int]) -> Outcome {
+pub fn Buffer.finish(edit self, counts: PacketCounts) -> Outcome {
   claim @has_reserves_in(result)
 
   @settle(@queues.idle_at())
@@ -97,12 +97,12 @@ pub fn Buffer.finish(edit self, received: [Int], bound: [Int], by_priority: [Int
   }
 
   var result = @take_outcome()
-  if @copies_ended != bound.sum() { panic("no sender stays paused") }
+  if @copies_ended != counts.by_target.sum() { panic("no sender stays paused") }
   for at, edit totals in result.ports {
-    totals.received = received[at]
-    totals.sent += bound[at]
+    totals.received = counts.by_source[at]
+    totals.sent += counts.by_target[at]
   }
 
-  for at, edit totals in result.priorities { totals.packets = by_priority[at] }
+  for at, edit totals in result.priorities { totals.packets = counts.with_priority(at) }
   result
 }

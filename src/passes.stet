@@ -145,7 +145,7 @@ fn pass(
     Board.results()
   }
 
-  if finished.sent.sum() == 0 { fail Mistake("it has no packets") }
+  if finished.counts.total() == 0 { fail Mistake("it has no packets") }
 
   var by_trial = trials.map(_ => List<(Int, Ending)>())
   parallel.each_index(trials.size, at => { by_trial[at] = trials[at].finish(finished) })

@@ -1,30 +1,27 @@
 // Works out when packets would arrive if no sender were ever paused. That's the same under every
 // setting, so it's done once, for one stretch of time after another.
-import ./arrival { Arrival }
-import ./groups { Groups, Selection }
+import ./announcer { Announcer }
+import ./counts { PacketCounts }
+import ./groups { Selection }
 import ./intake { Intake }
-import ./lines { Packets, Piece }
+import ./lines { Piece }
 import ./stretch { Burst, Stretch }
-import ./tag { Tag }
-import ./topology { Topology, unprotected_payer }
+import ./topology { Topology }
 import ./trace { Trace }
-import ./units { ByteTime, end_of_time, nanosecond, priority_count }
+import ./units { end_of_time, nanosecond }
+import ./wiring { Wiring }
 
 // A sender has sent `done` of the packets at position `next`, and all that come before.
 data Progress { next: Size = 0, done: u8 = 0, idle_at: Int = 0 }
 
 pub type Schedule {
-  pub readonly links: List<ByteTime>,
-  pub readonly sent: List<Int>,  // how many packets each port has
-  pub readonly bound: List<Int>,  // how many copies have been bound for it
-  pub readonly by_priority: [Int; priority_count] = [0; priority_count],  // packets sent
+  pub readonly counts: PacketCounts,
   pub readonly is_out_of_time: Bool = false,
   pub readonly is_caught_up: Bool = false,  // There's nothing to send until a piece is added.
-  protected: List<u8>,                      // each port's priorities that it protects
-  is_mixed: List<Bool>,
+  wiring: Wiring,
   intake: Intake,
+  announcer: Announcer,
   progress: List<Progress>,
-  announced: List<Progress>,  // how far `Stretch.announced` has got, for a mixed port
   batch_size: Size,
   span: Int = end_of_time,  // a guess at how long that many packets take to arrive
 }
@@ -41,25 +38,20 @@ pub fn Schedule.open(layout: Topology, batch_size: Size) -> Schedule {
 
 fn Schedule.of(layout: Topology, take intake: Intake, batch_size: Size) -> Schedule {
   Schedule {
-    links: layout.ports.map(each => ByteTime(each.speed)),
-    sent: List.filled(layout.ports.size, 0),
-    bound: List.filled(layout.ports.size, 0),
-    protected: layout.ports.map(each => each.protected_priorities()),
-    is_mixed: layout.ports.map(each => each.is_mixed()),
+    counts: PacketCounts(layout.ports.size),
+    wiring: Wiring(layout),
     intake,
+    announcer: Announcer(layout),
     progress: List.filled(layout.ports.size, Progress {}),
-    announced: List.filled(layout.ports.size, Progress {}),
     batch_size: max(batch_size, layout.ports.size),  // That many can arrive at one instant.
   }
 }
 
 // Starts a whole trace again.
 pub fn Schedule.rewind(edit self) {
-  @sent.fill(0)
-  @bound.fill(0)
-  @by_priority.fill(0)
+  @counts = PacketCounts(@progress.size)
+  @announcer.rewind()
   @progress.fill(Progress {})
-  @announced.fill(Progress {})
   @is_caught_up = false
 }
 
@@ -68,7 +60,7 @@ pub fn Schedule.add(edit self, piece: Piece, is_last: Bool) {
   for source, edit progress in @progress {
     forgotten = @intake.forget(source, progress.next)
     progress.next -= forgotten
-    if @is_mixed[source] { @announced[source].next -= forgotten }
+    @announcer.forget(source, forgotten)
   }
 
   if @intake.add(piece, is_last) { @is_caught_up = false }
@@ -104,7 +96,7 @@ fn Schedule.next_arrival(self) -> Int? {
   for source, progress in @progress {
     packets = @intake.traffic.by_source[source].get(progress.next) else continue
     start = max(progress.idle_at, (packets.ready - origin) * nanosecond)
-    time = start + @links[source].wire_time(packets.bytes)
+    time = start + @wiring.links[source].wire_time(packets.bytes)
     earliest = min(time, earliest else time)
   }
 
@@ -113,35 +105,33 @@ fn Schedule.next_arrival(self) -> Int? {
 
 // Sends all that arrives by `until`. If that's over two batches, changes nothing and returns none.
 fn Schedule.send(edit self, from: Int, until: Int, edit bursts: List<Burst>) -> Stretch? {
-  var starts: List<Size> = [0], selection = Selection()
+  var starts: List<Size> = [0], after = List<Progress>(), by_source = List<Int>()
+  var room = 2 * @batch_size
   bursts.clear()
-  var after = List<Progress>(), sent = List<Int>(), room = 2 * @batch_size
-  for source in 0..@links.size {
+  for source in 0..@progress.size {
     (progress, count) = try @send_from(u16(source), until, room, edit bursts)
     room -= count
     starts.push(bursts.size)
-    sent.push(@sent[source] + count)
+    by_source.push(count)
     after.push(progress)
   }
 
-  for edit burst in bursts {
-    priority = burst.first.tag.priority()
-    if priority != 0 { @by_priority[priority] += burst.count }
-    if edit @bound.get(burst.first.group) is some(copies) {
-      copies += burst.count
-    } else {
-      for target in @intake.traffic.groups.members(burst.first.group) {
-        @bound[target] += burst.count
-      }
+  @progress = after
+  @counts.add_sources(by_source)
 
-      burst.first.group = selection.select(@intake.traffic.groups, burst.first.group)
-    }
+  // A stretch has its own copy of the lists of destinations that it uses.
+  all_groups = @intake.traffic.groups
+  var selection = Selection(), announced = @announcer.announce(until, @intake, @wiring)
+  for edit burst in bursts {
+    @counts.add_burst(burst, all_groups)
+    burst.first.group = selection.select(all_groups, burst.first.group)
   }
 
-  announced = @announce(until, edit selection)
-  (@progress, @sent) = (after, sent)
+  for edit burst in announced {
+    burst.first.group = selection.select(all_groups, burst.first.group)
+  }
+
   packets = 2 * @batch_size - room
-  @by_priority[0] = @sent.sum() - @by_priority[1..].sum()  // That's quicker than counting them.
   Stretch {
     from,
     until,
@@ -162,7 +152,7 @@ fn Schedule.send_from(
   edit bursts: List<Burst>,
 ) -> (Progress, Int)? {
   origin = @intake.origin else panic("there are packets to send")
-  (link, protected) = (@links[source], @protected[source])
+  link = @wiring.links[source]
   var Progress { next, done, idle_at } = @progress[source], total = 0
   for packets in @intake.traffic.by_source[source][next..] {
     (ready, gap) = ((packets.ready - origin) * nanosecond, link.wire_time(packets.bytes))
@@ -173,7 +163,7 @@ fn Schedule.send_from(
 
     total += count
     if total > room { return none }
-    first = @arrival(packets, source, protected, ready, time: start + gap)
+    first = @wiring.arrival(packets, source, ready, time: start + gap)
     bursts.push(Burst { first, count })
     idle_at = start + count * gap
     if count < left {
@@ -185,55 +175,4 @@ fn Schedule.send_from(
   }
 
   (Progress { next, done, idle_at }, total)
-}
-
-// Returns the mixed ports' packets that are ready before `until`, and haven't been announced yet.
-fn Schedule.announce(edit self, until: Int, edit selection: Selection) -> List<Burst> {
-  var ready = List<Burst>()
-  for source in 0..@links.size {
-    if @is_mixed[source] { @announce_from(u16(source), until, edit ready) }
-  }
-
-  for edit burst in ready {
-    burst.first.group = selection.select(@intake.traffic.groups, burst.first.group)
-  }
-
-  ready
-}
-
-fn Schedule.announce_from(edit self, source: u16, until: Int, edit bursts: List<Burst>) {
-  origin = @intake.origin else panic("there are packets to send")
-  var Progress { next, idle_at, .. } = @announced[source]
-  for packets in @intake.traffic.by_source[source][next..] {
-    // A link that's busy past the end of time has the whole replay refused.
-    ready = (packets.ready - origin) * nanosecond
-    if ready >= until or idle_at > end_of_time { break }
-
-    (start, gap) = (max(idle_at, ready), @links[source].wire_time(packets.bytes))
-    first = @arrival(packets, source, @protected[source], ready, time: start + gap)
-    bursts.push(Burst { first, count: packets.count })
-    (next, idle_at) = (next + 1, start + packets.count * gap)
-  }
-
-  @announced[source] = Progress { next, idle_at }
-}
-
-inline fn Schedule.arrival(
-  self,
-  packets: Packets,
-  source: u16,
-  protected: u8,
-  ready: Int,
-  time: Int,
-) -> Arrival {
-  require @links.size <= 1 << 16
-  claim result.tag.priority() == packets.priority
-  claim result.tag.payer()
-    == if has_bit(protected, packets.priority) { source } else { unprotected_payer(@links.size) }
-
-  Packets { group, bytes, priority, .. } = packets
-  duration = @links.get(group)?.wire_time(bytes) else 0
-  is_protected = (protected >> priority) & 1 == 1
-  payer = if is_protected { source } else { unprotected_payer(@links.size) }
-  Arrival { time, ready, tag: Tag(duration, payer, priority), group, source, bytes }
 }

@@ -1,4 +1,5 @@
 import random
+import ./arrival { Arrival }
 import ./helpers { parse_trace, sort }
 import ./plain
 import ./samples { Sample, any_sample }
@@ -29,7 +30,7 @@ test "batches hold every packet once, in order of arrival and then of port" (see
     }
   }
 
-  expect found == expected.sorted() and plan.sent.sum() == found.size
+  expect found == expected.sorted() and plan.counts.total() == found.size
 }
 
 // Each piece has a packet for now and some for much later. Those take turns between two times, so

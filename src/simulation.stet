@@ -391,5 +391,5 @@ pub fn Switch.finish(edit self, plan: Schedule) -> Finish {
   if plan.is_out_of_time { fail Refusal.out_of_time }
   if @catch_up(Int.max_value(), 0) is none { return :stopped(:queue_limit) }
   if @buffer.queues.idle_at() > end_of_time { fail Refusal.out_of_time }
-  :finished(@buffer.finish(plan.sent, plan.bound, plan.by_priority))
+  :finished(@buffer.finish(plan.counts))
 }
