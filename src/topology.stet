@@ -79,7 +79,7 @@ fn read_line(line: Str, edit ports: Map<u16, Port>, edit max_frame: FrameBytes?)
     ["ports", numbers, speed_text, ..] => {
       speed = units.parse_speed(speed_text)
         else fail Mistake("expected a speed from 1M to 10000G, such as 25G")
-      lossless = parse_lossless(words[3..])
+      lossless: Lossless? = if words.size > 3 { parse_lossless(words[3..]) } else { none }
       for number in parse_numbers(numbers) {
         if ports.has(number) { fail Mistake("port {number} is described twice") }
         ports[number] = Port { number, speed, lossless }
@@ -91,35 +91,59 @@ fn read_line(line: Str, edit ports: Map<u16, Port>, edit max_frame: FrameBytes?)
 
 fn parse_frame(text: Str) -> FrameBytes? { FrameBytes.of(try text.parse_digits(10)) }
 
-fn parse_lossless(words: [Str]) -> Lossless? {
-  size = (try words.last()).strip_prefix("reserve=") else return parse_pausing(words)
-  before = words[..words.size - 1]
-  if before.any(word => word.starts_with("reserve=")) { fail Mistake("reserve is given twice") }
-  pausing = parse_pausing(before)
-    else fail Mistake("only a lossless port may state a reserve, after its delay")
-  reserve = units.parse_pool_bytes(size)
-    else fail Mistake("reserve must be a size from 1 byte to 4G, such as 32K")
-  Lossless { ..pausing, reserve }
+// What follows a lossless port's speed, before its values are read:
+//
+//     lossless delay=TIME [reaction=TIME] [priorities=LIST] [reserve=BYTES]
+//
+// The times are known by their positions, so they're whole words, whose names may yet be wrong.
+data LosslessWords { delay: Str, reaction: Str?, priorities: Str?, reserve: Str? }
+
+fn parse_lossless(words: [Str]) -> Lossless {
+  given = split_lossless(words)
+  delay = parse_time("delay", given.delay)
+  Lossless {
+    delay,
+    reaction: if given.reaction is some(word) { parse_time("reaction", word) } else { delay },
+    priorities: if given.priorities is some(list) {
+      parse_priorities(list)
+    } else {
+      all_priorities
+    },
+    reserve: if given.reserve is some(size) { parse_reserve(size) } else { none },
+  }
 }
 
-// Reads what comes between the speed and any reserve.
-fn parse_pausing(words: [Str]) -> Lossless? {
-  listed = (try words.last()).strip_prefix("priorities=")
-  if listed is not none and words[0] != "lossless" {
-    fail Mistake("only a lossless port may list priorities, after its delay")
+fn split_lossless(words: [Str]) -> LosslessWords {
+  require not words.is_empty()
+
+  (before_reserve, reserve) = cut_last_value(words, "reserve=")
+  if reserve is not none and before_reserve.any(word => word.starts_with("reserve=")) {
+    fail Mistake("reserve is given twice")
   }
 
-  (delay, reaction) = match words[..words.size - Int(listed is not none)] {
-    ["lossless", stated] => (parse_time("delay", stated), parse_time("delay", stated))
-    ["lossless", stated, real] => (parse_time("delay", stated), parse_time("reaction", real))
+  (start, priorities) = cut_last_value(before_reserve, "priorities=")
+  match start {
+    ["lossless", delay] => LosslessWords { delay, reaction: none, priorities, reserve }
+    ["lossless", delay, reaction] => LosslessWords { delay, reaction, priorities, reserve }
+    _ if priorities is not none and words[0] != "lossless" =>
+      fail Mistake("only a lossless port may list priorities, after its delay")
+    [] => fail Mistake("only a lossless port may state a reserve, after its delay")
     else => fail Mistake(
       "only `lossless delay=TIME`, and then `reaction=TIME`, `priorities=LIST` and "
         + "`reserve=BYTES`, may follow the speed"
     )
   }
+}
 
-  priorities = if listed is some(text) { parse_priorities(text) } else { all_priorities }
-  Lossless { delay, reaction, priorities }
+// If the last word has this prefix, returns the words before it, and the rest of that word.
+fn cut_last_value(words: [Str], prefix: Str) -> ([Str], Str?) {
+  value = words.last()?.strip_prefix(prefix) else return (words, none)
+  (words[..words.size - 1], value)
+}
+
+fn parse_reserve(text: Str) -> PoolBytes {
+  units.parse_pool_bytes(text)
+    else fail Mistake("reserve must be a size from 1 byte to 4G, such as 32K")
 }
 
 fn parse_priorities(text: Str) -> u8 {

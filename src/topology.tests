@@ -107,3 +107,12 @@ test "a reserve comes once and last, and only on a lossless port" {
   rest = each("reserve=1K", "delay=1us reserve=1K reaction=1us")
   expect complaint("ports 1 1G lossless {rest}").starts_with("line 1: only `lossless delay=TIME`")
 }
+
+test "of several mistakes on a line, one in its form is named first, and then the leftmost" {
+  expect complaint("ports 1 1G lossless delay=x reserve=x reserve=x")
+    == "line 1: reserve is given twice"
+  expect complaint("ports 1 1G priorities=x reserve=x").contains("may list priorities")
+  expect complaint("ports 1 1G lossless delay=x priorities=x reserve=x").contains("delay must be")
+  expect complaint("ports 1 1G lossless delay=1us priorities=x reserve=x")
+    .contains("expected priorities")
+}
