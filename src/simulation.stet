@@ -51,33 +51,32 @@ pub Refusal is Shown {
   }
 }
 
+// What it means for a port to drop a protected packet.
+type ProtectedDrop =
+  | impossible          // Its sender obeys in time, and its reserve covers any traffic.
+  | refused(Shortfall)  // Its sender obeys in time, but its reserve is short, so there's no report.
+  | counted             // Nothing was promised, since its sender obeys too late or it's lossy.
+
 pub type Switch {
   pub readonly buffer: Buffer,
   senders: Senders,
-  stopped_at: Size? = none,  // in a batch that was begun
-
-  // A port whose sender obeys in time has one or the other. Either its reserve covers any traffic,
-  // or the replay is refused at the first protected packet that doesn't fit.
-  must_not_drop: List<Bool>,
-  shortfalls: List<Shortfall?>,
+  stopped_at: Size? = none,              // in a batch that was begun
+  protected_drops: List<ProtectedDrop>,  // for each port
 
   // How far past a departure the switch may go before it looks for a resume that it caused.
   lookahead: Int,
 }
   claim @buffer.is_balanced()
-  claim @must_not_drop.size == @buffer.budget.queued.size
-    and @must_not_drop.size == @senders.standings.size
-    and @must_not_drop.size == @shortfalls.size
+  claim @protected_drops.size == @buffer.budget.queued.size
+    and @protected_drops.size == @senders.standings.size
 
-  // These two are why `judge` never drops a protected packet from a port that mustn't drop one.
-  claim every source, is_protected in @must_not_drop {
-    if is_protected { has_enough_reserve(@buffer, @senders, source) }
+  // These two are why `judge` never drops a protected packet where that's meant to be impossible.
+  claim every source, meaning in @protected_drops {
+    if meaning is :impossible { has_enough_reserve(@buffer, @senders, source) }
   }
-  claim every source in 0..@must_not_drop.size { agree_on_pause(@buffer, @senders, source) }
+  claim every source in 0..@protected_drops.size { agree_on_pause(@buffer, @senders, source) }
 
-  claim every method {
-    @must_not_drop == old @must_not_drop and @shortfalls == old @shortfalls
-  }
+  claim every method { @protected_drops == old @protected_drops }
   claim every method { @buffer.has_ports_of(old @buffer) }
   claim every method except [set_limits] { @buffer.has_limits_of(old @buffer) }
 
@@ -134,9 +133,10 @@ pub fn misfit(reserves: [Reserve], settings: Settings) -> Refusal? {
   if reserved > pool_cells { :pool_too_small(reserved, pool_cells) } else { none }
 }
 
-fn shortfall(config: Port, reserve: Reserve) -> Shortfall? {
-  if not config.obeys_in_time() or reserve.cells >= reserve.worked_out { return none }
-  Shortfall { port_number: config.number, reserve }
+fn protected_drop_for(config: Port, reserve: Reserve) -> ProtectedDrop {
+  if not config.obeys_in_time() { return :counted }
+  if reserve.cells >= reserve.worked_out { return :impossible }
+  :refused(Shortfall { port_number: config.number, reserve })
 }
 
 pub fn Switch.new(layout: Topology, settings: Settings, reserves: [Reserve]) -> Switch {
@@ -147,8 +147,8 @@ pub fn Switch.new(layout: Topology, settings: Settings, reserves: [Reserve]) -> 
     is_in_time = config.lossless is some(link) and link.reaction <= link.delay
     is_short = reserves[source].cells < reserves[source].worked_out
     result.buffer.budget.accounts[source].reserve == reserves[source].cells
-      and result.must_not_drop[source] == (is_in_time and not is_short)
-      and (result.shortfalls[source] is not none) == (is_in_time and is_short)
+      and (result.protected_drops[source] is :impossible) == (is_in_time and not is_short)
+      and (result.protected_drops[source] is :refused(_)) == (is_in_time and is_short)
   }
 
   // A reserve for the stated delay also covers a sender that reacts sooner, as does a larger one.
@@ -171,7 +171,6 @@ pub fn Switch.new(layout: Topology, settings: Settings, reserves: [Reserve]) -> 
   }
 
   links = layout.ports.map(config => ByteTime(config.speed))
-  shortfalls = List.filled_by(reserves.size, at => shortfall(layout.ports[at], reserves[at]))
   Switch {
     buffer: Buffer(
       links,
@@ -182,11 +181,10 @@ pub fn Switch.new(layout: Topology, settings: Settings, reserves: [Reserve]) -> 
       limits,
     ),
     senders: Senders(layout),
-    must_not_drop: List.filled_by(
+    protected_drops: List.filled_by(
       reserves.size,
-      at => layout.ports[at].obeys_in_time() and shortfalls[at] is none,
+      at => protected_drop_for(layout.ports[at], reserves[at]),
     ),
-    shortfalls,
     lookahead: lookahead(layout),
   }
 }
@@ -290,24 +288,24 @@ fn Switch.catch_up(edit self, time: Int, source: Int) -> Timer? {
 
 // Returns none, and leaves the packet, if it's over a limit that's in doubt.
 inline fn Switch.receive(edit self, packet: Arrival) -> Verdict? {
-  spec is_short = (old @shortfalls)[packet.source] is not none
+  spec meaning = (old @protected_drops)[packet.source]
   proved require @senders.expects(packet)
 
   // Whatever the reserve, no replay goes on past a protected packet's drop if its sender obeys in
   // time. Only a reserve that's short has a replay refused for that.
-  claim if succeeds and (@must_not_drop[packet.source] or is_short) and packet.is_protected() {
+  claim if succeeds and meaning is not :counted and packet.is_protected() {
     result is not some(:dropped)
   }
 
-  claim if fails { is_short and packet.is_protected() }
+  claim if fails { meaning is :refused(_) and packet.is_protected() }
 
   verdict = try @judge(packet)
   if verdict is :dropped and packet.is_protected() {
-    if @must_not_drop[packet.source] {
-      panic("a lossless port's reserve covers a sender that obeys in time")
+    match @protected_drops[packet.source] {
+      :impossible => panic("a lossless port's reserve covers a sender that obeys in time")
+      :refused(shortfall) => fail Refusal.reserve_too_small(shortfall)
+      :counted => {}
     }
-
-    if @shortfalls[packet.source] is some(short) { fail Refusal.reserve_too_small(short) }
   }
 
   verdict
@@ -319,11 +317,13 @@ inline fn Switch.judge(edit self, packet: Arrival) -> Verdict? {
 
   // A protected packet is never dropped while its sender obeys pauses within the stated delay, and
   // its port reserves all that the delay calls for.
-  claim if @must_not_drop[packet.source] and packet.is_protected() { result is not some(:dropped) }
+  claim if @protected_drops[packet.source] is :impossible and packet.is_protected() {
+    result is not some(:dropped)
+  }
 
   source = packet.source
   verdict = try @buffer.arrive(packet, @senders.targets(packet))
-  proof if @must_not_drop[source]
+  proof if @protected_drops[source] is :impossible
       and packet.is_protected()
       and (old @buffer).budget.accounts[source].is_paused
       and @senders.cable(source) is some(line) {
@@ -338,7 +338,7 @@ inline fn Switch.judge(edit self, packet: Arrival) -> Verdict? {
 
   // A port may have been resumed just before the packet that pauses it again.
   pass_on_resumes(edit @buffer, edit @senders)
-  prove every other in 0..@must_not_drop.size {
+  prove every other in 0..@protected_drops.size {
     other == source or agree_on_pause(@buffer, @senders, other)
   }
 
