@@ -1,6 +1,7 @@
 // The setting that makes a limit move with the free space.
 import big { Nat }
-import ./units { Cells, FrameCells, exact_quotient, parse_whole }
+import ./parsing { exact_quotient, parse_decimal, parse_whole }
+import ./units { Cells, FrameCells }
 
 type Term = Int where 1 <= it <= 1_000_000
 
@@ -34,7 +35,7 @@ pub Alpha is FromText {
       return in_lowest_terms(try parse_whole(above), try parse_whole(below))
     }
 
-    (numerator, denominator) = try units.parse_decimal(text)
+    (numerator, denominator) = try parse_decimal(text)
     in_lowest_terms(numerator, denominator)
   }
 }

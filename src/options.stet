@@ -3,6 +3,8 @@ import cli
 import ./alpha { Alpha }
 import ./compare { Grid }
 import ./incast { Interval, PacketCount, Workload }
+import ./parsing
+import ./printing
 import ./simulation { Settings }
 import ./units { CellBytes, PoolBytes, Priority, nanosecond }
 
@@ -111,13 +113,13 @@ pub Choices<T: FromText> is FromText {
 pub data ByteSize { bytes: PoolBytes }
 
 pub ByteSize is Shown {
-  fn text(self) -> Text { units.exact_bytes_text(@bytes) }
+  fn text(self) -> Text { printing.size_in_whole_units(@bytes) }
 }
 
 pub ByteSize is FromText {
   misfit = "must be a size of up to 4G, such as 512K or 12M"
 
-  fn read(text: Str) -> ByteSize? { ByteSize { bytes: try units.parse_pool_bytes(text) } }
+  fn read(text: Str) -> ByteSize? { ByteSize { bytes: try parsing.parse_pool_bytes(text) } }
 }
 
 pub data CellSize { bytes: CellBytes }
@@ -130,27 +132,21 @@ pub CellSize is FromText {
   misfit = "must be a size from 32 to 64K"
 
   fn read(text: Str) -> CellSize? {
-    CellSize { bytes: try CellBytes.of(try units.parse_bytes(text)) }
+    CellSize { bytes: try CellBytes.of(try parsing.parse_bytes(text)) }
   }
 }
 
 pub data Time { nanoseconds: Interval }
 
 pub Time is Shown {
-  fn text(self) -> Text {
-    for (suffix, worth) in [("ms", 1_000_000), ("us", 1000)] {
-      if @nanoseconds % worth == 0 { return "{@nanoseconds / worth}{suffix}" }
-    }
-
-    "{@nanoseconds}ns"
-  }
+  fn text(self) -> Text { printing.time_in_whole_units(@nanoseconds * nanosecond) }
 }
 
 pub Time is FromText {
   misfit = "must be 0s to 1s, in whole nanoseconds, such as 500ns or 1.5us"
 
   fn read(text: Str) -> Time? {
-    delay = units.parse_delay(text) else return read_as_duration(text)
+    delay = parsing.parse_delay(text) else return read_as_duration(text)
     if delay % nanosecond == 0 { Time { nanoseconds: delay / nanosecond } } else { none }
   }
 }

@@ -2,9 +2,9 @@
 import unicode { Align }
 import ./compare { Comparison }
 import ./outcome { Outcome, PortTotals, PriorityTotals, Usage }
+import ./printing { rounded_size, rounded_time, size_in_hundredths, size_in_whole_units }
 import ./simulation { Settings }
 import ./topology { Port, Topology }
-import ./units { bytes_text, exact_bytes_text, reserve_text, time_text }
 
 // Describes one replay: its totals, a row for each port that had traffic, and then one for each
 // priority that had, unless every packet's was 0.
@@ -29,10 +29,10 @@ fn summary(settings: Settings, result: Outcome) -> Text {
   usage = result.usage
   division = "{cells.with_commas()} cells of {settings.cell} bytes"
   reserved = result.reserved_cells().with_commas()
-  peak = bytes_text(usage.peak_cells * settings.cell)
-  peak_waste = bytes_text(usage.peak_wasted_bytes)
+  peak = rounded_size(usage.peak_cells * settings.cell)
+  peak_waste = rounded_size(usage.peak_wasted_bytes)
   """
-    pool     {exact_bytes_text(settings.pool)} in {division}, with {reserved} reserved
+    pool     {size_in_whole_units(settings.pool)} in {division}, with {reserved} reserved
     alpha    {settings.queue_alpha} for queues, {settings.pause_alpha} for pauses
     packets  {result.packets().with_commas()}
     drops    {result.drops().with_commas()} ({percent(result.drops(), result.packets())})
@@ -54,9 +54,9 @@ fn port_row(config: Port, totals: PortTotals, cell: Int) -> List<Text> {
   } else {
     [
       totals.pauses.with_commas(),
-      time_text(totals.paused_time),
-      reserve_text(totals.reserve * cell),
-      reserve_text(totals.peak_reserve * cell),
+      rounded_time(totals.paused_time),
+      size_in_hundredths(totals.reserve * cell),
+      size_in_hundredths(totals.peak_reserve * cell),
     ]
   }
 
@@ -68,8 +68,8 @@ fn port_row(config: Port, totals: PortTotals, cell: Int) -> List<Text> {
   leaving: List<Text> = [
     totals.sent.with_commas(),
     totals.lost.with_commas(),
-    bytes_text(totals.peak_queue * cell),
-    time_text(totals.worst_latency),
+    rounded_size(totals.peak_queue * cell),
+    rounded_time(totals.worst_latency),
   ]
 
   arriving + pausing + leaving
@@ -84,7 +84,7 @@ fn priority_table(priorities: [PriorityTotals]) -> Text {
       totals.packets.with_commas(),
       totals.drops.with_commas(),
       percent(totals.drops, totals.packets),
-      time_text(totals.worst_latency),
+      rounded_time(totals.worst_latency),
     ])
   }
 
@@ -105,7 +105,7 @@ pub fn ranking(comparison: Comparison) -> Text {
   // affect whether a reserve overflows.
   var reasons = Set<Text>()
   for (settings, reason) in comparison.refused {
-    var name = "pool {exact_bytes_text(settings.pool)}, cell {settings.cell}"
+    var name = "pool {size_in_whole_units(settings.pool)}, cell {settings.cell}"
     if reason is :reserve_too_small(_) {
       name.add(", alpha {settings.queue_alpha}, pause alpha {settings.pause_alpha}")
     }
@@ -124,7 +124,7 @@ const ranking_columns: List<Text> = [
 
 fn ranking_row(settings: Settings, result: Outcome) -> List<Text> {
   [
-    exact_bytes_text(settings.pool),
+    size_in_whole_units(settings.pool),
     "{settings.cell}",
     "{settings.queue_alpha}",
     "{settings.pause_alpha}",
@@ -132,9 +132,9 @@ fn ranking_row(settings: Settings, result: Outcome) -> List<Text> {
     percent(result.drops(), result.packets()),
     result.pauses().with_commas(),
     waste_share(result.usage),
-    reserve_text(result.reserved_cells() * settings.cell),
-    bytes_text(result.usage.peak_cells * settings.cell),
-    time_text(result.worst_latency()),
+    size_in_hundredths(result.reserved_cells() * settings.cell),
+    rounded_size(result.usage.peak_cells * settings.cell),
+    rounded_time(result.worst_latency()),
   ]
 }
 

@@ -1,6 +1,7 @@
 import random
 import ./plain
 import ./samples { Sample, any_sample, with_reserves }
+import ./units
 
 // Reads a printed size as a switch's file would.
 fn as_stated(size: Str) -> units.PoolBytes? {

@@ -5,6 +5,7 @@
 //     ports 33-40,48 25G lossless delay=1.5us
 //     ports 41-47 25G lossless delay=1.5us priorities=3,5-6 reserve=32K
 import ./mistake { Mistake }
+import ./parsing
 import ./units { Delay, FrameBytes, Megabits, PoolBytes, Priority }
 
 // A *lossless* port pauses its sender, so that it needn't drop the packets that it *protects*.
@@ -77,7 +78,7 @@ fn read_line(line: Str, edit ports: Map<u16, Port>, edit max_frame: FrameBytes?)
       max_frame = parse_frame(bytes) else fail Mistake("max-frame must be from 64 to 65535 bytes")
     }
     ["ports", numbers, speed_text, ..] => {
-      speed = units.parse_speed(speed_text)
+      speed = parsing.parse_speed(speed_text)
         else fail Mistake("expected a speed from 1M to 10000G, such as 25G")
       lossless: Lossless? = if words.size > 3 { parse_lossless(words[3..]) } else { none }
       for number in parse_numbers(numbers) {
@@ -142,7 +143,7 @@ fn cut_last_value(words: [Str], prefix: Str) -> ([Str], Str?) {
 }
 
 fn parse_reserve(text: Str) -> PoolBytes {
-  units.parse_pool_bytes(text)
+  parsing.parse_pool_bytes(text)
     else fail Mistake("reserve must be a size from 1 byte to 4G, such as 32K")
 }
 
@@ -157,7 +158,7 @@ fn parse_priorities(text: Str) -> u8 {
 
 fn parse_time(name: Str, word: Str) -> Delay {
   value = word.strip_prefix("{name}=") else fail Mistake("expected {name}=TIME")
-  units.parse_delay(value) else fail Mistake("{name} must be a time of up to 1s, such as 1.5us")
+  parsing.parse_delay(value) else fail Mistake("{name} must be a time of up to 1s, such as 1.5us")
 }
 
 // Reads a list of port numbers such as 1,4-7, and returns them in order.

@@ -1,5 +1,4 @@
-// The quantities that describe a switch, with their ranges and how they're written.
-import big { Nat }
+// The quantities that describe a switch, with their ranges, their units and their arithmetic.
 
 // Simulated time is counted in picoseconds, since a byte takes only 10 of them at 800 Gbit/s.
 pub const nanosecond = 1000
@@ -84,97 +83,13 @@ pub inline fn ByteTime.wire_time(self, bytes: FrameBytes) -> WireTime {
   time
 }
 
-const byte_units: [(Str, Int); 4] = [("G", 1 << 30), ("M", 1 << 20), ("K", 1 << 10), ("", 1)]
+// Each unit's suffix and worth, largest first.
+pub const byte_units: [(Str, Int); 4] = [("G", 1 << 30), ("M", 1 << 20), ("K", 1 << 10), ("", 1)]
+pub const speed_units: [(Str, Int); 2] = [("G", 1000), ("M", 1)]
 
-// Reads a size such as 256, 64K or 1.5M.
-pub fn parse_bytes(text: Str) -> Int? { parse_quantity(text, byte_units) }
-
-// Reads the size of a pool, or of a part of one.
-pub fn parse_pool_bytes(text: Str) -> PoolBytes? { PoolBytes.of(try parse_bytes(text)) }
-
-// Reads a speed such as 100M or 2.5G.
-pub fn parse_speed(text: Str) -> Megabits? {
-  Megabits.of(try parse_quantity(text, [("M", 1), ("G", 1000)]))
-}
-
-// Reads a time such as 800ns or 1.5us.
-pub fn parse_delay(text: Str) -> Delay? {
-  suffixes = [("ns", nanosecond), ("us", microsecond), ("ms", millisecond), ("s", second)]
-  Delay.of(try parse_quantity(text, suffixes))
-}
-
-// Reads a decimal number, and multiplies it by the worth of the first suffix that it has. Returns
-// none unless that gives a whole number.
-pub fn parse_quantity(text: Str, suffixes: [(Str, Int)]) -> Int? {
-  for (suffix, worth) in suffixes {
-    digits = text.strip_suffix(suffix) else continue
-    (numerator, denominator) = try parse_decimal(digits)
-    return exact_quotient(numerator.mul(Nat.from_u64(u64(worth))), denominator)
-  }
-
-  none
-}
-
-// Reads a number such as 2, .5 or 1.5e-3 as a numerator and a denominator, however many places it
-// has. Returns none if it's negative.
-pub fn parse_decimal(text: Str) -> (Nat, Nat)? {
-  lowered = text.lower_ascii()
-  (number, power) = lowered.cut('e')
-  exponent = try (power else "0").to_int()
-  if without_sign(power else "0").size > 3 { return none }
-
-  (whole, rest) = without_sign(number).cut('.')
-  fraction = rest else ""
-  digits = try parse_whole(whole + fraction)
-  if number.starts_with("-") and not digits.is_zero() { return none }
-
-  ten = Nat.from_u64(10)
-  (digits.mul(ten.pow(max(exponent, 0))), ten.pow(fraction.size + max(-exponent, 0)))
-}
-
-fn without_sign(text: Str) -> Str { text.strip_prefix("-") else text.trim_prefix("+") }
-
-pub fn parse_whole(digits: Str) -> Nat? { Nat.parse_decimal(digits, max_digits: digits.size) }
-
-// Returns none unless it's a whole number that fits in an Int.
-pub fn exact_quotient(dividend: Nat, divisor: Nat) -> Int? {
-  division = try dividend.div_rem(divisor)
-  if division.remainder.is_zero() { Int.of(try division.quotient.to_u64()) } else { none }
-}
-
-// Writes a size in the largest unit that it reaches, to one decimal place unless it's whole.
-pub fn bytes_text(bytes: Int) -> Text {
-  for (suffix, worth) in byte_units {
-    if bytes >= worth { return "{rounded(bytes, worth)}{suffix}" }
-  }
-
-  "0"
-}
-
-// Writes a size with no rounding, so that two settings never look the same.
-pub fn exact_bytes_text(bytes: PoolBytes) -> Text {
-  (suffix, worth) = byte_units.first_where(unit => bytes % unit.1 == 0) else panic("1 divides it")
-  "{bytes / worth}{suffix}"
-}
-
-type Hundredths = Decimal(2)
-
-// Writes a size with no rounding, since a switch may be set from it. It's in the largest unit that
-// it reaches and that needs at most two decimal places.
-pub fn reserve_text(bytes: Int) -> Text {
-  (suffix, worth) =
-    byte_units.first_where(unit => bytes >= unit.1 and 100 * bytes % unit.1 == 0) else return "0"
-  "{Hundredths.units(100 * bytes / worth).text().without_trailing_zeros()}{suffix}"
-}
-
-pub fn time_text(time: Int) -> Text {
-  for (suffix, worth) in [("s", second), ("ms", millisecond), ("us", microsecond)] {
-    if time >= worth { return "{rounded(time, worth)}{suffix}" }
-  }
-
-  if time == 0 { "0" } else { "{rounded(time, nanosecond)}ns" }
-}
-
-fn rounded(amount: Int, unit: Int) -> Text {
-  if amount % unit == 0 { "{amount / unit}" } else { (F64(amount) / F64(unit)).to_fixed(1) }
-}
+pub const time_units: [(Str, Int); 4] = [
+  ("s", second),
+  ("ms", millisecond),
+  ("us", microsecond),
+  ("ns", nanosecond),
+]
