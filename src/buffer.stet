@@ -10,14 +10,20 @@ import cpu/simd512
 import ./alpha { Alpha }
 import ./arrival { Arrival, fetch_ahead }
 import ./budget { Budget, Limits, Verdict, has_same_ports, held, room_carries_over }
-import ./counts { PacketCounts }
-import ./outcome { Outcome, PortTotals, PriorityTotals, Usage }
-import ./queues { Fit, Queued, Queues, Time, block_size, cells_from, length_of, no_time, row_size }
+import ./outcome { Usage }
+import ./queues { Fit, Queued, Queues, block_size, cells_from, length_of, row_size }
 import ./senders { Standing }
+import ./tally { PortTally, PriorityTally, Tally }
 import ./timers { Timer }
 import ./topology { Payer }
-import ./units { ByteTime, CellBytes, Cells, FrameBytes, FrameCells, cells_for, priority_count }
+import ./units {
+  ByteTime, CellBytes, Cells, FrameBytes, FrameCells, Time, cells_for, no_time, priority_count,
+}
 
+// A port's measurements are in two parts: one for the packets that arrive on it, and one for the
+// copies that are bound for it. Every packet reads an `Output`, so that's kept small, and by
+// itself.
+type Input { dropped: Int = 0, pauses: Int = 0, paused_time: Int = 0, peak_reserve: Int = 0 }
 type Output { peak_queue: u32 = 0, lost: u64 = 0 }
 
 pub data Resume { source: u16, time: Int }
@@ -34,8 +40,8 @@ pub type Buffer {
   fits: List<Fit>,  // by the size of a frame
   pub readonly budget: Budget,
   pub readonly queues: Queues,
+  inputs: List<Input>,
   outputs: List<Output>,
-  totals: List<PortTotals>,  // what `outputs` doesn't count
   drops: [Int; priority_count] = [0; priority_count],
 
   waste: u64 = 0,  // the unfilled bytes of the occupied cells
@@ -43,7 +49,7 @@ pub type Buffer {
   least_free: Int = 0,  // With fewer shared cells free than this, `peak_cells` is passed.
   peak_waste: u64 = 0,
   usage: Usage = Usage {},  // Its sums are of the packets that have left.
-  copies_ended: Int = 0,    // those that have left, and those lost before the last `take_outcome`
+  copies_ended: Int = 0,    // those that have left, and those lost before the last `take_tally`
 
   pub readonly paused: Int = 0,  // how many ports are
   paused_at: List<Int>,
@@ -138,8 +144,8 @@ pub fn Buffer.new(
     max_frame,
     fits: List.filled_by(Int(max_frame) + 1, bytes => Fit(bytes, cell)),
     queues: Queues(links, size, budget.limits.max_frame),
+    inputs: List.filled(links.size, Input {}),
     outputs: List.filled(links.size, Output {}),
-    totals: List.filled(links.size, PortTotals {}),
     least_free: budget.shared_size,
     budget,
     paused_at: List.filled(links.size, 0),
@@ -267,12 +273,12 @@ spec fn Buffer.has_stored(self, before: Buffer, packet: Arrival, targets: [u16])
 inline fn Buffer.measure(edit self, packet: Arrival, targets: [u16], verdict: Verdict) {
   claim if (old self).is_balanced() { @is_balanced() }
   claim if verdict is :dropped {
-    identical(self, Buffer { ..old self, totals: @totals, outputs: @outputs, drops: @drops })
+    identical(self, Buffer { ..old self, inputs: @inputs, outputs: @outputs, drops: @drops })
   }
 
   payer = packet.tag.payer()
   if verdict is :dropped {
-    @totals[packet.source].dropped += 1
+    @inputs[packet.source].dropped += 1
     @drops[packet.tag.priority()] += 1
     for target in targets { @outputs[target].lost += 1 }
     return
@@ -284,8 +290,8 @@ inline fn Buffer.measure(edit self, packet: Arrival, targets: [u16], verdict: Ve
   }
 
   if @budget.accounts[payer].is_paused {
-    edit totals = @totals[payer]
-    totals.peak_reserve = max(totals.peak_reserve, @budget.accounts[payer].reserve_used)
+    edit input = @inputs[payer]
+    input.peak_reserve = max(input.peak_reserve, @budget.accounts[payer].reserve_used)
     @reckon_least_free()
   }
 
@@ -293,7 +299,7 @@ inline fn Buffer.measure(edit self, packet: Arrival, targets: [u16], verdict: Ve
   if verdict is :admitted_with_pause {
     @paused += 1
     @paused_at[payer] = packet.time
-    @totals[payer].pauses += 1
+    @inputs[payer].pauses += 1
   }
 }
 

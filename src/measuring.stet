@@ -22,40 +22,45 @@ pub fn Buffer.linked_cells(self) -> Int { @queues.pool.linked_cells() }
 
 // How many packets have been dropped, and how many pauses there have been.
 pub fn Buffer.refusals(self) -> (Int, Int) {
-  (@totals.sum(each => each.dropped), @totals.sum(each => each.pauses))
+  (@inputs.sum(each => each.dropped), @inputs.sum(each => each.pauses))
 }
 
-// Returns what's been measured, and starts the sums again. The packets of each port and priority,
-// and the copies that were bound for each port, are the same in every replay. `finish` adds those.
-pub fn Buffer.take_outcome(edit self) -> Outcome {
+// Returns what's been measured since the last call. The peaks of the pool and the queues carry
+// over, since a replay is slow while it's near them.
+pub fn Buffer.take_tally(edit self) -> Tally {
   claim @has_reserves_in(result)
 
-  ports = List.filled_by(@outputs.size, at => PortTotals {
-    ..@totals[at],
-    reserve: @budget.accounts[at].reserve,
-    sent: -Int(@outputs[at].lost),
-    lost: Int(@outputs[at].lost),
-    peak_queue: @outputs[at].peak_queue,
-    worst_latency: @queues.tails[at].worst_latency,
+  ports = List.filled_by(@outputs.size, at => {
+    Input { dropped, pauses, paused_time, peak_reserve } = @inputs[at]
+    PortTally {
+      dropped,
+      pauses,
+      paused_time,
+      reserve: @budget.accounts[at].reserve,
+      peak_reserve,
+      lost: Int(@outputs[at].lost),
+      peak_queue: @outputs[at].peak_queue,
+      worst_latency: @queues.tails[at].worst_latency,
+    }
   })
 
-  var priorities = [PriorityTotals {}; priority_count]
-  for at, edit totals in priorities {
-    totals = PriorityTotals { drops: @drops[at], worst_latency: @queues.worst_latencies[at] }
+  var priorities = [PriorityTally {}; priority_count]
+  for at, edit each in priorities {
+    each = PriorityTally { drops: @drops[at], worst_latency: @queues.worst_latencies[at] }
   }
 
   @copies_ended += ports.sum(each => each.lost)
-  @totals.fill(PortTotals {})
+  @inputs.fill(Input {})
   for edit output in @outputs { output.lost = 0 }
   @drops.fill(0)
   @queues.forget_latencies()
   sums = replace(edit @usage, Usage {})
   usage = Usage { ..sums, peak_cells: @peak_cells, peak_wasted_bytes: Int(@peak_waste) }
-  Outcome { ports, priorities, usage }
+  Tally { ports, priorities, usage }
 }
 
-// Whether the outcome gives the reserves that packets are judged by.
-pub spec fn Buffer.has_reserves_in(self, result: Outcome) -> Bool {
+// Whether the tally gives the reserves that packets are judged by.
+pub spec fn Buffer.has_reserves_in(self, result: Tally) -> Bool {
   every at, totals in result.ports { @budget.accounts.get(at)?.reserve == totals.reserve }
 }
 
@@ -70,8 +75,8 @@ pub fn Buffer.lower_peaks_to(edit self, other: Buffer) {
   @reckon_least_free()
 }
 
-// Raises each record to the lowest that these outcomes have, if there are any.
-pub fn Buffer.raise_peaks_to(edit self, earlier: [read Outcome]) {
+// Raises each record to the lowest that these tallies have, if there are any.
+pub fn Buffer.raise_peaks_to(edit self, earlier: [read Tally]) {
   @peak_cells = max(@peak_cells, lowest(earlier, each => each.usage.peak_cells))
   @peak_waste = max(@peak_waste, u64(lowest(earlier, each => each.usage.peak_wasted_bytes)))
   for at, edit output in @outputs {
@@ -82,13 +87,13 @@ pub fn Buffer.raise_peaks_to(edit self, earlier: [read Outcome]) {
   @reckon_least_free()
 }
 
-fn lowest(outcomes: [read Outcome], peak: fn(Outcome) -> Int) -> Int {
-  peak(outcomes.min_by(each => peak(each)) else return 0)
+fn lowest(tallies: [read Tally], peak: fn(Tally) -> Int) -> Int {
+  peak(tallies.min_by(each => peak(each)) else return 0)
 }
 
 // A bug that lost a cell or a packet would make the report wrong without showing in it, so every
 // replay ends with an audit.
-pub fn Buffer.finish(edit self, counts: PacketCounts) -> Outcome {
+pub fn Buffer.finish(edit self, copies_offered: Int) -> Tally {
   claim @has_reserves_in(result)
 
   @settle(@queues.idle_at())
@@ -96,13 +101,7 @@ pub fn Buffer.finish(edit self, counts: PacketCounts) -> Outcome {
     panic("every cell is free once the traffic has left")
   }
 
-  var result = @take_outcome()
-  if @copies_ended != counts.by_target.sum() { panic("no sender stays paused") }
-  for at, edit totals in result.ports {
-    totals.received = counts.by_source[at]
-    totals.sent += counts.by_target[at]
-  }
-
-  for at, edit totals in result.priorities { totals.packets = counts.with_priority(at) }
-  result
+  latest = @take_tally()
+  if @copies_ended != copies_offered { panic("no sender stays paused") }
+  latest
 }

@@ -48,8 +48,8 @@ pub data Incast {
   packets: PacketCount = 1_000_000,  // how many packets to make
   servers: Int?,  // how many answer each request (all other ports by default)
   answer: ByteSize = ByteSize { bytes: 32 << 10 },  // the average size of an answer
-  period: Time = default_period,  // the time between requests (0s to 1s)
-  spread: Time = default_spread,  // answers begin within this time of their request (0s to 1s)
+  period: TimeSpan = default_period,  // the time between requests (0s to 1s)
+  spread: TimeSpan = default_spread,  // answers begin within this time of their request (0s to 1s)
   seed: u64 = 1,  // the same seed gives the same trace
   priority: Priority?,  // end each line with this priority
 }
@@ -62,8 +62,8 @@ const default_pool = ByteSize { bytes: 4 << 20 }
 const default_cell = CellSize { bytes: 256 }
 const default_alpha = Alpha { numerator: 1, denominator: 1 }
 const default_pause_alpha = Alpha { numerator: 1, denominator: 8 }
-const default_period = Time { nanoseconds: 1_000_000 }
-const default_spread = Time { nanoseconds: 10_000 }
+const default_period = TimeSpan { nanoseconds: 1_000_000 }
+const default_spread = TimeSpan { nanoseconds: 10_000 }
 
 pub fn Replay.settings(self) -> Settings {
   Settings { pool: @pool.bytes, cell: @cell.bytes, queue_alpha: @alpha, pause_alpha: @pause_alpha }
@@ -136,18 +136,18 @@ pub CellSize is FromText {
   }
 }
 
-pub data Time { nanoseconds: Interval }
+pub data TimeSpan { nanoseconds: Interval }
 
-pub Time is Shown {
+pub TimeSpan is Shown {
   fn text(self) -> Text { printing.time_in_whole_units(@nanoseconds * nanosecond) }
 }
 
-pub Time is FromText {
+pub TimeSpan is FromText {
   misfit = "must be 0s to 1s, in whole nanoseconds, such as 500ns or 1.5us"
 
-  fn read(text: Str) -> Time? {
+  fn read(text: Str) -> TimeSpan? {
     delay = parsing.parse_delay(text) else return read_as_duration(text)
-    if delay % nanosecond == 0 { Time { nanoseconds: delay / nanosecond } } else { none }
+    if delay % nanosecond == 0 { TimeSpan { nanoseconds: delay / nanosecond } } else { none }
   }
 }
 
@@ -157,7 +157,7 @@ AnyDuration is cli.Cli
 
 // Reads the other ways to spell whole microseconds, such as 0 or 1ms500us. This goes through `cli`
 // because `time.parse_duration` would round down a finer time, and not refuse it.
-fn read_as_duration(text: Str) -> Time? {
+fn read_as_duration(text: Str) -> TimeSpan? {
   AnyDuration { length } = cli.parse<AnyDuration>("", ["--length", text]) catch _ { return none }
-  if 0s <= length <= 1s { Time { nanoseconds: length.micros() * 1000 } } else { none }
+  if 0s <= length <= 1s { TimeSpan { nanoseconds: length.micros() * 1000 } } else { none }
 }

@@ -1,4 +1,4 @@
-// What a replay measures.
+// The results of a whole replay.
 import ./units { priority_count }
 
 // Times are in picoseconds, and amounts of memory are in cells.
@@ -53,41 +53,3 @@ pub fn Outcome.worst_latency(self) -> Int {
 }
 
 pub fn Outcome.reserved_cells(self) -> Int { @ports.sum(totals => totals.reserve) }
-
-// Joins the outcomes of two parts of a replay.
-pub fn Outcome.followed_by(self, later: Outcome) -> Outcome {
-  ports = List.filled_by(@ports.size, at => @ports[at].followed_by(later.ports[at]))
-  usage = Usage {
-    peak_cells: max(@usage.peak_cells, later.usage.peak_cells),
-    peak_wasted_bytes: max(@usage.peak_wasted_bytes, later.usage.peak_wasted_bytes),
-    stored_bytes: @usage.stored_bytes + later.usage.stored_bytes,
-    wasted_bytes: @usage.wasted_bytes + later.usage.wasted_bytes,
-  }
-
-  var priorities = @priorities
-  for at, edit totals in priorities { totals = totals.followed_by(later.priorities[at]) }
-  Outcome { ports, priorities, usage }
-}
-
-fn PriorityTotals.followed_by(self, later: PriorityTotals) -> PriorityTotals {
-  PriorityTotals {
-    packets: @packets + later.packets,
-    drops: @drops + later.drops,
-    worst_latency: max(@worst_latency, later.worst_latency),
-  }
-}
-
-fn PortTotals.followed_by(self, later: PortTotals) -> PortTotals {
-  PortTotals {
-    received: @received + later.received,
-    dropped: @dropped + later.dropped,
-    pauses: @pauses + later.pauses,
-    paused_time: @paused_time + later.paused_time,
-    reserve: @reserve,
-    peak_reserve: max(@peak_reserve, later.peak_reserve),
-    sent: @sent + later.sent,
-    lost: @lost + later.lost,
-    peak_queue: max(@peak_queue, later.peak_queue),
-    worst_latency: max(@worst_latency, later.worst_latency),
-  }
-}

@@ -3,10 +3,9 @@
 import ./arrival { Arrival }
 import ./pool { Label, Length, Pool, Slot }
 import ./topology { Payer }
-import ./units { ByteTime, CellBytes, Cells, FrameBytes, FrameCells, WireTime, priority_count }
-
-pub const no_time = Int.max_value()
-pub type Time = Int where it < no_time
+import ./units {
+  ByteTime, CellBytes, Cells, FrameBytes, FrameCells, Time, WireTime, no_time, priority_count,
+}
 
 // Queues are searched for copies that have left in blocks of this many, a row at a time.
 pub const block_size = 64

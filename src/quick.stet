@@ -67,7 +67,7 @@ inline fn Buffer.is_even(self) -> Bool {
   @outputs.size <= 1 << 16
     and @budget.queued.size == @outputs.size
     and @budget.accounts.size == @outputs.size + 1
-    and @totals.size == @outputs.size
+    and @inputs.size == @outputs.size
     and @queues.tails.size == @outputs.size
     and @queues.due.size == @queues.pool.slots.size
     and @outputs.size <= @queues.due.size
@@ -169,7 +169,7 @@ inline fn Buffer.drop_alike(
   }
 
   // Each is counted against its source, its priority and its target, and nothing else changes.
-  claim are_counted(old @totals, @totals, arrivals[..result])
+  claim are_counted(old @inputs, @inputs, arrivals[..result])
   claim every priority, was in old @drops {
     @drops[priority] == was + arrivals[..result].count(packet => packet.tag.priority() == priority)
   }
@@ -178,7 +178,7 @@ inline fn Buffer.drop_alike(
     @outputs[target].lost == was.lost + if target == arrivals[0].group { result } else { 0 }
   }
 
-  claim identical(self, Buffer { ..old self, totals: @totals, outputs: @outputs, drops: @drops })
+  claim identical(self, Buffer { ..old self, inputs: @inputs, outputs: @outputs, drops: @drops })
 
   if @doubts.queue_limit { return 0 }
   (target, bytes, priority) = (arrivals[0].group, arrivals[0].bytes, arrivals[0].tag.priority())
@@ -190,7 +190,7 @@ inline fn Buffer.drop_alike(
       and packet.tag.priority() == priority
       and not @budget.accounts[packet.tag.payer()].is_protected
       and standings.get(packet.source) is not some(:late) {
-    invariant count <= arrivals.size and are_counted(old @totals, @totals, arrivals[..count])
+    invariant count <= arrivals.size and are_counted(old @inputs, @inputs, arrivals[..count])
     invariant every earlier in arrivals[..count] {
       (old self).must_drop(earlier)
         and earlier.group == target
@@ -201,7 +201,7 @@ inline fn Buffer.drop_alike(
 
     prove cells_for(packet.bytes, @cell) >= cells_for(bytes, @cell)
     arrivals.prefetch(count + fetch_ahead)
-    @totals[packet.source].dropped += 1
+    @inputs[packet.source].dropped += 1
     count += 1
   }
 
@@ -224,7 +224,7 @@ spec fn Buffer.must_drop(self, packet: Arrival) -> Bool {
     and @is_settled(packet.time)
 }
 
-spec fn are_counted(before: [PortTotals], after: [PortTotals], dropped: [Arrival]) -> Bool {
+spec fn are_counted(before: [Input], after: [Input], dropped: [Arrival]) -> Bool {
   after.size == before.size and every source, was in before {
     after[source].dropped == was.dropped + dropped.count(packet => packet.source == source)
   }

@@ -290,7 +290,7 @@ fn Buffer.refund_leavers(edit self) {
 
     if @budget.refund(leaver.payer, leaver.cells, freed_since: later) {
       @paused -= 1
-      @totals[leaver.payer].paused_time += leaver.time - @paused_at[leaver.payer]
+      @inputs[leaver.payer].paused_time += leaver.time - @paused_at[leaver.payer]
       @resumes.push(Resume { source: u16(leaver.payer), time: leaver.time })
     }
   }

@@ -5,15 +5,15 @@ import ./budget { Limits, Verdict }
 import ./buffer { Buffer, Doubt, Doubts }
 import ./cable
 import ./headroom { Link, is_enough, total_cells }
-import ./outcome { Outcome }
 import ./schedule { Schedule }
 import ./senders { Senders }
 import ./sorting { Batch }
+import ./tally { Tally }
 import ./timers { Timer }
 import ./topology { Port, Topology }
 import ./units {
   ByteTime, CellBytes, Cells, FrameBytes, PoolBytes, cells_for, end_of_time, min_frame_bytes,
-  wire_time,
+  no_time, wire_time,
 }
 
 pub data Settings { pool: PoolBytes, cell: CellBytes, queue_alpha: Alpha, pause_alpha: Alpha }
@@ -206,11 +206,11 @@ pub fn Switch.set_limits(edit self, settings: Settings, doubts: Doubts) {
   @buffer.set_limits(settings.pool_cells(), settings.queue_alpha, settings.pause_alpha, doubts)
 }
 
-pub fn Switch.take_outcome(edit self) -> Outcome { @buffer.take_outcome() }
+pub fn Switch.take_tally(edit self) -> Tally { @buffer.take_tally() }
 
 pub fn Switch.lower_peaks_to(edit self, other: Switch) { @buffer.lower_peaks_to(other.buffer) }
 
-pub fn Switch.raise_peaks_to(edit self, earlier: [read Outcome]) { @buffer.raise_peaks_to(earlier) }
+pub fn Switch.raise_peaks_to(edit self, earlier: [read Tally]) { @buffer.raise_peaks_to(earlier) }
 
 // Stops before a packet that's over a limit that's in doubt, and returns which limit that is. The
 // next call goes on from there.
@@ -242,12 +242,15 @@ pub fn Switch.run(edit self, batch: Batch) -> Doubt? {
 }
 
 // Whether two switches that have run the same batches, with the same cell size, are now the same
-// in all but their limits and their totals. Adds the work of finding out to `steps`.
+// in all but their limits and their tallies. Adds the work of finding out to `steps`.
 pub fn Switch.is_in_step_with(self, other: Switch, edit steps: Int) -> Bool {
   @is_at_rest() and other.is_at_rest() and @buffer.holds_same_as(other.buffer, edit steps)
 }
 
 fn Switch.is_at_rest(self) -> Bool { @stopped_at is none and @senders.late_count == 0 }
+
+// An alarm with this id comes after all the arrivals at its instant.
+const after_every_port = Int.max_value()
 
 // Handles the resumes and late senders' events that come before a scheduled arrival at this time
 // and port, and returns when there may be more. A late arrival that ties with it is the same
@@ -258,12 +261,7 @@ fn Switch.catch_up(edit self, time: Int, source: Int) -> Timer? {
 
   loop {
     pass_on_resumes(edit @buffer, edit @senders)
-    deadline = if @buffer.paused > 0 {
-      @buffer.queues.next_due + @lookahead
-    } else {
-      Int.max_value()
-    }
-
+    deadline = if @buffer.paused > 0 { @buffer.queues.next_due + @lookahead } else { no_time }
     if @senders.next() is some(event) and event.time <= deadline {
       if (event.time, Int(event.source)) >= (time, source) {
         return Timer { time: event.time, id: event.source }
@@ -281,7 +279,7 @@ fn Switch.catch_up(edit self, time: Int, source: Int) -> Timer? {
     } else if deadline < time {
       @buffer.settle(deadline)
     } else {
-      return Timer { time: deadline, id: Int.max_value() }
+      return Timer { time: deadline, id: after_every_port }
     }
   }
 }
@@ -382,14 +380,14 @@ spec fn hears_only(before: Senders, after: Senders, memory: Buffer) -> Bool {
     }
 }
 
-pub type Finish = finished(Outcome) | stopped(Doubt)
+pub type Finish = finished(Tally) | stopped(Doubt)
 
 // Takes the late senders' last packets. Like `run`, it stops before one whose limit is in doubt.
 pub fn Switch.finish(edit self, plan: Schedule) -> Finish {
   claim if succeeds and result is :finished(latest) { @buffer.has_reserves_in(latest) }
 
   if plan.is_out_of_time { fail Refusal.out_of_time }
-  if @catch_up(Int.max_value(), 0) is none { return :stopped(:queue_limit) }
+  if @catch_up(no_time, 0) is none { return :stopped(:queue_limit) }
   if @buffer.queues.idle_at() > end_of_time { fail Refusal.out_of_time }
-  :finished(@buffer.finish(plan.counts))
+  :finished(@buffer.finish(copies_offered: plan.counts.by_target.sum()))
 }

@@ -2,7 +2,7 @@ import random
 import ./helpers { eighth, parse_trace, settings_of, sort }
 import ./lines { Packets }
 import ./model { ModelPacket, ModelPort, Scene, tick_ns }
-import ./outcome { PortTotals, PriorityTotals, Usage }
+import ./outcome { Outcome, PortTotals, PriorityTotals, Usage }
 import ./plain
 import ./samples { Sample, any_mixed_sample, any_sample }
 import ./trace { Trace }
@@ -26,8 +26,8 @@ fn replay(
 ) -> Outcome {
   var switch = new_switch(layout, settings), plan = Schedule(layout, traffic, batch_size)
   while plan.next() is some(stretch) { _ = switch.run(sort(layout, stretch)) }
-  :finished(result) = switch.finish(plan) else panic("no limit is in doubt")
-  result
+  :finished(measured) = switch.finish(plan) else panic("no limit is in doubt")
+  measured.outcome(plan.counts)
 }
 
 fn expect_plain_totals(layout: Topology, settings: Settings, text: Str, batch_size: Size) {

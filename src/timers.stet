@@ -1,10 +1,10 @@
 // A fixed set of timers, kept as a tournament: each node holds the earlier of its two children.
 // Setting one takes a single pass from its leaf to the root.
+import ./units { no_time }
 
-const unset = Int.max_value()
-
-pub type Time = Int where it >= 0
-pub data Timer { time: Time, id: Int }
+// This is `no_time` for a timer that isn't set.
+pub type Deadline = Int where it >= 0
+pub data Timer { time: Deadline, id: Int }
 
 // The root is node 1, the children of node n are 2n and 2n + 1, and the second half are the leaves.
 pub type Timers { nodes: List<Timer> }
@@ -12,15 +12,15 @@ pub type Timers { nodes: List<Timer> }
 pub fn Timers.new(count: Size) -> Timers {
   var leaves = 1
   while leaves < count { leaves *= 2 }
-  Timers { nodes: List.filled(2 * leaves, Timer { time: unset, id: 0 }) }
+  Timers { nodes: List.filled(2 * leaves, Timer { time: no_time, id: 0 }) }
 }
 
 // Returns the earliest timer that's set. The lowest id wins a tie.
 pub fn Timers.earliest(self) -> Timer? {
-  if @nodes[1].time == unset { none } else { @nodes[1] }
+  if @nodes[1].time == no_time { none } else { @nodes[1] }
 }
 
-pub fn Timers.set(edit self, id: Int, time: Time) {
+pub fn Timers.set(edit self, id: Int, time: Deadline) {
   var at = @nodes.size / 2 + id, winner = Timer { time, id }
   while at > 1 {
     @nodes[at] = winner
@@ -34,4 +34,4 @@ pub fn Timers.set(edit self, id: Int, time: Time) {
   @nodes[1] = winner
 }
 
-pub fn Timers.clear(edit self, id: Int) { @set(id, unset) }
+pub fn Timers.clear(edit self, id: Int) { @set(id, no_time) }

@@ -13,16 +13,16 @@ import ./outcome { Outcome }
 import ./schedule { Schedule }
 import ./simulation { Refusal, Settings, Switch }
 import ./sorting { Batch }
+import ./tally { Tally }
 import ./topology { Payer, Topology }
 import ./units { CellBytes, FrameCells }
 
 pub type Ending = finished(Outcome) | refused(Refusal)
 
-// `id` is the setting's position among the candidates. `so_far` is its outcome until it last
-// joined.
-data Member { id: Int, settings: Settings, so_far: Outcome? = none }
+// `id` is the setting's position among the candidates. `so_far` is its tally until it last joined.
+data Member { id: Int, settings: Settings, so_far: Tally? = none }
 
-fn Member.outcome(self, latest: Outcome) -> Outcome { @so_far?.followed_by(latest) else latest }
+fn Member.tally(self, latest: Tally) -> Tally { @so_far?.followed_by(latest) else latest }
 
 pub type Trial {
   pub readonly next_batch: Int = 0,
@@ -31,8 +31,8 @@ pub type Trial {
   refusal: Refusal? = none,
   had_drops: Bool = false,  // in the last batch
   had_pauses: Bool = false,
-  has_open_totals: Bool = true,  // It has run since its members' `so_far` were last added to.
-  credit: Int = 0,               // Each packet earns 1 for each member.
+  has_open_tally: Bool = true,  // It has run since its members' `so_far` were last added to.
+  credit: Int = 0,              // Each packet earns 1 for each member.
 }
   claim every member in @members { stands_for(@switch.buffer, member.settings) }
 
@@ -162,7 +162,7 @@ pub fn Trial.run(edit self, batch: Batch) -> List<Trial> {
   (drops_now, pauses_now) = @switch.buffer.refusals()
   (@had_drops, @had_pauses) = (drops_now > drops, pauses_now > pauses)
   @next_batch += 1
-  @has_open_totals = true
+  @has_open_tally = true
   @credit += batch.arrivals.size * @members.size
   others
 }
@@ -198,7 +198,7 @@ fn Trial.split(edit self, doubt: Doubt) -> Trial {
 // A join lowers a switch's peaks, and it runs slowly while it's near them. This puts back those
 // that all of these members have reached.
 fn restore_peaks(edit switch: Switch, members: [Member]) {
-  var earlier = List<read Outcome>()
+  var earlier = List<read Tally>()
   for member in members { earlier.push(member.so_far else return) }
   switch.raise_peaks_to(earlier)
 }
@@ -240,8 +240,8 @@ pub fn Trial.join(edit self, take other: Trial) {
   require @switch.buffer.cell == other.switch.buffer.cell
   proved require @switch.buffer.queues.has_copies_of(other.switch.buffer.queues)
 
-  @close_totals()
-  other.close_totals()
+  @close_tally()
+  other.close_tally()
   @members.append(other.members.take())
   @credit += other.credit - price_of(@switch) - price_of(other.switch)
 
@@ -254,11 +254,11 @@ pub fn Trial.join(edit self, take other: Trial) {
   set_limits(edit @switch, @members)
 }
 
-// When many trials join at once, each member's totals are only added to once.
-fn Trial.close_totals(edit self) {
-  if not replace(edit @has_open_totals, false) { return }
-  latest = @switch.take_outcome()
-  for edit member in @members { member.so_far = member.outcome(latest) }
+// When many trials join at once, each member's tally is only added to once.
+fn Trial.close_tally(edit self) {
+  if not replace(edit @has_open_tally, false) { return }
+  latest = @switch.take_tally()
+  for edit member in @members { member.so_far = member.tally(latest) }
 }
 
 // Returns each member's id and ending. Late senders' last packets may yet split the trial.
@@ -268,14 +268,17 @@ pub fn Trial.finish(edit self, plan: Schedule) -> List<(Int, Ending)> {
   loop {
     ending = @switch.finish(plan) catch reason { return endings + @refuse_all(reason) }
     match ending {
-      :finished(latest) => return endings
-        + @members.map(member => (member.id, Ending.finished(member.outcome(latest))))
+      :finished(latest) => return endings + @finish_all(latest, plan)
       :stopped(doubt) => {
         var other = @split(doubt)
         endings.append(other.finish(plan))
       }
     }
   }
+}
+
+fn Trial.finish_all(self, latest: Tally, plan: Schedule) -> List<(Int, Ending)> {
+  @members.map(member => (member.id, Ending.finished(member.tally(latest).outcome(plan.counts))))
 }
 
 fn Trial.refuse_all(self, reason: Refusal) -> List<(Int, Ending)> {

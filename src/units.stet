@@ -10,6 +10,10 @@ pub const second = 1000 * millisecond
 pub const max_replay_days = 100
 pub const end_of_time = max_replay_days * 24 * 3600 * second
 
+// This stands for "never", and is later than any real time.
+pub const no_time = Int.max_value()
+pub type Time = Int where it < no_time
+
 // Ethernet pads shorter frames to this size.
 pub const min_frame_bytes = 64
 
