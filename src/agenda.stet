@@ -156,7 +156,7 @@ pub fn Agenda.report(edit self, worker: Int, take report: Report) -> Job? {
 }
 
 fn Agenda.wait(edit self, take trial: Trial, home: Int) {
-  if @waiting.find_where(each => trial.can_join(each.trial)) is some(at) {
+  if @waiting.find_where(each => trial.pay_to_compare(each.trial)) is some(at) {
     return @waiting[at].trial.join(trial)
   }
 

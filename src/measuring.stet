@@ -20,10 +20,9 @@ pub fn Buffer.holds_same_as(self, other: Buffer, edit steps: Int) -> Bool {
 
 pub fn Buffer.linked_cells(self) -> Int { @queues.pool.linked_cells() }
 
-// How many packets have been dropped, and how many pauses there have been.
-pub fn Buffer.refusals(self) -> (Int, Int) {
-  (@inputs.sum(each => each.dropped), @inputs.sum(each => each.pauses))
-}
+// These two count from the last `take_tally`.
+pub fn Buffer.drop_count(self) -> Int { @inputs.sum(input => input.dropped) }
+pub fn Buffer.pause_count(self) -> Int { @inputs.sum(input => input.pauses) }
 
 // Returns what's been measured since the last call. The peaks of the pool and the queues carry
 // over, since a replay is slow while it's near them.

@@ -149,7 +149,7 @@ fn set_limits(edit switch: Switch, members: [Member]) {
 // Runs the next batch, or the rest of it. Returns any trials that split off, and have yet to.
 pub fn Trial.run(edit self, batch: Batch) -> List<Trial> {
   var others = List<Trial>()
-  (drops, pauses) = @switch.buffer.refusals()
+  (drops, pauses) = (@switch.buffer.drop_count(), @switch.buffer.pause_count())
   while @refusal is none {
     doubt = @switch.run(batch) catch reason {
       @refusal = reason
@@ -159,8 +159,8 @@ pub fn Trial.run(edit self, batch: Batch) -> List<Trial> {
     others.push(@split(doubt else break))
   }
 
-  (drops_now, pauses_now) = @switch.buffer.refusals()
-  (@had_drops, @had_pauses) = (drops_now > drops, pauses_now > pauses)
+  @had_drops = @switch.buffer.drop_count() > drops
+  @had_pauses = @switch.buffer.pause_count() > pauses
   @next_batch += 1
   @has_open_tally = true
   @credit += batch.arrivals.size * @members.size
@@ -203,26 +203,40 @@ fn restore_peaks(edit switch: Switch, members: [Member]) {
   switch.raise_peaks_to(earlier)
 }
 
-// The credit that it takes to compare one port or copy. Like `price_of`, it affects only the speed.
-const step_price = 4
+// Prices are in credit, so 1 stands for the time that one packet takes to replay. They're rough
+// estimates, and affect only the speed, which test/sharing.sh times.
+const step_price = 4        // Comparing a port or a copy reads the memory of both switches.
+const port_price = 16       // A port has an entry in each of a dozen lists, and perhaps a sender.
+const slot_price = 1        // A slot is what one packet takes.
+const links_per_credit = 2  // A cell's link is smaller than a slot, but links are made one by one.
 
-// A rough price for freeing a switch and making it again. It keeps every slot and link that it has
-// ever needed, so this doesn't fall when its queues do.
+// The price of freeing a switch and making it again. It keeps every slot and link that it has ever
+// needed, so this doesn't fall when its queues do.
 fn price_of(switch: Switch) -> Int {
   queues = switch.buffer.queues
-  16 * queues.tails.size + queues.pool.slots.size + queues.pool.linked_cells() / 2
+  port_price * queues.tails.size
+    + slot_price * queues.pool.slots.size
+    + queues.pool.linked_cells() / links_per_credit
 }
 
-// It isn't worth joining trials that the last batch would have split. This one pays for the answer.
-pub fn Trial.can_join(edit self, other: Trial) -> Bool {
+// Returns whether the two may join. Finding that out spends this trial's credit.
+pub fn Trial.pay_to_compare(edit self, other: Trial) -> Bool {
   claim if result {
     @switch.buffer.queues.has_copies_of(other.switch.buffer.queues)
   }
 
+  if not @is_worth_comparing(other) { return false }
+  var steps = 0
+  is_match = @switch.is_in_step_with(other.switch, edit steps)
+  @credit -= steps * step_price
+  is_match
+}
+
+// It isn't worth joining trials that the last batch would have split.
+fn Trial.is_worth_comparing(self, other: Trial) -> Bool {
   (mine, theirs) = (@members[0].settings, other.members[0].settings)
   pools_differ = mine.pool != theirs.pool
-  var steps = 0
-  is_match = @credit >= 0
+  @credit >= 0
     and @next_batch == other.next_batch
     and mine.cell == theirs.cell
     and @refusal is none
@@ -231,9 +245,6 @@ pub fn Trial.can_join(edit self, other: Trial) -> Bool {
       and (pools_differ or mine.queue_alpha != theirs.queue_alpha))
     and not ((@had_pauses or other.had_pauses)
       and (pools_differ or mine.pause_alpha != theirs.pause_alpha))
-    and @switch.is_in_step_with(other.switch, edit steps)
-  @credit -= steps * step_price
-  is_match
 }
 
 pub fn Trial.join(edit self, take other: Trial) {

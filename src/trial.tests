@@ -18,7 +18,7 @@ test "settings split where their limits matter, and join again in a lull" {
     while trials.pop() is some(popped) {
       var each = popped
       trials.append(each.run(batch))
-      if edit done.last() is some(last) and last.can_join(each) {
+      if edit done.last() is some(last) and last.pay_to_compare(each) {
         last.join(each)
       } else {
         done.push(each)
@@ -72,7 +72,7 @@ test "settings that join keep their own totals for each priority" {
     for edit other in others { expect other.run(batch).is_empty() }
   }
 
-  expect others.size == 1 and first.can_join(others[0])
+  expect others.size == 1 and first.pay_to_compare(others[0])
   first.join(others.remove(0))
   for (id, ending) in first.finish(plan) {
     expect ending == :finished(plain.replay_text(layout, candidates[id], text))
@@ -92,7 +92,7 @@ test "a trial stops comparing when its credit runs out, until it has run more pa
     batch = sort(layout, stretch)
     others.append(first.run(batch))
     expect others[0].run(batch).is_empty()
-    if batch.from > 2 * units.millisecond { answers.push(first.can_join(others[0])) }
+    if batch.from > 2 * units.millisecond { answers.push(first.pay_to_compare(others[0])) }
   }
 
   expect answers.size > 100 and 2 <= answers.count(answer => answer) <= 3
