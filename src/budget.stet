@@ -94,7 +94,7 @@ pub fn Budget.new(shared_size: Cells, reserves: [Cells], limits: Limits) -> Budg
   }
 }
 
-pub inline fn Budget.unprotected_payer(self) -> Payer { topology.unprotected_payer(@queued.size) }
+pub inline fn Budget.unprotected_payer(self) -> Size { topology.unprotected_payer(@queued.size) }
 
 pub inline fn Budget.occupied(self) -> Int { @shared_size - @shared_free + @reserves_used }
 

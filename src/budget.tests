@@ -5,7 +5,7 @@ fn budget_of(shared_size: Cells) -> Budget {
   Budget.new(shared_size, [6, 0, 0, 0], Limits { queue_alpha: one, pause_alpha: one, max_frame: 3 })
 }
 
-const unprotected = topology.unprotected_payer(port_count: 4)
+const unprotected = Payer(topology.unprotected_payer(port_count: 4))
 
 fn Budget.fill(edit self, target: u16) {
   while @admit_unprotected(unprotected, [target], 1) is :admitted {}

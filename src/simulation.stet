@@ -229,6 +229,7 @@ pub fn Switch.run(edit self, batch: Batch) -> Doubt? {
       continue
     }
 
+    if next.source >= @senders.standings.size { panic("a packet arrives on one of the ports") }
     if @receive(next) is none {
       @stopped_at = at
       return if next.is_protected() { :pause_limit } else { :queue_limit }

@@ -54,7 +54,7 @@ pub fn Port.is_mixed(self) -> Bool {
 pub type Payer = u32
 
 // All unprotected packets share one account, which comes after the ports' own.
-pub inline fn unprotected_payer(port_count: Size) -> Payer { Payer(port_count) }
+pub inline fn unprotected_payer(port_count: Size) -> Size { port_count }
 
 pub fn parse(text: Str) -> Topology {
   var ports = Map<u16, Port>(), max_frame: FrameBytes? = none

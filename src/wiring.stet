@@ -2,7 +2,7 @@
 import ./arrival { Arrival }
 import ./lines { Packets }
 import ./tag { Tag }
-import ./topology { Topology, unprotected_payer }
+import ./topology { Payer, Topology, unprotected_payer }
 import ./units { ByteTime }
 
 pub type Wiring {
@@ -36,6 +36,6 @@ pub inline fn Wiring.arrival(
   Packets { group, bytes, priority, .. } = packets
   duration = @links.get(group)?.wire_time(bytes) else 0
   is_protected = (@protected[source] >> priority) & 1 == 1
-  payer = if is_protected { source } else { unprotected_payer(@links.size) }
+  payer = if is_protected { source } else { Payer(unprotected_payer(@links.size)) }
   Arrival { time, ready, tag: Tag(duration, payer, priority), group, source, bytes }
 }
