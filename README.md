@@ -138,7 +138,7 @@ The compiler proves these rules for every switch, trace and setting, in any run 
 
 **A pause never holds back an unprotected packet** (src/cable.stet).
 - This is proved of each choice that a sender makes between its first protected packet and its first unprotected one. Once the unprotected one is ready and the link is free, a frame begins at once, or the choice is put off just until that instant has passed.
-- The earlier of the two goes first, unless it's protected and a pause has taken effect.
+- For as long as pauses affect the sender, the earlier of the two goes first, unless it's protected and a pause has taken effect.
 
 **Free and occupied cells always add up to the pool** (src/chains.stet, src/pool.stet and src/queues.stet).
 - No cell is lost or is in two places, and the occupied cells are just those of the queued packets.
@@ -160,7 +160,7 @@ The proofs leave out the parts of a replay that are listed here. To test them, e
 - The packets are put in order, marked as protected or not, and judged once each, at the right time.
 - Each packet leaves the switch at the right time, and its cells aren't treated as free before then.
 - A resume is judged by the cells that were free at that instant. It reaches the sender, which starts again on time.
-- A sender finds the right two packets to choose between, comes back on time to a choice that it put off, and sends on time when no pause affects it.
+- A sender finds the right two packets to choose between, comes back on time to a choice that it put off, and sends on time and in order when no pause affects it.
 - A small reserve is refused only if it really overflows, and the refusal names the right port.
 - Settings that share a replay would all resume a port at the same instant, and each gets the results that it gets alone.
 - The peaks, the waste, the latencies and each priority's totals are right.
